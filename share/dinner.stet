@@ -1,0 +1,27 @@
+// One night's dinner. It's saved in this form, and every housemate is sent all of it, so don't add
+// anything that they mustn't see.
+import ./days { Day }
+import ./pot { KeepingDays, Portions }
+
+pub type DishName = Text
+  where not it.is_blank() and it.char_count() <= 60, "Name the dish, in up to 60 characters."
+
+pub type Note = Text where it.char_count() <= 200, "Keep the note to 200 characters."
+
+// What a cook enters.
+pub data Details { name: DishName, spare: Portions = 0, keeps: KeepingDays = 3, note: Note = "" }
+
+// A dish keeps its id when it's edited, but one that replaces it has another.
+pub data Dish { id: Text, details: Details }
+
+// A claim on an earlier dish. It has the name that its cook saw, so it still makes sense if that
+// dish is renamed or called off.
+pub data Claim { dish_id: Text, dish_name: Text, portions: Portions }
+
+// Each claim is under the day that its dish is cooked.
+pub data Dinner { cook_id: Text, dish: Dish? = none, claims: Map<Day, Claim> = Map() }
+
+// How many portions this dinner claims of the dish that's cooked on `day`.
+pub fn Dinner.wanted_of(self, day: Day, dish_id: Str) -> Portions {
+  if @claims.get(day) is some(held) and held.dish_id == dish_id { held.portions } else { 0 }
+}

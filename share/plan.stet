@@ -1,0 +1,114 @@
+// A stretch of one household's dinners, and what passes between them. The server decides with this,
+// and the page draws from it, which lets the page show a change before it's saved.
+import ./days { Day }
+import ./dinner { Claim, Details, Dinner, Dish }
+import ./pot { Portions, Pot, max_keeping_days }
+
+pub data Plan { dinners: Map<Day, Dinner> = Map() }
+
+pub type Shortage = too_few | too_old | called_off
+
+// One claim, and how it turns out. `shortage` says why it isn't met in full.
+pub data Transfer {
+  from: Day,
+  to: Day,
+  dish_name: Text,
+  claimed_as: Text,
+  wanted: Int,
+  served: Int,
+  shortage: Shortage?,
+}
+
+// What a change does to one dinner, in the portions that it's short by.
+pub data Effect { key day: Day, was_short: Int, is_short: Int }
+
+pub fn Plan.dish(self, day: Day) -> Dish? { (try @dinners.get(day)).dish }
+
+// A night with no dish has an empty pot.
+pub fn Plan.pot(self, day: Day) -> Pot {
+  var wanted: [Portions; max_keeping_days] = [0; max_keeping_days]
+  dish = @dish(day) else return Pot { spare: 0, keeps: 1, wanted }
+  for age in 1..=max_keeping_days {
+    if @dinners.get(day + age) is some(later) { wanted[age - 1] = later.wanted_of(day, dish.id) }
+  }
+
+  Pot { spare: dish.details.spare, keeps: dish.details.keeps, wanted }
+}
+
+fn Plan.transfer(self, from: Day, to: Day, held: Claim) -> Transfer {
+  // A dinner is only fed from the very dish that it claimed, once that's cooked and while it keeps.
+  claim if result.served > 0 {
+    @dinners.get(from) is some(source)
+      and source.dish is some(cooked)
+      and cooked.id == held.dish_id
+      and from < to <= from + cooked.details.keeps
+  }
+
+  // It's marked as short exactly when it gets fewer portions than it claimed.
+  claim (result.shortage is not none) == (result.served < held.portions)
+
+  var transfer = Transfer {
+    from,
+    to,
+    dish_name: held.dish_name,
+    claimed_as: held.dish_name,
+    wanted: held.portions,
+    served: 0,
+    shortage: none,
+  }
+
+  var cause = Shortage.called_off
+  if @dish(from) is some(dish) and dish.id == held.dish_id {
+    source_pot = @pot(from)
+    transfer.dish_name = dish.details.name
+    transfer.served = source_pot.served_at(to - from)
+    cause = if source_pot.is_good_at(to - from) { :too_few } else { :too_old }
+  }
+
+  if transfer.served < transfer.wanted { transfer.shortage = cause }
+  transfer
+}
+
+// What this day's dinner has claimed, from the oldest dish to the newest.
+pub fn Plan.transfers_to(self, day: Day) -> List<Transfer> {
+  eater = @dinners.get(day) else return []
+  eater.claims.map((from, held) => @transfer(from, day, held)).sorted_by(transfer => transfer.from)
+}
+
+// What later dinners have claimed from this day, in the order that they're served.
+pub fn Plan.transfers_from(self, day: Day) -> List<Transfer> {
+  var transfers = List<Transfer>()
+  for to in day + 1..=day + max_keeping_days {
+    if @dinners.get(to) is some(eater) and eater.claims.get(day) is some(held) {
+      transfers.push(@transfer(day, to, held))
+    }
+  }
+
+  transfers
+}
+
+pub fn Plan.short_by(self, day: Day) -> Int {
+  @transfers_to(day).sum(transfer => transfer.wanted - transfer.served)
+}
+
+// The plan as it would be if this day's dish were edited, or called off if `details` is none.
+pub fn Plan.with_dish(self, day: Day, details: Details?) -> Plan {
+  var changed = self
+  if @dish(day) is some(dish) and edit changed.dinners.get(day) is some(edited) {
+    edited.dish = details.map(typed => Dish { id: dish.id, details: typed })
+  }
+
+  changed
+}
+
+// The later dinners that gain or lose portions, if a change to `day` turns this plan into `after`.
+pub fn Plan.effects(self, day: Day, after: Plan) -> List<Effect> {
+  List
+    .filled_by(max_keeping_days, i => day + 1 + i)
+    .map(later => Effect {
+      day: later,
+      was_short: @short_by(later),
+      is_short: after.short_by(later),
+    })
+    .filter(effect => effect.was_short != effect.is_short)
+}

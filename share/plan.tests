@@ -1,0 +1,80 @@
+pub fn cook(
+  edit planned: Plan,
+  day: Day,
+  name: dinner.DishName,
+  spare: Portions = 0,
+  keeps: pot.KeepingDays = 3,
+) {
+  dish = Dish { id: name, details: Details { name, spare, keeps } }
+  planned.dinners.get_or_insert(day, Dinner { cook_id: "ann" }).dish = dish
+}
+
+pub fn use(edit planned: Plan, from: Day, to: Day, portions: Portions) {
+  dish = planned.dish(from) else panic("there's no dish to claim")
+  held = Claim { dish_id: dish.id, dish_name: dish.details.name, portions }
+  planned.dinners.get_or_insert(to, Dinner { cook_id: "bo" }).claims[from] = held
+}
+
+// Day 0's roast leaves 6. Day 3 claims 3 of them, and then day 1 claims 2.
+fn roast_week() -> Plan {
+  var planned = Plan {}
+  cook(edit planned, 0, "Roast", spare: 6)
+  use(edit planned, 0, 3, 3)
+  use(edit planned, 0, 1, 2)
+  planned
+}
+
+fn outcomes(planned: Plan) -> List<(Day, Int, Shortage?)> {
+  planned.transfers_from(0).map(transfer => (transfer.to, transfer.served, transfer.shortage))
+}
+
+test "the latest dinner loses first, even if it claimed first" {
+  less = roast_week().with_dish(0, Details { name: "Roast", spare: 3 })
+  expect outcomes(less) == [(1, 2, none), (3, 1, some(:too_few))]
+  expect roast_week().effects(0, less) == [Effect { day: 3, was_short: 0, is_short: 2 }]
+  expect less.effects(0, roast_week()) == [Effect { day: 3, was_short: 2, is_short: 0 }]
+}
+
+test "fewer keeping days leave a late dinner short, and free its portions" {
+  briefer = roast_week().with_dish(0, Details { name: "Roast", spare: 6, keeps: 2 })
+  expect outcomes(briefer) == [(1, 2, none), (3, 0, some(:too_old))]
+  expect briefer.pot(0).unclaimed() == 4
+}
+
+test "a new dish doesn't fill the claims on one that was called off" {
+  var replaced = roast_week().with_dish(0, none)
+  cook(edit replaced, 0, "Fish", spare: 9)
+  expect outcomes(replaced) == [(1, 0, some(:called_off)), (3, 0, some(:called_off))]
+  expect replaced.pot(0).unclaimed() == 9 and replaced.transfers_to(3)[0].dish_name == "Roast"
+}
+
+test "a renamed dish keeps its claims" {
+  transfer = roast_week().with_dish(0, Details { name: "Chicken", spare: 6 }).transfers_to(3)[0]
+  expect transfer.served == 3 and transfer.dish_name == "Chicken" and transfer.claimed_as == "Roast"
+}
+
+test "a plan agrees with handing portions out of a fridge, one at a time" (
+  spare: Portions,
+  keeps: pot.KeepingDays,
+  claims: List<(pot.KeepingDays, Portions)>,
+) {
+  var planned = Plan {}, wanted = [0; 8]
+  cook(edit planned, 100, "Stew", spare, keeps)
+  for (age, portions) in claims {
+    use(edit planned, 100, 100 + age, portions)
+    wanted[age] = portions
+  }
+
+  var in_fridge = Int(spare)
+  for age in 1..=7 {
+    var missing = 0
+    for _ in 0..wanted[age] {
+      if in_fridge > 0 and age <= keeps { in_fridge -= 1 } else { missing += 1 }
+    }
+
+    expect planned.short_by(100 + age) == missing
+  }
+
+  expect planned.pot(100).unclaimed() == in_fridge
+  expect planned.transfers_from(100).sum(transfer => transfer.served) == spare - in_fridge
+}
