@@ -22,6 +22,15 @@ pub fn housemate(db: State, user_id: Str) -> Housemate {
   Housemate { id: user_id, is_organizer: home.is_organizer, reader }
 }
 
+pub fn organizer(db: State, user_id: Str) -> Housemate {
+  me = housemate(db, user_id)
+  if not me.is_organizer {
+    fail calls.forbidden("Only the household's organizer can do that.")
+  }
+
+  me
+}
+
 pub fn Housemate.household_id(self) -> Text { @reader.owner }
 
 pub fn check_has_no_household(db: State, user_id: Str) {
@@ -35,4 +44,25 @@ pub fn check_has_no_household(db: State, user_id: Str) {
 pub fn household(db: State, me: Housemate) -> Household {
   stored = db.households.get(me.household_id()) else panic("a home's household exists")
   stored.read(me.reader) else panic("a household owns its own row")
+}
+
+pub fn invitation_code(db: State, me: Housemate) -> Text {
+  claim if succeeds { me.is_organizer }
+
+  if not me.is_organizer {
+    fail calls.forbidden("Only the household's organizer can invite people.")
+  }
+
+  stored = db.invitations.get(me.household_id()) else panic("every household has a link")
+  stored.read(me.reader) else panic("a household owns its link")
+}
+
+// All that the holder of a link may learn.
+pub data Invitation { household_id: Text, household_name: Text }
+
+pub fn invitation(db: State, code: Str) -> Invitation? {
+  (household_id, _) = try db.invitations.find(it => it.code, code)
+  stored = try db.households.get(household_id)
+  household_name = (try stored.read(private_rows.read_as(household_id))).name
+  Invitation { household_id, household_name }
 }

@@ -2,7 +2,8 @@ import server/access_test { Customer }
 import server/scenarios { anonymous }
 import server/two_worlds
 import ./account { joined }
-import ./households { organizer }
+import ./households { founder }
+import ./invitations { moved_in }
 import ./main { play }
 
 // This finds each export by itself, and fails if one household can see or change another's data.
@@ -12,27 +13,31 @@ test "each route keeps households apart" with scenarios {
     :shared("/_calls/account/join"),
     :shared("/_calls/reset/*"),
     :shared("/_calls/households/zones"),
+    :shared_input("/_calls/invitations/*", "code"),
   ])
 }
 
 // This is called for each of two households, on one server.
 fn set_up_household(name: Str) -> Customer {
-  (founder, signed_out) = (organizer(name), joined("old-{name}"))
+  (host, signed_out) = (founder(name), joined("old-{name}"))
   expect signed_out.post("/_calls/sign_out", "").status() == 204
-  Customer { people: [founder], refused: [(signed_out, "/_calls/account/my_name")] }
+  Customer {
+    people: [copy host, moved_in(host, "mate-{name}")],
+    refused: [(signed_out, "/_calls/account/my_name")],
+  }
 }
 
 // This plays a scene twice, changing only a secret, and fails if any route then sends an outsider
 // something different.
-test "a stranger can't tell what a household is called" with scenarios {
+test "a stranger can't tell where a household is, even with its link" with scenarios {
   set_time_limit(5m)
   two_worlds.run(play, worlds => {
-    (ann, mal) = (joined("Ann"), organizer("Mal"))
+    (ann, mal) = (joined("Ann"), founder("Mal"))
     _ = worlds.secretly_either(
       owner: ann,
       outsiders: [mal, anonymous()],
-      () => ann.post_call(Server.households.set_up("Elm Street")),
-      () => ann.post_call(Server.households.set_up("Oak Street")),
+      () => ann.post_call(Server.households.set_up("Elm Street", zone: "Europe/Oslo")),
+      () => ann.post_call(Server.households.set_up("Elm Street", zone: "Europe/Rome")),
     )
   })
 }

@@ -4,6 +4,7 @@ import tzdata
 import server/backend { Tx, User }
 import server/private_rows { Private }
 import ./access
+import ./invitations
 import ./state { Home, Household, State }
 
 pub type HouseholdName = state.HouseholdName
@@ -23,6 +24,8 @@ export mutation set_up(edit db: State, edit tx: Tx, name: HouseholdName, zone: T
   household_id = tx.new_id()
   db.households.insert(household_id, Private(household_id, Household { name, zone }))
   db.homes.insert(tx.user_id, Home { household_id, is_organizer: true })
+  me = access.organizer(db, tx.user_id)
+  invitations.renew(edit db, edit tx, me)
 }
 
 export query zones(_user: User) -> List<Text> { tzdata.names() }

@@ -6,7 +6,7 @@ import ./main { play }
 with scenarios
 
 // Returns someone who has just set up a household.
-pub fn organizer(name: Str, zone: Str = "UTC") -> TestClient {
+pub fn founder(name: Str, zone: Str = "UTC") -> TestClient {
   client = joined(name)
   client.send(Server.households.set_up("{name}'s house", zone: zone))
   client
@@ -33,7 +33,7 @@ test "setting up takes an account, a real time zone, and no other household" {
     expect anonymous().send(Server.households.set_up("Elm")) fails e and e.kind is :signed_out
     expect joined("Bo").send(Server.households.set_up("Elm", zone: "Mars")) fails e
       and e.message == "Choose a time zone from the list."
-    expect organizer("Ann").send(Server.households.set_up("Elm")) fails e
+    expect founder("Ann").send(Server.households.set_up("Elm")) fails e
       and e.message.contains("already in a household")
   })
 }

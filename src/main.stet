@@ -16,8 +16,12 @@ import ./access
 import ./routes
 import ./state { database }
 
-// Only a housemate, or a rule, can look inside a household's rows.
-claim never uses private_rows.read_as except [access.housemate, state.State.rules]
+// Only a housemate, or a rule, can look inside a household's rows. A link shows only its name.
+claim never uses private_rows.read_as except [
+  access.housemate,
+  access.invitation,
+  state.State.rules,
+]
 
 fn main() {
   system.private_file_modes()  // so that this machine's other users can't read what it saves

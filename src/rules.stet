@@ -8,7 +8,7 @@ pub State is saved_state.Stored {
 
   fn rules(before: State, after: State, edit tx: saved_state.Tx) {
     // A new table won't compile until it's listed here.
-    State { names, homes, households } = after
+    State { names, homes, households, invitations } = after
 
     is_own_name = names.all_changes(before.names, (id, _, _) => id == tx.user_id)
     tx.guard_rule("nobody can set someone else's name", is_own_name)
@@ -19,6 +19,14 @@ pub State is saved_state.Stored {
 
     kept_settings = tx.keeps_rule("only its organizer can change a household", by_organizer)
     proved require kept_settings
+
+    // Whoever sets up a household makes its link, and whoever leaves it ends that.
+    is_own_link = invitations.all_changes(before.invitations, (id, _, _) => {
+      after.organizes(tx.user_id, id)
+        or (before.lives_in(tx.user_id, id) and not homes.has(tx.user_id))
+    })
+
+    tx.guard_rule("only the organizer or a leaver can replace the link", is_own_link)
 
     is_fair_move = homes.all_changes(before.homes, (id, old_home, new_home) => {
       may_move(before, tx.user_id, id, old_home, new_home)

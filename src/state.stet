@@ -29,11 +29,23 @@ pub HomeIndexes is store.Indexes<Text, Home> {
   }
 }
 
+pub data InvitationIndexes { code: store.Index<Text> }
+
+pub InvitationIndexes is store.Indexes<Text, Private<Text>> {
+  fn add_keys(edit self, _household_id: Text, stored: Private<Text>) {
+    @code.add_unique(copy stored.read_for_index(@code))
+  }
+}
+
 // A private row's owner is its household.
 pub type State {
   pub names: store.Table<Text, UserName> = store.Table(),                           // by user id
   pub homes: store.Table<Text, Home, store.InMemory, HomeIndexes> = store.Table(),  // by user id
   pub households: store.Table<Text, Private<Household>> = store.Table(),            // by id
+
+  // The code in each household's link.
+  pub invitations: store.Table<Text, Private<Text>, store.InMemory, InvitationIndexes> =
+    store.Table(),
 }
 
 pub State is store.Tables

@@ -52,3 +52,7 @@ test "a household has one organizer, who lives in it" {
   expect allowed(db => db.homes.remove("ann")).is_empty()
   expect allowed(db => db.homes.put("bo", organizer)).is_empty()
 }
+
+test "a housemate who isn't leaving can't replace the link" {
+  expect allowed(db => db.invitations.put("elm", Private("elm", Text("code")))) == ["ann"]
+}

@@ -4,6 +4,8 @@ import calls { CallError }
 import site
 import ./layout { Layout }
 import ./account_screen
+import ./household_screen
+import ./invitation
 import ./reset_screens
 import ./sign_in { Welcome }
 import ./week_screen

@@ -42,6 +42,11 @@ pub view Shell(children: view()) in Layout {
         <a href="/" aria-current={if @section == "" { "page" }}>
           <Icon name={icons.calendar_days}/>"Week"
         </a>
+        if @household is not none {
+          <a href="/household" aria-current={if @section == "household" { "page" }}>
+            <Icon name={icons.users}/>"Household"
+          </a>
+        }
       </nav>
       <a class="row account" href="/account" aria-label="Your account">
         <Avatar name={@name}/>

@@ -1,0 +1,78 @@
+// The link to join a household: the card that offers it, and the screen that it opens.
+import browser
+import icons { Icon }
+import router
+import widgets/dialog
+import widgets/toasts
+import ../../src/invitations
+import ./layout { Shell }
+
+pub view InvitationCard() {
+  var origin = window.location.origin
+  live code = Server.invitations.code()
+
+  // A browser doesn't send what follows the # to any server, so the code stays out of access logs.
+  live link = @code.map(secret => "{@origin}/join#{secret}") else ""
+
+  fn copy_link() {
+    if await Clipboard.write(@link) {
+      toasts.show("Link copied", kind: :success)
+    } else {
+      toasts.show("Your browser wouldn't copy it. Select the link, and copy it yourself.")
+    }
+  }
+
+  fn replace_link() {
+    detail = "The old one will stop working. Nobody who has joined is affected."
+    if await dialog.confirm("Replace the link?", detail: detail, accept: "Replace it") {
+      await Server.invitations.replace_link()
+    }
+  }
+
+  <div class="card stack">
+    <hgroup>
+      <h2>"Invite your housemates"</h2>
+      <p>"Anyone who has this link can join your plan."</p>
+    </hgroup>
+    <input aria-label="Link to join" readonly value={@link}/>
+    <div class="row">
+      <button class="primary" disabled={@code is none} on.click={await copy_link()}>
+        <Icon name={icons.link}/>"Copy link"
+      </button>
+      <button class="ghost" on.click={await replace_link()}>"Replace this link"</button>
+    </div>
+  </div>
+}
+
+view JoinScreen() at "/join" in Shell {
+  live answer = Server.invitations.household_name(router.fragment())
+
+  <title>"Join a household"</title>
+  <main class="flow narrow">
+    match @answer {
+      none => <div class="skeleton"></div>
+      some(none) => <hgroup>
+        <h1>"That link no longer works"</h1><p>"Ask your housemates for a new one."</p>
+      </hgroup>
+      some(some(name)) => <Offer name={name}/>
+    }
+  </main>
+}
+
+view Offer(name: Str) {
+  <div class="card stack">
+    <hgroup>
+      <h1>"There's a seat for you"</h1>
+      <p>"You're invited to share the dinner plan at {name}."</p>
+    </hgroup>
+    <button
+      class="primary"
+      on.click={
+        await Server.invitations.accept(router.fragment())
+        router.replace("/")
+      }
+    >
+      "Join {name}"
+    </button>
+  </div>
+}

@@ -1,0 +1,39 @@
+// The link by which people join a household. It ends in a code that can't be guessed.
+import calls
+import server/backend { Tx, User }
+import server/private_rows { Private }
+import ./access
+import ./access { Housemate }
+import ./state { Home, State }
+
+const max_housemates = 20
+
+export query code(user: User, db: State) -> Text {
+  access.invitation_code(db, access.housemate(db, user.id))
+}
+
+// Returns none if the code doesn't work.
+export query household_name(_user: User, db: State, code: Text) -> Text? {
+  access.invitation(db, code)?.household_name
+}
+
+export mutation accept(edit db: State, edit tx: Tx, code: Text) {
+  invitation = access.invitation(db, code)
+    else fail calls.not_found("That link no longer works. Ask your housemates for a new one.")
+  access.check_has_no_household(db, tx.user_id)
+  if db.housemate_count(invitation.household_id) >= max_housemates {
+    fail calls.invalid("That household is full.")
+  }
+
+  db.homes.insert(tx.user_id, Home { household_id: invitation.household_id, is_organizer: false })
+}
+
+export mutation replace_link(edit db: State, edit tx: Tx) {
+  me = access.organizer(db, tx.user_id)
+  renew(edit db, edit tx, me)
+}
+
+// Gives the household a new link, which ends the old one.
+pub fn renew(edit db: State, edit tx: Tx, me: Housemate) {
+  db.invitations.put(me.household_id(), Private(me.household_id(), tx.new_id()))
+}

@@ -1,0 +1,60 @@
+import test_tabs { css, open_tab }
+import server/scenarios { TestClient }
+import ./account { join_by_form, joined }
+import ./households { founder }
+import ./main { play }
+
+with scenarios
+
+// Returns someone who has just joined this organizer's household.
+pub fn moved_in(host: TestClient, name: Str) -> TestClient {
+  client = joined(name)
+  client.send(Server.invitations.accept(host.send(Server.invitations.code())))
+  client
+}
+
+// Returns Ann, who is the organizer, and her housemates Bo and Cy.
+pub fn three_housemates() -> (TestClient, TestClient, TestClient) {
+  ann = founder("Ann")
+  (copy ann, moved_in(ann, "Bo"), moved_in(ann, "Cy"))
+}
+
+test "a visitor opens the organizer's link, makes an account and joins" with test_tabs {
+  play(() => {
+    link = founder("Ann").open_tab("/household").value("Link to join")
+    tab = open_tab("/join#{link.cut_text("/join#").1 else ""}")
+    join_by_form(tab, "Bo")
+    tab.click("Join Ann's house")
+    expect tab.address() == "/" and tab.texts(css(".brand")) == ["Ann's house"]
+  })
+}
+
+test "a link stops working once it's replaced" with test_tabs {
+  play(() => {
+    (ann, bo) = (founder("Ann"), joined("Bo"))
+    old_code = ann.send(Server.invitations.code())
+    tab = ann.open_tab("/household")
+    tab.click("Replace this link")
+    tab.click("Replace it")
+    expect bo.open_tab("/join#{old_code}").is_visible("That link no longer works")
+    expect bo.send(Server.invitations.accept(old_code)) fails e and e.kind is :not_found
+  })
+}
+
+test "only the organizer can see or replace the link" {
+  play(() => {
+    bo = moved_in(founder("Ann"), "Bo")
+    expect bo.send(Server.invitations.code()) fails e and e.kind is :forbidden
+    expect bo.send(Server.invitations.replace_link()) fails e and e.kind is :forbidden
+  })
+}
+
+test "nobody joins a second household, or a full one" {
+  play(() => {
+    ann = founder("Ann")
+    accepting = Server.invitations.accept(ann.send(Server.invitations.code()))
+    expect founder("Mal").send(accepting) fails e and e.message.contains("already in a household")
+    for number in 2..=20 { _ = moved_in(ann, "lodger{number}") }
+    expect joined("Zed").send(accepting) fails e and e.message == "That household is full."
+  })
+}
