@@ -46,6 +46,16 @@ pub fn household(db: State, me: Housemate) -> Household {
   stored.read(me.reader) else panic("a household owns its own row")
 }
 
+pub fn housemate_ids(db: State, me: Housemate) -> List<Text> {
+  db.homes.all_with_key(it => it.household, me.household_id()).keys()
+}
+
+pub fn check_lives_with(db: State, me: Housemate, other_id: Str) {
+  if not db.lives_in(other_id, me.household_id()) {
+    fail calls.not_found("They aren't in your household.")
+  }
+}
+
 pub fn invitation_code(db: State, me: Housemate) -> Text {
   claim if succeeds { me.is_organizer }
 

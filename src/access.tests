@@ -3,6 +3,7 @@ import server/scenarios { anonymous }
 import server/two_worlds
 import ./account { joined }
 import ./households { founder }
+import ./housemates { id_of }
 import ./invitations { moved_in }
 import ./main { play }
 
@@ -21,9 +22,16 @@ test "each route keeps households apart" with scenarios {
 fn set_up_household(name: Str) -> Customer {
   (host, signed_out) = (founder(name), joined("old-{name}"))
   expect signed_out.post("/_calls/sign_out", "").status() == 204
+  moved_in(host, "guest-{name}").send(Server.housemates.leave())
+  (leaver, evicted) = (moved_in(host, "left-{name}"), moved_in(host, "evicted-{name}"))
+  _ = host.send(Server.invitations.household_name(host.send(Server.invitations.code())))
   Customer {
     people: [copy host, moved_in(host, "mate-{name}")],
     refused: [(signed_out, "/_calls/account/my_name")],
+    leavers: [
+      (copy leaver, leaver.new_call(Server.housemates.leave())),
+      (copy evicted, host.new_call(Server.housemates.remove(id_of(evicted)))),
+    ],
   }
 }
 

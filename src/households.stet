@@ -1,5 +1,5 @@
-// Setting up a household.
-import calls
+// Setting up a household, and its settings.
+import calls { Edit }
 import tzdata
 import server/backend { Tx, User }
 import server/private_rows { Private }
@@ -26,6 +26,15 @@ export mutation set_up(edit db: State, edit tx: Tx, name: HouseholdName, zone: T
   db.homes.insert(tx.user_id, Home { household_id, is_organizer: true })
   me = access.organizer(db, tx.user_id)
   invitations.renew(edit db, edit tx, me)
+}
+
+export mutation change(edit db: State, edit tx: Tx, settings: Edit<Settings>) -> Settings {
+  me = access.organizer(db, tx.user_id)
+  saved = access.household(db, me)
+  Settings { name, zone } = settings.over(Settings { name: saved.name, zone: saved.zone })
+  check_zone(zone)
+  db.households.put(me.household_id(), Private(me.household_id(), Household { name, zone }))
+  Settings { name, zone }
 }
 
 export query zones(_user: User) -> List<Text> { tzdata.names() }

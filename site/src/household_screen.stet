@@ -1,8 +1,122 @@
 // Who lives here, and the organizer's settings.
+import avatar { Avatar }
+import editing { Draft }
+import icons { Icon }
+import router
+import widgets/dialog
+import widgets/menus
+import widgets/toasts
+import ../../src/households { Settings }
+import ../../src/housemates { Person }
 import ./invitation { InvitationCard }
-import ./layout { Shell }
+import ./layout { Field, Shell }
+import ./set_up { zone_option }
 
 view HouseholdScreen() at "/household" in Shell {
+  live people = await Server.housemates.list()
+  live household = await Server.households.mine()
+  live is_organizer = @people.any(person => person.is_me and person.is_organizer)
+
   <title>"Household"</title>
-  <main class="flow narrow"><InvitationCard/></main>
+  <main class="flow narrow">
+    <h1>"Who lives here"</h1>
+    <ul class="list">
+      for person in @people {
+        <PersonRow person={person} has_options={@is_organizer and not person.is_me}/>
+      }
+    </ul>
+    if @is_organizer and @household is some(settings) {
+      <InvitationCard/>
+      <SettingsForm settings={settings}/>
+    }
+    if @is_organizer and @people.size > 1 {
+      <p class="muted">"Moving out? Make someone else the organizer first."</p>
+    } else {
+      <div>
+        <button on.click={await leave(is_last: @people.size == 1)}>"Leave this household"</button>
+      </div>
+    }
+  </main>
+}
+
+fn leave(is_last: Bool) {
+  detail = if is_last {
+    "You're the last one here, so its plan will be deleted."
+  } else {
+    "Your nights will be freed, and anyone who claimed from them will be short."
+  }
+
+  if await dialog.confirm(
+    "Leave this household?",
+    detail: detail,
+    accept: "Leave",
+    is_destructive: true,
+  ) {
+    await Server.housemates.leave()
+    router.replace("/")
+  }
+}
+
+view PersonRow(person: Person, has_options: Bool) {
+  fn make_organizer() {
+    detail = "You'll be an ordinary housemate, and only they can give the role back."
+    if await dialog.confirm(
+      "Make {person.name} the organizer?",
+      detail: detail,
+      accept: "Hand over",
+    ) {
+      await Server.housemates.make_organizer(person.id)
+    }
+  }
+
+  fn remove() {
+    detail = "Their nights will be freed, and anyone who claimed from them will be short."
+    accept: Text = "Remove {person.name}"
+    if await dialog.confirm("{accept}?", detail: detail, accept: accept, is_destructive: true) {
+      await Server.housemates.remove(person.id)
+    }
+  }
+
+  <li>
+    <Avatar name={person.name}/>
+    <div class="person">
+      {person.name} if person.is_me { " (you)" }
+    </div>
+    if person.is_organizer { <span class="badge primary">"Organizer"</span> }
+    if has_options {
+      <menus.Menu class="ghost icon" aria-label="Options for {person.name}">
+        view label() { <Icon name={icons.ellipsis}/> }
+        <menus.MenuItem on.click={await make_organizer()}>"Make organizer"</menus.MenuItem>
+        <menus.MenuItem on.click={await remove()}>"Remove from household"</menus.MenuItem>
+      </menus.Menu>
+    }
+  </li>
+}
+
+view SettingsForm(settings: Settings) {
+  var draft = Draft.of(settings)
+  live zones = Server.households.zones()
+
+  <form
+    class="card"
+    edits={edit @draft}
+    key={1}
+    on.submit={
+      await Server.households.change(form)
+      toasts.show("Saved", kind: :success)
+    }
+  >
+    <h2>"Settings"</h2>
+    <Field label="Household name" value={edit @draft.name} required/>
+    <label>
+      "Time zone"
+      <select value={edit @draft.zone}>
+        for zone in @zones else [settings.zone] {
+          <option value={zone}>{zone_option(zone).label}</option>
+        }
+      </select>
+      <small>"A night is over at midnight here."</small>
+    </label>
+    <footer><button>"Save"</button></footer>
+  </form>
 }

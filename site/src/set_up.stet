@@ -41,4 +41,4 @@ pub view ZoneField(initial: Str) {
   </div>
 }
 
-fn zone_option(name: Str) -> Option { Option { value: name, label: name.replace("_", " ") } }
+pub fn zone_option(name: Str) -> Option { Option { value: name, label: name.replace("_", " ") } }

@@ -1,0 +1,64 @@
+// Who lives in a household, who organizes it, and moving out.
+import calls
+import server/backend { Tx, User }
+import ./access
+import ./access { Housemate }
+import ./invitations
+import ./state { Home, State }
+
+pub data Person { key id: Text, name: Text, is_organizer: Bool, is_me: Bool }
+
+pub fn people(db: State, me: Housemate) -> List<Person> {
+  access.housemate_ids(db, me)
+    .map(id => Person {
+      id,
+      name: db.name_of(id),
+      is_organizer: db.organizes(id, me.household_id()),
+      is_me: id == me.id,
+    })
+    .sorted_by(person => person.name.lower_ascii())
+}
+
+export query list(user: User, db: State) -> List<Person> {
+  people(db, access.housemate(db, user.id))
+}
+
+// The caller becomes an ordinary housemate.
+export mutation make_organizer(edit db: State, edit tx: Tx, id: Text) {
+  me = access.organizer(db, tx.user_id)
+  access.check_lives_with(db, me, id)
+  db.homes.put(me.id, Home { household_id: me.household_id(), is_organizer: false })
+  db.homes.put(id, Home { household_id: me.household_id(), is_organizer: true })
+}
+
+export mutation remove(edit db: State, edit tx: Tx, id: Text) {
+  me = access.organizer(db, tx.user_id)
+  access.check_lives_with(db, me, id)
+  move_out(edit db, edit tx, me, id)
+}
+
+export mutation leave(edit db: State, edit tx: Tx) {
+  me = access.housemate(db, tx.user_id)
+  if me.is_organizer and db.housemate_count(me.household_id()) == 1 {
+    delete_household(edit db, me)
+  } else {
+    move_out(edit db, edit tx, me, me.id)
+  }
+}
+
+fn move_out(edit db: State, edit tx: Tx, me: Housemate, leaver_id: Str) {
+  if db.organizes(leaver_id, me.household_id()) {
+    fail calls.invalid("Make someone else the organizer before you leave.")
+  }
+
+  db.homes.remove(leaver_id)
+
+  // Otherwise they could let themselves back in, with the link that they joined by.
+  invitations.renew(edit db, edit tx, me)
+}
+
+fn delete_household(edit db: State, me: Housemate) {
+  db.homes.remove(me.id)
+  db.households.remove(me.household_id())
+  db.invitations.remove(me.household_id())
+}
