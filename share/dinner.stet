@@ -1,5 +1,6 @@
 // One night's dinner. It's saved in this form, and every housemate is sent all of it, so don't add
 // anything that they mustn't see.
+import json { Json }
 import ./days { Day }
 import ./pot { KeepingDays, Portions }
 
@@ -20,6 +21,8 @@ pub data Claim { dish_id: Text, dish_name: Text, portions: Portions }
 
 // Each claim is under the day that its dish is cooked.
 pub data Dinner { cook_id: Text, dish: Dish? = none, claims: Map<Day, Claim> = Map() }
+
+pub Dinner is Json
 
 // How many portions this dinner claims of the dish that's cooked on `day`.
 pub fn Dinner.wanted_of(self, day: Day, dish_id: Str) -> Portions {

@@ -2,6 +2,9 @@
 // these functions, and don't test the user themselves.
 import calls
 import server/private_rows { Reader }
+import ../share/days { Day }
+import ../share/plan { Plan }
+import ../share/pot { max_keeping_days }
 import ./state { Household, State }
 
 // A user who lives in a household. Only `housemate` makes one, so a query can't skip the check.
@@ -75,4 +78,73 @@ pub fn invitation(db: State, code: Str) -> Invitation? {
   stored = try db.households.get(household_id)
   household_name = (try stored.read(private_rows.read_as(household_id))).name
   Invitation { household_id, household_name }
+}
+
+// ## The plan
+
+pub const max_days_ahead = 365
+
+// Returns the dinners from `first` to `last`, with those that they can share portions with, and
+// with all that decides how those turn out.
+pub fn plan_around(db: State, me: Housemate, first: Day, last: Day) -> Plan {
+  (id, margin) = (me.household_id(), 2 * max_keeping_days)
+  var nearby = Plan {}
+  for row in db.dinners.all().from((id, first - margin)).through((id, last + margin)) {
+    stored = row.value()
+    nearby.dinners[row.key().1] = stored.read(me.reader) else panic("a household owns its dinners")
+  }
+
+  nearby
+}
+
+// To `cook` is to add a dish, call it off or claim portions. To `correct` is to edit a dish.
+pub type NightAction = volunteer | assign | free | cook | correct
+
+type Timing = passed | open | too_far
+type Holder = nobody | me | someone_else
+
+// Gives the reason why an action is refused. The first row that matches wins.
+table night_rules(action: NightAction, timing: Timing, holder: Holder, is_organizer: Bool) -> Str? {
+  :correct          | _        | :me     | _     => none
+  _                 | :passed  | _       | _     => "That night has passed."
+  _                 | :too_far | :nobody | _     => "You can only plan up to a year ahead."
+  :volunteer        | _        | :nobody | _     => none
+  :volunteer        | _        | _       | _     => "Someone has already taken that night."
+  :free             | _        | :nobody | _     => "That night is already free."
+  _                 | _        | :me     | _     => none
+  :cook or :correct | _        | _       | _     => "Only that night's cook can change its dinner."
+  _                 | _        | _       | true  => none
+  _                 | _        | _       | false => "That isn't your night, so ask the organizer."
+}
+
+fn night_refusal(me: Housemate, action: NightAction, nearby: Plan, day: Day, today: Day) -> Str? {
+  timing: Timing = if day < today {
+    :passed
+  } else if day > today + max_days_ahead {
+    :too_far
+  } else {
+    :open
+  }
+
+  holder: Holder = match nearby.dinners.get(day) {
+    some(held) => if held.cook_id == me.id { :me } else { :someone_else }
+    none => :nobody
+  }
+
+  night_rules(action, timing, holder, me.is_organizer)
+}
+
+// The page is sent this, so it offers only what the server would allow.
+pub fn night_actions(me: Housemate, nearby: Plan, day: Day, today: Day) -> List<NightAction> {
+  NightAction.all.filter(action => night_refusal(me, action, nearby, day, today) is none)
+}
+
+// Returns the plan around `day`, if `me` may do `action` to that night.
+pub fn plan_for(db: State, me: Housemate, action: NightAction, day: Day, now: Moment) -> Plan {
+  nearby = plan_around(db, me, day, day)
+  if night_refusal(me, action, nearby, day, household(db, me).today(now)) is some(reason) {
+    fail calls.forbidden(reason)
+  }
+
+  nearby
 }

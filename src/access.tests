@@ -6,6 +6,8 @@ import ./households { founder }
 import ./housemates { id_of }
 import ./invitations { moved_in }
 import ./main { play }
+import ./nights { seen_night }
+import ./weeks { friday }
 
 // This finds each export by itself, and fails if one household can see or change another's data.
 test "each route keeps households apart" with scenarios {
@@ -25,6 +27,8 @@ fn set_up_household(name: Str) -> Customer {
   moved_in(host, "guest-{name}").send(Server.housemates.leave())
   (leaver, evicted) = (moved_in(host, "left-{name}"), moved_in(host, "evicted-{name}"))
   _ = host.send(Server.invitations.household_name(host.send(Server.invitations.code())))
+  host.send(Server.nights.assign(seen_night(host, friday), id_of(host)))
+  host.send(Server.nights.free(seen_night(host, friday)))
   Customer {
     people: [copy host, moved_in(host, "mate-{name}")],
     refused: [(signed_out, "/_calls/account/my_name")],

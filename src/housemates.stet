@@ -51,6 +51,12 @@ fn move_out(edit db: State, edit tx: Tx, me: Housemate, leaver_id: Str) {
     fail calls.invalid("Make someone else the organizer before you leave.")
   }
 
+  today = access.household(db, me).today(tx.now)
+  plan = access.plan_around(db, me, today, today + access.max_days_ahead)
+  for day, dinner in plan.dinners {
+    if day >= today and dinner.cook_id == leaver_id { db.dinners.remove((me.household_id(), day)) }
+  }
+
   db.homes.remove(leaver_id)
 
   // Otherwise they could let themselves back in, with the link that they joined by.
@@ -61,4 +67,5 @@ fn delete_household(edit db: State, me: Housemate) {
   db.homes.remove(me.id)
   db.households.remove(me.household_id())
   db.invitations.remove(me.household_id())
+  _ = db.dinners.remove_range(:under(me.household_id()))
 }

@@ -6,8 +6,10 @@ import ./account_mail
 import ./households
 import ./housemates
 import ./invitations
+import ./nights
 import ./reset
 import ./state { database }
+import ./weeks
 
 // To keep one user from filling the server, add `calls_per_tenant` (`stet doc OVERLOAD`).
 pub fn config() -> http.Config {
@@ -22,7 +24,9 @@ pub fn add(edit router: backend.Router) {
   households.add_routes(edit router)
   housemates.add_routes(edit router)
   invitations.add_routes(edit router)
+  nights.add_routes(edit router)
   reset.add_routes(edit router)
+  weeks.add_routes(edit router)
   backend.add_sign_out(edit router, database)
   router.background(() => account_mail.send_codes(database))
   router.background(() => account_mail.send_links(database))

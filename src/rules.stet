@@ -8,7 +8,7 @@ pub State is saved_state.Stored {
 
   fn rules(before: State, after: State, edit tx: saved_state.Tx) {
     // A new table won't compile until it's listed here.
-    State { names, homes, households, invitations } = after
+    State { names, homes, households, dinners, invitations } = after
 
     is_own_name = names.all_changes(before.names, (id, _, _) => id == tx.user_id)
     tx.guard_rule("nobody can set someone else's name", is_own_name)
@@ -33,6 +33,25 @@ pub State is saved_state.Stored {
     })
 
     tx.guard_rule("only the organizer can remove or promote a housemate", is_fair_move)
+
+    by_housemate = dinners.all_changes(before.dinners, ((id, _), _, new_row) => {
+      before.lives_in(tx.user_id, id) and (new_row is none or new_row?.owner == id)
+    })
+
+    kept_apart = tx.keeps_rule("only its own housemates can change a plan", by_housemate)
+    proved require kept_apart
+
+    by_cook = dinners.all_changes(before.dinners, ((id, day), _, _) => {
+      may_change(before, tx.user_id, id, before.dinner(id, day), after.dinner(id, day))
+    })
+
+    tx.guard_rule("a dinner is its cook's, though the organizer can say who that is", by_cook)
+
+    is_past_kept = dinners.all_changes(
+      before.dinners,
+      ((id, day), _, _) => keeps_past(before, after, id, day, tx.now),
+    )
+    tx.guard_rule("a night that has passed keeps its cook and its claims", is_past_kept)
   }
 
   fn invariants(before: State, after: State, edit checks: saved_state.Checks) {
@@ -62,4 +81,29 @@ fn has_one_organizer(db: State, home: Home?) -> Bool {
   id = home?.household_id else return true
   if not db.households.has(id) { return db.housemate_count(id) == 0 }
   db.homes.count_by(it => it.organized, id) == 1
+}
+
+// ## Dinners
+
+fn State.dinner(self, household_id: Str, day: Day) -> Dinner? {
+  stored = try @dinners.get((household_id, day))
+  stored.read(private_rows.read_as(household_id))
+}
+
+fn may_change(before: State, user_id: Str, household_id: Str, was: Dinner?, now: Dinner?) -> Bool {
+  if was?.cook_id == user_id or (was is none and now?.cook_id == user_id) { return true }
+  if not before.organizes(user_id, household_id) { return false }
+  changed = now else return true
+  changed == Dinner { ..(was else Dinner { cook_id: "" }), cook_id: changed.cook_id }
+}
+
+fn keeps_past(before: State, after: State, household_id: Str, day: Day, now: Moment) -> Bool {
+  // A household that's deleted takes its past with it.
+  stored = after.households.get(household_id) else return true
+  today = stored.read(private_rows.read_as(household_id))?.today(now) else return false
+  if day >= today { return true }
+
+  was = before.dinner(household_id, day) else return false
+  changed = after.dinner(household_id, day) else return false
+  changed.cook_id == was.cook_id and changed.claims == was.claims
 }

@@ -2,10 +2,13 @@
 // the reply is sent. rules.stet has the rules that every change has to follow.
 part rules
 
+import tzdata
 import server/members
 import server/private_rows { Private }
 import server/saved_state
 import server/store
+import ../share/days { Day }
+import ../share/dinner { Dinner }
 
 // A form shows the message that follows each `where`.
 pub type UserName = Text
@@ -16,6 +19,11 @@ pub type HouseholdName = Text
 
 // `zone` is a time zone's name, and decides when a night has passed.
 pub data Household { name: HouseholdName, zone: Text }
+
+pub fn Household.today(self, now: Moment) -> Day {
+  local = tzdata.load(@zone) else panic("a zone is checked before it's saved")
+  local.to_local(now).date.day_number()
+}
 
 // Where one person lives.
 pub data Home { household_id: Text, is_organizer: Bool }
@@ -39,9 +47,10 @@ pub InvitationIndexes is store.Indexes<Text, Private<Text>> {
 
 // A private row's owner is its household.
 pub type State {
-  pub names: store.Table<Text, UserName> = store.Table(),                           // by user id
+  pub names: store.Table<Text, UserName> = store.Table(),  // by user id
   pub homes: store.Table<Text, Home, store.InMemory, HomeIndexes> = store.Table(),  // by user id
-  pub households: store.Table<Text, Private<Household>> = store.Table(),            // by id
+  pub households: store.Table<Text, Private<Household>> = store.Table(),  // by id
+  pub dinners: store.Table<(Text, Day), Private<Dinner>> = store.Table(),  // by household and day
 
   // The code in each household's link.
   pub invitations: store.Table<Text, Private<Text>, store.InMemory, InvitationIndexes> =
@@ -69,4 +78,8 @@ pub fn State.organizes(self, user_id: Str, household_id: Str) -> Bool {
 
 pub fn State.housemate_count(self, household_id: Str) -> Int {
   @homes.count_by(it => it.household, household_id)
+}
+
+pub fn State.put_dinner(edit self, household_id: Str, day: Day, take planned: Dinner) {
+  @dinners.put((household_id, day), Private(household_id, planned))
 }

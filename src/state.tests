@@ -1,10 +1,13 @@
 // These tests break each rule in rules.stet on purpose. The mutations never do, so nothing else
 // would notice if a rule were weakened or removed.
 
+import ../share/dinner { Details, Dish }
+
+const stew = Dish { id: "stew", details: Details { name: "Stew", spare: 3, keeps: 2 } }
 const housemate = Home { household_id: "elm", is_organizer: false }
 const organizer = Home { household_id: "elm", is_organizer: true }
 
-// Ann organizes Elm, where Bo and Cy live too. Mal organizes Oak.
+// Ann organizes Elm, where Bo and Cy live too, and Mal organizes Oak. Today is day 0.
 fn two_households() -> State {
   var db = State {}
   for id in ["elm", "oak"] {
@@ -15,6 +18,7 @@ fn two_households() -> State {
   db.homes.put("bo", housemate)
   db.homes.put("cy", housemate)
   db.homes.put("mal", Home { household_id: "oak", is_organizer: true })
+  for day in [-1, 1] { db.put_dinner("elm", day, Dinner { cook_id: "bo" }) }
   db
 }
 
@@ -55,4 +59,22 @@ test "a household has one organizer, who lives in it" {
 
 test "a housemate who isn't leaving can't replace the link" {
   expect allowed(db => db.invitations.put("elm", Private("elm", Text("code")))) == ["ann"]
+}
+
+test "only its own housemates can change a plan" {
+  expect not allowed(db => db.put_dinner("elm", 9, Dinner { cook_id: "mal" })).has("mal")
+  expect allowed(db => db.dinners.put(("elm", 9), Private("oak", Dinner { cook_id: "ann" })))
+    .is_empty()
+}
+
+test "a dinner is its cook's, though the organizer can say who that is" {
+  expect allowed(db => db.put_dinner("elm", 1, Dinner { cook_id: "bo", dish: stew })) == ["bo"]
+  expect allowed(db => db.put_dinner("elm", 1, Dinner { cook_id: "cy" })) == ["ann", "bo"]
+  expect allowed(db => db.dinners.remove(("elm", 1))) == ["ann", "bo"]
+  expect allowed(db => db.put_dinner("elm", 0, Dinner { cook_id: "cy" })) == ["ann", "cy"]
+}
+
+test "a night that has passed keeps its cook" {
+  expect allowed(db => db.put_dinner("elm", each(-1, -9), Dinner { cook_id: "cy" })).is_empty()
+  expect allowed(db => db.dinners.remove(("elm", -1))).is_empty()
 }

@@ -1,0 +1,107 @@
+import server/scenarios { TestClient, wait }
+import ./households { founder }
+import ./housemates { id_of }
+import ./invitations { three_housemates }
+import ./main { play }
+import ./weeks { friday, march, monday, thursday, tuesday, wednesday, week_of }
+
+with scenarios
+
+pub fn seen_night(client: TestClient, date: time.Date) -> Seen<Night> {
+  Seen.of(Night(week_of(client, date).plan, date.day_number()))
+}
+
+// The week's cooks from Monday on, with a dash for a free night.
+fn cooks(client: TestClient, date: time.Date = monday) -> Text {
+  week = week_of(client, date)
+  names: List<Text> = List.filled_by(7, i => {
+    week.cook_names.get(week.plan.dinners.get(week.monday + i)?.cook_id else "") else "-"
+  })
+
+  names.join(" ")
+}
+
+test "a night goes to whoever takes it first" {
+  play(() => {
+    (_, bo, cy) = three_housemates()
+    bo.send(Server.nights.volunteer(tuesday))
+    expect cy.send(Server.nights.volunteer(tuesday)) fails e
+      and e.message == "Someone has already taken that night."
+    expect cooks(cy) == "- Bo - - - - -"
+  })
+}
+
+test "only the organizer gives out a free night, and only to a housemate" {
+  play(() => {
+    (ann, bo, cy) = three_housemates()
+    to_cy = Server.nights.assign(seen_night(ann, monday), id_of(cy))
+    to_stranger = Server.nights.assign(seen_night(ann, monday), id_of(founder("Mal")))
+    expect bo.send(to_cy) fails e and e.kind is :forbidden
+    expect ann.send(to_stranger) fails e and e.kind is :not_found
+    ann.send(to_cy)
+    expect cooks(ann) == "Cy - - - - - -"
+    expect ann.send(to_cy) fails e and e.code == "changed_elsewhere"
+  })
+}
+
+test "only its cook or the organizer can hand over a night or free it" {
+  play(() => {
+    (ann, bo, cy) = three_housemates()
+    for date in [monday, tuesday] { bo.send(Server.nights.volunteer(date)) }
+    allowed = if each(true, false) { ann } else { bo }
+    for call in [
+      Server.nights.assign(seen_night(cy, monday), id_of(cy)),
+      Server.nights.free(seen_night(cy, tuesday)),
+    ] {
+      expect cy.send(call) fails e and e.kind is :forbidden
+      allowed.send(call)
+    }
+
+    expect cooks(cy) == "Cy - - - - - -"
+  })
+}
+
+test "a night is open from a year before it until its midnight" {
+  play(() => {
+    ann = founder("Ann")
+    ann.send(Server.nights.volunteer(days.date(monday.day_number() + 365)))
+    for too_far in [
+      days.date(monday.day_number() + 366),
+      time.Date { year: 9999, month: 12, day: 31 },
+    ] {
+      expect ann.send(Server.nights.volunteer(too_far)) fails e
+        and e.message.contains("a year ahead")
+    }
+
+    wait(14h)
+    ann.send(Server.nights.volunteer(monday))
+    wait(1h)
+    expect ann.send(Server.nights.free(seen_night(ann, monday))) fails e
+      and e.message == "That night has passed."
+  })
+}
+
+test "a leaver's coming nights are freed, and their past ones stay" {
+  play(() => {
+    (ann, bo, cy) = three_housemates()
+    for date in [monday, tuesday, march(30)] { bo.send(Server.nights.volunteer(date)) }
+    cy.send(Server.nights.volunteer(friday))
+    wait(24h)
+    bo.send(Server.housemates.leave())
+    expect cooks(ann) == "Bo - - - Cy - -" and cooks(ann, march(30)) == "- - - - - - -"
+  })
+}
+
+test "repeating last week's cooks skips taken nights, and people who have left" {
+  play(() => {
+    (ann, bo, cy) = three_housemates()
+    cy.send(Server.nights.volunteer(monday))
+    for date in [wednesday, thursday] { bo.send(Server.nights.volunteer(date)) }
+    ann.send(Server.nights.volunteer(march(11)))
+    wait(24h)
+    cy.send(Server.housemates.leave())
+    expect bo.send(Server.nights.repeat_cooks(march(8))) fails e and e.kind is :forbidden
+    expect ann.send(Server.nights.repeat_cooks(march(8))) == 1
+    expect cooks(ann, march(8)) == "- - Bo Ann - - -"
+  })
+}

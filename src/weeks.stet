@@ -1,0 +1,44 @@
+// Everything that the page needs to draw one week.
+import calls
+import time
+import server/backend { Now, User }
+import ../share/days { Day }
+import ../share/plan { Plan }
+import ./access
+import ./access { NightAction }
+import ./housemates { Person }
+import ./state { State }
+
+// `plan` reaches into the weeks on either side, since portions carry over. `cook_names` is by id,
+// and includes cooks who have since left. `allowed` is what the user may do on each of the nights.
+pub data Week {
+  monday: Day,
+  today: Day,
+  plan: Plan,
+  people: List<Person>,
+  cook_names: Map<Text, Text>,
+  allowed: Map<Day, List<NightAction>>,
+}
+
+// Returns the week that has `date` in it, or else today. It's none if the user has no household.
+export query around(user: User, db: State, now: Now, date: time.Date?) -> Week? {
+  if date is some(asked) and not (2000 <= asked.year < 3000) {
+    fail calls.not_found("There's no such week.")
+  }
+
+  if not db.homes.has(user.id) { return none }
+
+  me = access.housemate(db, user.id)
+  today = access.household(db, me).today(now)
+  monday = days.monday_of(date?.day_number() else today)
+  nearby = access.plan_around(db, me, monday, monday + 6)
+  nights = List.filled_by(7, i => monday + i)
+  Week {
+    monday,
+    today,
+    plan: nearby,
+    people: housemates.people(db, me),
+    cook_names: Map.of(nearby.dinners.values(), it => (it.cook_id, db.name_of(it.cook_id))),
+    allowed: Map.of(nights, day => (day, access.night_actions(me, nearby, day, today))),
+  }
+}
