@@ -8,11 +8,14 @@ import ../../src/invitations
 import ./layout { Shell }
 
 pub view InvitationCard() {
-  var origin = window.location.origin
+  var origin = ""
   live code = Server.invitations.code()
 
   // A browser doesn't send what follows the # to any server, so the code stays out of access logs.
   live link = @code.map(secret => "{@origin}/join#{secret}") else ""
+
+  // Only a browser knows this, and a server may draw the view too.
+  task find_origin { @origin = window.location.origin }
 
   fn copy_link() {
     if await Clipboard.write(@link) {
