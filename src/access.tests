@@ -1,13 +1,15 @@
 import server/access_test { Customer }
-import server/scenarios { anonymous }
+import server/scenarios { TestClient, anonymous }
 import server/two_worlds
+import ../share/dinner { Details, DishName }
 import ./account { joined }
+import ./dishes { cook, resize }
 import ./households { founder }
 import ./housemates { id_of }
 import ./invitations { moved_in }
 import ./main { play }
 import ./nights { seen_night }
-import ./weeks { friday }
+import ./weeks { friday, monday }
 
 // This finds each export by itself, and fails if one household can see or change another's data.
 test "each route keeps households apart" with scenarios {
@@ -27,8 +29,7 @@ fn set_up_household(name: Str) -> Customer {
   moved_in(host, "guest-{name}").send(Server.housemates.leave())
   (leaver, evicted) = (moved_in(host, "left-{name}"), moved_in(host, "evicted-{name}"))
   _ = host.send(Server.invitations.household_name(host.send(Server.invitations.code())))
-  host.send(Server.nights.assign(seen_night(host, friday), id_of(host)))
-  host.send(Server.nights.free(seen_night(host, friday)))
+  plan_some_dinners(host, DishName.of("{name} pie") else panic("that name is too long"))
   Customer {
     people: [copy host, moved_in(host, "mate-{name}")],
     refused: [(signed_out, "/_calls/account/my_name")],
@@ -37,6 +38,16 @@ fn set_up_household(name: Str) -> Customer {
       (copy evicted, host.new_call(Server.housemates.remove(id_of(evicted)))),
     ],
   }
+}
+
+// These calls need arguments that agree, which the test can't make up.
+fn plan_some_dinners(host: TestClient, dish_name: DishName) {
+  cook(host, monday, dish_name)
+  resize(host, monday, 6)
+  host.send(Server.nights.assign(seen_night(host, friday), id_of(host)))
+  host.send(Server.dishes.add(friday, Details { name: dish_name }))
+  host.send(Server.dishes.call_off(seen_night(host, friday)))
+  host.send(Server.nights.free(seen_night(host, friday)))
 }
 
 // This plays a scene twice, changing only a secret, and fails if any route then sends an outsider
@@ -50,6 +61,23 @@ test "a stranger can't tell where a household is, even with its link" with scena
       outsiders: [mal, anonymous()],
       () => ann.post_call(Server.households.set_up("Elm Street", zone: "Europe/Oslo")),
       () => ann.post_call(Server.households.set_up("Elm Street", zone: "Europe/Rome")),
+    )
+  })
+}
+
+test "neither a stranger nor a former housemate can tell what's for dinner" with scenarios {
+  set_time_limit(5m)
+  two_worlds.run(play, worlds => {
+    ann = founder("Ann")
+    bo = moved_in(ann, "Bo")
+    bo.send(Server.housemates.leave())
+    bo.send(Server.households.set_up("Bo's flat"))
+    ann.send(Server.nights.volunteer(monday))
+    _ = worlds.secretly_either(
+      owner: ann,
+      outsiders: [bo, founder("Mal"), anonymous()],
+      () => ann.post_call(Server.dishes.add(monday, Details { name: "Roast", spare: 4 })),
+      () => ann.post_call(Server.dishes.add(monday, Details { name: "Toast" })),
     )
   })
 }
