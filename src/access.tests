@@ -3,13 +3,14 @@ import server/scenarios { TestClient, anonymous }
 import server/two_worlds
 import ../share/dinner { Details, DishName }
 import ./account { joined }
+import ./claims { use }
 import ./dishes { cook, resize }
 import ./households { founder }
 import ./housemates { id_of }
 import ./invitations { moved_in }
 import ./main { play }
 import ./nights { seen_night }
-import ./weeks { friday, monday }
+import ./weeks { friday, monday, tuesday }
 
 // This finds each export by itself, and fails if one household can see or change another's data.
 test "each route keeps households apart" with scenarios {
@@ -44,6 +45,8 @@ fn set_up_household(name: Str) -> Customer {
 fn plan_some_dinners(host: TestClient, dish_name: DishName) {
   cook(host, monday, dish_name)
   resize(host, monday, 6)
+  cook(host, tuesday, dish_name)
+  use(host, monday, tuesday, 2)
   host.send(Server.nights.assign(seen_night(host, friday), id_of(host)))
   host.send(Server.dishes.add(friday, Details { name: dish_name }))
   host.send(Server.dishes.call_off(seen_night(host, friday)))

@@ -3,6 +3,7 @@ import server/backend
 import server/http
 import ./account
 import ./account_mail
+import ./claims
 import ./dishes
 import ./households
 import ./housemates
@@ -22,6 +23,7 @@ pub fn config() -> http.Config {
 // A file's add_routes serves its queries and mutations.
 pub fn add(edit router: backend.Router) {
   account.add_routes(edit router)
+  claims.add_routes(edit router)
   dishes.add_routes(edit router)
   households.add_routes(edit router)
   housemates.add_routes(edit router)

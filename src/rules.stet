@@ -52,6 +52,15 @@ pub State is saved_state.Stored {
       ((id, day), _, _) => keeps_past(before, after, id, day, tx.now),
     )
     tx.guard_rule("a night that has passed keeps its cook and its claims", is_past_kept)
+
+    are_claims_met = dinners.all_changes(before.dinners, ((id, day), _, _) => {
+      new_claims_are_met(before, after, id, day)
+    })
+
+    tx.guard_rule(
+      "a new claim is for portions that are cooked, still good and unclaimed",
+      are_claims_met,
+    )
   }
 
   fn invariants(before: State, after: State, edit checks: saved_state.Checks) {
@@ -106,4 +115,30 @@ fn keeps_past(before: State, after: State, household_id: Str, day: Day, now: Mom
   was = before.dinner(household_id, day) else return false
   changed = after.dinner(household_id, day) else return false
   changed.cook_id == was.cook_id and changed.claims == was.claims
+}
+
+// ## Claims
+// These don't use share/pot.stet or share/plan.stet, so a slip in those can't get past them.
+
+fn new_claims_are_met(before: State, after: State, household_id: Str, to: Day) -> Bool {
+  changed = after.dinner(household_id, to) else return true
+  changed.claims.all((from, held) => {
+    held.portions <= before.wanted(household_id, from, to, held.dish_id)
+      or after.can_feed(household_id, from, to, held.dish_id)
+  })
+}
+
+// Whether the dish is good on `to`, and has enough for every dinner that it's good for.
+fn State.can_feed(self, household_id: Str, from: Day, to: Day, dish_id: Str) -> Bool {
+  source = @dinner(household_id, from) else return false
+  dish = source.dish else return false
+  claimed = [1, 2, 3, 4, 5, 6, 7].sum(age => {
+    if age <= dish.details.keeps { @wanted(household_id, from, from + age, dish_id) } else { 0 }
+  })
+
+  dish.id == dish_id and from < to <= from + dish.details.keeps and claimed <= dish.details.spare
+}
+
+fn State.wanted(self, household_id: Str, from: Day, to: Day, dish_id: Str) -> Int {
+  @dinner(household_id, to)?.wanted_of(from, dish_id) else 0
 }

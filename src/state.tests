@@ -1,7 +1,8 @@
 // These tests break each rule in rules.stet on purpose. The mutations never do, so nothing else
 // would notice if a rule were weakened or removed.
 
-import ../share/dinner { Details, Dish }
+import ../share/dinner { Claim, Details, Dish }
+import ../share/pot { Portions }
 
 const stew = Dish { id: "stew", details: Details { name: "Stew", spare: 3, keeps: 2 } }
 const housemate = Home { household_id: "elm", is_organizer: false }
@@ -19,7 +20,15 @@ fn two_households() -> State {
   db.homes.put("cy", housemate)
   db.homes.put("mal", Home { household_id: "oak", is_organizer: true })
   for day in [-1, 1] { db.put_dinner("elm", day, Dinner { cook_id: "bo" }) }
+  db.put_dinner("elm", 3, Dinner { cook_id: "ann", dish: stew })
+  db.put_dinner("elm", 5, claiming_stew("bo", 2))
   db
+}
+
+fn claiming_stew(cook_id: Str, portions: Portions, dish_id: Str = "stew") -> Dinner {
+  var planned = Dinner { cook_id }
+  planned.claims[3] = Claim { dish_id, dish_name: "Stew", portions }
+  planned
 }
 
 // Returns those whom the rules let make this edit. Zed has no household.
@@ -77,4 +86,13 @@ test "a dinner is its cook's, though the organizer can say who that is" {
 test "a night that has passed keeps its cook" {
   expect allowed(db => db.put_dinner("elm", each(-1, -9), Dinner { cook_id: "cy" })).is_empty()
   expect allowed(db => db.dinners.remove(("elm", -1))).is_empty()
+}
+
+test "a new claim is for portions that are cooked, still good and unclaimed" {
+  expect allowed(db => db.put_dinner("elm", 4, claiming_stew("cy", 1))) == ["cy"]
+  expect allowed(db => db.put_dinner("elm", 4, claiming_stew("cy", 2))).is_empty()
+  expect allowed(db => db.put_dinner("elm", 4, claiming_stew("cy", 1, dish_id: "fish"))).is_empty()
+  for day in [2, 6] {
+    expect allowed(db => db.put_dinner("elm", day, claiming_stew("cy", 1))).is_empty()
+  }
 }

@@ -1,0 +1,151 @@
+import tasks
+import time
+import server/scenarios { TestClient, kill, start, wait }
+import ./dishes { cook, resize }
+import ./households { founder }
+import ./invitations { moved_in, three_housemates }
+import ./main { play }
+import ./nights { seen_night }
+import ./weeks { friday, march, monday, sunday, thursday, tuesday, wednesday, week_of }
+
+with scenarios
+
+fn seen_offer(client: TestClient, from: time.Date, to: time.Date) -> Seen<Offer> {
+  Seen.of(Offer(week_of(client, to).plan, from.day_number(), to.day_number()))
+}
+
+pub fn use(client: TestClient, from: time.Date, to: time.Date, portions: Portions) {
+  client.send(Server.claims.set(seen_offer(client, from, to), portions))
+}
+
+// Ann's roast on Monday leaves 6 portions, for 3 days. Cy claims 3 for Thursday's soup, and then Bo
+// claims 2 for Tuesday's tacos.
+pub fn roast_week() -> (TestClient, TestClient, TestClient) {
+  (ann, bo, cy) = three_housemates()
+  cook(ann, monday, "Roast", spare: 6)
+  cook(cy, thursday, "Soup")
+  use(cy, monday, thursday, 3)
+  cook(bo, tuesday, "Tacos")
+  use(bo, monday, tuesday, 2)
+  (ann, bo, cy)
+}
+
+// How many portions Tuesday and Thursday are short by.
+fn shortages(client: TestClient) -> (Int, Int) {
+  saved = week_of(client, monday).plan
+  (saved.short_by(tuesday.day_number()), saved.short_by(thursday.day_number()))
+}
+
+test "four cooks race for the last portion, and exactly one gets it" {
+  play(() => {
+    simulate(only: [], () => {
+      ann = founder("Ann")
+      cook(ann, monday, "Roast", spare: 1, keeps: 4)
+      dates = [tuesday, wednesday, thursday, friday]
+      cooks = ["Bo", "Cy", "Di", "Ed"].map(name => moved_in(ann, name))
+      for i, date in dates { cook(cooks[i], date, "Hash") }
+      claims = dates.map(date => Server.claims.set(seen_offer(ann, monday, date), 1))
+
+      replies = tasks.map_index(4, i => cooks[i].post_call(claims[i]))
+      expect replies.count(reply => reply.status() == 200) == 1
+      expect replies.count(reply => reply.contains("no spare portions left")) == 3
+      expect week_of(ann).plan.transfers_from(monday.day_number()).size == 1
+    })
+  })
+}
+
+test "an earlier dinner can't claim what a later one already has, until that's given back" {
+  play(() => {
+    (_, bo, cy) = roast_week()
+    expect use(bo, monday, tuesday, 4) fails e
+      and e.message == "You can claim at most 3 portions of that."
+    if each(true, false) {
+      use(cy, monday, thursday, 0)
+    } else {
+      cy.send(Server.nights.free(seen_night(cy, thursday)))
+    }
+
+    use(bo, monday, tuesday, 6)
+    expect shortages(bo) == (0, 0)
+  })
+}
+
+test "portions can be claimed only after they're cooked, and while they keep" {
+  play(() => {
+    ann = founder("Ann")
+    for number in [6, 7, 8, 9, 10] { cook(ann, march(number), "Stew", spare: 9, keeps: 2) }
+    for too_early in [march(6), sunday] {
+      expect use(ann, sunday, too_early, 1) fails e and e.message.contains("after the night")
+    }
+
+    use(ann, sunday, march(8), 1)
+    use(ann, sunday, march(9), 1)
+    expect use(ann, sunday, march(10), 1) fails e
+      and e.message == "Those portions won't keep that long."
+  })
+}
+
+test "only a night's cook can change its claims, and only until it has passed" {
+  play(() => {
+    (ann, bo, cy) = roast_week()
+    for other in [ann, cy] {
+      expect use(other, monday, tuesday, 0) fails e and e.kind is :forbidden
+    }
+
+    wait(48h)
+    expect use(bo, monday, tuesday, 0) fails e and e.message == "That night has passed."
+  })
+}
+
+test "when a cook makes less the latest dinner is short first, and more makes it whole" {
+  play(() => {
+    (ann, _, _) = roast_week()
+    for (spare, expected) in [(5, (0, 0)), (4, (0, 1)), (1, (1, 3)), (5, (0, 0))] {
+      resize(ann, monday, spare)
+      expect shortages(ann) == expected
+    }
+  })
+}
+
+test "a correction can't take back portions that have been eaten" {
+  play(() => {
+    (ann, _, _) = roast_week()
+    wait(72h)
+    expect resize(ann, monday, 1) fails e
+      and e.message == "Tuesday's dinner has already used those portions."
+    resize(ann, monday, 2)
+    expect shortages(ann) == (0, 3)
+  })
+}
+
+test "a dish isn't called off, or claimed, from a screen that's out of date" {
+  play(() => {
+    (ann, bo, cy) = roast_week()
+    (before_claim, of_roast) = (seen_night(ann, monday), seen_offer(cy, monday, thursday))
+    use(bo, monday, tuesday, 3)
+    expect ann.send(Server.dishes.call_off(before_claim)) fails e and e.code == "changed_elsewhere"
+
+    ann.send(Server.nights.free(seen_night(ann, monday)))
+    cook(ann, monday, "Roast", spare: 9)
+    expect shortages(ann) == (3, 3)
+    expect cy.send(Server.claims.set(of_roast, 4)) fails e and e.code == "changed_elsewhere"
+    use(cy, monday, thursday, 4)
+    expect shortages(ann) == (3, 0)
+  })
+}
+
+test "a claim outlasts a restart, and sending it again doesn't undo a later one" {
+  play(() => {
+    (ann, bo, _) = roast_week()
+    (same_call, claiming) = (
+      bo.with_header("idempotency-key", "k1"),
+      Server.claims.set(seen_offer(bo, monday, tuesday), 3),
+    )
+    same_call.send(claiming)
+    use(bo, monday, tuesday, 2)
+    kill()
+    start([])
+    same_call.send(claiming)
+    expect week_of(ann).plan.pot(monday.day_number()).unclaimed() == 1
+  })
+}
