@@ -28,3 +28,12 @@
 .sign-in-again > .row { order: -1 }
 .sign-in-again::backdrop { background: var(--background) }
 fieldset[name=code] { display: contents }
+
+/* Each weekday's portions have its color. Red and amber are kept for shortages and waste. */
+.weekday-1 { --day: light-dark(#2f7234, #86cf8b) }
+.weekday-2 { --day: light-dark(#2563b0, #8ab8f5) }
+.weekday-3 { --day: light-dark(#8a3fa8, #d5a0ec) }
+.weekday-4 { --day: light-dark(#0b7276, #63cfd2) }
+.weekday-5 { --day: light-dark(#7a5537, #d6b08e) }
+.weekday-6 { --day: light-dark(#5049c4, #aaa6f7) }
+.weekday-7 { --day: light-dark(#4f6275, #a9bbcc) }

@@ -6,7 +6,6 @@ import ../share/days { Day }
 import ../share/dinner { Details, Dinner, Dish }
 import ../share/night { Night }
 import ../share/plan { Plan }
-import ./access
 import ./access { Housemate }
 import ./state { State }
 

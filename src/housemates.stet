@@ -1,7 +1,6 @@
 // Who lives in a household, who organizes it, and moving out.
 import calls
 import server/backend { Tx, User }
-import ./access
 import ./access { Housemate }
 import ./invitations
 import ./state { Home, State }

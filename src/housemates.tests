@@ -1,7 +1,6 @@
 import calls { Edit }
 import test_tabs { css }
 import server/scenarios { TestClient, becomes_true, stored_rows }
-import ./households
 import ./households { Settings, founder }
 import ./invitations { three_housemates }
 import ./main { play }

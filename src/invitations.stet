@@ -2,7 +2,6 @@
 import calls
 import server/backend { Tx, User }
 import server/private_rows { Private }
-import ./access
 import ./access { Housemate }
 import ./state { Home, State }
 

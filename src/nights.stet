@@ -2,10 +2,11 @@
 import calls { Seen }
 import time
 import server/backend { Tx }
-import ../share/days
+import ../share/days { Day }
 import ../share/dinner { Dinner }
 import ../share/night { Night }
-import ./access
+import ../share/plan { Plan }
+import ./access { Housemate }
 import ./state { State }
 
 export mutation volunteer(edit db: State, edit tx: Tx, date: time.Date) {
@@ -33,22 +34,31 @@ export mutation free(edit db: State, edit tx: Tx, seen: Seen<Night>) {
   db.dinners.remove((me.household_id(), day))
 }
 
-// Gives each of a week's free nights to whoever had it the week before, if they still live here.
-// Returns how many that filled.
+// Fills the week that has `date` in it, and returns how many nights that was.
 export mutation repeat_cooks(edit db: State, edit tx: Tx, date: time.Date) -> Int {
   me = access.organizer(db, tx.user_id)
   today = access.household(db, me).today(tx.now)
   monday = days.monday_of(date.day_number())
-  plan = access.plan_around(db, me, monday - 7, monday + 6)
-  var filled = 0
+  cooks = cooks_to_repeat(db, me, access.plan_around(db, me, monday, monday + 6), monday, today)
+  for day, cook_id in cooks { db.put_dinner(me.household_id(), day, Dinner { cook_id }) }
+  cooks.size
+}
+
+// For each free night that `me` may give out, whoever had it the week before, if they still live
+// here.
+pub fn cooks_to_repeat(
+  db: State,
+  me: Housemate,
+  plan: Plan,
+  monday: Day,
+  today: Day,
+) -> Map<Day, Text> {
+  var cooks = Map<Day, Text>()
   for day in monday..monday + 7 {
     cook_id = plan.dinners.get(day - 7)?.cook_id else continue
-    is_open = access.night_actions(me, plan, day, today).has(:volunteer)
-    if is_open and db.lives_in(cook_id, me.household_id()) {
-      db.put_dinner(me.household_id(), day, Dinner { cook_id })
-      filled += 1
-    }
+    if plan.dinners.has(day) or not db.lives_in(cook_id, me.household_id()) { continue }
+    if access.night_actions(me, plan, day, today).has(:assign) { cooks[day] = cook_id }
   }
 
-  filled
+  cooks
 }

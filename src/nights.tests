@@ -1,9 +1,10 @@
+import test_tabs { css }
 import server/scenarios { TestClient, wait }
 import ./households { founder }
 import ./housemates { id_of }
 import ./invitations { three_housemates }
 import ./main { play }
-import ./weeks { friday, march, monday, thursday, tuesday, wednesday, week_of }
+import ./weeks { friday, march, monday, open_night, thursday, tuesday, wednesday, week_of }
 
 with scenarios
 
@@ -103,5 +104,41 @@ test "repeating last week's cooks skips taken nights, and people who have left" 
     expect bo.send(Server.nights.repeat_cooks(march(8))) fails e and e.kind is :forbidden
     expect ann.send(Server.nights.repeat_cooks(march(8))) == 1
     expect cooks(ann, march(8)) == "- - Bo Ann - - -"
+  })
+}
+
+// ## Through the page
+
+test "the organizer takes, gives out and frees nights, and repeats them next week" with test_tabs {
+  play(() => {
+    tab = three_housemates().0.open_tab("/")
+    for date in [monday, friday] {
+      open_night(tab, date)
+      tab.click("I'll cook")
+      tab.click("Close")
+    }
+
+    open_night(tab, wednesday)
+    for label in ["Choose a cook", "Give it to Cy", "Close"] { tab.click(label) }
+    open_night(tab, monday)
+    for label in ["Change cook", "Free this night", "Free it", "Close"] { tab.click(label) }
+    expect tab.texts(css(".night:not(.free) :is(.date, .name)")) == ["Wed 3", "Cy", "Fri 5", "Ann"]
+
+    tab.click("Later week")
+    expect tab.is_visible("Next week") and tab.is_visible("8 March to 14 March 2027")
+    tab.click("Same cooks as the week before")
+    expect tab.texts(css(".night:not(.free) :is(.date, .name)"))
+      == ["Wed 10", "Cy", "Fri 12", "Ann"]
+    expect not tab.is_visible("Same cooks as the week before")
+  })
+}
+
+test "a housemate is offered nothing on another's night, or on one that has passed" with test_tabs {
+  play(() => {
+    (ann, bo, _) = three_housemates()
+    ann.send(Server.nights.volunteer(monday))
+    for date in ["2027-03-01", "2027-02-28"] {
+      expect bo.open_tab("/?night={date}").count(css("dialog button:not([aria-label=Close])")) == 0
+    }
   })
 }

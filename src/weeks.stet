@@ -4,9 +4,9 @@ import time
 import server/backend { Now, User }
 import ../share/days { Day }
 import ../share/plan { Plan }
-import ./access
 import ./access { NightAction }
 import ./housemates { Person }
+import ./nights
 import ./state { State }
 
 // `plan` reaches into the weeks on either side, since portions carry over. `cook_names` is by id,
@@ -18,6 +18,7 @@ pub data Week {
   people: List<Person>,
   cook_names: Map<Text, Text>,
   allowed: Map<Day, List<NightAction>>,
+  may_repeat_cooks: Bool,
 }
 
 // Returns the week that has `date` in it, or else today. It's none if the user has no household.
@@ -32,13 +33,14 @@ export query around(user: User, db: State, now: Now, date: time.Date?) -> Week? 
   today = access.household(db, me).today(now)
   monday = days.monday_of(date?.day_number() else today)
   nearby = access.plan_around(db, me, monday, monday + 6)
-  nights = List.filled_by(7, i => monday + i)
+  its_days = List.filled_by(7, i => monday + i)
   Week {
     monday,
     today,
     plan: nearby,
     people: housemates.people(db, me),
     cook_names: Map.of(nearby.dinners.values(), it => (it.cook_id, db.name_of(it.cook_id))),
-    allowed: Map.of(nights, day => (day, access.night_actions(me, nearby, day, today))),
+    allowed: Map.of(its_days, day => (day, access.night_actions(me, nearby, day, today))),
+    may_repeat_cooks: nights.cooks_to_repeat(db, me, nearby, monday, today).size > 0,
   }
 }

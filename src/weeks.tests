@@ -1,3 +1,4 @@
+import test_tabs { BrowserTab, css }
 import server/scenarios { TestClient }
 import ./households { founder }
 import ./main { play }
@@ -15,6 +16,8 @@ pub const sunday = march(7)
 pub fn week_of(client: TestClient, date: time.Date? = none) -> Week {
   client.send(Server.weeks.around(date)) else panic("they have no household")
 }
+
+pub fn open_night(tab: BrowserTab, date: time.Date) { tab.click(css("[data-date='{date}']")) }
 
 test "today is the household's own" with scenarios {
   play(() => {

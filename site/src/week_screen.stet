@@ -1,10 +1,74 @@
-// The first screen.
-import ../../src/households
+// The first screen, which shows one week.
+import icons { Icon }
+import router
+import time
+import widgets/toasts
+import ../../share/days { Day }
+import ../../src/nights
+import ../../src/weeks { Week }
+import ./board { Board }
 import ./layout { Shell }
+import ./night_sheet { NightSheet }
 import ./set_up { SetUp }
 
-view WeekScreen() at "/" in Shell {
-  live household = await Server.households.mine()
+// `night` is the one that's open. Without one, `week` is any date in the week to show.
+view WeekScreen(week: time.Date? = none, night: time.Date? = none) at "/" in Shell {
+  live found = await Server.weeks.around(if night is none { week } else { night })
 
-  if @household is none { <SetUp/> } else { <main class="flow"><h1>"This week"</h1></main> }
+  if @found is some(shown) {
+    <WeekPage week={shown} open_day={night?.day_number()}/>
+  } else {
+    <SetUp/>
+  }
+}
+
+view WeekPage(week: Week, open_day: Day?) {
+  <title>{title_of(week)}</title>
+  <main class="flow">
+    <WeekHeader week={week}/>
+    if week.people.size == 1 {
+      <p class="alert">
+        <span>"It's just you so far. " <a href="/household">"Invite your housemates"</a> ", or pick a night to get started."</span>
+      </p>
+    }
+    <Board week={week} open_day={open_day}/>
+  </main>
+  if open_day is some(day) {
+    <NightSheet key={day} week={week} day={day} on.close={router.step(week_link(week.monday))}/>
+  }
+}
+
+view WeekHeader(week: Week) {
+  live is_this_week = week.monday == days.monday_of(week.today)
+
+  fn repeat_cooks() {
+    filled = await Server.nights.repeat_cooks(days.date(week.monday))
+    toasts.show("Filled {filled.with_noun("night", "nights")}")
+  }
+
+  <header>
+    <hgroup>
+      <h1>{title_of(week)}</h1>
+      <p>"{days.day_and_month(week.monday)} to {days.day_and_month(week.monday + 6)} {days.date(week.monday + 6).year}"</p>
+    </hgroup>
+    <div class="row">
+      if week.may_repeat_cooks {
+        <button on.click={await repeat_cooks()}><Icon name={icons.repeat}/>"Same cooks as the week before"</button>
+      }
+      if not @is_this_week { <a class="button" href="/">"Today"</a> }
+      <a class="button icon" href={week_link(week.monday - 7)} aria-label="Earlier week"><Icon name={icons.chevron_left}/></a>
+      <a class="button icon" href={week_link(week.monday + 7)} aria-label="Later week"><Icon name={icons.chevron_right}/></a>
+    </div>
+  </header>
+}
+
+fn week_link(monday: Day) -> Href { "/?week={days.date(monday)}" }
+
+fn title_of(week: Week) -> Text {
+  match week.monday - days.monday_of(week.today) {
+    -7 => "Last week"
+    0 => "This week"
+    7 => "Next week"
+    else => "Week of {days.day_and_month(week.monday)}"
+  }
 }

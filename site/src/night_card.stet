@@ -1,0 +1,46 @@
+// One night's row in the week.
+import avatar { Avatar }
+import router
+import ../../share/days { Day }
+import ../../src/access { NightAction }
+import ../../src/weeks { Week }
+
+pub fn open_night(day: Day) { router.step("/?night={days.date(day)}") }
+
+pub fn may(week: Week, action: NightAction, day: Day) -> Bool {
+  week.allowed.get(day)?.has(action) else false
+}
+
+pub fn cook_name(week: Week, day: Day) -> Text? {
+  week.cook_names.get((try week.plan.dinners.get(day)).cook_id)
+}
+
+pub view NightCard(week: Week, day: Day, is_open: Bool) {
+  live date = days.date(day)
+
+  <button
+    class="plain night weekday-{@date.weekday()}"
+    class.free={not week.plan.dinners.has(day)}
+    class.today={day == week.today}
+    class.passed={day < week.today}
+    data-date="{@date}"
+    aria-haspopup="dialog"
+    aria-expanded={is_open}
+    on.click={open_night(day)}
+  >
+    <span class="date">
+      <small>if day == week.today { "Today" } else { {days.weekday(day).first_bytes(3)} }</small>
+      " {@date.day} "
+    </span>
+    <span class="meal">
+      if cook_name(week, day) is some(name) {
+        dish = week.plan.dish(day)
+        <span class="dish" class.undecided={dish is none}>{dish?.details.name else "No dish yet"}</span>
+        <span class="cook"><Avatar name={name} class="face"/><span class="name">{name}</span></span>
+      } else {
+        <span class="dish undecided">if day < week.today { "Nobody cooked" } else { "Nobody's cooking" }</span>
+        if may(week, :volunteer, day) { <span class="invite">"Take this night"</span> }
+      }
+    </span>
+  </button>
+}

@@ -1,0 +1,7 @@
+.night-sheet { width: min(27rem, 100vw); max-width: none }
+
+/* The week stays readable, since it shows what a change would do. */
+.night-sheet::backdrop { background: rgb(0 0 0 / 4%); backdrop-filter: none }
+
+.sections { display: grid; grid-template-columns: minmax(0, 1fr); gap: 1rem; overflow-wrap: anywhere }
+h2 { color: var(--day); font-size: 1.4rem }

@@ -1,0 +1,18 @@
+// The sheet that opens beside the week, with everything about one night.
+import icons { Icon }
+import widgets/dialog
+import ../../share/days { Day }
+import ../../src/weeks { Week }
+import ./cook_section { CookSection }
+
+pub view NightSheet(week: Week, day: Day, on.close) {
+  <dialog.Sheet side={:right} class="night-sheet" aria-label={days.in_full(day)} on.close={on.close()}>
+    <div class="sections weekday-{days.date(day).weekday()}">
+      <div class="row">
+        <h2>{days.in_full(day)}</h2>
+        <button class="ghost icon end" aria-label="Close" on.click={on.close()}><Icon name={icons.x}/></button>
+      </div>
+      <CookSection week={week} day={day}/>
+    </div>
+  </dialog.Sheet>
+}
