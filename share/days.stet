@@ -15,6 +15,9 @@ pub fn monday_of(day: Day) -> Day { day - (date(day).weekday() - 1) }
 // As in "Monday".
 pub fn weekday(day: Day) -> Text { weekday_names[date(day).weekday() - 1] }
 
+// As in "Mon".
+pub fn short_weekday(day: Day) -> Text { weekday(day).first_bytes(3) }
+
 // As in "1 March".
 pub fn day_and_month(day: Day) -> Text { "{date(day).day} {time.month_names[date(day).month - 1]}" }
 

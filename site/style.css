@@ -6,6 +6,8 @@
   --font-heading: "Iowan Old Style", "Palatino Linotype", Palatino, Georgia, serif;
   --radius: 0.7rem;
   --background: light-dark(#fbf8f2, #171512);
+  --short: light-dark(#bb2720, #ff8f85);
+  --waste: light-dark(#a86400, #f2b84b);
 }
 
 .brand { min-width: 0; font-family: var(--font-heading) }
@@ -37,3 +39,7 @@ fieldset[name=code] { display: contents }
 .weekday-5 { --day: light-dark(#7a5537, #d6b08e) }
 .weekday-6 { --day: light-dark(#5049c4, #aaa6f7) }
 .weekday-7 { --day: light-dark(#4f6275, #a9bbcc) }
+
+.dots { display: inline-flex; flex-wrap: wrap; gap: 0.2rem; max-width: 7.4rem }
+.dot { width: 0.75rem; height: 0.75rem; border-radius: 50%; background: var(--day) }
+.dot.unclaimed { border: 2px solid var(--waste); background: none }

@@ -1,6 +1,8 @@
-import server/scenarios { TestClient, wait }
+import test_tabs { css }
+import server/scenarios { TestClient, becomes_true, wait }
 import ../share/dinner { DishName }
 import ../share/pot { KeepingDays, Portions }
+import ./claims { roast_week }
 import ./households { founder }
 import ./invitations { three_housemates }
 import ./main { play }
@@ -71,5 +73,68 @@ test "the morning after, a dish can be corrected but not called off" {
     expect ann.send(Server.dishes.call_off(seen_night(ann, monday))) fails e
       and e.message == "That night has passed."
     expect dish_on(ann, monday).details.spare == 1
+  })
+}
+
+// ## Through the page
+
+test "a cook enters a dish, and is told of a mistake" with test_tabs {
+  play(() => {
+    tab = founder("Ann").open_tab("/?night=2027-03-02")
+    tab.click("I'll cook")
+    tab.type("Dish", "Dal")
+    tab.type("Spare portions", "99")
+    tab.click("Add dish")
+    expect tab.is_visible("Enter a number from 0 to 24.")
+    tab.type("Spare portions", "4")
+    tab.click("One more")
+    tab.type("They keep for", "2")
+    tab.click("Add dish")
+    expect tab.texts(css(".night:not(.free) :is(.dish, .spare)")) == ["Dal", "5 spare, use by Thu"]
+  })
+}
+
+test "changing Monday shows what happens to Thursday, to others only once it's saved"
+    with test_tabs {
+  play(() => {
+    (ann, _, cy) = roast_week()
+    (tab, cys_tab) = (ann.open_tab("/?night=2027-03-01"), cy.open_tab("/"))
+    short_meals = css(".night.short :is(.dish, .badge)")
+    expect tab.count(css(".night .dot")) == 6 and tab.count(css(".night .dot.unclaimed")) == 1
+    tab.type("Spare portions", "1")
+    expect tab.texts(css(".effects p"))
+      == ["Tuesday's Tacos will be 1 portion short.", "Thursday's Soup will be 3 portions short."]
+    tab.type("Spare portions", "3")
+    expect tab.texts(short_meals) == ["Soup", "2 short"]
+      and tab.is_visible("Preview, not saved yet")
+    wait(5s)
+    expect cys_tab.count(short_meals) == 0
+
+    tab.click("Save dish")
+    expect not tab.is_visible("Preview, not saved yet")
+    expect becomes_true(5s, () => cys_tab.texts(short_meals) == ["Soup", "2 short"])
+    tab.type("Spare portions", "7")
+    expect tab.texts(css(".effects p"))
+      == ["Thursday's Soup will have all it needs.", "2 portions will be unclaimed."]
+  })
+}
+
+test "a preview ends when it's undone, or when its sheet is closed" with test_tabs {
+  play(() => {
+    tab = roast_week().0.open_tab("/?night=2027-03-01")
+    tab.type("They keep for", "2")
+    expect tab.texts(css(".night .badge")) == ["3 short"]
+    tab.click(each("Undo changes", "Close"))
+    expect tab.count(css(".night .badge")) == 0 and not tab.is_visible("Preview, not saved yet")
+  })
+}
+
+test "a cook is told who would be short before they call off a dish" with test_tabs {
+  play(() => {
+    tab = roast_week().0.open_tab("/?night=2027-03-01")
+    tab.click("Call off this dish")
+    expect tab.is_visible("That leaves Tuesday's Tacos and Thursday's Soup short.")
+    tab.click("Call it off")
+    expect tab.texts(css(".night .badge")) == ["2 short", "3 short"]
   })
 }

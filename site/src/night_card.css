@@ -7,6 +7,7 @@
 .night:hover, .night[aria-expanded=true] { border-color: var(--day); box-shadow: 0 0 0 1px var(--day) }
 .night.free { border-style: dashed }
 .night.free, .night.passed { background: none }
+.night.short { border-color: var(--short); background: color-mix(in srgb, var(--short) 5%, var(--card)) }
 
 .date {
   display: grid; place-content: center; width: 3.2rem; height: 3.2rem; border-radius: 0.55rem;
@@ -22,9 +23,12 @@
 .cook { display: flex; flex-wrap: wrap; align-items: center; gap: 0.2rem 0.4rem; color: var(--muted-foreground); font-size: 0.85rem }
 .face { width: 1.3rem; height: 1.3rem; font-size: 0.65rem }
 .invite { color: var(--primary-text); font-size: 0.85rem; font-weight: 600 }
+.spare { display: grid; justify-items: end; gap: 0.3rem; color: var(--muted-foreground) }
 
 @media (width < 40rem) {
   .night { grid-template-columns: auto minmax(0, 1fr); column-gap: 0.6rem; padding: 0.5rem }
   .date { width: 2.6rem; font-size: 1.1rem }
   .dish { font-size: 1rem }
+  .night:has(.spare) .date { grid-row: span 2 }
+  .spare { justify-items: start; gap: 0.1rem }
 }

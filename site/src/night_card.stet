@@ -4,6 +4,7 @@ import router
 import ../../share/days { Day }
 import ../../src/access { NightAction }
 import ../../src/weeks { Week }
+import ./portion_dots { PortionDots }
 
 pub fn open_night(day: Day) { router.step("/?night={days.date(day)}") }
 
@@ -17,30 +18,43 @@ pub fn cook_name(week: Week, day: Day) -> Text? {
 
 pub view NightCard(week: Week, day: Day, is_open: Bool) {
   live date = days.date(day)
+  live pot = week.plan.pot(day)
+  live short_by = week.plan.short_by(day)
 
   <button
     class="plain night weekday-{@date.weekday()}"
     class.free={not week.plan.dinners.has(day)}
     class.today={day == week.today}
     class.passed={day < week.today}
+    class.short={@short_by > 0}
     data-date="{@date}"
     aria-haspopup="dialog"
     aria-expanded={is_open}
     on.click={open_night(day)}
   >
     <span class="date">
-      <small>if day == week.today { "Today" } else { {days.weekday(day).first_bytes(3)} }</small>
+      <small>if day == week.today { "Today" } else { {days.short_weekday(day)} }</small>
       " {@date.day} "
     </span>
     <span class="meal">
       if cook_name(week, day) is some(name) {
         dish = week.plan.dish(day)
         <span class="dish" class.undecided={dish is none}>{dish?.details.name else "No dish yet"}</span>
-        <span class="cook"><Avatar name={name} class="face"/><span class="name">{name}</span></span>
+        <span class="cook">
+          <Avatar name={name} class="face"/>
+          <span class="name">{name}</span>
+          if @short_by > 0 { <span class="badge danger">"{@short_by} short"</span> }
+        </span>
       } else {
         <span class="dish undecided">if day < week.today { "Nobody cooked" } else { "Nobody's cooking" }</span>
         if may(week, :volunteer, day) { <span class="invite">"Take this night"</span> }
       }
     </span>
+    if @pot.spare > 0 {
+      <span class="spare">
+        <PortionDots pot={@pot}/>
+        <small>"{@pot.spare} spare, use by {days.short_weekday(day + @pot.keeps)}"</small>
+      </span>
+    }
   </button>
 }

@@ -2,10 +2,12 @@
 import icons { Icon }
 import widgets/dialog
 import ../../share/days { Day }
+import ../../share/dinner { Details }
 import ../../src/weeks { Week }
 import ./cook_section { CookSection }
+import ./dish_section { DishSection }
 
-pub view NightSheet(week: Week, day: Day, on.close) {
+pub view NightSheet(week: Week, day: Day, on.preview: Details?, on.close) {
   <dialog.Sheet side={:right} class="night-sheet" aria-label={days.in_full(day)} on.close={on.close()}>
     <div class="sections weekday-{days.date(day).weekday()}">
       <div class="row">
@@ -13,6 +15,7 @@ pub view NightSheet(week: Week, day: Day, on.close) {
         <button class="ghost icon end" aria-label="Close" on.click={on.close()}><Icon name={icons.x}/></button>
       </div>
       <CookSection week={week} day={day}/>
+      <DishSection week={week} day={day} on.preview={on.preview(value)}/>
     </div>
   </dialog.Sheet>
 }

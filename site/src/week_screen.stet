@@ -4,10 +4,12 @@ import router
 import time
 import widgets/toasts
 import ../../share/days { Day }
+import ../../share/dinner { Details }
 import ../../src/nights
 import ../../src/weeks { Week }
 import ./board { Board }
 import ./layout { Shell }
+import ./night_card { may }
 import ./night_sheet { NightSheet }
 import ./set_up { SetUp }
 
@@ -23,22 +25,30 @@ view WeekScreen(week: time.Date? = none, night: time.Date? = none) at "/" in She
 }
 
 view WeekPage(week: Week, open_day: Day?) {
+  // What's typed in a night's form. The week is drawn as if it were saved, while that form is open.
+  var typed: (Day, Details)? = none
+  live preview: Week? = if @typed is some((day, details)) and open_day == day and may(week, :correct, day) and week.plan.dish(day) is not none {
+    Week { ..week, plan: week.plan.with_dish(day, details) }
+  } else {
+    none
+  }
+
   <title>{title_of(week)}</title>
   <main class="flow">
-    <WeekHeader week={week}/>
+    <WeekHeader week={week} is_preview={@preview is not none}/>
     if week.people.size == 1 {
       <p class="alert">
         <span>"It's just you so far. " <a href="/household">"Invite your housemates"</a> ", or pick a night to get started."</span>
       </p>
     }
-    <Board week={week} open_day={open_day}/>
+    <Board week={@preview else week} open_day={open_day}/>
   </main>
   if open_day is some(day) {
-    <NightSheet key={day} week={week} day={day} on.close={router.step(week_link(week.monday))}/>
+    <NightSheet key={day} week={week} day={day} on.preview={@typed = value.map(details => (day, details))} on.close={router.step(week_link(week.monday))}/>
   }
 }
 
-view WeekHeader(week: Week) {
+view WeekHeader(week: Week, is_preview: Bool) {
   live is_this_week = week.monday == days.monday_of(week.today)
 
   fn repeat_cooks() {
@@ -48,7 +58,10 @@ view WeekHeader(week: Week) {
 
   <header>
     <hgroup>
-      <h1>{title_of(week)}</h1>
+      <h1 class="row">
+        {title_of(week)}
+        if is_preview { <span class="badge warning">"Preview, not saved yet"</span> }
+      </h1>
       <p>"{days.day_and_month(week.monday)} to {days.day_and_month(week.monday + 6)} {days.date(week.monday + 6).year}"</p>
     </hgroup>
     <div class="row">

@@ -3,6 +3,8 @@ import locale
 import ../../share/days { Day }
 import ../../share/plan { Plan }
 
+pub fn portions(count: Int) -> Text { count.with_noun("portion", "portions") }
+
 // As in "Thursday's Soup".
 pub fn meal(plan: Plan, day: Day) -> Text {
   "{days.weekday(day)}'s {plan.dish(day)?.details.name else "dinner"}"

@@ -1,0 +1,125 @@
+// A night's dish. Its cook gets a form, which shows what a change would do before it's saved.
+import calls
+import editing { Draft }
+import icons { Icon }
+import widgets/dialog
+import widgets/toasts
+import ../../share/days { Day }
+import ../../share/dinner { Details }
+import ../../share/night { Night }
+import ../../share/plan { Plan }
+import ../../share/pot { Portions, max_keeping_days }
+import ../../src/dishes
+import ../../src/weeks { Week }
+import ./layout { Field }
+import ./night_card { may }
+import ./wording
+
+// `on.preview` hears what's been typed and not saved, or none if there's nothing.
+pub view DishSection(week: Week, day: Day, on.preview: Details?) {
+  if week.plan.dish(day) is some(dish) {
+    if may(week, :correct, day) {
+      <DishEditor key={dish.id} week={week} day={day} saved={dish.details} on.preview={on.preview(value)}/>
+    } else {
+      <hgroup>
+        <h3 class="dish-name">{dish.details.name}</h3>
+        if not dish.details.note.is_blank() { <p>{dish.details.note}</p> }
+      </hgroup>
+    }
+  } else if may(week, :cook, day) {
+    <NewDishForm day={day}/>
+  }
+}
+
+view NewDishForm(day: Day) {
+  var draft = Draft<Details>.blank()
+
+  <form edits={edit @draft} key={day} on.submit={await Server.dishes.add(days.date(day), form)}>
+    <DishFields day={day} draft={edit @draft}/>
+    <button class="primary">"Add dish"</button>
+  </form>
+}
+
+view DishEditor(week: Week, day: Day, saved: Details, on.preview: Details?) {
+  var draft = Draft.of(saved)
+  live unsaved = if @draft.value() == saved { none } else { @draft.value() }
+  live decision = calls.deciding_on(Night(week.plan, day))
+
+  task show_preview {
+    restart on @unsaved
+
+    on.preview(@unsaved)
+  }
+
+  fn call_off() {
+    detail = wording.loss_of_dish(week.plan, day)
+    if await dialog.confirm("Call off {saved.name}?", detail: detail, accept: "Call it off", is_destructive: true) {
+      await Server.dishes.call_off(@decision.seen)
+    }
+  }
+
+  <form
+    edits={edit @draft}
+    key={day}
+    on.submit={
+      await Server.dishes.change(days.date(day), form)
+      toasts.show("Dish saved", kind: :success, duration: 2s)
+    }
+  >
+    <DishFields day={day} draft={edit @draft}/>
+    if @unsaved is some(typed) { <Effects plan={week.plan} day={day} typed={typed}/> }
+    <div class="row">
+      <button class.primary={@unsaved is not none}>"Save dish"</button>
+      if @draft.value() != saved {
+        <button type="button" class="ghost" on.click={form.reset()}>"Undo changes"</button>
+      } else if may(week, :cook, day) {
+        <button type="button" class="ghost end" on.click={await call_off()}>"Call off this dish"</button>
+      }
+    </div>
+  </form>
+}
+
+view DishFields(day: Day, edit draft: Draft<Details>) {
+  fn add_spare(step: Int) {
+    if Portions.of((@draft.spare.value() else 0) + step) is some(spare) { @draft.spare.set(spare) }
+  }
+
+  <Field label="Dish" value={edit @draft.name} placeholder="Roast chicken" required/>
+  <div class="amounts">
+    <div>
+      <label for="spare">"Spare portions"</label>
+      <fieldset class="stepper">
+        <button type="button" class="icon" aria-label="One fewer" on.click={add_spare(-1)}><Icon name={icons.minus}/></button>
+        <input id="spare" inputmode="numeric" value={edit @draft.spare} required/>
+        <button type="button" class="icon" aria-label="One more" on.click={add_spare(1)}><Icon name={icons.plus}/></button>
+      </fieldset>
+    </div>
+    <label>
+      "They keep for"
+      <select value={edit @draft.keeps}>
+        for count in 1..=max_keeping_days {
+          <option value="{count}">"{count.with_noun("day", "days")}, to {days.weekday(day + count)}"</option>
+        }
+      </select>
+    </label>
+  </div>
+  <Field label="Note for later cooks" value={edit @draft.note} placeholder="Blue tub, top shelf. Has nuts."/>
+}
+
+view Effects(plan: Plan, day: Day, typed: Details) {
+  live after = plan.with_dish(day, typed)
+  live effects = plan.effects(day, @after)
+  live unclaimed = @after.pot(day).unclaimed()
+
+  <div class="effects" class.harmful={@effects.any(effect => effect.is_short > effect.was_short)} role="status">
+    <strong>"If you save this"</strong>
+    if @effects.is_empty() { <p>"No other dinner gains or loses a portion."</p> }
+    for effect in @effects {
+      <p>
+        {wording.meal(plan, effect.day)}
+        if effect.is_short == 0 { " will have all it needs." } else { " will be {wording.portions(effect.is_short)} short." }
+      </p>
+    }
+    if @unclaimed > 0 { <p>"{wording.portions(@unclaimed)} will be unclaimed."</p> }
+  </div>
+}
