@@ -10,6 +10,9 @@ const weekday_names: [Str; 7] = [
 
 pub fn date(day: Day) -> time.Date { time.Date.from_day_number(day) }
 
+// Returns `count` days in a row.
+pub fn run(first: Day, count: Size) -> List<Day> { List.filled_by(count, i => first + i) }
+
 pub fn monday_of(day: Day) -> Day { day - (date(day).weekday() - 1) }
 
 // As in "Monday".

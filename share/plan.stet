@@ -103,8 +103,7 @@ pub fn Plan.with_dish(self, day: Day, details: Details?) -> Plan {
 
 // The later dinners that gain or lose portions, if a change to `day` turns this plan into `after`.
 pub fn Plan.effects(self, day: Day, after: Plan) -> List<Effect> {
-  List
-    .filled_by(max_keeping_days, i => day + 1 + i)
+  days.run(day + 1, max_keeping_days)
     .map(later => Effect {
       day: later,
       was_short: @short_by(later),

@@ -1,6 +1,7 @@
 import tasks
+import test_tabs { css }
 import time
-import server/scenarios { TestClient, kill, start, wait }
+import server/scenarios { TestClient, becomes_true, kill, start, wait }
 import ./dishes { cook, resize }
 import ./households { founder }
 import ./invitations { moved_in, three_housemates }
@@ -147,5 +148,78 @@ test "a claim outlasts a restart, and sending it again doesn't undo a later one"
     start([])
     same_call.send(claiming)
     expect week_of(ann).plan.pot(monday.day_number()).unclaimed() == 1
+  })
+}
+
+// ## Through the page
+
+test "a cook is offered what's free and still good, and claims some" with test_tabs {
+  play(() => {
+    (ann, bo, _) = roast_week()
+    resize(bo, tuesday, 2)
+    for date in [wednesday, friday] { ann.send(Server.nights.volunteer(date)) }
+    expect ann.open_tab("/?night=2027-03-05").texts(css(".source h4")) == ["Tacos"]
+
+    tab = ann.open_tab("/?night=2027-03-03")
+    expect tab.texts(css(".source :is(h4, p, button)")) == [
+      "Roast", "From Monday, with 1 of 6 unclaimed", "0", "1",
+      "Tacos", "From Tuesday, with 2 of 2 unclaimed", "0", "1", "2",
+    ]
+
+    tab.set_network(each(:ok, :lost_reply(1), :lost_request(1)))
+    tab.click("Claim 1 of Roast")
+    wait(45s)
+    expect tab.texts(css(".outcome")) == ["1 portion set aside."]
+    tab.visit("/?night=2027-03-01")
+    expect tab.texts(css(".destinations p"))
+      == ["Tuesday's Tacos 2", "Wednesday's dinner 1", "Thursday's Soup 3"]
+    tab.type("They keep for", "2")
+    expect tab.texts(css(".destinations p"))[2..] == ["Thursday's Soup 0 of 3", "Nobody will eat 3"]
+  })
+}
+
+test "of two cooks who both see the last portion, the slower is told that it's gone"
+    with test_tabs {
+  play(() => {
+    (_, bo, cy) = roast_week()
+    (bos_tab, cys_tab) = (bo.open_tab("/?night=2027-03-02"), cy.open_tab("/?night=2027-03-04"))
+    bos_tab.set_network(:late_request(2s))
+    bos_tab.click("Claim 3 of Roast")
+    cys_tab.click("Claim 4 of Roast")
+    expect becomes_true(10s, () => bos_tab.is_visible("There are no spare portions left to claim."))
+    expect bos_tab.is_visible("2 portions set aside.")
+      and cys_tab.is_visible("4 portions set aside.")
+  })
+}
+
+test "a short dinner says why, and only its cook is offered a way to make do" with test_tabs {
+  play(() => {
+    (ann, _, cy) = roast_week()
+    resize(ann, monday, 3)
+    expect ann.open_tab("/?night=2027-03-04").count(css(".source button")) == 0
+    tab = cy.open_tab("/?night=2027-03-04")
+    expect tab.texts(css(".outcome")) == ["2 portions short: there isn't enough of Monday's Roast."]
+    tab.click("Make do with 1")
+    expect tab.texts(css(".outcome")) == ["1 portion set aside."]
+
+    resize(ann, monday, 3, keeps: 2)
+    wait(5s)
+    expect tab.texts(css(".outcome"))
+      == ["1 portion short: Monday's Roast only keeps until Wednesday."]
+    ann.send(Server.dishes.call_off(seen_night(ann, monday)))
+    wait(5s)
+    expect tab.texts(css(".outcome")) == ["1 portion short: Monday's Roast was called off."]
+    tab.click("Do without")
+    expect shortages(ann) == (2, 0)
+  })
+}
+
+test "a cook is shown that a dish was renamed after they claimed it" with test_tabs {
+  play(() => {
+    (ann, bo, _) = roast_week()
+    tab = ann.open_tab("/?night=2027-03-01")
+    tab.type("Dish", "Nut roast")
+    tab.click("Save dish")
+    expect bo.open_tab("/?night=2027-03-02").is_visible("This was “Roast” when it was claimed.")
   })
 }

@@ -33,14 +33,13 @@ export query around(user: User, db: State, now: Now, date: time.Date?) -> Week? 
   today = access.household(db, me).today(now)
   monday = days.monday_of(date?.day_number() else today)
   nearby = access.plan_around(db, me, monday, monday + 6)
-  its_days = List.filled_by(7, i => monday + i)
   Week {
     monday,
     today,
     plan: nearby,
     people: housemates.people(db, me),
     cook_names: Map.of(nearby.dinners.values(), it => (it.cook_id, db.name_of(it.cook_id))),
-    allowed: Map.of(its_days, day => (day, access.night_actions(me, nearby, day, today))),
+    allowed: Map.of(days.run(monday, 7), day => (day, access.night_actions(me, nearby, day, today))),
     may_repeat_cooks: nights.cooks_to_repeat(db, me, nearby, monday, today).size > 0,
   }
 }

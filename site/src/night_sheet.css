@@ -5,3 +5,4 @@
 
 .sections { display: grid; grid-template-columns: minmax(0, 1fr); gap: 1rem; overflow-wrap: anywhere }
 h2 { color: var(--day); font-size: 1.4rem }
+.sections :global(section) { display: grid; gap: 0.5rem; padding-top: 1rem; border-top: 1px solid var(--border) }

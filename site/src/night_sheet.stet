@@ -6,8 +6,11 @@ import ../../share/dinner { Details }
 import ../../src/weeks { Week }
 import ./cook_section { CookSection }
 import ./dish_section { DishSection }
+import ./leftovers_section { LeftoversSection }
+import ./spare_section { SpareSection }
 
-pub view NightSheet(week: Week, day: Day, on.preview: Details?, on.close) {
+// `preview` is the week as it would be if the dish were saved as it's been typed.
+pub view NightSheet(week: Week, preview: Week?, day: Day, on.preview: Details?, on.close) {
   <dialog.Sheet side={:right} class="night-sheet" aria-label={days.in_full(day)} on.close={on.close()}>
     <div class="sections weekday-{days.date(day).weekday()}">
       <div class="row">
@@ -16,6 +19,8 @@ pub view NightSheet(week: Week, day: Day, on.preview: Details?, on.close) {
       </div>
       <CookSection week={week} day={day}/>
       <DishSection week={week} day={day} on.preview={on.preview(value)}/>
+      <LeftoversSection week={week} day={day}/>
+      <SpareSection week={preview else week} day={day}/>
     </div>
   </dialog.Sheet>
 }

@@ -44,7 +44,7 @@ view WeekPage(week: Week, open_day: Day?) {
     <Board week={@preview else week} open_day={open_day}/>
   </main>
   if open_day is some(day) {
-    <NightSheet key={day} week={week} day={day} on.preview={@typed = value.map(details => (day, details))} on.close={router.step(week_link(week.monday))}/>
+    <NightSheet key={day} week={week} preview={@preview} day={day} on.preview={@typed = value.map(details => (day, details))} on.close={router.step(week_link(week.monday))}/>
   }
 }
 

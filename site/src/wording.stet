@@ -1,7 +1,7 @@
 // The phrases that several parts of the page use.
 import locale
 import ../../share/days { Day }
-import ../../share/plan { Plan }
+import ../../share/plan { Plan, Transfer }
 
 pub fn portions(count: Int) -> Text { count.with_noun("portion", "portions") }
 
@@ -15,4 +15,17 @@ pub fn loss_of_dish(plan: Plan, day: Day) -> Text {
   meals = plan.effects(day, plan.with_dish(day, none)).map(effect => meal(plan, effect.day))
   if meals.is_empty() { return "No other dinner is getting portions from it." }
   "That leaves {locale.list(meals)} short."
+}
+
+// Says what a claim comes to, and why if it's short.
+pub fn outcome(plan: Plan, transfer: Transfer) -> Text {
+  shortage = transfer.shortage else return "{portions(transfer.served)} set aside."
+  source: Text = "{days.weekday(transfer.from)}'s {transfer.dish_name}"
+  reason: Text = match shortage {
+    :too_few => "there isn't enough of {source}"
+    :too_old => "{source} only keeps until {days.weekday(transfer.from + plan.pot(transfer.from).keeps)}"
+    :called_off => "{source} was called off"
+  }
+
+  "{portions(transfer.wanted - transfer.served)} short: {reason}."
 }
