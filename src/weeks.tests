@@ -1,5 +1,7 @@
 import test_tabs { BrowserTab, css }
 import server/scenarios { TestClient }
+import ./claims { roast_week, use }
+import ./dishes { cook, resize }
 import ./households { founder }
 import ./main { play }
 
@@ -31,5 +33,41 @@ test "there's no week at the ends of the calendar" with scenarios {
   play(() => {
     extreme = time.Date.parse(each("0000-01-01", "9999-12-31"))
     expect founder("Ann").send(Server.weeks.around(extreme)) fails e and e.kind is :not_found
+  })
+}
+
+// ## The drawing
+
+// Monday's roast is cut to 3, which leaves Thursday 2 short. Tuesday's tacos leave 4 until Friday,
+// and Thursday has 1. Sunday's pie leaves 5, and the Tuesday after has 3.
+fn busy_week() -> TestClient {
+  (ann, bo, cy) = roast_week()
+  resize(ann, monday, 3)
+  resize(bo, tuesday, 4)
+  use(cy, tuesday, thursday, 1)
+  cook(ann, sunday, "Pie", spare: 5)
+  cook(bo, march(9), "Pasties")
+  use(bo, sunday, march(9), 3)
+  ann
+}
+
+test "the week is drawn with an arrow for each claim" with scenarios, test_tabs {
+  play(() => {
+    tab = busy_week().open_tab("/")
+    expect tab.texts(css(".night .date"))
+      == ["Today 1", "Tue 2", "Wed 3", "Thu 4", "Fri 5", "Sat 6", "Sun 7", "Tue 9"]
+    expect tab.texts(css(".arrowhead")) == ["2", "1/3", "1", "3"]
+    expect tab.texts(css(".tail")) == ["3", "2"]
+
+    // It leaves the middle of Monday's row, and is the first of two to arrive in Thursday's.
+    short_line = tab.attribute(css("path.short"), "d") else ""
+    expect short_line.starts_with("M 0 50") and short_line.contains(" 72 333.3")
+    expect tab.attribute(css(".arrowhead.short"), "aria-label")
+      == "Monday to Thursday: 1 of 3 claimed"
+    expect tab.attribute(css(".arrowhead.short"), "style")?.contains("top: 41.66") == true
+
+    tab.click("Later week")
+    expect tab.texts(css(".night:not(.free) .dish")) == ["Pie", "Pasties"]
+    expect tab.texts(css(".arrowhead, .tail")) == ["3", "2"]
   })
 }

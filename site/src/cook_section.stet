@@ -17,7 +17,12 @@ pub view CookSection(week: Week, day: Day) {
 
   fn free() {
     detail = "Its dish and its claims will be removed. {wording.loss_of_dish(week.plan, day)}"
-    if await dialog.confirm("Free {days.weekday(day)} night?", detail: detail, accept: "Free it", is_destructive: true) {
+    if await dialog.confirm(
+      "Free {days.weekday(day)} night?",
+      detail: detail,
+      accept: "Free it",
+      is_destructive: true,
+    ) {
       await Server.nights.free(@decision.seen)
     }
   }
@@ -25,7 +30,9 @@ pub view CookSection(week: Week, day: Day) {
   <div class="row">
     if cook_name(week, day) is some(name) {
       <Avatar name={name}/>
-      <p><strong>{name}</strong> if day < week.today { " cooked" } else { " is cooking" }</p>
+      <p>
+        <strong>{name}</strong> if day < week.today { " cooked" } else { " is cooking" }
+      </p>
     } else if may(week, :volunteer, day) {
       <button class="primary" on.click={await Server.nights.volunteer(days.date(day))}>
         <Icon name={icons.chef_hat}/>"I'll cook"
@@ -42,9 +49,13 @@ pub view CookSection(week: Week, day: Day) {
           <Icon name={icons.chevron_down}/>
         }
         for person in week.people if person.id != @night.cook_id {
-          <menus.MenuItem on.click={await Server.nights.assign(@decision.seen, person.id)}>"Give it to {person.name}"</menus.MenuItem>
+          <menus.MenuItem on.click={await Server.nights.assign(@decision.seen, person.id)}>
+            "Give it to {person.name}"
+          </menus.MenuItem>
         }
-        if may(week, :free, day) { <menus.MenuItem on.click={await free()}>"Free this night"</menus.MenuItem> }
+        if may(week, :free, day) {
+          <menus.MenuItem on.click={await free()}>"Free this night"</menus.MenuItem>
+        }
       </menus.Menu>
     }
   </div>

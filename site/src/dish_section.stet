@@ -19,7 +19,13 @@ import ./wording
 pub view DishSection(week: Week, day: Day, on.preview: Details?) {
   if week.plan.dish(day) is some(dish) {
     if may(week, :correct, day) {
-      <DishEditor key={dish.id} week={week} day={day} saved={dish.details} on.preview={on.preview(value)}/>
+      <DishEditor
+        key={dish.id}
+        week={week}
+        day={day}
+        saved={dish.details}
+        on.preview={on.preview(value)}
+      />
     } else {
       <hgroup>
         <h3 class="dish-name">{dish.details.name}</h3>
@@ -53,7 +59,12 @@ view DishEditor(week: Week, day: Day, saved: Details, on.preview: Details?) {
 
   fn call_off() {
     detail = wording.loss_of_dish(week.plan, day)
-    if await dialog.confirm("Call off {saved.name}?", detail: detail, accept: "Call it off", is_destructive: true) {
+    if await dialog.confirm(
+      "Call off {saved.name}?",
+      detail: detail,
+      accept: "Call it off",
+      is_destructive: true,
+    ) {
       await Server.dishes.call_off(@decision.seen)
     }
   }
@@ -73,7 +84,9 @@ view DishEditor(week: Week, day: Day, saved: Details, on.preview: Details?) {
       if @draft.value() != saved {
         <button type="button" class="ghost" on.click={form.reset()}>"Undo changes"</button>
       } else if may(week, :cook, day) {
-        <button type="button" class="ghost end" on.click={await call_off()}>"Call off this dish"</button>
+        <button type="button" class="ghost end" on.click={await call_off()}>
+          "Call off this dish"
+        </button>
       }
     </div>
   </form>
@@ -89,21 +102,31 @@ view DishFields(day: Day, edit draft: Draft<Details>) {
     <div>
       <label for="spare">"Spare portions"</label>
       <fieldset class="stepper">
-        <button type="button" class="icon" aria-label="One fewer" on.click={add_spare(-1)}><Icon name={icons.minus}/></button>
+        <button type="button" class="icon" aria-label="One fewer" on.click={add_spare(-1)}>
+          <Icon name={icons.minus}/>
+        </button>
         <input id="spare" inputmode="numeric" value={edit @draft.spare} required/>
-        <button type="button" class="icon" aria-label="One more" on.click={add_spare(1)}><Icon name={icons.plus}/></button>
+        <button type="button" class="icon" aria-label="One more" on.click={add_spare(1)}>
+          <Icon name={icons.plus}/>
+        </button>
       </fieldset>
     </div>
     <label>
       "They keep for"
       <select value={edit @draft.keeps}>
         for count in 1..=max_keeping_days {
-          <option value="{count}">"{count.with_noun("day", "days")}, to {days.weekday(day + count)}"</option>
+          <option value="{count}">
+            "{count.with_noun("day", "days")}, to {days.weekday(day + count)}"
+          </option>
         }
       </select>
     </label>
   </div>
-  <Field label="Note for later cooks" value={edit @draft.note} placeholder="Blue tub, top shelf. Has nuts."/>
+  <Field
+    label="Note for later cooks"
+    value={edit @draft.note}
+    placeholder="Blue tub, top shelf. Has nuts."
+  />
 }
 
 view Effects(plan: Plan, day: Day, typed: Details) {
@@ -111,13 +134,21 @@ view Effects(plan: Plan, day: Day, typed: Details) {
   live effects = plan.effects(day, @after)
   live unclaimed = @after.pot(day).unclaimed()
 
-  <div class="effects" class.harmful={@effects.any(effect => effect.is_short > effect.was_short)} role="status">
+  <div
+    class="effects"
+    class.harmful={@effects.any(effect => effect.is_short > effect.was_short)}
+    role="status"
+  >
     <strong>"If you save this"</strong>
     if @effects.is_empty() { <p>"No other dinner gains or loses a portion."</p> }
     for effect in @effects {
       <p>
         {wording.meal(plan, effect.day)}
-        if effect.is_short == 0 { " will have all it needs." } else { " will be {wording.portions(effect.is_short)} short." }
+        if effect.is_short == 0 {
+          " will have all it needs."
+        } else {
+          " will be {wording.portions(effect.is_short)} short."
+        }
       </p>
     }
     if @unclaimed > 0 { <p>"{wording.portions(@unclaimed)} will be unclaimed."</p> }

@@ -25,9 +25,16 @@ pub view LeftoversSection(week: Week, day: Day) {
       <h3>"Leftovers for this dinner"</h3>
       for transfer in @called_off key transfer.from { <CalledOff week={week} transfer={transfer}/> }
       for from in @sources {
-        <Source week={week} from={from} to={day} transfer={@standing.first_where(it => it.from == from)}/>
+        <Source
+          week={week}
+          from={from}
+          to={day}
+          transfer={@standing.first_where(it => it.from == from)}
+        />
       }
-      if @is_cook and @sources.is_empty() { <p class="muted">"No earlier dish has portions that keep until {days.weekday(day)}."</p> }
+      if @is_cook and @sources.is_empty() {
+        <p class="muted">"No earlier dish has portions that keep until {days.weekday(day)}."</p>
+      }
     </section>
   }
 }
@@ -42,13 +49,20 @@ view Source(week: Week, from: Day, to: Day, transfer: Transfer?) {
   }
 
   details = week.plan.dish(from)?.details else return
+
   <div class="source weekday-{days.date(from).weekday()}">
     <h4>{details.name}</h4>
-    <p class="muted">"From {days.weekday(from)}, with {@source.unclaimed()} of {@source.spare} unclaimed"</p>
+    <p class="muted">
+      "From {days.weekday(from)}, with {@source.unclaimed()} of {@source.spare} unclaimed"
+    </p>
     if not details.note.is_blank() { <p class="note">{details.note}</p> }
     if transfer is some(held) {
-      if held.claimed_as != details.name { <p class="warning">"This was “{held.claimed_as}” when it was claimed."</p> }
-      <p class="outcome" class.short={held.shortage is not none}>{wording.outcome(week.plan, held)}</p>
+      if held.claimed_as != details.name {
+        <p class="warning">"This was “{held.claimed_as}” when it was claimed."</p>
+      }
+      <p class="outcome" class.short={held.shortage is not none}>
+        {wording.outcome(week.plan, held)}
+      </p>
     }
     if may(week, :cook, to) {
       most = min(@source.claim_limit(to - from), pot.max_portions)
@@ -56,7 +70,14 @@ view Source(week: Week, from: Day, to: Day, transfer: Transfer?) {
       <div class="amounts" role="group" aria-label="Portions of {details.name}">
         <span>"Claim"</span>
         for count in 0..=most {
-          <button class="small" aria-label="Claim {count} of {details.name}" aria-pressed={count == @offer.claimed} on.click={await set_claim(count)}>"{count}"</button>
+          <button
+            class="small"
+            aria-label="Claim {count} of {details.name}"
+            aria-pressed={count == @offer.claimed}
+            on.click={await set_claim(count)}
+          >
+            "{count}"
+          </button>
         }
         if transfer is some(held) and held.shortage is not none {
           <button class="small ghost" on.click={await set_claim(held.served)}>
@@ -76,7 +97,9 @@ view CalledOff(week: Week, transfer: Transfer) {
     <p class="outcome short">{wording.outcome(week.plan, transfer)}</p>
     if may(week, :cook, transfer.to) {
       <div class="amounts">
-        <button class="small" on.click={await Server.claims.set(@decision.seen, 0)}>"Do without"</button>
+        <button class="small" on.click={await Server.claims.set(@decision.seen, 0)}>
+          "Do without"
+        </button>
       </div>
     }
   </div>

@@ -6,7 +6,7 @@
 }
 .night:hover, .night[aria-expanded=true] { border-color: var(--day); box-shadow: 0 0 0 1px var(--day) }
 .night.free { border-style: dashed }
-.night.free, .night.passed { background: none }
+.night.free, .night.faded { background: none }
 .night.short { border-color: var(--short); background: color-mix(in srgb, var(--short) 5%, var(--card)) }
 
 .date {
@@ -18,6 +18,7 @@
 .today .date { background: var(--day); color: var(--card) }
 
 .meal { display: grid; gap: 0.2rem; overflow-wrap: anywhere }
+.other-week { color: var(--muted-foreground); font-size: 0.65rem; letter-spacing: 0.05em; line-height: 1; text-transform: uppercase }
 .dish { font: 600 1.1rem/1.2 var(--font-heading) }
 .dish.undecided { color: var(--muted-foreground); font-style: italic; font-weight: 400 }
 .cook { display: flex; flex-wrap: wrap; align-items: center; gap: 0.2rem 0.4rem; color: var(--muted-foreground); font-size: 0.85rem }

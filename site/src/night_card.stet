@@ -25,7 +25,7 @@ pub view NightCard(week: Week, day: Day, is_open: Bool) {
     class="plain night weekday-{@date.weekday()}"
     class.free={not week.plan.dinners.has(day)}
     class.today={day == week.today}
-    class.passed={day < week.today}
+    class.faded={day < week.today or days.monday_of(day) != week.monday}
     class.short={@short_by > 0}
     data-date="{@date}"
     aria-haspopup="dialog"
@@ -33,20 +33,28 @@ pub view NightCard(week: Week, day: Day, is_open: Bool) {
     on.click={open_night(day)}
   >
     <span class="date">
-      <small>if day == week.today { "Today" } else { {days.short_weekday(day)} }</small>
+      <small>
+        if day == week.today { "Today" } else { {days.short_weekday(day)} }
+      </small>
       " {@date.day} "
     </span>
     <span class="meal">
+      if day < week.monday { <span class="other-week">"The week before"</span> }
+      if day >= week.monday + 7 { <span class="other-week">"The week after"</span> }
       if cook_name(week, day) is some(name) {
         dish = week.plan.dish(day)
-        <span class="dish" class.undecided={dish is none}>{dish?.details.name else "No dish yet"}</span>
+        <span class="dish" class.undecided={dish is none}>
+          {dish?.details.name else "No dish yet"}
+        </span>
         <span class="cook">
           <Avatar name={name} class="face"/>
           <span class="name">{name}</span>
           if @short_by > 0 { <span class="badge danger">"{@short_by} short"</span> }
         </span>
       } else {
-        <span class="dish undecided">if day < week.today { "Nobody cooked" } else { "Nobody's cooking" }</span>
+        <span class="dish undecided">
+          if day < week.today { "Nobody cooked" } else { "Nobody's cooking" }
+        </span>
         if may(week, :volunteer, day) { <span class="invite">"Take this night"</span> }
       }
     </span>

@@ -10,12 +10,18 @@ pub view SpareSection(week: Week, day: Day) {
 
   if @pot.spare == 0 and @transfers.is_empty() { return }
   <section class="destinations">
-    <h3 class="row">"Where its portions go" <span class="row end"><PortionDots pot={@pot}/></span></h3>
+    <h3 class="row">
+      "Where its portions go" <span class="row end"><PortionDots pot={@pot}/></span>
+    </h3>
     for transfer in @transfers key transfer.to {
       <p>
         <span>"{wording.meal(week.plan, transfer.to)} "</span>
         <span class="badge" class.danger={transfer.shortage is not none}>
-          if transfer.shortage is none { "{transfer.served}" } else { "{transfer.served} of {transfer.wanted}" }
+          if transfer.shortage is none {
+            "{transfer.served}"
+          } else {
+            "{transfer.served} of {transfer.wanted}"
+          }
         </span>
       </p>
     }

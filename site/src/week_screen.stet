@@ -8,6 +8,7 @@ import ../../share/dinner { Details }
 import ../../src/nights
 import ../../src/weeks { Week }
 import ./board { Board }
+import ./diagram { Diagram }
 import ./layout { Shell }
 import ./night_card { may }
 import ./night_sheet { NightSheet }
@@ -27,24 +28,40 @@ view WeekScreen(week: time.Date? = none, night: time.Date? = none) at "/" in She
 view WeekPage(week: Week, open_day: Day?) {
   // What's typed in a night's form. The week is drawn as if it were saved, while that form is open.
   var typed: (Day, Details)? = none
-  live preview: Week? = if @typed is some((day, details)) and open_day == day and may(week, :correct, day) and week.plan.dish(day) is not none {
+  live preview: Week? = if @typed is some((day, details))
+      and open_day == day
+      and may(week, :correct, day)
+      and week.plan.dish(day) is not none {
     Week { ..week, plan: week.plan.with_dish(day, details) }
   } else {
     none
   }
+
+  live diagram = Diagram((@preview else week).plan, week.monday)
 
   <title>{title_of(week)}</title>
   <main class="flow">
     <WeekHeader week={week} is_preview={@preview is not none}/>
     if week.people.size == 1 {
       <p class="alert">
-        <span>"It's just you so far. " <a href="/household">"Invite your housemates"</a> ", or pick a night to get started."</span>
+        <span>
+          "It's just you so far. "
+          <a href="/household">"Invite your housemates"</a>
+          ", or pick a night to get started."
+        </span>
       </p>
     }
-    <Board week={@preview else week} open_day={open_day}/>
+    <Board week={@preview else week} diagram={@diagram} open_day={open_day}/>
   </main>
   if open_day is some(day) {
-    <NightSheet key={day} week={week} preview={@preview} day={day} on.preview={@typed = value.map(details => (day, details))} on.close={router.step(week_link(week.monday))}/>
+    <NightSheet
+      key={day}
+      week={week}
+      preview={@preview}
+      day={day}
+      on.preview={@typed = value.map(details => (day, details))}
+      on.close={router.step(week_link(week.monday))}
+    />
   }
 }
 
@@ -62,15 +79,23 @@ view WeekHeader(week: Week, is_preview: Bool) {
         {title_of(week)}
         if is_preview { <span class="badge warning">"Preview, not saved yet"</span> }
       </h1>
-      <p>"{days.day_and_month(week.monday)} to {days.day_and_month(week.monday + 6)} {days.date(week.monday + 6).year}"</p>
+      <p>
+        "{days.day_and_month(week.monday)} to {days.day_and_month(week.monday + 6)} {days.date(week.monday + 6).year}"
+      </p>
     </hgroup>
     <div class="row">
       if week.may_repeat_cooks {
-        <button on.click={await repeat_cooks()}><Icon name={icons.repeat}/>"Same cooks as the week before"</button>
+        <button on.click={await repeat_cooks()}>
+          <Icon name={icons.repeat}/>"Same cooks as the week before"
+        </button>
       }
       if not @is_this_week { <a class="button" href="/">"Today"</a> }
-      <a class="button icon" href={week_link(week.monday - 7)} aria-label="Earlier week"><Icon name={icons.chevron_left}/></a>
-      <a class="button icon" href={week_link(week.monday + 7)} aria-label="Later week"><Icon name={icons.chevron_right}/></a>
+      <a class="button icon" href={week_link(week.monday - 7)} aria-label="Earlier week">
+        <Icon name={icons.chevron_left}/>
+      </a>
+      <a class="button icon" href={week_link(week.monday + 7)} aria-label="Later week">
+        <Icon name={icons.chevron_right}/>
+      </a>
     </div>
   </header>
 }

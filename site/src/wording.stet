@@ -23,7 +23,8 @@ pub fn outcome(plan: Plan, transfer: Transfer) -> Text {
   source: Text = "{days.weekday(transfer.from)}'s {transfer.dish_name}"
   reason: Text = match shortage {
     :too_few => "there isn't enough of {source}"
-    :too_old => "{source} only keeps until {days.weekday(transfer.from + plan.pot(transfer.from).keeps)}"
+    :too_old =>
+      "{source} only keeps until {days.weekday(transfer.from + plan.pot(transfer.from).keeps)}"
     :called_off => "{source} was called off"
   }
 

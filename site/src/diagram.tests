@@ -1,0 +1,48 @@
+import ../../share/plan { cook, use }
+import ../../share/pot { KeepingDays, Portions }
+
+// These take day 10 as a Monday, since a diagram only counts days.
+
+test "a week has rows for the nights of other weeks that it shares portions with" {
+  var planned = Plan {}
+  cook(edit planned, 7, "Gone by Sunday", spare: 2, keeps: 2)
+  cook(edit planned, 8, "Good on Monday", spare: 2, keeps: 2)
+  cook(edit planned, 16, "Sunday roast", spare: 2)
+  use(edit planned, 16, 18, 2)
+  cook(edit planned, 17, "Next week's own", spare: 2)
+  expect Diagram(planned, 10).rows == [8, 10, 11, 12, 13, 14, 15, 16, 18]
+}
+
+test "a chain of dinners shares the inner lane, and a longer arrow goes around it" {
+  var planned = Plan {}
+  for day in [10, 11, 12] { cook(edit planned, day, "Stew", spare: 1, keeps: 4) }
+  for (from, to) in [(10, 14), (11, 12), (12, 13)] { use(edit planned, from, to, 1) }
+  expect Diagram(planned, 10).streams.map(stream => stream.lane) == [1, 0, 0]
+}
+
+type NearbyDay = Int where 3 <= it <= 23
+
+test "every arrow points down to its own row, and no two streams share any of a lane" (
+  dishes: List<(NearbyDay, Portions, KeepingDays, KeepingDays, Portions)>,
+) {
+  var planned = Plan {}
+  for (day, spare, keeps, age, portions) in dishes {
+    cook(edit planned, day, "Stew", spare, keeps)
+    if portions > 0 { use(edit planned, day, day + age, portions) }
+  }
+
+  drawn = Diagram(planned, 10)
+  var lane_ends = Map<Int, F64>()
+  for stream in drawn.streams {
+    top = drawn.port_y(stream, stream.from)
+    expect top > (lane_ends.get(stream.lane) else 0.0)
+    var bottom = if stream.unclaimed > 0 { drawn.tail_y(stream) } else { top }
+    for transfer in stream.transfers {
+      y = drawn.port_y(stream, transfer.to)
+      expect y > top and drawn.rows[y.floor().to_int() else -1] == transfer.to
+      bottom = max(bottom, y)
+    }
+
+    lane_ends[stream.lane] = bottom
+  }
+}
