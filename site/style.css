@@ -43,3 +43,11 @@ fieldset[name=code] { display: contents }
 .dots { display: inline-flex; flex-wrap: wrap; gap: 0.2rem; max-width: 7.4rem }
 .dot { width: 0.75rem; height: 0.75rem; border-radius: 50%; background: var(--day) }
 .dot.unclaimed { border: 2px solid var(--waste); background: none }
+
+/* The lists beside the week. */
+.panel {
+  display: grid; gap: 0.6rem; padding: 1rem; border: 1px solid var(--border); border-radius: var(--radius);
+  background: var(--card); font-size: 0.9rem; overflow-wrap: anywhere;
+}
+.panel h2 { display: flex; align-items: center; gap: 0.5rem; font-size: 1.05rem }
+.panel ul { display: grid; gap: 0.8rem; margin: 0; padding: 0; list-style: none }

@@ -1,5 +1,5 @@
 import test_tabs { BrowserTab, css }
-import server/scenarios { TestClient }
+import server/scenarios { TestClient, wait }
 import ./claims { roast_week, use }
 import ./dishes { cook, resize }
 import ./households { founder }
@@ -69,5 +69,40 @@ test "the week is drawn with an arrow for each claim" with scenarios, test_tabs 
     tab.click("Later week")
     expect tab.texts(css(".night:not(.free) .dish")) == ["Pie", "Pasties"]
     expect tab.texts(css(".arrowhead, .tail")) == ["3", "2"]
+  })
+}
+
+test "the week lists the meals left short, and what nobody will eat" with scenarios, test_tabs {
+  play(() => {
+    tab = busy_week().open_tab("/")
+    expect tab.texts(css(".totals dd")) == ["7", "5", "1"]
+    expect tab.texts(css(".short-meals p"))
+      == ["Thursday's Soup · Cy", "2 portions short: there isn't enough of Monday's Roast."]
+    expect tab.texts(css(".uneaten :is(p, button)")) == [
+      "3 portions of Tuesday's Tacos", "Good until Friday 5 March", "Use on Wed", "Use on Fri",
+      "2 portions of Sunday's Pie", "Good until Wednesday 10 March",
+    ]
+
+    open_night(tab, sunday)
+    tab.type("Spare portions", "2")
+    expect tab.texts(css(".totals dd")) == ["6", "3", "2"]
+  })
+}
+
+test "portions have gone off once their last day has passed" with scenarios, test_tabs {
+  play(() => {
+    ann = roast_week().0
+    wait(72h)
+    expect ann.open_tab("/").is_visible("Good until Thursday 4 March")
+    scenarios.move_clock(24h)
+    expect ann.open_tab("/").is_visible("Went off after Thursday 4 March")
+  })
+}
+
+test "an empty week has seven free nights, and nothing to count" with scenarios, test_tabs {
+  play(() => {
+    tab = founder("Ann").open_tab("/")
+    expect tab.count(css(".night.free")) == 7 and tab.count(css(".arrows")) == 0
+    expect tab.texts(css(".totals dd")) == ["0", "0", "0"]
   })
 }

@@ -13,6 +13,7 @@ import ./layout { Shell }
 import ./night_card { may }
 import ./night_sheet { NightSheet }
 import ./set_up { SetUp }
+import ./summary { ShortMeals, Totals, Uneaten }
 
 // `night` is the one that's open. Without one, `week` is any date in the week to show.
 view WeekScreen(week: time.Date? = none, night: time.Date? = none) at "/" in Shell {
@@ -37,7 +38,8 @@ view WeekPage(week: Week, open_day: Day?) {
     none
   }
 
-  live diagram = Diagram((@preview else week).plan, week.monday)
+  live shown = @preview else week
+  live diagram = Diagram(@shown.plan, week.monday)
 
   <title>{title_of(week)}</title>
   <main class="flow">
@@ -51,7 +53,14 @@ view WeekPage(week: Week, open_day: Day?) {
         </span>
       </p>
     }
-    <Board week={@preview else week} diagram={@diagram} open_day={open_day}/>
+    <div class="week">
+      <Totals week={@shown} diagram={@diagram}/>
+      <div class="drawing"><Board week={@shown} diagram={@diagram} open_day={open_day}/></div>
+      <aside class="stack">
+        <ShortMeals week={@shown} diagram={@diagram}/>
+        <Uneaten week={@shown} diagram={@diagram}/>
+      </aside>
+    </div>
   </main>
   if open_day is some(day) {
     <NightSheet

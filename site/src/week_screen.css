@@ -1,0 +1,8 @@
+main { max-width: 84rem }
+.week { display: grid; grid-template-columns: minmax(0, 1fr); gap: 1rem 3rem }
+
+/* A night's sheet opens over the second column, and leaves the drawing in sight. */
+@media (width >= 64rem) {
+  .week { grid-template: auto 1fr / minmax(0, 1fr) 23rem; align-items: start }
+  .drawing { grid-area: 1 / 1 / span 2 }
+}
