@@ -35,3 +35,4 @@ Portions:
 - Calling off a dish keeps its cook's own claims. Freeing a night gives them back. Handing a night over keeps its dish and its claims.
 - A cook can still correct a dish after its night. If they add portions, those go to the earliest short dinner, even one that has passed.
 - When someone leaves or is removed, their nights from today on are freed, and the household gets a new link. When the last person leaves, the household is deleted.
+- A household's latest 20 changes are listed for everyone in it, and older ones are forgotten.

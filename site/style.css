@@ -10,6 +10,7 @@
   --waste: light-dark(#a86400, #f2b84b);
 }
 
+@media (width >= 64rem) { .shell > header { padding-inline: max(2.5rem, 50% - 39.5rem) } }
 .brand { min-width: 0; font-family: var(--font-heading) }
 .brand span { overflow: hidden; text-overflow: ellipsis; white-space: nowrap }
 .account { color: inherit; text-decoration: none }
@@ -51,3 +52,4 @@ fieldset[name=code] { display: contents }
 }
 .panel h2 { display: flex; align-items: center; gap: 0.5rem; font-size: 1.05rem }
 .panel ul { display: grid; gap: 0.8rem; margin: 0; padding: 0; list-style: none }
+.panel :is(h2, p) { margin: 0 }

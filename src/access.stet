@@ -5,7 +5,7 @@ import server/private_rows { Reader }
 import ../share/days { Day }
 import ../share/plan { Plan }
 import ../share/pot { max_keeping_days }
-import ./state { Household, State }
+import ./state { Household, NewsItem, State }
 
 // A user who lives in a household. Only `housemate` makes one, so a query can't skip the check.
 pub check Housemate { pub readonly id: Text, pub readonly is_organizer: Bool, reader: Reader }
@@ -57,6 +57,13 @@ pub fn check_lives_with(db: State, me: Housemate, other_id: Str) {
   if not db.lives_in(other_id, me.household_id()) {
     fail calls.not_found("They aren't in your household.")
   }
+}
+
+// Returns each item with its id, from the oldest to the newest.
+pub fn news(db: State, me: Housemate) -> List<(Text, NewsItem)> {
+  db.news.all().under(me.household_id()).to_list().map((((_, id), stored)) => {
+    (id, stored.read(me.reader) else panic("a household owns its news"))
+  })
 }
 
 pub fn invitation_code(db: State, me: Housemate) -> Text {

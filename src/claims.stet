@@ -7,6 +7,7 @@ import ../share/offer { Offer }
 import ../share/plan { Plan }
 import ../share/pot { Portions }
 import ./access
+import ./news
 import ./state { State }
 
 // Sets how many portions a dinner claims from one night. With 0, it drops the claim.
@@ -17,13 +18,17 @@ export mutation set(edit db: State, edit tx: Tx, seen: Seen<Offer>, portions: Po
   seen.check_unchanged(Offer(plan, from, to))
 
   var mine = plan.dinners.get(to) else panic("a cook's night has a dinner")
-  if portions == 0 {
-    _ = mine.claims.swap_remove(from)
+  deed: Text = if portions == 0 {
+    dropped = mine.claims.swap_remove(from) else return
+    "dropped a claim on {days.weekday(from)}'s {dropped.dish_name}"
   } else {
-    mine.claims[from] = checked_claim(plan, from, to, portions)
+    made = checked_claim(plan, from, to, portions)
+    mine.claims[from] = made
+    "claimed {portions} of {days.weekday(from)}'s {made.dish_name}"
   }
 
   db.put_dinner(me.household_id(), to, mine)
+  news.report(edit db, edit tx, me, "{deed} for {days.in_full(to)}")
 }
 
 fn checked_claim(plan: Plan, from: Day, to: Day, portions: Portions) -> Claim {

@@ -3,6 +3,7 @@ import calls
 import server/backend { Tx, User }
 import ./access { Housemate }
 import ./invitations
+import ./news
 import ./state { Home, State }
 
 pub data Person { key id: Text, name: Text, is_organizer: Bool, is_me: Bool }
@@ -28,6 +29,7 @@ export mutation make_organizer(edit db: State, edit tx: Tx, id: Text) {
   access.check_lives_with(db, me, id)
   db.homes.put(me.id, Home { household_id: me.household_id(), is_organizer: false })
   db.homes.put(id, Home { household_id: me.household_id(), is_organizer: true })
+  news.report(edit db, edit tx, me, "made {db.name_of(id)} the organizer")
 }
 
 export mutation remove(edit db: State, edit tx: Tx, id: Text) {
@@ -57,6 +59,8 @@ fn move_out(edit db: State, edit tx: Tx, me: Housemate, leaver_id: Str) {
   }
 
   db.homes.remove(leaver_id)
+  deed: Text = if leaver_id == me.id { "moved out" } else { "removed {db.name_of(leaver_id)}" }
+  news.report(edit db, edit tx, me, "{deed}, which freed their nights")
 
   // Otherwise they could let themselves back in, with the link that they joined by.
   invitations.renew(edit db, edit tx, me)
@@ -67,4 +71,5 @@ fn delete_household(edit db: State, me: Housemate) {
   db.households.remove(me.household_id())
   db.invitations.remove(me.household_id())
   _ = db.dinners.remove_range(:under(me.household_id()))
+  _ = db.news.remove_range(:under(me.household_id()))
 }

@@ -1,9 +1,11 @@
 import calls { Edit }
 import test_tabs { css }
 import server/scenarios { TestClient, becomes_true, stored_rows }
+import ./dishes { cook }
 import ./households { Settings, founder }
 import ./invitations { three_housemates }
 import ./main { play }
+import ./weeks { monday }
 
 with scenarios
 
@@ -70,6 +72,7 @@ test "a housemate isn't offered what's for the organizer, and is refused it" wit
 test "a household is deleted when its last person leaves" {
   play(() => {
     ann = founder("Ann")
+    cook(ann, monday, "Ann's house special")
     expect stored_rows().any(row => row.value.contains("Ann's house"))
     ann.send(Server.housemates.leave())
     expect not stored_rows().any(row => row.value.contains("Ann's house"))

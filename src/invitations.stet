@@ -3,6 +3,7 @@ import calls
 import server/backend { Tx, User }
 import server/private_rows { Private }
 import ./access { Housemate }
+import ./news
 import ./state { Home, State }
 
 const max_housemates = 20
@@ -25,6 +26,8 @@ export mutation accept(edit db: State, edit tx: Tx, code: Text) {
   }
 
   db.homes.insert(tx.user_id, Home { household_id: invitation.household_id, is_organizer: false })
+  me = access.housemate(db, tx.user_id)
+  news.report(edit db, edit tx, me, "joined")
 }
 
 export mutation replace_link(edit db: State, edit tx: Tx) {

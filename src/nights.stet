@@ -7,12 +7,14 @@ import ../share/dinner { Dinner }
 import ../share/night { Night }
 import ../share/plan { Plan }
 import ./access { Housemate }
+import ./news
 import ./state { State }
 
 export mutation volunteer(edit db: State, edit tx: Tx, date: time.Date) {
   (me, day) = (access.housemate(db, tx.user_id), date.day_number())
   _ = access.plan_for(db, me, :volunteer, day, tx.now)
   db.put_dinner(me.household_id(), day, Dinner { cook_id: me.id })
+  news.report(edit db, edit tx, me, "took {days.in_full(day)}")
 }
 
 // The new cook takes over the night's dish and its claims.
@@ -25,6 +27,7 @@ export mutation assign(edit db: State, edit tx: Tx, seen: Seen<Night>, cook_id: 
   var assigned = plan.dinners.get(day) else Dinner { cook_id }
   assigned.cook_id = cook_id
   db.put_dinner(me.household_id(), day, assigned)
+  news.report(edit db, edit tx, me, "gave {days.in_full(day)} to {db.name_of(cook_id)}")
 }
 
 export mutation free(edit db: State, edit tx: Tx, seen: Seen<Night>) {
@@ -32,6 +35,7 @@ export mutation free(edit db: State, edit tx: Tx, seen: Seen<Night>) {
   plan = access.plan_for(db, me, :free, day, tx.now)
   seen.check_unchanged(Night(plan, day))
   db.dinners.remove((me.household_id(), day))
+  news.report_change(edit db, edit tx, me, "freed {days.in_full(day)}", plan, day)
 }
 
 // Fills the week that has `date` in it, and returns how many nights that was.
@@ -41,6 +45,15 @@ export mutation repeat_cooks(edit db: State, edit tx: Tx, date: time.Date) -> In
   monday = days.monday_of(date.day_number())
   cooks = cooks_to_repeat(db, me, access.plan_around(db, me, monday, monday + 6), monday, today)
   for day, cook_id in cooks { db.put_dinner(me.household_id(), day, Dinner { cook_id }) }
+  if cooks.size > 0 {
+    news.report(
+      edit db,
+      edit tx,
+      me,
+      "repeated the cooks for the week of {days.day_and_month(monday)}",
+    )
+  }
+
   cooks.size
 }
 

@@ -8,6 +8,7 @@ import ./dishes
 import ./households
 import ./housemates
 import ./invitations
+import ./news
 import ./nights
 import ./reset
 import ./state { database }
@@ -28,6 +29,7 @@ pub fn add(edit router: backend.Router) {
   households.add_routes(edit router)
   housemates.add_routes(edit router)
   invitations.add_routes(edit router)
+  news.add_routes(edit router)
   nights.add_routes(edit router)
   reset.add_routes(edit router)
   weeks.add_routes(edit router)

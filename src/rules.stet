@@ -8,7 +8,7 @@ pub State is saved_state.Stored {
 
   fn rules(before: State, after: State, edit tx: saved_state.Tx) {
     // A new table won't compile until it's listed here.
-    State { names, homes, households, dinners, invitations } = after
+    State { names, homes, households, dinners, news, invitations } = after
 
     is_own_name = names.all_changes(before.names, (id, _, _) => id == tx.user_id)
     tx.guard_rule("nobody can set someone else's name", is_own_name)
@@ -33,6 +33,12 @@ pub State is saved_state.Stored {
     })
 
     tx.guard_rule("only the organizer can remove or promote a housemate", is_fair_move)
+
+    is_own_news = news.all_changes(before.news, ((id, _), _, _) => {
+      before.lives_in(tx.user_id, id) or after.lives_in(tx.user_id, id)
+    })
+
+    tx.guard_rule("only its own housemates can make a household's news", is_own_news)
 
     by_housemate = dinners.all_changes(before.dinners, ((id, _), _, new_row) => {
       before.lives_in(tx.user_id, id) and (new_row is none or new_row?.owner == id)

@@ -37,6 +37,8 @@ pub HomeIndexes is store.Indexes<Text, Home> {
   }
 }
 
+pub data NewsItem { at: Moment, headline: Text, consequences: List<Text> }
+
 pub data InvitationIndexes { code: store.Index<Text> }
 
 pub InvitationIndexes is store.Indexes<Text, Private<Text>> {
@@ -51,6 +53,7 @@ pub type State {
   pub homes: store.Table<Text, Home, store.InMemory, HomeIndexes> = store.Table(),  // by user id
   pub households: store.Table<Text, Private<Household>> = store.Table(),  // by id
   pub dinners: store.Table<(Text, Day), Private<Dinner>> = store.Table(),  // by household and day
+  pub news: store.Table<(Text, Text), Private<NewsItem>> = store.Table(),  // by household and id
 
   // The code in each household's link.
   pub invitations: store.Table<Text, Private<Text>, store.InMemory, InvitationIndexes> =

@@ -96,3 +96,8 @@ test "a new claim is for portions that are cooked, still good and unclaimed" {
     expect allowed(db => db.put_dinner("elm", day, claiming_stew("cy", 1))).is_empty()
   }
 }
+
+test "only its own housemates can make a household's news" {
+  item = Private("elm", NewsItem { at: Moment.epoch(), headline: "Hello.", consequences: [] })
+  expect allowed(db => db.news.put(("elm", "1"), item)) == ["ann", "bo", "cy"]
+}

@@ -59,12 +59,12 @@ test "the week is drawn with an arrow for each claim" with scenarios, test_tabs 
     expect tab.texts(css(".arrowhead")) == ["2", "1/3", "1", "3"]
     expect tab.texts(css(".tail")) == ["3", "2"]
 
-    // It leaves the middle of Monday's row, and is the first of two to arrive in Thursday's.
+    // It leaves the middle of Monday's row, and is the second of two to arrive in Thursday's.
     short_line = tab.attribute(css("path.short"), "d") else ""
-    expect short_line.starts_with("M 0 50") and short_line.contains(" 72 333.3")
+    expect short_line.starts_with("M 0 50") and short_line.contains(" 112 366.6")
     expect tab.attribute(css(".arrowhead.short"), "aria-label")
       == "Monday to Thursday: 1 of 3 claimed"
-    expect tab.attribute(css(".arrowhead.short"), "style")?.contains("top: 41.66") == true
+    expect tab.attribute(css(".arrowhead.short"), "style")?.contains("top: 45.83") == true
 
     tab.click("Later week")
     expect tab.texts(css(".night:not(.free) .dish")) == ["Pie", "Pasties"]

@@ -33,23 +33,35 @@ pub view Arrows(diagram: Diagram) {
   </div>
 }
 
-// Every line starts at the dish, so the shorter ones are drawn over the longer.
+// Every line starts at the dish, so the shorter ones are drawn over the longer. A casing leaves a
+// gap in the lines that this stream crosses.
 view Lines(diagram: Diagram, stream: Stream) {
-  x = first_lane_x + lane_width * stream.lane
-  top = row_height * diagram.port_y(stream, stream.from)
-  start: Text = "M 0 {top} H {x - bend} Q {x} {top} {x} {top + F64(bend)}"
-
   <g class="weekday-{days.date(stream.from).weekday()}">
+    for transfer in stream.transfers key transfer.to {
+      <path class="casing" d={arrow_path(diagram, stream, transfer)}/>
+    }
     if stream.unclaimed > 0 {
-      <path class="unclaimed" d="{start} V {row_height * diagram.tail_y(stream)}"/>
+      <path
+        class="unclaimed"
+        d="{path_into_lane(diagram, stream)} V {row_height * diagram.tail_y(stream)}"
+      />
     }
     for transfer in stream.transfers.reversed() key transfer.to {
-      y = row_height * diagram.port_y(stream, transfer.to)
-      line: Text = "{start} V {y - F64(bend)} Q {x} {y} {x - bend} {y} H 10"
-      <path class="casing" d={line}/>
-      <path class="line" class.short={transfer.shortage is not none} d={line}/>
+      <path class.short={transfer.shortage is not none} d={arrow_path(diagram, stream, transfer)}/>
     }
   </g>
+}
+
+fn lane_x(stream: Stream) -> Int { first_lane_x + lane_width * stream.lane }
+
+fn path_into_lane(diagram: Diagram, stream: Stream) -> Text {
+  (x, y) = (lane_x(stream), row_height * diagram.port_y(stream, stream.from))
+  "M 0 {y} H {x - bend} Q {x} {y} {x} {y + F64(bend)}"
+}
+
+fn arrow_path(diagram: Diagram, stream: Stream, transfer: Transfer) -> Text {
+  (x, y) = (lane_x(stream), row_height * diagram.port_y(stream, transfer.to))
+  "{path_into_lane(diagram, stream)} V {y - F64(bend)} Q {x} {y} {x - bend} {y} H 10"
 }
 
 view Arrowhead(transfer: Transfer, top: F64) {
@@ -74,7 +86,7 @@ view Tail(diagram: Diagram, stream: Stream) {
   <span
     class="tail"
     style.top="{percent(diagram, diagram.tail_y(stream))}%"
-    style.--x={first_lane_x + lane_width * stream.lane}
+    style.--x={lane_x(stream)}
     role="img"
     aria-label="{stream.unclaimed} from {days.weekday(stream.from)} unclaimed, good until {days.weekday(stream.last_day)}"
   >

@@ -1,4 +1,4 @@
-.board { display: flex }
+.board { display: flex; margin-bottom: 0.5rem }
 
 /* The arrows rely on every row being as tall as the others, with no gaps between them. */
 ol { display: grid; flex: 1; grid-auto-rows: 1fr; min-width: 0; margin: 0; padding: 0; list-style: none }

@@ -23,9 +23,9 @@ pub fn Diagram.new(plan: Plan, monday: Day) -> Diagram {
     monday <= day < monday + 7 or streams.any(stream => stream.from == day or stream.feeds(day))
   })
 
-  // Short streams take the inner lanes, so that fewer lines cross.
+  // Short arrows take the inner lanes, so that fewer lines cross.
   var laid_out = Diagram { monday, rows, streams: [] }
-  for stream in streams.sorted_by(it => it.reach().1 - it.reach().0) {
+  for stream in streams.sorted_by(it => (it.transfers.last()?.to else it.last_day) - it.from) {
     var lane = 0
     while laid_out.streams.any(other => other.lane == lane and other.overlaps(stream)) { lane += 1 }
     laid_out.streams.push(Stream { ..stream, lane })

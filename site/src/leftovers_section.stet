@@ -80,7 +80,7 @@ view Source(week: Week, from: Day, to: Day, transfer: Transfer?) {
           </button>
         }
         if transfer is some(held) and held.shortage is not none {
-          <button class="small ghost" on.click={await set_claim(held.served)}>
+          <button class="small" on.click={await set_claim(held.served)}>
             if held.served == 0 { "Do without" } else { "Make do with {held.served}" }
           </button>
         }

@@ -36,7 +36,9 @@ pub view ShortMeals(week: Week, diagram: Diagram) {
             <button class="link" on.click={open_night(day)}>{wording.meal(week.plan, day)}</button>
             <span class="muted">" · {cook_name(week, day) else ""}"</span>
           </p>
-          for transfer in week.plan.transfers_to(day) if transfer.shortage is not none key transfer.from {
+          for transfer in week.plan.transfers_to(day)
+              if transfer.shortage is not none
+              key transfer.from {
             <p class="muted">{wording.outcome(week.plan, transfer)}</p>
           }
         </li>
@@ -51,11 +53,15 @@ pub view Uneaten(week: Week, diagram: Diagram) {
   <section class="panel uneaten">
     <h2><Icon name={icons.trash_2} class="waste"/>"Nobody will eat"</h2>
     if diagram.streams.is_empty() {
-      <p class="muted">"Nothing yet. When a dish leaves spare portions, they're listed here until a later cook claims them."</p>
+      <p class="muted">
+        "Nothing yet. When a dish leaves spare portions, they're listed here until a later cook claims them."
+      </p>
     } else if @streams.is_empty() {
       <p class="muted">"Nothing! Every spare portion has a dinner to go to."</p>
     } else {
-      <ul>for stream in @streams { <UneatenDish week={week} stream={stream}/> }</ul>
+      <ul>
+        for stream in @streams { <UneatenDish week={week} stream={stream}/> }
+      </ul>
     }
   </section>
 }
@@ -67,7 +73,10 @@ view UneatenDish(week: Week, stream: Stream) {
   })
 
   <li>
-    <p><strong>{wording.portions(stream.unclaimed)}</strong> " of {wording.meal(week.plan, stream.from)}"</p>
+    <p>
+      <strong>{wording.portions(stream.unclaimed)}</strong>
+      " of {wording.meal(week.plan, stream.from)}"
+    </p>
     <p class="muted">
       if stream.last_day < week.today { "Went off after " } else { "Good until " }
       {days.in_full(stream.last_day)}
@@ -75,7 +84,9 @@ view UneatenDish(week: Week, stream: Stream) {
     if not @chances.is_empty() {
       <div class="row chances">
         for day in @chances {
-          <button class="small" on.click={open_night(day)}>"Use on {days.short_weekday(day)}"</button>
+          <button class="small" on.click={open_night(day)}>
+            "Use on {days.short_weekday(day)}"
+          </button>
         }
       </div>
     }

@@ -10,6 +10,7 @@ import ../../src/weeks { Week }
 import ./board { Board }
 import ./diagram { Diagram }
 import ./layout { Shell }
+import ./news_panel { NewsPanel }
 import ./night_card { may }
 import ./night_sheet { NightSheet }
 import ./set_up { SetUp }
@@ -59,6 +60,7 @@ view WeekPage(week: Week, open_day: Day?) {
       <aside class="stack">
         <ShortMeals week={@shown} diagram={@diagram}/>
         <Uneaten week={@shown} diagram={@diagram}/>
+        <NewsPanel/>
       </aside>
     </div>
   </main>

@@ -1,0 +1,51 @@
+// A household's latest changes, so that a cook who finds their dinner short can see what happened.
+import server/backend { Tx, User }
+import server/private_rows { Private }
+import ../share/days { Day }
+import ../share/plan { Effect, Plan }
+import ./access { Housemate }
+import ./state { NewsItem, State }
+
+const max_items = 20
+
+pub data Item { key id: Text, at: Moment, headline: Text, consequences: List<Text> }
+
+// The newest comes first.
+export query latest(user: User, db: State) -> List<Item> {
+  access.news(db, access.housemate(db, user.id)).reversed().map(((id, saved)) => {
+    Item { id, at: saved.at, headline: saved.headline, consequences: saved.consequences }
+  })
+}
+
+// `deed` follows the person's name, as in "joined".
+pub fn report(
+  edit db: State,
+  edit tx: Tx,
+  me: Housemate,
+  deed: Str,
+  consequences: List<Text> = [],
+) {
+  id = me.household_id()
+  item = NewsItem { at: tx.now, headline: "{db.name_of(me.id)} {deed}.", consequences }
+  db.news.insert((id, tx.new_id()), Private(id, item))
+  keys = db.news.all().under(id).keys()
+  if keys.size > max_items { db.news.remove(keys[0]) }
+}
+
+// Reports a change that has just been made to `day`, with what that did to the dinners after it.
+pub fn report_change(
+  edit db: State,
+  edit tx: Tx,
+  me: Housemate,
+  deed: Str,
+  before: Plan,
+  day: Day,
+) {
+  effects = before.effects(day, access.plan_around(db, me, day, day))
+  report(edit db, edit tx, me, deed, consequences: effects.map(describe))
+}
+
+fn describe(effect: Effect) -> Text {
+  if effect.is_short == 0 { return "{days.weekday(effect.day)} is no longer short" }
+  "{days.weekday(effect.day)} is now {effect.is_short} short"
+}
