@@ -10,7 +10,7 @@ import ./housemates { id_of }
 import ./invitations { moved_in }
 import ./main { play }
 import ./nights { seen_night }
-import ./weeks { friday, monday, tuesday }
+import ./weeks { friday, monday, thursday, tuesday, wednesday }
 
 // This finds each export by itself, and fails if one household can see or change another's data.
 test "each route keeps households apart" with scenarios {
@@ -31,8 +31,10 @@ fn set_up_household(name: Str) -> Customer {
   (leaver, evicted) = (moved_in(host, "left-{name}"), moved_in(host, "evicted-{name}"))
   _ = host.send(Server.invitations.household_name(host.send(Server.invitations.code())))
   plan_some_dinners(host, DishName.of("{name} pie") else panic("that name is too long"))
+  mate = moved_in(host, "mate-{name}")
+  changed = mate.post_call(Server.account.change_password("a-password", "a-password"))
   Customer {
-    people: [copy host, moved_in(host, "mate-{name}")],
+    people: [copy host, mate.with_login(changed)],
     refused: [(signed_out, "/_calls/account/my_name")],
     leavers: [
       (copy leaver, leaver.new_call(Server.housemates.leave())),
@@ -41,15 +43,15 @@ fn set_up_household(name: Str) -> Customer {
   }
 }
 
-// These calls need arguments that agree, which the test can't make up.
+// These calls need arguments that agree, which the test can't make up, so it copies them. Each has
+// a night of its own, so that repeating one doesn't spoil another.
 fn plan_some_dinners(host: TestClient, dish_name: DishName) {
-  cook(host, monday, dish_name)
-  resize(host, monday, 6)
-  cook(host, tuesday, dish_name)
-  use(host, monday, tuesday, 2)
+  for date in [monday, tuesday, wednesday, thursday] { cook(host, date, dish_name, spare: 6) }
+  for _ in 0..2 { use(host, tuesday, thursday, 2) }
+  resize(host, wednesday, 6)
+  for _ in 0..2 { host.send(Server.dishes.call_off(seen_night(host, monday))) }
+
   host.send(Server.nights.assign(seen_night(host, friday), id_of(host)))
-  host.send(Server.dishes.add(friday, Details { name: dish_name }))
-  host.send(Server.dishes.call_off(seen_night(host, friday)))
   host.send(Server.nights.free(seen_night(host, friday)))
 }
 
