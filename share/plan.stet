@@ -24,6 +24,11 @@ pub data Effect { key day: Day, was_short: Int, is_short: Int }
 
 pub fn Plan.dish(self, day: Day) -> Dish? { (try @dinners.get(day)).dish }
 
+// The days that someone cooks on, from `first` on.
+pub fn Plan.nights_of(self, cook_id: Str, first: Day) -> List<Day> {
+  @dinners.keys().filter(day => day >= first and @dinners.get(day)?.cook_id == cook_id)
+}
+
 // A night with no dish has an empty pot.
 pub fn Plan.pot(self, day: Day) -> Pot {
   var wanted: [Portions; max_keeping_days] = [0; max_keeping_days]

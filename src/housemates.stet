@@ -54,9 +54,7 @@ fn move_out(edit db: State, edit tx: Tx, me: Housemate, leaver_id: Str) {
 
   today = access.household(db, me).today(tx.now)
   plan = access.plan_around(db, me, today, today + access.max_days_ahead)
-  for day, dinner in plan.dinners {
-    if day >= today and dinner.cook_id == leaver_id { db.dinners.remove((me.household_id(), day)) }
-  }
+  for day in plan.nights_of(leaver_id, today) { db.dinners.remove((me.household_id(), day)) }
 
   db.homes.remove(leaver_id)
   deed: Text = if leaver_id == me.id { "moved out" } else { "removed {db.name_of(leaver_id)}" }

@@ -46,3 +46,17 @@ export query around(user: User, db: State, now: Now, date: time.Date?) -> Week? 
     may_repeat_cooks: nights.cooks_to_repeat(db, me, nearby, monday, today).size > 0,
   }
 }
+
+pub data ShortDinner { key day: Day, short_by: Int }
+
+// The user's own dinners that are short, from today on.
+export query my_short_dinners(user: User, db: State, now: Now) -> List<ShortDinner> {
+  if not db.homes.has(user.id) { return [] }
+
+  me = access.housemate(db, user.id)
+  today = access.household(db, me).today(now)
+  ahead = access.plan_around(db, me, today, today + access.max_days_ahead)
+  ahead.nights_of(me.id, today)
+    .map(day => ShortDinner { day, short_by: ahead.short_by(day) })
+    .filter(it => it.short_by > 0)
+}

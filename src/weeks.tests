@@ -106,3 +106,23 @@ test "an empty week has seven free nights, and nothing to count" with scenarios,
     expect tab.texts(css(".totals dd")) == ["0", "0", "0"]
   })
 }
+
+test "a cook is alerted to their own short dinner in any week, until it has passed"
+    with scenarios, test_tabs {
+  play(() => {
+    (ann, bo, cy) = roast_week()
+    resize(ann, monday, 3)
+    bos_tab = bo.open_tab("/")
+    expect bos_tab.count(css(".alert")) == 0
+    tab = cy.open_tab("/?week=2027-04-01")
+    expect tab.is_visible("Your dinner on Thursday 4 March is 2 portions short.")
+    tab.click("Sort out Thursday 4 March")
+    expect tab.is_visible("Make do with 1")
+
+    // An open tab would follow changes through all four days.
+    tab.close()
+    bos_tab.close()
+    wait(96h)
+    expect cy.open_tab("/").count(css(".alert")) == 0
+  })
+}

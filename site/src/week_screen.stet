@@ -14,6 +14,7 @@ import ./news_panel { NewsPanel }
 import ./night_card { may }
 import ./night_sheet { NightSheet }
 import ./set_up { SetUp }
+import ./short_alerts { ShortAlerts }
 import ./summary { ShortMeals, Totals, Uneaten }
 
 // `night` is the one that's open. Without one, `week` is any date in the week to show.
@@ -54,6 +55,7 @@ view WeekPage(week: Week, open_day: Day?) {
         </span>
       </p>
     }
+    <ShortAlerts/>
     <div class="week">
       <Totals week={@shown} diagram={@diagram}/>
       <div class="drawing"><Board week={@shown} diagram={@diagram} open_day={open_day}/></div>
