@@ -31,6 +31,16 @@ pub fn Plan.nights_of(self, cook_id: Str, first: Day) -> List<Day> {
 
 // A night with no dish has an empty pot.
 pub fn Plan.pot(self, day: Day) -> Pot {
+  claim if @dish(day) is some(cooked) {
+    result.spare == cooked.details.spare
+      and result.keeps == cooked.details.keeps
+      and every i in 0..max_keeping_days {
+        result.wanted[i] == (@dinners.get(day + i + 1)?.wanted_of(day, cooked.id) else 0)
+      }
+  } else {
+    result.spare == 0
+  }
+
   var wanted: [Portions; max_keeping_days] = [0; max_keeping_days]
   dish = @dish(day) else return Pot { spare: 0, keeps: 1, wanted }
   for age in 1..=max_keeping_days {

@@ -3,6 +3,7 @@
 import calls
 import server/private_rows { Reader }
 import ../share/days { Day }
+import ../share/dinner { Dinner }
 import ../share/plan { Plan }
 import ../share/pot { max_keeping_days }
 import ./state { Household, NewsItem, State }
@@ -90,18 +91,36 @@ pub fn invitation(db: State, code: Str) -> Invitation? {
 // ## The plan
 
 pub const max_days_ahead = 365
+const margin = 2 * max_keeping_days
 
 // Returns the dinners from `first` to `last`, with those that they can share portions with, and
 // with all that decides how those turn out.
 pub fn plan_around(db: State, me: Housemate, first: Day, last: Day) -> Plan {
-  (id, margin) = (me.household_id(), 2 * max_keeping_days)
+  claim every day: Day {
+    identical(
+      result.dinners.get(day),
+      if first - margin <= day <= last + margin { dinner_on(db, me, day) } else { none },
+    )
+  }
+
   var nearby = Plan {}
-  for row in db.dinners.all().from((id, first - margin)).through((id, last + margin)) {
-    stored = row.value()
-    nearby.dinners[row.key().1] = stored.read(me.reader) else panic("a household owns its dinners")
+  for next in first - margin..last + margin + 1 {
+    invariant every day: Day {
+      identical(
+        nearby.dinners.get(day),
+        if first - margin <= day < next { dinner_on(db, me, day) } else { none },
+      )
+    }
+
+    if dinner_on(db, me, next) is some(found) { nearby.dinners[next] = found }
   }
 
   nearby
+}
+
+fn dinner_on(db: State, me: Housemate, day: Day) -> Dinner? {
+  stored = try db.dinners.get((me.household_id(), day))
+  stored.read(me.reader)
 }
 
 // To `cook` is to add a dish, call it off or claim portions. To `correct` is to edit a dish.
@@ -148,6 +167,15 @@ pub fn night_actions(me: Housemate, nearby: Plan, day: Day, today: Day) -> List<
 
 // Returns the plan around `day`, if `me` may do `action` to that night.
 pub fn plan_for(db: State, me: Housemate, action: NightAction, day: Day, now: Moment) -> Plan {
+  spec cook_id = dinner_on(db, me, day)?.cook_id
+  claim if succeeds {
+    match action {
+      :volunteer => cook_id is none
+      :assign | :free => cook_id == me.id or me.is_organizer
+      :cook | :correct => cook_id == me.id
+    }
+  }
+
   nearby = plan_around(db, me, day, day)
   if night_refusal(me, action, nearby, day, household(db, me).today(now)) is some(reason) {
     fail calls.forbidden(reason)

@@ -32,7 +32,8 @@ pub State is saved_state.Stored {
       may_move(before, tx.user_id, id, old_home, new_home)
     })
 
-    tx.guard_rule("only the organizer can remove or promote a housemate", is_fair_move)
+    kept_homes = tx.keeps_rule("only the organizer can remove or promote a housemate", is_fair_move)
+    proved require kept_homes
 
     is_own_news = news.all_changes(before.news, ((id, _), _, _) => {
       before.lives_in(tx.user_id, id) or after.lives_in(tx.user_id, id)
