@@ -58,7 +58,10 @@ pub State is saved_state.Stored {
       before.dinners,
       ((id, day), _, _) => keeps_past(before, after, id, day, tx.now),
     )
-    tx.guard_rule("a night that has passed keeps its cook and its claims", is_past_kept)
+    tx.guard_rule(
+      "a night that has passed keeps its cook, its claims and its portions",
+      is_past_kept,
+    )
 
     are_claims_met = dinners.all_changes(before.dinners, ((id, day), _, _) => {
       new_claims_are_met(before, after, id, day)
@@ -106,6 +109,8 @@ fn State.dinner(self, household_id: Str, day: Day) -> Dinner? {
   stored.read(private_rows.read_as(household_id))
 }
 
+fn State.dish(self, household_id: Str, day: Day) -> Dish? { (try @dinner(household_id, day)).dish }
+
 fn may_change(before: State, user_id: Str, household_id: Str, was: Dinner?, now: Dinner?) -> Bool {
   if was?.cook_id == user_id or (was is none and now?.cook_id == user_id) { return true }
   if not before.organizes(user_id, household_id) { return false }
@@ -121,7 +126,10 @@ fn keeps_past(before: State, after: State, household_id: Str, day: Day, now: Mom
 
   was = before.dinner(household_id, day) else return false
   changed = after.dinner(household_id, day) else return false
-  changed.cook_id == was.cook_id and changed.claims == was.claims
+  changed.cook_id == was.cook_id
+    and changed.claims == was.claims
+    and after.eaten_before(household_id, day, today)
+      >= before.eaten_before(household_id, day, today)
 }
 
 // ## Claims
@@ -137,13 +145,22 @@ fn new_claims_are_met(before: State, after: State, household_id: Str, to: Day) -
 
 // Whether the dish is good on `to`, and has enough for every dinner that it's good for.
 fn State.can_feed(self, household_id: Str, from: Day, to: Day, dish_id: Str) -> Bool {
-  source = @dinner(household_id, from) else return false
-  dish = source.dish else return false
-  claimed = [1, 2, 3, 4, 5, 6, 7].sum(age => {
-    if age <= dish.details.keeps { @wanted(household_id, from, from + age, dish_id) } else { 0 }
-  })
+  dish = @dish(household_id, from) else return false
+  last_day = from + dish.details.keeps
+  dish.id == dish_id
+    and from < to <= last_day
+    and @wanted_through(household_id, from, last_day, dish_id) <= dish.details.spare
+}
 
-  dish.id == dish_id and from < to <= from + dish.details.keeps and claimed <= dish.details.spare
+// How many of a dish's portions went to the dinners before `today`.
+fn State.eaten_before(self, household_id: Str, from: Day, today: Day) -> Int {
+  dish = @dish(household_id, from) else return 0
+  last_day = min(from + dish.details.keeps, today - 1)
+  min(Int(dish.details.spare), @wanted_through(household_id, from, last_day, dish.id))
+}
+
+fn State.wanted_through(self, household_id: Str, from: Day, last_day: Day, dish_id: Str) -> Int {
+  days.run(from + 1, last_day - from).sum(to => @wanted(household_id, from, to, dish_id))
 }
 
 fn State.wanted(self, household_id: Str, from: Day, to: Day, dish_id: Str) -> Int {

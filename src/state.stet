@@ -8,7 +8,7 @@ import server/private_rows { Private }
 import server/saved_state
 import server/store
 import ../share/days { Day }
-import ../share/dinner { Dinner }
+import ../share/dinner { Dinner, Dish }
 
 // A form shows the message that follows each `where`.
 pub type UserName = Text

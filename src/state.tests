@@ -1,14 +1,15 @@
 // These tests break each rule in rules.stet on purpose. The mutations never do, so nothing else
 // would notice if a rule were weakened or removed.
 
-import ../share/dinner { Claim, Details, Dish }
+import ../share/dinner { Claim, Details }
 import ../share/pot { Portions }
 
 const stew = Dish { id: "stew", details: Details { name: "Stew", spare: 3, keeps: 2 } }
 const housemate = Home { household_id: "elm", is_organizer: false }
 const organizer = Home { household_id: "elm", is_organizer: true }
 
-// Ann organizes Elm, where Bo and Cy live too, and Mal organizes Oak. Today is day 0.
+// Ann organizes Elm, where Bo and Cy live too, and Mal organizes Oak. Ann's stew on day 3 leaves 3
+// portions, and Bo claims 2 for day 5.
 fn two_households() -> State {
   var db = State {}
   for id in ["elm", "oak"] {
@@ -32,11 +33,11 @@ fn claiming_stew(cook_id: Str, portions: Portions, dish_id: Str = "stew") -> Din
 }
 
 // Returns those whom the rules let make this edit. Zed has no household.
-fn allowed(make_edit: fn(edit State)) -> List<Text> {
+fn allowed(today: Day = 0, make_edit: fn(edit State)) -> List<Text> {
   people: List<Text> = ["ann", "bo", "cy", "mal", "zed"]
   people.filter(user_id => {
     before = two_households()
-    var after = copy before, tx = saved_state.fake_tx(user_id, Moment.epoch(), 0)
+    var after = copy before, tx = saved_state.fake_tx(user_id, days.date(today).start_of_day(), 0)
     make_edit(edit after)
     saved_state.run_rules(before, after, edit tx)
     tx.broken_rule is none
@@ -100,4 +101,13 @@ test "a new claim is for portions that are cooked, still good and unclaimed" {
 test "only its own housemates can make a household's news" {
   item = Private("elm", NewsItem { at: Moment.epoch(), headline: "Hello.", consequences: [] })
   expect allowed(db => db.news.put(("elm", "1"), item)) == ["ann", "bo", "cy"]
+}
+
+test "a night that has passed keeps its claims and its portions" {
+  expect allowed(6, db => db.put_dinner("elm", 5, claiming_stew("bo", 1))).is_empty()
+
+  details = each(Details { ..stew.details, spare: 1 }, Details { ..stew.details, keeps: 1 })
+  less = Dinner { cook_id: "ann", dish: Dish { ..stew, details } }
+  expect allowed(5, db => db.put_dinner("elm", 3, less)) == ["ann"]
+  expect allowed(6, db => db.put_dinner("elm", 3, less)).is_empty()
 }
