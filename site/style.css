@@ -13,6 +13,9 @@
 @media (width >= 64rem) { .shell > header { padding-inline: max(2.5rem, 50% - 39.5rem) } }
 .brand { min-width: 0; font-family: var(--font-heading) }
 .brand span { overflow: hidden; text-overflow: ellipsis; white-space: nowrap }
+main.narrow { max-width: 40rem }
+form.card { max-width: none }
+input[role=combobox] { width: 100% }
 .account { color: inherit; text-decoration: none }
 
 .welcome {

@@ -90,7 +90,8 @@ test "a cook enters a dish, and is told of a mistake" with test_tabs {
     tab.click("One more")
     tab.type("They keep for", "2")
     tab.click("Add dish")
-    expect tab.texts(css(".night:not(.free) :is(.dish, .spare)")) == ["Dal", "5 spare, use by Thu"]
+    expect tab.texts(css(".night:not(.free) :is(.dish, .spare)"))
+      == ["Dal", "5 spare, use by Thu 4"]
   })
 }
 

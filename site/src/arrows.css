@@ -7,7 +7,7 @@
 path { fill: none; stroke: var(--day); stroke-width: 3; vector-effect: non-scaling-stroke }
 path.casing { stroke: var(--background); stroke-width: 9 }
 path.short { stroke-dasharray: 7 4 }
-path.unclaimed { stroke-dasharray: 0 7; stroke-linecap: round }
+path.unclaimed { stroke-dasharray: 0 7; stroke-linecap: round; stroke-width: 2.5 }
 
 .arrowhead, .tail { position: absolute; display: flex; align-items: center; font-size: 0.8rem; font-weight: 700 }
 .arrowhead { left: 1px; gap: 0.7rem; translate: 0 -50% }

@@ -56,7 +56,8 @@ fn lane_x(stream: Stream) -> Int { first_lane_x + lane_width * stream.lane }
 
 fn path_into_lane(diagram: Diagram, stream: Stream) -> Text {
   (x, y) = (lane_x(stream), row_height * diagram.port_y(stream, stream.from))
-  "M 0 {y} H {x - bend} Q {x} {y} {x} {y + F64(bend)}"
+  foot_of_row = row_height * (y / row_height).ceil()
+  "M 0 {y} H {x - bend} Q {x} {y} {x} {min(y + F64(bend), foot_of_row)}"
 }
 
 fn arrow_path(diagram: Diagram, stream: Stream, transfer: Transfer) -> Text {

@@ -26,7 +26,7 @@
 .invite { color: var(--primary-text); font-size: 0.85rem; font-weight: 600 }
 .spare { display: grid; justify-items: end; gap: 0.3rem; color: var(--muted-foreground) }
 
-@media (width < 40rem) {
+@container (width < 25rem) {
   .night { grid-template-columns: auto minmax(0, 1fr); column-gap: 0.6rem; padding: 0.5rem }
   .date { width: 2.6rem; font-size: 1.1rem }
   .dish { font-size: 1rem }

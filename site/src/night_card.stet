@@ -59,9 +59,10 @@ pub view NightCard(week: Week, day: Day, is_open: Bool) {
       }
     </span>
     if @pot.spare > 0 {
+      last_day = day + @pot.keeps
       <span class="spare">
         <PortionDots pot={@pot}/>
-        <small>"{@pot.spare} spare, use by {days.short_weekday(day + @pot.keeps)}"</small>
+        <small>"{@pot.spare} spare, use by {days.short_weekday(last_day)} {days.date(last_day).day}"</small>
       </span>
     }
   </button>
