@@ -214,6 +214,14 @@ test "a short dinner says why, and only its cook is offered a way to make do" wi
   })
 }
 
+test "a free night shows what its cook would be able to claim" with test_tabs {
+  play(() => {
+    tab = roast_week().1.open_tab("/?night=2027-03-03")
+    expect tab.texts(css(".source :is(h4, p, button)"))
+      == ["Roast", "From Monday, with 1 of 6 unclaimed"]
+  })
+}
+
 test "a cook is shown that a dish was renamed after they claimed it" with test_tabs {
   play(() => {
     (ann, bo, _) = roast_week()

@@ -10,17 +10,18 @@ import ./night_card { may }
 import ./wording
 
 pub view LeftoversSection(week: Week, day: Day) {
-  live is_cook = may(week, :cook, day)
+  // Someone who is thinking of taking a free night sees what they would have to work with.
+  live shows_offers = may(week, :cook, day) or may(week, :volunteer, day)
   live transfers = week.plan.transfers_to(day)
   live called_off = @transfers.filter(transfer => transfer.shortage == :called_off)
   live standing = @transfers.filter(transfer => transfer.shortage != :called_off)
   live sources = days.run(day - max_keeping_days, max_keeping_days).filter(from => {
     source = week.plan.pot(from)
-    is_on_offer = @is_cook and source.spare > 0 and source.is_good_at(day - from)
+    is_on_offer = @shows_offers and source.spare > 0 and source.is_good_at(day - from)
     is_on_offer or @standing.any(transfer => transfer.from == from)
   })
 
-  if @is_cook or not @transfers.is_empty() {
+  if @shows_offers or not @transfers.is_empty() {
     <section>
       <h3>"Leftovers for this dinner"</h3>
       for transfer in @called_off key transfer.from { <CalledOff week={week} transfer={transfer}/> }
@@ -32,7 +33,7 @@ pub view LeftoversSection(week: Week, day: Day) {
           transfer={@standing.first_where(it => it.from == from)}
         />
       }
-      if @is_cook and @sources.is_empty() {
+      if @shows_offers and @sources.is_empty() {
         <p class="muted">"No earlier dish has portions that keep until {days.weekday(day)}."</p>
       }
     </section>

@@ -62,7 +62,9 @@ pub view NightCard(week: Week, day: Day, is_open: Bool) {
       last_day = day + @pot.keeps
       <span class="spare">
         <PortionDots pot={@pot}/>
-        <small>"{@pot.spare} spare, use by {days.short_weekday(last_day)} {days.date(last_day).day}"</small>
+        <small>
+          "{@pot.spare} spare, use by {days.short_weekday(last_day)} {days.date(last_day).day}"
+        </small>
       </span>
     }
   </button>
