@@ -4,6 +4,7 @@ import time
 import server/scenarios { TestClient, becomes_true, kill, start, wait }
 import ./dishes { cook, resize }
 import ./households { founder }
+import ./housemates { id_of }
 import ./invitations { moved_in, three_housemates }
 import ./main { play }
 import ./nights { seen_night }
@@ -105,6 +106,16 @@ test "when a cook makes less the latest dinner is short first, and more makes it
       resize(ann, monday, spare)
       expect shortages(ann) == expected
     }
+  })
+}
+
+test "a night that's handed over keeps its dish and its claims" {
+  play(() => {
+    (_, bo, cy) = roast_week()
+    was = week_of(bo).plan.dinners[tuesday.day_number()]
+    bo.send(Server.nights.assign(seen_night(bo, tuesday), id_of(cy)))
+    expect week_of(bo).plan.dinners[tuesday.day_number()]
+      == dinner.Dinner { ..was, cook_id: id_of(cy) }
   })
 }
 
@@ -222,12 +233,15 @@ test "a free night shows what its cook would be able to claim" with test_tabs {
   })
 }
 
-test "a cook is shown that a dish was renamed after they claimed it" with test_tabs {
+test "a cook is shown a dish's note, and that it was renamed after they claimed it" with test_tabs {
   play(() => {
     (ann, bo, _) = roast_week()
     tab = ann.open_tab("/?night=2027-03-01")
     tab.type("Dish", "Nut roast")
+    tab.type("Note for later cooks", "Has cashews.")
     tab.click("Save dish")
-    expect bo.open_tab("/?night=2027-03-02").is_visible("This was “Roast” when it was claimed.")
+    bos_tab = bo.open_tab("/?night=2027-03-02")
+    expect bos_tab.is_visible("This was “Roast” when it was claimed.")
+    expect bos_tab.is_visible("Has cashews.")
   })
 }

@@ -66,6 +66,9 @@ test "the week is drawn with an arrow for each claim" with scenarios, test_tabs 
       == "Monday to Thursday: 1 of 3 claimed"
     expect tab.attribute(css(".arrowhead.short"), "style")?.contains("top: 45.83") == true
 
+    // The tacos run out at the foot of Friday, which is the fifth of eight rows.
+    expect tab.attribute(css(".tail", text: "3"), "style")?.contains("top: 62.5%") == true
+
     tab.click("Later week")
     expect tab.texts(css(".night:not(.free) .dish")) == ["Pie", "Pasties"]
     expect tab.texts(css(".arrowhead, .tail")) == ["3", "2"]
@@ -86,6 +89,24 @@ test "the week lists the meals left short, and what nobody will eat" with scenar
     open_night(tab, sunday)
     tab.type("Spare portions", "2")
     expect tab.texts(css(".totals dd")) == ["6", "3", "2"]
+  })
+}
+
+test "last Sunday's shortage is marked but not counted, though its cause is a week older"
+    with scenarios, test_tabs {
+  play(() => {
+    ann = founder("Ann")
+    cook(ann, sunday, "Ham", spare: 3, keeps: 7)
+    cook(ann, march(14), "Soup", spare: 2)
+    cook(ann, march(15), "Risotto")
+    use(ann, sunday, march(14), 3)
+    use(ann, march(14), march(15), 2)
+    resize(ann, sunday, 2, keeps: 7)
+
+    tab = ann.open_tab("/?week=2027-03-15")
+    expect tab.texts(css(".night.short :is(.dish, .badge)")) == ["Soup", "1 short"]
+    expect tab.texts(css(".arrowhead")) == ["2"]
+    expect tab.texts(css(".totals dd")) == ["2", "0", "0"]
   })
 }
 
