@@ -36,3 +36,5 @@ Portions:
 - A cook can still correct a dish after its night. If they add portions, those go to the earliest short dinner, even one that has passed.
 - When someone leaves or is removed, their nights from today on are freed, and the household gets a new link. When the last person leaves, the household is deleted.
 - A household's latest 20 changes are listed for everyone in it, and older ones are forgotten.
+- The organizer can give a week's free nights to whoever had them the week before.
+- A week's totals count all that's drawn in it, so portions that cross from one week to the next are counted in both.
