@@ -164,5 +164,7 @@ fn State.wanted_through(self, household_id: Str, from: Day, last_day: Day, dish_
 }
 
 fn State.wanted(self, household_id: Str, from: Day, to: Day, dish_id: Str) -> Int {
-  @dinner(household_id, to)?.wanted_of(from, dish_id) else 0
+  eater = @dinner(household_id, to) else return 0
+  held = eater.claims.get(from) else return 0
+  if held.dish_id == dish_id { held.portions } else { 0 }
 }
