@@ -1,5 +1,7 @@
 // A stretch of one household's dinners, and what passes between them. The server decides with this,
 // and the page draws from it, which lets the page show a change before it's saved.
+part fair_shares
+
 import ./days { Day }
 import ./dinner { Claim, Details, Dinner, Dish }
 import ./pot { Portions, Pot, max_keeping_days }
@@ -22,7 +24,11 @@ pub data Transfer {
 // What a change does to one dinner, in the portions that it's short by.
 pub data Effect { key day: Day, was_short: Int, is_short: Int }
 
-pub fn Plan.dish(self, day: Day) -> Dish? { (try @dinners.get(day)).dish }
+pub fn Plan.dish(self, day: Day) -> Dish? {
+  claim result == @cooked(day)
+
+  (try @dinners.get(day)).dish
+}
 
 // The days that someone cooks on, from `first` on.
 pub fn Plan.nights_of(self, cook_id: Str, first: Day) -> List<Day> {
@@ -41,16 +47,23 @@ pub fn Plan.pot(self, day: Day) -> Pot {
     result.spare == 0
   }
 
+  claim every age in 1..=max_keeping_days { result.served_at(age) == @fair_share(day, day + age) }
+
   var wanted: [Portions; max_keeping_days] = [0; max_keeping_days]
   dish = @dish(day) else return Pot { spare: 0, keeps: 1, wanted }
   for age in 1..=max_keeping_days {
     if @dinners.get(day + age) is some(later) { wanted[age - 1] = later.wanted_of(day, dish.id) }
   }
 
-  Pot { spare: dish.details.spare, keeps: dish.details.keeps, wanted }
+  filled = Pot { spare: dish.details.spare, keeps: dish.details.keeps, wanted }
+  proof pot_serves_fair_shares(self, day, filled)
+  filled
 }
 
 fn Plan.transfer(self, from: Day, to: Day, held: Claim) -> Transfer {
+  proved require @held(from, to) == held
+  claim result.from == from and result.to == to and @bears_out(result)
+
   // A dinner is only fed from the very dish that it claimed, once that's cooked and while it keeps.
   claim if result.served > 0 {
     @dinners.get(from) is some(source)
@@ -86,14 +99,33 @@ fn Plan.transfer(self, from: Day, to: Day, held: Claim) -> Transfer {
 
 // What this day's dinner has claimed, from the oldest dish to the newest.
 pub fn Plan.transfers_to(self, day: Day) -> List<Transfer> {
+  claim every from: Day {
+    if @held(from, day) is not none { result.any(it => it.from == from) }
+  }
+
+  claim every transfer in result { transfer.to == day and @bears_out(transfer) }
+  claim every i in 1..result.size { result[i - 1].from < result[i].from }
+
   eater = @dinners.get(day) else return []
   eater.claims.map((from, held) => @transfer(from, day, held)).sorted_by(transfer => transfer.from)
 }
 
 // What later dinners have claimed from this day, in the order that they're served.
 pub fn Plan.transfers_from(self, day: Day) -> List<Transfer> {
+  claim every to in day + 1..=day + 7 {
+    if @held(day, to) is not none { result.any(it => it.to == to) }
+  }
+
+  claim every transfer in result { transfer.from == day and @bears_out(transfer) }
+  claim every i in 1..result.size { result[i - 1].to < result[i].to }
+  claim result.sum(transfer => transfer.served) == @eaten_before(day, day + 8)
+
   var transfers = List<Transfer>()
-  for to in day + 1..=day + max_keeping_days {
+  for to in day + 1..day + max_keeping_days + 1 {
+    invariant every transfer in transfers { transfer.to < to }
+    invariant every i in 1..transfers.size { transfers[i - 1].to < transfers[i].to }
+    invariant transfers.sum(transfer => transfer.served) == @eaten_before(day, to)
+
     if @dinners.get(to) is some(eater) and eater.claims.get(day) is some(held) {
       transfers.push(@transfer(day, to, held))
     }
@@ -103,6 +135,11 @@ pub fn Plan.transfers_from(self, day: Day) -> List<Transfer> {
 }
 
 pub fn Plan.short_by(self, day: Day) -> Int {
+  claim result == @transfers_to(day).sum(it => it.wanted) - @transfers_to(day).sum(it => it.served)
+
+  // One claim can't make up for another, so any shortage is shown.
+  claim result >= 0 and (result > 0) == @is_short(day)
+
   @transfers_to(day).sum(transfer => transfer.wanted - transfer.served)
 }
 

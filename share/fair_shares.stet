@@ -1,0 +1,89 @@
+// What each dinner should get, written from the spec without pot.stet. It's never run: plan.stet's
+// claims say that its lists agree with this, and the proofs below say what follows.
+part of plan
+
+pub spec fn Plan.cooked(self, day: Day) -> Dish? {
+  if @dinners.get(day) is some(source) { source.dish } else { none }
+}
+
+// The claim that the dinner on `to` has on the night `from`, whichever dish it was for.
+pub spec fn Plan.held(self, from: Day, to: Day) -> Claim? {
+  (try @dinners.get(to)).claims.get(from)
+}
+
+// Whether that claim is for the dish that's being cooked now.
+pub spec fn Plan.is_standing(self, from: Day, to: Day) -> Bool {
+  @held(from, to) is some(held) and @cooked(from) is some(cooked) and held.dish_id == cooked.id
+}
+
+pub spec fn Plan.claimed(self, from: Day, to: Day) -> Int {
+  opaque
+
+  claim result >= 0
+
+  if @is_standing(from, to) { @held(from, to)?.portions else 0 } else { 0 }
+}
+
+pub spec fn Plan.is_good(self, from: Day, to: Day) -> Bool {
+  @cooked(from) is some(cooked) and from < to <= from + cooked.details.keeps
+}
+
+// A dinner gets what it claims, out of what the dinners before it leave.
+pub spec fn Plan.fair_share(self, from: Day, to: Day) -> Int {
+  claim 0 <= result <= @claimed(from, to)
+
+  if not @is_good(from, to) { return 0 }
+  taken =
+    [1, 2, 3, 4, 5, 6].sum(age => if from + age < to { @claimed(from, from + age) } else { 0 })
+  min(@claimed(from, to), max(0, (@cooked(from)?.details.spare else 0) - taken))
+}
+
+// How many of a dish's portions go to the dinners before `day`.
+pub spec fn Plan.eaten_before(self, from: Day, day: Day) -> Int {
+  [1, 2, 3, 4, 5, 6, 7].sum(age => if from + age < day { @fair_share(from, from + age) } else { 0 })
+}
+
+// Whether a transfer stands for a saved claim, with its fair share and the true reason for any
+// shortage.
+pub spec fn Plan.bears_out(self, transfer: Transfer) -> Bool {
+  Transfer { from, to, wanted, served, shortage, .. } = transfer
+  @held(from, to)?.portions == wanted and served == @fair_share(from, to) and match shortage {
+    none => served == wanted
+    some(:too_few) => served < wanted and @is_standing(from, to) and @is_good(from, to)
+    some(:too_old) => served < wanted and @is_standing(from, to) and not @is_good(from, to)
+    some(:called_off) => served < wanted and not @is_standing(from, to)
+  }
+}
+
+pub spec fn Plan.is_short(self, day: Day) -> Bool {
+  any from: Day {
+    @held(from, day) is some(held) and @fair_share(from, day) < held.portions
+  }
+}
+
+// ## What's proved
+
+proof fn pot_serves_fair_shares(planned: Plan, day: Day, filled: Pot) {
+  require planned.cooked(day) is some(cooked)
+    and filled.spare == cooked.details.spare
+    and filled.keeps == cooked.details.keeps
+  require every i in 0..7 { filled.wanted[i] == planned.claimed(day, day + i + 1) }
+  claim every age in 1..=7 { filled.served_at(age) == planned.fair_share(day, day + age) }
+
+  prove every age in 1..=7 { filled.served_at(age) == planned.fair_share(day, day + age) } by {
+    cases age
+  }
+}
+
+// If a dinner is listed as having too few of a dish, then no later one is listed as getting any.
+pub proof fn latest_transfer_loses_first(planned: Plan, earlier: Transfer, later: Transfer) {
+  claim if planned.bears_out(earlier) and planned.bears_out(later) and earlier.from == later.from {
+    if earlier.shortage == :too_few and earlier.to < later.to { later.served == 0 }
+  }
+}
+
+// A dish's arrows and its unclaimed portions add up to what's spare, so none is eaten twice.
+pub proof fn transfers_count_every_portion_once(planned: Plan, day: Day) {
+  claim planned.transfers_from(day).sum(transfer => transfer.served) + planned.pot(day).unclaimed()
+    == (planned.cooked(day)?.details.spare else 0)
+}
