@@ -87,3 +87,15 @@ pub proof fn transfers_count_every_portion_once(planned: Plan, day: Day) {
   claim planned.transfers_from(day).sum(transfer => transfer.served) + planned.pot(day).unclaimed()
     == (planned.cooked(day)?.details.spare else 0)
 }
+
+// Only a dinner and the week before it decide what it gets. So a stretch of the plan that has those
+// gives the same answer as the whole of it would.
+pub proof fn one_week_decides(stretch: Plan, whole: Plan, first: Day, last: Day) {
+  claim if every day in first - 7..=last {
+    identical(stretch.dinners.get(day), whole.dinners.get(day))
+  } {
+    every day in first..=last {
+      every from: Day { stretch.fair_share(from, day) == whole.fair_share(from, day) }
+    }
+  }
+}

@@ -32,6 +32,11 @@ pub fn Plan.dish(self, day: Day) -> Dish? {
 
 // The days that someone cooks on, from `first` on.
 pub fn Plan.nights_of(self, cook_id: Str, first: Day) -> List<Day> {
+  claim every day: Day {
+    result.has(day)
+      == (first <= day and @dinners.get(day) is some(held) and held.cook_id == cook_id)
+  }
+
   @dinners.keys().filter(day => day >= first and @dinners.get(day)?.cook_id == cook_id)
 }
 

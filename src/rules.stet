@@ -109,6 +109,11 @@ fn State.dinner(self, household_id: Str, day: Day) -> Dinner? {
   stored.read(private_rows.read_as(household_id))
 }
 
+// This is for claims, since other modules' code has to ask access.stet for a dinner.
+pub spec fn State.saved_dinner(self, household_id: Str, day: Day) -> Dinner? {
+  @dinner(household_id, day)
+}
+
 fn State.dish(self, household_id: Str, day: Day) -> Dish? { (try @dinner(household_id, day)).dish }
 
 fn may_change(before: State, user_id: Str, household_id: Str, was: Dinner?, now: Dinner?) -> Bool {

@@ -23,6 +23,13 @@ pub data Week {
 
 // Returns the week that has `date` in it, or else today. It's none if the user has no household.
 export query around(user: User, db: State, now: Now, date: time.Date?) -> Week? {
+  // The page is sent the saved dinners, far enough each way to decide every row that it draws.
+  claim if succeeds and result is some(week) {
+    db.homes.row(user.id) is some(home) and every day in week.monday - 14..=week.monday + 20 {
+      identical(week.plan.dinners.get(day), db.saved_dinner(home.household_id, day))
+    }
+  }
+
   if date is some(asked) and not (2000 <= asked.year < 3000) {
     fail calls.not_found("There's no such week.")
   }
@@ -54,8 +61,29 @@ export query my_short_dinners(user: User, db: State, now: Now) -> List<ShortDinn
   if not db.homes.has(user.id) { return [] }
 
   me = access.housemate(db, user.id)
-  today = access.household(db, me).today(now)
+  short_dinners(db, me, access.household(db, me).today(now))
+}
+
+fn short_dinners(db: State, me: access.Housemate, today: Day) -> List<ShortDinner> {
+  // A cook is told of each short dinner of theirs in the coming year, and of no other.
+  claim every whole: Plan {
+    if access.is_whole_plan(db, me, whole) {
+      every day in today..=today + 365 {
+        result.any(it => it.day == day)
+          == (whole.dinners.get(day)?.cook_id == me.id and whole.is_short(day))
+      }
+    }
+  }
+
   ahead = access.plan_around(db, me, today, today + access.max_days_ahead)
+  prove every whole: Plan {
+    if access.is_whole_plan(db, me, whole) {
+      every day in today..=today + 365 { ahead.is_short(day) == whole.is_short(day) }
+    }
+  } by {
+    plan.one_week_decides(ahead, whole, today, today + 365)
+  }
+
   ahead.nights_of(me.id, today)
     .map(day => ShortDinner { day, short_by: ahead.short_by(day) })
     .filter(it => it.short_by > 0)
