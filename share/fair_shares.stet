@@ -43,6 +43,16 @@ pub spec fn Plan.eaten_before(self, from: Day, day: Day) -> Int {
   [1, 2, 3, 4, 5, 6, 7].sum(age => if from + age < day { @fair_share(from, from + age) } else { 0 })
 }
 
+// What a dish has over the claims that it's good for. It's negative if there isn't enough.
+pub spec fn Plan.surplus(self, from: Day) -> Int {
+  (@cooked(from)?.details.spare else 0)
+    - [1, 2, 3, 4, 5, 6, 7].sum(age => if @is_good(from, from + age) {
+      @claimed(from, from + age)
+    } else {
+      0
+    })
+}
+
 // Whether a transfer stands for a saved claim, with its fair share and the true reason for any
 // shortage.
 pub spec fn Plan.bears_out(self, transfer: Transfer) -> Bool {
@@ -69,7 +79,9 @@ proof fn pot_serves_fair_shares(planned: Plan, day: Day, filled: Pot) {
     and filled.keeps == cooked.details.keeps
   require every i in 0..7 { filled.wanted[i] == planned.claimed(day, day + i + 1) }
   claim every age in 1..=7 { filled.served_at(age) == planned.fair_share(day, day + age) }
+  claim filled.unclaimed() == max(0, planned.surplus(day))
 
+  prove filled.unclaimed() == max(0, planned.surplus(day)) by { cases filled.keeps }
   prove every age in 1..=7 { filled.served_at(age) == planned.fair_share(day, day + age) } by {
     cases age
   }

@@ -53,6 +53,7 @@ pub fn Plan.pot(self, day: Day) -> Pot {
   }
 
   claim every age in 1..=max_keeping_days { result.served_at(age) == @fair_share(day, day + age) }
+  claim result.unclaimed() == max(0, @surplus(day))
 
   var wanted: [Portions; max_keeping_days] = [0; max_keeping_days]
   dish = @dish(day) else return Pot { spare: 0, keeps: 1, wanted }

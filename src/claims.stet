@@ -12,6 +12,12 @@ import ./state { State }
 
 // Sets how many portions a dinner claims from one night. With 0, it drops the claim.
 export mutation set(edit db: State, edit tx: Tx, seen: Seen<Offer>, portions: Portions) {
+  // It saves just what was asked for, on the nights that were named, and changes no other claim.
+  claim if succeeds {
+    (old db).homes.row(tx.user_id) is some(home)
+      and sets_one_claim(old db, db, home.household_id, seen.value, portions)
+  }
+
   me = access.housemate(db, tx.user_id)
   (from, to) = (seen.value.from.day_number(), seen.value.to.day_number())
   plan = access.plan_for(db, me, :cook, to, tx.now)
@@ -27,13 +33,60 @@ export mutation set(edit db: State, edit tx: Tx, seen: Seen<Offer>, portions: Po
     "claimed {portions} of {days.weekday(from)}'s {made.dish_name}"
   }
 
+  spec saving = mine
   db.put_dinner(me.household_id(), to, mine)
+  prove identical(db.saved_dinner(me.household_id(), to), some(saving))
+  prove identical((old db).saved_dinner(me.household_id(), to), plan.dinners.get(to))
+  prove seen.value.dish_id == plan.cooked(from)?.id
+  prove db.dinners.differs_only_at((old db).dinners, (me.household_id(), to))
+  prove sets_one_claim(old db, db, me.household_id(), seen.value, portions)
   news.report(edit db, edit tx, me, "{deed} for {days.in_full(to)}")
+}
+
+spec fn sets_one_claim(
+  before: State,
+  after: State,
+  household_id: Text,
+  offer: Offer,
+  portions: Portions,
+) -> Bool {
+  (from, to) = (offer.from.day_number(), offer.to.day_number())
+  was = before.saved_dinner(household_id, to) else return false
+  changed = after.saved_dinner(household_id, to) else return false
+  is_as_asked = match changed.claims.get(from) {
+    some(held) => portions > 0 and held.portions == portions and held.dish_id == offer.dish_id
+    none => portions == 0
+  }
+
+  is_as_asked
+    and after.dinners.differs_only_at(before.dinners, (household_id, to))
+    and changed.cook_id == was.cook_id
+    and changed.dish == was.dish
+    and every other: Day {
+      other == from or changed.claims.get(other) == was.claims.get(other)
+    }
 }
 
 fn checked_claim(plan: Plan, from: Day, to: Day, portions: Portions) -> Claim {
   claim succeeds
     == (plan.dish(from) is not none and portions <= plan.pot(from).claim_limit(to - from))
+  claim if succeeds {
+    plan.cooked(from) is some(cooked)
+      and result == Claim { dish_id: cooked.id, dish_name: cooked.details.name, portions }
+  }
+
+  // A claim can always be lowered, however short it is, unless its dish was called off. The store
+  // refuses any claim that isn't on one of the seven nights before its dinner.
+  claim if from < to <= from + 7
+      and plan.is_standing(from, to)
+      and portions <= plan.claimed(from, to) {
+    succeeds
+  }
+
+  // It can be raised exactly when the dish is still good, and has that much more than is claimed.
+  claim if portions > plan.claimed(from, to) {
+    succeeds == (plan.is_good(from, to) and portions - plan.claimed(from, to) <= plan.surplus(from))
+  }
 
   dish = plan.dish(from) else fail calls.invalid("Nothing is being cooked that night.")
   if portions > plan.pot(from).claim_limit(to - from) {

@@ -109,6 +109,29 @@ test "when a cook makes less the latest dinner is short first, and more makes it
   })
 }
 
+test "a short claim can be lowered or dropped, but not raised" {
+  play(() => {
+    (ann, _, cy) = roast_week()
+    if each(true, false) { resize(ann, monday, 0) } else { resize(ann, monday, 6, keeps: 2) }
+    for portions in reverse 0..=2 {
+      use(cy, monday, thursday, portions)
+      expect shortages(cy).1 == portions
+      expect use(cy, monday, thursday, portions + 1) fails e and e.kind is :invalid
+    }
+  })
+}
+
+test "a claim on a dish that's called off can only be dropped" {
+  play(() => {
+    (ann, _, cy) = roast_week()
+    ann.send(Server.dishes.call_off(seen_night(ann, monday)))
+    expect use(cy, monday, thursday, 1) fails e
+      and e.message == "Nothing is being cooked that night."
+    use(cy, monday, thursday, 0)
+    expect shortages(cy) == (2, 0)
+  })
+}
+
 test "a night that's handed over keeps its dish and its claims" {
   play(() => {
     (_, bo, cy) = roast_week()
