@@ -27,6 +27,8 @@ pub fn housemate(db: State, user_id: Str) -> Housemate {
 }
 
 pub fn organizer(db: State, user_id: Str) -> Housemate {
+  claim succeeds == (db.homes.row(user_id)?.is_organizer == true)
+
   me = housemate(db, user_id)
   if not me.is_organizer {
     fail calls.forbidden("Only the household's organizer can do that.")
@@ -167,8 +169,26 @@ fn night_refusal(me: Housemate, action: NightAction, nearby: Plan, day: Day, tod
   night_rules(action, timing, holder, me.is_organizer)
 }
 
+// Who may do what, as NOTES.md words it. The claims below hold the table to this.
+spec fn is_allowed(me: Housemate, action: NightAction, cook_id: Text?, days_ahead: Int) -> Bool {
+  is_mine = cook_id == me.id
+  is_free = cook_id is none and 0 <= days_ahead <= 365
+  may_hand_over = cook_id is not none and days_ahead >= 0 and (is_mine or me.is_organizer)
+  match action {
+    :volunteer => is_free
+    :assign => may_hand_over or (is_free and me.is_organizer)
+    :free => may_hand_over
+    :cook => is_mine and days_ahead >= 0
+    :correct => is_mine
+  }
+}
+
 // The page is sent this, so it offers only what the server would allow.
 pub fn night_actions(me: Housemate, nearby: Plan, day: Day, today: Day) -> List<NightAction> {
+  claim every action: NightAction {
+    result.has(action) == is_allowed(me, action, nearby.dinners.get(day)?.cook_id, day - today)
+  }
+
   NightAction.all.filter(action => night_refusal(me, action, nearby, day, today) is none)
 }
 
@@ -182,6 +202,11 @@ pub fn plan_for(db: State, me: Housemate, action: NightAction, day: Day, now: Mo
       :cook | :correct => cook_id == me.id
     }
   }
+
+  claim succeeds == is_allowed(me, action, cook_id, day - household(db, me).today(now))
+
+  // Once a night has passed, all that anyone can do to it is correct its dish.
+  claim if succeeds and day < household(db, me).today(now) { action == :correct }
 
   nearby = plan_around(db, me, day, day)
   if night_refusal(me, action, nearby, day, household(db, me).today(now)) is some(reason) {
