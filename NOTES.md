@@ -28,6 +28,7 @@ Portions:
 - A person lives in one household at a time, and a household has up to 20 people.
 - A night has one dinner and one cook. Weeks run from Monday to Sunday, and portions carry over from one to the next.
 - A night has passed at midnight in the household's time zone. Nights can be taken up to 365 days ahead.
+- The time zone can't be changed to one in which a dinner that has passed is still to come. The organizer is asked to wait until that day is over there too.
 - A dish leaves 0 to 24 spare portions. Monday's dish that keeps for 2 days can be used on Tuesday and Wednesday.
 - A cook can claim portions before they've chosen a dish.
 - If a dish's keeping days are cut, the dinners that are now too late are short, and their portions are free for others.

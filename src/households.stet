@@ -3,7 +3,8 @@ import calls { Edit }
 import tzdata
 import server/backend { Tx, User }
 import server/private_rows { Private }
-import ./access
+import ../share/days { Day }
+import ./access { Housemate }
 import ./invitations
 import ./state { Home, Household, State }
 
@@ -33,7 +34,14 @@ export mutation change(edit db: State, edit tx: Tx, settings: Edit<Settings>) ->
   saved = access.household(db, me)
   Settings { name, zone } = settings.over(Settings { name: saved.name, zone: saved.zone })
   check_zone(zone)
-  db.households.put(me.household_id(), Private(me.household_id(), Household { name, zone }))
+  changed = Household { name, zone }
+  (today, new_today) = (saved.today(tx.now), changed.today(tx.now))
+  check_passed_dinners_stay(db, me, new_today, today)
+  db.households.put(me.household_id(), Private(me.household_id(), changed))
+  prove (old db).saved_today(me.household_id(), tx.now) == today
+  prove db.saved_today(me.household_id(), tx.now) == new_today
+  prove every day in new_today..today { (old db).saved_dinner(me.household_id(), day) is none }
+
   Settings { name, zone }
 }
 
@@ -42,5 +50,22 @@ export query zones(_user: User) -> List<Text> { tzdata.names() }
 fn check_zone(zone: Str) {
   if tzdata.load(zone) is none {
     fail calls.invalid("Choose a time zone from the list.", field: "zone")
+  }
+}
+
+// Otherwise the organizer could go west, free last night's dinner, and come back.
+fn check_passed_dinners_stay(db: State, me: Housemate, new_today: Day, today: Day) {
+  claim succeeds
+    == every day in new_today..today { db.saved_dinner(me.household_id(), day) is none }
+
+  nearby = access.plan_around(db, me, new_today, today)
+  for day in new_today..today {
+    if nearby.dinners.has(day) {
+      night = days.weekday(day)
+      fail calls.invalid(
+        "{night}'s dinner has passed, so wait until {night} is over in that time zone.",
+        field: "zone",
+      )
+    }
   }
 }

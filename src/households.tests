@@ -1,7 +1,9 @@
 import test_tabs
-import server/scenarios { TestClient, anonymous }
+import server/scenarios { TestClient, anonymous, wait }
 import ./account { joined }
 import ./main { play }
+import ./weeks { monday, week_of }
+import ./nights
 
 with scenarios
 
@@ -10,6 +12,11 @@ pub fn founder(name: Str, zone: Str = "UTC") -> TestClient {
   client = joined(name)
   client.send(Server.households.set_up("{name}'s house", zone: zone))
   client
+}
+
+pub fn move_to(client: TestClient, zone: Str) {
+  was = client.send(Server.households.mine()) else Settings { name: "Nowhere", zone }
+  _ = client.send(Server.households.change(Edit.of(was, Settings { ..was, zone })))
 }
 
 test "a newcomer sets up a household, whose name can't be blank" with test_tabs {
@@ -35,5 +42,28 @@ test "setting up takes an account, a real time zone, and no other household" {
       and e.message == "Choose a time zone from the list."
     expect founder("Ann").send(Server.households.set_up("Elm")) fails e
       and e.message.contains("already in a household")
+  })
+}
+
+test "a new time zone can't bring back a dinner that has passed" {
+  play(() => {
+    ann = founder("Ann")
+    ann.send(Server.nights.volunteer(monday))
+
+    // It's 09:00 on Tuesday here, and 23:00 on Monday in Honolulu.
+    wait(24h)
+    expect move_to(ann, "Pacific/Honolulu") fails e
+      and e.message == "Monday's dinner has passed, so wait until Monday is over in that time zone."
+    wait(1h)
+    move_to(ann, "Pacific/Honolulu")
+  })
+}
+
+test "a new time zone can bring back a night that nobody took" {
+  play(() => {
+    ann = founder("Ann")
+    ann.send(Server.nights.volunteer(monday))
+    move_to(ann, "Pacific/Honolulu")
+    expect week_of(ann).today == monday.day_number() - 1
   })
 }

@@ -63,6 +63,13 @@ pub State is saved_state.Stored {
       is_past_kept,
     )
 
+    is_past_closed = households.all_changes(before.households, (id, _, _) => {
+      reopens_no_dinner(before, after, id, tx.now)
+    })
+
+    kept_closed = tx.keeps_rule("a new time zone brings back no dinner", is_past_closed)
+    proved require kept_closed
+
     are_claims_met = dinners.all_changes(before.dinners, ((id, day), _, _) => {
       new_claims_are_met(before, after, id, day)
     })
@@ -123,10 +130,25 @@ fn may_change(before: State, user_id: Str, household_id: Str, was: Dinner?, now:
   changed == Dinner { ..(was else Dinner { cook_id: "" }), cook_id: changed.cook_id }
 }
 
+fn State.today(self, household_id: Str, now: Moment) -> Day? {
+  stored = try @households.get(household_id)
+  stored.read(private_rows.read_as(household_id))?.today(now)
+}
+
+pub spec fn State.saved_today(self, household_id: Str, now: Moment) -> Day? {
+  @today(household_id, now)
+}
+
+fn reopens_no_dinner(before: State, after: State, household_id: Str, now: Moment) -> Bool {
+  old_today = before.today(household_id, now) else return true
+  new_today = after.today(household_id, now) else return true
+  every day in new_today..old_today { before.dinner(household_id, day) is none }
+}
+
 fn keeps_past(before: State, after: State, household_id: Str, day: Day, now: Moment) -> Bool {
   // A household that's deleted takes its past with it.
-  stored = after.households.get(household_id) else return true
-  today = stored.read(private_rows.read_as(household_id))?.today(now) else return false
+  if not after.households.has(household_id) { return true }
+  today = after.today(household_id, now) else return false
   if day >= today { return true }
 
   was = before.dinner(household_id, day) else return false

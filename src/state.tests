@@ -111,3 +111,9 @@ test "a night that has passed keeps its claims and its portions" {
   expect allowed(5, db => db.put_dinner("elm", 3, less)) == ["ann"]
   expect allowed(6, db => db.put_dinner("elm", 3, less)).is_empty()
 }
+
+test "a new time zone brings back no dinner" {
+  further_west = Private("elm", Household { name: "Home", zone: "America/Lima" })
+  expect allowed(5, db => db.households.put("elm", further_west)) == ["ann"]
+  expect allowed(6, db => db.households.put("elm", further_west)).is_empty()
+}
