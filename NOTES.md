@@ -9,7 +9,7 @@
 ## Rules that always hold
 Who may see and do what:
 - A visitor can only create an account, sign in, or reset a password.
-- Someone with no household can set one up, and is then its organizer, or can join one by its link.
+- Someone with no household can set one up, and is then its organizer, or can join one by its current link. There's no other way in, and a link ends when someone leaves.
 - Only a household's own housemates can see or change anything in it. Whoever holds its link can see its name.
 - A housemate can take a free night. Only the organizer can give a free night to someone else.
 - Only a night's cook can change its dish or its claims.

@@ -56,7 +56,7 @@ fn move_out(edit db: State, edit tx: Tx, me: Housemate, leaver_id: Str) {
   plan = access.plan_around(db, me, today, today + access.max_days_ahead)
   for day in plan.nights_of(leaver_id, today) { db.dinners.remove((me.household_id(), day)) }
 
-  db.homes.remove(leaver_id)
+  db.remove_home(leaver_id)
   deed: Text = if leaver_id == me.id { "moved out" } else { "removed {db.name_of(leaver_id)}" }
   news.report(edit db, edit tx, me, "{deed}, which freed their nights")
 
@@ -65,7 +65,7 @@ fn move_out(edit db: State, edit tx: Tx, me: Housemate, leaver_id: Str) {
 }
 
 fn delete_household(edit db: State, me: Housemate) {
-  db.homes.remove(me.id)
+  db.remove_home(me.id)
   db.households.remove(me.household_id())
   db.invitations.remove(me.household_id())
   _ = db.dinners.remove_range(:under(me.household_id()))

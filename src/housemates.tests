@@ -78,3 +78,13 @@ test "a household is deleted when its last person leaves" {
     expect not stored_rows().any(row => row.value.contains("Ann's house"))
   })
 }
+
+test "the code that someone joined with is forgotten when they go" {
+  play(() => {
+    (ann, bo, cy) = three_housemates()
+    expect stored_rows("entry_codes").size == 2
+    bo.send(Server.housemates.leave())
+    ann.send(Server.housemates.remove(id_of(cy)))
+    expect stored_rows("entry_codes").is_empty()
+  })
+}

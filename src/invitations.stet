@@ -26,6 +26,7 @@ export mutation accept(edit db: State, edit tx: Tx, code: Text) {
   }
 
   db.homes.insert(tx.user_id, Home { household_id: invitation.household_id, is_organizer: false })
+  db.entry_codes.put(tx.user_id, Private(tx.user_id, code))
   me = access.housemate(db, tx.user_id)
   news.report(edit db, edit tx, me, "joined")
 }

@@ -8,7 +8,7 @@ pub State is saved_state.Stored {
 
   fn rules(before: State, after: State, edit tx: saved_state.Tx) {
     // A new table won't compile until it's listed here.
-    State { names, homes, households, dinners, news, invitations } = after
+    State { names, homes, households, dinners, news, invitations, entry_codes: _ } = after
 
     is_own_name = names.all_changes(before.names, (id, _, _) => id == tx.user_id)
     tx.guard_rule("nobody can set someone else's name", is_own_name)
@@ -34,6 +34,22 @@ pub State is saved_state.Stored {
 
     kept_homes = tx.keeps_rule("only the organizer can remove or promote a housemate", is_fair_move)
     proved require kept_homes
+
+    is_invited = homes.all_changes(before.homes, (id, old_home, new_home) => {
+      household_id = new_home?.household_id else return true
+      old_home?.household_id == household_id
+        or (old_home is none and id == tx.user_id and may_enter(before, after, id, household_id))
+    })
+
+    kept_door = tx.keeps_rule("joining takes the household's current link", is_invited)
+    proved require kept_door
+
+    is_link_ended = homes.all_changes(before.homes, (_, old_home, new_home) => {
+      id = old_home?.household_id else return true
+      new_home?.household_id == id or after.link(id) is none or after.link(id) != before.link(id)
+    })
+
+    tx.guard_rule("a link ends when someone leaves", is_link_ended)
 
     is_own_news = news.all_changes(before.news, ((id, _), _, _) => {
       before.lives_in(tx.user_id, id) or after.lives_in(tx.user_id, id)
@@ -100,6 +116,18 @@ fn may_move(before: State, user_id: Str, moved_id: Str, old_home: Home?, new_hom
 
   home = new_home else return true
   moved_id == user_id and not (home.is_organizer and before.households.has(home.household_id))
+}
+
+// Whether they're setting up that household, or have shown the code in its link.
+fn may_enter(before: State, after: State, user_id: Str, household_id: Str) -> Bool {
+  if not before.households.has(household_id) { return after.organizes(user_id, household_id) }
+  shown = after.entry_codes.get(user_id) else return false
+  shown.read(private_rows.read_as(user_id)) is some(code) and before.link(household_id) == code
+}
+
+fn State.link(self, household_id: Str) -> Text? {
+  stored = try @invitations.get(household_id)
+  stored.read(private_rows.read_as(stored.owner))
 }
 
 // A household that has been deleted has nobody in it at all.

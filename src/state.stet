@@ -58,6 +58,10 @@ pub type State {
   // The code in each household's link.
   pub invitations: store.Table<Text, Private<Text>, store.InMemory, InvitationIndexes> =
     store.Table(),
+
+  // The code that each person joined with, by user id, since a rule can't see a call's arguments.
+  // Here the owner is that person, so no query can read a row, and nobody else can reuse it.
+  pub entry_codes: store.Table<Text, Private<Text>> = store.Table(),
 }
 
 pub State is store.Tables
@@ -81,6 +85,11 @@ pub fn State.organizes(self, user_id: Str, household_id: Str) -> Bool {
 
 pub fn State.housemate_count(self, household_id: Str) -> Int {
   @homes.count_by(it => it.household, household_id)
+}
+
+pub fn State.remove_home(edit self, user_id: Str) {
+  @homes.remove(user_id)
+  @entry_codes.remove(user_id)
 }
 
 pub fn State.put_dinner(edit self, household_id: Str, day: Day, take planned: Dinner) {

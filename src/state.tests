@@ -14,6 +14,7 @@ fn two_households() -> State {
   var db = State {}
   for id in ["elm", "oak"] {
     db.households.put(id, Private(id, Household { name: "Home", zone: "UTC" }))
+    db.invitations.put(id, Private(id, Text("{id} code")))
   }
 
   db.homes.put("ann", organizer)
@@ -44,6 +45,16 @@ fn allowed(today: Day = 0, make_edit: fn(edit State)) -> List<Text> {
   })
 }
 
+fn move_in(edit db: State, user_id: Str, code: Text) {
+  db.homes.put(user_id, housemate)
+  db.entry_codes.put(user_id, Private(user_id, code))
+}
+
+fn move_out(edit db: State, user_id: Str) {
+  db.remove_home(user_id)
+  db.invitations.put("elm", Private("elm", Text("new code")))
+}
+
 test "nobody can set someone else's name" {
   expect allowed(db => db.names.put("bo", "Bob")) == ["bo"]
 }
@@ -54,16 +65,37 @@ test "only its organizer can change a household" {
 }
 
 test "only the organizer can remove or promote a housemate" {
-  expect allowed(db => db.homes.remove("bo")) == ["ann", "bo"]
-  expect allowed(db => db.homes.put("zed", housemate)) == ["zed"]
+  expect allowed(db => move_out(edit db, "bo")) == ["ann", "bo"]
+  expect allowed(db => move_in(edit db, "zed", "elm code")) == ["zed"]
   expect ["ann"] == allowed(db => {
     db.homes.put("ann", housemate)
     db.homes.put("bo", organizer)
   })
 }
 
+test "joining takes the household's current link" {
+  expect allowed(db => db.homes.put("zed", housemate)).is_empty()
+  expect allowed(db => move_in(edit db, "zed", each("old code", "oak code", ""))).is_empty()
+
+  // A mutation can copy the link's row without knowing what's in it.
+  expect [] == allowed(db => {
+    db.homes.put("zed", housemate)
+    db.entry_codes.put("zed", db.invitations.get("elm") else panic("Elm has a link"))
+  })
+}
+
+test "an organizer can't move a housemate into another household, even with its link" {
+  expect [] == allowed(db => {
+    db.homes.put("cy", Home { household_id: "oak", is_organizer: false })
+    db.entry_codes.put("cy", Private("cy", Text("oak code")))
+    db.invitations.put("elm", Private("elm", Text("new code")))
+  })
+}
+
+test "a link ends when someone leaves" { expect allowed(db => db.remove_home("cy")).is_empty() }
+
 test "a household has one organizer, who lives in it" {
-  expect allowed(db => db.homes.remove("ann")).is_empty()
+  expect allowed(db => move_out(edit db, "ann")).is_empty()
   expect allowed(db => db.homes.put("bo", organizer)).is_empty()
 }
 
