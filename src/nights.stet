@@ -44,7 +44,21 @@ export mutation repeat_cooks(edit db: State, edit tx: Tx, date: time.Date) -> In
   today = access.household(db, me).today(tx.now)
   monday = days.monday_of(date.day_number())
   cooks = cooks_to_repeat(db, me, access.plan_around(db, me, monday, monday + 6), monday, today)
-  for day, cook_id in cooks { db.put_dinner(me.household_id(), day, Dinner { cook_id }) }
+  for day, cook_id in cooks {
+    invariant every key: (Text, Day) {
+      identical(db.dinners.row(key), (old db).dinners.row(key))
+        or (key.0 == me.household_id()
+          and cooks.has(key.1)
+          and db.saved_dinner(key.0, key.1) is some(given)
+          and cooks.get(key.1) == given.cook_id
+          and given.dish is none
+          and given.claims.is_empty())
+    }
+
+    db.put_dinner(me.household_id(), day, Dinner { cook_id })
+  }
+
+  prove every day, _ in cooks { (old db).saved_dinner(me.household_id(), day) is none }
   if cooks.size > 0 {
     news.report(
       edit db,
@@ -66,6 +80,13 @@ pub fn cooks_to_repeat(
   monday: Day,
   today: Day,
 ) -> Map<Day, Text> {
+  claim every day, cook_id in result {
+    monday <= day < monday + 7
+      and today <= day
+      and not plan.dinners.has(day)
+      and db.lives_in(cook_id, me.household_id())
+  }
+
   var cooks = Map<Day, Text>()
   for day in monday..monday + 7 {
     cook_id = plan.dinners.get(day - 7)?.cook_id else continue

@@ -11,7 +11,8 @@ pub State is saved_state.Stored {
     State { names, homes, households, dinners, news, invitations, entry_codes: _ } = after
 
     is_own_name = names.all_changes(before.names, (id, _, _) => id == tx.user_id)
-    tx.guard_rule("nobody can set someone else's name", is_own_name)
+    kept_names = tx.keeps_rule("nobody can set someone else's name", is_own_name)
+    proved require kept_names
 
     by_organizer = households.all_changes(before.households, (id, old_row, _) => {
       old_row is none or before.organizes(tx.user_id, id)
@@ -26,7 +27,8 @@ pub State is saved_state.Stored {
         or (before.lives_in(tx.user_id, id) and not homes.has(tx.user_id))
     })
 
-    tx.guard_rule("only the organizer or a leaver can replace the link", is_own_link)
+    kept_link = tx.keeps_rule("only the organizer or a leaver can replace the link", is_own_link)
+    proved require kept_link
 
     is_fair_move = homes.all_changes(before.homes, (id, old_home, new_home) => {
       may_move(before, tx.user_id, id, old_home, new_home)
@@ -55,7 +57,8 @@ pub State is saved_state.Stored {
       before.lives_in(tx.user_id, id) or after.lives_in(tx.user_id, id)
     })
 
-    tx.guard_rule("only its own housemates can make a household's news", is_own_news)
+    kept_news = tx.keeps_rule("only its own housemates can make a household's news", is_own_news)
+    proved require kept_news
 
     by_housemate = dinners.all_changes(before.dinners, ((id, _), _, new_row) => {
       before.lives_in(tx.user_id, id) and (new_row is none or new_row?.owner == id)
@@ -68,7 +71,9 @@ pub State is saved_state.Stored {
       may_change(before, tx.user_id, id, before.dinner(id, day), after.dinner(id, day))
     })
 
-    tx.guard_rule("a dinner is its cook's, though the organizer can say who that is", by_cook)
+    kept_cooks =
+      tx.keeps_rule("a dinner is its cook's, though the organizer can say who that is", by_cook)
+    proved require kept_cooks
 
     is_past_kept = dinners.all_changes(
       before.dinners,
