@@ -40,6 +40,7 @@ export mutation set(edit db: State, edit tx: Tx, seen: Seen<Offer>, portions: Po
   prove seen.value.dish_id == plan.cooked(from)?.id
   prove db.dinners.differs_only_at((old db).dinners, (me.household_id(), to))
   prove sets_one_claim(old db, db, me.household_id(), seen.value, portions)
+  proof a_raised_claim_is_met(old db, db, me.household_id(), plan, seen.value, portions)
   news.report(edit db, edit tx, me, "{deed} for {days.in_full(to)}")
 }
 
@@ -104,4 +105,48 @@ fn why_not(source: pot.Pot, age: Int) -> Text {
   if age > source.keeps { return "Those portions won't keep that long." }
   if source.unclaimed() == 0 { return "There are no spare portions left to claim." }
   "You can claim at most {source.claim_limit(age).with_noun("portion", "portions")} of that."
+}
+
+// The plan and the store's rule count claims separately, and this shows that they agree.
+proof fn a_raised_claim_is_met(
+  before: State,
+  after: State,
+  id: Text,
+  plan: Plan,
+  offer: Offer,
+  portions: Portions,
+) {
+  spec from = offer.from.day_number()
+  spec to = offer.to.day_number()
+
+  require every day in to - 7..=to + 7 {
+    identical(plan.dinners.get(day), before.saved_dinner(id, day))
+  }
+
+  require sets_one_claim(before, after, id, offer, portions)
+  require offer.dish_id == plan.cooked(from)?.id
+  require portions <= plan.claimed(from, to)
+    or (plan.is_good(from, to) and portions - plan.claimed(from, to) <= plan.surplus(from))
+
+  claim state.new_claims_are_met(before, after, id, to)
+
+  if plan.cooked(from) is some(dish) {
+    prove before.wanted(id, from, to, dish.id) == plan.claimed(from, to)
+    if portions > plan.claimed(from, to) {
+      prove every day in from + 1..=from + 7 {
+        before.wanted(id, from, day, dish.id) == plan.claimed(from, day)
+      }
+
+      prove every day in from + 1..=from + 7 {
+        after.wanted(id, from, day, dish.id)
+          == if day == to { portions } else { plan.claimed(from, day) }
+      }
+
+      prove after.demand(id, from, from + dish.details.keeps, dish.id) <= dish.details.spare by {
+        cases dish.details.keeps
+      }
+
+      prove after.can_feed(id, from, to, dish.id)
+    }
+  }
 }

@@ -95,10 +95,11 @@ pub State is saved_state.Stored {
       new_claims_are_met(before, after, id, day)
     })
 
-    tx.guard_rule(
+    kept_claims = tx.keeps_rule(
       "a new claim is for portions that are cooked, still good and unclaimed",
       are_claims_met,
     )
+    proved require kept_claims
   }
 
   fn invariants(before: State, after: State, edit checks: saved_state.Checks) {
@@ -195,16 +196,16 @@ fn keeps_past(before: State, after: State, household_id: Str, day: Day, now: Mom
 // ## Claims
 // These don't use share/pot.stet or share/plan.stet, so a slip in those can't get past them.
 
-fn new_claims_are_met(before: State, after: State, household_id: Str, to: Day) -> Bool {
+pub fn new_claims_are_met(before: State, after: State, household_id: Str, to: Day) -> Bool {
   changed = after.dinner(household_id, to) else return true
-  changed.claims.all((from, held) => {
+  every from, held in changed.claims {
     held.portions <= before.wanted(household_id, from, to, held.dish_id)
       or after.can_feed(household_id, from, to, held.dish_id)
-  })
+  }
 }
 
 // Whether the dish is good on `to`, and has enough for every dinner that it's good for.
-fn State.can_feed(self, household_id: Str, from: Day, to: Day, dish_id: Str) -> Bool {
+pub fn State.can_feed(self, household_id: Str, from: Day, to: Day, dish_id: Str) -> Bool {
   dish = @dish(household_id, from) else return false
   last_day = from + dish.details.keeps
   dish.id == dish_id
@@ -220,10 +221,28 @@ fn State.eaten_before(self, household_id: Str, from: Day, today: Day) -> Int {
 }
 
 fn State.wanted_through(self, household_id: Str, from: Day, last_day: Day, dish_id: Str) -> Int {
-  days.run(from + 1, last_day - from).sum(to => @wanted(household_id, from, to, dish_id))
+  require last_day - from <= 7
+  claim result == @demand(household_id, from, last_day, dish_id)
+
+  var total = 0
+  for to in from + 1..last_day + 1 {
+    invariant total == @demand(household_id, from, to - 1, dish_id)
+
+    total += @wanted(household_id, from, to, dish_id)
+  }
+
+  total
 }
 
-fn State.wanted(self, household_id: Str, from: Day, to: Day, dish_id: Str) -> Int {
+pub spec fn State.demand(self, household_id: Str, from: Day, last_day: Day, dish_id: Str) -> Int {
+  [1, 2, 3, 4, 5, 6, 7].sum(age => if from + age <= last_day {
+    @wanted(household_id, from, from + age, dish_id)
+  } else {
+    0
+  })
+}
+
+pub fn State.wanted(self, household_id: Str, from: Day, to: Day, dish_id: Str) -> Int {
   eater = @dinner(household_id, to) else return 0
   held = eater.claims.get(from) else return 0
   if held.dish_id == dish_id { held.portions } else { 0 }
