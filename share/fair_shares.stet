@@ -30,6 +30,8 @@ pub spec fn Plan.is_good(self, from: Day, to: Day) -> Bool {
 
 // A dinner gets what it claims, out of what the dinners before it leave.
 pub spec fn Plan.fair_share(self, from: Day, to: Day) -> Int {
+  opaque
+
   claim 0 <= result <= @claimed(from, to)
 
   if not @is_good(from, to) { return 0 }

@@ -151,6 +151,15 @@ pub fn Plan.short_by(self, day: Day) -> Int {
 
 // The plan as it would be if this day's dish were edited, or called off if `details` is none.
 pub fn Plan.with_dish(self, day: Day, details: Details?) -> Plan {
+  claim every other: Day {
+    other == day or identical(result.dinners.get(other), @dinners.get(other))
+  }
+
+  claim result.cooked(day) == match (@cooked(day), details) {
+    (some(cooked), some(typed)) => some(Dish { id: cooked.id, details: typed })
+    else => none
+  }
+
   var changed = self
   if @dish(day) is some(dish) and edit changed.dinners.get(day) is some(edited) {
     edited.dish = details.map(typed => Dish { id: dish.id, details: typed })

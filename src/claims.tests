@@ -153,6 +153,15 @@ test "a correction can't take back portions that have been eaten" {
   })
 }
 
+test "a correction can't cut the keeping days from under a dinner that has passed" {
+  play(() => {
+    ann = roast_week().0
+    wait(96h)
+    expect resize(ann, monday, 24, keeps: 2) fails e
+      and e.message == "Thursday's dinner has already used those portions."
+  })
+}
+
 test "a dish isn't called off, or claimed, from a screen that's out of date" {
   play(() => {
     (ann, bo, cy) = roast_week()

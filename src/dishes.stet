@@ -6,6 +6,7 @@ import ../share/days { Day }
 import ../share/dinner { Details, Dinner, Dish }
 import ../share/night { Night }
 import ../share/plan { Plan }
+import ../share/pot { max_keeping_days }
 import ./access { Housemate }
 import ./news
 import ./state { State }
@@ -36,9 +37,12 @@ export mutation change(
   plan = access.plan_for(db, me, :correct, day, tx.now)
   dish = plan.dish(day) else fail calls.invalid("That dish has been called off.")
   details = typed.over(dish.details)
-  check_eaten_portions_stay(plan, day, details, access.household(db, me).today(tx.now))
+  (edited, today) = (plan.with_dish(day, details), access.household(db, me).today(tx.now))
+  check_eaten_portions_stay(plan, edited, day, today)
 
+  proof eaten_portions_agree(db, me.household_id(), plan, date, today)
   save(edit db, me, plan, day, Dish { id: dish.id, details })
+  proof eaten_portions_agree(db, me.household_id(), edited, date, today)
   if details != dish.details {
     news.report_change(edit db, edit tx, me, describe_edit(day, dish.details, details), plan, day)
   }
@@ -62,10 +66,20 @@ export mutation call_off(edit db: State, edit tx: Tx, seen: Seen<Night>) {
   )
 }
 
-fn check_eaten_portions_stay(plan: Plan, day: Day, details: Details, today: Day) {
-  for effect in plan.effects(day, plan.with_dish(day, details)) {
-    if effect.day < today and effect.is_short > effect.was_short {
-      fail calls.invalid("{days.weekday(effect.day)}'s dinner has already used those portions.")
+fn check_eaten_portions_stay(plan: Plan, edited: Plan, day: Day, today: Day) {
+  // An edit is refused exactly when it would cost a dinner that has passed a portion.
+  claim succeeds == every later in day + 1..=day + 7 {
+    later >= today or edited.fair_share(day, later) >= plan.fair_share(day, later)
+  }
+
+  claim if succeeds {
+    edited.eaten_before(day, today) >= plan.eaten_before(day, today)
+  }
+
+  (before, after) = (plan.pot(day), edited.pot(day))
+  for age in 1..=max_keeping_days {
+    if day + age < today and after.served_at(age) < before.served_at(age) {
+      fail calls.invalid("{days.weekday(day + age)}'s dinner has already used those portions.")
     }
   }
 }
@@ -79,4 +93,30 @@ fn describe_edit(day: Day, was: Details, now: Details) -> Text {
   meal: Text = "{days.weekday(day)}'s {now.name}"
   if (was.spare, was.keeps) == (now.spare, now.keeps) { return "edited {meal}" }
   "changed {meal} to {now.spare} spare, good until {days.weekday(day + now.keeps)}"
+}
+
+// The plan and the store's rule count what's eaten separately, and this shows that they agree.
+proof fn eaten_portions_agree(db: State, id: Text, plan: Plan, date: time.Date, today: Day) {
+  spec from = date.day_number()
+
+  require db.saved_dinner(id, from) is some(source) and source.dish == plan.cooked(from)
+  require every day in from + 1..=from + 7 {
+    identical(plan.dinners.get(day), db.saved_dinner(id, day))
+  }
+
+  claim if from < today {
+    db.eaten_before(id, from, today) == plan.eaten_before(from, today)
+  }
+
+  if from < today and plan.cooked(from) is some(dish) {
+    prove every day in from + 1..=from + 7 {
+      db.wanted(id, from, day, dish.id) == plan.claimed(from, day)
+    }
+
+    last_day = min(from + dish.details.keeps, today - 1)
+    prove plan.eaten_before(from, today)
+        == min(Int(dish.details.spare), db.demand(id, from, last_day, dish.id)) by {
+      cases last_day - from
+    }
+  }
 }

@@ -5,6 +5,7 @@ import ./access { Housemate }
 import ./invitations
 import ./news
 import ./state { Home, State }
+import ../share/days
 
 pub data Person { key id: Text, name: Text, is_organizer: Bool, is_me: Bool }
 
@@ -54,7 +55,18 @@ fn move_out(edit db: State, edit tx: Tx, me: Housemate, leaver_id: Str) {
 
   today = access.household(db, me).today(tx.now)
   plan = access.plan_around(db, me, today, today + access.max_days_ahead)
-  for day in plan.nights_of(leaver_id, today) { db.dinners.remove((me.household_id(), day)) }
+  prove db.saved_today(me.household_id(), tx.now) == today
+  for day in plan.nights_of(leaver_id, today) {
+    invariant every key: (Text, days.Day) {
+      identical(db.dinners.row(key), (old db).dinners.row(key))
+        or (key.0 == me.household_id()
+          and key.1 >= today
+          and db.dinners.row(key) is none
+          and plan.dinners.get(key.1)?.cook_id == leaver_id)
+    }
+
+    db.dinners.remove((me.household_id(), day))
+  }
 
   db.remove_home(leaver_id)
   deed: Text = if leaver_id == me.id { "moved out" } else { "removed {db.name_of(leaver_id)}" }

@@ -25,6 +25,10 @@ pub fn report(
   deed: Str,
   consequences: List<Text> = [],
 ) {
+  claim every key: (Text, Text) {
+    key.0 == me.household_id() or identical(db.news.row(key), (old db).news.row(key))
+  }
+
   id = me.household_id()
   item = NewsItem { at: tx.now, headline: "{db.name_of(me.id)} {deed}.", consequences }
   db.news.insert((id, tx.new_id()), Private(id, item))

@@ -79,10 +79,11 @@ pub State is saved_state.Stored {
       before.dinners,
       ((id, day), _, _) => keeps_past(before, after, id, day, tx.now),
     )
-    tx.guard_rule(
+    kept_past = tx.keeps_rule(
       "a night that has passed keeps its cook, its claims and its portions",
       is_past_kept,
     )
+    proved require kept_past
 
     is_past_closed = households.all_changes(before.households, (id, _, _) => {
       reopens_no_dinner(before, after, id, tx.now)
@@ -214,7 +215,7 @@ pub fn State.can_feed(self, household_id: Str, from: Day, to: Day, dish_id: Str)
 }
 
 // How many of a dish's portions went to the dinners before `today`.
-fn State.eaten_before(self, household_id: Str, from: Day, today: Day) -> Int {
+pub fn State.eaten_before(self, household_id: Str, from: Day, today: Day) -> Int {
   dish = @dish(household_id, from) else return 0
   last_day = min(from + dish.details.keeps, today - 1)
   min(Int(dish.details.spare), @wanted_through(household_id, from, last_day, dish.id))

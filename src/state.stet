@@ -94,6 +94,7 @@ pub fn State.remove_home(edit self, user_id: Str) {
 
 pub fn State.put_dinner(edit self, household_id: Str, day: Day, take planned: Dinner) {
   claim identical(@saved_dinner(household_id, day), some(old planned))
+  claim @dinners.differs_only_at(old @dinners, (household_id, day))
 
   @dinners.put((household_id, day), Private(household_id, planned))
 }
