@@ -75,6 +75,21 @@ pub State is saved_state.Stored {
       tx.keeps_rule("a dinner is its cook's, though the organizer can say who that is", by_cook)
     proved require kept_cooks
 
+    is_cook_at_home = dinners.all_changes(before.dinners, ((id, day), _, _) => {
+      cook_id = after.dinner(id, day)?.cook_id else return true
+      before.dinner(id, day)?.cook_id == cook_id or after.lives_in(cook_id, id)
+    })
+
+    kept_at_home = tx.keeps_rule("a night only goes to a housemate", is_cook_at_home)
+    proved require kept_at_home
+
+    are_nights_freed = homes.all_changes(before.homes, (user_id, old_home, _) => {
+      id = old_home?.household_id else return true
+      after.lives_in(user_id, id) or not after.has_coming_night(id, user_id, tx.now)
+    })
+
+    tx.guard_rule("a leaver's coming nights are freed", are_nights_freed)
+
     is_past_kept = dinners.all_changes(
       before.dinners,
       ((id, day), _, _) => keeps_past(before, after, id, day, tx.now),
@@ -105,10 +120,24 @@ pub State is saved_state.Stored {
 
   fn invariants(before: State, after: State, edit checks: saved_state.Checks) {
     is_organized = after.homes.all_changes(before.homes, (_, old_home, new_home) => {
-      has_one_organizer(after, old_home) and has_one_organizer(after, new_home)
+      has_one_organizer(after, old_home?.household_id)
+        and has_one_organizer(after, new_home?.household_id)
     })
+      and after.households.all_changes(
+        before.households,
+        (id, _, _) => has_one_organizer(after, id),
+      )
 
     checks.guard_rule("a household has one organizer, who lives in it", is_organized)
+
+    is_cleared = after.households.all_changes(before.households, (id, _, new_row) => {
+      new_row is not none
+        or (not after.invitations.has(id)
+          and after.dinners.count_under(id) == 0
+          and after.news.count_under(id) == 0)
+    })
+
+    checks.guard_rule("a deleted household leaves nothing behind", is_cleared)
   }
 }
 
@@ -138,8 +167,8 @@ fn State.link(self, household_id: Str) -> Text? {
 }
 
 // A household that has been deleted has nobody in it at all.
-fn has_one_organizer(db: State, home: Home?) -> Bool {
-  id = home?.household_id else return true
+fn has_one_organizer(db: State, household_id: Text?) -> Bool {
+  id = household_id else return true
   if not db.households.has(id) { return db.housemate_count(id) == 0 }
   db.homes.count_by(it => it.organized, id) == 1
 }
@@ -172,6 +201,11 @@ fn State.today(self, household_id: Str, now: Moment) -> Day? {
 
 pub spec fn State.saved_today(self, household_id: Str, now: Moment) -> Day? {
   @today(household_id, now)
+}
+
+fn State.has_coming_night(self, household_id: Str, user_id: Str, now: Moment) -> Bool {
+  today = @today(household_id, now) else return false
+  any day in today..=today + 365 { @dinner(household_id, day)?.cook_id == user_id }
 }
 
 fn reopens_no_dinner(before: State, after: State, household_id: Str, now: Moment) -> Bool {

@@ -5,6 +5,7 @@ import ../share/dinner { Claim, Details }
 import ../share/pot { Portions }
 
 const stew = Dish { id: "stew", details: Details { name: "Stew", spare: 3, keeps: 2 } }
+const greeting = NewsItem { at: Moment.epoch(), headline: "Hello.", consequences: [] }
 const housemate = Home { household_id: "elm", is_organizer: false }
 const organizer = Home { household_id: "elm", is_organizer: true }
 
@@ -24,6 +25,7 @@ fn two_households() -> State {
   for day in [-1, 1] { db.put_dinner("elm", day, Dinner { cook_id: "bo" }) }
   db.put_dinner("elm", 3, Dinner { cook_id: "ann", dish: stew })
   db.put_dinner("elm", 5, claiming_stew("bo", 2))
+  db.news.put(("elm", "0"), Private("elm", greeting))
   db
 }
 
@@ -65,7 +67,7 @@ test "only its organizer can change a household" {
 }
 
 test "only the organizer can remove or promote a housemate" {
-  expect allowed(db => move_out(edit db, "bo")) == ["ann", "bo"]
+  expect allowed(db => move_out(edit db, "cy")) == ["ann", "cy"]
   expect allowed(db => move_in(edit db, "zed", "elm code")) == ["zed"]
   expect ["ann"] == allowed(db => {
     db.homes.put("ann", housemate)
@@ -95,8 +97,38 @@ test "an organizer can't move a housemate into another household, even with its 
 test "a link ends when someone leaves" { expect allowed(db => db.remove_home("cy")).is_empty() }
 
 test "a household has one organizer, who lives in it" {
-  expect allowed(db => move_out(edit db, "ann")).is_empty()
+  expect allowed(6, db => move_out(edit db, "ann")).is_empty()
   expect allowed(db => db.homes.put("bo", organizer)).is_empty()
+
+  empty = Private("ash", Household { name: "Home", zone: "UTC" })
+  expect allowed(db => db.households.put("ash", empty)).is_empty()
+}
+
+// Deletes Elm's rows from every table but one.
+fn delete_elm(edit db: State, forgotten: Str) {
+  db.households.remove("elm")
+  if forgotten != "homes" {
+    for id in ["ann", "bo", "cy"] { db.remove_home(id) }
+  }
+
+  if forgotten != "invitations" { db.invitations.remove("elm") }
+  if forgotten != "dinners" { _ = db.dinners.remove_range(:under("elm")) }
+  if forgotten != "news" { _ = db.news.remove_range(:under("elm")) }
+}
+
+test "a deleted household leaves nothing behind" {
+  expect allowed(db => delete_elm(edit db, "nothing")) == ["ann"]
+  forgotten = each("homes", "invitations", "dinners", "news")
+  expect allowed(db => delete_elm(edit db, forgotten)).is_empty()
+}
+
+test "a night only goes to a housemate" {
+  expect allowed(db => db.put_dinner("elm", 1, Dinner { cook_id: each("mal", "zed") })).is_empty()
+}
+
+test "a leaver's coming nights are freed" {
+  expect allowed(5, db => move_out(edit db, "bo")).is_empty()
+  expect allowed(6, db => move_out(edit db, "bo")) == ["ann", "bo"]
 }
 
 test "a housemate who isn't leaving can't replace the link" {
@@ -131,8 +163,7 @@ test "a new claim is for portions that are cooked, still good and unclaimed" {
 }
 
 test "only its own housemates can make a household's news" {
-  item = Private("elm", NewsItem { at: Moment.epoch(), headline: "Hello.", consequences: [] })
-  expect allowed(db => db.news.put(("elm", "1"), item)) == ["ann", "bo", "cy"]
+  expect allowed(db => db.news.put(("elm", "1"), Private("elm", greeting))) == ["ann", "bo", "cy"]
 }
 
 test "a night that has passed keeps its claims and its portions" {
