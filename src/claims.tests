@@ -12,7 +12,7 @@ import ./weeks { friday, march, monday, sunday, thursday, tuesday, wednesday, we
 
 with scenarios
 
-fn seen_offer(client: TestClient, from: time.Date, to: time.Date) -> Seen<Offer> {
+pub fn seen_offer(client: TestClient, from: time.Date, to: time.Date) -> Seen<Offer> {
   Seen.of(Offer(week_of(client, to).plan, from.day_number(), to.day_number()))
 }
 

@@ -1,31 +1,66 @@
 // Plays generated weeks on the real server, and compares each step with a slow and plain model.
+import calls { Edit }
 import time
-import server/scenarios { TestClient }
+import server/scenarios { TestClient, kill, start, wait }
 import ../share/dinner { Details }
-import ./claims { use }
-import ./dishes { cook, resize }
-import ./households { founder }
+import ../share/plan { Shortage, Transfer }
+import ./claims { seen_offer }
+import ./housemates { id_of }
+import ./invitations { three_housemates }
 import ./main { play }
 import ./nights { seen_night }
 import ./weeks { march, week_of }
+import ./dishes
+import ./households
 
-const night_count = 5
+// The nights run from Friday 5 March to Sunday 21 March, so they're in three weeks.
+const night_count = 17
 
-type Night = Int where 0 <= it < night_count
+fn date(night: Int) -> time.Date { march(night + 5) }
+
+fn night_of(day: Int) -> Int { day - date(0).day_number() }
+
+// ## Steps
+
+type Person = ann | bo | cy
+type Night = Int where 1 <= it <= 8
+type Age = Int where -1 <= it <= 8
 type Few = Int where 0 <= it <= 4
-type Keeps = Int where 1 <= it <= 4
+type Keeps = Int where 1 <= it <= 7
+type Days = Int where 1 <= it <= 3
 
+// A night's own cook acts, unless `by` names someone. So most steps are allowed.
 type Step =
-  | ask(from: Night, to: Night, portions: Few)
-  | remake(night: Night, spare: Few, keeps: Keeps)
-  | replace_dish(Night)
+  | ask(from: Night, age: Age, portions: Few, by: Person?)
+  | remake(night: Night, spare: Few, keeps: Keeps, by: Person?)
+  | add_dish(night: Night, spare: Few, keeps: Keeps, by: Person?)
+  | call_off(night: Night, by: Person?)
+  | volunteer(night: Night, by: Person)
+  | hand_over(night: Night, to: Person, by: Person?)
+  | free(night: Night, by: Person?)
+  | repeat_cooks(is_last_week: Bool)
+  | move_out(person: Person, is_removed: Bool)
+  | move_in(Person)
+  | promote(Person)
+  | sleep(Days)
+  | restart
 
-// `wanted` is by night. `lost` is what each night had claimed of a dish that this one replaced.
-data Tub { spare: Int = 4, keeps: Int = 3, wanted: [Int; 5] = [0; 5], lost: [Int; 5] = [0; 5] }
+// ## The model
+
+type Verdict = done | forbidden | invalid | not_found
+
+// `wanted` is by night. `lost` is what each night had claimed of a dish that was called off.
+data Tub {
+  has_dish: Bool = false,
+  spare: Int = 0,
+  keeps: Int = 0,
+  wanted: [Int; night_count] = [0; night_count],
+  lost: [Int; night_count] = [0; night_count],
+}
 
 // Hands portions out one at a time, and returns what each night gets.
-fn Tub.hand_out(self, cooked: Night) -> [Int; 5] {
-  var left = @spare, given = [0; 5]
+fn Tub.hand_out(self, cooked: Int) -> [Int; night_count] {
+  var left = @spare, given = [0; night_count]
   for night in 0..night_count {
     while cooked < night <= cooked + @keeps and left > 0 and given[night] < @wanted[night] {
       given[night] += 1
@@ -36,74 +71,321 @@ fn Tub.hand_out(self, cooked: Night) -> [Int; 5] {
   given
 }
 
-// Returns whether the step is allowed.
-fn apply(edit tubs: List<Tub>, step: Step) -> Bool {
+fn Tub.called_off(self) -> Tub {
+  var empty = Tub {}
+  for night in 0..night_count { empty.lost[night] = @lost[night] + @wanted[night] }
+  empty
+}
+
+data House {
+  today: Int = 0,
+  organizer: Person = :ann,
+  residents: List<Person> = [:ann, :bo, :cy],
+  cooks: Map<Int, Person> = Map(),
+  tubs: List<Tub> = List.filled(night_count, Tub {}),
+}
+
+fn House.actor(self, step: Step) -> Person {
   match step {
-    :ask(from, to, portions) => {
-      var asked = tubs[from], fair = tubs[from].hand_out(from)
-      asked.wanted[to] = portions
-      asked.lost[to] = 0
-      fair[to] = portions
-      if portions > tubs[from].wanted[to] and asked.hand_out(from) != fair { return false }
-      tubs[from] = asked
+    :ask(from, age, _, by) => by else (@cooks.get(from + age) else @organizer)
+    :remake(night, _, _, by)
+      | :add_dish(night, _, _, by)
+      | :call_off(night, by)
+      | :hand_over(night, _, by)
+      | :free(night, by) => by else (@cooks.get(night) else @organizer)
+    :volunteer(_, person) | :move_in(person) | :move_out(person, false) => person
+    else => @organizer
+  }
+}
+
+// A step that's refused changes nothing.
+fn House.apply(edit self, step: Step) -> Verdict {
+  who = @actor(step)
+  if not @residents.has(who) and step is not :move_in(_) { return :forbidden }
+
+  match step {
+    :ask(from, age, portions, _) => return @ask(who, from, from + age, portions)
+    :remake(night, spare, keeps, _) => return @remake(who, night, spare, keeps)
+    :add_dish(night, spare, keeps, _) => {
+      if night < @today or @cooks.get(night) != who { return :forbidden }
+      if @tubs[night].has_dish { return :invalid }
+      @tubs[night] = Tub { ..@tubs[night], has_dish: true, spare, keeps }
     }
-    :remake(night, spare, keeps) => tubs[night] = Tub { ..tubs[night], spare, keeps }
-    :replace_dish(night) => {
-      var fresh = Tub {}
-      for to in 0..night_count {
-        fresh.lost[to] = tubs[night].lost[to] + tubs[night].wanted[to]
+    :call_off(night, _) => {
+      if night < @today or @cooks.get(night) != who { return :forbidden }
+      @tubs[night] = @tubs[night].called_off()
+    }
+    :volunteer(night, _) => {
+      if night < @today or @cooks.has(night) { return :forbidden }
+      @cooks[night] = who
+    }
+    :hand_over(night, to, _) => {
+      if not @may_give(who, night) { return :forbidden }
+      if not @residents.has(to) { return :not_found }
+      @cooks[night] = to
+    }
+    :free(night, _) => {
+      if not (@may_give(who, night) and @cooks.has(night)) { return :forbidden }
+      @free(night)
+    }
+    :repeat_cooks(is_last_week) => @repeat_cooks(monday(is_last_week))
+    // The last person takes the plan with them, and then sets up afresh so that play can go on.
+    :move_out(_, false) if @residents.size == 1 => for night in 0..night_count { @free(night) }
+    :move_out(person, _) => return @move_out(person)
+    :move_in(person) => {
+      if @residents.has(person) { return :invalid }
+      @residents.push(person)
+    }
+    :promote(person) => {
+      if not @residents.has(person) { return :not_found }
+      @organizer = person
+    }
+    :sleep(days) => @today += days
+    :restart => {}
+  }
+
+  :done
+}
+
+fn monday(is_last_week: Bool) -> Int {
+  if is_last_week { 10 } else { 3 }
+}
+
+fn House.may_give(self, who: Person, night: Int) -> Bool {
+  night >= @today and (who == @organizer or @cooks.get(night) == who)
+}
+
+fn House.ask(edit self, who: Person, from: Int, to: Int, portions: Int) -> Verdict {
+  if to < @today or @cooks.get(to) != who { return :forbidden }
+
+  var asked = @tubs[from], fair = @tubs[from].hand_out(from)
+  asked.wanted[to] = portions
+  asked.lost[to] = 0
+  fair[to] = portions
+  if portions > @tubs[from].wanted[to] and asked.hand_out(from) != fair { return :invalid }
+  @tubs[from] = asked
+  :done
+}
+
+fn House.remake(edit self, who: Person, night: Int, spare: Int, keeps: Int) -> Verdict {
+  if @cooks.get(night) != who { return :forbidden }
+  if not @tubs[night].has_dish { return :invalid }
+
+  remade = Tub { ..@tubs[night], spare, keeps }
+  for past in 0..min(@today, night_count) {
+    if remade.hand_out(night)[past] < @tubs[night].hand_out(night)[past] { return :invalid }
+  }
+
+  @tubs[night] = remade
+  :done
+}
+
+fn House.free(edit self, night: Int) {
+  _ = @cooks.swap_remove(night)
+  @tubs[night] = @tubs[night].called_off()
+  for edit tub in @tubs {
+    tub.wanted[night] = 0
+    tub.lost[night] = 0
+  }
+}
+
+fn House.repeat_cooks(edit self, first: Int) {
+  for night in max(first, @today)..first + 7 {
+    cook = @cooks.get(night - 7) else continue
+    if @residents.has(cook) and not @cooks.has(night) { @cooks[night] = cook }
+  }
+}
+
+fn House.move_out(edit self, person: Person) -> Verdict {
+  if not @residents.has(person) { return :not_found }
+  if person == @organizer { return :invalid }
+
+  @residents.retain(other => other != person)
+  for night in @today..night_count {
+    if @cooks.get(night) == person { @free(night) }
+  }
+
+  :done
+}
+
+data Arrow { from: Int, to: Int, wanted: Int, served: Int, shortage: Shortage? }
+
+fn House.arrows(self) -> List<Arrow> {
+  var arrows = List<Arrow>()
+  for from, tub in @tubs {
+    for to, served in tub.hand_out(from) {
+      wanted = tub.wanted[to] + tub.lost[to]
+      shortage: Shortage? = if served == wanted {
+        none
+      } else if tub.lost[to] > 0 {
+        :called_off
+      } else if to > from + tub.keeps {
+        :too_old
+      } else {
+        :too_few
       }
 
-      tubs[night] = fresh
+      if wanted > 0 { arrows.push(Arrow { from, to, wanted, served, shortage }) }
     }
   }
 
-  true
+  arrows
 }
 
-fn date(night: Night) -> time.Date { march(night + 1) }
+// ## The server
 
-fn send(ann: TestClient, step: Step) {
+// Both lists are in the order of `Person`.
+data Accounts { clients: List<TestClient>, ids: List<Text> }
+
+// The calls are made from the organizer's view of the plan, so someone who has left can try too.
+fn Accounts.send(self, house: House, step: Step) {
+  (actor, host) = (@clients[Int(house.actor(step))], @clients[Int(house.organizer)])
   match step {
-    :ask(from, to, portions) => use(ann, date(from), date(to), portions)
-    :remake(night, spare, keeps) => resize(ann, date(night), spare, keeps)
-    :replace_dish(night) => {
-      ann.send(Server.dishes.call_off(seen_night(ann, date(night))))
-      ann.send(Server.dishes.add(date(night), Details { name: "Stew", spare: 4 }))
+    :ask(from, age, portions, _) => {
+      actor.send(Server.claims.set(seen_offer(host, date(from), date(from + age)), portions))
     }
+    :remake(night, spare, keeps, _) => {
+      typed = Details { name: "Stew", spare, keeps }
+      was = week_of(host, date(night)).plan.dish(date(night).day_number())?.details else typed
+      _ = actor.send(Server.dishes.change(date(night), Edit.of(was, typed)))
+    }
+    :add_dish(night, spare, keeps, _) => {
+      actor.send(Server.dishes.add(date(night), Details { name: "Stew", spare, keeps }))
+    }
+    :call_off(night, _) => actor.send(Server.dishes.call_off(seen_night(host, date(night))))
+    :volunteer(night, _) => actor.send(Server.nights.volunteer(date(night)))
+    :hand_over(night, to, _) => {
+      actor.send(Server.nights.assign(seen_night(host, date(night)), @ids[Int(to)]))
+    }
+    :free(night, _) => actor.send(Server.nights.free(seen_night(host, date(night))))
+    :repeat_cooks(is_last) => _ = actor.send(Server.nights.repeat_cooks(date(monday(is_last))))
+    :move_out(person, true) => actor.send(Server.housemates.remove(@ids[Int(person)]))
+    :move_out(_, false) => {
+      actor.send(Server.housemates.leave())
+      if house.residents.size == 1 { actor.send(Server.households.set_up("Another house")) }
+    }
+    :move_in(_) => actor.send(Server.invitations.accept(host.send(Server.invitations.code())))
+    :promote(person) => actor.send(Server.housemates.make_organizer(@ids[Int(person)]))
+    :sleep(days) => wait(24h * days)
+    :restart => {
+      kill()
+      start([])
+    }
+  }
+}
+
+fn Accounts.play_step(self, edit house: House, step: Step) {
+  // By now every night has passed, and much more sleep would end the sessions.
+  if step is :sleep(_) and house.today >= night_count { return }
+
+  before = copy house
+  verdict = house.apply(step)
+  if verdict == :done {
+    @send(before, step)
+  } else {
+    expect @send(before, step) fails e and e.kind.name == verdict.name
+  }
+}
+
+fn as_arrow(transfer: Transfer) -> Arrow {
+  Transfer { from, to, wanted, served, shortage, .. } = transfer
+  Arrow { from: night_of(from), to: night_of(to), wanted, served, shortage }
+}
+
+fn missing(arrows: [Arrow], night: Int) -> Int {
+  arrows.filter(arrow => arrow.to == night).sum(arrow => arrow.wanted - arrow.served)
+}
+
+// The middle week's page may draw any of the nights, so its plan has to be right about them all.
+fn Accounts.expect_same_week(self, house: House) {
+  (week, arrows) = (week_of(@clients[Int(house.organizer)], date(3)), house.arrows())
+  expect night_of(week.today) == house.today
+  expect week.people.map(person => (person.id, person.is_organizer))
+    == house.residents.sorted_by(it => Int(it)).map(it => (@ids[Int(it)], it == house.organizer))
+
+  for night, tub in house.tubs {
+    day = date(night).day_number()
+    expect week.plan.dinners.get(day)?.cook_id == house.cooks.get(night).map(it => @ids[Int(it)])
+    expect week.plan.transfers_to(day).map(as_arrow) == arrows.filter(it => it.to == night)
+    expect week.plan.transfers_from(day).map(as_arrow) == arrows.filter(it => it.from == night)
+    expect week.plan.short_by(day) == missing(arrows, night)
+    expect week.plan.pot(day).unclaimed() == tub.spare - tub.hand_out(night).sum()
+  }
+}
+
+fn Accounts.expect_same_alerts(self, house: House) {
+  arrows = house.arrows()
+  for person in Person.all {
+    expected = List
+      .filled_by(night_count, night => (night, missing(arrows, night)))
+      .filter(
+        ((night, count)) => night >= house.today and house.cooks.get(night) == person and count > 0
+      )
+    alerts = @clients[Int(person)].send(Server.weeks.my_short_dinners())
+    expect alerts.map(it => (night_of(it.day), it.short_by)) == expected
   }
 }
 
 // Starting with rival claims gives the generated steps something to upset.
-const opening: List<Step> = [:ask(0, 3, 2), :ask(0, 1, 2), :ask(1, 2, 1), :ask(1, 4, 2)]
+fn opening() -> List<Step> {
+  var steps = List<Step>()
+  for night in 1..=8 {
+    steps.push(:volunteer(night, Person.all[night % 3]))
+    steps.push(:add_dish(night, 4, if night % 2 == 1 { 7 } else { 3 }, none))
+  }
+
+  steps.push(:repeat_cooks(true))
+  for (from, age, portions) in [
+    (1, 7, 1), (1, 3, 1), (1, 1, 2), (2, 1, 1), (2, 3, 2), (3, 7, 2), (7, 1, 1), (8, 2, 2),
+  ] {
+    steps.push(:ask(from, age, portions, none))
+  }
+
+  steps
+}
+
+fn compare_with_model(steps: [Step]) {
+  play(() => {
+    (ann, bo, cy) = three_housemates()
+    clients: List<TestClient> = [ann, bo, cy]
+    accounts = Accounts { ids: clients.map(id_of), clients }
+    wait(96h)
+
+    var house = House {}
+    for step in opening() { accounts.play_step(edit house, step) }
+    expect house.arrows().size == 8
+
+    for step in steps {
+      accounts.play_step(edit house, step)
+      accounts.expect_same_week(house)
+      accounts.expect_same_alerts(house)
+    }
+  })
+}
+
+// Each round has a claim and an edit, which would otherwise be rare among so many kinds of step.
+data Round { other: Step, ask: (Night, Age, Few), remake: (Night, Few, Keeps) }
+
+fn Round.steps(self) -> List<Step> {
+  [@other, :ask(@ask.0, @ask.1, @ask.2, none), :remake(@remake.0, @remake.1, @remake.2, none)]
+}
 
 test "the server agrees with the model after every step" (steps: List<Step>) with scenarios {
   set_time_limit(5m)
-  play(() => {
-    ann = founder("Ann")
-    var tubs = List.filled(night_count, Tub {})
-    for night in 0..night_count { cook(ann, date(night), "Stew", spare: 4) }
+  compare_with_model(steps)
+}
 
-    for step in opening + steps {
-      if apply(edit tubs, step) {
-        send(ann, step)
-      } else {
-        expect send(ann, step) fails e and e.kind is :invalid
-      }
+test "the server agrees with the model while cooks vie for portions" (rounds: [Round; 10])
+    with scenarios {
+  set_time_limit(5m)
+  compare_with_model(rounds.flat_map(round => round.steps()))
+}
 
-      saved = week_of(ann).plan
-      for night in 0..night_count {
-        var missing = 0
-        for from in 0..night_count {
-          missing += tubs[from].lost[night]
-            + tubs[from].wanted[night]
-            - tubs[from].hand_out(from)[night]
-        }
-
-        day = date(night).day_number()
-        expect saved.short_by(day) == missing
-        expect saved.pot(day).unclaimed() == tubs[night].spare - tubs[night].hand_out(night).sum()
-      }
-    }
-  })
+test "the server agrees with the model as nights pass and everyone leaves" with scenarios {
+  compare_with_model([
+    :remake(1, 2, 7, none), :sleep(3), :remake(1, 1, 7, none), :remake(1, 4, 3, none),
+    :ask(1, 1, 0, none), :free(2, :ann), :hand_over(4, :cy, none), :move_out(:cy, true),
+    :remake(2, 4, 4, none), :move_in(:cy), :remake(2, 4, 4, none), :restart, :promote(:bo),
+    :move_out(:cy, false), :move_out(:ann, false), :move_out(:bo, false),
+  ])
 }
