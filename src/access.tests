@@ -1,4 +1,5 @@
 import server/access_test { Customer }
+import server/request_search
 import server/scenarios { TestClient, anonymous }
 import server/two_worlds
 import ../share/dinner { Details, DishName }
@@ -10,7 +11,7 @@ import ./housemates { id_of }
 import ./invitations { moved_in }
 import ./main { play }
 import ./nights { seen_night }
-import ./weeks { friday, monday, thursday, tuesday, wednesday }
+import ./weeks { friday, march, monday, thursday, tuesday, wednesday }
 
 // This finds each export by itself, and fails if one household can see or change another's data.
 test "each route keeps households apart" with scenarios {
@@ -23,6 +24,22 @@ test "each route keeps households apart" with scenarios {
   ])
 }
 
+// Each role may also use the calls of those above it. Any call that isn't listed, such as a new
+// one, has to refuse everyone but the organizer.
+const for_visitors = paths(["session", "sign_out", "account/join", "account/sign_in", "reset/*"])
+
+const for_newcomers = paths([
+  "account/*", "households/mine", "households/set_up", "households/zones", "invitations/accept",
+  "invitations/household_name", "weeks/around", "weeks/my_short_dinners",
+])
+
+const for_housemates = paths([
+  "claims/set", "dishes/add", "dishes/call_off", "dishes/change", "housemates/leave",
+  "housemates/list", "news/latest", "nights/assign", "nights/free", "nights/volunteer",
+])
+
+fn paths(names: [Str]) -> Text { names.map(name => Text("/_calls/{name}")).join(" ") }
+
 // This is called for each of two households, on one server.
 fn set_up_household(name: Str) -> Customer {
   (host, signed_out) = (founder(name), joined("old-{name}"))
@@ -32,10 +49,21 @@ fn set_up_household(name: Str) -> Customer {
   _ = host.send(Server.invitations.household_name(host.send(Server.invitations.code())))
   plan_some_dinners(host, DishName.of("{name} pie") else panic("that name is too long"))
   mate = moved_in(host, "mate-{name}")
+  for (lodger, date) in [(leaver, march(6)), (evicted, march(7))] {
+    cook(lodger, date, "Toast")
+    use(lodger, thursday, date, 1)
+  }
+
   changed = mate.post_call(Server.account.change_password("a-password", "a-password"))
   Customer {
     people: [copy host, mate.with_login(changed)],
-    refused: [(signed_out, "/_calls/account/my_name")],
+    refused: [
+      (signed_out, "/_calls/* except {for_visitors}"),
+      (
+        mate.with_login(changed),
+        "/_calls/* except {for_visitors} {for_newcomers} {for_housemates}",
+      ),
+    ],
     leavers: [
       (copy leaver, leaver.new_call(Server.housemates.leave())),
       (copy evicted, host.new_call(Server.housemates.remove(id_of(evicted)))),
@@ -53,6 +81,17 @@ fn plan_some_dinners(host: TestClient, dish_name: DishName) {
 
   host.send(Server.nights.assign(seen_night(host, friday), id_of(host)))
   host.send(Server.nights.free(seen_night(host, friday)))
+
+  // This leaves the host a short dinner to be alerted to.
+  for date in [march(8), march(9)] { cook(host, date, dish_name, spare: 24) }
+  use(host, march(8), march(9), 3)
+  resize(host, march(8), 0)
+}
+
+// The mutations have to refuse whatever the store's rules would, and none of them may panic.
+test "no request breaks a rule" (seed: request_search.Seed) with scenarios {
+  set_time_limit(5m)
+  request_search.run(play, seed, set_up_household)
 }
 
 // This plays a scene twice, changing only a secret, and fails if any route then sends an outsider

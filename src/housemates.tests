@@ -1,11 +1,14 @@
 import calls { Edit }
 import test_tabs { css }
-import server/scenarios { TestClient, becomes_true, stored_rows }
-import ./dishes { cook }
+import server/scenarios { TestClient, becomes_true, stored_rows, wait }
+import ../share/dinner { Details }
+import ./claims { roast_week, seen_offer }
+import ./dishes { cook, dish_on }
 import ./households { Settings, founder }
 import ./invitations { three_housemates }
 import ./main { play }
-import ./weeks { monday }
+import ./nights { seen_night }
+import ./weeks { friday, monday, tuesday, wednesday, week_of }
 
 with scenarios
 
@@ -26,6 +29,45 @@ test "a housemate who is removed loses the plan, and can't use their old link" w
     expect tab.texts(css(".person")) == ["Ann (you)", "Cy"]
     expect becomes_true(5s, () => bos_tab.is_visible("Set up our plan"))
     expect bo.send(Server.invitations.accept(old_code)) fails e and e.kind is :not_found
+  })
+}
+
+type Fate = stays | leaves | is_removed | starts_afresh
+
+// No query takes a household's id, so the access test finds none for its leavers to try.
+test "the calls that a housemate's page could send stop working once they've gone" {
+  play(() => {
+    (ann, bo, cy) = roast_week()
+    cook(bo, wednesday, "Hash")
+    bo.send(Server.nights.volunteer(friday))
+
+    // Tuesday has passed, so it stays Bo's.
+    wait(48h)
+    (tacos, night) = (dish_on(bo, tuesday).details, seen_night(bo, wednesday))
+    call = each(
+      bo.new_call(Server.dishes.change(tuesday, Edit.of(tacos, Details { name: "Toast" }))),
+      bo.new_call(Server.dishes.add(friday, tacos)),
+      bo.new_call(Server.dishes.call_off(night)),
+      bo.new_call(Server.claims.set(seen_offer(bo, monday, wednesday), 1)),
+      bo.new_call(Server.nights.assign(night, id_of(cy))),
+      bo.new_call(Server.nights.free(night)),
+    )
+
+    fate: Fate = each(:stays, :leaves, :is_removed, :starts_afresh)
+    if fate is :leaves | :starts_afresh { bo.send(Server.housemates.leave()) }
+    if fate == :is_removed { ann.send(Server.housemates.remove(id_of(bo))) }
+    if fate == :starts_afresh { bo.send(Server.households.set_up("Bo's flat")) }
+
+    before = week_of(ann).plan
+    reply = call.send()
+    if fate == :starts_afresh and call.path.ends_with("/assign") {
+      // Bo may give out that night in his own flat, where it isn't the one that he saw.
+      expect reply.status() == 400 and reply.contains("changed_elsewhere")
+    } else {
+      expect reply.status() == if fate == :stays { 200 } else { 403 }
+    }
+
+    expect (week_of(ann).plan != before) == (fate == :stays)
   })
 }
 
