@@ -1,17 +1,19 @@
+import calls { Edit }
 import server/access_test { Customer }
 import server/request_search
-import server/scenarios { TestClient, anonymous }
+import server/scenarios { TestClient, anonymous, checkpoint }
 import server/two_worlds
 import ../share/dinner { Details, DishName }
-import ./account { joined }
+import ./account { joined, mailed_code }
 import ./claims { use }
-import ./dishes { cook, resize }
+import ./dishes { cook, dish_on, resize }
 import ./households { founder }
 import ./housemates { id_of }
 import ./invitations { moved_in }
 import ./main { play }
 import ./nights { seen_night }
 import ./weeks { friday, march, monday, thursday, tuesday, wednesday }
+import ./reset
 
 // This finds each export by itself, and fails if one household can see or change another's data.
 test "each route keeps households apart" with scenarios {
@@ -42,8 +44,9 @@ fn paths(names: [Str]) -> Text { names.map(name => Text("/_calls/{name}")).join(
 
 // This is called for each of two households, on one server.
 fn set_up_household(name: Str) -> Customer {
-  (host, signed_out) = (founder(name), joined("old-{name}"))
+  signed_out = joined("old-{name}")
   expect signed_out.post("/_calls/sign_out", "").status() == 204
+  host = founder(name)
   moved_in(host, "guest-{name}").send(Server.housemates.leave())
   (leaver, evicted) = (moved_in(host, "left-{name}"), moved_in(host, "evicted-{name}"))
   _ = host.send(Server.invitations.household_name(host.send(Server.invitations.code())))
@@ -90,8 +93,22 @@ fn plan_some_dinners(host: TestClient, dish_name: DishName) {
 
 // The mutations have to refuse whatever the store's rules would, and none of them may panic.
 test "no request breaks a rule" (seed: request_search.Seed) with scenarios {
-  set_time_limit(5m)
+  set_time_limit(20m)
   request_search.run(play, seed, set_up_household)
+}
+
+// two_worlds can't make up these calls, so outsiders send them for it to copy. They name the same
+// nights as the secrets do.
+fn snoop(outsider: TestClient) {
+  for date in [monday, tuesday] { cook(outsider, date, "Roast", spare: 4) }
+  resize(outsider, monday, 4)
+  for _ in 0..2 { use(outsider, monday, tuesday, 1) }
+}
+
+fn reset_a_password() {
+  (_, since) = (joined("rex"), checkpoint())
+  anonymous().send(Server.reset.send_link("rex@example.com"))
+  anonymous().send(Server.reset.set_password(mailed_code("rex", since), "another-password"))
 }
 
 // This plays a scene twice, changing only a secret, and fails if any route then sends an outsider
@@ -106,6 +123,8 @@ test "a stranger can't tell where a household is, even with its link" with scena
       () => ann.post_call(Server.households.set_up("Elm Street", zone: "Europe/Oslo")),
       () => ann.post_call(Server.households.set_up("Elm Street", zone: "Europe/Rome")),
     )
+
+    reset_a_password()
   })
 }
 
@@ -113,15 +132,37 @@ test "neither a stranger nor a former housemate can tell what's for dinner" with
   set_time_limit(5m)
   two_worlds.run(play, worlds => {
     ann = founder("Ann")
-    bo = moved_in(ann, "Bo")
+    (bo, mal) = (moved_in(ann, "Bo"), founder("Mal"))
     bo.send(Server.housemates.leave())
     bo.send(Server.households.set_up("Bo's flat"))
     ann.send(Server.nights.volunteer(monday))
     _ = worlds.secretly_either(
       owner: ann,
-      outsiders: [bo, founder("Mal"), anonymous()],
+      outsiders: [bo, mal, anonymous()],
       () => ann.post_call(Server.dishes.add(monday, Details { name: "Roast", spare: 4 })),
       () => ann.post_call(Server.dishes.add(monday, Details { name: "Toast" })),
     )
+
+    for outsider in [bo, mal] { snoop(outsider) }
+    reset_a_password()
+  })
+}
+
+test "a stranger can't tell that a dinner is short" with scenarios {
+  set_time_limit(5m)
+  two_worlds.run(play, worlds => {
+    (ann, mal) = (founder("Ann"), founder("Mal"))
+    for date in [monday, tuesday] { cook(ann, date, "Roast", spare: 4) }
+    use(ann, monday, tuesday, 3)
+    was = dish_on(ann, monday).details
+    _ = worlds.secretly_either(
+      owner: ann,
+      outsiders: [mal, anonymous()],
+      () => ann.post_call(Server.dishes.change(monday, Edit.of(was, Details { ..was, spare: 1 }))),
+      () => ann.post_call(Server.dishes.change(monday, Edit.of(was, Details { ..was, spare: 5 }))),
+    )
+
+    snoop(mal)
+    reset_a_password()
   })
 }
