@@ -30,6 +30,13 @@ export query around(user: User, db: State, now: Now, date: time.Date?) -> Week? 
     }
   }
 
+  // It's sent no dinner but the user's own household's.
+  claim if succeeds and result is some(week) {
+    db.homes.row(user.id) is some(home) and every day, sent in week.plan.dinners {
+      identical(some(sent), db.saved_dinner(home.household_id, day))
+    }
+  }
+
   if date is some(asked) and not (2000 <= asked.year < 3000) {
     fail calls.not_found("There's no such week.")
   }
@@ -58,6 +65,14 @@ pub data ShortDinner { key day: Day, short_by: Int }
 
 // The user's own dinners that are short, from today on.
 export query my_short_dinners(user: User, db: State, now: Now) -> List<ShortDinner> {
+  // It never names anyone else's dinner, or one in another household.
+  claim if succeeds {
+    every alert in result {
+      db.homes.row(user.id) is some(home)
+        and db.saved_dinner(home.household_id, alert.day)?.cook_id == user.id
+    }
+  }
+
   if not db.homes.has(user.id) { return [] }
 
   me = access.housemate(db, user.id)
