@@ -2,7 +2,7 @@ import tasks
 import test_tabs { css }
 import time
 import server/scenarios { TestClient, becomes_true, kill, start, wait }
-import ./dishes { cook, resize }
+import ./dishes { cook, dish_on, resize }
 import ./households { founder }
 import ./housemates { id_of }
 import ./invitations { moved_in, three_housemates }
@@ -52,6 +52,34 @@ test "four cooks race for the last portion, and exactly one gets it" {
       expect replies.count(reply => reply.status() == 200) == 1
       expect replies.count(reply => reply.contains("no spare portions left")) == 3
       expect week_of(ann).plan.transfers_from(monday.day_number()).size == 1
+    })
+  })
+}
+
+test "a claim races with its dish being cut, and is either refused or marked as short" {
+  play(() => {
+    simulate(only: [], () => {
+      ann = founder("Ann")
+      bo = moved_in(ann, "Bo")
+      cook(ann, monday, "Roast", spare: 2)
+      bo.send(Server.nights.volunteer(tuesday))
+      was = dish_on(ann, monday).details
+      rivals = [
+        bo.new_call(Server.claims.set(seen_offer(bo, monday, tuesday), 2)),
+        ann.new_call(Server.dishes.change(monday, calls.Edit.of(was, dinner.Details {
+          ..was,
+          spare: 1,
+        }))),
+      ]
+
+      replies = tasks.map_index(2, i => rivals[i].send())
+      expect replies[1].status() == 200
+      left = week_of(ann).plan.pot(monday.day_number()).unclaimed()
+      if replies[0].status() == 200 {
+        expect shortages(ann) == (1, 0) and left == 0
+      } else {
+        expect replies[0].contains("at most 1 portion") and shortages(ann) == (0, 0) and left == 1
+      }
     })
   })
 }
