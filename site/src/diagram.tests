@@ -22,16 +22,42 @@ test "a chain of dinners shares the inner lane, and a longer arrow goes around i
 
 type NearbyDay = Int where 3 <= it <= 23
 
-test "every arrow points down to its own row, and no two streams share any of a lane" (
-  dishes: List<(NearbyDay, Portions, KeepingDays, KeepingDays, Portions)>,
-) {
+// A dish's day, spare portions and keeping days, and then the age and size of a claim on it.
+type ClaimedDish = (NearbyDay, Portions, KeepingDays, KeepingDays, Portions)
+
+fn plan_of(dishes: [ClaimedDish]) -> Plan {
   var planned = Plan {}
   for (day, spare, keeps, age, portions) in dishes {
     cook(edit planned, day, "Stew", spare, keeps)
     if portions > 0 { use(edit planned, day, day + age, portions) }
   }
 
-  drawn = Diagram(planned, 10)
+  planned
+}
+
+test "a week draws each claim and each unclaimed portion that touches it, once" (
+  dishes: List<ClaimedDish>,
+) {
+  planned = plan_of(dishes)
+  streams = Diagram(planned, 10).streams
+  arrows = streams.flat_map(stream => stream.transfers)
+  for day, planned_dinner in planned.dinners {
+    for transfer in planned.transfers_to(day) {
+      touches_week = transfer.from <= 16 and day >= 10
+      expect arrows.count(arrow => arrow == transfer) == if touches_week { 1 } else { 0 }
+    }
+
+    details = planned_dinner.dish?.details else continue
+    uneaten = details.spare - planned.transfers_from(day).sum(transfer => transfer.served)
+    expect streams.filter(stream => stream.from == day).sum(stream => stream.unclaimed)
+      == if day <= 16 and day + details.keeps >= 10 { uneaten } else { 0 }
+  }
+}
+
+test "every arrow points down to its own row, and no two streams share any of a lane" (
+  dishes: List<ClaimedDish>,
+) {
+  drawn = Diagram(plan_of(dishes), 10)
   var lane_ends = Map<Int, F64>()
   for stream in drawn.streams {
     top = drawn.port_y(stream, stream.from)
