@@ -35,12 +35,15 @@ export mutation set(edit db: State, edit tx: Tx, seen: Seen<Offer>, portions: Po
 
   spec saving = mine
   db.put_dinner(me.household_id(), to, mine)
+
+  // These steps prove the claim above, and the store's rule about new claims.
   prove identical(db.saved_dinner(me.household_id(), to), some(saving))
   prove identical((old db).saved_dinner(me.household_id(), to), plan.dinners.get(to))
   prove seen.value.dish_id == plan.cooked(from)?.id
   prove db.dinners.differs_only_at((old db).dinners, (me.household_id(), to))
   prove sets_one_claim(old db, db, me.household_id(), seen.value, portions)
   proof a_raised_claim_is_met(old db, db, me.household_id(), plan, seen.value, portions)
+
   news.report(edit db, edit tx, me, "{deed} for {days.in_full(to)}")
 }
 

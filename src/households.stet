@@ -38,6 +38,8 @@ export mutation change(edit db: State, edit tx: Tx, settings: Edit<Settings>) ->
   (today, new_today) = (saved.today(tx.now), changed.today(tx.now))
   check_passed_dinners_stay(db, me, new_today, today)
   db.households.put(me.household_id(), Private(me.household_id(), changed))
+
+  // These steps show that the store's rule counts the same days.
   prove (old db).saved_today(me.household_id(), tx.now) == today
   prove db.saved_today(me.household_id(), tx.now) == new_today
   prove every day in new_today..today { (old db).saved_dinner(me.household_id(), day) is none }

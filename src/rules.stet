@@ -7,7 +7,7 @@ pub State is saved_state.Stored {
   keeps_jobs = true
 
   fn rules(before: State, after: State, edit tx: saved_state.Tx) {
-    // A new table won't compile until it's listed here.
+    // A new table won't compile until it's listed here. An entry code only matters to `may_enter`.
     State { names, homes, households, dinners, news, invitations, entry_codes: _ } = after
 
     is_own_name = names.all_changes(before.names, (id, _, _) => id == tx.user_id)
@@ -229,7 +229,9 @@ fn keeps_past(before: State, after: State, household_id: Str, day: Day, now: Mom
 }
 
 // ## Claims
-// These don't use share/pot.stet or share/plan.stet, so a slip in those can't get past them.
+// These don't use share/pot.stet or share/plan.stet, so a slip in those can't get past them. Some
+// are `pub` for the mutations' proofs, and main.stet's claim stops any code there from calling
+// them.
 
 pub fn new_claims_are_met(before: State, after: State, household_id: Str, to: Day) -> Bool {
   changed = after.dinner(household_id, to) else return true
@@ -269,6 +271,7 @@ fn State.wanted_through(self, household_id: Str, from: Day, last_day: Day, dish_
   total
 }
 
+// The same sum, in the form that proofs use.
 pub spec fn State.demand(self, household_id: Str, from: Day, last_day: Day, dish_id: Str) -> Int {
   [1, 2, 3, 4, 5, 6, 7].sum(age => if from + age <= last_day {
     @wanted(household_id, from, from + age, dish_id)

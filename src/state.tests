@@ -23,6 +23,7 @@ fn two_households() -> State {
   db.homes.put("cy", housemate)
   db.homes.put("mal", Home { household_id: "oak", is_organizer: true })
   for day in [-1, 1] { db.put_dinner("elm", day, Dinner { cook_id: "bo" }) }
+  db.put_dinner("elm", -2, Dinner { cook_id: "zed" })
   db.put_dinner("elm", 3, Dinner { cook_id: "ann", dish: stew })
   db.put_dinner("elm", 5, claiming_stew("bo", 2))
   db.news.put(("elm", "0"), Private("elm", greeting))
@@ -35,7 +36,7 @@ fn claiming_stew(cook_id: Str, portions: Portions, dish_id: Str = "stew") -> Din
   planned
 }
 
-// Returns those whom the rules let make this edit. Zed has no household.
+// Returns those whom the rules let make this edit. Zed has left Elm, and has no household.
 fn allowed(today: Day = 0, make_edit: fn(edit State)) -> List<Text> {
   people: List<Text> = ["ann", "bo", "cy", "mal", "zed"]
   people.filter(user_id => {
@@ -136,6 +137,7 @@ test "a housemate who isn't leaving can't replace the link" {
 }
 
 test "only its own housemates can change a plan" {
+  expect allowed(db => db.put_dinner("elm", -2, Dinner { cook_id: "zed", dish: stew })).is_empty()
   expect not allowed(db => db.put_dinner("elm", 9, Dinner { cook_id: "mal" })).has("mal")
   expect allowed(db => db.dinners.put(("elm", 9), Private("oak", Dinner { cook_id: "ann" })))
     .is_empty()
