@@ -5,13 +5,14 @@
 - **Does a short dinner get its portions back if the cook makes more again?** We say yes. Its claim stands until its own cook lowers it.
 - **Is a renamed dish the same dish?** We say yes, so that mending a typo leaves nobody short. Those who claimed it are shown the name that it had. To cook something else, a cook calls the dish off.
 - **Is there a freezer?** We assume not, so portions keep for 1 to 7 days.
+- **Can a new time zone bring back a dinner that has passed?** We say no, or the organizer could rewrite last night. A move of a day or more westward may then take two steps.
 
 ## Rules that always hold
 Who may see and do what:
 - A visitor can only create an account, sign in, or reset a password.
 - Someone with no household can set one up, and is then its organizer, or can join one by its current link. There's no other way in, and a link ends when someone leaves.
 - Only a household's own housemates can see or change anything in it. Whoever holds its link can see its name.
-- A housemate can take a free night. Only the organizer can give a free night to someone else.
+- A housemate can take a free night. Only the organizer can give a free night to someone else. A night only goes to someone who lives there.
 - Only a night's cook can change its dish or its claims.
 - Only a night's cook, or the organizer, can hand it over or free it.
 - Only the organizer can see the link, change the household's settings, remove a housemate, or pass on their role.
@@ -32,7 +33,7 @@ Portions:
 - A dish leaves 0 to 24 spare portions. Monday's dish that keeps for 2 days can be used on Tuesday and Wednesday.
 - A cook can claim portions before they've chosen a dish.
 - If a dish's keeping days are cut, the dinners that are now too late are short, and their portions are free for others.
-- If a dish is called off, or its night is freed, those who claimed it are short. A new dish on that night doesn't fill their claims, but claiming it replaces them.
+- If a dish is called off, or its night is freed, those who claimed it are short. A new dish on that night doesn't fill their claims, but claiming it replaces them. Otherwise such a claim can be dropped, but not lowered.
 - Calling off a dish keeps its cook's own claims. Freeing a night gives them back. Handing a night over keeps its dish and its claims.
 - A cook can still correct a dish after its night. If they add portions, those go to the earliest short dinner, even one that has passed.
 - When someone leaves or is removed, their nights from today on are freed, and the household gets a new link. When the last person leaves, the household is deleted.

@@ -9,34 +9,52 @@ A household dinner plan in which one cook's spare portions become another's ingr
 It needs Node 22.15 or later, and no settings. `stet run` prints the sign-up code that it would mail you. NOTES.md has the rules, and the questions that the brief left open.
 
 ## What's proved
-For any one dish, with any claims on it:
+**Sharing out portions.** For any plan, in the lists that the page and the alerts are made from:
+- A dinner's list has each of its claims once. A dish's list has each claim from the seven nights after it once.
+- A dinner gets what it claims, out of what earlier dinners leave. That's only from the dish that it claimed, after that's cooked and within its keeping days.
 - Each spare portion goes to exactly one dinner, or is counted as unclaimed.
-- A claim may be raised exactly when it would be met in full and cost no other dinner a portion. So two cooks can't both claim the last one.
-- A dinner only gets portions from the dish that it claimed, after that's cooked and within its keeping days.
-- If there aren't enough, a dinner only loses a portion once every later dinner has lost all of its own. A claim is marked as short exactly when it isn't met.
+- If there aren't enough, a dinner only loses a portion once every later dinner has lost all of its own.
+- A claim is marked as short, with the true reason, exactly when it isn't met. A dinner is short exactly when one of its claims is.
 - Making more, or keeping it for longer, costs no dinner a portion.
 
-Those are about the functions that decide. That each call passes them the right nights and saves their answer is only tested.
+**Claiming.**
+- A claim may be raised exactly when it would be met in full and cost no other dinner a portion. So two cooks can't both claim the last one.
+- No shortage stops a claim from being lowered, unless its dish was called off. That it can always be dropped is only tested.
+- A call that succeeds saves the number that was asked for, of the dish that was shown, and changes nothing else in the plan.
 
-For every mutation:
-- Only a household's own housemates can change its plan.
-- Only its organizer can change its settings, remove someone else from it, or change anyone's role.
+**What the server allows and sends.**
+- The check on taking, handing over, freeing, cooking or correcting a night passes exactly when NOTES.md says. On a night that has passed, it passes only for its cook's correction. That each mutation names the right action is only tested.
+- A week has the saved dinners of the user's own household, for 14 days on either side, and no other household's.
+- A cook's alerts name only their own dinners, and of those in the next 365 days, exactly the short ones. That they start from today, and the number in each, are only tested.
+
+**For every mutation,** including any that's added later. The store also checks these on every save.
+- Nobody gets into a household but by setting it up, or by saving the code of its current link.
+- Only a household's own housemates can change its plan or its news, and a night only goes to one of them.
+- Only its organizer can change its settings, remove someone else from it, or change anyone's role. Only they, or someone who is leaving, can replace its link.
+- Only a night's cook changes its dish or its claims, and only they or the organizer hand it over or free it.
+- A new or raised claim is for portions that are cooked, still good and unclaimed.
+- Until its household is deleted, a night that has passed keeps its cook and its claims, and no fewer of its dish's portions count as eaten. A new time zone can't bring its dinner back.
+- Nobody can set someone else's name.
+
+A server that refused everything would keep those too, and that it accepts a fair request is only tested. The proofs take Stet's store on trust. They share `Household.today` with the code, so which day it is in a time zone is only tested, and they don't cover the machine's clock being set back.
 
 ## What's checked on every save
-The store refuses a change that breaks one of these, by checks that are written apart from the code above. They aren't proved for every mutation.
-- A new claim is for portions that are cooked, still good and unclaimed.
-- Only a night's cook changes its dish or its claims, and only they or the organizer hand it over or free it.
-- A night that has passed keeps its cook, its claims and the portions that it ate.
+The store refuses a change that breaks one of these, but they aren't proved.
 - A household has one organizer, who lives in it.
+- When someone leaves, the link is replaced, and their nights in the coming year are freed.
+- A deleted household leaves no dinners, news or link behind.
 
 ## What's only tested
-- All that the page shows, including the arrows, the totals and the preview.
-- That one household can't see another's data. The compiler also limits which functions can open a household's rows.
+- All that the page makes of those lists, including the arrows, the totals and the preview.
+- That the whole server agrees with a plain model about what's refused, who cooks, and every arrow and alert (src/model.tests). In three generated weeks, three cooks claim, edit, hand over, leave and rejoin, while days pass and the server restarts.
+- That no generated request breaks a rule or panics.
+- That nothing else gives away one household's data to another, even in a refusal, and that visitors and ordinary housemates are refused what isn't theirs. The compiler also limits which functions can open a household's rows.
+- That someone who has left can no longer act. The access test notes that it has no ids for its leavers to try, so a scene in src/housemates.tests sends their old calls.
 - Cooks who act at once, screens that are out of date, lost replies, restarts and time zones.
-- That the whole server agrees with a plain model, on generated weeks (src/model.tests).
+- Accounts, and the limits of 20 housemates and 20 changes.
 
 ## Reading the code
-- share/ is used by both sides. Start with pot.stet, which shares out one dish, and plan.stet.
+- share/ is used by both sides. Start with pot.stet, which shares out one dish, and plan.stet. fair_shares.stet says what they're proved to work out.
 - src/ is the server. state.stet has what's saved, rules.stet what every change has to keep, and access.stet who may do what. The other files export what the page calls.
 - site/ is the page. week_screen.stet is its main screen, and diagram.stet lays out the arrows.
 
