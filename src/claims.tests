@@ -181,6 +181,21 @@ test "a correction can't take back portions that have been eaten" {
   })
 }
 
+test "portions that are found later don't go to a dinner that has already done without" {
+  play(() => {
+    ann = roast_week().0
+    resize(ann, monday, 0)
+    wait(48h)
+    resize(ann, monday, 4)
+    expect shortages(ann) == (2, 0)
+    expect week_of(ann).plan.pot(monday.day_number()).unclaimed() == 1
+
+    // Nobody has eaten them, so the correction can be taken back.
+    resize(ann, monday, 0)
+    expect shortages(ann) == (2, 3)
+  })
+}
+
 test "a correction can't cut the keeping days from under a dinner that has passed" {
   play(() => {
     ann = roast_week().0
