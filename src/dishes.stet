@@ -40,9 +40,9 @@ export mutation change(
   (edited, today) = (plan.with_dish(day, details), access.household(db, me).today(tx.now))
   check_eaten_portions_stay(plan, edited, day, today)
 
-  proof eaten_portions_agree(db, me.household_id(), plan, date, today)
+  proof eaten_portions_agree(db, me.household_id(), plan, date)
   save(edit db, me, plan, day, Dish { id: dish.id, details })
-  proof eaten_portions_agree(db, me.household_id(), edited, date, today)
+  proof eaten_portions_agree(db, me.household_id(), edited, date)
   if details != dish.details {
     news.report_change(edit db, edit tx, me, describe_edit(day, dish.details, details), plan, day)
   }
@@ -96,7 +96,7 @@ fn describe_edit(day: Day, was: Details, now: Details) -> Text {
 }
 
 // The plan and the store's rule count what's eaten separately, and this shows that they agree.
-proof fn eaten_portions_agree(db: State, id: Text, plan: Plan, date: time.Date, today: Day) {
+proof fn eaten_portions_agree(db: State, id: Text, plan: Plan, date: time.Date) {
   spec from = date.day_number()
 
   require db.saved_dinner(id, from) is some(source) and source.dish == plan.cooked(from)
@@ -104,19 +104,17 @@ proof fn eaten_portions_agree(db: State, id: Text, plan: Plan, date: time.Date, 
     identical(plan.dinners.get(day), db.saved_dinner(id, day))
   }
 
-  claim if from < today {
-    db.eaten_before(id, from, today) == plan.eaten_before(from, today)
-  }
+  claim every to in from + 1..=from + 7 { db.eaten(id, from, to) == plan.fair_share(from, to) }
 
-  if from < today and plan.cooked(from) is some(dish) {
+  if plan.cooked(from) is some(dish) {
     prove every day in from + 1..=from + 7 {
       db.wanted(id, from, day, dish.id) == plan.claimed(from, day)
     }
 
-    last_day = min(from + dish.details.keeps, today - 1)
-    prove plan.eaten_before(from, today)
-        == min(Int(dish.details.spare), db.demand(id, from, last_day, dish.id)) by {
-      cases last_day - from
+    prove every to in from + 1..=from + 7 {
+      db.eaten(id, from, to) == plan.fair_share(from, to)
+    } by {
+      cases to - from
     }
   }
 }

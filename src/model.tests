@@ -50,19 +50,22 @@ type Step =
 type Verdict = done | forbidden | invalid | not_found
 
 // `wanted` is by night. `lost` is what each night had claimed of a dish that was called off.
+// `eaten` is what each night that has passed took out.
 data Tub {
   has_dish: Bool = false,
   spare: Int = 0,
   keeps: Int = 0,
   wanted: [Int; night_count] = [0; night_count],
   lost: [Int; night_count] = [0; night_count],
+  eaten: Map<Int, Int> = Map(),
 }
 
 // Hands portions out one at a time, and returns what each night gets.
 fn Tub.hand_out(self, cooked: Int) -> [Int; night_count] {
   var left = @spare, given = [0; night_count]
   for night in 0..night_count {
-    while cooked < night <= cooked + @keeps and left > 0 and given[night] < @wanted[night] {
+    appetite = @eaten.get(night) else @wanted[night]
+    while cooked < night <= cooked + @keeps and left > 0 and given[night] < appetite {
       given[night] += 1
       left -= 1
     }
@@ -140,7 +143,7 @@ fn House.apply(edit self, step: Step) -> Verdict {
       if not @residents.has(person) { return :not_found }
       @organizer = person
     }
-    :sleep(days) => @today += days
+    :sleep(days) => for _ in 0..days { @have_dinner() }
     :restart => {}
   }
 
@@ -149,6 +152,15 @@ fn House.apply(edit self, step: Step) -> Verdict {
 
 fn monday(is_last_week: Bool) -> Int {
   if is_last_week { 10 } else { 3 }
+}
+
+fn House.have_dinner(edit self) {
+  tonight = @today
+  for cooked, edit tub in @tubs {
+    tub.eaten[tonight] = tub.hand_out(cooked).get(tonight) else 0
+  }
+
+  @today += 1
 }
 
 fn House.may_give(self, who: Person, night: Int) -> Bool {
@@ -379,6 +391,16 @@ test "the server agrees with the model while cooks vie for portions" (rounds: [R
     with scenarios {
   set_time_limit(5m)
   compare_with_model(rounds.flat_map(round => round.steps()))
+}
+
+// The dish on night 1 is claimed for nights 2, 4 and 8, so some of those pass while they're short.
+test "the server agrees with the model while a dish is corrected each day" (
+  corrections: [(Few, Keeps); 10],
+) with scenarios {
+  set_time_limit(5m)
+  var steps = List<Step>()
+  for (spare, keeps) in corrections { steps.extend([:remake(1, spare, keeps, none), :sleep(1)]) }
+  compare_with_model(steps)
 }
 
 test "the server agrees with the model as nights pass and everyone leaves" with scenarios {

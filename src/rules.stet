@@ -224,8 +224,10 @@ fn keeps_past(before: State, after: State, household_id: Str, day: Day, now: Mom
   changed = after.dinner(household_id, day) else return false
   changed.cook_id == was.cook_id
     and changed.claims == was.claims
-    and after.eaten_before(household_id, day, today)
-      >= before.eaten_before(household_id, day, today)
+    and changed.dish?.id == was.dish?.id
+    and every to in day + 1..=day + 7 {
+      to >= today or after.eaten(household_id, day, to) == before.eaten(household_id, day, to)
+    }
 }
 
 // ## Claims
@@ -250,11 +252,12 @@ pub fn State.can_feed(self, household_id: Str, from: Day, to: Day, dish_id: Str)
     and @wanted_through(household_id, from, last_day, dish_id) <= dish.details.spare
 }
 
-// How many of a dish's portions went to the dinners before `today`.
-pub fn State.eaten_before(self, household_id: Str, from: Day, today: Day) -> Int {
+// How many of a dish's portions go to the dinner on `to`.
+pub fn State.eaten(self, household_id: Str, from: Day, to: Day) -> Int {
   dish = @dish(household_id, from) else return 0
-  last_day = min(from + dish.details.keeps, today - 1)
-  min(Int(dish.details.spare), @wanted_through(household_id, from, last_day, dish.id))
+  if to > from + dish.details.keeps { return 0 }
+  left = max(0, dish.details.spare - @wanted_through(household_id, from, to - 1, dish.id))
+  min(left, @wanted(household_id, from, to, dish.id))
 }
 
 fn State.wanted_through(self, household_id: Str, from: Day, last_day: Day, dish_id: Str) -> Int {

@@ -37,10 +37,13 @@ fn claiming_stew(cook_id: Str, portions: Portions, dish_id: Str = "stew") -> Din
 }
 
 // Returns those whom the rules let make this edit. Zed has left Elm, and has no household.
-fn allowed(today: Day = 0, make_edit: fn(edit State)) -> List<Text> {
+fn allowed(
+  today: Day = 0,
+  before: State = two_households(),
+  make_edit: fn(edit State),
+) -> List<Text> {
   people: List<Text> = ["ann", "bo", "cy", "mal", "zed"]
   people.filter(user_id => {
-    before = two_households()
     var after = copy before, tx = saved_state.fake_tx(user_id, days.date(today).start_of_day(), 0)
     make_edit(edit after)
     saved_state.run_rules(before, after, edit tx)
@@ -175,6 +178,21 @@ test "a night that has passed keeps its claims and its portions" {
   less = Dinner { cook_id: "ann", dish: Dish { ..stew, details } }
   expect allowed(5, db => db.put_dinner("elm", 3, less)) == ["ann"]
   expect allowed(6, db => db.put_dinner("elm", 3, less)).is_empty()
+}
+
+test "a dinner that has passed isn't given the portions that it did without" {
+  var before = two_households()
+  details = each(Details { ..stew.details, spare: 1 }, Details { ..stew.details, keeps: 1 })
+  before.put_dinner("elm", 3, Dinner { cook_id: "ann", dish: Dish { ..stew, details } })
+  more = Dinner { cook_id: "ann", dish: stew }
+  expect allowed(5, before, db => db.put_dinner("elm", 3, more)) == ["ann"]
+  expect allowed(6, before, db => db.put_dinner("elm", 3, more)).is_empty()
+}
+
+test "a dish that has been cooked isn't called off or replaced, even if nobody has had any yet" {
+  changed = Dinner { cook_id: "ann", dish: each(none, some(Dish { ..stew, id: "fish" })) }
+  expect allowed(3, db => db.put_dinner("elm", 3, changed)) == ["ann"]
+  expect allowed(4, db => db.put_dinner("elm", 3, changed)).is_empty()
 }
 
 test "a new time zone brings back no dinner" {
