@@ -2,7 +2,7 @@
 
 ## Open questions
 - **Which is "the latest dinner"?** We take it to be the latest in the calendar, and not the last to claim. So Thursday loses its portions before Tuesday does, even if Thursday claimed first.
-- **Does a short dinner get its portions back if the cook makes more again?** We say yes. Its claim stands until its own cook lowers it.
+- **Does a short dinner get its portions back if the cook makes more again?** We say yes, unless it has passed. A dinner that's over ate just what the plan gave it, so portions that turn up afterward go to coming dinners, or are unclaimed. The alternative is to assume that it helped itself to them, and to serve it first.
 - **Is a renamed dish the same dish?** We say yes, so that mending a typo leaves nobody short. Those who claimed it are shown the name that it had. To cook something else, a cook calls the dish off.
 - **Is there a freezer?** We assume not, so portions keep for 1 to 7 days.
 - **Can a new time zone bring back a dinner that has passed?** We say no, or the organizer could rewrite last night. A move of a day or more westward may then take two steps.
@@ -23,7 +23,7 @@ Portions:
 - Portions can be used only after the night that they're cooked, and within their keeping days.
 - When a cook makes less, the latest dinner loses its portions first, and is marked as short.
 - Every spare portion either goes to one dinner, or is shown as one that nobody will eat.
-- A night that has passed keeps its cook, its claims and the portions that it ate.
+- A night that has passed keeps its cook, its dish, its claims and exactly the portions that it ate.
 
 ## Other rules
 - A person lives in one household at a time, and a household has up to 20 people.
@@ -35,7 +35,7 @@ Portions:
 - If a dish's keeping days are cut, the dinners that are now too late are short, and their portions are free for others.
 - If a dish is called off, or its night is freed, those who claimed it are short. A new dish on that night doesn't fill their claims, but claiming it replaces them. Otherwise such a claim can be dropped, but not lowered.
 - Calling off a dish keeps its cook's own claims. Freeing a night gives them back. Handing a night over keeps its dish and its claims.
-- A cook can still correct a dish after its night. If they add portions, those go to the earliest short dinner, even one that has passed.
+- A cook can still correct a dish after its night. A dinner that was short when it passed stays marked as short.
 - When someone leaves or is removed, their nights from today on are freed, and the household gets a new link. When the last person leaves, the household is deleted.
 - A household's latest 20 changes are listed for everyone in it, and older ones are forgotten.
 - The organizer can give a week's free nights to whoever had them the week before.

@@ -12,13 +12,14 @@ It needs Node 22.15 or later, and no settings. `stet run` prints the sign-up cod
 **Sharing out portions.** For any plan, in the lists that the page and the alerts are made from:
 - A dinner's list has each of its claims once. A dish's list has each claim from the seven nights after it once.
 - A dinner gets what it claims, out of what earlier dinners leave. That's only from the dish that it claimed, after that's cooked and within its keeping days.
+- The exception is a dinner that was over before the dish was edited, which gains nothing from the edit.
 - Each spare portion goes to exactly one dinner, or is counted as unclaimed.
-- If there aren't enough, a dinner only loses a portion once every later dinner has lost all of its own.
+- If there aren't enough, any other dinner only loses a portion once every later dinner has lost all of its own.
 - A claim is marked as short, with the true reason, exactly when it isn't met. A dinner is short exactly when one of its claims is.
 - Making more, or keeping it for longer, costs no dinner a portion.
 
 **Claiming.**
-- A claim may be raised exactly when it would be met in full and cost no other dinner a portion. So two cooks can't both claim the last one.
+- On a night that hasn't passed, a claim may be raised exactly when it would be met in full and cost no other dinner a portion. So two cooks can't both claim the last one.
 - No shortage stops a claim from being lowered, unless its dish was called off. That it can always be dropped is only tested.
 - A call that succeeds saves the number that was asked for, of the dish that was shown, and changes nothing else in the plan.
 
@@ -33,7 +34,8 @@ It needs Node 22.15 or later, and no settings. `stet run` prints the sign-up cod
 - Only its organizer can change its settings, remove someone else from it, or change anyone's role. Only they, or someone who is leaving, can replace its link.
 - Only a night's cook changes its dish or its claims, and only they or the organizer hand it over or free it.
 - A new or raised claim is for portions that are cooked, still good and unclaimed.
-- Until its household is deleted, a night that has passed keeps its cook and its claims, and no fewer of its dish's portions count as eaten. A new time zone can't bring its dinner back.
+- Until its household is deleted, a night that has passed keeps its cook, its claims and exactly the portions that it ate. Its dish can be edited, but not called off or replaced. A new time zone can't bring its dinner back.
+- Only a dinner that has passed can be recorded as having done without.
 - Nobody can set someone else's name.
 
 A server that refused everything would keep those too, and that it accepts a fair request is only tested. The proofs take Stet's store on trust. They share `Household.today` with the code, so which day it is in a time zone is only tested, and they don't cover the machine's clock being set back.

@@ -2,7 +2,7 @@
 // anything that they mustn't see.
 import json { Json }
 import ./days { Day }
-import ./pot { KeepingDays, Portions }
+import ./pot { KeepingDays, Portions, max_keeping_days }
 
 pub type DishName = Text
   where not it.is_blank() and it.char_count() <= 60, "Name the dish, in up to 60 characters."
@@ -13,7 +13,18 @@ pub type Note = Text where it.char_count() <= 200, "Keep the note to 200 charact
 pub data Details { name: DishName, spare: Portions = 0, keeps: KeepingDays = 3, note: Note = "" }
 
 // A dish keeps its id when it's edited, but one that replaces it has another.
-pub data Dish { id: Text, details: Details }
+pub data Dish {
+  id: Text,
+  details: Details,
+
+  // What each later night had already done without when the dish was last edited, beginning with
+  // the next night. Those dinners are over, so portions that turn up afterward can't go to them.
+  missed: [Portions; max_keeping_days] = [0; max_keeping_days],
+}
+
+pub fn Dish.missed_at(self, age: Int) -> Portions {
+  if 1 <= age <= max_keeping_days { @missed[age - 1] } else { 0 }
+}
 
 // A claim on an earlier dish. It has the name that its cook saw, so it still makes sense if that
 // dish is renamed or called off.

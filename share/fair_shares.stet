@@ -24,20 +24,36 @@ pub spec fn Plan.claimed(self, from: Day, to: Day) -> Int {
   if @is_standing(from, to) { @held(from, to)?.portions else 0 } else { 0 }
 }
 
-pub spec fn Plan.is_good(self, from: Day, to: Day) -> Bool {
-  @cooked(from) is some(cooked) and from < to <= from + cooked.details.keeps
-}
-
-// A dinner gets what it claims, out of what the dinners before it leave.
-pub spec fn Plan.fair_share(self, from: Day, to: Day) -> Int {
+// What the dinner claims, less any that it has already had to do without.
+pub spec fn Plan.owed(self, from: Day, to: Day) -> Int {
   opaque
 
   claim 0 <= result <= @claimed(from, to)
 
+  max(0, @claimed(from, to) - @missed(from, to))
+}
+
+pub spec fn Plan.missed(self, from: Day, to: Day) -> Int {
+  if @cooked(from) is some(cooked) and from < to <= from + 7 {
+    cooked.missed[to - from - 1]
+  } else {
+    0
+  }
+}
+
+pub spec fn Plan.is_good(self, from: Day, to: Day) -> Bool {
+  @cooked(from) is some(cooked) and from < to <= from + cooked.details.keeps
+}
+
+// A dinner gets what it's owed, out of what the dinners before it leave.
+pub spec fn Plan.fair_share(self, from: Day, to: Day) -> Int {
+  opaque
+
+  claim 0 <= result <= @owed(from, to)
+
   if not @is_good(from, to) { return 0 }
-  taken =
-    [1, 2, 3, 4, 5, 6].sum(age => if from + age < to { @claimed(from, from + age) } else { 0 })
-  min(@claimed(from, to), max(0, (@cooked(from)?.details.spare else 0) - taken))
+  taken = [1, 2, 3, 4, 5, 6].sum(age => if from + age < to { @owed(from, from + age) } else { 0 })
+  min(@owed(from, to), max(0, (@cooked(from)?.details.spare else 0) - taken))
 }
 
 // How many of a dish's portions go to the dinners before `day`.
@@ -49,7 +65,7 @@ pub spec fn Plan.eaten_before(self, from: Day, day: Day) -> Int {
 pub spec fn Plan.surplus(self, from: Day) -> Int {
   (@cooked(from)?.details.spare else 0)
     - [1, 2, 3, 4, 5, 6, 7].sum(age => if @is_good(from, from + age) {
-      @claimed(from, from + age)
+      @owed(from, from + age)
     } else {
       0
     })
@@ -61,7 +77,8 @@ pub spec fn Plan.bears_out(self, transfer: Transfer) -> Bool {
   Transfer { from, to, wanted, served, shortage, .. } = transfer
   @held(from, to)?.portions == wanted and served == @fair_share(from, to) and match shortage {
     none => served == wanted
-    some(:too_few) => served < wanted and @is_standing(from, to) and @is_good(from, to)
+    some(:too_few) => served < wanted and @owed(from, to) == wanted and @is_good(from, to)
+    some(:missed) => served < wanted and @is_standing(from, to) and @missed(from, to) > 0
     some(:too_old) => served < wanted and @is_standing(from, to) and not @is_good(from, to)
     some(:called_off) => served < wanted and not @is_standing(from, to)
   }
@@ -79,7 +96,7 @@ proof fn pot_serves_fair_shares(planned: Plan, day: Day, filled: Pot) {
   require planned.cooked(day) is some(cooked)
     and filled.spare == cooked.details.spare
     and filled.keeps == cooked.details.keeps
-  require every i in 0..7 { filled.wanted[i] == planned.claimed(day, day + i + 1) }
+  require every i in 0..7 { filled.wanted[i] == planned.owed(day, day + i + 1) }
   claim every age in 1..=7 { filled.served_at(age) == planned.fair_share(day, day + age) }
   claim filled.unclaimed() == max(0, planned.surplus(day))
 

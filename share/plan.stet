@@ -8,7 +8,8 @@ import ./pot { Portions, Pot, max_keeping_days }
 
 pub data Plan { dinners: Map<Day, Dinner> = Map() }
 
-pub type Shortage = too_few | too_old | called_off
+// A dinner has `missed` its portions if it was already over when their dish was last edited.
+pub type Shortage = too_few | too_old | missed | called_off
 
 // One claim, and how it turns out. `shortage` says why it isn't met in full.
 pub data Transfer {
@@ -45,9 +46,7 @@ pub fn Plan.pot(self, day: Day) -> Pot {
   claim if @dish(day) is some(cooked) {
     result.spare == cooked.details.spare
       and result.keeps == cooked.details.keeps
-      and every i in 0..max_keeping_days {
-        result.wanted[i] == (@dinners.get(day + i + 1)?.wanted_of(day, cooked.id) else 0)
-      }
+      and every i in 0..max_keeping_days { result.wanted[i] == @owed(day, day + i + 1) }
   } else {
     result.spare == 0
   }
@@ -58,7 +57,9 @@ pub fn Plan.pot(self, day: Day) -> Pot {
   var wanted: [Portions; max_keeping_days] = [0; max_keeping_days]
   dish = @dish(day) else return Pot { spare: 0, keeps: 1, wanted }
   for age in 1..=max_keeping_days {
-    if @dinners.get(day + age) is some(later) { wanted[age - 1] = later.wanted_of(day, dish.id) }
+    if @dinners.get(day + age) is some(later) {
+      wanted[age - 1] = max(0, later.wanted_of(day, dish.id) - dish.missed_at(age))
+    }
   }
 
   filled = Pot { spare: dish.details.spare, keeps: dish.details.keeps, wanted }
@@ -96,7 +97,13 @@ fn Plan.transfer(self, from: Day, to: Day, held: Claim) -> Transfer {
     source_pot = @pot(from)
     transfer.dish_name = dish.details.name
     transfer.served = source_pot.served_at(to - from)
-    cause = if source_pot.is_good_at(to - from) { :too_few } else { :too_old }
+    cause = if not source_pot.is_good_at(to - from) {
+      :too_old
+    } else if dish.missed_at(to - from) > 0 {
+      :missed
+    } else {
+      :too_few
+    }
   }
 
   if transfer.served < transfer.wanted { transfer.shortage = cause }
@@ -149,22 +156,52 @@ pub fn Plan.short_by(self, day: Day) -> Int {
   @transfers_to(day).sum(transfer => transfer.wanted - transfer.served)
 }
 
-// The plan as it would be if this day's dish were edited, or called off if `details` is none.
-pub fn Plan.with_dish(self, day: Day, details: Details?) -> Plan {
+// The plan as it would be if this day's dish were edited on `today`.
+pub fn Plan.with_details(self, day: Day, details: Details, today: Day) -> Plan {
   claim every other: Day {
     other == day or identical(result.dinners.get(other), @dinners.get(other))
   }
 
-  claim result.cooked(day) == match (@cooked(day), details) {
-    (some(cooked), some(typed)) => some(Dish { id: cooked.id, details: typed })
-    else => none
+  claim result.cooked(day)?.id == @cooked(day)?.id
+  claim if result.cooked(day) is some(edited) {
+    edited.details == details and every to in day + 1..=day + 7 {
+      edited.missed_at(to - day)
+        == if to < today { @claimed(day, to) - @fair_share(day, to) } else { 0 }
+    }
   }
+
+  // No edit gives a portion to a dinner that's over.
+  claim every to in day + 1..=day + 7 {
+    to >= today or result.fair_share(day, to) <= @fair_share(day, to)
+  }
+
+  dish = @dish(day) else return self
+  source = @pot(day)
+  var missed: [Portions; max_keeping_days] = [0; max_keeping_days]
+  for age in 1..max_keeping_days + 1 {
+    invariant every to in day + 1..=day + 7 {
+      missed[to - day - 1]
+        == if to < min(today, day + age) { @claimed(day, to) - @fair_share(day, to) } else { 0 }
+    }
+
+    if day + age < today and @dinners.get(day + age) is some(eater) {
+      missed[age - 1] = eater.wanted_of(day, dish.id) - source.served_at(age)
+    }
+  }
+
+  @with_dish(day, Dish { ..dish, details, missed })
+}
+
+// The plan as it would be with another dish on this day, or with none.
+pub fn Plan.with_dish(self, day: Day, dish: Dish?) -> Plan {
+  claim every other: Day {
+    other == day or identical(result.dinners.get(other), @dinners.get(other))
+  }
+
+  claim result.cooked(day) == if @dinners.has(day) { dish } else { none }
 
   var changed = self
-  if @dish(day) is some(dish) and edit changed.dinners.get(day) is some(edited) {
-    edited.dish = details.map(typed => Dish { id: dish.id, details: typed })
-  }
-
+  if edit changed.dinners.get(day) is some(edited) { edited.dish = dish }
   changed
 }
 

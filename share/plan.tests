@@ -29,14 +29,14 @@ fn outcomes(planned: Plan) -> List<(Day, Int, Shortage?)> {
 }
 
 test "the latest dinner loses first, even if it claimed first" {
-  less = roast_week().with_dish(0, Details { name: "Roast", spare: 3 })
+  less = roast_week().with_details(0, Details { name: "Roast", spare: 3 }, today: 0)
   expect outcomes(less) == [(1, 2, none), (3, 1, some(:too_few))]
   expect roast_week().effects(0, less) == [Effect { day: 3, was_short: 0, is_short: 2 }]
   expect less.effects(0, roast_week()) == [Effect { day: 3, was_short: 2, is_short: 0 }]
 }
 
 test "fewer keeping days leave a late dinner short, and free its portions" {
-  briefer = roast_week().with_dish(0, Details { name: "Roast", spare: 6, keeps: 2 })
+  briefer = roast_week().with_details(0, Details { name: "Roast", spare: 6, keeps: 2 }, today: 0)
   expect outcomes(briefer) == [(1, 2, none), (3, 0, some(:too_old))]
   expect briefer.pot(0).unclaimed() == 4
 }
@@ -49,7 +49,8 @@ test "a new dish doesn't fill the claims on one that was called off" {
 }
 
 test "a renamed dish keeps its claims" {
-  transfer = roast_week().with_dish(0, Details { name: "Chicken", spare: 6 }).transfers_to(3)[0]
+  renamed = roast_week().with_details(0, Details { name: "Chicken", spare: 6 }, today: 0)
+  transfer = renamed.transfers_to(3)[0]
   expect transfer.served == 3 and transfer.dish_name == "Chicken" and transfer.claimed_as == "Roast"
 }
 

@@ -1,5 +1,5 @@
-// How one dish's spare portions are shared among the dinners after it. Only what each dinner wants
-// is ever saved. What it gets is worked out here, so that can't go out of date.
+// How one dish's spare portions are shared among the dinners after it. What a dinner gets is never
+// saved. It's worked out here, so it can't go out of date.
 
 pub const max_portions = 24
 pub const max_keeping_days = 7
@@ -7,7 +7,7 @@ pub const max_keeping_days = 7
 pub type Portions = Int where 0 <= it <= max_portions, "Enter a number from 0 to 24."
 pub type KeepingDays = Int where 1 <= it <= max_keeping_days, "Choose from 1 to 7 days."
 
-// `wanted` has the portions that each later night claims, beginning with the next night. The
+// `wanted` has the portions that each later night is owed, beginning with the next night. The
 // methods name a night by `age`, which is how many days old the portions are by then.
 pub data Pot { spare: Portions, keeps: KeepingDays, wanted: [Portions; max_keeping_days] }
 

@@ -28,6 +28,11 @@ export mutation set(edit db: State, edit tx: Tx, seen: Seen<Offer>, portions: Po
     dropped = mine.claims.swap_remove(from) else return
     "dropped a claim on {days.weekday(from)}'s {dropped.dish_name}"
   } else {
+    // A night that has missed its portions is only open again if the clock has been set back.
+    if plan.dish(from) is some(dish) and dish.missed_at(to - from) > 0 {
+      fail calls.forbidden("That night has passed.")
+    }
+
     made = checked_claim(plan, from, to, portions)
     mine.claims[from] = made
     "claimed {portions} of {days.weekday(from)}'s {made.dish_name}"
@@ -72,6 +77,7 @@ spec fn sets_one_claim(
 }
 
 fn checked_claim(plan: Plan, from: Day, to: Day, portions: Portions) -> Claim {
+  proved require plan.missed(from, to) == 0
   claim succeeds
     == (plan.dish(from) is not none and portions <= plan.pot(from).claim_limit(to - from))
   claim if succeeds {
@@ -128,6 +134,7 @@ proof fn a_raised_claim_is_met(
 
   require sets_one_claim(before, after, id, offer, portions)
   require offer.dish_id == plan.cooked(from)?.id
+  require portions == 0 or plan.missed(from, to) == 0
   require portions <= plan.claimed(from, to)
     or (plan.is_good(from, to) and portions - plan.claimed(from, to) <= plan.surplus(from))
 
@@ -137,12 +144,12 @@ proof fn a_raised_claim_is_met(
     prove before.wanted(id, from, to, dish.id) == plan.claimed(from, to)
     if portions > plan.claimed(from, to) {
       prove every day in from + 1..=from + 7 {
-        before.wanted(id, from, day, dish.id) == plan.claimed(from, day)
+        before.owed(id, from, day, dish.id) == plan.owed(from, day)
       }
 
       prove every day in from + 1..=from + 7 {
-        after.wanted(id, from, day, dish.id)
-          == if day == to { portions } else { plan.claimed(from, day) }
+        after.owed(id, from, day, dish.id)
+          == if day == to { portions } else { plan.owed(from, day) }
       }
 
       prove after.demand(id, from, from + dish.details.keeps, dish.id) <= dish.details.spare by {

@@ -196,6 +196,18 @@ test "portions that are found later don't go to a dinner that has already done w
   })
 }
 
+test "setting the clock back doesn't let a dinner that did without claim again" {
+  play(() => {
+    (ann, bo, _) = roast_week()
+    resize(ann, monday, 0)
+    wait(40h)
+    resize(ann, monday, 9)
+    scenarios.move_clock(-2h)
+    expect week_of(bo).today == tuesday.day_number()
+    expect use(bo, monday, tuesday, 3) fails e and e.message == "That night has passed."
+  })
+}
+
 test "a correction can't cut the keeping days from under a dinner that has passed" {
   play(() => {
     ann = roast_week().0
@@ -297,6 +309,17 @@ test "a short dinner says why, and only its cook is offered a way to make do" wi
     expect tab.texts(css(".outcome")) == ["1 portion short: Monday's Roast was called off."]
     tab.click("Do without")
     expect shortages(ann) == (2, 0)
+  })
+}
+
+test "a dinner that did without still says so once more has turned up" with test_tabs {
+  play(() => {
+    (ann, bo, _) = roast_week()
+    resize(ann, monday, 1)
+    wait(48h)
+    resize(ann, monday, 9)
+    expect bo.open_tab("/?night=2027-03-02").texts(css(".outcome"))
+      == ["1 portion short: Monday's Roast had no more for it at the time."]
   })
 }
 

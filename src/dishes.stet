@@ -37,11 +37,12 @@ export mutation change(
   plan = access.plan_for(db, me, :correct, day, tx.now)
   dish = plan.dish(day) else fail calls.invalid("That dish has been called off.")
   details = typed.over(dish.details)
-  (edited, today) = (plan.with_dish(day, details), access.household(db, me).today(tx.now))
+  today = access.household(db, me).today(tx.now)
+  edited = plan.with_details(day, details, today)
   check_eaten_portions_stay(plan, edited, day, today)
 
   proof eaten_portions_agree(db, me.household_id(), plan, date)
-  save(edit db, me, plan, day, Dish { id: dish.id, details })
+  save(edit db, me, plan, day, edited.dish(day))
   proof eaten_portions_agree(db, me.household_id(), edited, date)
   if details != dish.details {
     news.report_change(edit db, edit tx, me, describe_edit(day, dish.details, details), plan, day)
@@ -70,10 +71,6 @@ fn check_eaten_portions_stay(plan: Plan, edited: Plan, day: Day, today: Day) {
   // An edit is refused exactly when it would cost a dinner that has passed a portion.
   claim succeeds == every later in day + 1..=day + 7 {
     later >= today or edited.fair_share(day, later) >= plan.fair_share(day, later)
-  }
-
-  claim if succeeds {
-    edited.eaten_before(day, today) >= plan.eaten_before(day, today)
   }
 
   (before, after) = (plan.pot(day), edited.pot(day))
@@ -108,7 +105,7 @@ proof fn eaten_portions_agree(db: State, id: Text, plan: Plan, date: time.Date) 
 
   if plan.cooked(from) is some(dish) {
     prove every day in from + 1..=from + 7 {
-      db.wanted(id, from, day, dish.id) == plan.claimed(from, day)
+      db.owed(id, from, day, dish.id) == plan.owed(from, day)
     }
 
     prove every to in from + 1..=from + 7 {

@@ -58,6 +58,7 @@ data Tub {
   wanted: [Int; night_count] = [0; night_count],
   lost: [Int; night_count] = [0; night_count],
   eaten: Map<Int, Int> = Map(),
+  remade_on: Int = 0,
 }
 
 // Hands portions out one at a time, and returns what each night gets.
@@ -183,7 +184,7 @@ fn House.remake(edit self, who: Person, night: Int, spare: Int, keeps: Int) -> V
   if @cooks.get(night) != who { return :forbidden }
   if not @tubs[night].has_dish { return :invalid }
 
-  remade = Tub { ..@tubs[night], spare, keeps }
+  remade = Tub { ..@tubs[night], spare, keeps, remade_on: @today }
   for past in 0..min(@today, night_count) {
     if remade.hand_out(night)[past] < @tubs[night].hand_out(night)[past] { return :invalid }
   }
@@ -233,6 +234,8 @@ fn House.arrows(self) -> List<Arrow> {
         :called_off
       } else if to > from + tub.keeps {
         :too_old
+      } else if to < tub.remade_on {
+        :missed
       } else {
         :too_few
       }

@@ -100,6 +100,13 @@ pub State is saved_state.Stored {
     )
     proved require kept_past
 
+    is_turn_kept = dinners.all_changes(before.dinners, ((id, day), _, _) => {
+      only_past_misses(before, after, id, day, tx.now)
+    })
+
+    kept_turn = tx.keeps_rule("a dinner keeps its turn until it has passed", is_turn_kept)
+    proved require kept_turn
+
     is_past_closed = households.all_changes(before.households, (id, _, _) => {
       reopens_no_dinner(before, after, id, tx.now)
     })
@@ -230,6 +237,13 @@ fn keeps_past(before: State, after: State, household_id: Str, day: Day, now: Mom
     }
 }
 
+fn only_past_misses(before: State, after: State, household_id: Str, day: Day, now: Moment) -> Bool {
+  dish = after.dish(household_id, day) else return true
+  if before.dish(household_id, day) == dish { return true }
+  today = after.today(household_id, now) else return false
+  every age in 1..=7 { day + age < today or dish.missed_at(age) == 0 }
+}
+
 // ## Claims
 // These don't use share/pot.stet or share/plan.stet, so a slip in those can't get past them. Some
 // are `pub` for the mutations' proofs, and main.stet's claim stops any code there from calling
@@ -249,18 +263,19 @@ pub fn State.can_feed(self, household_id: Str, from: Day, to: Day, dish_id: Str)
   last_day = from + dish.details.keeps
   dish.id == dish_id
     and from < to <= last_day
-    and @wanted_through(household_id, from, last_day, dish_id) <= dish.details.spare
+    and dish.missed_at(to - from) == 0
+    and @owed_through(household_id, from, last_day, dish_id) <= dish.details.spare
 }
 
 // How many of a dish's portions go to the dinner on `to`.
 pub fn State.eaten(self, household_id: Str, from: Day, to: Day) -> Int {
   dish = @dish(household_id, from) else return 0
   if to > from + dish.details.keeps { return 0 }
-  left = max(0, dish.details.spare - @wanted_through(household_id, from, to - 1, dish.id))
-  min(left, @wanted(household_id, from, to, dish.id))
+  left = max(0, dish.details.spare - @owed_through(household_id, from, to - 1, dish.id))
+  min(left, @owed(household_id, from, to, dish.id))
 }
 
-fn State.wanted_through(self, household_id: Str, from: Day, last_day: Day, dish_id: Str) -> Int {
+fn State.owed_through(self, household_id: Str, from: Day, last_day: Day, dish_id: Str) -> Int {
   require last_day - from <= 7
   claim result == @demand(household_id, from, last_day, dish_id)
 
@@ -268,7 +283,7 @@ fn State.wanted_through(self, household_id: Str, from: Day, last_day: Day, dish_
   for to in from + 1..last_day + 1 {
     invariant total == @demand(household_id, from, to - 1, dish_id)
 
-    total += @wanted(household_id, from, to, dish_id)
+    total += @owed(household_id, from, to, dish_id)
   }
 
   total
@@ -277,10 +292,15 @@ fn State.wanted_through(self, household_id: Str, from: Day, last_day: Day, dish_
 // The same sum, in the form that proofs use.
 pub spec fn State.demand(self, household_id: Str, from: Day, last_day: Day, dish_id: Str) -> Int {
   [1, 2, 3, 4, 5, 6, 7].sum(age => if from + age <= last_day {
-    @wanted(household_id, from, from + age, dish_id)
+    @owed(household_id, from, from + age, dish_id)
   } else {
     0
   })
+}
+
+pub fn State.owed(self, household_id: Str, from: Day, to: Day, dish_id: Str) -> Int {
+  missed = @dish(household_id, from)?.missed_at(to - from) else 0
+  max(0, @wanted(household_id, from, to, dish_id) - missed)
 }
 
 pub fn State.wanted(self, household_id: Str, from: Day, to: Day, dish_id: Str) -> Int {

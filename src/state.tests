@@ -187,6 +187,16 @@ test "a dinner that has passed isn't given the portions that it did without" {
   more = Dinner { cook_id: "ann", dish: stew }
   expect allowed(5, before, db => db.put_dinner("elm", 3, more)) == ["ann"]
   expect allowed(6, before, db => db.put_dinner("elm", 3, more)).is_empty()
+
+  var found_late = stew
+  found_late.missed[1] = if details.keeps == 1 { 2 } else { 1 }
+  expect allowed(6, before, db => db.put_dinner("elm", 3, Dinner { ..more, dish: found_late }))
+    == ["ann"]
+}
+
+test "a dinner keeps its turn until it has passed" {
+  skipping = Dinner { cook_id: "ann", dish: Dish { ..stew, missed: [0, 1, 0, 0, 0, 0, 0] } }
+  expect allowed(each(0, 5), db => db.put_dinner("elm", 3, skipping)).is_empty()
 }
 
 test "a dish that has been cooked isn't called off or replaced, even if nobody has had any yet" {

@@ -7,7 +7,6 @@ import widgets/toasts
 import ../../share/days { Day }
 import ../../share/dinner { Details }
 import ../../share/night { Night }
-import ../../share/plan { Plan }
 import ../../share/pot { Portions, max_keeping_days }
 import ../../src/dishes
 import ../../src/weeks { Week }
@@ -78,7 +77,7 @@ view DishEditor(week: Week, day: Day, saved: Details, on.preview: Details?) {
     }
   >
     <DishFields day={day} draft={edit @draft}/>
-    if @unsaved is some(typed) { <Effects plan={week.plan} day={day} typed={typed}/> }
+    if @unsaved is some(typed) { <Effects week={week} day={day} typed={typed}/> }
     <div class="row">
       <button class.primary={@unsaved is not none}>"Save dish"</button>
       if @draft.value() != saved {
@@ -129,9 +128,9 @@ view DishFields(day: Day, edit draft: Draft<Details>) {
   />
 }
 
-view Effects(plan: Plan, day: Day, typed: Details) {
-  live after = plan.with_dish(day, typed)
-  live effects = plan.effects(day, @after)
+view Effects(week: Week, day: Day, typed: Details) {
+  live after = week.plan.with_details(day, typed, week.today)
+  live effects = week.plan.effects(day, @after)
   live unclaimed = @after.pot(day).unclaimed()
 
   <div
@@ -143,7 +142,7 @@ view Effects(plan: Plan, day: Day, typed: Details) {
     if @effects.is_empty() { <p>"No other dinner gains or loses a portion."</p> }
     for effect in @effects {
       <p>
-        {wording.meal(plan, effect.day)}
+        {wording.meal(week.plan, effect.day)}
         if effect.is_short == 0 {
           " will have all it needs."
         } else {

@@ -35,7 +35,7 @@ view WeekPage(week: Week, open_day: Day?) {
       and open_day == day
       and may(week, :correct, day)
       and week.plan.dish(day) is not none {
-    Week { ..week, plan: week.plan.with_dish(day, details) }
+    Week { ..week, plan: week.plan.with_details(day, details, week.today) }
   } else {
     none
   }

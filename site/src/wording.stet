@@ -25,6 +25,7 @@ pub fn outcome(plan: Plan, transfer: Transfer) -> Text {
     :too_few => "there isn't enough of {source}"
     :too_old =>
       "{source} only keeps until {days.weekday(transfer.from + plan.pot(transfer.from).keeps)}"
+    :missed => "{source} had no more for it at the time"
     :called_off => "{source} was called off"
   }
 
