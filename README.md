@@ -43,7 +43,7 @@ A server that refused everything would keep those too, and that it accepts a fai
 ## What's checked on every save
 The store refuses a change that breaks one of these, but they aren't proved.
 - A household has one organizer, who lives in it.
-- When someone leaves, the link is replaced, and their nights in the coming year are freed.
+- When someone leaves, the link is replaced, and all their coming nights are freed.
 - A deleted household leaves no dinners, news or link behind.
 
 ## What's only tested

@@ -1,6 +1,6 @@
 import test_tabs { css }
 import server/scenarios { TestClient, wait }
-import ./households { founder }
+import ./households { founder, move_to }
 import ./housemates { id_of }
 import ./invitations { three_housemates }
 import ./main { play }
@@ -90,6 +90,17 @@ test "a leaver's coming nights are freed, and their past ones stay" {
     wait(24h)
     bo.send(Server.housemates.leave())
     expect cooks(ann) == "Bo - - - Cy - -" and cooks(ann, march(30)) == "- - - - - - -"
+  })
+}
+
+test "a leaver's night is freed even if a new time zone has put it over a year away" {
+  play(() => {
+    (ann, bo, _) = three_housemates()
+    last_night = days.date(monday.day_number() + 365)
+    bo.send(Server.nights.volunteer(last_night))
+    move_to(ann, "Pacific/Honolulu")
+    bo.send(Server.housemates.leave())
+    expect cooks(ann, last_night) == "- - - - - - -"
   })
 }
 

@@ -212,7 +212,9 @@ pub spec fn State.saved_today(self, household_id: Str, now: Moment) -> Day? {
 
 fn State.has_coming_night(self, household_id: Str, user_id: Str, now: Moment) -> Bool {
   today = @today(household_id, now) else return false
-  any day in today..=today + 365 { @dinner(household_id, day)?.cook_id == user_id }
+  @dinners.keys_in(:under(household_id)).any(((_, day)) => {
+    day >= today and @dinner(household_id, day)?.cook_id == user_id
+  })
 }
 
 fn reopens_no_dinner(before: State, after: State, household_id: Str, now: Moment) -> Bool {

@@ -133,6 +133,7 @@ test "a night only goes to a housemate" {
 test "a leaver's coming nights are freed" {
   expect allowed(5, db => move_out(edit db, "bo")).is_empty()
   expect allowed(6, db => move_out(edit db, "bo")) == ["ann", "bo"]
+  expect allowed(-400, db => move_out(edit db, "bo")).is_empty()
 }
 
 test "a housemate who isn't leaving can't replace the link" {

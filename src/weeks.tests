@@ -2,7 +2,7 @@ import test_tabs { BrowserTab, css }
 import server/scenarios { TestClient, wait }
 import ./claims { roast_week, use }
 import ./dishes { cook, resize }
-import ./households { founder }
+import ./households { founder, move_to }
 import ./main { play }
 
 // A scene starts on Monday 1 March 2027, at 09:00 UTC.
@@ -145,5 +145,19 @@ test "a cook is alerted to their own short dinner in any week, until it has pass
     bos_tab.close()
     wait(96h)
     expect cy.open_tab("/").count(css(".alert")) == 0
+  })
+}
+
+test "a cook is still alerted if a new time zone has put their dinner over a year away"
+    with scenarios {
+  play(() => {
+    ann = founder("Ann")
+    (eve, last_night) = (days.date(monday.day_number() + 364), days.date(monday.day_number() + 365))
+    for date in [eve, last_night] { cook(ann, date, "Stew", spare: 2) }
+    use(ann, eve, last_night, 2)
+    resize(ann, eve, 0)
+    move_to(ann, "Pacific/Honolulu")
+    expect ann.send(Server.weeks.my_short_dinners())
+      == [ShortDinner { day: last_night.day_number(), short_by: 2 }]
   })
 }
