@@ -125,13 +125,6 @@ fn dinner_on(db: State, me: Housemate, day: Day) -> Dinner? {
   stored.read(me.reader)
 }
 
-// Whether `whole` has just the dinners that are saved for this household.
-pub spec fn is_whole_plan(db: State, me: Housemate, whole: Plan) -> Bool {
-  every day: Day {
-    identical(whole.dinners.get(day), db.saved_dinner(me.household_id(), day))
-  }
-}
-
 // To `cook` is to add a dish, call it off or claim portions. To `correct` is to edit a dish.
 pub type NightAction = volunteer | assign | free | cook | correct
 

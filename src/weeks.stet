@@ -23,6 +23,8 @@ pub data Week {
 
 // Returns the week that has `date` in it, or else today. It's none if the user has no household.
 export query around(user: User, db: State, now: Now, date: time.Date?) -> Week? {
+  claim if succeeds { (result is not none) == db.homes.has(user.id) }
+
   // The page is sent the saved dinners, far enough each way to decide every row that it draws.
   claim if succeeds and result is some(week) {
     db.homes.row(user.id) is some(home) and every day in week.monday - 14..=week.monday + 20 {
@@ -73,6 +75,13 @@ export query my_short_dinners(user: User, db: State, now: Now) -> List<ShortDinn
     }
   }
 
+  // The alerts begin with the household's own today, and leave out no short dinner.
+  claim if succeeds and db.homes.row(user.id) is some(home) {
+    db.saved_today(home.household_id, now) is some(today)
+      and result.all(alert => alert.day >= today)
+      and tells_of_short_dinners(db, home.household_id, user.id, today, result)
+  }
+
   if not db.homes.has(user.id) { return [] }
 
   me = access.housemate(db, user.id)
@@ -80,19 +89,11 @@ export query my_short_dinners(user: User, db: State, now: Now) -> List<ShortDinn
 }
 
 fn short_dinners(db: State, me: access.Housemate, today: Day) -> List<ShortDinner> {
-  // A cook is told of each short dinner of theirs in the coming year, and of no other.
-  claim every whole: Plan {
-    if access.is_whole_plan(db, me, whole) {
-      every day in today..=today + 365 {
-        result.any(it => it.day == day)
-          == (whole.dinners.get(day)?.cook_id == me.id and whole.is_short(day))
-      }
-    }
-  }
+  claim tells_of_short_dinners(db, me.household_id(), me.id, today, result)
 
   ahead = access.plan_around(db, me, today, today + access.max_days_ahead)
   prove every whole: Plan {
-    if access.is_whole_plan(db, me, whole) {
+    if is_whole_plan(db, me.household_id(), whole) {
       every day in today..=today + 365 { ahead.is_short(day) == whole.is_short(day) }
     }
   } by {
@@ -102,4 +103,29 @@ fn short_dinners(db: State, me: access.Housemate, today: Day) -> List<ShortDinne
   ahead.nights_of(me.id, today)
     .map(day => ShortDinner { day, short_by: ahead.short_by(day) })
     .filter(it => it.short_by > 0)
+}
+
+// A cook is told of each short dinner of theirs in the coming year, and of no other.
+spec fn tells_of_short_dinners(
+  db: State,
+  household_id: Str,
+  cook_id: Str,
+  today: Day,
+  alerts: [ShortDinner],
+) -> Bool {
+  every whole: Plan {
+    if is_whole_plan(db, household_id, whole) {
+      every day in today..=today + 365 {
+        alerts.any(it => it.day == day)
+          == (whole.dinners.get(day)?.cook_id == cook_id and whole.is_short(day))
+      }
+    }
+  }
+}
+
+// Whether `whole` has just the dinners that are saved for this household.
+spec fn is_whole_plan(db: State, household_id: Str, whole: Plan) -> Bool {
+  every day: Day {
+    identical(whole.dinners.get(day), db.saved_dinner(household_id, day))
+  }
 }
