@@ -233,6 +233,36 @@ test "a dish isn't called off, or claimed, from a screen that's out of date" {
   })
 }
 
+test "a cook who agreed to leave Tuesday short doesn't leave Thursday short instead"
+    with test_tabs {
+  play(() => {
+    (ann, bo, cy) = roast_week()
+    use(cy, monday, thursday, 0)
+    tab = ann.open_tab("/?night=2027-03-01")
+    tab.click("Call off this dish")
+    expect tab.is_visible("That leaves Tuesday's Tacos short.")
+    use(bo, monday, tuesday, 0)
+    use(cy, monday, thursday, 2)
+    wait(5s)
+    tab.click("Call it off")
+    expect shortages(ann) == (0, 0)
+
+    tab.click("Call off this dish")
+    expect tab.is_visible("That leaves Thursday's Soup short.")
+    tab.click("Call it off")
+    expect shortages(ann) == (0, 2)
+  })
+}
+
+test "the organizer doesn't free a night whose cook has just claimed more for it" {
+  play(() => {
+    (ann, bo, _) = roast_week()
+    freeing = Server.nights.free(seen_night(ann, tuesday))
+    use(bo, monday, tuesday, 3)
+    expect ann.send(freeing) fails e and e.code == "changed_elsewhere"
+  })
+}
+
 test "a claim outlasts a restart, and sending it again doesn't undo a later one" {
   play(() => {
     (ann, bo, _) = roast_week()
