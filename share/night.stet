@@ -15,3 +15,13 @@ pub fn Night.new(plan: Plan, day: Day) -> Night {
     promised: plan.transfers_from(day).sum(transfer => transfer.served),
   }
 }
+
+// If a decision is accepted, then what it removes and whom it leaves short are as they were shown.
+pub proof fn same_night_has_same_stakes(shown: Plan, saved: Plan, date: time.Date) {
+  spec day = date.day_number()
+
+  claim if Night(shown, day) == Night(saved, day) {
+    shown.dinners.get(day) == saved.dinners.get(day)
+      and every to: Day { shown.fair_share(day, to) == saved.fair_share(day, to) }
+  }
+}
