@@ -103,6 +103,13 @@ fn snoop(outsider: TestClient) {
   for date in [monday, tuesday] { cook(outsider, date, "Roast", spare: 4) }
   resize(outsider, monday, 4)
   for _ in 0..2 { use(outsider, monday, tuesday, 1) }
+  for _ in 0..2 {
+    outsider.send(Server.dishes.call_off(seen_night(outsider, tuesday)))
+  }
+
+  outsider.send(Server.nights.assign(seen_night(outsider, monday), id_of(outsider)))
+  outsider.send(Server.nights.volunteer(wednesday))
+  outsider.send(Server.nights.free(seen_night(outsider, wednesday)))
 }
 
 fn reset_a_password() {
@@ -124,6 +131,7 @@ test "a stranger can't tell where a household is, even with its link" with scena
       () => ann.post_call(Server.households.set_up("Elm Street", zone: "Europe/Rome")),
     )
 
+    snoop(mal)
     reset_a_password()
   })
 }

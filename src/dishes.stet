@@ -51,6 +51,7 @@ export mutation change(
   details
 }
 
+// allow(mass-assignment): the dinner in `seen` is only compared with the saved one.
 export mutation call_off(edit db: State, edit tx: Tx, seen: Seen<Night>) {
   (me, day) = (access.housemate(db, tx.user_id), seen.value.date.day_number())
   plan = access.plan_for(db, me, :cook, day, tx.now)

@@ -18,6 +18,7 @@ export mutation volunteer(edit db: State, edit tx: Tx, date: time.Date) {
 }
 
 // The new cook takes over the night's dish and its claims.
+// allow(mass-assignment): the dinner in `seen` is only compared with the saved one.
 export mutation assign(edit db: State, edit tx: Tx, seen: Seen<Night>, cook_id: Text) {
   (me, day) = (access.housemate(db, tx.user_id), seen.value.date.day_number())
   plan = access.plan_for(db, me, :assign, day, tx.now)
@@ -30,6 +31,7 @@ export mutation assign(edit db: State, edit tx: Tx, seen: Seen<Night>, cook_id: 
   news.report(edit db, edit tx, me, "gave {days.in_full(day)} to {db.name_of(cook_id)}")
 }
 
+// allow(mass-assignment): the dinner in `seen` is only compared with the saved one.
 export mutation free(edit db: State, edit tx: Tx, seen: Seen<Night>) {
   (me, day) = (access.housemate(db, tx.user_id), seen.value.date.day_number())
   plan = access.plan_for(db, me, :free, day, tx.now)

@@ -1,5 +1,6 @@
 import test_tabs { css }
 import server/scenarios { TestClient, wait }
+import ./claims { roast_week }
 import ./households { founder, move_to }
 import ./housemates { id_of }
 import ./invitations { three_housemates }
@@ -151,5 +152,18 @@ test "a housemate is offered nothing on another's night, or on one that has pass
     for date in ["2027-03-01", "2027-02-28"] {
       expect bo.open_tab("/?night={date}").count(css("dialog button:not([aria-label=Close])")) == 0
     }
+  })
+}
+
+test "a cook's own changes don't stop them from then freeing their night" with test_tabs {
+  play(() => {
+    bo = roast_week().1
+    tab = bo.open_tab("/?night=2027-03-02")
+    tab.type("Dish", "Nachos")
+    for label in ["Save dish", "Claim 3 of Roast", "Change cook", "Free this night", "Free it"] {
+      tab.click(label)
+    }
+
+    expect cooks(bo) == "Ann - - Cy - - -"
   })
 }

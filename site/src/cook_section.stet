@@ -42,13 +42,13 @@ pub view CookSection(week: Week, day: Day) {
     } else {
       <p class="muted">"You can only plan up to a year ahead."</p>
     }
-    if may(week, :assign, day) and (week.people.size > 1 or @night.cook_id is not none) {
+    if may(week, :assign, day) and (week.people.size > 1 or @night.dinner is not none) {
       <menus.Menu class="ghost end">
         view label() {
-          if @night.cook_id is none { "Choose a cook" } else { "Change cook" }
+          if @night.dinner is none { "Choose a cook" } else { "Change cook" }
           <Icon name={icons.chevron_down}/>
         }
-        for person in week.people if person.id != @night.cook_id {
+        for person in week.people if person.id != @night.dinner?.cook_id {
           <menus.MenuItem on.click={await Server.nights.assign(@decision.seen, person.id)}>
             "Give it to {person.name}"
           </menus.MenuItem>
