@@ -130,6 +130,17 @@ test "a preview ends when it's undone, or when its sheet is closed" with test_ta
   })
 }
 
+test "a preview doesn't take portions from a dinner that has eaten them" with test_tabs {
+  play(() => {
+    ann = roast_week().0
+    wait(48h)
+    tab = ann.open_tab("/?night=2027-03-01")
+    tab.type("Spare portions", "1")
+    expect tab.texts(css(".effects p")) == ["Tuesday's dinner has already used those portions."]
+    expect tab.count(css(".night.short")) == 0
+  })
+}
+
 test "a cook is told who would be short before they call off a dish" with test_tabs {
   play(() => {
     tab = roast_week().0.open_tab("/?night=2027-03-01")
