@@ -141,6 +141,32 @@ test "a preview doesn't take portions from a dinner that has eaten them" with te
   })
 }
 
+type Few = Int where 0 <= it <= 6
+
+test "the week that's previewed is the week that Save leaves" (
+  earlier_spare: Few,
+  days_later: Few,
+  edits: [(Few, KeepingDays); 3],
+) with test_tabs {
+  set_time_limit(5m)
+  play(() => {
+    ann = roast_week().0
+    resize(ann, monday, earlier_spare)
+    wait(24h * days_later)
+    tab = ann.open_tab("/?night=2027-03-01")
+    drawing = css(".night, .arrowhead, .tail, .totals dd, .short-meals p")
+    for (spare, keeps) in edits {
+      tab.type("Spare portions", "{spare}")
+      tab.type("They keep for", "{keeps}")
+      previewed = tab.texts(drawing)
+      tab.click("Save dish")
+      fresh_tab = ann.open_tab("/")
+      expect fresh_tab.texts(drawing) == previewed
+      fresh_tab.close()
+    }
+  })
+}
+
 test "a cook is told who would be short before they call off a dish" with test_tabs {
   play(() => {
     tab = roast_week().0.open_tab("/?night=2027-03-01")
