@@ -48,7 +48,7 @@ The store refuses a change that breaks one of these, but they aren't proved.
 - A deleted household leaves no dinners, news or link behind.
 
 ## What's only tested
-- All that the page makes of those lists, including the arrows, the totals and the preview.
+- All that the page makes of those lists, including the arrows and the totals, and that a preview is the week that saving leaves.
 - That the whole server agrees with a plain model about what's refused, who cooks, and every arrow and alert (src/model.tests). In three generated weeks, three cooks claim, edit, hand over, leave and rejoin, while days pass and the server restarts.
 - That no generated request breaks a rule or panics.
 - That nothing else gives away one household's data to another, even in a refusal, and that visitors and ordinary housemates are refused what isn't theirs. The compiler also limits which functions can open a household's rows.

@@ -205,6 +205,23 @@ pub fn Plan.with_dish(self, day: Day, dish: Dish?) -> Plan {
   changed
 }
 
+// Says why this day's dish can't be changed to what it is in `edited`, or gives none if it can.
+pub fn Plan.edit_refusal(self, day: Day, edited: Plan, today: Day) -> Text? {
+  // An edit is refused exactly when it would cost a dinner that has passed a portion.
+  claim (result is none) == every later in day + 1..=day + 7 {
+    later >= today or edited.fair_share(day, later) >= @fair_share(day, later)
+  }
+
+  (before, after) = (@pot(day), edited.pot(day))
+  for age in 1..=max_keeping_days {
+    if day + age < today and after.served_at(age) < before.served_at(age) {
+      return "{days.weekday(day + age)}'s dinner has already used those portions."
+    }
+  }
+
+  none
+}
+
 // The later dinners that gain or lose portions, if a change to `day` turns this plan into `after`.
 pub fn Plan.effects(self, day: Day, after: Plan) -> List<Effect> {
   days.run(day + 1, max_keeping_days)

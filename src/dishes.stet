@@ -6,7 +6,6 @@ import ../share/days { Day }
 import ../share/dinner { Details, Dinner, Dish }
 import ../share/night { Night }
 import ../share/plan { Plan }
-import ../share/pot { max_keeping_days }
 import ./access { Housemate }
 import ./news
 import ./state { State }
@@ -37,17 +36,15 @@ export mutation change(
   plan = access.plan_for(db, me, :correct, day, tx.now)
   dish = plan.dish(day) else fail calls.invalid("That dish has been called off.")
   details = typed.over(dish.details)
+  if details == dish.details { return details }
+
   today = access.household(db, me).today(tx.now)
   edited = plan.with_details(day, details, today)
-  check_eaten_portions_stay(plan, edited, day, today)
+  if plan.edit_refusal(day, edited, today) is some(reason) { fail calls.invalid(reason) }
 
-  proof eaten_portions_agree(db, me.household_id(), plan, date)
   save(edit db, me, plan, day, edited.dish(day))
-  proof eaten_portions_agree(db, me.household_id(), edited, date)
-  if details != dish.details {
-    news.report_change(edit db, edit tx, me, describe_edit(day, dish.details, details), plan, day)
-  }
-
+  news.report_change(edit db, edit tx, me, describe_edit(day, dish.details, details), plan, day)
+  proof an_edit_keeps_the_past(old db, db, me.household_id(), plan, edited, date, today)
   details
 }
 
@@ -68,20 +65,6 @@ export mutation call_off(edit db: State, edit tx: Tx, seen: Seen<Night>) {
   )
 }
 
-fn check_eaten_portions_stay(plan: Plan, edited: Plan, day: Day, today: Day) {
-  // An edit is refused exactly when it would cost a dinner that has passed a portion.
-  claim succeeds == every later in day + 1..=day + 7 {
-    later >= today or edited.fair_share(day, later) >= plan.fair_share(day, later)
-  }
-
-  (before, after) = (plan.pot(day), edited.pot(day))
-  for age in 1..=max_keeping_days {
-    if day + age < today and after.served_at(age) < before.served_at(age) {
-      fail calls.invalid("{days.weekday(day + age)}'s dinner has already used those portions.")
-    }
-  }
-}
-
 fn save(edit db: State, me: Housemate, plan: Plan, day: Day, dish: Dish?) {
   mine = plan.dinners.get(day) else panic("a cook's night has a dinner")
   db.put_dinner(me.household_id(), day, Dinner { ..mine, dish })
@@ -91,6 +74,37 @@ fn describe_edit(day: Day, was: Details, now: Details) -> Text {
   meal: Text = "{days.weekday(day)}'s {now.name}"
   if (was.spare, was.keeps) == (now.spare, now.keeps) { return "edited {meal}" }
   "changed {meal} to {now.spare} spare, good until {days.weekday(day + now.keeps)}"
+}
+
+proof fn an_edit_keeps_the_past(
+  before: State,
+  after: State,
+  id: Text,
+  plan: Plan,
+  edited: Plan,
+  date: time.Date,
+  today: Day,
+) {
+  spec from = date.day_number()
+
+  require every day in from..=from + 7 {
+    identical(plan.dinners.get(day), before.saved_dinner(id, day))
+  }
+
+  require every to in from + 1..=from + 7 {
+    identical(edited.dinners.get(to), plan.dinners.get(to))
+      and (to >= today or edited.fair_share(from, to) == plan.fair_share(from, to))
+  }
+
+  require edited.cooked(from)?.id == plan.cooked(from)?.id
+  require after.dinners.differs_only_at(before.dinners, (id, from))
+  require plan.dinners.get(from) is some(was)
+    and identical(after.saved_dinner(id, from), some(Dinner { ..was, dish: edited.cooked(from) }))
+
+  claim state.keeps_dinner(before, after, id, from, today)
+
+  eaten_portions_agree(before, id, plan, date)
+  eaten_portions_agree(after, id, edited, date)
 }
 
 // The plan and the store's rule count what's eaten separately, and this shows that they agree.

@@ -183,6 +183,7 @@ fn House.ask(edit self, who: Person, from: Int, to: Int, portions: Int) -> Verdi
 fn House.remake(edit self, who: Person, night: Int, spare: Int, keeps: Int) -> Verdict {
   if @cooks.get(night) != who { return :forbidden }
   if not @tubs[night].has_dish { return :invalid }
+  if @tubs[night].spare == spare and @tubs[night].keeps == keeps { return :done }
 
   remade = Tub { ..@tubs[night], spare, keeps, remade_on: @today }
   for past in 0..min(@today, night_count) {

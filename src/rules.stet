@@ -227,8 +227,11 @@ fn keeps_past(before: State, after: State, household_id: Str, day: Day, now: Mom
   // A household that's deleted takes its past with it.
   if not after.households.has(household_id) { return true }
   today = after.today(household_id, now) else return false
-  if day >= today { return true }
+  day >= today or keeps_dinner(before, after, household_id, day, today)
+}
 
+// This is `pub` for the proof in dishes.stet.
+pub fn keeps_dinner(before: State, after: State, household_id: Str, day: Day, today: Day) -> Bool {
   was = before.dinner(household_id, day) else return false
   changed = after.dinner(household_id, day) else return false
   changed.cook_id == was.cook_id

@@ -131,6 +131,7 @@ view DishFields(day: Day, edit draft: Draft<Details>) {
 view Effects(week: Week, day: Day, typed: Details) {
   live after = week.plan.with_details(day, typed, week.today)
   live effects = week.plan.effects(day, @after)
+  live refusal = week.plan.edit_refusal(day, @after, week.today)
   live unclaimed = @after.pot(day).unclaimed()
 
   <div
@@ -138,18 +139,23 @@ view Effects(week: Week, day: Day, typed: Details) {
     class.harmful={@effects.any(effect => effect.is_short > effect.was_short)}
     role="status"
   >
-    <strong>"If you save this"</strong>
-    if @effects.is_empty() { <p>"No other dinner gains or loses a portion."</p> }
-    for effect in @effects {
-      <p>
-        {wording.meal(week.plan, effect.day)}
-        if effect.is_short == 0 {
-          " will have all it needs."
-        } else {
-          " will be {wording.portions(effect.is_short)} short."
-        }
-      </p>
+    if @refusal is some(reason) {
+      <strong>"This can't be saved"</strong>
+      <p>{reason}</p>
+    } else {
+      <strong>"If you save this"</strong>
+      if @effects.is_empty() { <p>"No other dinner gains or loses a portion."</p> }
+      for effect in @effects {
+        <p>
+          {wording.meal(week.plan, effect.day)}
+          if effect.is_short == 0 {
+            " will have all it needs."
+          } else {
+            " will be {wording.portions(effect.is_short)} short."
+          }
+        </p>
+      }
+      if @unclaimed > 0 { <p>"{wording.portions(@unclaimed)} will be unclaimed."</p> }
     }
-    if @unclaimed > 0 { <p>"{wording.portions(@unclaimed)} will be unclaimed."</p> }
   </div>
 }

@@ -31,11 +31,8 @@ view WeekScreen(week: time.Date? = none, night: time.Date? = none) at "/" in She
 view WeekPage(week: Week, open_day: Day?) {
   // What's typed in a night's form. The week is drawn as if it were saved, while that form is open.
   var typed: (Day, Details)? = none
-  live preview: Week? = if @typed is some((day, details))
-      and open_day == day
-      and may(week, :correct, day)
-      and week.plan.dish(day) is not none {
-    Week { ..week, plan: week.plan.with_details(day, details, week.today) }
+  live preview = if @typed is some((day, details)) and open_day == day {
+    as_if_saved(week, day, details)
   } else {
     none
   }
@@ -76,6 +73,14 @@ view WeekPage(week: Week, open_day: Day?) {
       on.close={router.step(week_link(week.monday))}
     />
   }
+}
+
+// Returns none if the server would refuse that edit.
+fn as_if_saved(week: Week, day: Day, details: Details) -> Week? {
+  if not may(week, :correct, day) or week.plan.dish(day) is none { return none }
+  edited = week.plan.with_details(day, details, week.today)
+  if week.plan.edit_refusal(day, edited, week.today) is not none { return none }
+  Week { ..week, plan: edited }
 }
 
 view WeekHeader(week: Week, is_preview: Bool) {
