@@ -7,7 +7,7 @@ import ./households { founder }
 import ./invitations { three_housemates }
 import ./main { play }
 import ./nights { seen_night }
-import ./weeks { monday, week_of }
+import ./weeks { monday, open_night, wednesday, week_of }
 
 with scenarios
 
@@ -127,6 +127,20 @@ test "a preview ends when it's undone, or when its sheet is closed" with test_ta
     expect tab.texts(css(".night .badge")) == ["3 short"]
     tab.click(each("Undo changes", "Close"))
     expect tab.count(css(".night .badge")) == 0 and not tab.is_visible("Preview, not saved yet")
+  })
+}
+
+test "what's typed about a dish is still there when its sheet is opened again" with test_tabs {
+  play(() => {
+    ann = roast_week().0
+    ann.send(Server.nights.volunteer(wednesday))
+    (tab, date) = (ann.open_tab("/"), each(monday, wednesday))
+    open_night(tab, date)
+    tab.type("Dish", "Satay")
+    tab.type("Note for later cooks", "Has peanuts.")
+    if each(true, false) { tab.press("escape") } else { tab.click("Close") }
+    open_night(tab, date)
+    expect tab.value("Dish") == "Satay" and tab.value("Note for later cooks") == "Has peanuts."
   })
 }
 
