@@ -36,6 +36,7 @@ Portions:
 - If a dish is called off, or its night is freed, those who claimed it are short. A new dish on that night doesn't fill their claims, but claiming it replaces them. Otherwise such a claim can be dropped, but not lowered.
 - Calling off a dish keeps its cook's own claims. Freeing a night gives them back. Handing a night over keeps its dish and its claims.
 - A cook can still correct a dish after its night. A dinner that was short when it passed stays marked as short.
+- What's typed about a dish and not saved stays on that device, for that account, until it's saved or discarded. It's listed beside the week, and is back when its night is opened.
 - When someone leaves or is removed, their nights from today on are freed, and the household gets a new link. When the last person leaves, the household is deleted.
 - A household's latest 20 changes are listed for everyone in it, and older ones are forgotten.
 - The organizer can give a week's free nights to whoever had them the week before.

@@ -61,7 +61,7 @@ The store refuses a change that breaks one of these, but they aren't proved.
 - src/ is the server. state.stet has what's saved, rules.stet what every change has to keep, and access.stet who may do what. The other files export what the page calls.
 - site/ is the page. week_screen.stet is its main screen, and diagram.stet lays out the arrows.
 
-The page uses Stet's look, icons, avatars, dialogs, menus, toasts, relative times and combobox. It leaves these parts:
+The page uses Stet's look, icons, avatars, dialogs, menus, toasts, drafts, relative times and combobox. It leaves these parts:
 - data_table and sortable, since the week is a drawing whose rows stay in the calendar's order.
 - tooltips, since a phone couldn't hover over an arrow, and a night's sheet says the same in words.
 - The combobox in the household's settings, where it would need the time zone to be optional. That one is a plain select.

@@ -141,6 +141,12 @@ test "what's typed about a dish is still there when its sheet is opened again" w
     if each(true, false) { tab.press("escape") } else { tab.click("Close") }
     open_night(tab, date)
     expect tab.value("Dish") == "Satay" and tab.value("Note for later cooks") == "Has peanuts."
+
+    // Once it's saved, it doesn't come back in place of the next dish.
+    tab.click(if date == monday { "Save dish" } else { "Add dish" })
+    expect dish_on(ann, date).details.note == "Has peanuts."
+    for label in ["Call off this dish", "Call it off"] { tab.click(label) }
+    expect tab.value("Dish") == ""
   })
 }
 

@@ -1,5 +1,6 @@
 // A night's dish. Its cook gets a form, which shows what a change would do before it's saved.
 import calls
+import drafts
 import editing { Draft }
 import icons { Icon }
 import widgets/dialog
@@ -22,6 +23,7 @@ pub view DishSection(week: Week, day: Day, on.preview: Details?) {
         key={dish.id}
         week={week}
         day={day}
+        dish_id={dish.id}
         saved={dish.details}
         on.preview={on.preview(value)}
       />
@@ -41,11 +43,12 @@ view NewDishForm(day: Day) {
 
   <form edits={edit @draft} key={day} on.submit={await Server.dishes.add(days.date(day), form)}>
     <DishFields day={day} draft={edit @draft}/>
+    <drafts.Autosave name="new dish on {days.date(day)}"/>
     <button class="primary">"Add dish"</button>
   </form>
 }
 
-view DishEditor(week: Week, day: Day, saved: Details, on.preview: Details?) {
+view DishEditor(week: Week, day: Day, dish_id: Str, saved: Details, on.preview: Details?) {
   var draft = Draft.of(saved)
   live unsaved = if @draft.value() == saved { none } else { @draft.value() }
   live decision = calls.deciding_on(Night(week.plan, day))
@@ -77,6 +80,7 @@ view DishEditor(week: Week, day: Day, saved: Details, on.preview: Details?) {
     }
   >
     <DishFields day={day} draft={edit @draft}/>
+    <drafts.Autosave name="dish {dish_id}"/>
     if @unsaved is some(typed) { <Effects week={week} day={day} typed={typed}/> }
     <div class="row">
       <button class.primary={@unsaved is not none}>"Save dish"</button>

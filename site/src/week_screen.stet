@@ -1,4 +1,5 @@
 // The first screen, which shows one week.
+import drafts
 import icons { Icon }
 import router
 import time
@@ -59,6 +60,7 @@ view WeekPage(week: Week, open_day: Day?) {
       <aside class="stack">
         <ShortMeals week={@shown} diagram={@diagram}/>
         <Uneaten week={@shown} diagram={@diagram}/>
+        <drafts.UnsavedDrafts/>
         <NewsPanel/>
       </aside>
     </div>
