@@ -106,6 +106,19 @@ proof fn pot_serves_fair_shares(planned: Plan, day: Day, filled: Pot) {
   }
 }
 
+proof fn more_costs_nothing(before: Plan, after: Plan, day: Day) {
+  require every to in day + 1..=day + 7 {
+    before.fair_share(day, to) <= after.owed(day, to) <= before.owed(day, to)
+  }
+
+  claim if before.cooked(day) is some(was)
+      and after.cooked(day) is some(more)
+      and more.details.spare >= was.details.spare
+      and more.details.keeps >= was.details.keeps {
+    every to in day + 1..=day + 7 { after.fair_share(day, to) >= before.fair_share(day, to) }
+  }
+}
+
 // If a dinner is listed as having too few of a dish, then no later one is listed as getting any.
 pub proof fn latest_transfer_loses_first(planned: Plan, earlier: Transfer, later: Transfer) {
   claim if planned.bears_out(earlier) and planned.bears_out(later) and earlier.from == later.from {

@@ -175,6 +175,16 @@ pub fn Plan.with_details(self, day: Day, details: Details, today: Day) -> Plan {
     to >= today or result.fair_share(day, to) <= @fair_share(day, to)
   }
 
+  // Making more, or keeping it for longer, costs no dinner a portion, unless the clock has been set
+  // back to a night that did without.
+  spec is_past_closed = every to in day + 1..=day + 7 { to < today or @missed(day, to) == 0 }
+  claim if is_past_closed
+      and @cooked(day) is some(was)
+      and details.spare >= was.details.spare
+      and details.keeps >= was.details.keeps {
+    every to in day + 1..=day + 7 { result.fair_share(day, to) >= @fair_share(day, to) }
+  }
+
   dish = @dish(day) else return self
   source = @pot(day)
   var missed: [Portions; max_keeping_days] = [0; max_keeping_days]
@@ -189,7 +199,9 @@ pub fn Plan.with_details(self, day: Day, details: Details, today: Day) -> Plan {
     }
   }
 
-  @with_dish(day, Dish { ..dish, details, missed })
+  changed = @with_dish(day, Dish { ..dish, details, missed })
+  proof if is_past_closed { more_costs_nothing(self, changed, day) }
+  changed
 }
 
 // The plan as it would be with another dish on this day, or with none.
