@@ -3,9 +3,14 @@
 ## Open questions
 - **Which is "the latest dinner"?** We take it to be the latest in the calendar, and not the last to claim. So Thursday loses its portions before Tuesday does, even if Thursday claimed first.
 - **Does a short dinner get its portions back if the cook makes more again?** We say yes, unless it has passed. A dinner that's over ate just what the plan gave it, so portions that turn up afterward go to coming dinners, or are unclaimed. The alternative is to assume that it helped itself to them, and to serve it first.
-- **Is a renamed dish the same dish?** We say yes, so that mending a typo leaves nobody short. Those who claimed it are shown the name that it had. To cook something else, a cook calls the dish off.
+- **Is a renamed dish the same dish?** We say yes, so that mending a typo leaves nobody short. Those who claimed it are shown the name that it had when they open their night, but aren't alerted. To cook something else, a cook calls the dish off.
 - **Is there a freezer?** We assume not, so portions keep for 1 to 7 days.
 - **Can a new time zone bring back a dinner that has passed?** We say no, or the organizer could rewrite last night. A move of a day or more westward may then take two steps.
+- **Can portions that have gone off be brought back?** Today they can. On Saturday, Monday's cook can raise 3 keeping days to 7, and Sunday can then claim them. The alternative is to fix the days once they've run out, typos included.
+- **What becomes of a leaver's cooked dishes?** Earlier ones can still be claimed, but nobody can correct them, even if the food has gone. Tonight's is deleted, even at 23:00. The alternative is to let the organizer take them over.
+- **May two housemates have the same name?** Today they may, and nothing tells them apart, so the organizer could remove the wrong one. Refusing that would need a way to change one's name.
+- **Should the news always say who is left short?** It does for an edit, a call-off or a freed night, but not when someone leaves, or when a lowered claim ends a shortage. The week and the alerts always show it.
+- **Should a night reopen if the server's clock is set back past midnight?** Today it does. Remembering the latest day would stop that, but a clock that once ran fast would then close coming nights for good.
 
 ## Rules that always hold
 Who may see and do what:

@@ -18,8 +18,8 @@ It needs Node 22.15 or later, and no settings. `stet run` prints the sign-up cod
 - A claim is marked as short, with the true reason, exactly when it isn't met. A dinner is short exactly when one of its claims is.
 - Making more, or keeping it for longer, costs no dinner a portion.
 
-**Claiming.**
-- On a night that hasn't passed, a claim may be raised exactly when it would be met in full and cost no other dinner a portion. So two cooks can't both claim the last one.
+**Claiming.** For a night that hasn't passed:
+- A claim may be raised exactly when it would be met in full and cost no other dinner a portion. So two cooks can't both claim the last one.
 - No shortage stops a claim from being lowered, unless its dish was called off. That it can always be dropped is only tested.
 - A call that succeeds saves the number that was asked for, of the dish that was shown, and changes nothing else in the plan.
 
@@ -39,7 +39,7 @@ It needs Node 22.15 or later, and no settings. `stet run` prints the sign-up cod
 - Only a dinner that has passed can be recorded as having done without.
 - Nobody can set someone else's name.
 
-A server that refused everything would keep those too, and that it accepts a fair request is only tested. The proofs take Stet's store on trust. They share `Household.today` with the code, so which day it is in a time zone is only tested, and they don't cover the machine's clock being set back.
+A server that refused everything would keep those too, and that it accepts a fair request, or saves a dish as it was typed, is only tested. The proofs take Stet's store on trust. They share `Household.today` with the code, so which day it is in a time zone is only tested, and they don't cover the machine's clock being set back.
 
 ## What's checked on every save
 The store refuses a change that breaks one of these, but they aren't proved.
@@ -51,7 +51,7 @@ The store refuses a change that breaks one of these, but they aren't proved.
 - All that the page makes of those lists, including the arrows and the totals, and that a preview is the week that saving leaves.
 - That the whole server agrees with a plain model about what's refused, who cooks, and every arrow and alert (src/model.tests). In three generated weeks, three cooks claim, edit, hand over, leave and rejoin, while days pass and the server restarts.
 - That no generated request breaks a rule or panics.
-- That nothing else gives away one household's data to another, even in a refusal, and that visitors and ordinary housemates are refused what isn't theirs. The compiler also limits which functions can open a household's rows.
+- That nothing else gives away one household's data to another, even in a refusal, and that visitors and ordinary housemates are refused what isn't theirs. The compiler also limits which functions can open a household's rows, but not whose id they're given.
 - That someone who has left can no longer act. The access test notes that it has no ids for its leavers to try, so a scene in src/housemates.tests sends their old calls.
 - Cooks who act at once, screens that are out of date, lost replies, restarts and time zones.
 - Accounts, and the limits of 20 housemates and 20 changes.
