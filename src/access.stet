@@ -107,13 +107,6 @@ pub fn plan_around(db: State, me: Housemate, first: Day, last: Day) -> Plan {
 
   var nearby = Plan {}
   for next in first - margin..last + margin + 1 {
-    invariant every day: Day {
-      identical(
-        nearby.dinners.get(day),
-        if first - margin <= day < next { dinner_on(db, me, day) } else { none },
-      )
-    }
-
     if dinner_on(db, me, next) is some(found) { nearby.dinners[next] = found }
   }
 

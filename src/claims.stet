@@ -152,8 +152,9 @@ proof fn a_raised_claim_is_met(
           == if day == to { portions } else { plan.owed(from, day) }
       }
 
-      prove after.demand(id, from, from + dish.details.keeps, dish.id) <= dish.details.spare by {
-        cases dish.details.keeps
+      prove after.demand(id, from, from + dish.details.keeps, dish.id)
+          == dish.details.spare - plan.surplus(from) + portions - plan.claimed(from, to) by {
+        cases to - from
       }
 
       prove after.can_feed(id, from, to, dish.id)
