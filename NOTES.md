@@ -1,16 +1,9 @@
 # Notes
 
 ## Open questions
-- **Which is "the latest dinner"?** We take it to be the latest in the calendar, and not the last to claim. So Thursday loses its portions before Tuesday does, even if Thursday claimed first.
-- **Does a short dinner get its portions back if the cook makes more again?** We say yes, unless it has passed. A dinner that's over ate just what the plan gave it, so portions that turn up afterward go to coming dinners, or are unclaimed. The alternative is to assume that it helped itself to them, and to serve it first.
-- **Is a renamed dish the same dish?** We say yes, so that mending a typo leaves nobody short. Those who claimed it are shown the name that it had when they open their night, but aren't alerted. To cook something else, a cook calls the dish off.
-- **Is there a freezer?** We assume not, so portions keep for 1 to 7 days.
-- **Can a new time zone bring back a dinner that has passed?** We say no, or the organizer could rewrite last night. A move of a day or more westward may then take two steps.
-- **Can portions that have gone off be brought back?** Today they can. On Saturday, Monday's cook can raise 3 keeping days to 7, and Sunday can then claim them. The alternative is to fix the days once they've run out, typos included.
 - **What becomes of a leaver's cooked dishes?** Earlier ones can still be claimed, but nobody can correct them, even if the food has gone. Tonight's is deleted, even at 23:00. The alternative is to let the organizer take them over.
 - **May two housemates have the same name?** Today they may, and nothing tells them apart, so the organizer could remove the wrong one. Refusing that would need a way to change one's name.
-- **Should the news always say who is left short?** It does for an edit, a call-off or a freed night, but not when someone leaves, or when a lowered claim ends a shortage. The week and the alerts always show it.
-- **Should a night reopen if the server's clock is set back past midnight?** Today it does. Remembering the latest day would stop that, but a clock that once ran fast would then close coming nights for good.
+- **Should the news always say who is left short?** It does for an edit, a call-off or a freed night, but not when someone leaves. The week and the alerts always show it.
 
 ## Rules that always hold
 Who may see and do what:
@@ -26,16 +19,20 @@ Who may see and do what:
 Portions:
 - Two cooks can't both claim the last spare portion. A new claim never takes a portion from another dinner.
 - Portions can be used only after the night that they're cooked, and within their keeping days.
-- When a cook makes less, the latest dinner loses its portions first, and is marked as short.
+- When a cook makes less, the latest dinner loses its portions first, and is marked as short. That's the latest in the calendar, whoever claimed first.
+- A short dinner recovers when the cook makes more, unless it has passed. Portions that turn up after that go to coming dinners, or are unclaimed.
 - Every spare portion either goes to one dinner, or is shown as one that nobody will eat.
-- A night that has passed keeps its cook, its dish, its claims and exactly the portions that it ate.
+- A night that has passed keeps its cook, its dish, its claims and exactly the portions that it ate. A new time zone can't bring its dinner back.
 
 ## Other rules
 - A person lives in one household at a time, and a household has up to 20 people.
 - A night has one dinner and one cook. Weeks run from Monday to Sunday, and portions carry over from one to the next.
 - A night has passed at midnight in the household's time zone. Nights can be taken up to 365 days ahead.
+- A night may reopen if the server's clock is set back.
 - The time zone can't be changed to one in which a dinner that has passed is still to come. The organizer is asked to wait until that day is over there too.
-- A dish leaves 0 to 24 spare portions. Monday's dish that keeps for 2 days can be used on Tuesday and Wednesday.
+- A dish leaves 0 to 24 spare portions. There's no freezer, so they keep for 1 to 7 days. Monday's dish that keeps for 2 days can be used on Tuesday and Wednesday.
+- A cook is the judge of their food, and may raise its keeping days after they've run out.
+- A renamed dish keeps its claims, and alerts nobody. Those who claimed it are shown the name that it had when they open their night. To cook something else, a cook calls the dish off.
 - A cook can claim portions before they've chosen a dish.
 - If a dish's keeping days are cut, the dinners that are now too late are short, and their portions are free for others.
 - If a dish is called off, or its night is freed, those who claimed it are short. A new dish on that night doesn't fill their claims, but claiming it replaces them. Otherwise such a claim can be dropped, but not lowered.
@@ -44,5 +41,6 @@ Portions:
 - What's typed about a dish and not saved stays on that device, for that account, until it's saved or discarded. It's listed beside the week, and is back when its night is opened.
 - When someone leaves or is removed, their nights from today on are freed, and the household gets a new link. When the last person leaves, the household is deleted.
 - A household's latest 20 changes are listed for everyone in it, and older ones are forgotten.
+- The news doesn't say that a lowered claim ended a shortage.
 - The organizer can give a week's free nights to whoever had them the week before.
 - A week's totals count all that's drawn in it, so portions that cross from one week to the next are counted in both.
