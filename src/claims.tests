@@ -32,6 +32,14 @@ pub fn roast_week() -> (TestClient, TestClient, TestClient) {
   (ann, bo, cy)
 }
 
+// As `roast_week`, but the tacos leave 4 portions for 3 days, and the soup claims 2 of those too.
+pub fn taco_week() -> (TestClient, TestClient, TestClient) {
+  (ann, bo, cy) = roast_week()
+  resize(bo, tuesday, 4)
+  use(cy, tuesday, thursday, 2)
+  (ann, bo, cy)
+}
+
 // How many portions Tuesday and Thursday are short by.
 fn shortages(client: TestClient) -> (Int, Int) {
   saved = week_of(client, monday).plan

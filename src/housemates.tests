@@ -1,8 +1,8 @@
 import calls { Edit }
 import test_tabs { css }
 import server/scenarios { TestClient, becomes_true, stored_rows, wait }
-import ../share/dinner { Details }
-import ./claims { roast_week, seen_offer }
+import ../share/dinner { Details, Dinner }
+import ./claims { roast_week, seen_offer, taco_week }
 import ./dishes { cook, dish_on }
 import ./households { Settings, founder }
 import ./invitations { three_housemates }
@@ -128,5 +128,28 @@ test "the code that someone joined with is forgotten when they go" {
     bo.send(Server.housemates.leave())
     ann.send(Server.housemates.remove(id_of(cy)))
     expect stored_rows("entry_codes").is_empty()
+  })
+}
+
+// ## A leaver's nights
+
+test "a leaver's dinner tonight goes to the organizer, whatever the hour" with test_tabs {
+  play(() => {
+    (ann, bo, _) = taco_week()
+    tacos = week_of(ann).plan.dinners[tuesday.day_number()]
+    if each(true, false) {
+      wait(38h)  // until 23:00 on Tuesday
+      bo.send(Server.housemates.leave())
+    } else {
+      wait(23h)  // until 08:00
+      ann.send(Server.housemates.remove(id_of(bo)))
+    }
+
+    expect week_of(ann).plan.dinners.get(tuesday.day_number())
+      == Dinner { ..tacos, cook_id: id_of(ann) }
+    tab = ann.open_tab("/")
+    expect tab.count(css(".night.short")) == 0
+    expect tab.texts(css(".uneaten p:not(.muted)"))
+      == ["1 portion of Monday's Roast", "2 portions of Tuesday's Tacos"]
   })
 }
