@@ -143,3 +143,17 @@ pub proof fn one_week_decides(stretch: Plan, whole: Plan, first: Day, last: Day)
     }
   }
 }
+
+// What a dinner gets doesn't depend on who cooks, or on any later night. That's all that someone's
+// leaving may change.
+pub proof fn meals_so_far_decide(before: Plan, after: Plan, today: Day) {
+  claim if every day: Day {
+    day > today
+      or (before.cooked(day) == after.cooked(day)
+        and every from: Day { before.held(from, day) == after.held(from, day) })
+  } {
+    every day: Day {
+      day > today or every from: Day { before.fair_share(from, day) == after.fair_share(from, day) }
+    }
+  }
+}

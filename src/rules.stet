@@ -90,6 +90,14 @@ pub State is saved_state.Stored {
 
     tx.guard_rule("a leaver's coming nights are freed", are_nights_freed)
 
+    are_meals_kept = homes.all_changes(before.homes, (user_id, old_home, _) => {
+      id = old_home?.household_id else return true
+      after.lives_in(user_id, id) or keeps_meals_so_far(before, after, id, tx.now)
+    })
+
+    kept_meals = tx.keeps_rule("leaving changes no dish or claim up to tonight", are_meals_kept)
+    proved require kept_meals
+
     is_past_kept = dinners.all_changes(
       before.dinners,
       ((id, day), _, _) => keeps_past(before, after, id, day, tx.now),
@@ -215,6 +223,23 @@ fn State.has_coming_night(self, household_id: Str, user_id: Str, now: Moment) ->
   @dinners.keys_in(:under(household_id)).any(((_, day)) => {
     day >= today and @dinner(household_id, day)?.cook_id == user_id
   })
+}
+
+// A household that's deleted has no today, and keeps nothing.
+fn keeps_meals_so_far(before: State, after: State, household_id: Str, now: Moment) -> Bool {
+  today = after.today(household_id, now) else return true
+  after.dinners.all_changes(before.dinners, ((id, day), _, _) => {
+    id != household_id or day > today or is_same_meal(before.dinner(id, day), after.dinner(id, day))
+  })
+}
+
+// Whether a night makes and uses the same food, whoever its cook is.
+fn is_same_meal(was: Dinner?, now: Dinner?) -> Bool {
+  match (was, now) {
+    (some(one), some(other)) => one.dish == other.dish and one.claims == other.claims
+    (some(only), none) | (none, some(only)) => only.dish is none and only.claims.is_empty()
+    (none, none) => true
+  }
 }
 
 fn reopens_no_dinner(before: State, after: State, household_id: Str, now: Moment) -> Bool {

@@ -136,6 +136,26 @@ test "a leaver's coming nights are freed" {
   expect allowed(-400, db => move_out(edit db, "bo")).is_empty()
 }
 
+test "leaving changes no dish or claim up to tonight" {
+  var before = two_households()
+  tonight = each(claiming_stew("bo", 2), Dinner { cook_id: "bo", dish: stew })
+  before.put_dinner("elm", 5, tonight)
+  expect [] == allowed(5, before, db => {
+    move_out(edit db, "bo")
+    db.dinners.remove(("elm", 5))
+  })
+
+  expect [] == allowed(5, before, db => {
+    move_out(edit db, "bo")
+    db.put_dinner("elm", 5, Dinner { cook_id: "ann" })
+  })
+
+  expect ["ann", "bo"] == allowed(5, before, db => {
+    move_out(edit db, "bo")
+    db.put_dinner("elm", 5, Dinner { ..tonight, cook_id: "ann" })
+  })
+}
+
 test "a housemate who isn't leaving can't replace the link" {
   expect allowed(db => db.invitations.put("elm", Private("elm", Text("code")))) == ["ann"]
 }
