@@ -1,7 +1,7 @@
 # Notes
 
 ## Open questions
-- **What becomes of a leaver's cooked dishes?** Earlier ones can still be claimed, but nobody can correct them, even if the food has gone. Tonight's is deleted, even at 23:00. The alternative is to let the organizer take them over.
+- **What becomes of a leaver's cooked dishes?** Earlier ones can still be claimed, but nobody can correct them, even if the food has gone. The alternative is to let the organizer take them over.
 - **May two housemates have the same name?** Today they may, and nothing tells them apart, so the organizer could remove the wrong one. Refusing that would need a way to change one's name.
 - **Should the news always say who is left short?** It does for an edit, a call-off or a freed night, but not when someone leaves. The week and the alerts always show it.
 
@@ -23,6 +23,7 @@ Portions:
 - A short dinner recovers when the cook makes more, unless it has passed. Portions that turn up after that go to coming dinners, or are unclaimed.
 - Every spare portion either goes to one dinner, or is shown as one that nobody will eat.
 - A night that has passed keeps its cook, its dish, its claims and exactly the portions that it ate. A new time zone can't bring its dinner back.
+- While the household lasts, someone's leaving or removal never changes what tonight's dinner, or an earlier one, gets.
 
 ## Other rules
 - A person lives in one household at a time, and a household has up to 20 people.
@@ -39,7 +40,8 @@ Portions:
 - Calling off a dish keeps its cook's own claims. Freeing a night gives them back. Handing a night over keeps its dish and its claims.
 - A cook can still correct a dish after its night. A dinner that was short when it passed stays marked as short.
 - What's typed about a dish and not saved stays on that device, for that account, until it's saved or discarded. It's listed beside the week, and is back when its night is opened.
-- When someone leaves or is removed, their nights from today on are freed, and the household gets a new link. When the last person leaves, the household is deleted.
+- When someone leaves or is removed, their dinner tonight goes to the organizer if it has a dish or a claim, with both, whatever the hour. Otherwise it's freed, as their later nights are. The household gets a new link.
+- When the last person leaves, the household is deleted.
 - A household's latest 20 changes are listed for everyone in it, and older ones are forgotten.
 - The news doesn't say that a lowered claim ended a shortage.
 - The organizer can give a week's free nights to whoever had them the week before.

@@ -36,6 +36,7 @@ It needs Node 22.15 or later, and no settings. `stet run` prints the sign-up cod
 - Only a night's cook changes its dish or its claims, and only they or the organizer hand it over or free it.
 - A new or raised claim is for portions that are cooked, still good and unclaimed.
 - Until its household is deleted, a night that has passed keeps its cook, its claims and exactly the portions that it ate. Its dish can be edited, but not called off or replaced. A new time zone can't bring its dinner back.
+- Unless it deletes the household, someone's leaving or removal changes no dish or claim of tonight or an earlier night, and so nothing that those dinners get. That it's the organizer who takes over tonight is only tested.
 - Only a dinner that has passed can be recorded as having done without.
 - Nobody can set someone else's name.
 
@@ -44,7 +45,7 @@ A server that refused everything would keep those too, and that it accepts a fai
 ## What's checked on every save
 The store refuses a change that breaks one of these, but they aren't proved.
 - A household has one organizer, who lives in it.
-- When someone leaves, the link is replaced, and all their coming nights are freed.
+- When someone leaves, the link is replaced, and they keep no night from today on.
 - A deleted household leaves no dinners, news or link behind.
 
 ## What's only tested

@@ -56,6 +56,13 @@ pub fn housemate_ids(db: State, me: Housemate) -> List<Text> {
   db.homes.all_with_key(it => it.household, me.household_id()).keys()
 }
 
+pub fn organizer_id(db: State, me: Housemate) -> Text {
+  claim db.organizes(result, me.household_id())
+
+  housemate_ids(db, me).first_where(id => db.organizes(id, me.household_id()))
+    else panic("a household has an organizer")
+}
+
 pub fn check_lives_with(db: State, me: Housemate, other_id: Str) {
   if not db.lives_in(other_id, me.household_id()) {
     fail calls.not_found("They aren't in your household.")

@@ -1,11 +1,13 @@
 // Who lives in a household, who organizes it, and moving out.
 import calls
 import server/backend { Tx, User }
+import ../share/days { Day }
+import ../share/dinner { Dinner }
+import ../share/plan { Plan }
 import ./access { Housemate }
 import ./invitations
 import ./news
 import ./state { Home, State }
-import ../share/days
 
 pub data Person { key id: Text, name: Text, is_organizer: Bool, is_me: Bool }
 
@@ -56,11 +58,29 @@ fn move_out(edit db: State, edit tx: Tx, me: Housemate, leaver_id: Str) {
   today = access.household(db, me).today(tx.now)
   plan = access.plan_around(db, me, today, today + access.max_days_ahead)
   prove db.saved_today(me.household_id(), tx.now) == today
-  for day in plan.nights_of(leaver_id, today) {
-    invariant every key: (Text, days.Day) {
+  heir_id = give_up_nights(edit db, me, plan, leaver_id, today)
+  db.remove_home(leaver_id)
+
+  deed: Text = if leaver_id == me.id { "moved out" } else { "removed {db.name_of(leaver_id)}" }
+  outcome: Text = match heir_id {
+    some(id) => "gave {days.in_full(today)} to {db.name_of(id)} and freed their later nights"
+    none => "freed their nights"
+  }
+
+  news.report(edit db, edit tx, me, "{deed}, which {outcome}")
+
+  // Otherwise they could let themselves back in, with the link that they joined by.
+  invitations.renew(edit db, edit tx, me)
+}
+
+// Frees a leaver's nights from today on. But tonight's dinner may have been eaten already, so if it
+// has a dish or a claim, it goes to the organizer, whose id is then returned.
+fn give_up_nights(edit db: State, me: Housemate, plan: Plan, leaver_id: Str, today: Day) -> Text? {
+  for day in plan.nights_of(leaver_id, today + 1) {
+    invariant every key: (Text, Day) {
       identical(db.dinners.row(key), (old db).dinners.row(key))
         or (key.0 == me.household_id()
-          and key.1 >= today
+          and key.1 > today
           and db.dinners.row(key) is none
           and plan.dinners.get(key.1)?.cook_id == leaver_id)
     }
@@ -68,12 +88,16 @@ fn move_out(edit db: State, edit tx: Tx, me: Housemate, leaver_id: Str) {
     db.dinners.remove((me.household_id(), day))
   }
 
-  db.remove_home(leaver_id)
-  deed: Text = if leaver_id == me.id { "moved out" } else { "removed {db.name_of(leaver_id)}" }
-  news.report(edit db, edit tx, me, "{deed}, which freed their nights")
+  tonight = try plan.dinners.get(today)
+  if tonight.cook_id != leaver_id { return none }
+  if tonight.dish is none and tonight.claims.is_empty() {
+    db.dinners.remove((me.household_id(), today))
+    return none
+  }
 
-  // Otherwise they could let themselves back in, with the link that they joined by.
-  invitations.renew(edit db, edit tx, me)
+  cook_id = access.organizer_id(db, me)
+  db.put_dinner(me.household_id(), today, Dinner { ..tonight, cook_id })
+  cook_id
 }
 
 fn delete_household(edit db: State, me: Housemate) {

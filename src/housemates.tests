@@ -2,7 +2,7 @@ import calls { Edit }
 import test_tabs { css }
 import server/scenarios { TestClient, becomes_true, stored_rows, wait }
 import ../share/dinner { Details, Dinner }
-import ./claims { roast_week, seen_offer, taco_week }
+import ./claims { roast_week, seen_offer, taco_week, use }
 import ./dishes { cook, dish_on }
 import ./households { Settings, founder }
 import ./invitations { three_housemates }
@@ -151,5 +151,47 @@ test "a leaver's dinner tonight goes to the organizer, whatever the hour" with t
     expect tab.count(css(".night.short")) == 0
     expect tab.texts(css(".uneaten p:not(.muted)"))
       == ["1 portion of Monday's Roast", "2 portions of Tuesday's Tacos"]
+  })
+}
+
+test "a dish or a claim is enough to hand over tonight, and with neither it's freed" {
+  play(() => {
+    (ann, bo, _) = three_housemates()
+    cook(ann, monday, "Roast", spare: 6)
+    bo.send(Server.nights.volunteer(tuesday))
+    (has_dish, has_claim) = (each(true, false), each(true, false))
+    if has_dish {
+      bo.send(Server.dishes.add(tuesday, Details { name: "Tacos" }))
+    }
+
+    if has_claim { use(bo, monday, tuesday, 2) }
+    wait(24h)
+    bo.send(Server.housemates.leave())
+
+    cook_id = week_of(ann).plan.dinners.get(tuesday.day_number())?.cook_id
+    headline = ann.send(Server.news.latest())[0].headline
+    if has_dish or has_claim {
+      expect cook_id == id_of(ann)
+      expect headline
+        == "Bo moved out, which gave Tuesday 2 March to Ann and freed their later nights."
+    } else {
+      expect cook_id is none and headline == "Bo moved out, which freed their nights."
+    }
+  })
+}
+
+test "the questions that confirm leaving and removing say what becomes of tonight" with test_tabs {
+  play(() => {
+    (ann, bo, _) = three_housemates()
+    (tab, bos_tab) = (ann.open_tab("/household"), bo.open_tab("/household"))
+    bos_tab.click("Leave this household")
+    expect bos_tab.is_visible(
+      "If your dinner tonight has a dish or a claim, it will go to the organizer with both. Otherwise it will be freed. Your later nights will be freed, and anyone who claimed from them will be short."
+    )
+
+    for label in ["Options for Bo", "Remove from household"] { tab.click(label) }
+    expect tab.is_visible(
+      "If their dinner tonight has a dish or a claim, it will go to you, the organizer, with both. Otherwise it will be freed. Their later nights will be freed, and anyone who claimed from them will be short."
+    )
   })
 }

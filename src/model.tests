@@ -216,7 +216,9 @@ fn House.move_out(edit self, person: Person) -> Verdict {
 
   @residents.retain(other => other != person)
   for night in @today..night_count {
-    if @cooks.get(night) == person { @free(night) }
+    if @cooks.get(night) != person { continue }
+    has_food = @tubs[night].has_dish or @arrows().any(arrow => arrow.to == night)
+    if night == @today and has_food { @cooks[night] = @organizer } else { @free(night) }
   }
 
   :done
@@ -405,6 +407,19 @@ test "the server agrees with the model while a dish is corrected each day" (
   var steps = List<Step>()
   for (spare, keeps) in corrections { steps.extend([:remake(1, spare, keeps, none), :sleep(1)]) }
   compare_with_model(steps)
+}
+
+// Most nights have a dish or a claim, and Bo or Cy cooks two in three.
+test "the server agrees with the model whichever night its cooks leave on" (
+  earlier: Round,
+  night: Night,
+  is_removed: Bool,
+  later: [Round; 2],
+) with scenarios {
+  set_time_limit(5m)
+  var steps = earlier.steps() + List.filled(night, Step.sleep(1))
+  steps.extend([:move_out(:bo, is_removed), :move_out(:cy, not is_removed)])
+  compare_with_model(steps + later.flat_map(round => round.steps()))
 }
 
 test "the server agrees with the model as nights pass and everyone leaves" with scenarios {

@@ -83,12 +83,12 @@ pub State is saved_state.Stored {
     kept_at_home = tx.keeps_rule("a night only goes to a housemate", is_cook_at_home)
     proved require kept_at_home
 
-    are_nights_freed = homes.all_changes(before.homes, (user_id, old_home, _) => {
+    are_nights_given_up = homes.all_changes(before.homes, (user_id, old_home, _) => {
       id = old_home?.household_id else return true
       after.lives_in(user_id, id) or not after.has_coming_night(id, user_id, tx.now)
     })
 
-    tx.guard_rule("a leaver's coming nights are freed", are_nights_freed)
+    tx.guard_rule("a leaver keeps no coming night", are_nights_given_up)
 
     are_meals_kept = homes.all_changes(before.homes, (user_id, old_home, _) => {
       id = old_home?.household_id else return true

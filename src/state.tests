@@ -130,7 +130,7 @@ test "a night only goes to a housemate" {
   expect allowed(db => db.put_dinner("elm", 1, Dinner { cook_id: each("mal", "zed") })).is_empty()
 }
 
-test "a leaver's coming nights are freed" {
+test "a leaver keeps no coming night" {
   expect allowed(5, db => move_out(edit db, "bo")).is_empty()
   expect allowed(6, db => move_out(edit db, "bo")) == ["ann", "bo"]
   expect allowed(-400, db => move_out(edit db, "bo")).is_empty()

@@ -43,7 +43,7 @@ fn leave(is_last: Bool) {
   detail = if is_last {
     "You're the last one here, so its plan will be deleted."
   } else {
-    "Your nights will be freed, and anyone who claimed from them will be short."
+    "If your dinner tonight has a dish or a claim, it will go to the organizer with both. Otherwise it will be freed. Your later nights will be freed, and anyone who claimed from them will be short."
   }
 
   if await dialog.confirm(
@@ -70,7 +70,7 @@ view PersonRow(person: Person, has_options: Bool) {
   }
 
   fn remove() {
-    detail = "Their nights will be freed, and anyone who claimed from them will be short."
+    detail = "If their dinner tonight has a dish or a claim, it will go to you, the organizer, with both. Otherwise it will be freed. Their later nights will be freed, and anyone who claimed from them will be short."
     accept: Text = "Remove {person.name}"
     if await dialog.confirm("{accept}?", detail: detail, accept: accept, is_destructive: true) {
       await Server.housemates.remove(person.id)
