@@ -2,12 +2,13 @@ import test_tabs { css }
 import server/scenarios { TestClient, becomes_true, wait }
 import ../share/dinner { DishName }
 import ../share/pot { KeepingDays, Portions }
-import ./claims { roast_week }
+import ./claims { roast_week, taco_week }
 import ./households { founder }
 import ./invitations { three_housemates }
 import ./main { play }
 import ./nights { seen_night }
 import ./weeks { monday, open_night, wednesday, week_of }
+import ./housemates
 
 with scenarios
 
@@ -194,5 +195,27 @@ test "a cook is told who would be short before they call off a dish" with test_t
     expect tab.is_visible("That leaves Tuesday's Tacos and Thursday's Soup short.")
     tab.click("Call it off")
     expect tab.texts(css(".night .badge")) == ["2 short", "3 short"]
+  })
+}
+
+// ## A leaver's dish
+
+test "the organizer corrects a leaver's dish, and sees first whom that leaves short"
+    with test_tabs {
+  play(() => {
+    (ann, bo, cy) = taco_week()
+    wait(48h)
+    bo.send(Server.housemates.leave())
+    tab = ann.open_tab("/?night=2027-03-02")
+    tab.type("Spare portions", "1")
+    expect tab.texts(css(".effects p")) == ["Thursday's Soup will be 1 portion short."]
+    expect tab.is_visible("Preview, not saved yet")
+    tab.click("Save dish")
+
+    cys_tab = cy.open_tab("/?night=2027-03-02")
+    expect cys_tab.texts(css(".night.short :is(.dish, .badge)")) == ["Soup", "1 short"]
+    expect cys_tab.is_visible("Bo cooked") and not cys_tab.is_visible("Save dish")
+    expect cy.send(Server.news.latest())[0].headline
+      == "Ann changed Tuesday's Tacos to 1 spare, good until Friday."
   })
 }
