@@ -181,7 +181,9 @@ fn House.ask(edit self, who: Person, from: Int, to: Int, portions: Int) -> Verdi
 }
 
 fn House.remake(edit self, who: Person, night: Int, spare: Int, keeps: Int) -> Verdict {
-  if @cooks.get(night) != who { return :forbidden }
+  cook = @cooks.get(night) else return :forbidden
+  keeper = if night < @today and not @residents.has(cook) { @organizer } else { cook }
+  if who != keeper { return :forbidden }
   if not @tubs[night].has_dish { return :invalid }
   if @tubs[night].spare == spare and @tubs[night].keeps == keeps { return :done }
 
@@ -420,6 +422,27 @@ test "the server agrees with the model whichever night its cooks leave on" (
   var steps = earlier.steps() + List.filled(night, Step.sleep(1))
   steps.extend([:move_out(:bo, is_removed), :move_out(:cy, not is_removed)])
   compare_with_model(steps + later.flat_map(round => round.steps()))
+}
+
+// Nights 1 to 3 have passed, and each had a different cook.
+test "the server agrees with the model about who corrects a dish, as people come and go" (
+  corrections: [(Few, Keeps); 7],
+) with scenarios {
+  set_time_limit(5m)
+  moves: List<Step> = [
+    :sleep(1), :move_out(:bo, false), :promote(:cy), :move_out(:ann, true), :move_in(:bo),
+    :promote(:bo), :move_in(:ann),
+  ]
+
+  var steps: List<Step> = [:sleep(3)]
+  for i, (spare, keeps) in corrections {
+    steps.push(moves[i])
+    for person in Person.all {
+      for night in 1..=3 { steps.push(:remake(night, spare, keeps, person)) }
+    }
+  }
+
+  compare_with_model(steps)
 }
 
 test "the server agrees with the model as nights pass and everyone leaves" with scenarios {
