@@ -1,7 +1,6 @@
 # Notes
 
 ## Open questions
-- **What becomes of a leaver's cooked dishes?** Earlier ones can still be claimed, but nobody can correct them, even if the food has gone. The alternative is to let the organizer take them over.
 - **May two housemates have the same name?** Today they may, and nothing tells them apart, so the organizer could remove the wrong one. Refusing that would need a way to change one's name.
 - **Should the news always say who is left short?** It does for an edit, a call-off or a freed night, but not when someone leaves. The week and the alerts always show it.
 
@@ -11,7 +10,7 @@ Who may see and do what:
 - Someone with no household can set one up, and is then its organizer, or can join one by its current link. There's no other way in, and a link ends when someone leaves.
 - Only a household's own housemates can see or change anything in it. Whoever holds its link can see its name.
 - A housemate can take a free night. Only the organizer can give a free night to someone else. A night only goes to someone who lives there.
-- Only a night's cook can change its dish or its claims.
+- Only a night's cook can change its dish or its claims, except that the organizer may correct a passed dish whose cook no longer lives here.
 - Only a night's cook, or the organizer, can hand it over or free it.
 - Only the organizer can see the link, change the household's settings, remove a housemate, or pass on their role.
 - A household's organizer always lives in it.
@@ -39,6 +38,7 @@ Portions:
 - If a dish is called off, or its night is freed, those who claimed it are short. A new dish on that night doesn't fill their claims, but claiming it replaces them. Otherwise such a claim can be dropped, but not lowered.
 - Calling off a dish keeps its cook's own claims. Freeing a night gives them back. Handing a night over keeps its dish and its claims.
 - A cook can still correct a dish after its night. A dinner that was short when it passed stays marked as short.
+- The organizer corrects a leaver's passed dish with the same preview and limits that its cook had. The night keeps its cook, and the news names the organizer. If that cook rejoins, it's theirs alone again.
 - What's typed about a dish and not saved stays on that device, for that account, until it's saved or discarded. It's listed beside the week, and is back when its night is opened.
 - When someone leaves or is removed, their dinner tonight goes to the organizer if it has a dish or a claim, with both, whatever the hour. Otherwise it's freed, as their later nights are. The household gets a new link.
 - When the last person leaves, the household is deleted.

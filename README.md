@@ -24,7 +24,7 @@ It needs Node 22.15 or later, and no settings. `stet run` prints the sign-up cod
 - A call that succeeds saves the number that was asked for, of the dish that was shown, and changes nothing else in the plan.
 
 **What the server allows and sends.**
-- The check on taking, handing over, freeing, cooking or correcting a night passes exactly when NOTES.md says. On a night that has passed, it passes only for its cook's correction. That each mutation names the right action is only tested.
+- The check on taking, handing over, freeing, cooking or correcting a night passes exactly when NOTES.md says. On a night that has passed, it passes only for a correction: its cook's, or the organizer's if that cook no longer lives there. That each mutation names the right action is only tested.
 - A night only counts as unchanged since it was shown if its dinner is the same, and so is what each later dinner gets from it. That handing over, freeing and calling off check this is only tested.
 - A week has the saved dinners of the user's own household, for 14 days on either side, and no other household's.
 - A cook's alerts name only their own dinners from today on, and of those in the next 365 days, exactly the short ones. The number in each is only tested.
@@ -33,7 +33,7 @@ It needs Node 22.15 or later, and no settings. `stet run` prints the sign-up cod
 - Nobody gets into a household but by setting it up, or by saving the code of its current link.
 - Only a household's own housemates can change its plan or its news, and a night only goes to one of them.
 - Only its organizer can change its settings, remove someone else from it, or change anyone's role. Only they, or someone who is leaving, can replace its link.
-- Only a night's cook changes its dish or its claims, and only they or the organizer hand it over or free it.
+- Only a night's cook changes its dish or its claims, and only they or the organizer hand it over or free it. The exception is that the organizer may edit a passed dish whose cook no longer lives there.
 - A new or raised claim is for portions that are cooked, still good and unclaimed.
 - Until its household is deleted, a night that has passed keeps its cook, its claims and exactly the portions that it ate. Its dish can be edited, but not called off or replaced. A new time zone can't bring its dinner back.
 - Unless it deletes the household, someone's leaving or removal changes no dish or claim of tonight or an earlier night, and so nothing that those dinners get. That it's the organizer who takes over tonight is only tested.

@@ -129,11 +129,12 @@ fn dinner_on(db: State, me: Housemate, day: Day) -> Dinner? {
 pub type NightAction = volunteer | assign | free | cook | correct
 
 type Timing = passed | open | too_far
-type Holder = nobody | me | someone_else
+type Holder = nobody | me | housemate | leaver
 
 // Gives the reason why an action is refused. The first row that matches wins.
 table night_rules(action: NightAction, timing: Timing, holder: Holder, is_organizer: Bool) -> Str? {
   :correct          | _        | :me     | _     => none
+  :correct | :passed | :leaver | true => none
   _                 | :passed  | _       | _     => "That night has passed."
   _                 | :too_far | :nobody | _     => "You can only plan up to a year ahead."
   :volunteer        | _        | :nobody | _     => none
@@ -145,7 +146,7 @@ table night_rules(action: NightAction, timing: Timing, holder: Holder, is_organi
   _                 | _        | _       | false => "That isn't your night, so ask the organizer."
 }
 
-fn night_refusal(me: Housemate, action: NightAction, nearby: Plan, day: Day, today: Day) -> Str? {
+fn night_refusal(db: State, me: Housemate, action: NightAction, nearby: Plan, day: Day, today: Day) -> Str? {
   timing: Timing = if day < today {
     :passed
   } else if day > today + max_days_ahead {
@@ -155,7 +156,9 @@ fn night_refusal(me: Housemate, action: NightAction, nearby: Plan, day: Day, tod
   }
 
   holder: Holder = match nearby.dinners.get(day) {
-    some(held) => if held.cook_id == me.id { :me } else { :someone_else }
+    some(held) if held.cook_id == me.id => :me
+    some(held) if db.lives_in(held.cook_id, me.household_id()) => :housemate
+    some(_) => :leaver
     none => :nobody
   }
 
@@ -163,26 +166,27 @@ fn night_refusal(me: Housemate, action: NightAction, nearby: Plan, day: Day, tod
 }
 
 // Who may do what, as NOTES.md words it. The claims below hold the table to this.
-spec fn is_allowed(me: Housemate, action: NightAction, cook_id: Text?, days_ahead: Int) -> Bool {
+spec fn is_allowed(db: State, me: Housemate, action: NightAction, cook_id: Text?, days_ahead: Int) -> Bool {
   is_mine = cook_id == me.id
   is_free = cook_id is none and 0 <= days_ahead <= 365
   may_hand_over = cook_id is not none and days_ahead >= 0 and (is_mine or me.is_organizer)
+  has_cook_left = cook_id is some(id) and not db.lives_in(id, me.household_id())
   match action {
     :volunteer => is_free
     :assign => may_hand_over or (is_free and me.is_organizer)
     :free => may_hand_over
     :cook => is_mine and days_ahead >= 0
-    :correct => is_mine
+    :correct => is_mine or (me.is_organizer and days_ahead < 0 and has_cook_left)
   }
 }
 
 // The page is sent this, so it offers only what the server would allow.
-pub fn night_actions(me: Housemate, nearby: Plan, day: Day, today: Day) -> List<NightAction> {
+pub fn night_actions(db: State, me: Housemate, nearby: Plan, day: Day, today: Day) -> List<NightAction> {
   claim every action: NightAction {
-    result.has(action) == is_allowed(me, action, nearby.dinners.get(day)?.cook_id, day - today)
+    result.has(action) == is_allowed(db, me, action, nearby.dinners.get(day)?.cook_id, day - today)
   }
 
-  NightAction.all.filter(action => night_refusal(me, action, nearby, day, today) is none)
+  NightAction.all.filter(action => night_refusal(db, me, action, nearby, day, today) is none)
 }
 
 // Returns the plan around `day`, if `me` may do `action` to that night.
@@ -192,17 +196,18 @@ pub fn plan_for(db: State, me: Housemate, action: NightAction, day: Day, now: Mo
     match action {
       :volunteer => cook_id is none
       :assign | :free => cook_id == me.id or me.is_organizer
-      :cook | :correct => cook_id == me.id
+      :cook => cook_id == me.id
+      :correct => cook_id is some(id) and (id == me.id or (me.is_organizer and not db.lives_in(id, me.household_id())))
     }
   }
 
-  claim succeeds == is_allowed(me, action, cook_id, day - household(db, me).today(now))
+  claim succeeds == is_allowed(db, me, action, cook_id, day - household(db, me).today(now))
 
   // Once a night has passed, all that anyone can do to it is correct its dish.
   claim if succeeds and day < household(db, me).today(now) { action == :correct }
 
   nearby = plan_around(db, me, day, day)
-  if night_refusal(me, action, nearby, day, household(db, me).today(now)) is some(reason) {
+  if night_refusal(db, me, action, nearby, day, household(db, me).today(now)) is some(reason) {
     fail calls.forbidden(reason)
   }
 

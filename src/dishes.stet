@@ -66,8 +66,8 @@ export mutation call_off(edit db: State, edit tx: Tx, seen: Seen<Night>) {
 }
 
 fn save(edit db: State, me: Housemate, plan: Plan, day: Day, dish: Dish?) {
-  mine = plan.dinners.get(day) else panic("a cook's night has a dinner")
-  db.put_dinner(me.household_id(), day, Dinner { ..mine, dish })
+  planned = plan.dinners.get(day) else panic("a cook's night has a dinner")
+  db.put_dinner(me.household_id(), day, Dinner { ..planned, dish })
 }
 
 fn describe_edit(day: Day, was: Details, now: Details) -> Text {

@@ -4,11 +4,11 @@ import ../share/dinner { DishName }
 import ../share/pot { KeepingDays, Portions }
 import ./claims { roast_week, taco_week }
 import ./households { founder }
+import ./housemates
 import ./invitations { three_housemates }
 import ./main { play }
 import ./nights { seen_night }
-import ./weeks { monday, open_night, wednesday, week_of }
-import ./housemates
+import ./weeks { monday, open_night, tuesday, wednesday, week_of }
 
 with scenarios
 
@@ -217,5 +217,38 @@ test "the organizer corrects a leaver's dish, and sees first whom that leaves sh
     expect cys_tab.is_visible("Bo cooked") and not cys_tab.is_visible("Save dish")
     expect cy.send(Server.news.latest())[0].headline
       == "Ann changed Tuesday's Tacos to 1 spare, good until Friday."
+  })
+}
+
+test "a dish is the organizer's to correct only while its cook lives elsewhere" {
+  play(() => {
+    (ann, bo, cy) = taco_week()
+    wait(48h)
+    expect resize(ann, tuesday, 1) fails e and e.kind is :forbidden
+
+    bo.send(Server.housemates.leave())
+    bo.send(Server.households.set_up("Bo's flat"))
+    expect resize(cy, tuesday, 1) fails e and e.kind is :forbidden
+    expect ann.send(Server.dishes.call_off(seen_night(ann, tuesday))) fails e
+      and e.kind is :forbidden
+    resize(ann, tuesday, 3)
+
+    bo.send(Server.housemates.leave())
+    bo.send(Server.invitations.accept(ann.send(Server.invitations.code())))
+    expect resize(ann, tuesday, 1) fails e and e.kind is :forbidden
+    resize(bo, tuesday, 1)
+  })
+}
+
+test "the organizer can't take back a leaver's portions that have been eaten" {
+  play(() => {
+    (ann, bo, _) = taco_week()
+    wait(48h)
+    bo.send(Server.housemates.leave())
+    wait(48h)
+    expect resize(ann, tuesday, 1) fails e
+      and e.message == "Thursday's dinner has already used those portions."
+    resize(ann, tuesday, 2)
+    expect dish_on(ann, tuesday).details.spare == 2
   })
 }

@@ -93,7 +93,7 @@ pub fn cooks_to_repeat(
   for day in monday..monday + 7 {
     cook_id = plan.dinners.get(day - 7)?.cook_id else continue
     if plan.dinners.has(day) or not db.lives_in(cook_id, me.household_id()) { continue }
-    if access.night_actions(me, plan, day, today).has(:assign) { cooks[day] = cook_id }
+    if access.night_actions(db, me, plan, day, today).has(:assign) { cooks[day] = cook_id }
   }
 
   cooks

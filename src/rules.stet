@@ -69,6 +69,7 @@ pub State is saved_state.Stored {
 
     by_cook = dinners.all_changes(before.dinners, ((id, day), _, _) => {
       may_change(before, tx.user_id, id, before.dinner(id, day), after.dinner(id, day))
+        or stands_in_for_cook(before, after, tx.user_id, id, day, tx.now)
     })
 
     kept_cooks =
@@ -207,6 +208,23 @@ fn may_change(before: State, user_id: Str, household_id: Str, was: Dinner?, now:
   if not before.organizes(user_id, household_id) { return false }
   changed = now else return true
   changed == Dinner { ..(was else Dinner { cook_id: "" }), cook_id: changed.cook_id }
+}
+
+// The organizer may correct a passed dish whose cook no longer lives here. `keeps_past` holds them
+// to the limits that its cook had.
+fn stands_in_for_cook(
+  before: State,
+  after: State,
+  user_id: Str,
+  household_id: Str,
+  day: Day,
+  now: Moment,
+) -> Bool {
+  cook_id = before.dinner(household_id, day)?.cook_id else return false
+  today = after.today(household_id, now) else return false
+  day < today
+    and before.organizes(user_id, household_id)
+    and not before.lives_in(cook_id, household_id)
 }
 
 fn State.today(self, household_id: Str, now: Moment) -> Day? {

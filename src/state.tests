@@ -174,6 +174,28 @@ test "a dinner is its cook's, though the organizer can say who that is" {
   expect allowed(db => db.put_dinner("elm", 0, Dinner { cook_id: "cy" })) == ["ann", "cy"]
 }
 
+test "the organizer corrects a dish only if it has passed, and its cook no longer lives here" {
+  var before = two_households()
+  cook_id = each("bo", "mal", "zed")
+  before.put_dinner("elm", 3, Dinner { cook_id, dish: stew })
+  less = Dinner { cook_id, dish: Dish { ..stew, details: Details { ..stew.details, spare: 1 } } }
+  (on_the_night, afterward) = (
+    allowed(3, before, db => db.put_dinner("elm", 3, less)),
+    allowed(4, before, db => db.put_dinner("elm", 3, less)),
+  )
+
+  if cook_id == "bo" {
+    expect on_the_night == ["bo"] and afterward == ["bo"]
+  } else {
+    expect on_the_night.is_empty() and afterward == ["ann"]
+  }
+
+  expect allowed(6, before, db => db.put_dinner("elm", 3, less)).is_empty()
+  for too_much in [Dinner { ..less, cook_id: "ann" }, Dinner { cook_id }] {
+    expect allowed(4, before, db => db.put_dinner("elm", 3, too_much)).is_empty()
+  }
+}
+
 test "a night that has passed keeps its cook" {
   expect allowed(db => db.put_dinner("elm", each(-1, -9), Dinner { cook_id: "cy" })).is_empty()
   expect allowed(db => db.dinners.remove(("elm", -1))).is_empty()

@@ -57,7 +57,7 @@ export query around(user: User, db: State, now: Now, date: time.Date?) -> Week? 
     cook_names: Map.of(nearby.dinners.values(), it => (it.cook_id, db.name_of(it.cook_id))),
     allowed: Map.of(
       days.run(monday, 7),
-      day => (day, access.night_actions(me, nearby, day, today)),
+      day => (day, access.night_actions(db, me, nearby, day, today)),
     ),
     may_repeat_cooks: nights.cooks_to_repeat(db, me, nearby, monday, today).size > 0,
   }

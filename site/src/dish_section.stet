@@ -1,4 +1,5 @@
-// A night's dish. Its cook gets a form, which shows what a change would do before it's saved.
+// A night's dish. Whoever may edit it gets a form, which shows what a change would do before it's
+// saved.
 import calls
 import drafts
 import editing { Draft }
