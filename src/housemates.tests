@@ -5,7 +5,7 @@ import ../share/dinner { Details, Dinner }
 import ./claims { roast_week, seen_offer, taco_week, use }
 import ./dishes { cook, dish_on }
 import ./households { Settings, founder }
-import ./invitations { three_housemates }
+import ./invitations { moved_in, three_housemates }
 import ./main { play }
 import ./nights { seen_night }
 import ./weeks { friday, monday, tuesday, wednesday, week_of }
@@ -193,5 +193,36 @@ test "the questions that confirm leaving and removing say what becomes of tonigh
     expect tab.is_visible(
       "If their dinner tonight has a dish or a claim, it will go to you, the organizer, with both. Otherwise it will be freed. Their later nights will be freed, and anyone who claimed from them will be short."
     )
+  })
+}
+
+// ## The last one to leave
+
+const deletion_warning = "You're the last one here, so its plan will be deleted."
+const now_last = "You're now the last one here, so leaving would delete the plan. You haven't left."
+
+test "someone who becomes the last one here while they're confirming is told, and asked afresh"
+    with test_tabs {
+  play(() => {
+    ann = founder("Ann")
+    bo = moved_in(ann, "Bo")
+    cook(bo, tuesday, "Tacos")
+    (tab, before) = (bo.open_tab("/household"), week_of(bo).plan)
+    tab.click("Leave this household")
+
+    // With a pause, Bo's page hears of each change before the next.
+    pause = each(0s, 5s)
+    ann.send(Server.housemates.make_organizer(id_of(bo)))
+    wait(pause)
+    ann.send(Server.housemates.leave())
+    wait(pause)
+    tab.click("Leave")
+    expect bo.send(Server.weeks.around(none))?.plan == before
+    expect tab.is_visible(now_last)
+
+    tab.click("Leave this household")
+    expect tab.is_visible(deletion_warning)
+    tab.click("Leave")
+    expect tab.is_visible("Set up our plan") and stored_rows("households").is_empty()
   })
 }
