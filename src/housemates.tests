@@ -226,3 +226,36 @@ test "someone who becomes the last one here while they're confirming is told, an
     expect tab.is_visible("Set up our plan") and stored_rows("households").is_empty()
   })
 }
+
+// Ann goes if she lives with Bo, and otherwise comes back as the organizer.
+fn come_or_go(ann: TestClient, bo: TestClient) {
+  if ann.send(Server.households.mine()) is none {
+    ann.send(Server.invitations.accept(bo.send(Server.invitations.code())))
+    bo.send(Server.housemates.make_organizer(id_of(ann)))
+  } else {
+    ann.send(Server.housemates.make_organizer(id_of(bo)))
+    ann.send(Server.housemates.leave())
+  }
+}
+
+test "leaving does what its question said or nothing, whoever comes and goes meanwhile"
+    with test_tabs {
+  play(() => {
+    ann = founder("Ann")
+    bo = moved_in(ann, "Bo")
+    tab = bo.open_tab("/household")
+    for _ in 0..each(0..3) { come_or_go(ann, bo) }
+    wait(5s)
+    tab.click("Leave this household")
+    was_warned = tab.is_visible(deletion_warning)
+
+    tab.set_network(each(:offline, :ok))
+    for _ in 0..each(0..3) { come_or_go(ann, bo) }
+    wait(5s)
+    is_alone = bo.send(Server.housemates.list()).size == 1
+    tab.set_network(:ok)
+    tab.click("Leave")
+    expect stored_rows("households").is_empty() == (was_warned and is_alone)
+    expect (bo.send(Server.households.mine()) is none) == (was_warned == is_alone)
+  })
+}
