@@ -14,6 +14,7 @@ Who may see and do what:
 - Only a night's cook, or the organizer, can hand it over or free it.
 - Only the organizer can see the link, change the household's settings, remove a housemate, or pass on their role.
 - A household's organizer always lives in it.
+- A household is only deleted by someone who was warned that it would be.
 
 Portions:
 - Two cooks can't both claim the last spare portion. A new claim never takes a portion from another dinner.
@@ -41,7 +42,7 @@ Portions:
 - The organizer corrects a leaver's passed dish with the same preview and limits that its cook had. The night keeps its cook, and the news names the organizer. If that cook rejoins, it's theirs alone again.
 - What's typed about a dish and not saved stays on that device, for that account, until it's saved or discarded. It's listed beside the week, and is back when its night is opened.
 - When someone leaves or is removed, their dinner tonight goes to the organizer if it has a dish or a claim, with both, whatever the hour. Otherwise it's freed, as their later nights are. The household gets a new link.
-- When the last person leaves, the household is deleted.
+- When the last person leaves, the household is deleted. If someone becomes the last while they're confirming, or stops being the last, that press changes nothing and tells them why.
 - A household's latest 20 changes are listed for everyone in it, and older ones are forgotten.
 - The news doesn't say that a lowered claim ended a shortage.
 - The organizer can give a week's free nights to whoever had them the week before.

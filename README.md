@@ -26,6 +26,7 @@ It needs Node 22.15 or later, and no settings. `stet run` prints the sign-up cod
 **What the server allows and sends.**
 - The check on taking, handing over, freeing, cooking or correcting a night passes exactly when NOTES.md says. On a night that has passed, it passes only for a correction: its cook's, or the organizer's if that cook no longer lives there. That each mutation names the right action is only tested.
 - A night only counts as unchanged since it was shown if its dinner is the same, and so is what each later dinner gets from it. That handing over, freeing and calling off check this is only tested.
+- Leaving deletes the household exactly when the call says that the user agreed to that. That the page passes on the warning that it showed is only tested.
 - A week has the saved dinners of the user's own household, for 14 days on either side, and no other household's.
 - A cook's alerts name only their own dinners from today on, and of those in the next 365 days, exactly the short ones. The number in each is only tested.
 

@@ -233,7 +233,7 @@ test "a dish is the organizer's to correct only while its cook lives elsewhere" 
       and e.kind is :forbidden
     resize(ann, tuesday, 3)
 
-    bo.send(Server.housemates.leave())
+    bo.send(Server.housemates.leave(deletes_plan: true))
     bo.send(Server.invitations.accept(ann.send(Server.invitations.code())))
     expect resize(ann, tuesday, 1) fails e and e.kind is :forbidden
     resize(bo, tuesday, 1)

@@ -41,11 +41,31 @@ export mutation remove(edit db: State, edit tx: Tx, id: Text) {
   move_out(edit db, edit tx, me, id)
 }
 
-export mutation leave(edit db: State, edit tx: Tx) {
+// `deletes_plan` is whether the user was warned of that, and agreed to it.
+export mutation leave(edit db: State, edit tx: Tx, deletes_plan: Bool = false) {
+  claim if succeeds {
+    (old db).homes.row(tx.user_id) is some(home)
+      and if deletes_plan {
+        not db.households.has(home.household_id)
+      } else {
+        identical(db.households, (old db).households)
+      }
+  }
+
   me = access.housemate(db, tx.user_id)
   if me.is_organizer and db.housemate_count(me.household_id()) == 1 {
+    if not deletes_plan {
+      fail calls.invalid(
+        "You're now the last one here, so leaving would delete the plan. You haven't left."
+      )
+    }
+
     delete_household(edit db, me)
   } else {
+    if deletes_plan {
+      fail calls.invalid("You're no longer the last one here, so the plan stays. You haven't left.")
+    }
+
     move_out(edit db, edit tx, me, me.id)
   }
 }

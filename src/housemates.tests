@@ -79,6 +79,7 @@ test "an organizer passes on their role before they leave" with test_tabs {
     }
 
     tab = ann.open_tab("/household")
+    expect not tab.is_visible("Leave this household")
     tab.click("Options for Bo")
     tab.click("Make organizer")
     tab.click("Hand over")
@@ -116,7 +117,7 @@ test "a household is deleted when its last person leaves" {
     ann = founder("Ann")
     cook(ann, monday, "Ann's house special")
     expect stored_rows().any(row => row.value.contains("Ann's house"))
-    ann.send(Server.housemates.leave())
+    ann.send(Server.housemates.leave(deletes_plan: true))
     expect not stored_rows().any(row => row.value.contains("Ann's house"))
   })
 }
@@ -210,12 +211,14 @@ test "someone who becomes the last one here while they're confirming is told, an
     (tab, before) = (bo.open_tab("/household"), week_of(bo).plan)
     tab.click("Leave this household")
 
-    // With a pause, Bo's page hears of each change before the next.
+    // Bo's page hears of the changes one at a time, together, or not before he presses.
+    tab.set_network(each(:ok, :offline))
     pause = each(0s, 5s)
     ann.send(Server.housemates.make_organizer(id_of(bo)))
     wait(pause)
     ann.send(Server.housemates.leave())
     wait(pause)
+    tab.set_network(:ok)
     tab.click("Leave")
     expect bo.send(Server.weeks.around(none))?.plan == before
     expect tab.is_visible(now_last)
@@ -257,5 +260,6 @@ test "leaving does what its question said or nothing, whoever comes and goes mea
     tab.click("Leave")
     expect stored_rows("households").is_empty() == (was_warned and is_alone)
     expect (bo.send(Server.households.mine()) is none) == (was_warned == is_alone)
+    expect tab.screen().contains("You haven't left.") == (was_warned != is_alone)
   })
 }

@@ -281,7 +281,7 @@ fn Accounts.send(self, house: House, step: Step) {
     :repeat_cooks(is_last) => _ = actor.send(Server.nights.repeat_cooks(date(monday(is_last))))
     :move_out(person, true) => actor.send(Server.housemates.remove(@ids[Int(person)]))
     :move_out(_, false) => {
-      actor.send(Server.housemates.leave())
+      actor.send(Server.housemates.leave(deletes_plan: house.residents.size == 1))
       if house.residents.size == 1 { actor.send(Server.households.set_up("Another house")) }
     }
     :move_in(_) => actor.send(Server.invitations.accept(host.send(Server.invitations.code())))

@@ -16,6 +16,7 @@ view HouseholdScreen() at "/household" in Shell {
   live people = await Server.housemates.list()
   live household = await Server.households.mine()
   live is_organizer = @people.any(person => person.is_me and person.is_organizer)
+  live must_hand_over = @is_organizer and @people.size > 1
 
   <title>"Household"</title>
   <main class="flow narrow">
@@ -29,13 +30,11 @@ view HouseholdScreen() at "/household" in Shell {
       <InvitationCard/>
       <SettingsForm settings={settings}/>
     }
-    if @is_organizer and @people.size > 1 {
-      <p class="muted">"Moving out? Make someone else the organizer first."</p>
-    } else {
-      <div>
-        <button on.click={await leave(is_last: @people.size == 1)}>"Leave this household"</button>
-      </div>
-    }
+    // The button stays while it's hidden, since a question that it had opened would go with it.
+    <div>
+      if @must_hand_over { <p class="muted">"Moving out? Make someone else the organizer first."</p> }
+      <button hidden={@must_hand_over} on.click={await leave(is_last: @people.size == 1)}>"Leave this household"</button>
+    </div>
   </main>
 }
 
@@ -52,7 +51,7 @@ fn leave(is_last: Bool) {
     accept: "Leave",
     is_destructive: true,
   ) {
-    await Server.housemates.leave()
+    await Server.housemates.leave(deletes_plan: is_last)
     router.replace("/")
   }
 }
