@@ -1,9 +1,10 @@
 import test_tabs { css }
-import server/scenarios
-import ./claims { roast_week }
-import ./dishes { resize }
+import server/scenarios { wait }
+import ./claims { roast_week, taco_week, use }
+import ./dishes { cook, resize }
+import ./housemates
 import ./main { play }
-import ./weeks { monday }
+import ./weeks { monday, thursday, wednesday }
 
 with scenarios
 
@@ -30,5 +31,22 @@ test "only the latest 20 changes are kept" {
     for spare in 0..=24 { resize(ann, monday, spare) }
     items = ann.send(Server.news.latest())
     expect items.size == 20 and items[19].headline.contains("to 5 spare")
+  })
+}
+
+test "the news says whom a leaver left short" with test_tabs {
+  play(() => {
+    (ann, bo, cy) = taco_week()
+    cook(bo, wednesday, "Pie", spare: 2)
+    use(cy, wednesday, thursday, 2)
+    wait(24h)
+    bo.send(Server.housemates.leave())
+
+    tab = ann.open_tab("/")
+    expect tab.count(css(".night.free[data-date='{wednesday}']")) == 1
+    expect tab.texts(css(".news li:first-child :is(.headline, .badge)")) == [
+      "Bo moved out, which gave Tuesday 2 March to Ann and freed their later nights.",
+      "Thursday 4 March is now 2 short",
+    ]
   })
 }
