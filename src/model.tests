@@ -12,6 +12,7 @@ import ./nights { seen_night }
 import ./weeks { march, week_of }
 import ./dishes
 import ./households
+import ./news
 
 // The nights run from Friday 5 March to Sunday 21 March, so they're in three weeks.
 const night_count = 17
@@ -302,6 +303,7 @@ fn Accounts.play_step(self, edit house: House, step: Step) {
   verdict = house.apply(step)
   if verdict == :done {
     @send(before, step)
+    if house.residents.size < before.residents.size { @expect_news_of_leaving(before, house) }
   } else {
     expect @send(before, step) fails e and e.kind.name == verdict.name
   }
@@ -344,6 +346,20 @@ fn Accounts.expect_same_alerts(self, house: House) {
     alerts = @clients[Int(person)].send(Server.weeks.my_short_dinners())
     expect alerts.map(it => (night_of(it.day), it.short_by)) == expected
   }
+}
+
+// A night that was freed has no claims, so it isn't missing anything.
+fn Accounts.expect_news_of_leaving(self, before: House, after: House) {
+  weekdays = ["Friday", "Saturday", "Sunday", "Monday", "Tuesday", "Wednesday", "Thursday"]
+  var expected = List<Text>()
+  for night in 0..night_count {
+    count = missing(after.arrows(), night)
+    if count > missing(before.arrows(), night) {
+      expected.push("{weekdays[night % 7]} {date(night).day} March is now {count} short")
+    }
+  }
+
+  expect @clients[Int(after.organizer)].send(Server.news.latest())[0].consequences == expected
 }
 
 // Starting with rival claims gives the generated steps something to upset.
