@@ -2,7 +2,6 @@
 
 ## Open questions
 - **May two housemates have the same name?** Today they may, and nothing tells them apart, so the organizer could remove the wrong one. Refusing that would need a way to change one's name.
-- **Should the news always say who is left short?** It does for an edit, a call-off or a freed night, but not when someone leaves. The week and the alerts always show it.
 
 ## Rules that always hold
 Who may see and do what:
@@ -44,6 +43,7 @@ Portions:
 - When someone leaves or is removed, their dinner tonight goes to the organizer if it has a dish or a claim, with both, whatever the hour. Otherwise it's freed, as their later nights are. The household gets a new link.
 - When the last person leaves, the household is deleted. If someone becomes the last while they're confirming, or stops being the last, that press changes nothing and tells them why.
 - A household's latest 20 changes are listed for everyone in it, and older ones are forgotten.
+- The news of a leaving lists each dinner that's now shorter, once and earliest first, with its date and all that it's now short by. It leaves out the nights that were freed, and any dinner that got back as much from those as it lost.
 - The news doesn't say that a lowered claim ended a shortage.
 - The organizer can give a week's free nights to whoever had them the week before.
 - A week's totals count all that's drawn in it, so portions that cross from one week to the next are counted in both.

@@ -51,7 +51,7 @@ The store refuses a change that breaks one of these, but they aren't proved.
 
 ## What's only tested
 - All that the page makes of those lists, including the arrows and the totals, and that a preview is the week that saving leaves.
-- That the whole server agrees with a plain model about what's refused, who cooks, and every arrow and alert (src/model.tests). In three generated weeks, three cooks claim, edit, hand over, leave and rejoin, while days pass and the server restarts.
+- That the whole server agrees with a plain model about what's refused, who cooks, whom the news says a leaver left short, and every arrow and alert (src/model.tests). In three generated weeks, three cooks claim, edit, hand over, leave and rejoin, while days pass and the server restarts.
 - That no generated request breaks a rule or panics.
 - That nothing else gives away one household's data to another, even in a refusal, and that visitors and ordinary housemates are refused what isn't theirs. The compiler also limits which functions can open a household's rows, but not whose id they're given.
 - That someone who has left can no longer act. The access test notes that it has no ids for its leavers to try, so a scene in src/housemates.tests sends their old calls.

@@ -76,7 +76,8 @@ fn move_out(edit db: State, edit tx: Tx, me: Housemate, leaver_id: Str) {
   }
 
   today = access.household(db, me).today(tx.now)
-  plan = access.plan_around(db, me, today, today + access.max_days_ahead)
+  last_day = today + access.max_days_ahead
+  plan = access.plan_around(db, me, today, last_day)
   prove db.saved_today(me.household_id(), tx.now) == today
   heir_id = give_up_nights(edit db, me, plan, leaver_id, today)
   db.remove_home(leaver_id)
@@ -87,7 +88,8 @@ fn move_out(edit db: State, edit tx: Tx, me: Housemate, leaver_id: Str) {
     none => "freed their nights"
   }
 
-  news.report(edit db, edit tx, me, "{deed}, which {outcome}")
+  shortages = news.left_short(plan, access.plan_around(db, me, today, last_day))
+  news.report(edit db, edit tx, me, "{deed}, which {outcome}", consequences: shortages)
 
   // Otherwise they could let themselves back in, with the link that they joined by.
   invitations.renew(edit db, edit tx, me)

@@ -49,6 +49,15 @@ pub fn report_change(
   report(edit db, edit tx, me, deed, consequences: effects.map(describe))
 }
 
+// Names each dinner that's shorter than it was, from the earliest on. They may be months apart, so
+// each has its date.
+pub fn left_short(before: Plan, after: Plan) -> List<Text> {
+  after.dinners.keys()
+    .sorted()
+    .filter(day => after.short_by(day) > before.short_by(day))
+    .map(day => Text("{days.in_full(day)} is now {after.short_by(day)} short"))
+}
+
 fn describe(effect: Effect) -> Text {
   if effect.is_short == 0 { return "{days.weekday(effect.day)} is no longer short" }
   "{days.weekday(effect.day)} is now {effect.is_short} short"

@@ -2,9 +2,11 @@ import test_tabs { css }
 import server/scenarios { wait }
 import ./claims { roast_week, taco_week, use }
 import ./dishes { cook, resize }
-import ./housemates
+import ./households { move_to }
+import ./housemates { id_of }
+import ./invitations { three_housemates }
 import ./main { play }
-import ./weeks { monday, thursday, wednesday }
+import ./weeks { friday, march, monday, sunday, thursday, tuesday, wednesday }
 
 with scenarios
 
@@ -47,6 +49,37 @@ test "the news says whom a leaver left short" with test_tabs {
     expect tab.texts(css(".news li:first-child :is(.headline, .badge)")) == [
       "Bo moved out, which gave Tuesday 2 March to Ann and freed their later nights.",
       "Thursday 4 March is now 2 short",
+    ]
+  })
+}
+
+test "a leaving lists each shorter dinner once, in order, with all that it's short by" {
+  play(() => {
+    (ann, bo, cy) = three_housemates()
+    (eve, last_night) = (days.date(monday.day_number() + 364), days.date(monday.day_number() + 365))
+    for date in [last_night, monday, friday, march(6), sunday] {
+      cook(cy, date, "Stew", spare: 6, keeps: 7)
+    }
+
+    for date in [eve, tuesday, wednesday] { cook(bo, date, "Pie", spare: 6, keeps: 7) }
+    use(cy, eve, last_night, 5)
+
+    // Friday loses two dishes. Wednesday loses one too, but is freed.
+    for (from, portions) in [(tuesday, 1), (wednesday, 2)] { use(cy, from, friday, portions) }
+    use(bo, tuesday, wednesday, 1)
+
+    // Saturday and Sunday are each 1 short already, and only Sunday loses more.
+    for date in [march(6), sunday] { use(cy, friday, date, 1) }
+    resize(cy, friday, 0)
+    use(cy, tuesday, sunday, 1)
+
+    // This puts the last night over a year away.
+    move_to(ann, "Pacific/Honolulu")
+    ann.send(Server.housemates.remove(id_of(bo)))
+    expect ann.send(Server.news.latest())[0].consequences == [
+      "Friday 5 March is now 3 short",
+      "Sunday 7 March is now 2 short",
+      "Tuesday 29 February is now 5 short",
     ]
   })
 }
