@@ -17,6 +17,10 @@ pub fn id_of(client: TestClient) -> Text {
     else panic("not listed")
 }
 
+pub fn names_at_home(client: TestClient) -> List<Text> {
+  client.send(Server.housemates.list()).map(person => person.name)
+}
+
 test "a housemate who is removed loses the plan, and can't use their old link" with test_tabs {
   play(() => {
     (ann, bo, _) = three_housemates()

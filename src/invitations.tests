@@ -1,7 +1,9 @@
+import tasks
 import test_tabs { css, open_tab }
 import server/scenarios { TestClient }
-import ./account { join_by_form, joined }
+import ./account { join_by_form, joined, joined_as }
 import ./households { founder }
+import ./housemates { names_at_home }
 import ./main { play }
 
 with scenarios
@@ -56,5 +58,22 @@ test "nobody joins a second household, or a full one" {
     expect founder("Mal").send(accepting) fails e and e.message.contains("already in a household")
     for number in 2..=20 { _ = moved_in(ann, "lodger{number}") }
     expect joined("Zed").send(accepting) fails e and e.message == "That household is full."
+  })
+}
+
+// ## Names
+
+test "two people of one name accept a link at once, and just one joins" {
+  play(() => {
+    simulate(only: [], () => {
+      ann = founder("Ann")
+      accepting = Server.invitations.accept(ann.send(Server.invitations.code()))
+      sams = ["sam1", "sam2"].map(mailbox => joined_as("Sam", mailbox))
+
+      replies = tasks.map_index(2, i => sams[i].post_call(accepting))
+      expect names_at_home(ann) == ["Ann", "Sam"]
+      expect replies.count(reply => reply.status() == 200) == 1
+      expect replies.count(reply => reply.contains("already has that name. Choose another.")) == 1
+    })
   })
 }
