@@ -14,6 +14,20 @@ pub State is saved_state.Stored {
     kept_names = tx.keeps_rule("nobody can set someone else's name", is_own_name)
     proved require kept_names
 
+    // These aren't invariants, since a household may have been saved with two names alike.
+    is_new_name_free = names.all_changes(before.names, (id, _, _) => not after.has_namesake(id))
+    kept_renaming = tx.keeps_rule("nobody takes a housemate's name", is_new_name_free)
+    proved require kept_renaming
+
+    is_newcomer_distinct = homes.all_changes(before.homes, (id, old_home, new_home) => {
+      household_id = new_home?.household_id else return true
+      is_joining = old_home?.household_id != household_id and before.households.has(household_id)
+      not (is_joining and after.has_namesake(id))
+    })
+
+    kept_joining = tx.keeps_rule("nobody joins under a housemate's name", is_newcomer_distinct)
+    proved require kept_joining
+
     by_organizer = households.all_changes(before.households, (id, old_row, _) => {
       old_row is none or before.organizes(tx.user_id, id)
     })
@@ -175,6 +189,14 @@ fn may_enter(before: State, after: State, user_id: Str, household_id: Str) -> Bo
   if not before.households.has(household_id) { return after.organizes(user_id, household_id) }
   shown = after.entry_codes.get(user_id) else return false
   shown.read(private_rows.read_as(user_id)) is some(code) and before.link(household_id) == code
+}
+
+fn State.has_namesake(self, user_id: Str) -> Bool {
+  home = @homes.get(user_id) else return false
+  @homes.all_with_key(it => it.household, home.household_id).keys().any(other_id => {
+    other_id != user_id
+      and unicode.name_key(@name_of(other_id)) == unicode.name_key(@name_of(user_id))
+  })
 }
 
 fn State.link(self, household_id: Str) -> Text? {

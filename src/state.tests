@@ -18,6 +18,7 @@ fn two_households() -> State {
     db.invitations.put(id, Private(id, Text("{id} code")))
   }
 
+  for id in ["ann", "bo", "cy", "mal", "zed"] { db.names.put(id, id) }
   db.homes.put("ann", organizer)
   db.homes.put("bo", housemate)
   db.homes.put("cy", housemate)
@@ -63,6 +64,35 @@ fn move_out(edit db: State, user_id: Str) {
 
 test "nobody can set someone else's name" {
   expect allowed(db => db.names.put("bo", "Bob")) == ["bo"]
+}
+
+test "nobody takes a housemate's name" {
+  expect allowed(db => db.names.put("cy", " BO ")).is_empty()
+  expect allowed(db => db.names.put("cy", each("CY", "mal", "zed"))) == ["cy"]
+}
+
+test "nobody joins under a housemate's name" {
+  var before = two_households()
+  before.names.put("zed", "Bo ")
+  expect allowed(0, before, db => move_in(edit db, "zed", "elm code")).is_empty()
+  expect ["zed"] == allowed(0, before, db => {
+    move_in(edit db, "zed", "elm code")
+    db.names.put("zed", "Bo K")
+  })
+}
+
+test "a household that was saved with two names alike goes on working" {
+  var before = two_households()
+  for id in ["bo", "cy"] { before.names.put(id, "Sam") }
+  sam = each("bo", "cy")
+  expect allowed(0, before, db => db.names.put(sam, "Sam K")) == [sam]
+  expect allowed(0, before, db => db.put_dinner("elm", 0, Dinner { cook_id: sam })) == ["ann", sam]
+  expect allowed(0, before, db => move_in(edit db, "zed", "elm code")) == ["zed"]
+  expect allowed(6, before, db => move_out(edit db, sam)) == ["ann", sam]
+  expect ["ann"] == allowed(0, before, db => {
+    db.homes.put("ann", housemate)
+    db.homes.put(sam, organizer)
+  })
 }
 
 test "only its organizer can change a household" {
