@@ -1,18 +1,19 @@
 # Notes
 
 ## Open questions
-- **May two housemates have the same name?** Today they may, and nothing tells them apart, so the organizer could remove the wrong one. Refusing that would need a way to change one's name.
+- **Should names that only look alike count as the same?** We ignore just capitals, spaces at either end, and how an accent was typed. So "Bo K" with two spaces in it, or with an invisible character, is another name, though the page draws it the same. The alternative is to ignore those too.
 
 ## Rules that always hold
 Who may see and do what:
 - A visitor can only create an account, sign in, or reset a password.
 - Someone with no household can set one up, and is then its organizer, or can join one by its current link. There's no other way in, and a link ends when someone leaves.
-- Only a household's own housemates can see or change anything in it. Whoever holds its link can see its name.
+- Only a household's own housemates can see or change anything in it. Whoever holds its link can see its name, and if they could otherwise join, whether their own is taken there.
 - A housemate can take a free night. Only the organizer can give a free night to someone else. A night only goes to someone who lives there.
 - Only a night's cook can change its dish or its claims, except that the organizer may correct a passed dish whose cook no longer lives here.
 - Only a night's cook, or the organizer, can hand it over or free it.
 - Only the organizer can see the link, change the household's settings, remove a housemate, or pass on their role.
 - A household's organizer always lives in it.
+- No joining or renaming gives two housemates the same name, ignoring capitals and spaces at either end.
 - A household is only deleted by someone who was warned that it would be.
 
 Portions:
@@ -26,6 +27,7 @@ Portions:
 
 ## Other rules
 - A person lives in one household at a time, and a household has up to 20 people.
+- Someone whose name is taken is asked for another on the invitation's page, and joins under that. It becomes their account's name.
 - A night has one dinner and one cook. Weeks run from Monday to Sunday, and portions carry over from one to the next.
 - A night has passed at midnight in the household's time zone. Nights can be taken up to 365 days ahead.
 - A night may reopen if the server's clock is set back.

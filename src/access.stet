@@ -1,6 +1,7 @@
 // Who may see and do what. A household's rows are private, so queries and mutations get them from
 // these functions, and don't test the user themselves.
 import calls
+import unicode
 import server/private_rows { Reader }
 import ../share/days { Day }
 import ../share/dinner { Dinner }
@@ -87,7 +88,7 @@ pub fn invitation_code(db: State, me: Housemate) -> Text {
   stored.read(me.reader) else panic("a household owns its link")
 }
 
-// All that the holder of a link may learn.
+// All that the holder of a link may learn, apart from whether their name is taken there.
 pub data Invitation { household_id: Text, household_name: Text }
 
 pub fn invitation(db: State, code: Str) -> Invitation? {
@@ -95,6 +96,13 @@ pub fn invitation(db: State, code: Str) -> Invitation? {
   stored = try db.households.get(household_id)
   household_name = (try stored.read(private_rows.read_as(household_id))).name
   Invitation { household_id, household_name }
+}
+
+// Whether anyone but this user has that name in the household.
+pub fn is_name_taken(db: State, household_id: Str, user_id: Str, name: Str) -> Bool {
+  wanted = unicode.name_key(name)
+  ids = db.homes.all_with_key(it => it.household, household_id).keys()
+  ids.any(id => id != user_id and unicode.name_key(db.name_of(id)) == wanted)
 }
 
 // ## The plan

@@ -32,7 +32,8 @@ const for_visitors = paths(["session", "sign_out", "account/join", "account/sign
 
 const for_newcomers = paths([
   "account/*", "households/mine", "households/set_up", "households/zones", "invitations/accept",
-  "invitations/household_name", "weeks/around", "weeks/my_short_dinners",
+  "invitations/household_name", "invitations/needs_another_name",
+  "weeks/around", "weeks/my_short_dinners",
 ])
 
 const for_housemates = paths([

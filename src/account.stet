@@ -1,11 +1,25 @@
 // Joining, signing in, and a user's own account.
+import calls
 import server/backend { Password, Session, User }
+import ./access
 import ./account_mail
 import ./state { database, State }
 
 pub type UserName = state.UserName
 
 export query my_name(user: User, db: State) -> Text { db.name_of(user.id) }
+
+pub fn set_name(edit db: State, user_id: Str, name: UserName) {
+  if db.homes.get(user_id) is some(home)
+      and access.is_name_taken(db, home.household_id, user_id, name) {
+    fail calls.invalid(
+      "Someone in this household already has that name. Choose another.",
+      field: "name",
+    )
+  }
+
+  db.names.put(user_id, name)
+}
 
 // The page calls this twice: the first call mails a code, and the second brings it. Without that, a
 // stranger could take someone's address. The function that's passed last runs in the transaction
@@ -21,6 +35,7 @@ export mutation join(
 
   account_mail.check_can_send()
   backend.sign_up_with_code(edit session, email, password, code, database, (draft, user) => {
+    if draft.state.homes.has(user.id) { panic("a new user has no housemate to share a name with") }
     draft.state.names.insert(user.id, name)
   })
 }

@@ -3,6 +3,7 @@ import calls
 import server/backend { Tx, User }
 import server/private_rows { Private }
 import ./access { Housemate }
+import ./account { UserName }
 import ./news
 import ./state { Home, State }
 
@@ -17,7 +18,16 @@ export query household_name(_user: User, db: State, code: Text) -> Text? {
   access.invitation(db, code)?.household_name
 }
 
-export mutation accept(edit db: State, edit tx: Tx, code: Text) {
+// Only someone who could otherwise join is told that their name is taken.
+export query needs_another_name(user: User, db: State, code: Text) -> Bool {
+  household_id = access.invitation(db, code)?.household_id else return false
+  not db.homes.has(user.id)
+    and db.housemate_count(household_id) < max_housemates
+    and access.is_name_taken(db, household_id, user.id, db.name_of(user.id))
+}
+
+// With a `name`, the user changes theirs to that as they join.
+export mutation accept(edit db: State, edit tx: Tx, code: Text, name: UserName? = none) {
   invitation = access.invitation(db, code)
     else fail calls.not_found("That link no longer works. Ask your housemates for a new one.")
   access.check_has_no_household(db, tx.user_id)
@@ -27,6 +37,8 @@ export mutation accept(edit db: State, edit tx: Tx, code: Text) {
 
   db.homes.insert(tx.user_id, Home { household_id: invitation.household_id, is_organizer: false })
   db.entry_codes.put(tx.user_id, Private(tx.user_id, code))
+  own_name = name else db.name_of(tx.user_id)
+  account.set_name(edit db, tx.user_id, own_name)
   me = access.housemate(db, tx.user_id)
   news.report(edit db, edit tx, me, "joined")
 }

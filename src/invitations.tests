@@ -77,3 +77,55 @@ test "two people of one name accept a link at once, and just one joins" {
     })
   })
 }
+
+const asking_for_name = "Someone there has the same name as you, so choose another."
+
+test "someone whose name is taken is asked for another, and joins under that" with test_tabs {
+  play(() => {
+    ann = three_housemates().0
+    tab = joined_as("bo", "bo2").open_tab("/join#{ann.send(Server.invitations.code())}")
+    expect tab.is_visible(asking_for_name)
+    tab.type("Your name", " CY ")
+    tab.click("Join Ann's house")
+    expect tab.is_visible("Someone in this household already has that name. Choose another.")
+    expect tab.texts(css(".account .wide-only")) == ["bo"]
+
+    tab.type("Your name", "Bo K")
+    tab.click("Join Ann's house")
+    expect tab.address() == "/" and tab.is_visible("Bo K joined.")
+    expect names_at_home(ann) == ["Ann", "Bo", "Bo K", "Cy"]
+  })
+}
+
+test "someone whose name is taken while the invitation is open is asked for another"
+    with test_tabs {
+  play(() => {
+    ann = founder("Ann")
+    tab = joined_as("Sam", "sam2").open_tab("/join#{ann.send(Server.invitations.code())}")
+    expect not tab.is_visible("Your name")
+    tab.set_network(:offline)
+    _ = moved_in(ann, "Sam")
+    tab.set_network(:ok)
+    tab.click("Join Ann's house")
+    expect tab.is_visible(asking_for_name)
+    tab.type("Your name", "Sam B")
+    tab.click("Join Ann's house")
+    expect names_at_home(ann) == ["Ann", "Sam", "Sam B"]
+  })
+}
+
+test "someone who couldn't join anyway isn't told that their name is taken" {
+  play(() => {
+    (ann, other) = (founder("Ann"), joined_as("Ann", "ann2"))
+    link = ann.send(Server.invitations.code())
+    expect other.send(Server.invitations.needs_another_name(link))
+    match each("old link", "housed", "full") {
+      "old link" => ann.send(Server.invitations.replace_link())
+      "housed" => other.send(Server.households.set_up("Oak"))
+      else => for number in 2..=20 { _ = moved_in(ann, "lodger{number}") }
+    }
+
+    expect not other.send(Server.invitations.needs_another_name(link))
+    expect other.send(Server.invitations.accept(link)) fails e and e.field is none
+  })
+}

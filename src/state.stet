@@ -74,7 +74,7 @@ pub const store_options: saved_state.Options = saved_state.Options {
   members: members.Options { token_transport: :cookie, names: :confirmed_emails },
 }
 
-pub fn State.name_of(self, user_id: Str) -> Text { @names.get(user_id) else "Someone" }
+pub fn State.name_of(self, user_id: Str) -> UserName { @names.get(user_id) else "Someone" }
 
 pub fn State.lives_in(self, user_id: Str, household_id: Str) -> Bool {
   @homes.get(user_id) is some(home) and home.household_id == household_id

@@ -5,7 +5,7 @@ import router
 import widgets/dialog
 import widgets/toasts
 import ../../src/invitations
-import ./layout { Shell }
+import ./layout { Field, Shell }
 
 pub view InvitationCard() {
   var origin = ""
@@ -63,19 +63,23 @@ view JoinScreen() at "/join" in Shell {
 }
 
 view Offer(name: Str) {
-  <div class="card stack">
+  live needs_another_name = Server.invitations.needs_another_name(router.fragment())
+
+  <form
+    class="card"
+    on.submit={
+      await Server.invitations.accept(router.fragment(), form)
+      router.replace("/")
+    }
+  >
     <hgroup>
       <h1>"There's a seat for you"</h1>
       <p>"You're invited to share the dinner plan at {name}."</p>
     </hgroup>
-    <button
-      class="primary"
-      on.click={
-        await Server.invitations.accept(router.fragment())
-        router.replace("/")
-      }
-    >
-      "Join {name}"
-    </button>
-  </div>
+    if @needs_another_name == true {
+      <p role="status">"Someone there has the same name as you, so choose another."</p>
+      <Field label="Your name" name="name" required/>
+    }
+    <button class="primary">"Join {name}"</button>
+  </form>
 }
