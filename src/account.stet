@@ -1,13 +1,19 @@
 // Joining, signing in, and a user's own account.
-import calls
-import server/backend { Password, Session, User }
+import calls { Edit }
+import server/backend { Password, Session, Tx, User }
 import ./access
 import ./account_mail
 import ./state { database, State }
 
 pub type UserName = state.UserName
 
-export query my_name(user: User, db: State) -> Text { db.name_of(user.id) }
+export query my_name(user: User, db: State) -> UserName { db.name_of(user.id) }
+
+export mutation rename(edit db: State, edit tx: Tx, name: Edit<UserName>) -> UserName {
+  chosen = name.over(db.name_of(tx.user_id))
+  set_name(edit db, tx.user_id, chosen)
+  chosen
+}
 
 pub fn set_name(edit db: State, user_id: Str, name: UserName) {
   if db.homes.get(user_id) is some(home)

@@ -1,9 +1,14 @@
 // Scenes get their users from `joined`.
-import test_tabs { BrowserTab, open_tab }
+import tasks
+import test_tabs { BrowserTab, css, open_tab }
 import server/scenarios {
   Checkpoint, Reply, TestClient, anonymous, as_user, becomes_true, checkpoint, last_as_reply,
 }
+import ./households { founder }
+import ./housemates { names_at_home }
+import ./invitations { three_housemates }
 import ./main { play }
+import ./news
 
 // `Server.FILE.NAME(…)` makes the call that the page would. A client's `send` sends it and returns
 // the result, or fails as it would on the page. `post_call` returns the whole reply.
@@ -46,6 +51,10 @@ pub fn sign_in_by_form(tab: BrowserTab, name: Str, password: Str) {
   tab.click("Sign in")
 }
 
+pub fn rename_to(client: TestClient, name: UserName) {
+  _ = client.send(Server.account.rename(Edit.of(client.send(Server.account.my_name()), name)))
+}
+
 test "signing in takes the right password, which its owner can change" with scenarios, test_tabs {
   play(() => {
     (_, tab) = (joined("ann"), open_tab("/"))
@@ -66,5 +75,64 @@ test "nobody joins without the code that was mailed to their address" with scena
     _ = post_join("Ann", "ann", none)
     expect post_join("Bo", "bo", mailed_code("ann", since)).contains("That code is wrong")
     expect anonymous().send(Server.account.sign_in("bo@example.com", "a-password")) fails _
+  })
+}
+
+test "a housemate changes their name, though not to another's, and old news keeps its words"
+    with scenarios, test_tabs {
+  play(() => {
+    (ann, bo, cy) = three_housemates()
+    rename_to(bo, "Bo K")
+    tab = cy.open_tab("/account")
+    tab.type("Your name", " BO K ")
+    tab.click("Change name")
+    expect tab.is_visible("Someone in this household already has that name. Choose another.")
+    expect names_at_home(ann) == ["Ann", "Bo K", "Cy"]
+
+    tab.type("Your name", "CY")
+    tab.click("Change name")
+    expect tab.texts(css(".account .wide-only")) == ["CY"]
+    expect names_at_home(ann) == ["Ann", "Bo K", "CY"]
+    expect ann.send(Server.news.latest()).map(item => item.headline) == ["Cy joined.", "Bo joined."]
+  })
+}
+
+test "capitals and outer spaces don't count in any alphabet, but accents do" with scenarios {
+  play(() => {
+    (_, bo, cy) = three_housemates()
+    rename_to(bo, "Zoë")
+    for alike in ["ZOË", "Zoe\u{308}", "\u{a0}zoë\u{3000}"] {
+      expect rename_to(cy, alike) fails e and e.message.contains("already has that name")
+    }
+
+    rename_to(cy, "Zoe")
+  })
+}
+
+test "someone in another household, or in none, can have the same name" with scenarios {
+  play(() => {
+    _ = three_housemates()
+    for stranger in [founder("Mal"), joined("Zed")] {
+      rename_to(stranger, "Bo")
+      expect stranger.send(Server.account.my_name()) == "Bo"
+    }
+  })
+}
+
+test "two housemates and a newcomer race for one name, and exactly one gets it" with scenarios {
+  play(() => {
+    simulate(only: [], () => {
+      ((ann, bo, cy), sam) = (three_housemates(), joined("Sam"))
+      rivals = [
+        bo.new_call(Server.account.rename(Edit.of("Bo", "Sam"))),
+        cy.new_call(Server.account.rename(Edit.of("Cy", "Sam"))),
+        sam.new_call(Server.invitations.accept(ann.send(Server.invitations.code()))),
+      ]
+
+      replies = tasks.map_index(3, i => rivals[i].send())
+      expect replies.count(reply => reply.status() == 200) == 1
+      expect replies.count(reply => reply.contains("already has that name")) == 2
+      expect names_at_home(ann).count(name => name == "Sam") == 1
+    })
   })
 }

@@ -1,16 +1,38 @@
 // A user's own account.
-import ../../src/account
+import editing { Draft }
+import widgets/toasts
+import ../../src/account { UserName }
 import ./layout { Field, Shell }
 
 view AccountScreen() at "/account" in Shell {
+  live name = await Server.account.my_name()
+
   <title>"Your account"</title>
   <main class="flow narrow">
     <header>
       <h1>"Your account"</h1>
       <button on.click={Server.sign_out("/")}>"Sign out"</button>
     </header>
+    <NameForm name={@name}/>
     <PasswordForm/>
   </main>
+}
+
+view NameForm(name: UserName) {
+  var draft = Draft.of(name)
+
+  <form
+    class="card"
+    edits={edit @draft}
+    key={1}
+    on.submit={
+      await Server.account.rename(form)
+      toasts.show("Name changed", kind: :success)
+    }
+  >
+    <Field label="Your name" value={edit @draft} required autocomplete="name"/>
+    <button class="primary">"Change name"</button>
+  </form>
 }
 
 view PasswordForm() {
