@@ -29,6 +29,7 @@ Portions:
 - A person lives in one household at a time, and a household has up to 20 people.
 - Someone whose name is taken is asked for another on the invitation's page, and joins under that. It becomes their account's name.
 - Anyone can change their own name under "Your account". That makes no news, and old news keeps its words.
+- A leaver's passed nights keep the name that they left with, until they rejoin. A housemate may take that name meanwhile.
 - A household that was saved with two names alike goes on working, and either housemate can take a new one.
 - A night has one dinner and one cook. Weeks run from Monday to Sunday, and portions carry over from one to the next.
 - A night has passed at midnight in the household's time zone. Nights can be taken up to 365 days ahead.

@@ -40,6 +40,7 @@ It needs Node 22.15 or later, and no settings. `stet run` prints the sign-up cod
 - Unless it deletes the household, someone's leaving or removal changes no dish or claim of tonight or an earlier night, and so nothing that those dinners get. That it's the organizer who takes over tonight is only tested.
 - Only a dinner that has passed can be recorded as having done without.
 - Nobody can set someone else's name.
+- Someone who has left can't change the name that's on their old nights. That the week is sent that name is only tested.
 - Nobody joins a household under a housemate's name, or changes theirs to one. Names are compared by Stet's `unicode.name_key`, and that it ignores capitals and outer spaces is only tested.
 
 A server that refused everything would keep those too, and that it accepts a fair request, or saves a dish as it was typed, is only tested. The proofs take Stet's store on trust. They share `Household.today` with the code, so which day it is in a time zone is only tested, and they don't cover the machine's clock being set back.
@@ -48,7 +49,7 @@ A server that refused everything would keep those too, and that it accepts a fai
 The store refuses a change that breaks one of these, but they aren't proved.
 - A household has one organizer, who lives in it.
 - When someone leaves, the link is replaced, and they keep no night from today on.
-- A deleted household leaves no dinners, news or link behind.
+- A deleted household leaves no dinners, news, link or leavers' names behind.
 
 ## What's only tested
 - All that the page makes of those lists, including the arrows and the totals, and that a preview is the week that saving leaves.

@@ -98,9 +98,9 @@ pub fn invitation(db: State, code: Str) -> Invitation? {
   Invitation { household_id, household_name }
 }
 
-// Whether anyone but this user has that name in the household.
-pub fn is_name_taken(db: State, household_id: Str, user_id: Str, name: Str) -> Bool {
-  wanted = unicode.name_key(name)
+// Whether anyone else in the household has this user's name.
+pub fn is_name_taken(db: State, household_id: Str, user_id: Str) -> Bool {
+  wanted = unicode.name_key(db.name_of(user_id))
   ids = db.homes.all_with_key(it => it.household, household_id).keys()
   ids.any(id => id != user_id and unicode.name_key(db.name_of(id)) == wanted)
 }

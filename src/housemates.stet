@@ -128,4 +128,5 @@ fn delete_household(edit db: State, me: Housemate) {
   db.invitations.remove(me.household_id())
   _ = db.dinners.remove_range(:under(me.household_id()))
   _ = db.news.remove_range(:under(me.household_id()))
+  _ = db.former_names.remove_range(:under(me.household_id()))
 }

@@ -2,6 +2,7 @@ import calls { Edit }
 import test_tabs { css }
 import server/scenarios { TestClient, becomes_true, stored_rows, wait }
 import ../share/dinner { Details, Dinner }
+import ./account { rename_to }
 import ./claims { roast_week, seen_offer, taco_week, use }
 import ./dishes { cook, dish_on }
 import ./households { Settings, founder }
@@ -198,6 +199,42 @@ test "the questions that confirm leaving and removing say what becomes of tonigh
     expect tab.is_visible(
       "If their dinner tonight has a dish or a claim, it will go to you, the organizer, with both. Otherwise it will be freed. Their later nights will be freed, and anyone who claimed from them will be short."
     )
+  })
+}
+
+test "a leaver's nights keep the name that they left with, until they rejoin" with test_tabs {
+  play(() => {
+    ((ann, bo, _), mal) = (roast_week(), founder("Mal"))
+    bos_id = id_of(bo)
+    rename_to(bo, "Bob")
+    wait(48h)
+    ann.send(Server.housemates.remove(bos_id))
+    if each(true, false) {
+      bo.send(Server.invitations.accept(mal.send(Server.invitations.code()), name: "Rob"))
+      bo.send(Server.housemates.leave())
+    }
+
+    rename_to(bo, "Ann")
+    rename_to(bo, "Robert")
+    expect ann.open_tab("/?night=2027-03-02").is_visible("Bob cooked")
+
+    bo.send(Server.invitations.accept(ann.send(Server.invitations.code())))
+    expect week_of(ann).cook_names[bos_id] == "Robert"
+    bo.send(Server.housemates.leave())
+    rename_to(bo, "Bert")
+    expect week_of(ann).cook_names[bos_id] == "Robert"
+  })
+}
+
+test "a deleted household forgets its leavers' names" {
+  play(() => {
+    (ann, bo, cy) = roast_week()
+    wait(48h)
+    for leaver in [bo, cy] { leaver.send(Server.housemates.leave()) }
+    rename_to(bo, "Bob")
+    expect stored_rows("former_names").size == 1
+    ann.send(Server.housemates.leave(deletes_plan: true))
+    expect stored_rows("former_names").is_empty()
   })
 }
 

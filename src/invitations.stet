@@ -23,7 +23,7 @@ export query needs_another_name(user: User, db: State, code: Text) -> Bool {
   household_id = access.invitation(db, code)?.household_id else return false
   not db.homes.has(user.id)
     and db.housemate_count(household_id) < max_housemates
-    and access.is_name_taken(db, household_id, user.id, db.name_of(user.id))
+    and access.is_name_taken(db, household_id, user.id)
 }
 
 // With a `name`, the user changes theirs to that as they join.
@@ -35,10 +35,12 @@ export mutation accept(edit db: State, edit tx: Tx, code: Text, name: UserName? 
     fail calls.invalid("That household is full.")
   }
 
+  if name is some(chosen) { account.set_name(edit db, tx.user_id, chosen) }
+  account.check_name_is_free(db, invitation.household_id, tx.user_id)
+
   db.homes.insert(tx.user_id, Home { household_id: invitation.household_id, is_organizer: false })
   db.entry_codes.put(tx.user_id, Private(tx.user_id, code))
-  own_name = name else db.name_of(tx.user_id)
-  account.set_name(edit db, tx.user_id, own_name)
+  db.former_names.remove((invitation.household_id, tx.user_id))
   me = access.housemate(db, tx.user_id)
   news.report(edit db, edit tx, me, "joined")
 }

@@ -8,7 +8,8 @@ pub State is saved_state.Stored {
 
   fn rules(before: State, after: State, edit tx: saved_state.Tx) {
     // A new table won't compile until it's listed here. An entry code only matters to `may_enter`.
-    State { names, homes, households, dinners, news, invitations, entry_codes: _ } = after
+    State { names, homes, households, dinners, former_names, news, invitations, entry_codes: _ } =
+      after
 
     is_own_name = names.all_changes(before.names, (id, _, _) => id == tx.user_id)
     kept_names = tx.keeps_rule("nobody can set someone else's name", is_own_name)
@@ -27,6 +28,19 @@ pub State is saved_state.Stored {
 
     kept_joining = tx.keeps_rule("nobody joins under a housemate's name", is_newcomer_distinct)
     proved require kept_joining
+
+    is_leaver_unseen = names.all_changes(before.names, (user_id, old_name, _) => {
+      old_name is none
+        or before.cooked_in(user_id).all(id => keeps_leavers_name(before, after, id, user_id))
+    })
+      and former_names.all_changes(before.former_names, ((id, user_id), _, new_name) => {
+        if after.lives_in(user_id, id) { return new_name is none }
+        keeps_leavers_name(before, after, id, user_id)
+      })
+
+    kept_former =
+      tx.keeps_rule("a leaver's nights keep the name that they left with", is_leaver_unseen)
+    proved require kept_former
 
     by_organizer = households.all_changes(before.households, (id, old_row, _) => {
       old_row is none or before.organizes(tx.user_id, id)
@@ -164,6 +178,7 @@ pub State is saved_state.Stored {
       new_row is not none
         or (not after.invitations.has(id)
           and after.dinners.count_under(id) == 0
+          and after.former_names.count_under(id) == 0
           and after.news.count_under(id) == 0)
     })
 
@@ -197,6 +212,12 @@ fn State.has_namesake(self, user_id: Str) -> Bool {
     other_id != user_id
       and unicode.name_key(@name_of(other_id)) == unicode.name_key(@name_of(user_id))
   })
+}
+
+fn keeps_leavers_name(before: State, after: State, household_id: Str, user_id: Str) -> Bool {
+  not after.households.has(household_id)
+    or after.lives_in(user_id, household_id)
+    or after.cook_name(household_id, user_id) == before.cook_name(household_id, user_id)
 }
 
 fn State.link(self, household_id: Str) -> Text? {

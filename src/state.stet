@@ -38,6 +38,14 @@ pub HomeIndexes is store.Indexes<Text, Home> {
   }
 }
 
+pub data DinnerIndexes { cook: store.Index<Text> }
+
+pub DinnerIndexes is store.Indexes<(Text, Day), Private<Dinner>> {
+  fn add_keys(edit self, _key: (Text, Day), stored: Private<Dinner>) {
+    @cook.add(stored.read_for_index(@cook).cook_id)
+  }
+}
+
 pub data NewsItem { at: Moment, headline: Text, consequences: List<Text> }
 
 pub data InvitationIndexes { code: store.Index<Text> }
@@ -53,8 +61,14 @@ pub type State {
   pub names: store.Table<Text, UserName> = store.Table(),  // by user id
   pub homes: store.Table<Text, Home, store.InMemory, HomeIndexes> = store.Table(),  // by user id
   pub households: store.Table<Text, Private<Household>> = store.Table(),  // by id
-  pub dinners: store.Table<(Text, Day), Private<Dinner>> = store.Table(),  // by household and day
   pub news: store.Table<(Text, Text), Private<NewsItem>> = store.Table(),  // by household and id
+
+  // By household and day.
+  pub dinners: store.Table<(Text, Day), Private<Dinner>, store.InMemory, DinnerIndexes> =
+    store.Table(),
+
+  // The name that a cook left with, if they've changed it since. It's by household and user id.
+  pub former_names: store.Table<(Text, Text), UserName> = store.Table(),
 
   // The code in each household's link.
   pub invitations: store.Table<Text, Private<Text>, store.InMemory, InvitationIndexes> =
@@ -75,6 +89,16 @@ pub const store_options: saved_state.Options = saved_state.Options {
 }
 
 pub fn State.name_of(self, user_id: Str) -> UserName { @names.get(user_id) else "Someone" }
+
+// What a household's plan calls one of its cooks.
+pub fn State.cook_name(self, household_id: Str, user_id: Str) -> UserName {
+  @former_names.get((household_id, user_id)) else @name_of(user_id)
+}
+
+// The id of each household that has a night of theirs, once for every night.
+pub fn State.cooked_in(self, user_id: Str) -> List<Text> {
+  @dinners.all_with_key(it => it.cook, user_id).keys().map(((household_id, _)) => household_id)
+}
 
 pub fn State.lives_in(self, user_id: Str, household_id: Str) -> Bool {
   @homes.get(user_id) is some(home) and home.household_id == household_id

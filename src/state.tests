@@ -27,6 +27,7 @@ fn two_households() -> State {
   db.put_dinner("elm", -2, Dinner { cook_id: "zed" })
   db.put_dinner("elm", 3, Dinner { cook_id: "ann", dish: stew })
   db.put_dinner("elm", 5, claiming_stew("bo", 2))
+  db.former_names.put(("elm", "mal"), "Malcolm")
   db.news.put(("elm", "0"), Private("elm", greeting))
   db
 }
@@ -78,6 +79,16 @@ test "nobody joins under a housemate's name" {
   expect ["zed"] == allowed(0, before, db => {
     move_in(edit db, "zed", "elm code")
     db.names.put("zed", "Bo K")
+  })
+}
+
+test "a leaver's nights keep the name that they left with" {
+  expect allowed(db => db.names.put("zed", "Zeb")).is_empty()
+  cook_id = each("zed", "bo")
+  expect allowed(db => db.former_names.put(("elm", cook_id), "Zeb")).is_empty()
+  expect ["zed"] == allowed(db => {
+    db.former_names.put(("elm", "zed"), "zed")
+    db.names.put("zed", "Zeb")
   })
 }
 
@@ -147,12 +158,13 @@ fn delete_elm(edit db: State, forgotten: Str) {
 
   if forgotten != "invitations" { db.invitations.remove("elm") }
   if forgotten != "dinners" { _ = db.dinners.remove_range(:under("elm")) }
+  if forgotten != "former_names" { _ = db.former_names.remove_range(:under("elm")) }
   if forgotten != "news" { _ = db.news.remove_range(:under("elm")) }
 }
 
 test "a deleted household leaves nothing behind" {
   expect allowed(db => delete_elm(edit db, "nothing")) == ["ann"]
-  forgotten = each("homes", "invitations", "dinners", "news")
+  forgotten = each("homes", "invitations", "dinners", "former_names", "news")
   expect allowed(db => delete_elm(edit db, forgotten)).is_empty()
 }
 
