@@ -142,7 +142,7 @@ type Holder = nobody | me | housemate | leaver
 // Gives the reason why an action is refused. The first row that matches wins.
 table night_rules(action: NightAction, timing: Timing, holder: Holder, is_organizer: Bool) -> Str? {
   :correct          | _        | :me     | _     => none
-  :correct | :passed | :leaver | true => none
+  :correct          | :passed  | :leaver | true  => none
   _                 | :passed  | _       | _     => "That night has passed."
   _                 | :too_far | :nobody | _     => "You can only plan up to a year ahead."
   :volunteer        | _        | :nobody | _     => none
@@ -154,7 +154,14 @@ table night_rules(action: NightAction, timing: Timing, holder: Holder, is_organi
   _                 | _        | _       | false => "That isn't your night, so ask the organizer."
 }
 
-fn night_refusal(db: State, me: Housemate, action: NightAction, nearby: Plan, day: Day, today: Day) -> Str? {
+fn night_refusal(
+  db: State,
+  me: Housemate,
+  action: NightAction,
+  nearby: Plan,
+  day: Day,
+  today: Day,
+) -> Str? {
   timing: Timing = if day < today {
     :passed
   } else if day > today + max_days_ahead {
@@ -174,7 +181,13 @@ fn night_refusal(db: State, me: Housemate, action: NightAction, nearby: Plan, da
 }
 
 // Who may do what, as NOTES.md words it. The claims below hold the table to this.
-spec fn is_allowed(db: State, me: Housemate, action: NightAction, cook_id: Text?, days_ahead: Int) -> Bool {
+spec fn is_allowed(
+  db: State,
+  me: Housemate,
+  action: NightAction,
+  cook_id: Text?,
+  days_ahead: Int,
+) -> Bool {
   is_mine = cook_id == me.id
   is_free = cook_id is none and 0 <= days_ahead <= 365
   may_hand_over = cook_id is not none and days_ahead >= 0 and (is_mine or me.is_organizer)
@@ -189,7 +202,13 @@ spec fn is_allowed(db: State, me: Housemate, action: NightAction, cook_id: Text?
 }
 
 // The page is sent this, so it offers only what the server would allow.
-pub fn night_actions(db: State, me: Housemate, nearby: Plan, day: Day, today: Day) -> List<NightAction> {
+pub fn night_actions(
+  db: State,
+  me: Housemate,
+  nearby: Plan,
+  day: Day,
+  today: Day,
+) -> List<NightAction> {
   claim every action: NightAction {
     result.has(action) == is_allowed(db, me, action, nearby.dinners.get(day)?.cook_id, day - today)
   }
@@ -205,7 +224,8 @@ pub fn plan_for(db: State, me: Housemate, action: NightAction, day: Day, now: Mo
       :volunteer => cook_id is none
       :assign | :free => cook_id == me.id or me.is_organizer
       :cook => cook_id == me.id
-      :correct => cook_id is some(id) and (id == me.id or (me.is_organizer and not db.lives_in(id, me.household_id())))
+      :correct => cook_id is some(id)
+        and (id == me.id or (me.is_organizer and not db.lives_in(id, me.household_id())))
     }
   }
 

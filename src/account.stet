@@ -29,6 +29,7 @@ pub fn check_name_is_free(db: State, household_id: Str, user_id: Str) {
 }
 
 // Each household that they've left keeps the old name. Otherwise they could write on its plan.
+// Callers follow this with `check_name_is_free`, whose refusal undoes it.
 pub fn set_name(edit db: State, user_id: Str, name: UserName) {
   claim every id in (old db).cooked_in(user_id) {
     db.lives_in(user_id, id) or db.cook_name(id, user_id) == (old db).cook_name(id, user_id)

@@ -54,7 +54,10 @@ export query around(user: User, db: State, now: Now, date: time.Date?) -> Week? 
     today,
     plan: nearby,
     people: housemates.people(db, me),
-    cook_names: Map.of(nearby.dinners.values(), it => (it.cook_id, db.cook_name(me.household_id(), it.cook_id))),
+    cook_names: Map.of(
+      nearby.dinners.values(),
+      it => (it.cook_id, db.cook_name(me.household_id(), it.cook_id)),
+    ),
     allowed: Map.of(
       days.run(monday, 7),
       day => (day, access.night_actions(db, me, nearby, day, today)),

@@ -32,8 +32,12 @@ view HouseholdScreen() at "/household" in Shell {
     }
     // The button stays while it's hidden, since a question that it had opened would go with it.
     <div>
-      if @must_hand_over { <p class="muted">"Moving out? Make someone else the organizer first."</p> }
-      <button hidden={@must_hand_over} on.click={await leave(is_last: @people.size == 1)}>"Leave this household"</button>
+      if @must_hand_over {
+        <p class="muted">"Moving out? Make someone else the organizer first."</p>
+      }
+      <button hidden={@must_hand_over} on.click={await leave(is_last: @people.size == 1)}>
+        "Leave this household"
+      </button>
     </div>
   </main>
 }
