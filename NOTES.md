@@ -1,15 +1,15 @@
 # Notes
 
 ## Open questions
-- **Should names that only look alike count as the same?** We ignore just capitals, spaces at either end, and how an accent was typed. So "Bo K" with two spaces in it, or with an invisible character, is another name, though the page draws it the same. The alternative is to ignore those too.
+- **Should a frozen portion count as passed on in the week that it's cooked?** We draw and count it only in the week of the dinner that claims it, which may be three months later. A fresh one that crosses into the next week is counted in both.
 
 ## Rules that always hold
 Who may see and do what:
 - A visitor can only create an account, sign in, or reset a password.
 - Someone with no household can set one up, and is then its organizer, or can join one by its current link. There's no other way in, and a link ends when someone leaves.
-- Only a household's own housemates can see or change anything in it. Whoever holds its link can see its name, and if they could otherwise join, whether their own is taken there.
+- Only a household's own housemates can see or change anything in it, including its freezer. Whoever holds its link can see its name, and if they could otherwise join, whether their own is taken there.
 - A housemate can take a free night. Only the organizer can give a free night to someone else. A night only goes to someone who lives there.
-- Only a night's cook can change its dish or its claims, except that the organizer may correct a passed dish whose cook no longer lives here.
+- Only a night's cook can change its dish or its claims, except that the organizer may correct a passed dish whose cook no longer lives here. Any housemate can freeze its portions, put them back or take them out.
 - Only a night's cook, or the organizer, can hand it over or free it.
 - Only the organizer can see the link, change the household's settings, remove a housemate, or pass on their role.
 - A household's organizer always lives in it.
@@ -17,16 +17,18 @@ Who may see and do what:
 - A household is only deleted by someone who was warned that it would be.
 
 Portions:
-- Two cooks can't both claim the last spare portion. A new claim never takes a portion from another dinner.
-- Portions can be used only after the night that they're cooked, and within their keeping days.
-- When a cook makes less, the latest dinner loses its portions first, and is marked as short. That's the latest in the calendar, whoever claimed first.
-- A short dinner recovers when the cook makes more, unless it has passed. Portions that turn up after that go to coming dinners, or are unclaimed.
-- Every spare portion either goes to one dinner, or is shown as one that nobody will eat.
-- A night that has passed keeps its cook, its dish, its claims and exactly the portions that it ate. A new time zone can't bring its dinner back.
-- While the household lasts, someone's leaving or removal never changes what tonight's dinner, or an earlier one, gets.
+- Two people can't both get the last spare portion, by claiming or by freezing. Neither a new claim, freezing nor putting back ever takes a portion from a dinner.
+- Portions can be used only after the night that they're cooked. Fresh ones are used within their keeping days, and frozen ones by their use-by date, which is 90 days after that night.
+- When a cook makes less, the latest dinner loses its fresh portions first, and is marked as short. That's the latest in the calendar, whoever claimed first. Taking portions out of a batch does the same to its claims, once its unclaimed ones have gone.
+- Frozen portions really exist, even once they're eaten or taken out. A dish's spare portions are never fewer than those, plus the fresh ones that passed dinners ate. A dish that has any can't be called off, nor its night freed.
+- A short dinner recovers when more is made, put back or frozen, unless it has passed. Portions that turn up after that go to coming dinners, or are unclaimed.
+- Every spare portion is in exactly one place: a dinner, the freezer, taken out, or shown as one that nobody will eat.
+- A night that has passed keeps its cook, its dish, its claims and exactly the portions that it ate, whatever is done to the freezer. A new time zone can't bring its dinner back.
+- While the household lasts, someone's leaving or removal never changes what tonight's dinner, or an earlier one, gets. A batch stays when its cook leaves, and is deleted with the household.
 
 ## Other rules
 - A person lives in one household at a time, and a household has up to 20 people.
+- Names that only look alike are different, such as "Bo K" with two spaces in it, or with an invisible character.
 - Someone whose name is taken is asked for another on the invitation's page, and joins under that. It becomes their account's name.
 - Anyone can change their own name under "Your account". That makes no news, and old news keeps its words.
 - A leaver's passed nights keep the name that they left with, until they rejoin. A housemate may take that name meanwhile.
@@ -35,7 +37,7 @@ Portions:
 - A night has passed at midnight in the household's time zone. Nights can be taken up to 365 days ahead.
 - A night may reopen if the server's clock is set back.
 - The time zone can't be changed to one in which a dinner that has passed is still to come. The organizer is asked to wait until that day is over there too.
-- A dish leaves 0 to 24 spare portions. There's no freezer, so they keep for 1 to 7 days. Monday's dish that keeps for 2 days can be used on Tuesday and Wednesday.
+- A dish leaves 0 to 24 spare portions. They keep for 1 to 7 days in the fridge. Monday's dish that keeps for 2 days can be used on Tuesday and Wednesday.
 - A cook is the judge of their food, and may raise its keeping days after they've run out.
 - A renamed dish keeps its claims, and alerts nobody. Those who claimed it are shown the name that it had when they open their night. To cook something else, a cook calls the dish off.
 - A cook can claim portions before they've chosen a dish.
@@ -45,10 +47,21 @@ Portions:
 - A cook can still correct a dish after its night. A dinner that was short when it passed stays marked as short.
 - The organizer corrects a leaver's passed dish with the same preview and limits that its cook had. The night keeps its cook, and the news names the organizer. If that cook rejoins, it's theirs alone again.
 - What's typed about a dish and not saved stays on that device, for that account, until it's saved or discarded. It's listed beside the week, and is back when its night is opened.
-- When someone leaves or is removed, their dinner tonight goes to the organizer if it has a dish or a claim, with both, whatever the hour. Otherwise it's freed, as their later nights are. The household gets a new link.
+- When someone leaves or is removed, their dinner tonight goes to the organizer if it has a dish or a claim, with both, whatever the hour. Otherwise it's freed, as their later nights are. A later night whose dish is already in the freezer, as it can be after a move to a time zone further west, goes to the organizer too. The household gets a new link.
 - When the last person leaves, the household is deleted. If someone becomes the last while they're confirming, or stops being the last, that press changes nothing and tells them why.
 - A household's latest 20 changes are listed for everyone in it, and older ones are forgotten.
 - The news of a leaving lists each dinner that's now shorter, once and earliest first, with its date and all that it's now short by. It leaves out the nights that were freed, and any dinner that got back as much from those as it lost.
 - The news doesn't say that a lowered claim ended a shortage.
 - The organizer can give a week's free nights to whoever had them the week before.
-- A week's totals count all that's drawn in it, so portions that cross from one week to the next are counted in both.
+- A week's totals count all that's drawn in it, so fresh portions that cross from one week to the next are counted in both.
+
+The freezer:
+- A dish's unclaimed portions can be frozen from its night to its last keeping day. They make one batch, which has the dish's name and note as they are now.
+- A batch's unclaimed portions can be put back up to and including the dish's last keeping day, and then count as never frozen.
+- A frozen claim is separate from a fresh one on the same dish, and follows the same rules. Neither makes up for the other.
+- Portions that passed dinners ate can't be taken out. Tonight's can, until midnight.
+- Someone who takes portions out is told each dinner that would be shorter, and all that it would then be short by. If either is different when they confirm, nothing is taken. Other changes don't stop them.
+- A batch is on the Freezer page while it has portions that are neither eaten nor taken out, up to and including its use-by date. After that date it can't be changed.
+- The week draws one arrow from the freezer to each of its own seven dinners that claims any, however many batches they're from.
+- A batch's unclaimed portions are under "Nobody will eat" only in the week of its use-by date.
+- The news of freezing, putting back or taking out dates each dinner that's now shorter, and each that has recovered. The news of freeing a night dates any dinner over a week later that got its frozen portions.
