@@ -75,6 +75,25 @@ test "the week is drawn with an arrow for each claim" with scenarios, test_tabs 
   })
 }
 
+// Monday's roast feeds Tuesday and Thursday, and either may be the short one.
+test "a solid arrow is drawn over a dashed one that shares its line" with scenarios, test_tabs {
+  play(() => {
+    ann = roast_week().0
+    if each(true, false) {
+      resize(ann, monday, 3)
+    } else {
+      resize(ann, monday, 1)
+      wait(48h)
+      resize(ann, monday, 4)
+    }
+
+    tab = ann.open_tab("/")
+    expect tab.count(css("path.short ~ path.backing ~ path.met")) == 1
+    expect tab.count(css("path.met ~ path.short")) == 0
+    expect tab.attribute(css("path.backing"), "d") == tab.attribute(css("path.met"), "d")
+  })
+}
+
 test "the week lists the meals left short, and what nobody will eat" with scenarios, test_tabs {
   play(() => {
     tab = busy_week().open_tab("/")

@@ -6,6 +6,7 @@
 
 path { fill: none; stroke: var(--day); stroke-width: 3; vector-effect: non-scaling-stroke }
 path.casing { stroke: var(--background); stroke-width: 9 }
+path.backing { stroke: var(--background); stroke-width: 5 }
 path.short { stroke-dasharray: 7 4 }
 path.unclaimed { stroke-dasharray: 0 7; stroke-linecap: round; stroke-width: 2.5 }
 

@@ -33,9 +33,12 @@ pub view Arrows(diagram: Diagram) {
   </div>
 }
 
-// Every line starts at the dish, so the shorter ones are drawn over the longer. A casing leaves a
-// gap in the lines that this stream crosses.
+// Every line starts at the dish, so they share their first stretch. The solid ones are drawn last,
+// on a backing that hides any dashes there. A casing leaves a gap in the lines that this stream
+// crosses.
 view Lines(diagram: Diagram, stream: Stream) {
+  live met = stream.transfers.filter(transfer => transfer.shortage is none)
+
   <g class="weekday-{days.date(stream.from).weekday()}">
     for transfer in stream.transfers key transfer.to {
       <path class="casing" d={arrow_path(diagram, stream, transfer)}/>
@@ -46,8 +49,14 @@ view Lines(diagram: Diagram, stream: Stream) {
         d="{path_into_lane(diagram, stream)} V {row_height * diagram.tail_y(stream)}"
       />
     }
-    for transfer in stream.transfers.reversed() key transfer.to {
-      <path class.short={transfer.shortage is not none} d={arrow_path(diagram, stream, transfer)}/>
+    for transfer in stream.transfers if transfer.shortage is not none key transfer.to {
+      <path class="short" d={arrow_path(diagram, stream, transfer)}/>
+    }
+    for transfer in @met key transfer.to {
+      <path class="backing" d={arrow_path(diagram, stream, transfer)}/>
+    }
+    for transfer in @met key transfer.to {
+      <path class="met" d={arrow_path(diagram, stream, transfer)}/>
     }
   </g>
 }
