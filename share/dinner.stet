@@ -12,6 +12,9 @@ pub type Note = Text where it.char_count() <= 200, "Keep the note to 200 charact
 // What a cook enters.
 pub data Details { name: DishName, spare: Portions = 0, keeps: KeepingDays = 3, note: Note = "" }
 
+// What's been frozen of one dish. That includes any since eaten, but not any that were put back.
+pub data Batch { frozen: Portions = 0 }
+
 // A dish keeps its id when it's edited, but one that replaces it has another.
 pub data Dish {
   id: Text,
@@ -20,7 +23,9 @@ pub data Dish {
   // What each later night had already done without when the dish was last edited, beginning with
   // the next night. Those dinners are over, so portions that turn up afterward can't go to them.
   missed: [Portions; max_keeping_days] = [0; max_keeping_days],
-}
+
+  batch: Batch = Batch {},
+} where batch.frozen <= details.spare
 
 pub fn Dish.missed_at(self, age: Int) -> Portions {
   if 1 <= age <= max_keeping_days { @missed[age - 1] } else { 0 }

@@ -6,6 +6,13 @@ pub spec fn Plan.cooked(self, day: Day) -> Dish? {
   if @dinners.get(day) is some(source) { source.dish } else { none }
 }
 
+pub spec fn Plan.frozen(self, day: Day) -> Int { @cooked(day)?.batch.frozen else 0 }
+
+// The spare portions that stay in the fridge.
+pub spec fn Plan.fresh(self, day: Day) -> Int {
+  (@cooked(day)?.details.spare else 0) - @frozen(day)
+}
+
 // The claim that the dinner on `to` has on the night `from`, whichever dish it was for.
 pub spec fn Plan.held(self, from: Day, to: Day) -> Claim? {
   (try @dinners.get(to)).claims.get(from)
@@ -53,7 +60,7 @@ pub spec fn Plan.fair_share(self, from: Day, to: Day) -> Int {
 
   if not @is_good(from, to) { return 0 }
   taken = [1, 2, 3, 4, 5, 6].sum(age => if from + age < to { @owed(from, from + age) } else { 0 })
-  min(@owed(from, to), max(0, (@cooked(from)?.details.spare else 0) - taken))
+  min(@owed(from, to), max(0, @fresh(from) - taken))
 }
 
 // How many of a dish's portions go to the dinners before `day`.
@@ -63,12 +70,11 @@ pub spec fn Plan.eaten_before(self, from: Day, day: Day) -> Int {
 
 // What a dish has over the claims that it's good for. It's negative if there isn't enough.
 pub spec fn Plan.surplus(self, from: Day) -> Int {
-  (@cooked(from)?.details.spare else 0)
-    - [1, 2, 3, 4, 5, 6, 7].sum(age => if @is_good(from, from + age) {
-      @owed(from, from + age)
-    } else {
-      0
-    })
+  @fresh(from) - [1, 2, 3, 4, 5, 6, 7].sum(age => if @is_good(from, from + age) {
+    @owed(from, from + age)
+  } else {
+    0
+  })
 }
 
 // Whether a transfer stands for a saved claim, with its fair share and the true reason for any
@@ -94,7 +100,7 @@ pub spec fn Plan.is_short(self, day: Day) -> Bool {
 
 proof fn pot_serves_fair_shares(planned: Plan, day: Day, filled: Pot) {
   require planned.cooked(day) is some(cooked)
-    and filled.spare == cooked.details.spare
+    and filled.spare == planned.fresh(day)
     and filled.keeps == cooked.details.keeps
   require every i in 0..7 { filled.wanted[i] == planned.owed(day, day + i + 1) }
   claim every age in 1..=7 { filled.served_at(age) == planned.fair_share(day, day + age) }
@@ -113,7 +119,7 @@ proof fn more_costs_nothing(before: Plan, after: Plan, day: Day) {
 
   claim if before.cooked(day) is some(was)
       and after.cooked(day) is some(more)
-      and more.details.spare >= was.details.spare
+      and after.fresh(day) >= before.fresh(day)
       and more.details.keeps >= was.details.keeps {
     every to in day + 1..=day + 7 { after.fair_share(day, to) >= before.fair_share(day, to) }
   }
@@ -126,9 +132,12 @@ pub proof fn latest_transfer_loses_first(planned: Plan, earlier: Transfer, later
   }
 }
 
-// A dish's arrows and its unclaimed portions add up to what's spare, so none is eaten twice.
+// A dish's arrows, its unclaimed portions and its frozen ones add up to what's spare, so none is
+// eaten twice.
 pub proof fn transfers_count_every_portion_once(planned: Plan, day: Day) {
-  claim planned.transfers_from(day).sum(transfer => transfer.served) + planned.pot(day).unclaimed()
+  claim planned.transfers_from(day).sum(transfer => transfer.served)
+      + planned.pot(day).unclaimed()
+      + planned.frozen(day)
     == (planned.cooked(day)?.details.spare else 0)
 }
 

@@ -1,10 +1,11 @@
 // A stretch of one household's dinners, and what passes between them. The server decides with this,
 // and the page draws from it, which lets the page show a change before it's saved.
+part batches
 part fair_shares
 
 import ./days { Day }
-import ./dinner { Claim, Details, Dinner, Dish }
-import ./pot { Portions, Pot, max_keeping_days }
+import ./dinner { Batch, Claim, Details, Dinner, Dish }
+import ./pot { Portions, Pot, SomePortions, max_keeping_days }
 
 pub data Plan { dinners: Map<Day, Dinner> = Map() }
 
@@ -41,10 +42,10 @@ pub fn Plan.nights_of(self, cook_id: Str, first: Day) -> List<Day> {
   @dinners.keys().filter(day => day >= first and @dinners.get(day)?.cook_id == cook_id)
 }
 
-// A night with no dish has an empty pot.
+// A dish's fresh portions. A night with no dish has an empty pot.
 pub fn Plan.pot(self, day: Day) -> Pot {
   claim if @dish(day) is some(cooked) {
-    result.spare == cooked.details.spare
+    result.spare == cooked.details.spare - cooked.batch.frozen
       and result.keeps == cooked.details.keeps
       and every i in 0..max_keeping_days { result.wanted[i] == @owed(day, day + i + 1) }
   } else {
@@ -62,7 +63,7 @@ pub fn Plan.pot(self, day: Day) -> Pot {
     }
   }
 
-  filled = Pot { spare: dish.details.spare, keeps: dish.details.keeps, wanted }
+  filled = Pot { spare: dish.details.spare - dish.batch.frozen, keeps: dish.details.keeps, wanted }
   proof pot_serves_fair_shares(self, day, filled)
   filled
 }
@@ -158,11 +159,13 @@ pub fn Plan.short_by(self, day: Day) -> Int {
 
 // The plan as it would be if this day's dish were edited on `today`.
 pub fn Plan.with_details(self, day: Day, details: Details, today: Day) -> Plan {
+  require @batch(day).frozen <= details.spare
   claim every other: Day {
     other == day or identical(result.dinners.get(other), @dinners.get(other))
   }
 
   claim result.cooked(day)?.id == @cooked(day)?.id
+  claim result.cooked(day)?.batch == @cooked(day)?.batch
   claim if result.cooked(day) is some(edited) {
     edited.details == details and every to in day + 1..=day + 7 {
       edited.missed_at(to - day)
@@ -217,21 +220,35 @@ pub fn Plan.with_dish(self, day: Day, dish: Dish?) -> Plan {
   changed
 }
 
-// Says why this day's dish can't be changed to what it is in `edited`, or gives none if it can.
-pub fn Plan.edit_refusal(self, day: Day, edited: Plan, today: Day) -> Text? {
-  // An edit is refused exactly when it would cost a dinner that has passed a portion.
-  claim (result is none) == every later in day + 1..=day + 7 {
-    later >= today or edited.fair_share(day, later) >= @fair_share(day, later)
-  }
+// Says why this day's dish can't be given these details, or gives none if it can.
+pub fn Plan.edit_refusal(self, day: Day, details: Details, today: Day) -> Text? {
+  // An edit is refused exactly when it would unmake a frozen portion, or cost a dinner that has
+  // passed a portion.
+  claim (result is none)
+    == (@frozen(day) <= details.spare and every later in day + 1..=day + 7 {
+      later >= today
+        or @with_details(day, details, today).fair_share(day, later) >= @fair_share(day, later)
+    })
 
-  (before, after) = (@pot(day), edited.pot(day))
+  (before, frozen) = (@pot(day), @batch(day).frozen)
+  eaten = days.run(day + 1, max_keeping_days)
+    .sum(later => if later < today { Int(before.served_at(later - day)) } else { 0 })
+  if details.spare < frozen { return too_few_for_freezer(frozen, eaten) }
+
+  after = @with_details(day, details, today).pot(day)
   for age in 1..=max_keeping_days {
     if day + age < today and after.served_at(age) < before.served_at(age) {
+      if frozen > 0 and after.spare < eaten { return too_few_for_freezer(frozen, eaten) }
       return "{days.weekday(day + age)}'s dinner has already used those portions."
     }
   }
 
   none
+}
+
+fn too_few_for_freezer(frozen: Int, eaten: Int) -> Text {
+  also: Text = if eaten > 0 { ", and dinners that have passed ate {eaten} fresh" } else { "" }
+  "It can't leave fewer than {frozen + eaten}, since {frozen} went in the freezer{also}."
 }
 
 // The later dinners that gain or lose portions, if a change to `day` turns this plan into `after`.

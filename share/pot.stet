@@ -1,10 +1,11 @@
-// How one dish's spare portions are shared among the dinners after it. What a dinner gets is never
+// How one dish's fresh portions are shared among the dinners after it. What a dinner gets is never
 // saved. It's worked out here, so it can't go out of date.
 
 pub const max_portions = 24
 pub const max_keeping_days = 7
 
 pub type Portions = Int where 0 <= it <= max_portions, "Enter a number from 0 to 24."
+pub type SomePortions = Int where 1 <= it <= max_portions, "Enter a number from 1 to 24."
 pub type KeepingDays = Int where 1 <= it <= max_keeping_days, "Choose from 1 to 7 days."
 
 // `wanted` has the portions that each later night is owed, beginning with the next night. The

@@ -37,7 +37,7 @@ const for_newcomers = paths([
 ])
 
 const for_housemates = paths([
-  "claims/set", "dishes/add", "dishes/call_off", "dishes/change", "housemates/leave",
+  "claims/set", "dishes/add", "dishes/call_off", "dishes/change", "freezer/*", "housemates/leave",
   "housemates/list", "news/latest", "nights/assign", "nights/free", "nights/volunteer",
 ])
 

@@ -153,7 +153,7 @@ proof fn a_raised_claim_is_met(
       }
 
       prove after.demand(id, from, from + dish.details.keeps, dish.id)
-          == dish.details.spare - plan.surplus(from) + portions - plan.claimed(from, to) by {
+          == plan.fresh(from) - plan.surplus(from) + portions - plan.claimed(from, to) by {
         cases to - from
       }
 

@@ -39,9 +39,9 @@ export mutation change(
   if details == dish.details { return details }
 
   today = access.household(db, me).today(tx.now)
-  edited = plan.with_details(day, details, today)
-  if plan.edit_refusal(day, edited, today) is some(reason) { fail calls.invalid(reason) }
+  if plan.edit_refusal(day, details, today) is some(reason) { fail calls.invalid(reason) }
 
+  edited = plan.with_details(day, details, today)
   save(edit db, me, plan, day, edited.dish(day))
   news.report_change(edit db, edit tx, me, describe_edit(day, dish.details, details), plan, day)
   proof an_edit_keeps_the_past(old db, db, me.household_id(), plan, edited, date, today)
@@ -52,6 +52,7 @@ export mutation change(
 export mutation call_off(edit db: State, edit tx: Tx, seen: Seen<Night>) {
   (me, day) = (access.housemate(db, tx.user_id), seen.value.date.day_number())
   plan = access.plan_for(db, me, :cook, day, tx.now)
+  if plan.removal_refusal(day) is some(reason) { fail calls.invalid(reason) }
   seen.check_unchanged(Night(plan, day))
   dish = plan.dish(day) else return
   save(edit db, me, plan, day, none)
@@ -65,7 +66,7 @@ export mutation call_off(edit db: State, edit tx: Tx, seen: Seen<Night>) {
   )
 }
 
-fn save(edit db: State, me: Housemate, plan: Plan, day: Day, dish: Dish?) {
+pub fn save(edit db: State, me: Housemate, plan: Plan, day: Day, dish: Dish?) {
   planned = plan.dinners.get(day) else panic("a cook's night has a dinner")
   db.put_dinner(me.household_id(), day, Dinner { ..planned, dish })
 }

@@ -79,13 +79,17 @@ fn move_out(edit db: State, edit tx: Tx, me: Housemate, leaver_id: Str) {
   last_day = today + access.max_days_ahead
   plan = access.plan_around(db, me, today, last_day)
   prove db.saved_today(me.household_id(), tx.now) == today
-  heir_id = give_up_nights(edit db, me, plan, leaver_id, today)
+  heir_id = access.organizer_id(db, me)
+  handed_over = give_up_nights(edit db, me, plan, leaver_id, heir_id, today)
   db.remove_home(leaver_id)
 
   deed: Text = if leaver_id == me.id { "moved out" } else { "removed {db.name_of(leaver_id)}" }
-  outcome: Text = match heir_id {
-    some(id) => "gave {days.in_full(today)} to {db.name_of(id)} and freed their later nights"
-    none => "freed their nights"
+  outcome: Text = if handed_over.is_empty() {
+    "freed their nights"
+  } else {
+    (dates, heir) = (handed_over.map(days.in_full).join(" and "), db.name_of(heir_id))
+    rest = if handed_over == [today] { "later" } else { "other" }
+    "gave {dates} to {heir} and freed their {rest} nights"
   }
 
   shortages = news.left_short(plan, access.plan_around(db, me, today, last_day))
@@ -95,31 +99,46 @@ fn move_out(edit db: State, edit tx: Tx, me: Housemate, leaver_id: Str) {
   invitations.renew(edit db, edit tx, me)
 }
 
-// Frees a leaver's nights from today on. But tonight's dinner may have been eaten already, so if it
-// has a dish or a claim, it goes to the organizer, whose id is then returned.
-fn give_up_nights(edit db: State, me: Housemate, plan: Plan, leaver_id: Str, today: Day) -> Text? {
-  for day in plan.nights_of(leaver_id, today + 1) {
+// Frees a leaver's nights from today on, except those that go to `heir_id`, which it returns.
+fn give_up_nights(
+  edit db: State,
+  me: Housemate,
+  plan: Plan,
+  leaver_id: Str,
+  heir_id: Str,
+  today: Day,
+) -> List<Day> {
+  nights = plan.nights_of(leaver_id, today)
+  for day in nights {
     invariant every key: (Text, Day) {
       identical(db.dinners.row(key), (old db).dinners.row(key))
         or (key.0 == me.household_id()
-          and key.1 > today
-          and db.dinners.row(key) is none
-          and plan.dinners.get(key.1)?.cook_id == leaver_id)
+          and key.1 >= today
+          and plan.dinners.get(key.1) is some(was)
+          and was.cook_id == leaver_id
+          and if outlasts_its_cook(plan, key.1, today) {
+            identical(db.saved_dinner(key.0, key.1), some(Dinner { ..was, cook_id: heir_id }))
+          } else {
+            db.dinners.row(key) is none
+          })
     }
 
-    db.dinners.remove((me.household_id(), day))
+    if outlasts_its_cook(plan, day, today) {
+      db.put_dinner(me.household_id(), day, Dinner { ..plan.dinners[day], cook_id: heir_id })
+    } else {
+      db.dinners.remove((me.household_id(), day))
+    }
   }
 
-  tonight = try plan.dinners.get(today)
-  if tonight.cook_id != leaver_id { return none }
-  if tonight.dish is none and tonight.claims.is_empty() {
-    db.dinners.remove((me.household_id(), today))
-    return none
-  }
+  nights.filter(day => outlasts_its_cook(plan, day, today)).sorted()
+}
 
-  cook_id = access.organizer_id(db, me)
-  db.put_dinner(me.household_id(), today, Dinner { ..tonight, cook_id })
-  cook_id
+// Tonight's dinner may have been eaten already. A later one may have been cooked and frozen, if the
+// household has since moved to a time zone further west.
+fn outlasts_its_cook(plan: Plan, day: Day, today: Day) -> Bool {
+  planned = plan.dinners.get(day) else return false
+  if day > today { return plan.batch(day).frozen > 0 }
+  planned.dish is not none or not planned.claims.is_empty()
 }
 
 fn delete_household(edit db: State, me: Housemate) {

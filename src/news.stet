@@ -58,6 +58,9 @@ pub fn left_short(before: Plan, after: Plan) -> List<Text> {
     .map(day => Text("{days.in_full(day)} is now {after.short_by(day)} short"))
 }
 
+// As in "the Roast from Monday 1 March". A batch may be months old, so a weekday isn't enough.
+pub fn dated_dish(name: Str, day: Day) -> Text { "the {name} from {days.in_full(day)}" }
+
 fn describe(effect: Effect) -> Text {
   if effect.is_short == 0 { return "{days.weekday(effect.day)} is no longer short" }
   "{days.weekday(effect.day)} is now {effect.is_short} short"

@@ -35,6 +35,7 @@ export mutation assign(edit db: State, edit tx: Tx, seen: Seen<Night>, cook_id: 
 export mutation free(edit db: State, edit tx: Tx, seen: Seen<Night>) {
   (me, day) = (access.housemate(db, tx.user_id), seen.value.date.day_number())
   plan = access.plan_for(db, me, :free, day, tx.now)
+  if plan.removal_refusal(day) is some(reason) { fail calls.invalid(reason) }
   seen.check_unchanged(Night(plan, day))
   db.dinners.remove((me.household_id(), day))
   news.report_change(edit db, edit tx, me, "freed {days.in_full(day)}", plan, day)

@@ -5,6 +5,7 @@ import ./account
 import ./account_mail
 import ./claims
 import ./dishes
+import ./freezer
 import ./households
 import ./housemates
 import ./invitations
@@ -26,6 +27,7 @@ pub fn add(edit router: backend.Router) {
   account.add_routes(edit router)
   claims.add_routes(edit router)
   dishes.add_routes(edit router)
+  freezer.add_routes(edit router)
   households.add_routes(edit router)
   housemates.add_routes(edit router)
   invitations.add_routes(edit router)

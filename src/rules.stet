@@ -98,6 +98,7 @@ pub State is saved_state.Stored {
     by_cook = dinners.all_changes(before.dinners, ((id, day), _, _) => {
       may_change(before, tx.user_id, id, before.dinner(id, day), after.dinner(id, day))
         or stands_in_for_cook(before, after, tx.user_id, id, day, tx.now)
+        or only_moves_portions(before.dinner(id, day), after.dinner(id, day))
     })
 
     kept_cooks =
@@ -160,6 +161,27 @@ pub State is saved_state.Stored {
       are_claims_met,
     )
     proved require kept_claims
+
+    are_batches_kept = dinners.all_changes(before.dinners, ((id, day), _, _) => {
+      keeps_frozen_dish(before, after, id, day)
+    })
+
+    kept_batches = tx.keeps_rule("a dish that has frozen portions stays", are_batches_kept)
+    proved require kept_batches
+
+    is_in_time = dinners.all_changes(before.dinners, ((id, day), _, _) => {
+      moves_portions_in_time(before, after, id, day, tx.now)
+    })
+
+    kept_dates = tx.keeps_rule("a batch only changes while its portions are good", is_in_time)
+    proved require kept_dates
+
+    is_harmless = dinners.all_changes(before.dinners, ((id, day), _, _) => {
+      freezer_robs_no_dinner(before, after, id, day)
+    })
+
+    kept_portions = tx.keeps_rule("freezing takes no portion from a dinner", is_harmless)
+    proved require kept_portions
   }
 
   fn invariants(before: State, after: State, edit checks: saved_state.Checks) {
@@ -330,7 +352,11 @@ pub fn keeps_dinner(before: State, after: State, household_id: Str, day: Day, to
 
 fn only_past_misses(before: State, after: State, household_id: Str, day: Day, now: Moment) -> Bool {
   dish = after.dish(household_id, day) else return true
-  if before.dish(household_id, day) == dish { return true }
+  if before.dish(household_id, day) is some(was)
+      and (was.id, was.details, was.missed) == (dish.id, dish.details, dish.missed) {
+    return true
+  }
+
   today = after.today(household_id, now) else return false
   every age in 1..=7 { day + age < today or dish.missed_at(age) == 0 }
 }
@@ -355,14 +381,16 @@ pub fn State.can_feed(self, household_id: Str, from: Day, to: Day, dish_id: Str)
   dish.id == dish_id
     and from < to <= last_day
     and dish.missed_at(to - from) == 0
-    and @owed_through(household_id, from, last_day, dish_id) <= dish.details.spare
+    and @owed_through(household_id, from, last_day, dish_id) <= in_fridge(dish)
 }
 
-// How many of a dish's portions go to the dinner on `to`.
+fn in_fridge(dish: Dish) -> Int { dish.details.spare - dish.batch.frozen }
+
+// How many of a dish's fresh portions go to the dinner on `to`.
 pub fn State.eaten(self, household_id: Str, from: Day, to: Day) -> Int {
   dish = @dish(household_id, from) else return 0
   if to > from + dish.details.keeps { return 0 }
-  left = max(0, dish.details.spare - @owed_through(household_id, from, to - 1, dish.id))
+  left = max(0, in_fridge(dish) - @owed_through(household_id, from, to - 1, dish.id))
   min(left, @owed(household_id, from, to, dish.id))
 }
 

@@ -1,5 +1,6 @@
 // What the server saves. Rows are held in memory, and each change is synced to a log on disk before
 // the reply is sent. rules.stet has the rules that every change has to follow.
+part freezer_rules
 part rules
 
 import tzdata
@@ -9,7 +10,7 @@ import server/private_rows { Private }
 import server/saved_state
 import server/store
 import ../share/days { Day }
-import ../share/dinner { Dinner, Dish }
+import ../share/dinner { Batch, Dinner, Dish }
 
 // A form shows the message that follows each `where`.
 pub type UserName = Text

@@ -295,3 +295,42 @@ test "a new time zone brings back no dinner" {
   expect allowed(5, db => db.households.put("elm", further_west)) == ["ann"]
   expect allowed(6, db => db.households.put("elm", further_west)).is_empty()
 }
+
+// ## The freezer
+
+// Ann's dinner on day 3, with this batch of her stew.
+fn with_batch(batch: Batch) -> Dinner { Dinner { cook_id: "ann", dish: Dish { ..stew, batch } } }
+
+// As `two_households`, but the stew's last portion has been frozen.
+fn one_frozen() -> State {
+  var db = two_households()
+  db.put_dinner("elm", 3, with_batch(Batch { frozen: 1 }))
+  db
+}
+
+test "any housemate can freeze a dish, from its night to its last keeping day" {
+  frozen = with_batch(Batch { frozen: 1 })
+  for today in [3, 5] {
+    expect allowed(today, db => db.put_dinner("elm", 3, frozen)) == ["ann", "bo", "cy"]
+  }
+
+  for today in [2, 6] {
+    expect allowed(today, db => db.put_dinner("elm", 3, frozen)).is_empty()
+  }
+}
+
+test "freezing a dish doesn't let a housemate edit it" {
+  more = Dish { ..stew, details: Details { ..stew.details, spare: 4 }, batch: Batch { frozen: 1 } }
+  expect allowed(3, db => db.put_dinner("elm", 3, Dinner { cook_id: "ann", dish: more })) == ["ann"]
+}
+
+test "freezing takes no portion from a dinner" {
+  expect allowed(3, db => db.put_dinner("elm", 3, with_batch(Batch { frozen: 2 }))).is_empty()
+}
+
+test "a dish that has frozen portions stays" {
+  expect allowed(3, one_frozen(), db => db.dinners.remove(("elm", 3))).is_empty()
+  changed = Dinner { cook_id: "ann", dish: each(none, some(Dish { ..stew, id: "fish" })) }
+  expect allowed(3, one_frozen(), db => db.put_dinner("elm", 3, changed)).is_empty()
+  expect allowed(3, one_frozen(), db => delete_elm(edit db, "nothing")) == ["ann"]
+}

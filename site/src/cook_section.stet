@@ -16,6 +16,7 @@ pub view CookSection(week: Week, day: Day) {
   live decision = calls.deciding_on(@night)
 
   fn free() {
+    if week.plan.removal_refusal(day) is some(reason) { fail calls.invalid(reason) }
     detail = "Its dish and its claims will be removed. {wording.loss_of_dish(week.plan, day)}"
     if await dialog.confirm(
       "Free {days.weekday(day)} night?",

@@ -61,6 +61,7 @@ view DishEditor(week: Week, day: Day, dish_id: Str, saved: Details, on.preview: 
   }
 
   fn call_off() {
+    if week.plan.removal_refusal(day) is some(reason) { fail calls.invalid(reason) }
     detail = wording.loss_of_dish(week.plan, day)
     if await dialog.confirm(
       "Call off {saved.name}?",
@@ -134,14 +135,21 @@ view DishFields(day: Day, edit draft: Draft<Details>) {
 }
 
 view Effects(week: Week, day: Day, typed: Details) {
-  live after = week.plan.with_details(day, typed, week.today)
+  live refusal = week.plan.edit_refusal(day, typed, week.today)
+  live after = if @refusal is none {
+    week.plan.with_details(day, typed, week.today)
+  } else {
+    week.plan
+  }
+
   live effects = week.plan.effects(day, @after)
-  live refusal = week.plan.edit_refusal(day, @after, week.today)
   live unclaimed = @after.pot(day).unclaimed()
 
   <div
     class="effects"
-    class.harmful={@effects.any(effect => effect.is_short > effect.was_short)}
+    class.harmful={
+      @refusal is not none or @effects.any(effect => effect.is_short > effect.was_short)
+    }
     role="status"
   >
     if @refusal is some(reason) {

@@ -80,9 +80,8 @@ view WeekPage(week: Week, open_day: Day?) {
 // Returns none if the server would refuse that edit.
 fn as_if_saved(week: Week, day: Day, details: Details) -> Week? {
   if not may(week, :correct, day) or week.plan.dish(day) is none { return none }
-  edited = week.plan.with_details(day, details, week.today)
-  if week.plan.edit_refusal(day, edited, week.today) is not none { return none }
-  Week { ..week, plan: edited }
+  if week.plan.edit_refusal(day, details, week.today) is not none { return none }
+  Week { ..week, plan: week.plan.with_details(day, details, week.today) }
 }
 
 view WeekHeader(week: Week, is_preview: Bool) {
