@@ -9,6 +9,132 @@ pub fn Plan.batch(self, day: Day) -> Batch {
   if source.dish is some(dish) { dish.batch } else { Batch {} }
 }
 
+// ## Who gets what
+
+pub fn use_by(day: Day) -> Day { day + freezer_days }
+
+// How many portions the dinner on `to` is owed from the batch of `dish`, which is cooked on `from`.
+fn Plan.frozen_due(self, dish: Dish, from: Day, to: Day) -> Portions {
+  proved require @cooked(from) == dish
+  claim result == @frozen_owed(from, to)
+
+  if to <= from or to > use_by(from) { return 0 }
+  eater = @dinners.get(to) else return 0
+  eater.frozen_wanted_of(from, dish.id)
+}
+
+// What's still in the batch from `from`, once the dinners before `day` have had theirs.
+pub fn Plan.left_in_batch(self, from: Day, day: Day) -> Portions {
+  claim result == max(0, @stock(from) - @frozen_demand(from, min(day, from + 91)))
+
+  dish = @dish(from) else return 0
+  var left = dish.batch.frozen
+  for to in from + 1..min(day, use_by(from) + 1) {
+    invariant left == max(0, @stock(from) - @frozen_demand(from, to))
+
+    left = max(0, left - @frozen_due(dish, from, to))
+  }
+
+  left
+}
+
+pub fn Plan.unclaimed_in_batch(self, from: Day) -> Portions {
+  claim result == max(0, @frozen_surplus(from))
+
+  @left_in_batch(from, use_by(from) + 1)
+}
+
+// The most that a night's frozen claim may be set to. It can always stay as it is, or be lowered.
+pub fn Plan.frozen_claim_limit(self, from: Day, to: Day) -> Int {
+  claim result
+    == @frozen_owed(from, to) + if is_in_date(from, to) { max(0, @frozen_surplus(from)) } else { 0 }
+
+  dish = @dish(from) else return 0
+  if from < to <= use_by(from) {
+    @frozen_due(dish, from, to) + @unclaimed_in_batch(from)
+  } else {
+    0
+  }
+}
+
+fn Plan.frozen_transfer(self, from: Day, to: Day, held: Claim) -> Transfer {
+  proved require @frozen_held(from, to) == held
+  claim result.from == from and result.to == to and @bears_out_frozen(result)
+
+  // A frozen portion is only used after its dish's night, and by its use-by date.
+  claim if result.served > 0 {
+    @cooked(from) is some(cooked)
+      and cooked.id == held.dish_id
+      and cooked.batch.frozen >= result.served
+      and from < to <= from + 90
+  }
+
+  claim (result.shortage is not none) == (result.served < held.portions)
+
+  var transfer = Transfer {
+    from,
+    to,
+    dish_name: held.dish_name,
+    claimed_as: held.dish_name,
+    wanted: held.portions,
+    served: 0,
+    shortage: none,
+    is_frozen: true,
+  }
+
+  var cause = Shortage.called_off
+  if @dish(from) is some(dish) and dish.id == held.dish_id {
+    transfer.dish_name = dish.details.name
+    transfer.served = min(@frozen_due(dish, from, to), @left_in_batch(from, to))
+    cause = if from < to <= use_by(from) { :too_few } else { :too_old }
+  }
+
+  if transfer.served < transfer.wanted { transfer.shortage = cause }
+  transfer
+}
+
+// What this day's dinner has claimed from the freezer, from the oldest batch to the newest.
+pub fn Plan.frozen_transfers_to(self, day: Day) -> List<Transfer> {
+  claim every from: Day {
+    if @frozen_held(from, day) is not none { result.any(it => it.from == from) }
+  }
+
+  claim every transfer in result { transfer.to == day and @bears_out_frozen(transfer) }
+  claim every i in 1..result.size { result[i - 1].from < result[i].from }
+
+  eater = @dinners.get(day) else return []
+  eater.frozen_claims
+    .map((from, held) => @frozen_transfer(from, day, held))
+    .sorted_by(transfer => transfer.from)
+}
+
+// What later dinners have claimed from this day's batch, in the order that they're served.
+pub fn Plan.frozen_transfers_from(self, day: Day) -> List<Transfer> {
+  claim every to in day + 1..=day + 90 {
+    if @frozen_held(day, to) is not none { result.any(it => it.to == to) }
+  }
+
+  claim every transfer in result { transfer.from == day and @bears_out_frozen(transfer) }
+  claim every i in 1..result.size { result[i - 1].to < result[i].to }
+  claim result.sum(transfer => transfer.served) == min(@stock(day), @frozen_demand(day, day + 91))
+
+  var transfers = List<Transfer>()
+  for to in day + 1..use_by(day) + 1 {
+    invariant every transfer in transfers { transfer.to < to }
+    invariant every i in 1..transfers.size { transfers[i - 1].to < transfers[i].to }
+    invariant transfers.sum(transfer => transfer.served)
+      == min(@stock(day), @frozen_demand(day, to))
+
+    if @dinners.get(to) is some(eater) and eater.frozen_claims.get(day) is some(held) {
+      transfers.push(@frozen_transfer(day, to, held))
+    }
+  }
+
+  transfers
+}
+
+// ## Changes
+
 // Says why this day's dish can't be called off, nor its night freed, or gives none if it can.
 pub fn Plan.removal_refusal(self, day: Day) -> Text? {
   claim (result is none) == (@frozen(day) == 0)

@@ -12,6 +12,9 @@ pub type Note = Text where it.char_count() <= 200, "Keep the note to 200 charact
 // What a cook enters.
 pub data Details { name: DishName, spare: Portions = 0, keeps: KeepingDays = 3, note: Note = "" }
 
+// A batch's use-by date is this many days after its dish's night.
+pub const freezer_days = 90
+
 // What's been frozen of one dish. That includes any since eaten, but not any that were put back.
 pub data Batch { frozen: Portions = 0 }
 
@@ -36,11 +39,24 @@ pub fn Dish.missed_at(self, age: Int) -> Portions {
 pub data Claim { dish_id: Text, dish_name: Text, portions: Portions }
 
 // Each claim is under the day that its dish is cooked.
-pub data Dinner { cook_id: Text, dish: Dish? = none, claims: Map<Day, Claim> = Map() }
+pub data Dinner {
+  cook_id: Text,
+  dish: Dish? = none,
+  claims: Map<Day, Claim> = Map(),
+  frozen_claims: Map<Day, Claim> = Map(),
+}
 
 pub Dinner is Json
 
-// How many portions this dinner claims of the dish that's cooked on `day`.
+// How many fresh portions this dinner claims of the dish that's cooked on `day`.
 pub fn Dinner.wanted_of(self, day: Day, dish_id: Str) -> Portions {
   if @claims.get(day) is some(held) and held.dish_id == dish_id { held.portions } else { 0 }
+}
+
+pub fn Dinner.frozen_wanted_of(self, day: Day, dish_id: Str) -> Portions {
+  if @frozen_claims.get(day) is some(held) and held.dish_id == dish_id { held.portions } else { 0 }
+}
+
+pub fn Dinner.uses_freezer(self) -> Bool {
+  not @frozen_claims.is_empty() or (@dish is some(cooked) and cooked.batch.frozen > 0)
 }

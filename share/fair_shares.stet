@@ -81,19 +81,27 @@ pub spec fn Plan.surplus(self, from: Day) -> Int {
 // shortage.
 pub spec fn Plan.bears_out(self, transfer: Transfer) -> Bool {
   Transfer { from, to, wanted, served, shortage, .. } = transfer
-  @held(from, to)?.portions == wanted and served == @fair_share(from, to) and match shortage {
-    none => served == wanted
-    some(:too_few) => served < wanted and @owed(from, to) == wanted and @is_good(from, to)
-    some(:missed) => served < wanted and @is_standing(from, to) and @missed(from, to) > 0
-    some(:too_old) => served < wanted and @is_standing(from, to) and not @is_good(from, to)
-    some(:called_off) => served < wanted and not @is_standing(from, to)
-  }
+  not transfer.is_frozen
+    and @held(from, to)?.portions == wanted
+    and served == @fair_share(from, to)
+    and match shortage {
+      none => served == wanted
+      some(:too_few) => served < wanted and @owed(from, to) == wanted and @is_good(from, to)
+      some(:missed) => served < wanted and @is_standing(from, to) and @missed(from, to) > 0
+      some(:too_old) => served < wanted and @is_standing(from, to) and not @is_good(from, to)
+      some(:called_off) => served < wanted and not @is_standing(from, to)
+    }
 }
 
 pub spec fn Plan.is_short(self, day: Day) -> Bool {
   any from: Day {
-    @held(from, day) is some(held) and @fair_share(from, day) < held.portions
+    (@held(from, day) is some(held) and @fair_share(from, day) < held.portions)
+      or (@frozen_held(from, day) is some(cold) and @frozen_share(from, day) < cold.portions)
   }
+}
+
+spec fn unmet(transfers: [Transfer]) -> Int {
+  transfers.sum(it => it.wanted) - transfers.sum(it => it.served)
 }
 
 // ## What's proved

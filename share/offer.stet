@@ -16,3 +16,13 @@ pub fn Offer.new(plan: Plan, from: Day, to: Day) -> Offer {
     claimed: plan.pot(from).wanted_at(to - from),
   }
 }
+
+// The same, for the dish's frozen portions.
+pub fn Offer.frozen(plan: Plan, from: Day, to: Day) -> Offer {
+  var offer = Offer { ..Offer(plan, from, to), claimed: 0 }
+  if offer.dish_id is some(id) and plan.dinners.get(to) is some(eater) {
+    offer.claimed = eater.frozen_wanted_of(from, id)
+  }
+
+  offer
+}

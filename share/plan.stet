@@ -2,9 +2,10 @@
 // and the page draws from it, which lets the page show a change before it's saved.
 part batches
 part fair_shares
+part frozen_shares
 
 import ./days { Day }
-import ./dinner { Batch, Claim, Details, Dinner, Dish }
+import ./dinner { Batch, Claim, Details, Dinner, Dish, freezer_days }
 import ./pot { Portions, Pot, SomePortions, max_keeping_days }
 
 pub data Plan { dinners: Map<Day, Dinner> = Map() }
@@ -21,6 +22,7 @@ pub data Transfer {
   wanted: Int,
   served: Int,
   shortage: Shortage?,
+  is_frozen: Bool = false,
 }
 
 // What a change does to one dinner, in the portions that it's short by.
@@ -111,7 +113,7 @@ fn Plan.transfer(self, from: Day, to: Day, held: Claim) -> Transfer {
   transfer
 }
 
-// What this day's dinner has claimed, from the oldest dish to the newest.
+// The fresh portions that this day's dinner has claimed, from the oldest dish to the newest.
 pub fn Plan.transfers_to(self, day: Day) -> List<Transfer> {
   claim every from: Day {
     if @held(from, day) is not none { result.any(it => it.from == from) }
@@ -124,7 +126,8 @@ pub fn Plan.transfers_to(self, day: Day) -> List<Transfer> {
   eater.claims.map((from, held) => @transfer(from, day, held)).sorted_by(transfer => transfer.from)
 }
 
-// What later dinners have claimed from this day, in the order that they're served.
+// The fresh portions that later dinners have claimed from this day, in the order that they're
+// served.
 pub fn Plan.transfers_from(self, day: Day) -> List<Transfer> {
   claim every to in day + 1..=day + 7 {
     if @held(day, to) is not none { result.any(it => it.to == to) }
@@ -149,12 +152,13 @@ pub fn Plan.transfers_from(self, day: Day) -> List<Transfer> {
 }
 
 pub fn Plan.short_by(self, day: Day) -> Int {
-  claim result == @transfers_to(day).sum(it => it.wanted) - @transfers_to(day).sum(it => it.served)
+  claim result == unmet(@transfers_to(day)) + unmet(@frozen_transfers_to(day))
 
   // One claim can't make up for another, so any shortage is shown.
   claim result >= 0 and (result > 0) == @is_short(day)
 
   @transfers_to(day).sum(transfer => transfer.wanted - transfer.served)
+    + @frozen_transfers_to(day).sum(transfer => transfer.wanted - transfer.served)
 }
 
 // The plan as it would be if this day's dish were edited on `today`.
@@ -252,8 +256,9 @@ fn too_few_for_freezer(frozen: Int, eaten: Int) -> Text {
 }
 
 // The later dinners that gain or lose portions, if a change to `day` turns this plan into `after`.
-pub fn Plan.effects(self, day: Day, after: Plan) -> List<Effect> {
-  days.run(day + 1, max_keeping_days)
+// A change that touches the freezer has a longer `reach`.
+pub fn Plan.effects(self, day: Day, after: Plan, reach: Size = max_keeping_days) -> List<Effect> {
+  days.run(day + 1, reach)
     .map(later => Effect {
       day: later,
       was_short: @short_by(later),

@@ -4,7 +4,7 @@ import calls
 import unicode
 import server/private_rows { Reader }
 import ../share/days { Day }
-import ../share/dinner { Dinner }
+import ../share/dinner { Dinner, freezer_days }
 import ../share/plan { Plan }
 import ../share/pot { max_keeping_days }
 import ./state { Household, NewsItem, State }
@@ -109,20 +109,30 @@ pub fn is_name_taken(db: State, household_id: Str, user_id: Str) -> Bool {
 
 pub const max_days_ahead = 365
 const margin = 2 * max_keeping_days
+const frozen_margin = max_keeping_days + freezer_days
 
 // Returns the dinners from `first` to `last`, with those that they can share portions with, and
-// with all that decides how those turn out.
+// with all that decides how those turn out. Only the freezer reaches beyond `margin`.
 pub fn plan_around(db: State, me: Housemate, first: Day, last: Day) -> Plan {
   claim every day: Day {
     identical(
       result.dinners.get(day),
-      if first - margin <= day <= last + margin { dinner_on(db, me, day) } else { none },
+      if first - margin <= day <= last + margin
+          or (first - frozen_margin <= day <= last + frozen_margin
+            and dinner_on(db, me, day)?.uses_freezer() == true) {
+        dinner_on(db, me, day)
+      } else {
+        none
+      },
     )
   }
 
   var nearby = Plan {}
-  for next in first - margin..last + margin + 1 {
-    if dinner_on(db, me, next) is some(found) { nearby.dinners[next] = found }
+  for next in first - frozen_margin..last + frozen_margin + 1 {
+    found = dinner_on(db, me, next) else continue
+    if first - margin <= next <= last + margin or found.uses_freezer() {
+      nearby.dinners[next] = found
+    }
   }
 
   nearby

@@ -37,8 +37,9 @@ const for_newcomers = paths([
 ])
 
 const for_housemates = paths([
-  "claims/set", "dishes/add", "dishes/call_off", "dishes/change", "freezer/*", "housemates/leave",
-  "housemates/list", "news/latest", "nights/assign", "nights/free", "nights/volunteer",
+  "claims/set", "dishes/add", "dishes/call_off", "dishes/change", "freezer/*", "frozen_claims/set",
+  "housemates/leave", "housemates/list", "news/latest", "nights/assign", "nights/free",
+  "nights/volunteer",
 ])
 
 fn paths(names: [Str]) -> Text { names.map(name => Text("/_calls/{name}")).join(" ") }

@@ -1,4 +1,4 @@
-// Claiming an earlier dish's spare portions.
+// Claiming an earlier dish's fresh portions.
 import calls { Seen }
 import server/backend { Tx }
 import ../share/days { Day }
@@ -71,6 +71,7 @@ spec fn sets_one_claim(
     and after.dinners.differs_only_at(before.dinners, (household_id, to))
     and changed.cook_id == was.cook_id
     and changed.dish == was.dish
+    and changed.frozen_claims == was.frozen_claims
     and every other: Day {
       other == from or changed.claims.get(other) == was.claims.get(other)
     }

@@ -41,3 +41,53 @@ pub fn freezer_robs_no_dinner(before: State, after: State, household_id: Str, da
     after.eaten(household_id, day, to) >= before.eaten(household_id, day, to)
   }
 }
+
+// ## Claims
+
+pub fn new_frozen_claims_are_met(before: State, after: State, household_id: Str, to: Day) -> Bool {
+  changed = after.dinner(household_id, to) else return true
+  every from, held in changed.frozen_claims {
+    held.portions <= before.frozen_wanted(household_id, from, to, held.dish_id)
+      or after.batch_can_feed(household_id, from, to, held.dish_id)
+  }
+}
+
+// Whether the batch is in date on `to`, and has enough for every dinner that claims from it.
+pub fn State.batch_can_feed(self, household_id: Str, from: Day, to: Day, dish_id: Str) -> Bool {
+  dish = @dish(household_id, from) else return false
+  dish.id == dish_id
+    and from < to <= from + 90
+    and @frozen_owed_before(household_id, from, from + 91, dish) <= dish.batch.frozen
+}
+
+fn State.frozen_owed_before(self, household_id: Str, from: Day, day: Day, dish: Dish) -> Int {
+  claim result == @frozen_demand(household_id, from, day, dish)
+
+  var total = 0
+  for to in from + 1..day {
+    invariant total == @frozen_demand(household_id, from, to, dish)
+
+    total += @frozen_owed(household_id, from, to, dish)
+  }
+
+  total
+}
+
+// The same sum, in the form that proofs use.
+pub spec fn State.frozen_demand(self, household_id: Str, from: Day, day: Day, dish: Dish) -> Int {
+  decreases day - from
+
+  if day <= from + 1 { return 0 }
+  @frozen_demand(household_id, from, day - 1, dish)
+    + @frozen_owed(household_id, from, day - 1, dish)
+}
+
+pub fn State.frozen_owed(self, household_id: Str, from: Day, to: Day, dish: Dish) -> Int {
+  @frozen_wanted(household_id, from, to, dish.id)
+}
+
+pub fn State.frozen_wanted(self, household_id: Str, from: Day, to: Day, dish_id: Str) -> Int {
+  eater = @dinner(household_id, to) else return 0
+  held = eater.frozen_claims.get(from) else return 0
+  if held.dish_id == dish_id { held.portions } else { 0 }
+}

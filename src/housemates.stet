@@ -138,7 +138,7 @@ fn give_up_nights(
 fn outlasts_its_cook(plan: Plan, day: Day, today: Day) -> Bool {
   planned = plan.dinners.get(day) else return false
   if day > today { return plan.batch(day).frozen > 0 }
-  planned.dish is not none or not planned.claims.is_empty()
+  planned.dish is not none or not planned.claims.is_empty() or not planned.frozen_claims.is_empty()
 }
 
 fn delete_household(edit db: State, me: Housemate) {

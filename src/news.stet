@@ -3,6 +3,7 @@ import server/backend { Tx, User }
 import server/private_rows { Private }
 import ../share/days { Day }
 import ../share/plan { Effect, Plan }
+import ../share/pot { max_keeping_days }
 import ./access { Housemate }
 import ./state { NewsItem, State }
 
@@ -36,7 +37,8 @@ pub fn report(
   if keys.size > max_items { db.news.remove(keys[0]) }
 }
 
-// Reports a change that has just been made to `day`, with what that did to the dinners after it.
+// Reports a change that has just been made to `day`, with what that did to the dinners in the
+// `reach` days after it.
 pub fn report_change(
   edit db: State,
   edit tx: Tx,
@@ -44,9 +46,11 @@ pub fn report_change(
   deed: Str,
   before: Plan,
   day: Day,
+  reach: Size = max_keeping_days,
 ) {
-  effects = before.effects(day, access.plan_around(db, me, day, day))
-  report(edit db, edit tx, me, deed, consequences: effects.map(describe))
+  effects = before.effects(day, access.plan_around(db, me, day, day + reach), reach)
+  lines = effects.map(it => describe(it, is_dated: it.day > day + max_keeping_days))
+  report(edit db, edit tx, me, deed, consequences: lines)
 }
 
 // Names each dinner that's shorter than it was, from the earliest on. They may be months apart, so
@@ -61,7 +65,8 @@ pub fn left_short(before: Plan, after: Plan) -> List<Text> {
 // As in "the Roast from Monday 1 March". A batch may be months old, so a weekday isn't enough.
 pub fn dated_dish(name: Str, day: Day) -> Text { "the {name} from {days.in_full(day)}" }
 
-fn describe(effect: Effect) -> Text {
-  if effect.is_short == 0 { return "{days.weekday(effect.day)} is no longer short" }
-  "{days.weekday(effect.day)} is now {effect.is_short} short"
+fn describe(effect: Effect, is_dated: Bool) -> Text {
+  night = if is_dated { days.in_full(effect.day) } else { days.weekday(effect.day) }
+  if effect.is_short == 0 { return "{night} is no longer short" }
+  "{night} is now {effect.is_short} short"
 }

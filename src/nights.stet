@@ -3,7 +3,7 @@ import calls { Seen }
 import time
 import server/backend { Tx }
 import ../share/days { Day }
-import ../share/dinner { Dinner }
+import ../share/dinner { Dinner, freezer_days }
 import ../share/night { Night }
 import ../share/plan { Plan }
 import ./access { Housemate }
@@ -37,8 +37,11 @@ export mutation free(edit db: State, edit tx: Tx, seen: Seen<Night>) {
   plan = access.plan_for(db, me, :free, day, tx.now)
   if plan.removal_refusal(day) is some(reason) { fail calls.invalid(reason) }
   seen.check_unchanged(Night(plan, day))
+
+  // Its frozen portions may go to a dinner that's months later.
+  before = access.plan_around(db, me, day, day + freezer_days)
   db.dinners.remove((me.household_id(), day))
-  news.report_change(edit db, edit tx, me, "freed {days.in_full(day)}", plan, day)
+  news.report_change(edit db, edit tx, me, "freed {days.in_full(day)}", before, day, freezer_days)
 }
 
 // Fills the week that has `date` in it, and returns how many nights that was.
@@ -55,7 +58,8 @@ export mutation repeat_cooks(edit db: State, edit tx: Tx, date: time.Date) -> In
           and db.saved_dinner(key.0, key.1) is some(given)
           and cooks.get(key.1) == given.cook_id
           and given.dish is none
-          and given.claims.is_empty())
+          and given.claims.is_empty()
+          and given.frozen_claims.is_empty())
     }
 
     db.put_dinner(me.household_id(), day, Dinner { cook_id })

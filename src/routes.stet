@@ -6,6 +6,7 @@ import ./account_mail
 import ./claims
 import ./dishes
 import ./freezer
+import ./frozen_claims
 import ./households
 import ./housemates
 import ./invitations
@@ -28,6 +29,7 @@ pub fn add(edit router: backend.Router) {
   claims.add_routes(edit router)
   dishes.add_routes(edit router)
   freezer.add_routes(edit router)
+  frozen_claims.add_routes(edit router)
   households.add_routes(edit router)
   housemates.add_routes(edit router)
   invitations.add_routes(edit router)

@@ -162,6 +162,16 @@ pub State is saved_state.Stored {
     )
     proved require kept_claims
 
+    are_frozen_claims_met = dinners.all_changes(before.dinners, ((id, day), _, _) => {
+      new_frozen_claims_are_met(before, after, id, day)
+    })
+
+    kept_frozen_claims = tx.keeps_rule(
+      "a new frozen claim is for portions that are frozen, in date and unclaimed",
+      are_frozen_claims_met,
+    )
+    proved require kept_frozen_claims
+
     are_batches_kept = dinners.all_changes(before.dinners, ((id, day), _, _) => {
       keeps_frozen_dish(before, after, id, day)
     })
@@ -319,8 +329,11 @@ fn keeps_meals_so_far(before: State, after: State, household_id: Str, now: Momen
 // Whether a night makes and uses the same food, whoever its cook is.
 fn is_same_meal(was: Dinner?, now: Dinner?) -> Bool {
   match (was, now) {
-    (some(one), some(other)) => one.dish == other.dish and one.claims == other.claims
-    (some(only), none) | (none, some(only)) => only.dish is none and only.claims.is_empty()
+    (some(one), some(other)) => one.dish == other.dish
+      and one.claims == other.claims
+      and one.frozen_claims == other.frozen_claims
+    (some(only), none) | (none, some(only)) =>
+      only.dish is none and only.claims.is_empty() and only.frozen_claims.is_empty()
     (none, none) => true
   }
 }
@@ -344,6 +357,7 @@ pub fn keeps_dinner(before: State, after: State, household_id: Str, day: Day, to
   changed = after.dinner(household_id, day) else return false
   changed.cook_id == was.cook_id
     and changed.claims == was.claims
+    and changed.frozen_claims == was.frozen_claims
     and changed.dish?.id == was.dish?.id
     and every to in day + 1..=day + 7 {
       to >= today or after.eaten(household_id, day, to) == before.eaten(household_id, day, to)

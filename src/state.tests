@@ -334,3 +334,44 @@ test "a dish that has frozen portions stays" {
   expect allowed(3, one_frozen(), db => db.put_dinner("elm", 3, changed)).is_empty()
   expect allowed(3, one_frozen(), db => delete_elm(edit db, "nothing")) == ["ann"]
 }
+
+fn thawing_stew(cook_id: Str, portions: Portions, dish_id: Str = "stew") -> Dinner {
+  Dinner { cook_id, frozen_claims: claiming_stew(cook_id, portions, dish_id).claims }
+}
+
+test "a new frozen claim is for portions that are frozen, in date and unclaimed" {
+  for day in [4, 93] {
+    expect allowed(0, one_frozen(), db => db.put_dinner("elm", day, thawing_stew("cy", 1)))
+      == ["cy"]
+    expect allowed(db => db.put_dinner("elm", day, thawing_stew("cy", 1))).is_empty()
+  }
+
+  var before = one_frozen()
+  for (day, planned) in [
+    (2, thawing_stew("cy", 1)),
+    (94, thawing_stew("cy", 1)),
+    (4, thawing_stew("cy", 2)),
+    (4, thawing_stew("cy", 1, dish_id: "fish")),
+    (4, claiming_stew("cy", 1)),
+  ] {
+    expect allowed(0, before, db => db.put_dinner("elm", day, planned)).is_empty()
+  }
+
+  before.put_dinner("elm", 93, thawing_stew("bo", 1))
+  expect allowed(0, before, db => db.put_dinner("elm", 4, thawing_stew("cy", 1))).is_empty()
+}
+
+test "a frozen claim is its cook's, and stays once its night has passed or its cook leaves on it" {
+  var before = one_frozen()
+  before.put_dinner("elm", 9, thawing_stew("cy", 1))
+  expect allowed(9, before, db => db.put_dinner("elm", 9, Dinner { cook_id: "cy" })) == ["cy"]
+  expect allowed(10, before, db => db.put_dinner("elm", 9, Dinner { cook_id: "cy" })).is_empty()
+  expect [] == allowed(9, before, db => {
+    move_out(edit db, "cy")
+    if each(true, false) {
+      db.dinners.remove(("elm", 9))
+    } else {
+      db.put_dinner("elm", 9, Dinner { cook_id: "ann" })
+    }
+  })
+}

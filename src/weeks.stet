@@ -32,6 +32,14 @@ export query around(user: User, db: State, now: Now, date: time.Date?) -> Week? 
     }
   }
 
+  // That includes every batch that those rows could claim from, and every rival claim.
+  claim if succeeds and result is some(week) {
+    db.homes.row(user.id) is some(home) and every day in week.monday - 97..=week.monday + 103 {
+      db.saved_dinner(home.household_id, day)?.uses_freezer() != true
+        or identical(week.plan.dinners.get(day), db.saved_dinner(home.household_id, day))
+    }
+  }
+
   // It's sent no dinner but the user's own household's.
   claim if succeeds and result is some(week) {
     db.homes.row(user.id) is some(home) and every day, sent in week.plan.dinners {

@@ -1,0 +1,96 @@
+// Claiming portions from the freezer.
+import calls { Seen }
+import server/backend { Tx }
+import ../share/days { Day }
+import ../share/dinner { Claim }
+import ../share/offer { Offer }
+import ../share/plan { Plan, use_by }
+import ../share/pot { Portions }
+import ./access
+import ./news
+import ./state { State }
+
+// Sets how many portions a dinner claims from one batch. With 0, it drops the claim.
+export mutation set(edit db: State, edit tx: Tx, seen: Seen<Offer>, portions: Portions) {
+  // It saves just what was asked for, on the nights that were named, and changes no other claim.
+  claim if succeeds {
+    (old db).homes.row(tx.user_id) is some(home)
+      and sets_one_claim(old db, db, home.household_id, seen.value, portions)
+  }
+
+  me = access.housemate(db, tx.user_id)
+  (from, to) = (seen.value.from.day_number(), seen.value.to.day_number())
+  plan = access.plan_for(db, me, :cook, to, tx.now)
+  seen.check_unchanged(Offer.frozen(plan, from, to))
+
+  var mine = plan.dinners.get(to) else panic("a cook's night has a dinner")
+  deed: Text = if portions == 0 {
+    dropped = mine.frozen_claims.swap_remove(from) else return
+    "dropped a claim on the frozen {dropped.dish_name}"
+  } else {
+    made = checked_claim(plan, from, to, portions)
+    mine.frozen_claims[from] = made
+    "claimed {portions} of the frozen {made.dish_name}"
+  }
+
+  db.put_dinner(me.household_id(), to, mine)
+  news.report(edit db, edit tx, me, "{deed} for {days.in_full(to)}")
+}
+
+spec fn sets_one_claim(
+  before: State,
+  after: State,
+  household_id: Text,
+  offer: Offer,
+  portions: Portions,
+) -> Bool {
+  (from, to) = (offer.from.day_number(), offer.to.day_number())
+  was = before.saved_dinner(household_id, to) else return false
+  changed = after.saved_dinner(household_id, to) else return false
+  is_as_asked = match changed.frozen_claims.get(from) {
+    some(held) => portions > 0 and held.portions == portions and held.dish_id == offer.dish_id
+    none => portions == 0
+  }
+
+  is_as_asked
+    and after.dinners.differs_only_at(before.dinners, (household_id, to))
+    and changed.cook_id == was.cook_id
+    and changed.dish == was.dish
+    and changed.claims == was.claims
+    and every other: Day {
+      other == from or changed.frozen_claims.get(other) == was.frozen_claims.get(other)
+    }
+}
+
+fn checked_claim(plan: Plan, from: Day, to: Day, portions: Portions) -> Claim {
+  proved require portions > 0
+  claim if succeeds {
+    plan.cooked(from) is some(cooked)
+      and result == Claim { dish_id: cooked.id, dish_name: cooked.details.name, portions }
+  }
+
+  // While the batch is in date, a claim can always be lowered, however short it is. It can be
+  // raised exactly when the batch has that much more than is claimed.
+  spec extra = portions - plan.frozen_claimed(from, to)
+  claim succeeds == (from < to <= from + 90 and (extra <= 0 or extra <= plan.frozen_surplus(from)))
+
+  if to <= from {
+    fail calls.invalid("Portions can only be used after the night that they're cooked.")
+  }
+
+  if to > use_by(from) {
+    fail calls.invalid("Those portions will be past their use-by date.")
+  }
+
+  dish = plan.dish(from) else fail calls.invalid("Nothing was cooked that night.")
+  most = plan.frozen_claim_limit(from, to)
+  if portions > most {
+    if plan.unclaimed_in_batch(from) == 0 {
+      fail calls.invalid("There are no frozen portions left to claim.")
+    }
+
+    fail calls.invalid("You can claim at most {most.with_noun("portion", "portions")} of that.")
+  }
+
+  Claim { dish_id: dish.id, dish_name: dish.details.name, portions }
+}

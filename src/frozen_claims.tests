@@ -1,0 +1,164 @@
+import tasks
+import time
+import server/scenarios { TestClient, kill, start, wait }
+import ./claims { seen_offer, use }
+import ./dishes { dish_on, resize }
+import ./freezer { freeze_some, frozen_week, latest_news, short_by }
+import ./main { play }
+import ./nights { seen_night }
+import ./weeks { march, monday, thursday, tuesday, wednesday, week_of }
+import ./housemates
+
+with scenarios
+
+pub fn may_day(number: time.Day) -> time.Date { time.Date { year: 2027, month: 5, day: number } }
+
+pub fn seen_batch(client: TestClient, from: time.Date, to: time.Date) -> Seen<Offer> {
+  Seen.of(Offer.frozen(week_of(client, to).plan, from.day_number(), to.day_number()))
+}
+
+pub fn thaw(client: TestClient, from: time.Date, to: time.Date, portions: Portions) {
+  client.send(Server.frozen_claims.set(seen_batch(client, from, to), portions))
+}
+
+// Takes a free night, and claims some of Monday's frozen roast for it.
+pub fn plan_roast(client: TestClient, date: time.Date, portions: Portions) {
+  client.send(Server.nights.volunteer(date))
+  thaw(client, monday, date, portions)
+}
+
+// What a dinner gets from each batch.
+pub fn thawed(client: TestClient, date: time.Date) -> List<Int> {
+  week_of(client, date).plan.frozen_transfers_to(date.day_number()).map(it => it.served)
+}
+
+fn unclaimed_roast(client: TestClient) -> Int {
+  week_of(client, monday).plan.unclaimed_in_batch(monday.day_number())
+}
+
+test "a dinner claims frozen portions beside fresh ones of the same dish" {
+  play(() => {
+    (ann, _, cy) = frozen_week()
+    expect thaw(cy, monday, thursday, 4) fails e
+      and e.message == "You can claim at most 3 portions of that."
+    expect thaw(ann, monday, thursday, 1) fails e and e.kind is :forbidden
+    thaw(cy, monday, thursday, 1)
+    expect latest_news(ann) == ["Cy claimed 1 of the frozen Roast for Thursday 4 March."]
+
+    kill()
+    start([])
+    fresh = week_of(cy).plan.transfers_to(thursday.day_number())
+    expect fresh.map(it => it.served) == [3] and thawed(cy, thursday) == [1]
+
+    use(cy, monday, thursday, 0)
+    expect thawed(cy, thursday) == [1] and unclaimed_roast(cy) == 2
+    thaw(cy, monday, thursday, 0)
+    expect thawed(cy, thursday).is_empty() and unclaimed_roast(cy) == 3
+  })
+}
+
+test "a batch can be claimed from the night after its dish's, up to its use-by date" {
+  play(() => {
+    (ann, bo, _) = frozen_week()
+    resize(ann, monday, 8, keeps: each(1, 7))
+    plan_roast(bo, may_day(30), 1)
+    expect plan_roast(bo, may_day(31), 1) fails e
+      and e.message == "Those portions will be past their use-by date."
+    expect thaw(ann, monday, monday, 1) fails e and e.message.contains("after the night")
+
+    // The next night can't take the portion that the last one has.
+    expect thaw(bo, monday, tuesday, 3) fails e
+      and e.message == "You can claim at most 2 portions of that."
+    thaw(bo, monday, tuesday, 2)
+    expect thawed(bo, may_day(30)) == [1]
+  })
+}
+
+test "a frozen claim isn't changed from a screen that's out of date, or once it has passed" {
+  play(() => {
+    bo = frozen_week().1
+    stale = seen_batch(bo, monday, tuesday)
+    thaw(bo, monday, tuesday, 2)
+    expect bo.send(Server.frozen_claims.set(stale, 1)) fails e and e.code == "changed_elsewhere"
+    wait(48h)
+    expect thaw(bo, monday, tuesday, 0) fails e and e.message == "That night has passed."
+  })
+}
+
+test "the last portion goes to exactly one person, whether they claim it or freeze it" {
+  play(() => {
+    simulate(only: [], () => {
+      (ann, bo, cy) = frozen_week()
+      plan_roast(bo, march(20), 2)
+      ann.send(Server.nights.volunteer(march(10)))
+      cy.send(Server.nights.volunteer(may_day(30)))
+      claimers = [
+        ann.new_call(Server.frozen_claims.set(seen_batch(ann, monday, march(10)), 1)),
+        cy.new_call(Server.frozen_claims.set(seen_batch(cy, monday, may_day(30)), 1)),
+      ]
+
+      claimed = tasks.map_index(2, i => claimers[i].send())
+      expect claimed.count(reply => reply.status() == 200) == 1
+      expect claimed.count(reply => reply.contains("no frozen portions left")) == 1
+      expect thawed(ann, march(10)) + thawed(ann, may_day(30)) == [1]
+
+      resize(ann, monday, 9)
+      rivals = [
+        bo.new_call(Server.freezer.freeze(monday, dish_on(bo, monday).id, 1)),
+        cy.new_call(Server.claims.set(seen_offer(cy, monday, thursday), 4)),
+      ]
+
+      replies = tasks.map_index(2, i => rivals[i].send())
+      expect replies.count(reply => reply.status() == 200) == 1
+      expect replies.count(reply => reply.contains("no spare portions left")) == 1
+      expect dish_on(ann, monday).batch.frozen == if replies[0].status() == 200 { 4 } else { 3 }
+      expect short_by(ann, [tuesday, thursday, march(20)]) == [0, 0, 0]
+    })
+  })
+}
+
+test "freeing a night gives back its frozen portions" {
+  play(() => {
+    bo = frozen_week().1
+    plan_roast(bo, march(20), 3)
+    bo.send(Server.nights.free(seen_night(bo, march(20))))
+    expect unclaimed_roast(bo) == 3
+  })
+}
+
+test "a leaver's batch goes on feeding dinners, and their own frozen claims are given back" {
+  play(() => {
+    (ann, bo, cy) = frozen_week()
+    resize(bo, tuesday, 2)
+    wait(24h)
+    freeze_some(bo, tuesday, 2)
+    cy.send(Server.nights.volunteer(march(10)))
+    thaw(cy, tuesday, march(10), 2)
+    plan_roast(bo, march(20), 3)
+    wait(24h)
+    bo.send(Server.housemates.leave())
+    expect thawed(cy, march(10)) == [2] and unclaimed_roast(ann) == 3
+    expect latest_news(ann) == ["Bo moved out, which freed their nights."]
+  })
+}
+
+test "a leaver's dinner tonight goes to the organizer if it has only a frozen claim" {
+  play(() => {
+    (ann, bo, _) = frozen_week()
+    plan_roast(bo, wednesday, 2)
+    wait(48h)
+    bo.send(Server.housemates.leave())
+    thaw(ann, monday, wednesday, 3)
+    expect thawed(ann, wednesday) == [3]
+  })
+}
+
+test "a week isn't sent far-off dinners that have nothing to do with the freezer" {
+  play(() => {
+    (ann, bo, _) = frozen_week()
+    plan_roast(bo, may_day(29), 1)
+    bo.send(Server.nights.volunteer(may_day(30)))
+    expect week_of(ann).plan.dinners.keys()
+      == [monday, tuesday, thursday, may_day(29)].map(date => date.day_number())
+  })
+}
