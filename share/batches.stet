@@ -20,7 +20,7 @@ fn Plan.frozen_due(self, dish: Dish, from: Day, to: Day) -> Portions {
 
   if to <= from or to > use_by(from) { return 0 }
   eater = @dinners.get(to) else return 0
-  eater.frozen_wanted_of(from, dish.id)
+  max(0, eater.frozen_wanted_of(from, dish.id) - dish.batch.missed_at(to - from))
 }
 
 // What's still in the batch from `from`, once the dinners before `day` have had theirs.
@@ -28,7 +28,7 @@ pub fn Plan.left_in_batch(self, from: Day, day: Day) -> Portions {
   claim result == max(0, @stock(from) - @frozen_demand(from, min(day, from + 91)))
 
   dish = @dish(from) else return 0
-  var left = dish.batch.frozen
+  var left = dish.batch.frozen - dish.batch.taken_out
   for to in from + 1..min(day, use_by(from) + 1) {
     invariant left == max(0, @stock(from) - @frozen_demand(from, to))
 
@@ -86,7 +86,13 @@ fn Plan.frozen_transfer(self, from: Day, to: Day, held: Claim) -> Transfer {
   if @dish(from) is some(dish) and dish.id == held.dish_id {
     transfer.dish_name = dish.details.name
     transfer.served = min(@frozen_due(dish, from, to), @left_in_batch(from, to))
-    cause = if from < to <= use_by(from) { :too_few } else { :too_old }
+    cause = if to <= from or to > use_by(from) {
+      :too_old
+    } else if dish.batch.missed_at(to - from) > 0 {
+      :missed
+    } else {
+      :too_few
+    }
   }
 
   if transfer.served < transfer.wanted { transfer.shortage = cause }
@@ -161,8 +167,32 @@ pub fn Plan.freezable(self, day: Day, today: Day) -> Portions {
 pub fn Plan.with_frozen(self, day: Day, portions: SomePortions, today: Day) -> Plan {
   require portions <= @freezable(day, today)
 
+  var batch = @batch(day)
+  for transfer in @frozen_transfers_from(day) {
+    if transfer.to < today and transfer.shortage != :called_off {
+      batch.missed[transfer.to - day - 1] = transfer.wanted - transfer.served
+    }
+  }
+
+  batch.frozen += portions
+  @with_batch(day, batch)
+}
+
+// The portions that are in this day's batch today, and so can be taken out. It has none to offer
+// after its use-by date.
+pub fn Plan.in_freezer(self, day: Day, today: Day) -> Portions {
+  claim result
+    == if today <= day + 90 { max(0, @stock(day) - @frozen_demand(day, today)) } else { 0 }
+
+  if today <= use_by(day) { @left_in_batch(day, today) } else { 0 }
+}
+
+// The plan as it would be if these were taken out today.
+pub fn Plan.with_taken_out(self, day: Day, portions: SomePortions, today: Day) -> Plan {
+  require portions <= @in_freezer(day, today)
+
   was = @batch(day)
-  @with_batch(day, Batch { ..was, frozen: was.frozen + portions })
+  @with_batch(day, Batch { ..was, taken_out: was.taken_out + portions })
 }
 
 fn Plan.with_batch(self, day: Day, batch: Batch) -> Plan {

@@ -15,8 +15,19 @@ pub data Details { name: DishName, spare: Portions = 0, keeps: KeepingDays = 3, 
 // A batch's use-by date is this many days after its dish's night.
 pub const freezer_days = 90
 
-// What's been frozen of one dish. That includes any since eaten, but not any that were put back.
-pub data Batch { frozen: Portions = 0 }
+// One dish's portions in the freezer. `frozen` includes any since eaten or taken out, but not any
+// that were put back.
+pub data Batch {
+  frozen: Portions = 0,
+  taken_out: Portions = 0,
+
+  // As a dish's `missed`, for when more was last frozen. That can only be in its first week.
+  missed: [Portions; max_keeping_days] = [0; max_keeping_days],
+} where taken_out <= frozen
+
+pub fn Batch.missed_at(self, age: Int) -> Portions {
+  if 1 <= age <= max_keeping_days { @missed[age - 1] } else { 0 }
+}
 
 // A dish keeps its id when it's edited, but one that replaces it has another.
 pub data Dish {

@@ -22,14 +22,28 @@ pub spec fn Plan.frozen_claimed(self, from: Day, to: Day) -> Int {
 // A batch is good from the night after its dish's, up to its use-by date.
 pub spec fn is_in_date(from: Day, to: Day) -> Bool { from < to <= from + 90 }
 
+pub spec fn Plan.frozen_missed(self, from: Day, to: Day) -> Int {
+  claim result >= 0
+
+  if @cooked(from) is some(cooked) and from < to <= from + 7 {
+    cooked.batch.missed[to - from - 1]
+  } else {
+    0
+  }
+}
+
+// What the dinner claims, less any that it has already had to do without.
 pub spec fn Plan.frozen_owed(self, from: Day, to: Day) -> Int {
   claim 0 <= result <= @frozen_claimed(from, to)
 
-  if is_in_date(from, to) { @frozen_claimed(from, to) } else { 0 }
+  if not is_in_date(from, to) { return 0 }
+  max(0, @frozen_claimed(from, to) - @frozen_missed(from, to))
 }
 
 // What a batch has for dinners, including the ones that have passed.
-pub spec fn Plan.stock(self, from: Day) -> Int { @frozen(from) }
+pub spec fn Plan.stock(self, from: Day) -> Int { @frozen(from) - @taken_out(from) }
+
+pub spec fn Plan.taken_out(self, from: Day) -> Int { @cooked(from)?.batch.taken_out else 0 }
 
 // What a batch owes to the dinners before `day`.
 pub spec fn Plan.frozen_demand(self, from: Day, day: Day) -> Int {
@@ -61,7 +75,8 @@ pub spec fn Plan.bears_out_frozen(self, transfer: Transfer) -> Bool {
     and match shortage {
       none => served == wanted
       some(:too_few) => served < wanted and @frozen_owed(from, to) == wanted
-      some(:missed) => false
+      some(:missed) =>
+        served < wanted and @is_frozen_standing(from, to) and @frozen_missed(from, to) > 0
       some(:too_old) =>
         served < wanted and @is_frozen_standing(from, to) and not is_in_date(from, to)
       some(:called_off) => served < wanted and not @is_frozen_standing(from, to)

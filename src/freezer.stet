@@ -1,12 +1,13 @@
 // The household's freezer, which any housemate may use.
-import calls
+import calls { Seen }
 import time
 import server/backend { Tx }
 import ../share/days { Day }
-import ../share/dinner { Dish }
-import ../share/plan { Plan }
+import ../share/dinner { Dish, freezer_days }
+import ../share/plan { Plan, use_by }
 import ../share/pot { SomePortions }
-import ./access
+import ../share/removal { Removal }
+import ./access { Housemate }
 import ./dishes
 import ./news
 import ./state { State }
@@ -20,14 +21,44 @@ export mutation freeze(
 ) {
   (me, day) = (access.housemate(db, tx.user_id), date.day_number())
   today = access.household(db, me).today(tx.now)
-  plan = access.plan_around(db, me, day, day)
+  plan = access.plan_around(db, me, day, use_by(day))
   dish = shown_dish(plan, day, dish_id)
   most = plan.freezable(day, today)
   if portions > most { fail calls.invalid(why_not_freeze(dish, day, today, most)) }
 
   changed = plan.with_frozen(day, portions, today)
   dishes.save(edit db, me, plan, day, changed.dish(day))
-  news.report(edit db, edit tx, me, "froze {portions} of {news.dated_dish(dish.details.name, day)}")
+  report(edit db, edit tx, me, "froze {portions} of {named(dish, day)}", plan, changed, day)
+}
+
+// Takes portions out for good. A dish that has been frozen can't be replaced, so its date is
+// enough.
+export mutation take_out(edit db: State, edit tx: Tx, seen: Seen<Removal>) {
+  (me, day) = (access.housemate(db, tx.user_id), seen.value.date.day_number())
+  (portions, today) = (seen.value.portions, access.household(db, me).today(tx.now))
+  plan = access.plan_around(db, me, day, use_by(day))
+  dish = plan.dish(day) else fail calls.invalid("Nothing was cooked that night.")
+  most = plan.in_freezer(day, today)
+  if portions > most { fail calls.invalid(why_not_take_out(day, today, most)) }
+
+  current = Removal(plan, day, portions, today)
+  seen.check_unchanged(
+    current,
+    message: "Nothing was taken out, since the plan has changed. If you try again: {current.warning()}",
+  )
+
+  changed = plan.with_taken_out(day, portions, today)
+  dishes.save(edit db, me, plan, day, changed.dish(day))
+  deed: Text = "took {portions} of {named(dish, day)} out of the freezer"
+  report(edit db, edit tx, me, deed, plan, changed, day)
+}
+
+// As in "the Roast from Monday 1 March". A batch may be months old, so a weekday isn't enough.
+fn named(dish: Dish, day: Day) -> Text { "the {dish.details.name} from {days.in_full(day)}" }
+
+fn report(edit db: State, edit tx: Tx, me: Housemate, deed: Str, was: Plan, now: Plan, day: Day) {
+  lines = was.effects(day, now, freezer_days).map(effect => news.describe(effect, is_dated: true))
+  news.report(edit db, edit tx, me, deed, consequences: lines)
 }
 
 fn shown_dish(plan: Plan, day: Day, dish_id: Str) -> Dish {
@@ -43,4 +74,16 @@ fn why_not_freeze(dish: Dish, day: Day, today: Day, most: Int) -> Text {
   if today > day + dish.details.keeps { return "Those portions are past their keeping days." }
   if most == 0 { return "There are no spare portions left to freeze." }
   "You can freeze at most {most.with_noun("portion", "portions")} of that."
+}
+
+fn why_not_take_out(day: Day, today: Day, most: Int) -> Text {
+  if today > use_by(day) {
+    return "That batch is past its use-by date, and can't be changed."
+  }
+
+  if most == 0 {
+    return "That batch has no portions left, so nothing was taken out."
+  }
+
+  "That batch only has {most.with_noun("portion", "portions")} left, so nothing was taken out."
 }

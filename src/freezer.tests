@@ -1,12 +1,15 @@
+import tasks
 import test_tabs { css }
-import server/scenarios { TestClient, stored_rows, wait }
+import server/scenarios { TestClient, anonymous, as_user, stored_rows, wait }
 import ./claims { roast_week, use }
 import ./dishes { cook, dish_on, resize }
+import ./frozen_claims { may_day, plan_roast, thaw, thawed }
 import ./households { founder, move_to }
 import ./housemates { id_of }
 import ./main { play }
 import ./nights { seen_night }
 import ./weeks { march, monday, thursday, tuesday, wednesday, week_of }
+import ./account
 
 with scenarios
 
@@ -119,6 +122,173 @@ test "making less comes out of the fresh portions, and stops at the frozen ones"
     expect tab.texts(css(".effects p")) == ["Thursday's Soup will be 2 portions short."]
     tab.click("Save dish")
     expect short_by(ann, [tuesday, thursday]) == [0, 2] and dish_on(ann, monday).batch.frozen == 3
+  })
+}
+
+// ## Taking out
+
+// What the user would be asked to confirm.
+pub fn seen_removal(client: TestClient, date: time.Date, portions: SomePortions) -> Seen<Removal> {
+  week = week_of(client, date)
+  Seen.of(Removal(week.plan, date.day_number(), portions, week.today))
+}
+
+pub fn take_some(client: TestClient, date: time.Date, portions: SomePortions) {
+  client.send(Server.freezer.take_out(seen_removal(client, date, portions)))
+}
+
+// Takes some out of Monday's batch, having been told that no dinner would lose any.
+fn take_blindly(client: TestClient, portions: SomePortions) {
+  client.send(Server.freezer.take_out(Seen.of(Removal { date: monday, portions, losses: [] })))
+}
+
+// As `frozen_week`. Bo claims 2 frozen portions for 20 March, and then Cy claims 1 for 10 March.
+pub fn claimed_batch() -> (TestClient, TestClient, TestClient) {
+  (ann, bo, cy) = frozen_week()
+  plan_roast(bo, march(20), 2)
+  plan_roast(cy, march(10), 1)
+  (ann, bo, cy)
+}
+
+test "taking out costs the latest dinner first, and can't take what a passed one ate" {
+  play(() => {
+    (ann, bo, cy) = claimed_batch()
+    expect seen_removal(ann, monday, 1).value.warning() == "Saturday 20 March will be 1 short."
+    take_some(ann, monday, 1)
+    expect latest_news(cy) == [
+      "Ann took 1 of the Roast from Monday 1 March out of the freezer.",
+      "Saturday 20 March is now 1 short",
+    ]
+
+    alerts = bo.send(Server.weeks.my_short_dinners())
+    expect alerts.map(it => (it.day, it.short_by)) == [(march(20).day_number(), 1)]
+    expect cy.send(Server.weeks.my_short_dinners()).is_empty()
+
+    wait(24h * 10)
+    expect take_blindly(ann, 2) fails e
+      and e.message == "That batch only has 1 portion left, so nothing was taken out."
+    take_some(ann, monday, 1)
+    expect short_by(ann, [march(10), march(20)]) == [0, 2]
+  })
+}
+
+test "unclaimed portions are taken out first, and still count as made" {
+  play(() => {
+    (ann, bo, _) = frozen_week()
+    plan_roast(bo, march(20), 1)
+    take_blindly(bo, 2)
+    expect short_by(ann, [march(20)]) == [0]
+    take_some(bo, monday, 1)
+    expect resize(ann, monday, 2) fails e and e.message.contains("fewer than 3")
+    expect ann.send(Server.dishes.call_off(seen_night(ann, monday))) fails e
+      and e.message == cannot_remove
+  })
+}
+
+test "nothing is taken out if it would now leave other dinners short, or shorter" {
+  play(() => {
+    (ann, bo, cy) = claimed_batch()
+    asked = seen_removal(ann, monday, 1)
+    warning = match each(0..3) {
+      0 => {
+        thaw(bo, monday, march(20), 0)
+        thaw(cy, monday, march(10), 3)
+        "Wednesday 10 March will be 1 short."
+      }
+      1 => {
+        take_some(cy, monday, 1)
+        "Saturday 20 March will be 2 short."
+      }
+      else => {
+        thaw(cy, monday, march(10), 0)
+        "No dinner will lose a portion."
+      }
+    }
+
+    was = dish_on(ann, monday)
+    expect ann.send(Server.freezer.take_out(asked)) fails e
+      and e.message
+        == "Nothing was taken out, since the plan has changed. If you try again: {warning}"
+    expect dish_on(ann, monday) == was
+  })
+}
+
+test "a change that leaves the same dinners short doesn't stop a taking out" {
+  play(() => {
+    (ann, bo, cy) = claimed_batch()
+    asked = seen_removal(ann, monday, 1)
+    thaw(cy, monday, march(10), 0)
+    thaw(bo, monday, march(20), 3)
+    ann.send(Server.freezer.take_out(asked))
+    expect thawed(bo, march(20)) == [2]
+  })
+}
+
+test "a claim races with a taking out for the last portion, and exactly one succeeds" {
+  play(() => {
+    simulate(only: [], () => {
+      (ann, bo, _) = frozen_week()
+      take_blindly(ann, 2)
+      rivals = [
+        ann.new_call(Server.freezer.take_out(seen_removal(ann, monday, 1))),
+        bo.new_call(Server.frozen_claims.set(frozen_claims.seen_batch(bo, monday, tuesday), 1)),
+      ]
+
+      replies = tasks.map_index(2, i => rivals[i].send())
+      expect replies.count(reply => reply.status() == 200) == 1
+      expect short_by(bo, [tuesday]) == [0]
+    })
+  })
+}
+
+test "when more is frozen, a coming dinner recovers and one that has passed doesn't" {
+  play(() => {
+    (ann, bo, cy) = frozen_week()
+    thaw(bo, monday, tuesday, 2)
+    plan_roast(cy, march(20), 1)
+    take_some(ann, monday, 2)
+    wait(48h)
+    resize(ann, monday, 10)
+    freeze_some(bo, monday, 2)
+    expect latest_news(ann)[1..] == ["Saturday 20 March is no longer short"]
+    expect short_by(ann, [tuesday, march(20)]) == [1, 0]
+    expect week_of(ann).plan.unclaimed_in_batch(monday.day_number()) == 1
+
+    // Setting the clock back doesn't let it claim again.
+    scenarios.move_clock(-12h)
+    expect thaw(bo, monday, tuesday, 3) fails e and e.message == "That night has passed."
+  })
+}
+
+test "a short frozen claim can be lowered but not raised, and recovers when a night is freed" {
+  play(() => {
+    (ann, bo, cy) = claimed_batch()
+    take_some(ann, monday, 2)
+    expect thaw(bo, monday, march(20), 3) fails e
+      and e.message == "There are no frozen portions left to claim."
+    thaw(bo, monday, march(20), 1)
+    cy.send(Server.nights.free(seen_night(cy, march(10))))
+    expect latest_news(ann)
+      == ["Cy freed Wednesday 10 March.", "Saturday 20 March is no longer short"]
+  })
+}
+
+// A batch outlasts a session, so this returns Ann once she has signed in again.
+pub fn ann_after(day_count: Int) -> TestClient {
+  scenarios.move_clock(24h * day_count)
+  signing_in = Server.account.sign_in("Ann@example.com", "a-password")
+  as_user("Ann").with_login(anonymous().post_call(signing_in))
+}
+
+test "a batch can't be changed after its use-by date" {
+  play(() => {
+    _ = frozen_week()
+    ann = ann_after(90)
+    expect week_of(ann).today == may_day(30).day_number()
+    take_blindly(ann, 1)
+    scenarios.move_clock(24h)
+    expect take_blindly(ann, 1) fails e
+      and e.message == "That batch is past its use-by date, and can't be changed."
   })
 }
 

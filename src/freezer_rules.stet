@@ -30,7 +30,31 @@ fn moves_portions_in_time(
   was = before.batch(household_id, day)
   if dish.batch == was { return true }
   today = after.today(household_id, now) else return false
+  if dish.batch.frozen == was.frozen { return today <= day + 90 }
   day <= today <= day + dish.details.keeps
+}
+
+fn only_past_misses_batch(
+  before: State,
+  after: State,
+  household_id: Str,
+  day: Day,
+  now: Moment,
+) -> Bool {
+  dish = after.dish(household_id, day) else return true
+  was = before.batch(household_id, day)
+  if dish.batch.missed == was.missed { return true }
+  today = after.today(household_id, now) else return false
+  every age in 1..=7 {
+    day + age < today or dish.batch.missed_at(age) == was.missed_at(age)
+  }
+}
+
+// Whether each dinner that has passed still ate as much from this day's batch.
+pub fn keeps_thawed(before: State, after: State, household_id: Str, day: Day, today: Day) -> Bool {
+  every to in day + 1..=day + 90 {
+    to >= today or after.thawed(household_id, day, to) == before.thawed(household_id, day, to)
+  }
 }
 
 // This is `pub` for the proofs in freezer.stet.
@@ -40,6 +64,9 @@ pub fn freezer_robs_no_dinner(before: State, after: State, household_id: Str, da
   every to in day + 1..=day + 7 {
     after.eaten(household_id, day, to) >= before.eaten(household_id, day, to)
   }
+    and every to in day + 1..=day + 90 {
+      after.thawed(household_id, day, to) >= before.thawed(household_id, day, to)
+    }
 }
 
 // ## Claims
@@ -57,7 +84,18 @@ pub fn State.batch_can_feed(self, household_id: Str, from: Day, to: Day, dish_id
   dish = @dish(household_id, from) else return false
   dish.id == dish_id
     and from < to <= from + 90
-    and @frozen_owed_before(household_id, from, from + 91, dish) <= dish.batch.frozen
+    and dish.batch.missed_at(to - from) == 0
+    and @frozen_owed_before(household_id, from, from + 91, dish) <= for_dinners(dish.batch)
+}
+
+fn for_dinners(batch: Batch) -> Int { batch.frozen - batch.taken_out }
+
+// How many of a batch's portions go to the dinner on `to`, which has to be within its date.
+pub fn State.thawed(self, household_id: Str, from: Day, to: Day) -> Int {
+  dish = @dish(household_id, from) else return 0
+  owed = @frozen_owed(household_id, from, to, dish)
+  if owed == 0 { return 0 }
+  min(owed, max(0, for_dinners(dish.batch) - @frozen_owed_before(household_id, from, to, dish)))
 }
 
 fn State.frozen_owed_before(self, household_id: Str, from: Day, day: Day, dish: Dish) -> Int {
@@ -83,7 +121,7 @@ pub spec fn State.frozen_demand(self, household_id: Str, from: Day, day: Day, di
 }
 
 pub fn State.frozen_owed(self, household_id: Str, from: Day, to: Day, dish: Dish) -> Int {
-  @frozen_wanted(household_id, from, to, dish.id)
+  max(0, @frozen_wanted(household_id, from, to, dish.id) - dish.batch.missed_at(to - from))
 }
 
 pub fn State.frozen_wanted(self, household_id: Str, from: Day, to: Day, dish_id: Str) -> Int {

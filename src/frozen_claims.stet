@@ -28,6 +28,9 @@ export mutation set(edit db: State, edit tx: Tx, seen: Seen<Offer>, portions: Po
     dropped = mine.frozen_claims.swap_remove(from) else return
     "dropped a claim on the frozen {dropped.dish_name}"
   } else {
+    // A night that has missed its portions is only open again if the clock has been set back.
+    if plan.batch(from).missed_at(to - from) > 0 { fail calls.forbidden("That night has passed.") }
+
     made = checked_claim(plan, from, to, portions)
     mine.frozen_claims[from] = made
     "claimed {portions} of the frozen {made.dish_name}"
@@ -63,7 +66,7 @@ spec fn sets_one_claim(
 }
 
 fn checked_claim(plan: Plan, from: Day, to: Day, portions: Portions) -> Claim {
-  proved require portions > 0
+  proved require portions > 0 and plan.frozen_missed(from, to) == 0
   claim if succeeds {
     plan.cooked(from) is some(cooked)
       and result == Claim { dish_id: cooked.id, dish_name: cooked.details.name, portions }

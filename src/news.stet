@@ -62,10 +62,7 @@ pub fn left_short(before: Plan, after: Plan) -> List<Text> {
     .map(day => Text("{days.in_full(day)} is now {after.short_by(day)} short"))
 }
 
-// As in "the Roast from Monday 1 March". A batch may be months old, so a weekday isn't enough.
-pub fn dated_dish(name: Str, day: Day) -> Text { "the {name} from {days.in_full(day)}" }
-
-fn describe(effect: Effect, is_dated: Bool) -> Text {
+pub fn describe(effect: Effect, is_dated: Bool) -> Text {
   night = if is_dated { days.in_full(effect.day) } else { days.weekday(effect.day) }
   if effect.is_short == 0 { return "{night} is no longer short" }
   "{night} is now {effect.is_short} short"

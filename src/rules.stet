@@ -140,6 +140,7 @@ pub State is saved_state.Stored {
 
     is_turn_kept = dinners.all_changes(before.dinners, ((id, day), _, _) => {
       only_past_misses(before, after, id, day, tx.now)
+        and only_past_misses_batch(before, after, id, day, tx.now)
     })
 
     kept_turn = tx.keeps_rule("a dinner keeps its turn until it has passed", is_turn_kept)
@@ -185,6 +186,13 @@ pub State is saved_state.Stored {
 
     kept_dates = tx.keeps_rule("a batch only changes while its portions are good", is_in_time)
     proved require kept_dates
+
+    are_gone = dinners.all_changes(before.dinners, ((id, day), _, _) => {
+      not households.has(id) or after.batch(id, day).taken_out >= before.batch(id, day).taken_out
+    })
+
+    kept_out = tx.keeps_rule("portions are taken out for good", are_gone)
+    proved require kept_out
 
     is_harmless = dinners.all_changes(before.dinners, ((id, day), _, _) => {
       freezer_robs_no_dinner(before, after, id, day)
@@ -362,6 +370,8 @@ pub fn keeps_dinner(before: State, after: State, household_id: Str, day: Day, to
     and every to in day + 1..=day + 7 {
       to >= today or after.eaten(household_id, day, to) == before.eaten(household_id, day, to)
     }
+    and (changed.dish?.batch == was.dish?.batch
+      or keeps_thawed(before, after, household_id, day, today))
 }
 
 fn only_past_misses(before: State, after: State, household_id: Str, day: Day, now: Moment) -> Bool {

@@ -375,3 +375,36 @@ test "a frozen claim is its cook's, and stays once its night has passed or its c
     }
   })
 }
+
+const all_taken_out = Batch { frozen: 1, taken_out: 1 }
+
+test "any housemate can take portions out for good, up to their use-by date" {
+  emptied = with_batch(all_taken_out)
+  expect allowed(93, one_frozen(), db => db.put_dinner("elm", 3, emptied)) == ["ann", "bo", "cy"]
+  expect allowed(94, one_frozen(), db => db.put_dinner("elm", 3, emptied)).is_empty()
+
+  var before = two_households()
+  before.put_dinner("elm", 3, emptied)
+  expect allowed(4, before, db => db.put_dinner("elm", 3, with_batch(Batch { frozen: 1 })))
+    .is_empty()
+}
+
+test "portions that a passed dinner ate can't be taken out" {
+  var before = one_frozen()
+  before.put_dinner("elm", 92, thawing_stew("cy", 1))
+  expect allowed(92, before, db => db.put_dinner("elm", 3, with_batch(all_taken_out))).size == 3
+  expect allowed(93, before, db => db.put_dinner("elm", 3, with_batch(all_taken_out))).is_empty()
+}
+
+test "what's frozen later goes to a short dinner only until that has passed" {
+  var before = two_households()
+  before.put_dinner("elm", 3, with_batch(all_taken_out))
+  before.put_dinner("elm", 4, thawing_stew("cy", 1))
+  before.dinners.remove(("elm", 5))
+  more = Batch { frozen: 2, taken_out: 1 }
+  skipping = Batch { ..more, missed: [1, 0, 0, 0, 0, 0, 0] }
+  for (today, fair, unfair) in [(4, more, skipping), (5, skipping, more)] {
+    expect allowed(today, before, db => db.put_dinner("elm", 3, with_batch(fair))).size == 3
+    expect allowed(today, before, db => db.put_dinner("elm", 3, with_batch(unfair))).is_empty()
+  }
+}
