@@ -178,6 +178,28 @@ pub fn Plan.with_frozen(self, day: Day, portions: SomePortions, today: Day) -> P
   @with_batch(day, batch)
 }
 
+// The most of this day's batch that can be put back in the fridge today.
+pub fn Plan.returnable(self, day: Day, today: Day) -> Portions {
+  claim result == if @cooked(day) is some(cooked) and today <= day + cooked.details.keeps {
+    max(0, @frozen_surplus(day))
+  } else {
+    0
+  }
+
+  dish = @dish(day) else return 0
+  if today <= day + dish.details.keeps { @unclaimed_in_batch(day) } else { 0 }
+}
+
+// The plan as it would be if these were put back today.
+pub fn Plan.with_put_back(self, day: Day, portions: SomePortions, today: Day) -> Plan {
+  require portions <= @returnable(day, today)
+
+  // This records what the dinners that have passed did without, so they don't get these.
+  dish = @dish(day) else return self
+  settled = @with_details(day, dish.details, today)
+  settled.with_batch(day, Batch { ..dish.batch, frozen: dish.batch.frozen - portions })
+}
+
 // The portions that are in this day's batch today, and so can be taken out. It has none to offer
 // after its use-by date.
 pub fn Plan.in_freezer(self, day: Day, today: Day) -> Portions {

@@ -34,8 +34,9 @@ pub data Dish {
   id: Text,
   details: Details,
 
-  // What each later night had already done without when the dish was last edited, beginning with
-  // the next night. Those dinners are over, so portions that turn up afterward can't go to them.
+  // What each later night had already done without when the dish was last edited, or had portions
+  // put back, beginning with the next night. Those dinners are over, so portions that turn up
+  // afterward can't go to them.
   missed: [Portions; max_keeping_days] = [0; max_keeping_days],
 
   batch: Batch = Batch {},

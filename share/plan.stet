@@ -10,7 +10,7 @@ import ./pot { Portions, Pot, SomePortions, max_keeping_days }
 
 pub data Plan { dinners: Map<Day, Dinner> = Map() }
 
-// A dinner has `missed` its portions if it was already over when their dish was last edited.
+// A dinner has `missed` its portions if it was already over when more could last have turned up.
 pub type Shortage = too_few | too_old | missed | called_off
 
 // One claim, and how it turns out. `shortage` says why it isn't met in full.

@@ -9,14 +9,15 @@ import ./pot { SomePortions }
 // A dinner that loses portions, and all that it's then short by.
 pub data Loss { day: Day, short_by: Int }
 
-pub data Removal { date: time.Date, portions: SomePortions, losses: List<Loss> }
+pub data Removal { date: time.Date, dish_id: Text, portions: SomePortions, losses: List<Loss> }
 
 pub fn Removal.new(plan: Plan, day: Day, portions: SomePortions, today: Day) -> Removal {
   require portions <= plan.in_freezer(day, today)
 
   effects = plan.effects(day, plan.with_taken_out(day, portions, today), freezer_days)
   losses = effects.map(effect => Loss { day: effect.day, short_by: effect.is_short })
-  Removal { date: days.date(day), portions, losses }
+  dish = plan.dish(day) else panic("a batch has a dish")
+  Removal { date: days.date(day), dish_id: dish.id, portions, losses }
 }
 
 pub fn Removal.warning(self) -> Text {

@@ -31,13 +31,31 @@ export mutation freeze(
   report(edit db, edit tx, me, "froze {portions} of {named(dish, day)}", plan, changed, day)
 }
 
-// Takes portions out for good. A dish that has been frozen can't be replaced, so its date is
-// enough.
+export mutation put_back(
+  edit db: State,
+  edit tx: Tx,
+  date: time.Date,
+  dish_id: Text,
+  portions: SomePortions,
+) {
+  (me, day) = (access.housemate(db, tx.user_id), date.day_number())
+  today = access.household(db, me).today(tx.now)
+  plan = access.plan_around(db, me, day, use_by(day))
+  dish = shown_dish(plan, day, dish_id)
+  most = plan.returnable(day, today)
+  if portions > most { fail calls.invalid(why_not_put_back(dish, day, today, most)) }
+
+  changed = plan.with_put_back(day, portions, today)
+  dishes.save(edit db, me, plan, day, changed.dish(day))
+  deed: Text = "put {portions} of {named(dish, day)} back in the fridge"
+  report(edit db, edit tx, me, deed, plan, changed, day)
+}
+
 export mutation take_out(edit db: State, edit tx: Tx, seen: Seen<Removal>) {
   (me, day) = (access.housemate(db, tx.user_id), seen.value.date.day_number())
   (portions, today) = (seen.value.portions, access.household(db, me).today(tx.now))
   plan = access.plan_around(db, me, day, use_by(day))
-  dish = plan.dish(day) else fail calls.invalid("Nothing was cooked that night.")
+  dish = shown_dish(plan, day, seen.value.dish_id)
   most = plan.in_freezer(day, today)
   if portions > most { fail calls.invalid(why_not_take_out(day, today, most)) }
 
@@ -74,6 +92,15 @@ fn why_not_freeze(dish: Dish, day: Day, today: Day, most: Int) -> Text {
   if today > day + dish.details.keeps { return "Those portions are past their keeping days." }
   if most == 0 { return "There are no spare portions left to freeze." }
   "You can freeze at most {most.with_noun("portion", "portions")} of that."
+}
+
+fn why_not_put_back(dish: Dish, day: Day, today: Day, most: Int) -> Text {
+  if today > day + dish.details.keeps {
+    return "That dish's keeping days are over, so its portions can't go back in the fridge."
+  }
+
+  if most == 0 { return "There are no unclaimed portions to put back." }
+  "You can put back at most {most.with_noun("portion", "portions")} of that."
 }
 
 fn why_not_take_out(day: Day, today: Day, most: Int) -> Text {

@@ -125,6 +125,68 @@ test "making less comes out of the fresh portions, and stops at the frozen ones"
   })
 }
 
+// ## Putting back
+
+pub fn put_some_back(client: TestClient, date: time.Date, portions: SomePortions) {
+  client.send(Server.freezer.put_back(date, dish_on(client, date).id, portions))
+}
+
+test "what's put back feeds a short dinner, and a correction counts only what's still frozen" {
+  play(() => {
+    (ann, _, cy) = frozen_week()
+    resize(ann, monday, 6)
+    put_some_back(cy, monday, 2)
+    expect latest_news(ann) == [
+      "Cy put 2 of the Roast from Monday 1 March back in the fridge.",
+      "Thursday 4 March is no longer short",
+    ]
+
+    expect short_by(ann, [tuesday, thursday]) == [0, 0] and dish_on(ann, monday).batch.frozen == 1
+    wait(48h)
+    expect resize(ann, monday, 2) fails e
+      and e.message
+        == "It can't leave fewer than 3, since 1 went in the freezer, and dinners that have passed ate 2 fresh."
+    resize(ann, monday, 3)
+    expect short_by(ann, [tuesday, thursday]) == [0, 3]
+  })
+}
+
+test "what's put back doesn't go to a passed dinner, and can't be put back too late" {
+  play(() => {
+    (ann, bo, _) = frozen_week()
+    resize(ann, monday, 4)
+    expect short_by(ann, [tuesday, thursday]) == [1, 3]
+    wait(48h)
+    put_some_back(bo, monday, 2)
+    expect short_by(ann, [tuesday, thursday]) == [1, 1]
+    if each(true, false) {
+      wait(24h)
+      put_some_back(bo, monday, 1)
+      expect short_by(ann, [tuesday, thursday]) == [1, 0]
+    } else {
+      wait(48h)
+      expect put_some_back(bo, monday, 1) fails e and e.message.contains("keeping days are over")
+    }
+  })
+}
+
+test "only unclaimed portions can be put back, and then they count as never frozen" {
+  play(() => {
+    (ann, bo, _) = frozen_week()
+    plan_roast(bo, may_day(30), 2)
+    expect put_some_back(ann, monday, 2) fails e
+      and e.message == "You can put back at most 1 portion of that."
+    put_some_back(ann, monday, 1)
+    expect put_some_back(ann, monday, 1) fails e
+      and e.message == "There are no unclaimed portions to put back."
+
+    thaw(bo, monday, may_day(30), 0)
+    put_some_back(ann, monday, 2)
+    expect week_of(ann).plan.pot(monday.day_number()).unclaimed() == 3
+    ann.send(Server.dishes.call_off(seen_night(ann, monday)))
+  })
+}
+
 // ## Taking out
 
 // What the user would be asked to confirm.
@@ -139,7 +201,8 @@ pub fn take_some(client: TestClient, date: time.Date, portions: SomePortions) {
 
 // Takes some out of Monday's batch, having been told that no dinner would lose any.
 fn take_blindly(client: TestClient, portions: SomePortions) {
-  client.send(Server.freezer.take_out(Seen.of(Removal { date: monday, portions, losses: [] })))
+  asked = Removal { date: monday, dish_id: dish_on(client, monday).id, portions, losses: [] }
+  client.send(Server.freezer.take_out(Seen.of(asked)))
 }
 
 // As `frozen_week`. Bo claims 2 frozen portions for 20 March, and then Cy claims 1 for 10 March.
@@ -305,6 +368,23 @@ test "a batch stays when its cook leaves, even if a new time zone has made its n
     rest = if has_moved { "other" } else { "later" }
     expect latest_news(ann)
       == ["Bo moved out, which gave Monday 1 March to Ann and freed their {rest} nights."]
+  })
+}
+
+test "someone who has left can't change the freezer" {
+  play(() => {
+    (ann, bo, _) = frozen_week()
+    resize(ann, monday, 9)
+    was = dish_on(ann, monday)
+    call = each(
+      bo.new_call(Server.freezer.freeze(monday, was.id, 1)),
+      bo.new_call(Server.freezer.put_back(monday, was.id, 1)),
+      bo.new_call(Server.freezer.take_out(seen_removal(bo, monday, 1))),
+      bo.new_call(Server.frozen_claims.set(frozen_claims.seen_batch(bo, monday, tuesday), 1)),
+    )
+
+    bo.send(Server.housemates.leave())
+    expect call.send().status() == 403 and dish_on(ann, monday) == was
   })
 }
 

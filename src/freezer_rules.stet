@@ -6,11 +6,12 @@ fn State.batch(self, household_id: Str, day: Day) -> Batch {
   @dish(household_id, day)?.batch else Batch {}
 }
 
-// Any housemate may do this.
+// Any housemate may do this. Putting back also records what passed dinners did without.
 fn only_moves_portions(was: Dinner?, now: Dinner?) -> Bool {
   (some(one), some(other)) = (was, now) else return false
   (some(dish), some(moved)) = (one.dish, other.dish) else return false
-  moved.batch != dish.batch and other == Dinner { ..one, dish: Dish { ..dish, batch: moved.batch } }
+  moved.batch != dish.batch
+    and other == Dinner { ..one, dish: Dish { ..dish, batch: moved.batch, missed: moved.missed } }
 }
 
 fn keeps_frozen_dish(before: State, after: State, household_id: Str, day: Day) -> Bool {
@@ -31,7 +32,7 @@ fn moves_portions_in_time(
   if dish.batch == was { return true }
   today = after.today(household_id, now) else return false
   if dish.batch.frozen == was.frozen { return today <= day + 90 }
-  day <= today <= day + dish.details.keeps
+  today <= day + dish.details.keeps and (day <= today or dish.batch.frozen < was.frozen)
 }
 
 fn only_past_misses_batch(

@@ -198,7 +198,8 @@ pub State is saved_state.Stored {
       freezer_robs_no_dinner(before, after, id, day)
     })
 
-    kept_portions = tx.keeps_rule("freezing takes no portion from a dinner", is_harmless)
+    kept_portions =
+      tx.keeps_rule("freezing and putting back take no portion from a dinner", is_harmless)
     proved require kept_portions
   }
 

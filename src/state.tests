@@ -324,7 +324,29 @@ test "freezing a dish doesn't let a housemate edit it" {
   expect allowed(3, db => db.put_dinner("elm", 3, Dinner { cook_id: "ann", dish: more })) == ["ann"]
 }
 
-test "freezing takes no portion from a dinner" {
+test "any housemate can put portions back, up to their last keeping day" {
+  expect allowed(5, one_frozen(), db => db.put_dinner("elm", 3, with_batch(Batch {}))).size == 3
+  expect allowed(6, one_frozen(), db => db.put_dinner("elm", 3, with_batch(Batch {}))).is_empty()
+}
+
+test "what's put back goes to a short dinner only until that has passed" {
+  var before = two_households()
+  before.put_dinner("elm", 4, claiming_stew("cy", 1))
+  before.put_dinner("elm", 3, with_batch(Batch { frozen: 3 }))
+  skipping = Dinner { cook_id: "ann", dish: Dish { ..stew, missed: [1, 0, 0, 0, 0, 0, 0] } }
+  for (today, fair, unfair) in [
+    (4, with_batch(Batch {}), skipping),
+    (5, skipping, with_batch(Batch {})),
+  ] {
+    expect allowed(today, before, db => db.put_dinner("elm", 3, fair)).size == 3
+    expect allowed(today, before, db => db.put_dinner("elm", 3, unfair)).is_empty()
+  }
+}
+
+test "freezing and putting back take no portion from a dinner" {
+  var before = one_frozen()
+  before.put_dinner("elm", 93, thawing_stew("cy", 1))
+  expect allowed(3, before, db => db.put_dinner("elm", 3, with_batch(Batch {}))).is_empty()
   expect allowed(3, db => db.put_dinner("elm", 3, with_batch(Batch { frozen: 2 }))).is_empty()
 }
 
