@@ -180,11 +180,12 @@ pub fn Plan.with_frozen(self, day: Day, portions: SomePortions, today: Day) -> P
 
 // The most of this day's batch that can be put back in the fridge today.
 pub fn Plan.returnable(self, day: Day, today: Day) -> Portions {
-  claim result == if @cooked(day) is some(cooked) and today <= day + cooked.details.keeps {
-    max(0, @frozen_surplus(day))
-  } else {
-    0
-  }
+  claim result
+    == if @cooked(day) is some(cooked) and today <= day + cooked.details.keeps {
+      max(0, @frozen_surplus(day))
+    } else {
+      0
+    }
 
   dish = @dish(day) else return 0
   if today <= day + dish.details.keeps { @unclaimed_in_batch(day) } else { 0 }
@@ -207,6 +208,14 @@ pub fn Plan.in_freezer(self, day: Day, today: Day) -> Portions {
     == if today <= day + 90 { max(0, @stock(day) - @frozen_demand(day, today)) } else { 0 }
 
   if today <= use_by(day) { @left_in_batch(day, today) } else { 0 }
+}
+
+// The nights whose batches have portions left, with the soonest use-by date first.
+pub fn Plan.stocked_batches(self, today: Day) -> List<Day> {
+  claim every day: Day { result.has(day) == (@in_freezer(day, today) > 0) }
+  claim every i in 1..result.size { result[i - 1] <= result[i] }
+
+  @dinners.keys().filter(day => @in_freezer(day, today) > 0).sorted()
 }
 
 // The plan as it would be if these were taken out today.

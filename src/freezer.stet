@@ -1,7 +1,7 @@
 // The household's freezer, which any housemate may use.
 import calls { Seen }
 import time
-import server/backend { Tx }
+import server/backend { Now, Tx, User }
 import ../share/days { Day }
 import ../share/dinner { Dish, freezer_days }
 import ../share/plan { Plan, use_by }
@@ -11,6 +11,22 @@ import ./access { Housemate }
 import ./dishes
 import ./news
 import ./state { State }
+
+// `plan` has every batch that's in date, and each dinner that could claim from one.
+pub data Contents { today: Day, plan: Plan }
+
+export query contents(user: User, db: State, now: Now) -> Contents {
+  // It's sent no dinner but the user's own household's.
+  claim if succeeds {
+    db.homes.row(user.id) is some(home) and every day, sent in result.plan.dinners {
+      identical(some(sent), db.saved_dinner(home.household_id, day))
+    }
+  }
+
+  me = access.housemate(db, user.id)
+  today = access.household(db, me).today(now)
+  Contents { today, plan: access.plan_around(db, me, today, use_by(today)) }
+}
 
 export mutation freeze(
   edit db: State,

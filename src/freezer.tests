@@ -1,5 +1,5 @@
 import tasks
-import test_tabs { css }
+import test_tabs { BrowserTab, css }
 import server/scenarios { TestClient, anonymous, as_user, stored_rows, wait }
 import ./claims { roast_week, use }
 import ./dishes { cook, dish_on, resize }
@@ -371,7 +371,7 @@ test "a batch stays when its cook leaves, even if a new time zone has made its n
   })
 }
 
-test "someone who has left can't change the freezer" {
+test "someone who has left can't see or change the freezer" {
   play(() => {
     (ann, bo, _) = frozen_week()
     resize(ann, monday, 9)
@@ -384,6 +384,7 @@ test "someone who has left can't change the freezer" {
     )
 
     bo.send(Server.housemates.leave())
+    expect bo.send(Server.freezer.contents()) fails e and e.kind is :forbidden
     expect call.send().status() == 403 and dish_on(ann, monday) == was
   })
 }
@@ -395,5 +396,119 @@ test "a batch is deleted with its household" {
     freeze_some(ann, monday, 2)
     ann.send(Server.housemates.leave(deletes_plan: true))
     expect stored_rows("dinners").is_empty()
+  })
+}
+
+// ## The Freezer page
+
+// Each batch's dish, night, use-by date, portions left and unclaimed, and coming dinners.
+fn listed(tab: BrowserTab) -> List<Text> { tab.texts(css("tbody :is(td, th):not(:last-child)")) }
+
+const roast_dates: List<Text> = ["Roast", "Monday 1 March", "Sunday 30 May"]
+
+test "the Freezer page lists each batch, with the soonest use-by date first" with test_tabs {
+  play(() => {
+    (ann, bo, cy) = big_roast_week()
+    tab = ann.open_tab("/")
+    tab.click("Freezer")
+    expect tab.count(css(".empty")) == 1 and listed(tab).is_empty()
+    tab.close()
+
+    resize(bo, tuesday, 2)
+    wait(24h)
+    freeze_some(bo, tuesday, 2)
+    freeze_some(bo, monday, 3)
+    thaw(cy, tuesday, thursday, 1)
+    expect listed(ann.open_tab("/freezer"))
+      == roast_dates + [
+        "3", "3", "No coming dinner",
+        "Tacos", "Tuesday 2 March", "Monday 31 May", "2", "1", "Soup on Thursday 4 March 1",
+      ]
+  })
+}
+
+test "a batch is listed with its dish's note until it's used up" with test_tabs {
+  play(() => {
+    ann = claimed_batch().0
+    was = dish_on(ann, monday).details
+    noted = calls.Edit.of(was, dinner.Details { ..was, note: "Red lid." })
+    _ = ann.send(Server.dishes.change(monday, noted))
+    take_some(ann, monday, 1)
+    wait(24h * 10)
+    tab = ann.open_tab("/freezer")
+    expect tab.is_visible("Red lid.")
+    expect listed(tab)[3..] == ["1", "0", "Dinner on Saturday 20 March 1 of 2"]
+    tab.close()
+
+    wait(24h * 10)
+    expect listed(ann.open_tab("/freezer")).is_empty()
+  })
+}
+
+test "a batch leaves the page after its use-by date" with test_tabs {
+  play(() => {
+    _ = frozen_week()
+    ann = ann_after(90)
+    expect listed(ann.open_tab("/freezer")) == roast_dates + ["3", "3", "No coming dinner"]
+    scenarios.move_clock(24h)
+    expect listed(ann.open_tab("/freezer")).is_empty()
+  })
+}
+
+test "portions are put back from the page, until their keeping days are over" with test_tabs {
+  play(() => {
+    ann = frozen_week().0
+    tab = ann.open_tab("/freezer")
+    tab.type("Put back how many of Roast from 1 March", "2")
+    tab.set_network(each(:ok, :lost_reply(1)))
+    tab.click("Put back Roast from 1 March")
+    wait(45s)
+    expect listed(tab)[3..5] == ["1", "1"]
+    tab.close()
+
+    wait(96h)
+    expect ann.open_tab("/freezer").texts(css(".mover button")) == ["Take out"]
+  })
+}
+
+test "someone who takes portions out is told first whom that leaves short" with test_tabs {
+  play(() => {
+    (ann, bo, _) = claimed_batch()
+    tab = ann.open_tab("/freezer")
+    tab.type("Take out how many of Roast from 1 March", "3")
+    tab.click("Take out Roast from 1 March")
+    expect tab.is_visible("Wednesday 10 March will be 1 short. Saturday 20 March will be 2 short.")
+    tab.click("Cancel")
+    expect dish_on(ann, monday).batch.taken_out == 0
+
+    tab.click("Take out Roast from 1 March")
+    expect tab.is_visible("Take out 1 portion of Roast for good?")
+    expect tab.is_visible("Saturday 20 March will be 1 short.")
+    tab.click(css("dialog button.danger"))
+    expect listed(tab)[3..5] == ["2", "0"]
+    expect bo.open_tab("/").is_visible("Your dinner on Saturday 20 March is 1 portion short.")
+  })
+}
+
+test "they're told why if that has changed when they confirm, even if the batch has gone"
+    with test_tabs {
+  play(() => {
+    (ann, bo, _) = frozen_week()
+    tab = ann.open_tab("/freezer")
+    tab.click("Take out Roast from 1 March")
+    expect tab.is_visible("No dinner will lose a portion.")
+    is_emptied = each(false, true)
+    if is_emptied { take_some(bo, monday, 3) } else { plan_roast(bo, march(20), 3) }
+    wait(5s)
+    tab.click(css("dialog button.danger"))
+    expect tab.is_visible(
+      if is_emptied {
+        "That batch has no portions left, so nothing was taken out."
+      } else {
+        "Nothing was taken out, since the plan has changed. If you try again: Saturday 20 March will be 1 short."
+      }
+    )
+
+    expect dish_on(ann, monday).batch.taken_out == if is_emptied { 3 } else { 0 }
   })
 }

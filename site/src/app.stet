@@ -4,6 +4,7 @@ import calls { CallError }
 import site
 import ./layout { Layout }
 import ./account_screen
+import ./freezer_screen
 import ./household_screen
 import ./invitation
 import ./reset_screens

@@ -43,6 +43,9 @@ pub view Shell(children: view()) in Layout {
           <Icon name={icons.calendar_days}/>"Week"
         </a>
         if @household is not none {
+          <a href="/freezer" aria-current={if @section == "freezer" { "page" }}>
+            <Icon name={icons.snowflake}/>"Freezer"
+          </a>
           <a href="/household" aria-current={if @section == "household" { "page" }}>
             <Icon name={icons.users}/>"Household"
           </a>

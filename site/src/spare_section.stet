@@ -17,11 +17,7 @@ pub view SpareSection(week: Week, day: Day) {
       <p>
         <span>"{wording.meal(week.plan, transfer.to)} "</span>
         <span class="badge" class.danger={transfer.shortage is not none}>
-          if transfer.shortage is none {
-            "{transfer.served}"
-          } else {
-            "{transfer.served} of {transfer.wanted}"
-          }
+          {wording.share_of(transfer)}
         </span>
       </p>
     }

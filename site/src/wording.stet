@@ -10,11 +10,25 @@ pub fn meal(plan: Plan, day: Day) -> Text {
   "{days.weekday(day)}'s {plan.dish(day)?.details.name else "dinner"}"
 }
 
+// As in "Soup on Thursday 4 March", for a dinner that may be months away.
+pub fn dated_meal(plan: Plan, day: Day) -> Text {
+  "{plan.dish(day)?.details.name else "Dinner"} on {days.in_full(day)}"
+}
+
 // Says what would happen without this day's dish.
 pub fn loss_of_dish(plan: Plan, day: Day) -> Text {
   meals = plan.effects(day, plan.with_dish(day, none)).map(effect => meal(plan, effect.day))
   if meals.is_empty() { return "No other dinner is getting portions from it." }
   "That leaves {locale.list(meals)} short."
+}
+
+// As in "3", or "1 of 3" if it's short.
+pub fn share_of(transfer: Transfer) -> Text {
+  if transfer.shortage is none {
+    "{transfer.served}"
+  } else {
+    "{transfer.served} of {transfer.wanted}"
+  }
 }
 
 // Says what a claim comes to, and why if it's short.
