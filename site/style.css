@@ -8,6 +8,7 @@
   --background: light-dark(#fbf8f2, #171512);
   --short: light-dark(#bb2720, #ff8f85);
   --waste: light-dark(#a86400, #f2b84b);
+  --frozen: light-dark(#0a7aa8, #8fdcff);
 }
 
 @media (width >= 64rem) { .shell > header { padding-inline: max(2.5rem, 50% - 39.5rem) } }
@@ -43,6 +44,7 @@ fieldset[name=code] { display: contents }
 .weekday-5 { --day: light-dark(#7a5537, #d6b08e) }
 .weekday-6 { --day: light-dark(#5049c4, #aaa6f7) }
 .weekday-7 { --day: light-dark(#4f6275, #a9bbcc) }
+.freezer { --day: var(--frozen) }
 
 .dots { display: inline-flex; flex-wrap: wrap; gap: 0.2rem; max-width: 7.4rem }
 .dot { width: 0.75rem; height: 0.75rem; border-radius: 50%; background: var(--day) }

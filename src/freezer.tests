@@ -85,6 +85,58 @@ test "a screen that's out of date doesn't freeze a dish that has replaced the on
   })
 }
 
+test "freezing is offered under Nobody will eat, and on the dish's night" with test_tabs {
+  play(() => {
+    (_, bo, _) = big_roast_week()
+    resize(bo, tuesday, 2)
+    tab = bo.open_tab("/")
+    expect tab.texts(css(".uneaten .mover button")) == ["Freeze"]
+    expect tab.value("Freeze how many of Roast from 1 March") == "3"
+    tab.type("Freeze how many of Roast from 1 March", "1")
+    tab.click("Freeze Roast from 1 March")
+    expect tab.is_visible("2 portions of Monday's Roast")
+
+    tab.visit("/?night=2027-03-01")
+    tab.click(css(".batch button", text: "Freeze"))
+    expect tab.texts(css(".batch :is(h3, p, button)")) == [
+      "3 portions frozen",
+      "Frozen, they're good until Sunday 30 May.",
+      "Unclaimed in the freezer 3",
+      "Put back",
+    ]
+
+    tab.click("Put back Roast from 1 March")
+    expect tab.texts(css(".destinations p")).last() == "Nobody will eat 1"
+  })
+}
+
+test "of two people who both see the last portions, the slower is told that they've gone"
+    with test_tabs {
+  play(() => {
+    (_, bo, cy) = big_roast_week()
+    tab = bo.open_tab("/")
+    tab.set_network(:late_request(5s))
+    tab.click("Freeze Roast from 1 March")
+    use(cy, monday, thursday, 6)
+    expect scenarios.becomes_true(
+      20s,
+      () => tab.is_visible("There are no spare portions left to freeze."),
+    )
+
+    wait(10s)
+    expect dish_on(bo, monday).batch.frozen == 0
+  })
+}
+
+test "a dish's night says where each of its frozen portions goes" with test_tabs {
+  play(() => {
+    (ann, bo, _) = claimed_batch()
+    take_some(ann, monday, 1)
+    expect bo.open_tab("/?night=2027-03-01").texts(css(".batch :is(p:not(.muted), button)"))
+      == ["Dinner on Wednesday 10 March 1", "Dinner on Saturday 20 March 1 of 2", "Taken out 1"]
+  })
+}
+
 // ## Making less
 
 const cannot_remove =

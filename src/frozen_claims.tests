@@ -1,9 +1,10 @@
 import tasks
+import test_tabs { css }
 import time
 import server/scenarios { TestClient, kill, start, wait }
 import ./claims { seen_offer, use }
 import ./dishes { dish_on, resize }
-import ./freezer { freeze_some, frozen_week, latest_news, short_by }
+import ./freezer { claimed_batch, freeze_some, frozen_week, latest_news, short_by, take_some }
 import ./main { play }
 import ./nights { seen_night }
 import ./weeks { march, monday, thursday, tuesday, wednesday, week_of }
@@ -160,5 +161,42 @@ test "a week isn't sent far-off dinners that have nothing to do with the freezer
     bo.send(Server.nights.volunteer(may_day(30)))
     expect week_of(ann).plan.dinners.keys()
       == [monday, tuesday, thursday, may_day(29)].map(date => date.day_number())
+  })
+}
+
+// ## Through the page
+
+test "a cook is offered a dish's frozen portions beside its fresh ones" with test_tabs {
+  play(() => {
+    tab = frozen_week().2.open_tab("/?night=2027-03-04")
+    expect tab.texts(css(".source.freezer :is(h4, p, button)"))
+      == ["Roast", "From 1 March, with 3 unclaimed. Use by Sunday 30 May.", "0", "1", "2", "3"]
+
+    expect not tab.is_visible("Claim 4 of Roast")
+    tab.click("Claim 1 of frozen Roast")
+    expect tab.texts(css(".outcome")) == ["3 portions set aside.", "1 portion set aside."]
+  })
+}
+
+test "a batch is only offered for the nights that it's good for" with test_tabs {
+  play(() => {
+    ann = frozen_week().0
+    for (date, offers) in [(monday, 0), (wednesday, 1), (may_day(30), 1), (may_day(31), 0)] {
+      expect ann.open_tab("/?night={date}").count(css(".source.freezer")) == offers
+    }
+  })
+}
+
+test "a dinner that's short of frozen portions says so, and its cook can make do" with test_tabs {
+  play(() => {
+    (ann, bo, _) = claimed_batch()
+    take_some(ann, monday, 1)
+    tab = bo.open_tab("/?week=2027-03-20")
+    expect tab.texts(css(".short-meals p"))
+      == ["Saturday's dinner · Bo", "1 portion short: there isn't enough of the frozen Roast."]
+    tab.click("Sort out Saturday 20 March")
+    tab.click("Make do with 1")
+    expect tab.texts(css(".outcome")) == ["1 portion set aside."]
+      and short_by(bo, [march(20)]) == [0]
   })
 }

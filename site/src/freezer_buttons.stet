@@ -6,6 +6,20 @@ import ../../share/pot { SomePortions }
 import ../../share/removal { Removal }
 import ../../src/freezer
 
+pub view Freeze(plan: Plan, day: Day, today: Day) {
+  live most = plan.freezable(day, today)
+
+  dish = plan.dish(day) else return
+
+  <Mover
+    verb="Freeze"
+    what="{dish.details.name} from {days.day_and_month(day)}"
+    most={@most}
+    usual={@most}
+    on.move={await Server.freezer.freeze(days.date(day), dish.id, value)}
+  />
+}
+
 pub view PutBack(plan: Plan, day: Day, today: Day) {
   dish = plan.dish(day) else return
 

@@ -1,13 +1,16 @@
-// The earlier dishes that a dinner has claimed from, and those that its cook still could.
+// The earlier dishes and the batches that a dinner has claimed from, and those that its cook still
+// could.
 import calls
 import ../../share/days { Day }
+import ../../share/dinner { Details, freezer_days }
 import ../../share/offer { Offer }
-import ../../share/plan { Transfer }
+import ../../share/plan { Transfer, use_by }
 import ../../share/pot { Portions, max_keeping_days }
 import ../../src/claims
 import ../../src/weeks { Week }
 import ./night_card { may }
 import ./wording
+import ../../src/frozen_claims
 
 pub view LeftoversSection(week: Week, day: Day) {
   // Someone who is thinking of taking a free night sees what they would have to work with.
@@ -45,10 +48,6 @@ view Source(week: Week, from: Day, to: Day, transfer: Transfer?) {
   live decision = calls.deciding_on(@offer)
   live source = week.plan.pot(from)
 
-  fn set_claim(count: Int) {
-    await Server.claims.set(@decision.seen, Portions.of(count) else return)
-  }
-
   details = week.plan.dish(from)?.details else return
 
   <div class="source weekday-{days.date(from).weekday()}">
@@ -56,36 +55,100 @@ view Source(week: Week, from: Day, to: Day, transfer: Transfer?) {
     <p class="muted">
       "From {days.weekday(from)}, with {@source.unclaimed()} of {@source.spare} unclaimed"
     </p>
-    if not details.note.is_blank() { <p class="note">{details.note}</p> }
-    if transfer is some(held) {
-      if held.claimed_as != details.name {
-        <p class="warning">"This was “{held.claimed_as}” when it was claimed."</p>
-      }
-      <p class="outcome" class.short={held.shortage is not none}>
-        {wording.outcome(week.plan, held)}
-      </p>
-    }
+    <Remarks week={week} details={details} transfer={transfer}/>
     if may(week, :cook, to) {
-      most = min(@source.claim_limit(to - from), pot.max_portions)
-      if most == 0 { return }
-      <div class="amounts" role="group" aria-label="Portions of {details.name}">
-        <span>"Claim"</span>
-        for count in 0..=most {
-          <button
-            class="small"
-            aria-label="Claim {count} of {details.name}"
-            aria-pressed={count == @offer.claimed}
-            on.click={await set_claim(count)}
-          >
-            "{count}"
-          </button>
-        }
-        if transfer is some(held) and held.shortage is not none {
-          <button class="small" on.click={await set_claim(held.served)}>
-            if held.served == 0 { "Do without" } else { "Make do with {held.served}" }
-          </button>
-        }
-      </div>
+      <Amounts
+        name={details.name}
+        claimed={@offer.claimed}
+        limit={@source.claim_limit(to - from)}
+        transfer={transfer}
+        on.choose={await Server.claims.set(@decision.seen, value)}
+      />
+    }
+  </div>
+}
+
+pub view FrozenLeftoversSection(week: Week, day: Day) {
+  live shows_offers = may(week, :cook, day) or may(week, :volunteer, day)
+  live transfers = week.plan.frozen_transfers_to(day)
+  live sources = days.run(day - freezer_days, freezer_days).filter(from => {
+    (@shows_offers and week.plan.in_freezer(from, week.today) > 0)
+      or @transfers.any(transfer => transfer.from == from)
+  })
+
+  if @sources.is_empty() { return }
+  <section>
+    <h3>"From the freezer"</h3>
+    for from in @sources {
+      <FrozenSource
+        week={week}
+        from={from}
+        to={day}
+        transfer={@transfers.first_where(it => it.from == from)}
+      />
+    }
+  </section>
+}
+
+view FrozenSource(week: Week, from: Day, to: Day, transfer: Transfer?) {
+  live offer = Offer.frozen(week.plan, from, to)
+  live decision = calls.deciding_on(@offer)
+
+  details = week.plan.dish(from)?.details else return
+
+  <div class="source freezer">
+    <h4>{details.name}</h4>
+    <p class="muted">
+      "From {days.day_and_month(from)}, with {week.plan.unclaimed_in_batch(from)} unclaimed. Use by {days.in_full(use_by(from))}."
+    </p>
+    <Remarks week={week} details={details} transfer={transfer}/>
+    if may(week, :cook, to) {
+      <Amounts
+        name="frozen {details.name}"
+        claimed={@offer.claimed}
+        limit={week.plan.frozen_claim_limit(from, to)}
+        transfer={transfer}
+        on.choose={await Server.frozen_claims.set(@decision.seen, value)}
+      />
+    }
+  </div>
+}
+
+// A dish's note, and what has become of this dinner's claim on it.
+view Remarks(week: Week, details: Details, transfer: Transfer?) {
+  if not details.note.is_blank() { <p class="note">{details.note}</p> }
+  if transfer is some(held) {
+    if held.claimed_as != details.name {
+      <p class="warning">"This was “{held.claimed_as}” when it was claimed."</p>
+    }
+    <p class="outcome" class.short={held.shortage is not none}>
+      {wording.outcome(week.plan, held)}
+    </p>
+  }
+}
+
+view Amounts(name: Str, claimed: Int, limit: Int, transfer: Transfer?, on.choose: Portions) {
+  fn set_claim(count: Int) { await on.choose(Portions.of(count) else return) }
+
+  most = min(limit, pot.max_portions)
+
+  if most == 0 { return }
+  <div class="amounts" role="group" aria-label="Portions of {name}">
+    <span>"Claim"</span>
+    for count in 0..=most {
+      <button
+        class="small"
+        aria-label="Claim {count} of {name}"
+        aria-pressed={count == claimed}
+        on.click={await set_claim(count)}
+      >
+        "{count}"
+      </button>
+    }
+    if transfer is some(held) and held.shortage is not none {
+      <button class="small" on.click={await set_claim(held.served)}>
+        if held.served == 0 { "Do without" } else { "Make do with {held.served}" }
+      </button>
     }
   </div>
 }

@@ -6,7 +6,8 @@ import ../../share/dinner { Details }
 import ../../src/weeks { Week }
 import ./cook_section { CookSection }
 import ./dish_section { DishSection }
-import ./leftovers_section { LeftoversSection }
+import ./batch_section { BatchSection }
+import ./leftovers_section { FrozenLeftoversSection, LeftoversSection }
 import ./spare_section { SpareSection }
 
 // `preview` is the week as it would be if the dish were saved as it's been typed.
@@ -27,7 +28,9 @@ pub view NightSheet(week: Week, preview: Week?, day: Day, on.preview: Details?, 
       <CookSection week={week} day={day}/>
       <DishSection week={week} day={day} on.preview={on.preview(value)}/>
       <LeftoversSection week={week} day={day}/>
+      <FrozenLeftoversSection week={week} day={day}/>
       <SpareSection week={preview else week} day={day}/>
+      <BatchSection week={week} day={day}/>
     </div>
   </dialog.Sheet>
 }

@@ -1,4 +1,4 @@
-// Where a dish's spare portions go.
+// Where a dish's fresh portions go.
 import ../../share/days { Day }
 import ../../src/weeks { Week }
 import ./portion_dots { PortionDots }

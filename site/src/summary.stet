@@ -4,6 +4,7 @@ import icons { Icon }
 import ../../share/days { Day }
 import ../../src/weeks { Week }
 import ./diagram { Diagram, Stream }
+import ./freezer_buttons { Freeze }
 import ./night_card { cook_name, may, open_night }
 import ./wording
 
@@ -36,9 +37,9 @@ pub view ShortMeals(week: Week, diagram: Diagram) {
             <button class="link" on.click={open_night(day)}>{wording.meal(week.plan, day)}</button>
             <span class="muted">" · {cook_name(week, day) else ""}"</span>
           </p>
-          for transfer in week.plan.transfers_to(day)
+          for transfer in week.plan.transfers_to(day) + week.plan.frozen_transfers_to(day)
               if transfer.shortage is not none
-              key transfer.from {
+              key (transfer.is_frozen, transfer.from) {
             <p class="muted">{wording.outcome(week.plan, transfer)}</p>
           }
         </li>
@@ -81,13 +82,14 @@ view UneatenDish(week: Week, stream: Stream) {
       if stream.last_day < week.today { "Went off after " } else { "Good until " }
       {days.in_full(stream.last_day)}
     </p>
-    if not @chances.is_empty() {
+    if not @chances.is_empty() or week.plan.freezable(stream.from, week.today) > 0 {
       <div class="row chances">
         for day in @chances {
           <button class="small" on.click={open_night(day)}>
             "Use on {days.short_weekday(day)}"
           </button>
         }
+        <Freeze plan={week.plan} day={stream.from} today={week.today}/>
       </div>
     }
   </li>

@@ -34,9 +34,15 @@ pub fn share_of(transfer: Transfer) -> Text {
 // Says what a claim comes to, and why if it's short.
 pub fn outcome(plan: Plan, transfer: Transfer) -> Text {
   shortage = transfer.shortage else return "{portions(transfer.served)} set aside."
-  source: Text = "{days.weekday(transfer.from)}'s {transfer.dish_name}"
+  source: Text = if transfer.is_frozen {
+    "the frozen {transfer.dish_name}"
+  } else {
+    "{days.weekday(transfer.from)}'s {transfer.dish_name}"
+  }
+
   reason: Text = match shortage {
     :too_few => "there isn't enough of {source}"
+    :too_old if transfer.is_frozen => "{source} is past its use-by date"
     :too_old =>
       "{source} only keeps until {days.weekday(transfer.from + plan.pot(transfer.from).keeps)}"
     :missed => "{source} had no more for it at the time"

@@ -1,0 +1,1 @@
+p { display: flex; align-items: center; justify-content: space-between; gap: 1rem }
