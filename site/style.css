@@ -49,6 +49,7 @@ fieldset[name=code] { display: contents }
 .dots { display: inline-flex; flex-wrap: wrap; gap: 0.2rem; max-width: 7.4rem }
 .dot { width: 0.75rem; height: 0.75rem; border-radius: 50%; background: var(--day) }
 .dot.unclaimed { border: 2px solid var(--waste); background: none }
+.dot.frozen { border-radius: 0.15rem; background: var(--frozen) }
 
 /* The lists beside the week. */
 .panel {

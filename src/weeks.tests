@@ -2,6 +2,8 @@ import test_tabs { BrowserTab, css }
 import server/scenarios { TestClient, wait }
 import ./claims { roast_week, use }
 import ./dishes { cook, resize }
+import ./freezer { freeze_some, frozen_week, take_some }
+import ./frozen_claims { may_day, plan_roast, thaw }
 import ./households { founder, move_to }
 import ./main { play }
 
@@ -178,5 +180,82 @@ test "a cook is still alerted if a new time zone has put their dinner over a yea
     move_to(ann, "Pacific/Honolulu")
     expect ann.send(Server.weeks.my_short_dinners())
       == [ShortDinner { day: last_night.day_number(), short_by: 2 }]
+  })
+}
+
+// ## The freezer
+
+test "the week shows how many of a dish's portions were frozen, and doesn't call them waste"
+    with scenarios, test_tabs {
+  play(() => {
+    ann = frozen_week().0
+    take_some(ann, monday, 1)
+    tab = ann.open_tab("/")
+    expect tab.texts(css(".night .spare small")) == ["5 fresh, use by Thu 4", "3 frozen"]
+    expect tab.count(css(".night .dot")) == 8 and tab.count(css(".night .dot.frozen")) == 3
+    expect tab.texts(css(".totals dd")) == ["5", "0", "0"]
+    expect tab.texts(css(".uneaten p"))
+      == ["Nothing! Every spare portion has a dinner to go to, or was frozen."]
+    expect tab.count(css(".freezer-card, .tail")) == 0
+  })
+}
+
+test "each dinner that claims from the freezer has one arrow from it" with scenarios, test_tabs {
+  play(() => {
+    (ann, bo, cy) = frozen_week()
+    resize(bo, tuesday, 4)
+    wait(24h)
+    freeze_some(bo, tuesday, 4)
+    plan_roast(ann, wednesday, 1)
+    thaw(cy, monday, thursday, 2)
+    thaw(cy, tuesday, thursday, 4)
+    take_some(ann, monday, 1)
+
+    tab = ann.open_tab("/")
+    expect tab.texts(css(".freezer .arrowhead")) == ["1", "5/6"]
+    expect tab.attribute(css(".arrowhead.short"), "aria-label")
+      == "Freezer to Thursday: 5 of 6 claimed"
+    expect tab.texts(css(".freezer-card small")) == ["6 portions for this week's dinners"]
+    expect tab.texts(css(".totals dd")) == ["11", "0", "1"]
+
+    // It leaves the middle of the first row, and is the second of two to arrive in the fifth.
+    short_line = tab.attribute(css("path.short"), "d") else ""
+    expect short_line.starts_with("M 0 50") and short_line.contains(" 112 466.6")
+  })
+}
+
+test "a batch's unclaimed portions are waste only in the week of its use-by date"
+    with scenarios, test_tabs {
+  play(() => {
+    (ann, bo, _) = frozen_week()
+    plan_roast(bo, may_day(30), 1)
+    for date in [may_day(23), may_day(31)] {
+      expect ann.open_tab("/?week={date}").texts(css(".totals dd")) == ["0", "0", "0"]
+    }
+
+    tab = ann.open_tab("/?week=2027-05-24")
+    expect tab.attribute(css(".arrowhead"), "aria-label") == "Freezer to Sunday: 1 of 1 claimed"
+    expect tab.texts(css(".totals dd")) == ["1", "2", "0"]
+    expect tab.texts(css(".uneaten p"))
+      == ["2 portions of the frozen Roast from 1 March", "Good until Sunday 30 May"]
+
+    take_some(ann, monday, 1)
+    thaw(bo, monday, may_day(30), 0)
+    wait(5s)
+    expect tab.texts(css(".totals dd")) == ["0", "2", "0"]
+    expect tab.texts(css(".freezer-card small")) == ["2 unclaimed, with a use-by date this week"]
+  })
+}
+
+test "last week's shortage of a frozen portion is marked, though its batch is 90 days older"
+    with scenarios, test_tabs {
+  play(() => {
+    (ann, bo, _) = frozen_week()
+    cook(bo, may_day(30), "Hash", spare: 1)
+    thaw(bo, monday, may_day(30), 2)
+    thaw(bo, monday, tuesday, 1)
+    take_some(ann, monday, 1)
+    expect ann.open_tab("/?week=2027-05-31").texts(css(".night.short :is(.dish, .badge)"))
+      == ["Hash", "1 short"]
   })
 }

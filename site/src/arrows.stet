@@ -20,7 +20,10 @@ pub view Arrows(diagram: Diagram) {
       for stream in diagram.streams { <Lines diagram={diagram} stream={stream}/> }
     </svg>
     for stream in diagram.streams {
-      <div class="weekday-{days.date(stream.from).weekday()}">
+      <div
+        class="weekday-{days.date(stream.from).weekday()}"
+        class.freezer={diagram.is_freezer(stream.from)}
+      >
         for transfer in stream.transfers key transfer.to {
           <Arrowhead
             transfer={transfer}
@@ -39,7 +42,10 @@ pub view Arrows(diagram: Diagram) {
 view Lines(diagram: Diagram, stream: Stream) {
   live met = stream.transfers.filter(transfer => transfer.shortage is none)
 
-  <g class="weekday-{days.date(stream.from).weekday()}">
+  <g
+    class="weekday-{days.date(stream.from).weekday()}"
+    class.freezer={diagram.is_freezer(stream.from)}
+  >
     for transfer in stream.transfers key transfer.to {
       <path class="casing" d={arrow_path(diagram, stream, transfer)}/>
     }
@@ -76,13 +82,14 @@ fn arrow_path(diagram: Diagram, stream: Stream, transfer: Transfer) -> Text {
 
 view Arrowhead(transfer: Transfer, top: F64) {
   is_short = transfer.shortage is not none
+  source: Text = if transfer.is_frozen { "Freezer" } else { days.weekday(transfer.from) }
 
   <span
     class="arrowhead"
     class.short={is_short}
     style.top="{top}%"
     role="img"
-    aria-label="{days.weekday(transfer.from)} to {days.weekday(transfer.to)}: {transfer.served} of {transfer.wanted} claimed"
+    aria-label="{source} to {days.weekday(transfer.to)}: {transfer.served} of {transfer.wanted} claimed"
   >
     <b>
       "{transfer.served}" if is_short { "/{transfer.wanted}" }

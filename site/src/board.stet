@@ -3,6 +3,7 @@ import ../../share/days { Day }
 import ../../src/weeks { Week }
 import ./arrows { Arrows, Legend }
 import ./diagram { Diagram }
+import ./freezer_card { FreezerCard }
 import ./night_card { NightCard }
 
 pub view Board(week: Week, diagram: Diagram, open_day: Day?) {
@@ -12,7 +13,13 @@ pub view Board(week: Week, diagram: Diagram, open_day: Day?) {
     <div class="board">
       <ol aria-label="Dinners" style.--ports={@most_ports}>
         for day in diagram.rows {
-          <li><NightCard week={week} day={day} is_open={open_day == day}/></li>
+          <li>
+            if diagram.is_freezer(day) {
+              <FreezerCard diagram={diagram}/>
+            } else {
+              <NightCard week={week} day={day} is_open={open_day == day}/>
+            }
+          </li>
         }
       </ol>
       if not diagram.streams.is_empty() { <Arrows diagram={diagram}/> }

@@ -1,6 +1,8 @@
 // Lays out the drawing of a week. Nights are rows, and beside them each dish's portions run down a
-// lane as a stream, from which an arrow turns off to each dinner that has claimed some.
+// lane as a stream, from which an arrow turns off to each dinner that has claimed some. The
+// freezer is one more row, with one stream for all its batches.
 import ../../share/days { Day }
+import ../../share/dinner { freezer_days }
 import ../../share/plan { Plan, Transfer }
 import ../../share/pot { max_keeping_days }
 
@@ -14,17 +16,33 @@ pub data Stream {
 }
 
 // `rows` has the week's seven days, and those of other weeks that it shares portions with.
-pub data Diagram { monday: Day, rows: List<Day>, streams: List<Stream> }
+// `expiring` has the batches whose use-by date is in this week, if any of them is unclaimed.
+pub data Diagram { monday: Day, rows: List<Day>, streams: List<Stream>, expiring: List<Expiring> }
+
+pub data Expiring { key from: Day, unclaimed: Int }
+
+// The freezer's row goes above the rest, so it has the number of a day that's too early to be
+// drawn.
+fn freezer_row(monday: Day) -> Day { monday - max_keeping_days - 1 }
+
+pub fn Diagram.is_freezer(self, row: Day) -> Bool { row == freezer_row(@monday) }
 
 pub fn Diagram.new(plan: Plan, monday: Day) -> Diagram {
-  streams = days.run(monday - max_keeping_days, max_keeping_days + 7)
+  var streams = days.run(monday - max_keeping_days, max_keeping_days + 7)
     .filter_map(day => stream_from(plan, day, monday))
-  rows = days.run(monday - max_keeping_days, 2 * max_keeping_days + 7).filter(day => {
-    monday <= day < monday + 7 or streams.any(stream => stream.from == day or stream.feeds(day))
+  if stream_from_freezer(plan, monday) is some(frozen) { streams.push(frozen) }
+
+  expiring = days.run(monday - freezer_days, 7)
+    .map(from => Expiring { from, unclaimed: plan.unclaimed_in_batch(from) })
+    .filter(batch => batch.unclaimed > 0)
+  rows = days.run(freezer_row(monday), 2 * max_keeping_days + 8).filter(day => {
+    monday <= day < monday + 7
+      or streams.any(stream => stream.from == day or stream.feeds(day))
+      or (day == freezer_row(monday) and not expiring.is_empty())
   })
 
   // Short arrows take the inner lanes, so that fewer lines cross.
-  var laid_out = Diagram { monday, rows, streams: [] }
+  var laid_out = Diagram { monday, rows, streams: [], expiring }
   for stream in streams.sorted_by(it => (it.transfers.last()?.to else it.last_day) - it.from) {
     var lane = 0
     while laid_out.streams.any(other => other.lane == lane and other.overlaps(stream)) { lane += 1 }
@@ -43,6 +61,23 @@ fn stream_from(plan: Plan, from: Day, monday: Day) -> Stream? {
   transfers = plan.transfers_from(from).filter(transfer => transfer.to >= monday)
   if unclaimed == 0 and transfers.is_empty() { return none }
   Stream { from, transfers, unclaimed, last_day }
+}
+
+// A dinner may claim from many batches, so its one arrow stands for all of those claims.
+fn stream_from_freezer(plan: Plan, monday: Day) -> Stream? {
+  from = freezer_row(monday)
+  transfers = days.run(monday, 7).filter_map(to => {
+    claims = plan.frozen_transfers_to(to)
+    some(Transfer {
+      ..(try claims.first()),
+      from,
+      wanted: claims.sum(it => it.wanted),
+      served: claims.sum(it => it.served),
+      shortage: claims.filter_map(it => it.shortage).first(),
+    })
+  })
+
+  Stream { from, transfers, unclaimed: 0, last_day: (try transfers.last()).to }
 }
 
 fn Stream.feeds(self, day: Day) -> Bool { @transfers.any(transfer => transfer.to == day) }

@@ -1,3 +1,4 @@
+import ../../share/dinner { Batch, Claim, Dinner, Dish }
 import ../../share/plan { cook, use }
 import ../../share/pot { KeepingDays, Portions }
 
@@ -70,5 +71,40 @@ test "every arrow points down to its own row, and no two streams share any of a 
     }
 
     lane_ends[stream.lane] = bottom
+  }
+}
+
+// Each has a dish's day, and then the day and size of a claim on its batch of 24.
+type FrozenDay = Int where -85 <= it <= 23
+type ClaimedBatch = (FrozenDay, NearbyDay, Portions)
+
+test "the freezer's arrows reach each of the week's dinners that claims from it, in their own lane" (
+  dishes: List<ClaimedDish>,
+  batches: List<ClaimedBatch>,
+) {
+  var planned = plan_of(dishes)
+  for (from, to, portions) in batches {
+    if portions == 0 or not (from < to <= from + 90) { continue }
+    cook(edit planned, from, "Stew", spare: 24)
+    planned = planned.with_dish(from, planned.dish(from)
+      .map(it => Dish { ..it, batch: Batch { frozen: 24 } }))
+    held = Claim { dish_id: "Stew", dish_name: "Stew", portions }
+    planned.dinners.get_or_insert(to, Dinner { cook_id: "bo" }).frozen_claims[from] = held
+  }
+
+  drawn = Diagram(planned, 10)
+  fed = days.run(10, 7).filter(day => not planned.frozen_transfers_to(day).is_empty())
+  frozen = drawn.streams.filter(stream => drawn.is_freezer(stream.from))
+  expect frozen.flat_map(stream => stream.transfers.map(arrow => arrow.to)) == fed
+  for stream in frozen {
+    expect drawn.port_y(stream, stream.from) == 0.5
+    for arrow in stream.transfers {
+      y = drawn.port_y(stream, arrow.to)
+      expect drawn.rows[y.floor().to_int() else -1] == arrow.to
+      expect arrow.served == planned.frozen_transfers_to(arrow.to).sum(it => it.served)
+      for other in drawn.streams.filter(it => it.lane == stream.lane and it.from != stream.from) {
+        expect drawn.port_y(other, other.from) > y
+      }
+    }
   }
 }

@@ -25,6 +25,7 @@
 .face { width: 1.3rem; height: 1.3rem; font-size: 0.65rem }
 .invite { color: var(--primary-text); font-size: 0.85rem; font-weight: 600 }
 .spare { display: grid; justify-items: end; gap: 0.3rem; color: var(--muted-foreground) }
+.spare small.frozen { color: var(--frozen); font-weight: 600 }
 
 @container (width < 25rem) {
   .night { grid-template-columns: auto minmax(0, 1fr); column-gap: 0.6rem; padding: 0.5rem }

@@ -19,6 +19,7 @@ pub fn cook_name(week: Week, day: Day) -> Text? {
 pub view NightCard(week: Week, day: Day, is_open: Bool) {
   live date = days.date(day)
   live pot = week.plan.pot(day)
+  live frozen = week.plan.batch(day).frozen
   live short_by = week.plan.short_by(day)
 
   <button
@@ -58,13 +59,17 @@ pub view NightCard(week: Week, day: Day, is_open: Bool) {
         if may(week, :volunteer, day) { <span class="invite">"Take this night"</span> }
       }
     </span>
-    if @pot.spare > 0 {
+    if @pot.spare + @frozen > 0 {
       last_day = day + @pot.keeps
       <span class="spare">
-        <PortionDots pot={@pot}/>
-        <small>
-          "{@pot.spare} spare, use by {days.short_weekday(last_day)} {days.date(last_day).day}"
-        </small>
+        <PortionDots pot={@pot} frozen={@frozen}/>
+        if @pot.spare > 0 {
+          kind = if @frozen > 0 { "fresh" } else { "spare" }
+          <small>
+            "{@pot.spare} {kind}, use by {days.short_weekday(last_day)} {days.date(last_day).day}"
+          </small>
+        }
+        if @frozen > 0 { <small class="frozen">"{@frozen} frozen"</small> }
       </span>
     }
   </button>

@@ -2,8 +2,9 @@
 // counts just what's drawn, which includes portions that cross into this week or out of it.
 import icons { Icon }
 import ../../share/days { Day }
+import ../../share/plan { use_by }
 import ../../src/weeks { Week }
-import ./diagram { Diagram, Stream }
+import ./diagram { Diagram }
 import ./freezer_buttons { Freeze }
 import ./night_card { cook_name, may, open_night }
 import ./wording
@@ -14,7 +15,8 @@ fn short_days(week: Week, diagram: Diagram) -> List<Day> {
 
 pub view Totals(week: Week, diagram: Diagram) {
   live passed_on = diagram.streams.sum(stream => stream.transfers.sum(transfer => transfer.served))
-  live unclaimed = diagram.streams.sum(stream => stream.unclaimed)
+  live unclaimed =
+    diagram.streams.sum(stream => stream.unclaimed) + diagram.expiring.sum(batch => batch.unclaimed)
   live short_count = short_days(week, diagram).size
 
   <dl class="totals">
@@ -50,46 +52,79 @@ pub view ShortMeals(week: Week, diagram: Diagram) {
 
 pub view Uneaten(week: Week, diagram: Diagram) {
   live streams = diagram.streams.filter(stream => stream.unclaimed > 0)
+  live has_frozen =
+    diagram.rows.any(day => diagram.is_freezer(day) or week.plan.batch(day).frozen > 0)
 
   <section class="panel uneaten">
     <h2><Icon name={icons.trash_2} class="waste"/>"Nobody will eat"</h2>
-    if diagram.streams.is_empty() {
+    if not (@streams.is_empty() and diagram.expiring.is_empty()) {
+      <ul>
+        for stream in @streams {
+          <UneatenDish
+            week={week}
+            from={stream.from}
+            count={stream.unclaimed}
+            last_day={stream.last_day}
+          >
+            {wording.meal(week.plan, stream.from)}
+          </UneatenDish>
+        }
+        for batch in diagram.expiring {
+          <UneatenDish
+            week={week}
+            from={batch.from}
+            count={batch.unclaimed}
+            last_day={use_by(batch.from)}
+            is_frozen
+          >
+            "the frozen {week.plan.dish(batch.from)?.details.name else ""} from {days.day_and_month(batch.from)}"
+          </UneatenDish>
+        }
+      </ul>
+    } else if @has_frozen {
+      <p class="muted">"Nothing! Every spare portion has a dinner to go to, or was frozen."</p>
+    } else if diagram.streams.is_empty() {
       <p class="muted">
         "Nothing yet. When a dish leaves spare portions, they're listed here until a later cook claims them."
       </p>
-    } else if @streams.is_empty() {
-      <p class="muted">"Nothing! Every spare portion has a dinner to go to."</p>
     } else {
-      <ul>
-        for stream in @streams { <UneatenDish week={week} stream={stream}/> }
-      </ul>
+      <p class="muted">"Nothing! Every spare portion has a dinner to go to."</p>
     }
   </section>
 }
 
-view UneatenDish(week: Week, stream: Stream) {
+// `children` names the dish.
+view UneatenDish(
+  week: Week,
+  from: Day,
+  count: Int,
+  last_day: Day,
+  children: view(),
+  is_frozen: Bool = false,
+) {
   // The nights on which this user could still use them.
   live chances = days.run(week.monday, 7).filter(day => {
-    stream.from < day <= stream.last_day and (may(week, :cook, day) or may(week, :volunteer, day))
+    from < day <= last_day and (may(week, :cook, day) or may(week, :volunteer, day))
   })
 
+  live may_freeze = not is_frozen and week.plan.freezable(from, week.today) > 0
+
   <li>
-    <p>
-      <strong>{wording.portions(stream.unclaimed)}</strong>
-      " of {wording.meal(week.plan, stream.from)}"
-    </p>
+    <p><strong>{wording.portions(count)}</strong> " of " children()</p>
     <p class="muted">
-      if stream.last_day < week.today { "Went off after " } else { "Good until " }
-      {days.in_full(stream.last_day)}
+      if last_day < week.today { "Went off after " } else { "Good until " }
+      {days.in_full(last_day)}
     </p>
-    if not @chances.is_empty() or week.plan.freezable(stream.from, week.today) > 0 {
+    if @may_freeze or not @chances.is_empty() {
       <div class="row chances">
         for day in @chances {
           <button class="small" on.click={open_night(day)}>
             "Use on {days.short_weekday(day)}"
           </button>
         }
-        <Freeze plan={week.plan} day={stream.from} today={week.today}/>
+        if @may_freeze {
+          <Freeze plan={week.plan} day={from} today={week.today}/>
+        }
       </div>
     }
   </li>
