@@ -1,16 +1,19 @@
 // Plays generated weeks on the real server, and compares each step with a slow and plain model.
-import calls { Edit }
+import calls { Edit, Seen }
 import time
 import server/scenarios { TestClient, kill, start, wait }
 import ../share/dinner { Details }
 import ../share/plan { Shortage, Transfer }
+import ../share/removal { Loss, Removal }
 import ./claims { seen_offer }
+import ./frozen_claims { seen_batch }
 import ./housemates { id_of }
 import ./invitations { three_housemates }
 import ./main { play }
 import ./nights { seen_night }
 import ./weeks { march, week_of }
 import ./dishes
+import ./freezer
 import ./households
 import ./news
 
@@ -27,6 +30,7 @@ type Person = ann | bo | cy
 type Night = Int where 1 <= it <= 8
 type Age = Int where -1 <= it <= 8
 type Few = Int where 0 <= it <= 4
+type Some = Int where 1 <= it <= 3
 type Keeps = Int where 1 <= it <= 7
 type Days = Int where 1 <= it <= 3
 
@@ -43,6 +47,10 @@ type Step =
   | move_out(person: Person, is_removed: Bool)
   | move_in(Person)
   | promote(Person)
+  | freeze(night: Night, portions: Some, by: Person)
+  | put_back(night: Night, portions: Some, by: Person)
+  | take_out(night: Night, portions: Some, by: Person)
+  | ask_frozen(from: Night, age: Age, portions: Few, by: Person?)
   | sleep(Days)
   | restart
 
@@ -60,11 +68,42 @@ data Tub {
   lost: [Int; night_count] = [0; night_count],
   eaten: Map<Int, Int> = Map(),
   remade_on: Int = 0,
+  bag: Bag = Bag {},
 }
+
+// A dish's portions in the freezer. `held` is how many are in there now, and `frozen` how many went
+// in and weren't put back. The model's nights end long before any use-by date.
+data Bag {
+  frozen: Int = 0,
+  held: Int = 0,
+  wanted: [Int; night_count] = [0; night_count],
+  eaten: Map<Int, Int> = Map(),
+  filled_on: Int = 0,
+}
+
+// Returns what each night has had from the bag, or would get from what's in it.
+fn Bag.hand_out(self, cooked: Int) -> [Int; night_count] {
+  var left = @held, given = [0; night_count]
+  for night in cooked + 1..night_count {
+    given[night] = @eaten.get(night) else 0
+    while not @eaten.has(night) and left > 0 and given[night] < @wanted[night] {
+      given[night] += 1
+      left -= 1
+    }
+  }
+
+  given
+}
+
+fn Bag.unclaimed(self, cooked: Int) -> Int {
+  @held + @eaten.values().sum() - @hand_out(cooked).sum()
+}
+
+fn Tub.unclaimed(self, cooked: Int) -> Int { @spare - @bag.frozen - @hand_out(cooked).sum() }
 
 // Hands portions out one at a time, and returns what each night gets.
 fn Tub.hand_out(self, cooked: Int) -> [Int; night_count] {
-  var left = @spare, given = [0; night_count]
+  var left = @spare - @bag.frozen, given = [0; night_count]
   for night in 0..night_count {
     appetite = @eaten.get(night) else @wanted[night]
     while cooked < night <= cooked + @keeps and left > 0 and given[night] < appetite {
@@ -92,13 +131,15 @@ data House {
 
 fn House.actor(self, step: Step) -> Person {
   match step {
-    :ask(from, age, _, by) => by else (@cooks.get(from + age) else @organizer)
+    :ask(from, age, _, by) | :ask_frozen(from, age, _, by) =>
+      by else (@cooks.get(from + age) else @organizer)
     :remake(night, _, _, by)
       | :add_dish(night, _, _, by)
       | :call_off(night, by)
       | :hand_over(night, _, by)
       | :free(night, by) => by else (@cooks.get(night) else @organizer)
     :volunteer(_, person) | :move_in(person) | :move_out(person, false) => person
+    :freeze(_, _, person) | :put_back(_, _, person) | :take_out(_, _, person) => person
     else => @organizer
   }
 }
@@ -118,6 +159,7 @@ fn House.apply(edit self, step: Step) -> Verdict {
     }
     :call_off(night, _) => {
       if night < @today or @cooks.get(night) != who { return :forbidden }
+      if @tubs[night].bag.frozen > 0 { return :invalid }
       @tubs[night] = @tubs[night].called_off()
     }
     :volunteer(night, _) => {
@@ -131,6 +173,7 @@ fn House.apply(edit self, step: Step) -> Verdict {
     }
     :free(night, _) => {
       if not (@may_give(who, night) and @cooks.has(night)) { return :forbidden }
+      if @tubs[night].bag.frozen > 0 { return :invalid }
       @free(night)
     }
     :repeat_cooks(is_last_week) => @repeat_cooks(monday(is_last_week))
@@ -145,6 +188,13 @@ fn House.apply(edit self, step: Step) -> Verdict {
       if not @residents.has(person) { return :not_found }
       @organizer = person
     }
+    :freeze(night, portions, _) => return @freeze(night, portions)
+    :put_back(night, portions, _) => return @put_back(night, portions)
+    :take_out(night, portions, _) => {
+      if portions > @tubs[night].bag.held { return :invalid }
+      @tubs[night].bag.held -= portions
+    }
+    :ask_frozen(from, age, portions, _) => return @ask_frozen(who, from, from + age, portions)
     :sleep(days) => for _ in 0..days { @have_dinner() }
     :restart => {}
   }
@@ -160,6 +210,9 @@ fn House.have_dinner(edit self) {
   tonight = @today
   for cooked, edit tub in @tubs {
     tub.eaten[tonight] = tub.hand_out(cooked).get(tonight) else 0
+    thawed = tub.bag.hand_out(cooked).get(tonight) else 0
+    tub.bag.eaten[tonight] = thawed
+    tub.bag.held -= thawed
   }
 
   @today += 1
@@ -181,12 +234,48 @@ fn House.ask(edit self, who: Person, from: Int, to: Int, portions: Int) -> Verdi
   :done
 }
 
+fn House.ask_frozen(edit self, who: Person, from: Int, to: Int, portions: Int) -> Verdict {
+  if to < @today or @cooks.get(to) != who { return :forbidden }
+
+  var asked = @tubs[from].bag, fair = @tubs[from].bag.hand_out(from)
+  asked.wanted[to] = portions
+  fair[to] = portions
+  if portions > @tubs[from].bag.wanted[to] and asked.hand_out(from) != fair { return :invalid }
+  @tubs[from].bag = asked
+  :done
+}
+
+fn House.freeze(edit self, night: Int, portions: Int) -> Verdict {
+  today = @today
+  edit tub = @tubs[night]
+  if today < night or today > night + tub.keeps or portions > tub.unclaimed(night) {
+    return :invalid
+  }
+
+  tub.bag.frozen += portions
+  tub.bag.held += portions
+  tub.bag.filled_on = today
+  :done
+}
+
+fn House.put_back(edit self, night: Int, portions: Int) -> Verdict {
+  today = @today
+  edit tub = @tubs[night]
+  if today > night + tub.keeps or portions > tub.bag.unclaimed(night) { return :invalid }
+  tub.bag.frozen -= portions
+  tub.bag.held -= portions
+  tub.remade_on = today
+  :done
+}
+
 fn House.remake(edit self, who: Person, night: Int, spare: Int, keeps: Int) -> Verdict {
   cook = @cooks.get(night) else return :forbidden
   keeper = if night < @today and not @residents.has(cook) { @organizer } else { cook }
   if who != keeper { return :forbidden }
   if not @tubs[night].has_dish { return :invalid }
   if @tubs[night].spare == spare and @tubs[night].keeps == keeps { return :done }
+
+  if spare < @tubs[night].bag.frozen { return :invalid }
 
   remade = Tub { ..@tubs[night], spare, keeps, remade_on: @today }
   for past in 0..min(@today, night_count) {
@@ -203,6 +292,7 @@ fn House.free(edit self, night: Int) {
   for edit tub in @tubs {
     tub.wanted[night] = 0
     tub.lost[night] = 0
+    tub.bag.wanted[night] = 0
   }
 }
 
@@ -227,7 +317,14 @@ fn House.move_out(edit self, person: Person) -> Verdict {
   :done
 }
 
-data Arrow { from: Int, to: Int, wanted: Int, served: Int, shortage: Shortage? }
+data Arrow {
+  from: Int,
+  to: Int,
+  wanted: Int,
+  served: Int,
+  shortage: Shortage?,
+  is_frozen: Bool = false,
+}
 
 fn House.arrows(self) -> List<Arrow> {
   var arrows = List<Arrow>()
@@ -247,6 +344,17 @@ fn House.arrows(self) -> List<Arrow> {
       }
 
       if wanted > 0 { arrows.push(Arrow { from, to, wanted, served, shortage }) }
+    }
+  }
+
+  for from, tub in @tubs {
+    for to, served in tub.bag.hand_out(from) {
+      wanted = tub.bag.wanted[to]
+      cause: Shortage = if to < tub.bag.filled_on { :missed } else { :too_few }
+      shortage = if served < wanted { some(cause) } else { none }
+      if wanted > 0 {
+        arrows.push(Arrow { from, to, wanted, served, shortage, is_frozen: true })
+      }
     }
   }
 
@@ -287,12 +395,34 @@ fn Accounts.send(self, house: House, step: Step) {
     }
     :move_in(_) => actor.send(Server.invitations.accept(host.send(Server.invitations.code())))
     :promote(person) => actor.send(Server.housemates.make_organizer(@ids[Int(person)]))
+    :freeze(night, portions, _) => {
+      actor.send(Server.freezer.freeze(date(night), dish_id(host, night), portions))
+    }
+    :put_back(night, portions, _) => {
+      actor.send(Server.freezer.put_back(date(night), dish_id(host, night), portions))
+    }
+    // The server only accepts this if it agrees with the model about who would be short.
+    :take_out(night, portions, _) => {
+      var after = copy house
+      _ = after.apply(step)
+      losses = changes(house, after)
+        .map(((it, count)) => Loss { day: date(it).day_number(), short_by: count })
+      asked = Removal { date: date(night), dish_id: dish_id(host, night), portions, losses }
+      actor.send(Server.freezer.take_out(Seen.of(asked)))
+    }
+    :ask_frozen(from, age, portions, _) => {
+      actor.send(Server.frozen_claims.set(seen_batch(host, date(from), date(from + age)), portions))
+    }
     :sleep(days) => wait(24h * days)
     :restart => {
       kill()
       start([])
     }
   }
+}
+
+fn dish_id(host: TestClient, night: Int) -> Text {
+  week_of(host, date(night)).plan.dish(date(night).day_number())?.id else ""
 }
 
 fn Accounts.play_step(self, edit house: House, step: Step) {
@@ -304,18 +434,29 @@ fn Accounts.play_step(self, edit house: House, step: Step) {
   if verdict == :done {
     @send(before, step)
     if house.residents.size < before.residents.size { @expect_news_of_leaving(before, house) }
+    if step is :freeze(_, _, _) | :put_back(_, _, _) | :take_out(_, _, _) {
+      @expect_news_of_freezer(before, house)
+    }
   } else {
     expect @send(before, step) fails e and e.kind.name == verdict.name
   }
 }
 
 fn as_arrow(transfer: Transfer) -> Arrow {
-  Transfer { from, to, wanted, served, shortage, .. } = transfer
-  Arrow { from: night_of(from), to: night_of(to), wanted, served, shortage }
+  Transfer { from, to, wanted, served, shortage, is_frozen, .. } = transfer
+  Arrow { from: night_of(from), to: night_of(to), wanted, served, shortage, is_frozen }
 }
 
 fn missing(arrows: [Arrow], night: Int) -> Int {
   arrows.filter(arrow => arrow.to == night).sum(arrow => arrow.wanted - arrow.served)
+}
+
+// Each night whose shortage differs, with what that now is.
+fn changes(before: House, after: House) -> List<(Int, Int)> {
+  (old_arrows, new_arrows) = (before.arrows(), after.arrows())
+  List
+    .filled_by(night_count, night => (night, missing(new_arrows, night)))
+    .filter(((night, count)) => count != missing(old_arrows, night))
 }
 
 // The middle week's page may draw any of the nights, so its plan has to be right about them all.
@@ -328,10 +469,15 @@ fn Accounts.expect_same_week(self, house: House) {
   for night, tub in house.tubs {
     day = date(night).day_number()
     expect week.plan.dinners.get(day)?.cook_id == house.cooks.get(night).map(it => @ids[Int(it)])
-    expect week.plan.transfers_to(day).map(as_arrow) == arrows.filter(it => it.to == night)
-    expect week.plan.transfers_from(day).map(as_arrow) == arrows.filter(it => it.from == night)
+    arriving = week.plan.transfers_to(day) + week.plan.frozen_transfers_to(day)
+    leaving = week.plan.transfers_from(day) + week.plan.frozen_transfers_from(day)
+    expect arriving.map(as_arrow) == arrows.filter(it => it.to == night)
+    expect leaving.map(as_arrow) == arrows.filter(it => it.from == night)
     expect week.plan.short_by(day) == missing(arrows, night)
-    expect week.plan.pot(day).unclaimed() == tub.spare - tub.hand_out(night).sum()
+    expect week.plan.pot(day).unclaimed() == tub.unclaimed(night)
+    expect week.plan.batch(day).frozen == tub.bag.frozen
+    expect week.plan.in_freezer(day, week.today) == tub.bag.held
+    expect week.plan.unclaimed_in_batch(day) == tub.bag.unclaimed(night)
   }
 }
 
@@ -350,16 +496,29 @@ fn Accounts.expect_same_alerts(self, house: House) {
 
 // A night that was freed has no claims, so it isn't missing anything.
 fn Accounts.expect_news_of_leaving(self, before: House, after: House) {
-  weekdays = ["Friday", "Saturday", "Sunday", "Monday", "Tuesday", "Wednesday", "Thursday"]
   var expected = List<Text>()
   for night in 0..night_count {
     count = missing(after.arrows(), night)
     if count > missing(before.arrows(), night) {
-      expected.push("{weekdays[night % 7]} {date(night).day} March is now {count} short")
+      expected.push("{in_words(night)} is now {count} short")
     }
   }
 
   expect @clients[Int(after.organizer)].send(Server.news.latest())[0].consequences == expected
+}
+
+fn Accounts.expect_news_of_freezer(self, before: House, after: House) {
+  expected = changes(before, after).map(((night, count)) => {
+    if count == 0 { return Text("{in_words(night)} is no longer short") }
+    Text("{in_words(night)} is now {count} short")
+  })
+
+  expect @clients[Int(after.organizer)].send(Server.news.latest())[0].consequences == expected
+}
+
+fn in_words(night: Int) -> Text {
+  weekdays = ["Friday", "Saturday", "Sunday", "Monday", "Tuesday", "Wednesday", "Thursday"]
+  "{weekdays[night % 7]} {date(night).day} March"
 }
 
 // Starting with rival claims gives the generated steps something to upset.
@@ -468,4 +627,53 @@ test "the server agrees with the model as nights pass and everyone leaves" with 
     :remake(2, 4, 4, none), :move_in(:cy), :remake(2, 4, 4, none), :restart, :promote(:bo),
     :move_out(:cy, false), :move_out(:ann, false), :move_out(:bo, false),
   ])
+}
+
+// Each round moves some of night 3's portions, which keep for a week, and may let a night pass.
+data FreezerRound {
+  freeze: Some,
+  ask_frozen: (Age, Few),
+  put_back: Some?,
+  take_out: Some?,
+  spare: Few?,
+  other: Step?,
+  sleeps: Bool,
+}
+
+fn FreezerRound.steps(self) -> List<Step> {
+  var steps: List<Step> = [
+    :freeze(3, @freeze, :bo),
+    :ask_frozen(3, @ask_frozen.0, @ask_frozen.1, none),
+  ]
+  if @spare is some(spare) { steps.push(:remake(3, spare, 7, none)) }
+  if @take_out is some(portions) { steps.push(:take_out(3, portions, :cy)) }
+  if @sleeps { steps.push(:sleep(1)) }
+  if @put_back is some(portions) { steps.push(:put_back(3, portions, :ann)) }
+  if @other is some(step) { steps.push(step) }
+  steps
+}
+
+// Night 3 leaves 4. Two are frozen and claimed for nights 4 and 8, and two are fresh for night 10.
+const frozen_opening: List<Step> = [
+  :sleep(3), :freeze(3, 2, :cy), :ask_frozen(3, 5, 1, none), :ask_frozen(3, 1, 1, none),
+]
+
+test "the server agrees with the model as portions go in and out of the freezer" (
+  rounds: [FreezerRound; 8],
+) with scenarios {
+  set_time_limit(5m)
+  compare_with_model(frozen_opening + rounds.flat_map(round => round.steps()))
+}
+
+test "the server agrees with the model as dinners pass while the freezer has too few"
+    with scenarios {
+  compare_with_model(
+    frozen_opening + [
+      :take_out(3, 2, :bo), :sleep(2), :ask(3, 7, 0, none), :freeze(3, 2, :bo),
+      :put_back(3, 1, :cy),
+      :ask(3, 2, 1, none), :remake(3, 3, 7, none), :sleep(1), :ask_frozen(3, 5, 0, none),
+      :put_back(3, 1, :ann), :freeze(3, 1, :ann), :ask_frozen(3, 4, 1, none), :sleep(1),
+      :move_out(:bo, false), :take_out(3, 1, :bo), :restart, :sleep(1), :take_out(3, 1, :cy),
+    ]
+  )
 }
