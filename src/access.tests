@@ -7,6 +7,8 @@ import ../share/dinner { Details, DishName }
 import ./account { joined, mailed_code }
 import ./claims { use }
 import ./dishes { cook, dish_on, resize }
+import ./freezer { freeze_some, put_some_back, take_some }
+import ./frozen_claims { thaw }
 import ./households { founder }
 import ./housemates { id_of }
 import ./invitations { moved_in }
@@ -79,10 +81,19 @@ fn set_up_household(name: Str) -> Customer {
 // These calls need arguments that agree, which the test can't make up, so it copies them. Each has
 // a night of its own, so that repeating one doesn't spoil another.
 fn plan_some_dinners(host: TestClient, dish_name: DishName) {
-  for date in [monday, tuesday, wednesday, thursday] { cook(host, date, dish_name, spare: 6) }
+  for date in [tuesday, wednesday, thursday, march(10)] { cook(host, date, dish_name, spare: 6) }
   for _ in 0..2 { use(host, tuesday, thursday, 2) }
   resize(host, wednesday, 6)
-  for _ in 0..2 { host.send(Server.dishes.call_off(seen_night(host, monday))) }
+  for _ in 0..2 {
+    host.send(Server.dishes.call_off(seen_night(host, march(10))))
+  }
+
+  // Only tonight's dish can be frozen, so it has enough for many repeats.
+  cook(host, monday, dish_name, spare: 24)
+  for portions in [11, 1] { freeze_some(host, monday, portions) }
+  put_some_back(host, monday, 1)
+  take_some(host, monday, 1)
+  for _ in 0..2 { thaw(host, monday, wednesday, 1) }
 
   host.send(Server.nights.assign(seen_night(host, friday), id_of(host)))
   host.send(Server.nights.free(seen_night(host, friday)))
@@ -102,9 +113,13 @@ test "no request breaks a rule" (seed: request_search.Seed) with scenarios {
 // two_worlds can't make up these calls, so outsiders send them for it to copy. They name the same
 // nights as the secrets do.
 fn snoop(outsider: TestClient) {
-  for date in [monday, tuesday] { cook(outsider, date, "Roast", spare: 4) }
-  resize(outsider, monday, 4)
+  for date in [monday, tuesday] { cook(outsider, date, "Roast", spare: 24) }
+  resize(outsider, monday, 24)
   for _ in 0..2 { use(outsider, monday, tuesday, 1) }
+  for portions in [11, 1] { freeze_some(outsider, monday, portions) }
+  put_some_back(outsider, monday, 1)
+  take_some(outsider, monday, 1)
+  for _ in 0..2 { thaw(outsider, monday, tuesday, 1) }
   for _ in 0..2 {
     outsider.send(Server.dishes.call_off(seen_night(outsider, tuesday)))
   }
@@ -173,6 +188,29 @@ test "a stranger can't tell that a dinner is short" with scenarios {
     )
 
     snoop(mal)
+    reset_a_password()
+  })
+}
+
+test "neither a stranger nor a former housemate can tell what's in the freezer" with scenarios {
+  set_time_limit(5m)
+  two_worlds.run(play, worlds => {
+    ann = founder("Ann")
+    (bo, mal) = (moved_in(ann, "Bo"), founder("Mal"))
+    bo.send(Server.housemates.leave())
+
+    // Otherwise two_worlds would hand Bo the new link, and he'd rightly be let back in.
+    bo.send(Server.households.set_up("Bo's flat"))
+    cook(ann, monday, "Roast", spare: 4)
+    dish_id = dish_on(ann, monday).id
+    _ = worlds.secretly_either(
+      owner: ann,
+      outsiders: [bo, mal, anonymous()],
+      () => ann.post_call(Server.freezer.freeze(monday, dish_id, 1)),
+      () => ann.post_call(Server.freezer.freeze(monday, dish_id, 4)),
+    )
+
+    for outsider in [bo, mal] { snoop(outsider) }
     reset_a_password()
   })
 }
