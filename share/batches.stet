@@ -195,10 +195,19 @@ pub fn Plan.returnable(self, day: Day, today: Day) -> Portions {
 pub fn Plan.with_put_back(self, day: Day, portions: SomePortions, today: Day) -> Plan {
   require portions <= @returnable(day, today)
 
-  // This records what the dinners that have passed did without, so they don't get these.
   dish = @dish(day) else return self
-  settled = @with_details(day, dish.details, today)
-  settled.with_batch(day, Batch { ..dish.batch, frozen: dish.batch.frozen - portions })
+  source = @pot(day)
+
+  // This records what the dinners that have passed did without, so they don't get these.
+  var missed = dish.missed
+  for age in 1..max_keeping_days + 1 {
+    if day + age < today and @dinners.get(day + age) is some(eater) {
+      missed[age - 1] = eater.wanted_of(day, dish.id) - source.served_at(age)
+    }
+  }
+
+  batch = Batch { ..dish.batch, frozen: dish.batch.frozen - portions }
+  @with_dish(day, Dish { ..dish, missed, batch })
 }
 
 // The portions that are in this day's batch today, and so can be taken out. It has none to offer

@@ -222,6 +222,18 @@ test "what's put back doesn't go to a passed dinner, and can't be put back too l
   })
 }
 
+test "putting back costs no dinner a portion, even if the clock has been set back" {
+  play(() => {
+    (ann, bo, _) = frozen_week()
+    resize(ann, monday, 3)
+    wait(40h)
+    resize(ann, monday, 6)
+    scenarios.move_clock(-2h)
+    put_some_back(bo, monday, 1)
+    expect short_by(ann, [tuesday, thursday]) == [2, 0]
+  })
+}
+
 test "only unclaimed portions can be put back, and then they count as never frozen" {
   play(() => {
     (ann, bo, _) = frozen_week()

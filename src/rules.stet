@@ -377,13 +377,17 @@ pub fn keeps_dinner(before: State, after: State, household_id: Str, day: Day, to
 
 fn only_past_misses(before: State, after: State, household_id: Str, day: Day, now: Moment) -> Bool {
   dish = after.dish(household_id, day) else return true
-  if before.dish(household_id, day) is some(was)
-      and (was.id, was.details, was.missed) == (dish.id, dish.details, dish.missed) {
-    return true
-  }
-
+  was = before.dish(household_id, day)
+  if was == dish { return true }
   today = after.today(household_id, now) else return false
-  every age in 1..=7 { day + age < today or dish.missed_at(age) == 0 }
+
+  // If the clock has been set back, moving portions leaves an open night's record as it was.
+  is_unedited = was?.id == dish.id and was?.details == dish.details
+  every age in 1..=7 {
+    day + age < today
+      or dish.missed_at(age) == 0
+      or (is_unedited and was?.missed_at(age) == dish.missed_at(age))
+  }
 }
 
 // ## Claims
