@@ -38,6 +38,14 @@ pub fn Plan.left_in_batch(self, from: Day, day: Day) -> Portions {
   left
 }
 
+// The portions that it really gets. The nights are served in order.
+fn Plan.thawed(self, dish: Dish, from: Day, to: Day) -> Portions {
+  proved require @cooked(from) == dish
+  claim result == @frozen_share(from, to)
+
+  min(@frozen_due(dish, from, to), @left_in_batch(from, to))
+}
+
 pub fn Plan.unclaimed_in_batch(self, from: Day) -> Portions {
   claim result == max(0, @frozen_surplus(from))
 
@@ -85,7 +93,7 @@ fn Plan.frozen_transfer(self, from: Day, to: Day, held: Claim) -> Transfer {
   var cause = Shortage.called_off
   if @dish(from) is some(dish) and dish.id == held.dish_id {
     transfer.dish_name = dish.details.name
-    transfer.served = min(@frozen_due(dish, from, to), @left_in_batch(from, to))
+    transfer.served = @thawed(dish, from, to)
     cause = if to <= from or to > use_by(from) {
       :too_old
     } else if dish.batch.missed_at(to - from) > 0 {
@@ -139,6 +147,15 @@ pub fn Plan.frozen_transfers_from(self, day: Day) -> List<Transfer> {
   transfers
 }
 
+fn Plan.frozen_short_by(self, day: Day) -> Int {
+  claim result
+    == @frozen_transfers_to(day).sum(it => it.wanted)
+      - @frozen_transfers_to(day).sum(it => it.served)
+  claim result >= 0 and (result > 0) == @lacks_frozen(day)
+
+  @frozen_transfers_to(day).sum(transfer => transfer.wanted - transfer.served)
+}
+
 // ## Changes
 
 // Says why this day's dish can't be called off, nor its night freed, or gives none if it can.
@@ -166,16 +183,41 @@ pub fn Plan.freezable(self, day: Day, today: Day) -> Portions {
 // The plan as it would be if these were frozen today.
 pub fn Plan.with_frozen(self, day: Day, portions: SomePortions, today: Day) -> Plan {
   require portions <= @freezable(day, today)
+  claim only_moves_portions(self, result, day, today)
+  claim result.frozen(day) == @frozen(day) + portions and result.taken_out(day) == @taken_out(day)
+  claim costs_no_dinner(self, result, day) and keeps_passed_meals(self, result, day, today)
 
-  var batch = @batch(day)
-  for transfer in @frozen_transfers_from(day) {
-    if transfer.to < today and transfer.shortage != :called_off {
-      batch.missed[transfer.to - day - 1] = transfer.wanted - transfer.served
+  dish = @dish(day) else return self
+
+  // This records what the dinners that have passed did without, so they don't get these.
+  var missed = dish.batch.missed
+  for age in 1..max_keeping_days + 1 {
+    invariant every to in day + 1..=day + 7 {
+      missed[to - day - 1]
+        == if to < min(today, day + age) and @dinners.has(to) {
+          @frozen_claimed(day, to) - @frozen_share(day, to)
+        } else {
+          @frozen_missed(day, to)
+        }
+    }
+
+    if day + age < today and @dinners.get(day + age) is some(eater) {
+      missed[age - 1] = eater.frozen_wanted_of(day, dish.id) - @thawed(dish, day, day + age)
     }
   }
 
-  batch.frozen += portions
-  @with_batch(day, batch)
+  batch = Batch { ..dish.batch, frozen: dish.batch.frozen + portions, missed }
+  changed = @with_dish(day, Dish { ..dish, batch })
+  prove every to in day + 1..=day + 90 {
+    changed.frozen_owed(day, to)
+      == if to < today { @frozen_share(day, to) } else { @frozen_owed(day, to) }
+  }
+
+  proof more_frozen_costs_nothing(self, changed, day)
+  prove every to in day + 1..=day + 7 { changed.owed(day, to) == @owed(day, to) }
+  proof enough_feeds_everyone(self, day)
+  proof enough_feeds_everyone(changed, day)
+  changed
 }
 
 // The most of this day's batch that can be put back in the fridge today.
@@ -194,6 +236,9 @@ pub fn Plan.returnable(self, day: Day, today: Day) -> Portions {
 // The plan as it would be if these were put back today.
 pub fn Plan.with_put_back(self, day: Day, portions: SomePortions, today: Day) -> Plan {
   require portions <= @returnable(day, today)
+  claim only_moves_portions(self, result, day, today)
+  claim result.frozen(day) == @frozen(day) - portions and result.taken_out(day) == @taken_out(day)
+  claim costs_no_dinner(self, result, day) and keeps_passed_meals(self, result, day, today)
 
   dish = @dish(day) else return self
   source = @pot(day)
@@ -201,13 +246,29 @@ pub fn Plan.with_put_back(self, day: Day, portions: SomePortions, today: Day) ->
   // This records what the dinners that have passed did without, so they don't get these.
   var missed = dish.missed
   for age in 1..max_keeping_days + 1 {
+    invariant every to in day + 1..=day + 7 {
+      missed[to - day - 1]
+        == if to < min(today, day + age) and @dinners.has(to) {
+          @claimed(day, to) - @fair_share(day, to)
+        } else {
+          @missed(day, to)
+        }
+    }
+
     if day + age < today and @dinners.get(day + age) is some(eater) {
       missed[age - 1] = eater.wanted_of(day, dish.id) - source.served_at(age)
     }
   }
 
   batch = Batch { ..dish.batch, frozen: dish.batch.frozen - portions }
-  @with_dish(day, Dish { ..dish, missed, batch })
+  changed = @with_dish(day, Dish { ..dish, missed, batch })
+  prove every to in day + 1..=day + 7 {
+    changed.owed(day, to) == if to < today { @fair_share(day, to) } else { @owed(day, to) }
+  }
+
+  proof more_costs_nothing(self, changed, day)
+  proof unclaimed_stock_feeds_nobody(self, changed, day, day + 91)
+  changed
 }
 
 // The portions that are in this day's batch today, and so can be taken out. It has none to offer
@@ -221,21 +282,39 @@ pub fn Plan.in_freezer(self, day: Day, today: Day) -> Portions {
 
 // The nights whose batches have portions left, with the soonest use-by date first.
 pub fn Plan.stocked_batches(self, today: Day) -> List<Day> {
-  claim every day: Day { result.has(day) == (@in_freezer(day, today) > 0) }
+  claim every day: Day {
+    result.has(day) == (today <= day + 90 and @stock(day) > @frozen_demand(day, today))
+  }
+
   claim every i in 1..result.size { result[i - 1] <= result[i] }
 
-  @dinners.keys().filter(day => @in_freezer(day, today) > 0).sorted()
+  var stocked = List<Day>()
+  for day, _ in @dinners {
+    if @in_freezer(day, today) > 0 { stocked.push(day) }
+  }
+
+  stocked.sorted()
 }
 
 // The plan as it would be if these were taken out today.
 pub fn Plan.with_taken_out(self, day: Day, portions: SomePortions, today: Day) -> Plan {
   require portions <= @in_freezer(day, today)
+  claim only_moves_portions(self, result, day, today)
+  claim result.frozen(day) == @frozen(day) and result.taken_out(day) == @taken_out(day) + portions
+  claim keeps_passed_meals(self, result, day, today)
+  claim every to in day + 1..=day + 7 { result.fair_share(day, to) == @fair_share(day, to) }
 
-  was = @batch(day)
-  @with_batch(day, Batch { ..was, taken_out: was.taken_out + portions })
-}
+  // The unclaimed ones go first.
+  claim if portions <= @frozen_surplus(day) { costs_no_dinner(self, result, day) }
 
-fn Plan.with_batch(self, day: Day, batch: Batch) -> Plan {
   dish = @dish(day) else return self
-  @with_dish(day, Dish { ..dish, batch })
+  batch = Batch { ..dish.batch, taken_out: dish.batch.taken_out + portions }
+  changed = @with_dish(day, Dish { ..dish, batch })
+  prove every to in day + 1..=day + 7 { changed.owed(day, to) == @owed(day, to) }
+  proof unclaimed_stock_feeds_nobody(self, changed, day, today)
+  proof if portions <= @frozen_surplus(day) {
+    unclaimed_stock_feeds_nobody(self, changed, day, day + 91)
+  }
+
+  changed
 }

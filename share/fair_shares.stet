@@ -93,15 +93,12 @@ pub spec fn Plan.bears_out(self, transfer: Transfer) -> Bool {
     }
 }
 
-pub spec fn Plan.is_short(self, day: Day) -> Bool {
-  any from: Day {
-    (@held(from, day) is some(held) and @fair_share(from, day) < held.portions)
-      or (@frozen_held(from, day) is some(cold) and @frozen_share(from, day) < cold.portions)
-  }
-}
+pub spec fn Plan.is_short(self, day: Day) -> Bool { @lacks_fresh(day) or @lacks_frozen(day) }
 
-spec fn unmet(transfers: [Transfer]) -> Int {
-  transfers.sum(it => it.wanted) - transfers.sum(it => it.served)
+pub spec fn Plan.lacks_fresh(self, day: Day) -> Bool {
+  any from: Day {
+    @held(from, day) is some(held) and @fair_share(from, day) < held.portions
+  }
 }
 
 // ## What's proved
@@ -133,6 +130,15 @@ proof fn more_costs_nothing(before: Plan, after: Plan, day: Day) {
   }
 }
 
+proof fn enough_feeds_everyone(planned: Plan, day: Day) {
+  require planned.surplus(day) >= 0
+  claim every to in day + 1..=day + 7 {
+    planned.fair_share(day, to) == if planned.is_good(day, to) { planned.owed(day, to) } else { 0 }
+  } by {
+    cases to - day
+  }
+}
+
 // If a dinner is listed as having too few of a dish, then no later one is listed as getting any.
 pub proof fn latest_transfer_loses_first(planned: Plan, earlier: Transfer, later: Transfer) {
   claim if planned.bears_out(earlier) and planned.bears_out(later) and earlier.from == later.from {
@@ -149,8 +155,8 @@ pub proof fn transfers_count_every_portion_once(planned: Plan, day: Day) {
     == (planned.cooked(day)?.details.spare else 0)
 }
 
-// Only a dinner and the week before it decide what it gets. So a stretch of the plan that has those
-// gives the same answer as the whole of it would.
+// Only a dinner and the week before it decide what it gets fresh. So a stretch of the plan that has
+// those gives the same answer as the whole of it would.
 pub proof fn one_week_decides(stretch: Plan, whole: Plan, first: Day, last: Day) {
   claim if every day in first - 7..=last {
     identical(stretch.dinners.get(day), whole.dinners.get(day))

@@ -152,13 +152,23 @@ pub fn Plan.transfers_from(self, day: Day) -> List<Transfer> {
 }
 
 pub fn Plan.short_by(self, day: Day) -> Int {
-  claim result == unmet(@transfers_to(day)) + unmet(@frozen_transfers_to(day))
+  claim result
+    == @transfers_to(day).sum(it => it.wanted)
+      - @transfers_to(day).sum(it => it.served)
+      + @frozen_transfers_to(day).sum(it => it.wanted)
+      - @frozen_transfers_to(day).sum(it => it.served)
 
   // One claim can't make up for another, so any shortage is shown.
   claim result >= 0 and (result > 0) == @is_short(day)
 
+  @fresh_short_by(day) + @frozen_short_by(day)
+}
+
+fn Plan.fresh_short_by(self, day: Day) -> Int {
+  claim result == @transfers_to(day).sum(it => it.wanted) - @transfers_to(day).sum(it => it.served)
+  claim result >= 0 and (result > 0) == @lacks_fresh(day)
+
   @transfers_to(day).sum(transfer => transfer.wanted - transfer.served)
-    + @frozen_transfers_to(day).sum(transfer => transfer.wanted - transfer.served)
 }
 
 // The plan as it would be if this day's dish were edited on `today`.

@@ -115,20 +115,18 @@ const frozen_margin = max_keeping_days + freezer_days
 // with all that decides how those turn out. Only the freezer reaches beyond `margin`.
 pub fn plan_around(db: State, me: Housemate, first: Day, last: Day) -> Plan {
   claim every day: Day {
-    identical(
-      result.dinners.get(day),
-      if first - margin <= day <= last + margin
-          or (first - frozen_margin <= day <= last + frozen_margin
-            and dinner_on(db, me, day)?.uses_freezer() == true) {
-        dinner_on(db, me, day)
-      } else {
-        none
-      },
-    )
+    identical(result.dinners.get(day), dinner_if_relevant(db, me, first, last, day))
   }
 
   var nearby = Plan {}
   for next in first - frozen_margin..last + frozen_margin + 1 {
+    invariant every day: Day {
+      identical(
+        nearby.dinners.get(day),
+        if day < next { dinner_if_relevant(db, me, first, last, day) } else { none },
+      )
+    }
+
     found = dinner_on(db, me, next) else continue
     if first - margin <= next <= last + margin or found.uses_freezer() {
       nearby.dinners[next] = found
@@ -136,6 +134,13 @@ pub fn plan_around(db: State, me: Housemate, first: Day, last: Day) -> Plan {
   }
 
   nearby
+}
+
+spec fn dinner_if_relevant(db: State, me: Housemate, first: Day, last: Day, day: Day) -> Dinner? {
+  saved = dinner_on(db, me, day)
+  is_near = first - margin <= day <= last + margin
+  is_in_reach = first - frozen_margin <= day <= last + frozen_margin
+  if is_near or (is_in_reach and saved?.uses_freezer() == true) { saved } else { none }
 }
 
 fn dinner_on(db: State, me: Housemate, day: Day) -> Dinner? {

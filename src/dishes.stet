@@ -43,7 +43,9 @@ export mutation change(
 
   edited = plan.with_details(day, details, today)
   save(edit db, me, plan, day, edited.dish(day))
+  prove db.dinners.differs_only_at((old db).dinners, (me.household_id(), day))
   news.report_change(edit db, edit tx, me, describe_edit(day, dish.details, details), plan, day)
+  prove db.dinners.differs_only_at((old db).dinners, (me.household_id(), day))
   proof an_edit_keeps_the_past(old db, db, me.household_id(), plan, edited, date, today)
   details
 }
@@ -98,6 +100,7 @@ proof fn an_edit_keeps_the_past(
   }
 
   require edited.cooked(from)?.id == plan.cooked(from)?.id
+  require edited.cooked(from)?.batch == plan.cooked(from)?.batch
   require after.dinners.differs_only_at(before.dinners, (id, from))
   require plan.dinners.get(from) is some(was)
     and identical(after.saved_dinner(id, from), some(Dinner { ..was, dish: edited.cooked(from) }))
@@ -109,7 +112,7 @@ proof fn an_edit_keeps_the_past(
 }
 
 // The plan and the store's rule count what's eaten separately, and this shows that they agree.
-proof fn eaten_portions_agree(db: State, id: Text, plan: Plan, date: time.Date) {
+pub proof fn eaten_portions_agree(db: State, id: Text, plan: Plan, date: time.Date) {
   spec from = date.day_number()
 
   require db.saved_dinner(id, from) is some(source) and source.dish == plan.cooked(from)

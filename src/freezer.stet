@@ -3,12 +3,13 @@ import calls { Seen }
 import time
 import server/backend { Now, Tx, User }
 import ../share/days { Day }
-import ../share/dinner { Dish, freezer_days }
-import ../share/plan { Plan, use_by }
+import ../share/dinner { Dinner, Dish, freezer_days }
+import ../share/plan { Plan, costs_no_dinner, keeps_passed_meals, only_moves_portions, use_by }
 import ../share/pot { SomePortions }
 import ../share/removal { Removal }
 import ./access { Housemate }
 import ./dishes
+import ./frozen_claims
 import ./news
 import ./state { State }
 
@@ -16,6 +17,13 @@ import ./state { State }
 pub data Contents { today: Day, plan: Plan }
 
 export query contents(user: User, db: State, now: Now) -> Contents {
+  claim if succeeds {
+    db.homes.row(user.id) is some(home) and every day in result.today - 90..=result.today + 90 {
+      db.saved_dinner(home.household_id, day)?.uses_freezer() != true
+        or identical(result.plan.dinners.get(day), db.saved_dinner(home.household_id, day))
+    }
+  }
+
   // It's sent no dinner but the user's own household's.
   claim if succeeds {
     db.homes.row(user.id) is some(home) and every day, sent in result.plan.dinners {
@@ -44,6 +52,7 @@ export mutation freeze(
 
   changed = plan.with_frozen(day, portions, today)
   dishes.save(edit db, me, plan, day, changed.dish(day))
+  proof a_move_keeps_the_rules(old db, db, me.household_id(), plan, changed, date, today)
   report(edit db, edit tx, me, "froze {portions} of {named(dish, day)}", plan, changed, day)
 }
 
@@ -63,6 +72,7 @@ export mutation put_back(
 
   changed = plan.with_put_back(day, portions, today)
   dishes.save(edit db, me, plan, day, changed.dish(day))
+  proof a_move_keeps_the_rules(old db, db, me.household_id(), plan, changed, date, today)
   deed: Text = "put {portions} of {named(dish, day)} back in the fridge"
   report(edit db, edit tx, me, deed, plan, changed, day)
 }
@@ -83,6 +93,7 @@ export mutation take_out(edit db: State, edit tx: Tx, seen: Seen<Removal>) {
 
   changed = plan.with_taken_out(day, portions, today)
   dishes.save(edit db, me, plan, day, changed.dish(day))
+  proof a_move_keeps_the_rules(old db, db, me.household_id(), plan, changed, seen.value.date, today)
   deed: Text = "took {portions} of {named(dish, day)} out of the freezer"
   report(edit db, edit tx, me, deed, plan, changed, day)
 }
@@ -129,4 +140,69 @@ fn why_not_take_out(day: Day, today: Day, most: Int) -> Text {
   }
 
   "That batch only has {most.with_noun("portion", "portions")} left, so nothing was taken out."
+}
+
+// The plan and the store's rules count what each dinner gets separately, and this shows that they
+// agree about a move.
+proof fn a_move_keeps_the_rules(
+  before: State,
+  after: State,
+  id: Text,
+  was: Plan,
+  changed: Plan,
+  date: time.Date,
+  today: Day,
+) {
+  spec from = date.day_number()
+
+  require every day in from..=from + 90 {
+    identical(was.dinners.get(day), before.saved_dinner(id, day))
+  }
+
+  require only_moves_portions(was, changed, from, today)
+  require keeps_passed_meals(was, changed, from, today)
+  require changed.frozen(from) == was.frozen(from) or costs_no_dinner(was, changed, from)
+  require after.dinners.differs_only_at(before.dinners, (id, from))
+  require was.dinners.get(from) is some(source)
+    and identical(
+      after.saved_dinner(id, from),
+      some(Dinner { ..source, dish: changed.cooked(from) }),
+    )
+
+  claim state.keeps_dinner(before, after, id, from, today)
+  claim state.freezer_robs_no_dinner(before, after, id, from)
+
+  prove every day in from + 1..=from + 90 {
+    identical(changed.dinners.get(day), after.saved_dinner(id, day))
+  }
+
+  dishes.eaten_portions_agree(before, id, was, date)
+  dishes.eaten_portions_agree(after, id, changed, date)
+  thawed_portions_agree(before, id, was, date)
+  thawed_portions_agree(after, id, changed, date)
+}
+
+proof fn thawed_portions_agree(db: State, id: Text, planned: Plan, date: time.Date) {
+  spec from = date.day_number()
+
+  require db.saved_dinner(id, from) is some(source) and source.dish == planned.cooked(from)
+  require every day in from + 1..=from + 90 {
+    identical(planned.dinners.get(day), db.saved_dinner(id, day))
+  }
+
+  claim every to in from + 1..=from + 90 {
+    db.thawed(id, from, to) == planned.frozen_share(from, to)
+  }
+
+  if planned.cooked(from) is some(dish) {
+    prove every day in from + 1..=from + 90 {
+      db.frozen_owed(id, from, day, dish) == planned.frozen_owed(from, day)
+    }
+
+    prove every to in from + 1..=from + 90 {
+      db.thawed(id, from, to) == planned.frozen_share(from, to)
+    } by {
+      frozen_claims.demands_agree(db, id, planned, dish, from, to, to, 0)
+    }
+  }
 }

@@ -2,7 +2,7 @@
 import calls { Seen }
 import server/backend { Tx }
 import ../share/days { Day }
-import ../share/dinner { Claim }
+import ../share/dinner { Claim, Dish }
 import ../share/offer { Offer }
 import ../share/plan { Plan, use_by }
 import ../share/pot { Portions }
@@ -36,7 +36,17 @@ export mutation set(edit db: State, edit tx: Tx, seen: Seen<Offer>, portions: Po
     "claimed {portions} of the frozen {made.dish_name}"
   }
 
+  spec saving = mine
   db.put_dinner(me.household_id(), to, mine)
+
+  // These steps prove the claim above, and the store's rule about new frozen claims.
+  prove identical(db.saved_dinner(me.household_id(), to), some(saving))
+  prove identical((old db).saved_dinner(me.household_id(), to), plan.dinners.get(to))
+  prove seen.value.dish_id == plan.cooked(from)?.id
+  prove db.dinners.differs_only_at((old db).dinners, (me.household_id(), to))
+  prove sets_one_claim(old db, db, me.household_id(), seen.value, portions)
+  proof a_raised_claim_is_met(old db, db, me.household_id(), plan, seen.value, portions)
+
   news.report(edit db, edit tx, me, "{deed} for {days.in_full(to)}")
 }
 
@@ -96,4 +106,67 @@ fn checked_claim(plan: Plan, from: Day, to: Day, portions: Portions) -> Claim {
   }
 
   Claim { dish_id: dish.id, dish_name: dish.details.name, portions }
+}
+
+// The plan and the store's rule count frozen claims separately, and this shows that they agree.
+proof fn a_raised_claim_is_met(
+  before: State,
+  after: State,
+  id: Text,
+  plan: Plan,
+  offer: Offer,
+  portions: Portions,
+) {
+  spec from = offer.from.day_number()
+  spec to = offer.to.day_number()
+
+  require every day in to - 90..=to + 90 {
+    identical(plan.dinners.get(day), before.saved_dinner(id, day))
+      or (plan.dinners.get(day) is none and before.saved_dinner(id, day)?.uses_freezer() != true)
+  }
+
+  require sets_one_claim(before, after, id, offer, portions)
+  require offer.dish_id == plan.cooked(from)?.id
+  require portions == 0 or (plan.frozen_missed(from, to) == 0 and from < to <= from + 90)
+  require portions <= plan.frozen_claimed(from, to)
+    or portions - plan.frozen_claimed(from, to) <= plan.frozen_surplus(from)
+
+  claim state.new_frozen_claims_are_met(before, after, id, to)
+
+  if portions > 0 and plan.cooked(from) is some(dish) {
+    prove before.frozen_wanted(id, from, to, dish.id) == plan.frozen_claimed(from, to)
+    if portions > plan.frozen_claimed(from, to) {
+      spec extra = portions - plan.frozen_claimed(from, to)
+      prove every day in from + 1..=from + 90 {
+        after.frozen_owed(id, from, day, dish)
+          == plan.frozen_owed(from, day) + if day == to { extra } else { 0 }
+      }
+
+      demands_agree(after, id, plan, dish, from, from + 91, to, extra)
+      prove after.batch_can_feed(id, from, to, dish.id)
+    }
+  }
+}
+
+// The store's demand on a batch is the plan's, if the dinner on `to` is owed `extra` more there.
+pub proof fn demands_agree(
+  db: State,
+  id: Text,
+  plan: Plan,
+  dish: Dish,
+  from: Day,
+  day: Day,
+  to: Day,
+  extra: Int,
+) {
+  decreases day - from
+  require every night in from + 1..day {
+    db.frozen_owed(id, from, night, dish)
+      == plan.frozen_owed(from, night) + if night == to { extra } else { 0 }
+  }
+
+  claim db.frozen_demand(id, from, day, dish)
+    == plan.frozen_demand(from, day) + if from < to < day { extra } else { 0 }
+
+  if day > from + 1 { demands_agree(db, id, plan, dish, from, day - 1, to, extra) }
 }

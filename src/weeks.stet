@@ -109,6 +109,7 @@ fn short_dinners(db: State, me: access.Housemate, today: Day) -> List<ShortDinne
     }
   } by {
     plan.one_week_decides(ahead, whole, today, today + 365)
+    plan.ninety_days_decide(ahead, whole, today, today + 365)
   }
 
   ahead.nights_of(me.id, today)
