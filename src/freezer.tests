@@ -519,6 +519,28 @@ test "a batch leaves the page after its use-by date" with test_tabs {
   })
 }
 
+// Returns Ann on 30 May. She has frozen a dish on every night since 1 March.
+fn full_freezer() -> TestClient {
+  var ann = founder("Ann")
+  for number in 0..=90 {
+    if number > 0 { ann = ann_after(1) }
+    date = days.date(monday.day_number() + number)
+    cook(ann, date, "Slow-cooked lamb with apricots, chickpeas and preserved lime", spare: 24)
+    freeze_some(ann, date, 24)
+  }
+
+  ann
+}
+
+test "a full freezer is all on one page, and all on offer" with test_tabs {
+  set_time_limit(5m)
+  play(() => {
+    ann = full_freezer()
+    expect ann.open_tab("/freezer").count(css("tbody tr")) == 91
+    expect ann.open_tab("/?night=2027-05-30").count(css(".source.freezer")) == 90
+  })
+}
+
 test "portions are put back from the page, until their keeping days are over" with test_tabs {
   play(() => {
     ann = frozen_week().0
