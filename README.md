@@ -1,6 +1,6 @@
 # Dinners from Leftovers
 
-A household dinner plan in which one cook's spare portions become another's ingredients. One housemate sets it up and sends the others a link. Each takes some nights, enters a dish, and claims what earlier dishes leave. The week is drawn with arrows between dinners, beside the portions that nobody will eat and the meals that are left short. Edit Monday's dish, and you see what happens to Thursday before you save.
+A household dinner plan in which one cook's spare portions become another's ingredients. One housemate sets it up and sends the others a link. Each takes some nights, enters a dish, and claims what earlier dishes leave. The week is drawn with arrows between dinners, beside the portions that nobody will eat and the meals that are left short. Edit Monday's dish, and you see what happens to Thursday before you save. Portions that no dinner wants in time can go in the household's freezer, where later dinners can claim them for 90 days.
 
     stet run --watch    # then open http://127.0.0.1:8081 and create an account
     stet test           # checks the code and runs its tests
@@ -10,33 +10,45 @@ It needs Node 22.15 or later, and no settings. `stet run` prints the sign-up cod
 
 ## What's proved
 **Sharing out portions.** For any plan, in the lists that the page and the alerts are made from:
-- A dinner's list has each of its claims once. A dish's list has each claim from the seven nights after it once.
-- A dinner gets what it claims, out of what earlier dinners leave. That's only from the dish that it claimed, after that's cooked and within its keeping days.
-- The exception is a dinner that was over before the dish was edited, which gains nothing from the edit.
-- Each spare portion goes to exactly one dinner, or is counted as unclaimed.
-- If there aren't enough, any other dinner only loses a portion once every later dinner has lost all of its own.
+- A dinner's list has each of its claims once. A dish's list has each claim from the seven nights after it once, and a batch's from the 90.
+- A dinner gets what it claims, out of what earlier dinners leave. That's only from the dish that it claimed, after that's cooked. Fresh portions are within their keeping days, and frozen ones within 90 days.
+- The exception is a dinner that was over before the dish was edited, or had portions frozen or put back, which gains nothing from that.
+- Each spare portion goes to exactly one dinner, or is taken out, or is counted as unclaimed in the fridge or in the freezer. In which week the page then calls it waste is only tested.
+- If a dish or a batch hasn't enough, any other dinner only loses a portion of it once every later dinner has lost all of its own.
 - A claim is marked as short, with the true reason, exactly when it isn't met. A dinner is short exactly when one of its claims is.
 - Making more, or keeping it for longer, costs no dinner a portion.
 
 **Claiming.** For a night that hasn't passed:
-- A claim may be raised exactly when it would be met in full and cost no other dinner a portion. So two cooks can't both claim the last one.
+- A fresh claim may be raised exactly when it would be met in full and cost no other dinner a portion. A frozen one may be raised exactly when its batch is in date and has that many unclaimed, and then every claim on the batch is met. So two cooks can't both claim the last one.
 - No shortage stops a claim from being lowered, unless its dish was called off. That it can always be dropped is only tested.
 - A call that succeeds saves the number that was asked for, of the dish that was shown, and changes nothing else in the plan.
 
+**The freezer.** For any plan:
+- What can be frozen is the dish's unclaimed portions, from its night to its last keeping day. What can be put back is the batch's unclaimed ones, up to that day. What can be taken out is all that passed dinners didn't eat, up to the use-by date.
+- Freezing and putting back cost no dinner a portion. Nor does taking out, while there are enough unclaimed.
+- None of the three changes what a passed dinner got.
+- An edit is refused exactly when it would leave fewer spare than were frozen, or cost a passed dinner a portion.
+- The Freezer page's list has exactly the batches that are in date and have portions left, soonest use-by first.
+
+That each call moves the number that was asked for is only tested. So is the warning before taking out, and that nothing is taken if it has changed.
+
 **What the server allows and sends.**
 - The check on taking, handing over, freeing, cooking or correcting a night passes exactly when NOTES.md says. On a night that has passed, it passes only for a correction: its cook's, or the organizer's if that cook no longer lives there. That each mutation names the right action is only tested.
-- A night only counts as unchanged since it was shown if its dinner is the same, and so is what each later dinner gets from it. That handing over, freeing and calling off check this is only tested.
+- A night only counts as unchanged since it was shown if its dinner is the same, and so are the fresh portions that each later dinner gets from it. That handing over, freeing and calling off check this is only tested.
 - Leaving deletes the household exactly when the call says that the user agreed to that. That the page passes on the warning that it showed is only tested.
-- A week has the saved dinners of the user's own household, for 14 days on either side, and no other household's.
+- A week has the saved dinners of the user's own household, for 14 days on either side, and for 97 if they use the freezer. The Freezer page has those that use it for 90 days on either side of today. Neither has another household's.
 - A cook's alerts name only their own dinners from today on, and of those in the next 365 days, exactly the short ones. The number in each is only tested.
 
 **For every mutation,** including any that's added later. The store also checks these on every save.
 - Nobody gets into a household but by setting it up, or by saving the code of its current link.
-- Only a household's own housemates can change its plan or its news, and a night only goes to one of them.
+- Only a household's own housemates can change its plan, its freezer or its news, and a night only goes to one of them.
 - Only its organizer can change its settings, remove someone else from it, or change anyone's role. Only they, or someone who is leaving, can replace its link.
-- Only a night's cook changes its dish or its claims, and only they or the organizer hand it over or free it. The exception is that the organizer may edit a passed dish whose cook no longer lives there.
-- A new or raised claim is for portions that are cooked, still good and unclaimed.
-- Until its household is deleted, a night that has passed keeps its cook, its claims and exactly the portions that it ate. Its dish can be edited, but not called off or replaced. A new time zone can't bring its dinner back.
+- Only a night's cook changes its dish or its claims, and only they or the organizer hand it over or free it. The exceptions are that any housemate may move a dish's portions into the freezer or out of it, and that the organizer may edit a passed dish whose cook no longer lives there.
+- A new or raised claim is for portions that are cooked, still good and unclaimed. A frozen one is for portions that are frozen, in date and unclaimed.
+- Portions are only frozen from their dish's night to its last keeping day, and only put back up to that day. Neither takes a portion from a dinner.
+- Portions that are taken out stay out, and no batch changes after its use-by date.
+- Until its household is deleted, a dish that has frozen portions isn't called off or replaced, nor its night freed, whoever leaves.
+- Until its household is deleted, a night that has passed keeps its cook, its claims and exactly the portions that it ate, fresh or frozen. Its dish can be edited, but not called off or replaced. A new time zone can't bring its dinner back.
 - Unless it deletes the household, someone's leaving or removal changes no dish or claim of tonight or an earlier night, and so nothing that those dinners get. That it's the organizer who takes over tonight is only tested.
 - Only a dinner that has passed can be recorded as having done without.
 - Nobody can set someone else's name.
@@ -49,25 +61,25 @@ A server that refused everything would keep those too, and that it accepts a fai
 The store refuses a change that breaks one of these, but they aren't proved.
 - A household has one organizer, who lives in it.
 - When someone leaves, the link is replaced, and they keep no night from today on.
-- A deleted household leaves no dinners, news, link or leavers' names behind.
+- A deleted household leaves no dinners, batches, news, link or leavers' names behind.
 
 ## What's only tested
 - All that the page makes of those lists, including the arrows and the totals, and that a preview is the week that saving leaves.
-- That the whole server agrees with a plain model about what's refused, who cooks, whom the news says a leaver left short, and every arrow and alert (src/model.tests). In three generated weeks, three cooks claim, edit, hand over, leave and rejoin, while days pass and the server restarts.
+- That the whole server agrees with a plain model about what's refused, who cooks, whom the news says a leaver or the freezer left short, and every arrow and alert (src/model.tests). In three generated weeks, three cooks claim, edit, freeze, put back, take out, hand over, leave and rejoin, while days pass and the server restarts. Use-by dates are too far off for it, so scenes test those.
 - That no generated request breaks a rule or panics.
 - That nothing else gives away one household's data to another, even in a refusal, and that visitors and ordinary housemates are refused what isn't theirs. The compiler also limits which functions can open a household's rows, but not whose id they're given.
-- That someone who has left can no longer act. The access test notes that it has no ids for its leavers to try, so a scene in src/housemates.tests sends their old calls.
+- That someone who has left can no longer act. The access test notes that it has no ids for its leavers to try, so scenes in src/housemates.tests and src/freezer.tests send their old calls.
 - Cooks who act at once, screens that are out of date, lost replies, restarts and time zones.
 - That a household that was saved with two names alike goes on working. The tests try that on the store's rules, since the server can no longer make one.
 - Accounts, and the limits of 20 housemates and 20 changes.
 
 ## Reading the code
-- share/ is used by both sides. Start with pot.stet, which shares out one dish, and plan.stet. fair_shares.stet says what they're proved to work out.
-- src/ is the server. state.stet has what's saved, rules.stet what every change has to keep, and access.stet who may do what. The other files export what the page calls.
+- share/ is used by both sides. Start with pot.stet, which shares out one dish, and plan.stet. batches.stet does the same for the freezer. fair_shares.stet and frozen_shares.stet say what they're proved to work out.
+- src/ is the server. state.stet has what's saved, rules.stet and freezer_rules.stet what every change has to keep, and access.stet who may do what. The other files export what the page calls.
 - site/ is the page. week_screen.stet is its main screen, and diagram.stet lays out the arrows.
 
-The page uses Stet's look, icons, avatars, dialogs, menus, toasts, drafts, relative times and combobox. It leaves these parts:
-- data_table and sortable, since the week is a drawing whose rows stay in the calendar's order.
+The page uses Stet's look, icons, avatars, dialogs, menus, toasts, drafts, relative times and combobox, and data_table for the freezer. It leaves these parts:
+- data_table and sortable in the week, since that's a drawing whose rows stay in the calendar's order.
 - tooltips, since a phone couldn't hover over an arrow, and a night's sheet says the same in words.
 - The combobox in the household's settings, where it would need the time zone to be optional. That one is a plain select.
 
