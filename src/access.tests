@@ -81,15 +81,14 @@ fn set_up_household(name: Str) -> Customer {
 // These calls need arguments that agree, which the test can't make up, so it copies them. Each has
 // a night of its own, so that repeating one doesn't spoil another.
 fn plan_some_dinners(host: TestClient, dish_name: DishName) {
-  for date in [tuesday, wednesday, thursday, march(10)] { cook(host, date, dish_name, spare: 6) }
-  for _ in 0..2 { use(host, tuesday, thursday, 2) }
-  resize(host, wednesday, 6)
-  for _ in 0..2 {
-    host.send(Server.dishes.call_off(seen_night(host, march(10))))
-  }
-
   // Only tonight's dish can be frozen, so it has enough for many repeats.
   cook(host, monday, dish_name, spare: 24)
+  for date in [wednesday, thursday] { cook(host, date, dish_name, spare: 6) }
+  resize(host, wednesday, 6)
+  cook(host, tuesday, dish_name, spare: 6)
+  for _ in 0..2 { host.send(Server.dishes.call_off(seen_night(host, tuesday))) }
+
+  for _ in 0..2 { use(host, monday, thursday, 2) }
   for portions in [11, 1] { freeze_some(host, monday, portions) }
   put_some_back(host, monday, 1)
   take_some(host, monday, 1)
