@@ -1,7 +1,8 @@
 # Notes
 
 ## Open questions
-- **Should a frozen portion count as passed on in the week that it's cooked?** We draw and count it only in the week of the dinner that claims it, which may be three months later. A fresh one that crosses into the next week is counted in both.
+- **Should a move be refused if it leaves someone else's dinner short?** We allow it, once its cook has been told who loses. A dish can move past a dinner that claims it. And since portions go in the calendar's order, a dinner that moves earlier can take them from one that it overtakes, if their dish hasn't enough for both.
+- **Should tonight's dinner be movable once some of it is frozen?** We refuse. It has been cooked, a move would put off its use-by date, and a dish with frozen portions never has its night freed. Putting them all back lets it move.
 
 ## Rules that always hold
 Who may see and do what:
@@ -10,7 +11,7 @@ Who may see and do what:
 - Only a household's own housemates can see or change anything in it, including its freezer. Whoever holds its link can see its name, and if they could otherwise join, whether their own is taken there.
 - A housemate can take a free night. Only the organizer can give a free night to someone else. A night only goes to someone who lives there.
 - Only a night's cook can change its dish or its claims, except that the organizer may correct a passed dish whose cook no longer lives here. Any housemate can freeze its portions, put them back or take them out.
-- Only a night's cook, or the organizer, can hand it over or free it.
+- Only a night's cook, or the organizer, can hand it over or free it. Only its cook can move its dinner.
 - Only the organizer can see the link, change the household's settings, remove a housemate, or pass on their role.
 - A household's organizer always lives in it.
 - No joining or renaming gives two housemates the same name, ignoring capitals and spaces at either end.
@@ -20,11 +21,16 @@ Portions:
 - Two people can't both get the last spare portion, by claiming or by freezing. Neither a new claim, freezing nor putting back ever takes a portion from a dinner.
 - Portions can be used only after the night that they're cooked. Fresh ones are used within their keeping days, and frozen ones by their use-by date, which is 90 days after that night.
 - When a cook makes less, the latest dinner loses its fresh portions first, and is marked as short. That's the latest in the calendar, whoever claimed first. Taking portions out of a batch does the same to its claims, once its unclaimed ones have gone.
-- Frozen portions really exist, even once they're eaten or taken out. A dish's spare portions are never fewer than those, plus the fresh ones that passed dinners ate. A dish that has any can't be called off, nor its night freed.
+- Frozen portions really exist, even once they're eaten or taken out. A dish's spare portions are never fewer than those, plus the fresh ones that passed dinners ate. A dish that has any can't be called off or moved, nor its night freed.
 - A short dinner recovers when more is made, put back or frozen, unless it has passed. Portions that turn up after that go to coming dinners, or are unclaimed.
 - Every spare portion is in exactly one place: a dinner, the freezer, taken out, or shown as one that nobody will eat.
 - A night that has passed keeps its cook, its dish, its claims and exactly the portions that it ate, whatever is done to the freezer. A new time zone can't bring its dinner back.
 - While the household lasts, someone's leaving or removal never changes what tonight's dinner, or an earlier one, gets. A batch stays when its cook leaves, and is deleted with the household.
+
+Moving:
+- A move happens whole or not at all. The dinner is always on exactly one night, with its cook, its dish and all of its claims.
+- A move never replaces another dinner, even if two people go for the same night at once. It's from a night that hasn't passed, to a free one from today to 365 days ahead.
+- A move drops nobody's claim. Those who claimed the dish keep their claims, and its keeping days count from its new night.
 
 ## Other rules
 - A person lives in one household at a time, and a household has up to 20 people.
@@ -53,7 +59,7 @@ Portions:
 - The news of a leaving lists each dinner that's now shorter, once and earliest first, with its date and all that it's now short by. It leaves out the nights that were freed, and any dinner that got back as much from those as it lost.
 - The news doesn't say that a lowered claim ended a shortage.
 - The organizer can give a week's free nights to whoever had them the week before.
-- A week's totals count all that's drawn in it, so fresh portions that cross from one week to the next are counted in both.
+- A week's totals count all that's drawn in it, so fresh portions that cross from one week to the next are counted in both. A frozen portion counts as passed on only in the week that eats it.
 
 The freezer:
 - A dish's unclaimed portions can be frozen from its night to its last keeping day. They make one batch, which has the dish's name and note as they are now.
@@ -65,3 +71,13 @@ The freezer:
 - The week draws one arrow from the freezer to each of its own seven dinners that claims any, however many batches they're from.
 - A batch's unclaimed portions are under "Nobody will eat" only in the week of its use-by date.
 - The news of freezing, putting back or taking out dates each dinner that's now shorter, and each that has recovered. The news of freeing a night dates any dinner over a week later that got its frozen portions.
+
+Moving a dinner:
+- A move may put a claim out of reach, so that its dish is cooked too late for it, or doesn't keep until then. The claim stays and is short, its portions are free for others, and it counts again if a move brings it back in reach. It can be lowered or dropped.
+- The week only draws a fresh claim's arrow if its dish is on one of the seven nights before.
+- A cook whose move would make any dinner shorter, even their own, is told each one and all that it would be short by, and has to confirm. If that's different by then, or the night has another dish, nothing moves. Other changes don't stop them.
+- The news of a move dates each dinner that's now shorter, and each that has recovered.
+- A dish may move to a night whose last dish was called off. A dinner that claimed both keeps both claims, and is still short of the old one, until its cook does without it or sets their claim on that night. Meanwhile only the new one has an arrow.
+- A dinner that passed before a dish that it claimed was cooked says so, whatever becomes of that dish.
+- The free nights up to a week either side are offered as buttons, and any other is chosen by its date.
+- Unsaved edits to a dish move with it. What's typed for a night that has no dish yet stays with that night.
