@@ -94,7 +94,9 @@ fn Plan.frozen_transfer(self, from: Day, to: Day, held: Claim) -> Transfer {
   if @dish(from) is some(dish) and dish.id == held.dish_id {
     transfer.dish_name = dish.details.name
     transfer.served = @thawed(dish, from, to)
-    cause = if to <= from or to > use_by(from) {
+    cause = if to <= from {
+      :too_early
+    } else if to > use_by(from) {
       :too_old
     } else if dish.batch.missed_at(to - from) > 0 {
       :missed

@@ -88,7 +88,9 @@ pub spec fn Plan.bears_out(self, transfer: Transfer) -> Bool {
       none => served == wanted
       some(:too_few) => served < wanted and @owed(from, to) == wanted and @is_good(from, to)
       some(:missed) => served < wanted and @is_standing(from, to) and @missed(from, to) > 0
-      some(:too_old) => served < wanted and @is_standing(from, to) and not @is_good(from, to)
+      some(:too_early) => served < wanted and @is_standing(from, to) and to <= from
+      some(:too_old) =>
+        served < wanted and @is_standing(from, to) and from < to and not @is_good(from, to)
       some(:called_off) => served < wanted and not @is_standing(from, to)
     }
 }

@@ -77,8 +77,8 @@ pub spec fn Plan.bears_out_frozen(self, transfer: Transfer) -> Bool {
       some(:too_few) => served < wanted and @frozen_owed(from, to) == wanted
       some(:missed) =>
         served < wanted and @is_frozen_standing(from, to) and @frozen_missed(from, to) > 0
-      some(:too_old) =>
-        served < wanted and @is_frozen_standing(from, to) and not is_in_date(from, to)
+      some(:too_early) => served < wanted and @is_frozen_standing(from, to) and to <= from
+      some(:too_old) => served < wanted and @is_frozen_standing(from, to) and to > from + 90
       some(:called_off) => served < wanted and not @is_frozen_standing(from, to)
     }
 }

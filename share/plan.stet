@@ -3,6 +3,7 @@
 part batches
 part fair_shares
 part frozen_shares
+part moves
 
 import ./days { Day }
 import ./dinner { Batch, Claim, Details, Dinner, Dish, freezer_days }
@@ -11,7 +12,8 @@ import ./pot { Portions, Pot, SomePortions, max_keeping_days }
 pub data Plan { dinners: Map<Day, Dinner> = Map() }
 
 // A dinner has `missed` its portions if it was already over when more could last have turned up.
-pub type Shortage = too_few | too_old | missed | called_off
+// It's only `too_early` for them if it or their dish has been moved.
+pub type Shortage = too_few | too_early | too_old | missed | called_off
 
 // One claim, and how it turns out. `shortage` says why it isn't met in full.
 pub data Transfer {
@@ -100,7 +102,9 @@ fn Plan.transfer(self, from: Day, to: Day, held: Claim) -> Transfer {
     source_pot = @pot(from)
     transfer.dish_name = dish.details.name
     transfer.served = source_pot.served_at(to - from)
-    cause = if not source_pot.is_good_at(to - from) {
+    cause = if to <= from {
+      :too_early
+    } else if not source_pot.is_good_at(to - from) {
       :too_old
     } else if dish.missed_at(to - from) > 0 {
       :missed

@@ -79,3 +79,45 @@ test "a plan agrees with handing portions out of a fridge, one at a time" (
   expect planned.pot(100).unclaimed() == in_fridge
   expect planned.transfers_from(100).sum(transfer => transfer.served) == spare - in_fridge
 }
+
+// ## Moving
+
+// What a dinner gets from each dish that it claims.
+fn arrivals(planned: Plan, day: Day) -> List<(Day, Int, Shortage?)> {
+  planned.transfers_to(day).map(transfer => (transfer.from, transfer.served, transfer.shortage))
+}
+
+test "claims follow a dish that moves, and its keeping days count from its new night" {
+  earlier = roast_week().with_move(0, -1, today: -1)
+  expect not earlier.dinners.has(0) and earlier.dish(-1) == roast_week().dish(0)
+  expect arrivals(earlier, 1) == [(-1, 2, none)]
+  expect arrivals(earlier, 3) == [(-1, 0, some(:too_old))]
+
+  later = roast_week().with_move(0, 2, today: 0)
+  expect arrivals(later, 1) == [(2, 0, some(:too_early))] and arrivals(later, 3) == [(2, 3, none)]
+  expect later.pot(2).unclaimed() == 3
+}
+
+test "a dinner takes its claims with it, and is served in its new place in the calendar" {
+  less = roast_week().with_details(0, Details { name: "Roast", spare: 4 }, today: 0)
+  expect outcomes(less.with_move(1, 2, today: 0)) == [(2, 2, none), (3, 2, some(:too_few))]
+  overtaken = less.with_move(1, 2, today: 0).with_move(3, 1, today: 0)
+  expect outcomes(overtaken) == [(1, 3, none), (2, 1, some(:too_few))]
+}
+
+test "a claim on a dish that was called off doesn't follow the one that replaced it" {
+  var replaced = roast_week()
+  cook(edit replaced, 0, "Fish", spare: 9)
+  expect arrivals(replaced.with_move(0, 2, today: 0), 3) == [(0, 0, some(:called_off))]
+}
+
+test "a dinner that has passed isn't changed by a move" {
+  later = roast_week().with_move(0, 5, today: 0)
+  again = later.with_move(5, 2, today: 2)
+  expect again.dinners[1] == later.dinners[1] and arrivals(again, 3) == [(2, 3, none)]
+}
+
+test "moving a dinner there and back leaves the plan as it began" {
+  (from, to) = (each(0, 1, 3), each(-1, 2, 4, 365))
+  expect roast_week().with_move(from, to, today: -1).with_move(to, from, today: -1) == roast_week()
+}

@@ -42,6 +42,7 @@ pub fn outcome(plan: Plan, transfer: Transfer) -> Text {
 
   reason: Text = match shortage {
     :too_few => "there isn't enough of {source}"
+    :too_early => "{transfer.dish_name} isn't cooked until {days.in_full(transfer.from)}"
     :too_old if transfer.is_frozen => "{source} is past its use-by date"
     :too_old =>
       "{source} only keeps until {days.weekday(transfer.from + plan.pot(transfer.from).keeps)}"

@@ -1,0 +1,46 @@
+// Moving a dinner to another night.
+part of plan
+
+// Says why this day's dinner can't be moved, or gives none if it can.
+pub fn Plan.move_refusal(self, day: Day) -> Text? {
+  claim (result is none) == (@frozen(day) == 0)
+
+  dish = try @dish(day)
+  if dish.batch.frozen == 0 { return none }
+  "Some of {dish.details.name} has been frozen, so it can't be moved."
+}
+
+// The plan as it would be if the dinner on `from` were moved today. A dinner that has passed is
+// left as it was, since the dish is too late for it on either night.
+pub fn Plan.with_move(self, from: Day, to: Day, today: Day) -> Plan {
+  require @dinners.has(from) and not @dinners.has(to) and @batch(from).frozen == 0
+
+  var changed = self, moving = @dinners[from]
+  _ = changed.dinners.swap_remove(from)
+  if @dish(from) is some(dish) {
+    // No dinner has missed it on its new night.
+    moving.dish = Dish { id: dish.id, details: dish.details }
+    for day, other in @dinners {
+      if day < today or day == from { continue }
+      changed.dinners[day] = Dinner {
+        ..other,
+        claims: following(other.claims, dish.id, from, to),
+        frozen_claims: following(other.frozen_claims, dish.id, from, to),
+      }
+    }
+  }
+
+  changed.dinners[to] = moving
+  changed
+}
+
+// A dinner's claims, with any on the dish that's moving put under its new night.
+fn following(claims: Map<Day, Claim>, dish_id: Str, from: Day, to: Day) -> Map<Day, Claim> {
+  held = claims.get(from) else return claims
+  if held.dish_id != dish_id { return claims }
+
+  var changed = claims
+  _ = changed.swap_remove(from)
+  changed[to] = held
+  changed
+}
