@@ -88,6 +88,7 @@ fn Plan.frozen_transfer(self, from: Day, to: Day, held: Claim) -> Transfer {
     served: 0,
     shortage: none,
     is_frozen: true,
+    displaced: held.displaced,
   }
 
   var cause = Shortage.called_off
@@ -151,11 +152,11 @@ pub fn Plan.frozen_transfers_from(self, day: Day) -> List<Transfer> {
 
 fn Plan.frozen_short_by(self, day: Day) -> Int {
   claim result
-    == @frozen_transfers_to(day).sum(it => it.wanted)
+    == @frozen_transfers_to(day).sum(it => it.wanted + it.lost())
       - @frozen_transfers_to(day).sum(it => it.served)
   claim result >= 0 and (result > 0) == @lacks_frozen(day)
 
-  @frozen_transfers_to(day).sum(transfer => transfer.wanted - transfer.served)
+  @frozen_transfers_to(day).sum(transfer => transfer.wanted + transfer.lost() - transfer.served)
 }
 
 // ## Changes

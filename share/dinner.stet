@@ -48,7 +48,17 @@ pub fn Dish.missed_at(self, age: Int) -> Portions {
 
 // A claim on an earlier dish. It has the name that its cook saw, so it still makes sense if that
 // dish is renamed or called off.
-pub data Claim { dish_id: Text, dish_name: Text, portions: Portions }
+pub data Claim {
+  dish_id: Text,
+  dish_name: Text,
+  portions: Portions,
+
+  // If its dish was moved here, this dinner may already have had claims on the same night. Their
+  // dishes were called off, and it's still short of them. The oldest is first.
+  displaced: List<LostClaim> = [],
+}
+
+pub data LostClaim { dish_id: Text, dish_name: Text, portions: Portions }
 
 // Each claim is under the day that its dish is cooked.
 pub data Dinner {

@@ -83,6 +83,7 @@ pub spec fn Plan.bears_out(self, transfer: Transfer) -> Bool {
   Transfer { from, to, wanted, served, shortage, .. } = transfer
   not transfer.is_frozen
     and @held(from, to)?.portions == wanted
+    and @held(from, to)?.displaced == transfer.displaced
     and served == @fair_share(from, to)
     and match shortage {
       none => served == wanted
@@ -99,8 +100,13 @@ pub spec fn Plan.is_short(self, day: Day) -> Bool { @lacks_fresh(day) or @lacks_
 
 pub spec fn Plan.lacks_fresh(self, day: Day) -> Bool {
   any from: Day {
-    @held(from, day) is some(held) and @fair_share(from, day) < held.portions
+    @held(from, day) is some(held) and is_unmet(held, @fair_share(from, day))
   }
+}
+
+// Nothing makes up for a dish that was called off, not even one that has been moved to its night.
+pub spec fn is_unmet(held: Claim, share: Int) -> Bool {
+  share < held.portions or held.displaced.any(lost => lost.portions > 0)
 }
 
 // ## What's proved

@@ -71,6 +71,7 @@ pub spec fn Plan.bears_out_frozen(self, transfer: Transfer) -> Bool {
   Transfer { from, to, wanted, served, shortage, is_frozen, .. } = transfer
   is_frozen
     and @frozen_held(from, to)?.portions == wanted
+    and @frozen_held(from, to)?.displaced == transfer.displaced
     and served == @frozen_share(from, to)
     and match shortage {
       none => served == wanted
@@ -85,7 +86,7 @@ pub spec fn Plan.bears_out_frozen(self, transfer: Transfer) -> Bool {
 
 pub spec fn Plan.lacks_frozen(self, day: Day) -> Bool {
   any from: Day {
-    @frozen_held(from, day) is some(held) and @frozen_share(from, day) < held.portions
+    @frozen_held(from, day) is some(held) and is_unmet(held, @frozen_share(from, day))
   }
 }
 

@@ -41,6 +41,23 @@ fn following(claims: Map<Day, Claim>, dish_id: Str, from: Day, to: Day) -> Map<D
 
   var changed = claims
   _ = changed.swap_remove(from)
-  changed[to] = held
+
+  // Claims on dishes that were called off stay with their nights.
+  var left_behind = held.displaced
+  if left_behind.pop() is some(LostClaim { dish_id: lost_id, dish_name, portions }) {
+    changed[from] = Claim { dish_id: lost_id, dish_name, portions, displaced: left_behind }
+  }
+
+  var displaced = List<LostClaim>()
+  if claims.get(to) is some(lost) {
+    displaced = lost.displaced
+    displaced.push(LostClaim {
+      dish_id: lost.dish_id,
+      dish_name: lost.dish_name,
+      portions: lost.portions,
+    })
+  }
+
+  changed[to] = Claim { ..held, displaced }
   changed
 }

@@ -6,7 +6,7 @@ part frozen_shares
 part moves
 
 import ./days { Day }
-import ./dinner { Batch, Claim, Details, Dinner, Dish, freezer_days }
+import ./dinner { Batch, Claim, Details, Dinner, Dish, LostClaim, freezer_days }
 import ./pot { Portions, Pot, SomePortions, max_keeping_days }
 
 pub data Plan { dinners: Map<Day, Dinner> = Map() }
@@ -25,6 +25,27 @@ pub data Transfer {
   served: Int,
   shortage: Shortage?,
   is_frozen: Bool = false,
+  displaced: List<LostClaim> = [],
+}
+
+// The portions that its displaced claims are for, which no dish is going to meet.
+pub fn Transfer.lost(self) -> Int { @displaced.sum(it => Int(it.portions)) }
+
+// This transfer, after one for each claim that it displaced.
+pub fn Transfer.with_displaced(self) -> List<Transfer> {
+  var transfers = @displaced.map(it => Transfer {
+    from: @from,
+    to: @to,
+    dish_name: it.dish_name,
+    claimed_as: it.dish_name,
+    wanted: it.portions,
+    served: 0,
+    shortage: :called_off,
+    is_frozen: @is_frozen,
+  })
+
+  transfers.push(self)
+  transfers
 }
 
 // What a change does to one dinner, in the portions that it's short by.
@@ -95,6 +116,7 @@ fn Plan.transfer(self, from: Day, to: Day, held: Claim) -> Transfer {
     wanted: held.portions,
     served: 0,
     shortage: none,
+    displaced: held.displaced,
   }
 
   var cause = Shortage.called_off
@@ -157,9 +179,9 @@ pub fn Plan.transfers_from(self, day: Day) -> List<Transfer> {
 
 pub fn Plan.short_by(self, day: Day) -> Int {
   claim result
-    == @transfers_to(day).sum(it => it.wanted)
+    == @transfers_to(day).sum(it => it.wanted + it.lost())
       - @transfers_to(day).sum(it => it.served)
-      + @frozen_transfers_to(day).sum(it => it.wanted)
+      + @frozen_transfers_to(day).sum(it => it.wanted + it.lost())
       - @frozen_transfers_to(day).sum(it => it.served)
 
   // One claim can't make up for another, so any shortage is shown.
@@ -169,10 +191,11 @@ pub fn Plan.short_by(self, day: Day) -> Int {
 }
 
 fn Plan.fresh_short_by(self, day: Day) -> Int {
-  claim result == @transfers_to(day).sum(it => it.wanted) - @transfers_to(day).sum(it => it.served)
+  claim result
+    == @transfers_to(day).sum(it => it.wanted + it.lost()) - @transfers_to(day).sum(it => it.served)
   claim result >= 0 and (result > 0) == @lacks_fresh(day)
 
-  @transfers_to(day).sum(transfer => transfer.wanted - transfer.served)
+  @transfers_to(day).sum(transfer => transfer.wanted + transfer.lost() - transfer.served)
 }
 
 // The plan as it would be if this day's dish were edited on `today`.

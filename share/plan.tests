@@ -121,3 +121,22 @@ test "moving a dinner there and back leaves the plan as it began" {
   (from, to) = (each(0, 1, 3), each(-1, 2, 4, 365))
   expect roast_week().with_move(from, to, today: -1).with_move(to, from, today: -1) == roast_week()
 }
+
+test "a dinner keeps its claims on dishes that were called off, when another moves to that night" {
+  var planned = roast_week()
+  for day in [-1, 2] {
+    cook(edit planned, day, if day == 2 { "Fish" } else { "Pie" }, spare: 4)
+    use(edit planned, day, 3, 1)
+  }
+
+  _ = planned.dinners.swap_remove(2)
+  planned = planned.with_move(-1, 2, today: -1)
+  _ = planned.dinners.swap_remove(2)
+  expect planned.short_by(3) == 2
+
+  moved = planned.with_move(0, 2, today: 0)
+  listed = moved.transfers_to(3).flat_map(it => it.with_displaced())
+  expect listed.map(it => Text("{it.dish_name} from {it.from}: {it.served} of {it.wanted}"))
+    == ["Fish from 2: 0 of 1", "Pie from 2: 0 of 1", "Roast from 2: 3 of 3"]
+  expect moved.short_by(3) == 2 and moved.with_move(2, 0, today: 0) == planned
+}
