@@ -95,7 +95,16 @@ pub State is saved_state.Stored {
     kept_apart = tx.keeps_rule("only its own housemates can change a plan", by_housemate)
     proved require kept_apart
 
-    by_cook = dinners.all_changes(before.dinners, ((id, day), _, _) => {
+    // A move makes no new claim, and changes other cooks' dinners only so that they keep theirs.
+    is_moving = moves_a_dinner(before, after, tx.user_id, tx.now)
+    is_whole = is_moving or dinners.all_changes(before.dinners, ((id, day), _, _) => {
+      not takes_a_dish(before, after, id, day)
+    })
+
+    kept_whole = tx.keeps_rule("a dish only changes nights with its whole dinner", is_whole)
+    proved require kept_whole
+
+    by_cook = is_moving or dinners.all_changes(before.dinners, ((id, day), _, _) => {
       may_change(before, tx.user_id, id, before.dinner(id, day), after.dinner(id, day))
         or stands_in_for_cook(before, after, tx.user_id, id, day, tx.now)
         or only_moves_portions(before.dinner(id, day), after.dinner(id, day))
@@ -153,7 +162,7 @@ pub State is saved_state.Stored {
     kept_closed = tx.keeps_rule("a new time zone brings back no dinner", is_past_closed)
     proved require kept_closed
 
-    are_claims_met = dinners.all_changes(before.dinners, ((id, day), _, _) => {
+    are_claims_met = is_moving or dinners.all_changes(before.dinners, ((id, day), _, _) => {
       new_claims_are_met(before, after, id, day)
     })
 
@@ -163,7 +172,7 @@ pub State is saved_state.Stored {
     )
     proved require kept_claims
 
-    are_frozen_claims_met = dinners.all_changes(before.dinners, ((id, day), _, _) => {
+    are_frozen_claims_met = is_moving or dinners.all_changes(before.dinners, ((id, day), _, _) => {
       new_frozen_claims_are_met(before, after, id, day)
     })
 

@@ -1,6 +1,7 @@
 // What the server saves. Rows are held in memory, and each change is synced to a log on disk before
 // the reply is sent. rules.stet has the rules that every change has to follow.
 part freezer_rules
+part move_rules
 part rules
 
 import tzdata
@@ -10,7 +11,7 @@ import server/private_rows { Private }
 import server/saved_state
 import server/store
 import ../share/days { Day }
-import ../share/dinner { Batch, Dinner, Dish }
+import ../share/dinner { Batch, Claim, Dinner, Dish, LostClaim }
 
 // A form shows the message that follows each `where`.
 pub type UserName = Text

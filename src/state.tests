@@ -1,7 +1,7 @@
 // These tests break each rule in rules.stet on purpose. The mutations never do, so nothing else
 // would notice if a rule were weakened or removed.
 
-import ../share/dinner { Claim, Details }
+import ../share/dinner { Details }
 import ../share/pot { Portions }
 
 const stew = Dish { id: "stew", details: Details { name: "Stew", spare: 3, keeps: 2 } }
@@ -429,4 +429,78 @@ test "what's frozen later goes to a short dinner only until that has passed" {
     expect allowed(today, before, db => db.put_dinner("elm", 3, with_batch(fair))).size == 3
     expect allowed(today, before, db => db.put_dinner("elm", 3, with_batch(unfair))).is_empty()
   }
+}
+
+// ## Moving
+
+// Moves Ann's stew from day 3, with Bo's claim on it.
+fn move_stew(edit db: State, to: Day) {
+  db.put_dinner("elm", to, db.dinner("elm", 3) else panic("Ann cooks on day 3"))
+  db.dinners.remove(("elm", 3))
+  var eater = db.dinner("elm", 5) else panic("Bo cooks on day 5")
+  eater.claims[to] = eater.claims.swap_remove(3) else panic("Bo claims the stew")
+  db.put_dinner("elm", 5, eater)
+}
+
+test "only its cook moves a dinner, from an open night to a free one in the next 365 days" {
+  for to in [0, 4, 365] { expect allowed(db => move_stew(edit db, to)) == ["ann"] }
+  for to in [-3, 1, 366] { expect allowed(db => move_stew(edit db, to)).is_empty() }
+  expect allowed(3, db => move_stew(edit db, 4)) == ["ann"]
+  expect allowed(4, db => move_stew(edit db, 4)).is_empty()
+}
+
+test "a move doesn't replace its cook's own dinner, or take a frozen dish" {
+  var before = two_households()
+  before.put_dinner("elm", 4, Dinner { cook_id: "ann" })
+  expect allowed(0, before, db => move_stew(edit db, 4)).is_empty()
+  expect allowed(3, one_frozen(), db => move_stew(edit db, 4)).is_empty()
+  expect [] == allowed(3, one_frozen(), db => {
+    move_stew(edit db, 4)
+    db.put_dinner("elm", 4, with_batch(Batch {}))
+  })
+}
+
+test "a dinner may take its claims out of reach, but can't raise them on the way" {
+  for (portions, cooks) in [(2, 1), (3, 0)] {
+    movers = allowed(db => {
+      db.dinners.remove(("elm", 5))
+      db.put_dinner("elm", each(2, 9), claiming_stew("bo", portions))
+    })
+
+    expect movers == List.filled(cooks, Text("bo"))
+  }
+}
+
+test "a move leaves no claim behind, and changes nothing else" {
+  var following = Dinner { cook_id: "bo" }
+  following.claims[4] = Claim { dish_id: "stew", dish_name: "Stew", portions: 2 }
+  var lowered = following
+  lowered.claims[4].portions = 1
+  (day, planned) = each(
+    (5, claiming_stew("bo", 2)),
+    (5, Dinner { cook_id: "bo" }),
+    (5, lowered),
+    (5, Dinner { ..following, cook_id: "cy" }),
+    (4, Dinner { cook_id: "cy", dish: stew }),
+    (3, Dinner { cook_id: "ann" }),
+    (6, Dinner { cook_id: "ann", dish: stew }),
+  )
+
+  expect [] == allowed(db => {
+    move_stew(edit db, 4)
+    db.put_dinner("elm", day, planned)
+  })
+}
+
+test "a move doesn't drop another cook's claim on a dish that was called off" {
+  var before = two_households(), eater = claiming_stew("bo", 2)
+  eater.claims[4] = Claim { dish_id: "fish", dish_name: "Fish", portions: 1 }
+  before.put_dinner("elm", 5, eater)
+  expect allowed(0, before, db => move_stew(edit db, 4)).is_empty()
+
+  eater.claims[3].displaced.push(LostClaim { dish_id: "fish", dish_name: "Fish", portions: 1 })
+  expect ["ann"] == allowed(0, before, db => {
+    db.put_dinner("elm", 5, eater)
+    move_stew(edit db, 4)
+  })
 }
