@@ -20,7 +20,9 @@ pub fn Removal.new(plan: Plan, day: Day, portions: SomePortions, today: Day) -> 
   Removal { date: days.date(day), dish_id: dish.id, portions, losses }
 }
 
-pub fn Removal.warning(self) -> Text {
-  if @losses.is_empty() { return "No dinner will lose a portion." }
-  @losses.map(loss => Text("{days.in_full(loss.day)} will be {loss.short_by} short.")).join(" ")
+pub fn Removal.warning(self) -> Text { warning(@losses) }
+
+pub fn warning(losses: [Loss]) -> Text {
+  if losses.is_empty() { return "No dinner will lose a portion." }
+  losses.map(loss => Text("{days.in_full(loss.day)} will be {loss.short_by} short.")).join(" ")
 }

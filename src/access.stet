@@ -143,13 +143,24 @@ spec fn dinner_if_relevant(db: State, me: Housemate, first: Day, last: Day, day:
   if is_near or (is_in_reach and saved?.uses_freezer() == true) { saved } else { none }
 }
 
+pub fn whole_plan(db: State, me: Housemate) -> Plan {
+  claim every day: Day { identical(result.dinners.get(day), dinner_on(db, me, day)) }
+
+  var whole = Plan {}
+  for (_, day) in db.dinners.keys_in(:under(me.household_id())) {
+    if dinner_on(db, me, day) is some(found) { whole.dinners[day] = found }
+  }
+
+  whole
+}
+
 fn dinner_on(db: State, me: Housemate, day: Day) -> Dinner? {
   stored = try db.dinners.get((me.household_id(), day))
   stored.read(me.reader)
 }
 
 // To `cook` is to add a dish, call it off or claim portions. To `correct` is to edit a dish.
-pub type NightAction = volunteer | assign | free | cook | correct
+pub type NightAction = volunteer | assign | free | cook | correct | move
 
 type Timing = passed | open | too_far
 type Holder = nobody | me | housemate | leaver
@@ -165,6 +176,7 @@ table night_rules(action: NightAction, timing: Timing, holder: Holder, is_organi
   :free             | _        | :nobody | _     => "That night is already free."
   _                 | _        | :me     | _     => none
   :cook or :correct | _        | _       | _     => "Only that night's cook can change its dinner."
+  :move             | _        | _       | _     => "Only that night's cook can move its dinner."
   _                 | _        | _       | true  => none
   _                 | _        | _       | false => "That isn't your night, so ask the organizer."
 }
@@ -211,7 +223,7 @@ spec fn is_allowed(
     :volunteer => is_free
     :assign => may_hand_over or (is_free and me.is_organizer)
     :free => may_hand_over
-    :cook => is_mine and days_ahead >= 0
+    :cook | :move => is_mine and days_ahead >= 0
     :correct => is_mine or (me.is_organizer and days_ahead < 0 and has_cook_left)
   }
 }
@@ -238,7 +250,7 @@ pub fn plan_for(db: State, me: Housemate, action: NightAction, day: Day, now: Mo
     match action {
       :volunteer => cook_id is none
       :assign | :free => cook_id == me.id or me.is_organizer
-      :cook => cook_id == me.id
+      :cook | :move => cook_id == me.id
       :correct => cook_id is some(id)
         and (id == me.id or (me.is_organizer and not db.lives_in(id, me.household_id())))
     }

@@ -13,6 +13,7 @@ import ./households { founder }
 import ./housemates { id_of }
 import ./invitations { moved_in }
 import ./main { play }
+import ./moves { move_dinner }
 import ./nights { seen_night }
 import ./weeks { friday, march, monday, thursday, tuesday, wednesday }
 import ./reset
@@ -40,7 +41,7 @@ const for_newcomers = paths([
 
 const for_housemates = paths([
   "claims/set", "dishes/add", "dishes/call_off", "dishes/change", "freezer/*", "frozen_claims/set",
-  "housemates/leave", "housemates/list", "news/latest", "nights/assign", "nights/free",
+  "housemates/leave", "housemates/list", "moves/*", "news/latest", "nights/assign", "nights/free",
   "nights/volunteer",
 ])
 
@@ -97,6 +98,10 @@ fn plan_some_dinners(host: TestClient, dish_name: DishName) {
   host.send(Server.nights.assign(seen_night(host, friday), id_of(host)))
   host.send(Server.nights.free(seen_night(host, friday)))
 
+  cook(host, march(10), dish_name)
+  move_dinner(host, march(10), march(11))
+  move_dinner(host, march(11), march(10))
+
   // This leaves the host a short dinner to be alerted to.
   for date in [march(8), march(9)] { cook(host, date, dish_name, spare: 24) }
   use(host, march(8), march(9), 3)
@@ -123,6 +128,8 @@ fn snoop(outsider: TestClient) {
     outsider.send(Server.dishes.call_off(seen_night(outsider, tuesday)))
   }
 
+  move_dinner(outsider, tuesday, friday)
+  move_dinner(outsider, friday, tuesday)
   outsider.send(Server.nights.assign(seen_night(outsider, monday), id_of(outsider)))
   outsider.send(Server.nights.volunteer(wednesday))
   outsider.send(Server.nights.free(seen_night(outsider, wednesday)))
@@ -137,7 +144,7 @@ fn reset_a_password() {
 // This plays a scene twice, changing only a secret, and fails if any route then sends an outsider
 // something different.
 test "a stranger can't tell where a household is, even with its link" with scenarios {
-  set_time_limit(5m)
+  set_time_limit(20m)
   two_worlds.run(play, worlds => {
     (ann, mal) = (joined("Ann"), founder("Mal"))
     _ = worlds.secretly_either(
@@ -153,7 +160,7 @@ test "a stranger can't tell where a household is, even with its link" with scena
 }
 
 test "neither a stranger nor a former housemate can tell what's for dinner" with scenarios {
-  set_time_limit(5m)
+  set_time_limit(20m)
   two_worlds.run(play, worlds => {
     ann = founder("Ann")
     (bo, mal) = (moved_in(ann, "Bo"), founder("Mal"))
@@ -173,7 +180,7 @@ test "neither a stranger nor a former housemate can tell what's for dinner" with
 }
 
 test "a stranger can't tell that a dinner is short" with scenarios {
-  set_time_limit(5m)
+  set_time_limit(20m)
   two_worlds.run(play, worlds => {
     (ann, mal) = (founder("Ann"), founder("Mal"))
     for date in [monday, tuesday] { cook(ann, date, "Roast", spare: 4) }
@@ -192,7 +199,7 @@ test "a stranger can't tell that a dinner is short" with scenarios {
 }
 
 test "neither a stranger nor a former housemate can tell what's in the freezer" with scenarios {
-  set_time_limit(5m)
+  set_time_limit(20m)
   two_worlds.run(play, worlds => {
     ann = founder("Ann")
     (bo, mal) = (moved_in(ann, "Bo"), founder("Mal"))

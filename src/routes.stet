@@ -10,6 +10,7 @@ import ./frozen_claims
 import ./households
 import ./housemates
 import ./invitations
+import ./moves
 import ./news
 import ./nights
 import ./reset
@@ -33,6 +34,7 @@ pub fn add(edit router: backend.Router) {
   households.add_routes(edit router)
   housemates.add_routes(edit router)
   invitations.add_routes(edit router)
+  moves.add_routes(edit router)
   news.add_routes(edit router)
   nights.add_routes(edit router)
   reset.add_routes(edit router)
