@@ -143,6 +143,26 @@ spec fn dinner_if_relevant(db: State, me: Housemate, first: Day, last: Day, day:
   if is_near or (is_in_reach and saved?.uses_freezer() == true) { saved } else { none }
 }
 
+// Adds each night that a dinner from `first` to `last` has a claim on, since a move may have taken
+// it any distance away. That shows what has become of its dish, but not who else claims it.
+pub fn with_sources(db: State, me: Housemate, nearby: Plan, first: Day, last: Day) -> Plan {
+  claim every day: Day {
+    identical(result.dinners.get(day), nearby.dinners.get(day))
+      or identical(result.dinners.get(day), dinner_on(db, me, day))
+  }
+
+  var widened = nearby
+  for to in first..last + 1 {
+    eater = nearby.dinners.get(to) else continue
+    for from in eater.claims.keys() + eater.frozen_claims.keys() {
+      if widened.dinners.has(from) { continue }
+      if dinner_on(db, me, from) is some(source) { widened.dinners[from] = source }
+    }
+  }
+
+  widened
+}
+
 pub fn whole_plan(db: State, me: Housemate) -> Plan {
   claim every day: Day { identical(result.dinners.get(day), dinner_on(db, me, day)) }
 

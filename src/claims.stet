@@ -20,7 +20,7 @@ export mutation set(edit db: State, edit tx: Tx, seen: Seen<Offer>, portions: Po
 
   me = access.housemate(db, tx.user_id)
   (from, to) = (seen.value.from.day_number(), seen.value.to.day_number())
-  plan = access.plan_for(db, me, :cook, to, tx.now)
+  plan = access.with_sources(db, me, access.plan_for(db, me, :cook, to, tx.now), to, to)
   seen.check_unchanged(Offer(plan, from, to))
 
   var mine = plan.dinners.get(to) else panic("a cook's night has a dinner")
@@ -80,19 +80,15 @@ spec fn sets_one_claim(
 fn checked_claim(plan: Plan, from: Day, to: Day, portions: Portions) -> Claim {
   proved require plan.missed(from, to) == 0
   claim succeeds
-    == (plan.dish(from) is not none and portions <= plan.pot(from).claim_limit(to - from))
+    == (plan.dish(from) is not none
+      and portions <= max(plan.claimed(from, to), plan.pot(from).claim_limit(to - from)))
   claim if succeeds {
     plan.cooked(from) is some(cooked)
       and result == Claim { dish_id: cooked.id, dish_name: cooked.details.name, portions }
   }
 
-  // A claim can always be lowered, however short it is, unless its dish was called off. The store
-  // refuses any claim that isn't on one of the seven nights before its dinner.
-  claim if from < to <= from + 7
-      and plan.is_standing(from, to)
-      and portions <= plan.claimed(from, to) {
-    succeeds
-  }
+  // A claim can always be lowered, however short it is, unless its dish was called off.
+  claim if plan.is_standing(from, to) and portions <= plan.claimed(from, to) { succeeds }
 
   // It can be raised exactly when the dish is still good, and has that much more than is claimed.
   claim if portions > plan.claimed(from, to) {
@@ -100,7 +96,8 @@ fn checked_claim(plan: Plan, from: Day, to: Day, portions: Portions) -> Claim {
   }
 
   dish = plan.dish(from) else fail calls.invalid("Nothing is being cooked that night.")
-  if portions > plan.pot(from).claim_limit(to - from) {
+  held = plan.dinners.get(to)?.wanted_of(from, dish.id) else 0
+  if portions > max(held, plan.pot(from).claim_limit(to - from)) {
     fail calls.invalid(why_not(plan.pot(from), to - from))
   }
 

@@ -108,7 +108,7 @@ fn report(edit db: State, edit tx: Tx, me: Housemate, deed: Str, was: Plan, now:
 
 fn shown_dish(plan: Plan, day: Day, dish_id: Str) -> Dish {
   if plan.dish(day) is some(dish) and dish.id == dish_id { return dish }
-  fail calls.invalid("That dish has been called off.")
+  fail calls.invalid("That dish has been moved or called off.")
 }
 
 fn why_not_freeze(dish: Dish, day: Day, today: Day, most: Int) -> Text {

@@ -81,7 +81,7 @@ test "a screen that's out of date doesn't freeze a dish that has replaced the on
     freezing = Server.freezer.freeze(monday, dish_on(bo, monday).id, 1)
     ann.send(Server.nights.free(seen_night(ann, monday)))
     cook(ann, monday, "Fish", spare: 4)
-    expect bo.send(freezing) fails e and e.message == "That dish has been called off."
+    expect bo.send(freezing) fails e and e.message == "That dish has been moved or called off."
   })
 }
 

@@ -20,7 +20,7 @@ export mutation set(edit db: State, edit tx: Tx, seen: Seen<Offer>, portions: Po
 
   me = access.housemate(db, tx.user_id)
   (from, to) = (seen.value.from.day_number(), seen.value.to.day_number())
-  plan = access.plan_for(db, me, :cook, to, tx.now)
+  plan = access.with_sources(db, me, access.plan_for(db, me, :cook, to, tx.now), to, to)
   seen.check_unchanged(Offer.frozen(plan, from, to))
 
   var mine = plan.dinners.get(to) else panic("a cook's night has a dinner")
@@ -82,10 +82,15 @@ fn checked_claim(plan: Plan, from: Day, to: Day, portions: Portions) -> Claim {
       and result == Claim { dish_id: cooked.id, dish_name: cooked.details.name, portions }
   }
 
-  // While the batch is in date, a claim can always be lowered, however short it is. It can be
-  // raised exactly when the batch has that much more than is claimed.
+  // A claim can always be lowered, however short it is, unless its dish was called off. It can be
+  // raised exactly when the batch is in date, and has that much more than is claimed.
   spec extra = portions - plan.frozen_claimed(from, to)
-  claim succeeds == (from < to <= from + 90 and (extra <= 0 or extra <= plan.frozen_surplus(from)))
+  claim succeeds == (extra <= 0 or (from < to <= from + 90 and extra <= plan.frozen_surplus(from)))
+
+  if plan.dish(from) is some(dish)
+      and portions <= (plan.dinners.get(to)?.frozen_wanted_of(from, dish.id) else 0) {
+    return Claim { dish_id: dish.id, dish_name: dish.details.name, portions }
+  }
 
   if to <= from {
     fail calls.invalid("Portions can only be used after the night that they're cooked.")
@@ -127,9 +132,10 @@ proof fn a_raised_claim_is_met(
 
   require sets_one_claim(before, after, id, offer, portions)
   require offer.dish_id == plan.cooked(from)?.id
-  require portions == 0 or (plan.frozen_missed(from, to) == 0 and from < to <= from + 90)
+  require portions == 0 or plan.frozen_missed(from, to) == 0
   require portions <= plan.frozen_claimed(from, to)
-    or portions - plan.frozen_claimed(from, to) <= plan.frozen_surplus(from)
+    or (from < to <= from + 90
+      and portions - plan.frozen_claimed(from, to) <= plan.frozen_surplus(from))
 
   claim state.new_frozen_claims_are_met(before, after, id, to)
 

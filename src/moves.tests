@@ -1,8 +1,10 @@
 import tasks
+import test_tabs { css }
 import server/scenarios { TestClient, kill, start, wait }
 import ./claims { use }
-import ./dishes { cook, resize }
+import ./dishes { cook, dish_on, resize }
 import ./freezer { freeze_some, latest_news, put_some_back, short_by }
+import ./frozen_claims { may_day, plan_roast, thaw, thawed }
 import ./housemates { id_of }
 import ./invitations { three_housemates }
 import ./main { play }
@@ -231,5 +233,152 @@ test "a move isn't stopped by a new claim that it serves, but is by another dish
     cook(bo, wednesday, "Fish")
     expect bo.send(Server.moves.move(Seen.of(Move { ..seen.value, to: tuesday }))) fails e
       and e.message == "Nothing was moved, since that night's dish has changed."
+  })
+}
+
+test "a dish isn't frozen from a screen that was drawn before it moved" {
+  play(() => {
+    (ann, bo, _) = soup_week()
+    freezing = Server.freezer.freeze(monday, dish_on(bo, monday).id, 1)
+    move_dinner(ann, monday, tuesday)
+    expect bo.send(freezing) fails e and e.message == "That dish has been moved or called off."
+  })
+}
+
+// ## Claims that a move puts out of reach
+
+const next_january = time.Date { year: 2028, month: 1, day: 12 }
+
+test "a claim follows its dish any distance, and its cook is told where that is" with test_tabs {
+  play(() => {
+    (_, bo, cy) = soup_week()
+    (date, words) = each((saturday, "Saturday 6 March"), (next_january, "Wednesday 12 January"))
+    move_dinner(bo, wednesday, date)
+    tab = cy.open_tab("/?night={friday}")
+    reason: Text = "1 portion short: the Tacos won't be cooked until {words}."
+    expect tab.texts(css(".outcome")) == ["3 portions set aside.", reason]
+    expect tab.texts(css(".short-meals p"))[..2] == ["Friday's Soup · Cy", reason]
+    expect tab.is_visible("From {words}")
+
+    move_dinner(bo, date, thursday)
+    expect gets(cy, friday) == ["3 of 3 Roast", "1 of 1 Tacos"]
+  })
+}
+
+test "a claim that's out of reach can be lowered or dropped, but not raised" with test_tabs {
+  play(() => {
+    bo = soup_week().1
+    date = each(march(17), next_january)
+    move_dinner(bo, wednesday, date)
+    expect use(bo, monday, date, 3) fails e and e.message == "Those portions won't keep that long."
+    tab = bo.open_tab("/?night={date}")
+    expect tab.texts(css(".source :is(p, button)")) == [
+      "From Monday 1 March",
+      "2 portions short: the Roast from Monday 1 March only keeps until Friday 5 March.",
+      "0",
+      "1",
+      "2",
+      "Do without",
+    ]
+
+    tab.click("Claim 1 of Roast")
+    expect gets(bo, date) == ["0 of 1 Roast"]
+    tab.click("Do without")
+    expect gets(bo, date).is_empty()
+  })
+}
+
+test "a frozen claim is short past its use-by date, and can still be lowered" with test_tabs {
+  play(() => {
+    (ann, bo, _) = soup_week()
+    resize(ann, monday, 7, keeps: 4)
+    freeze_some(ann, monday, 2)
+    plan_roast(bo, march(10), 2)
+    move_dinner(bo, march(10), may_day(30))
+    expect thawed(bo, may_day(30)) == [2]
+
+    date = each(may_day(31), next_january)
+    move_dinner(bo, may_day(30), date)
+    expect thaw(bo, monday, date, 3) fails e and e.message.contains("past their use-by date")
+    tab = bo.open_tab("/?night={date}")
+    tab.click("Claim 1 of frozen Roast")
+    expect tab.texts(css(".source.freezer p")) == [
+      "From 1 March. Use by Sunday 30 May.",
+      "1 portion short: the frozen Roast is past its use-by date.",
+    ]
+
+    move_dinner(bo, date, march(20))
+    expect thawed(bo, march(20)) == [1]
+  })
+}
+
+test "a frozen claim follows a dish whose portions were put back, until that's called off"
+    with test_tabs {
+  play(() => {
+    (ann, bo, _) = soup_week()
+    freeze_some(ann, monday, 1)
+    plan_roast(bo, march(10), 1)
+    move_dinner(bo, march(10), next_january)
+    put_some_back(ann, monday, 1)
+    move_dinner(ann, monday, tuesday)
+    move_dinner(bo, next_january, march(10))
+    wait(24h)
+    freeze_some(ann, tuesday, 1)
+    expect thawed(bo, march(10)) == [1]
+
+    move_dinner(bo, march(10), next_january)
+    put_some_back(ann, tuesday, 1)
+    ann.send(Server.dishes.call_off(seen_night(ann, tuesday)))
+    tab = bo.open_tab("/?night={next_january}")
+    expect tab.texts(css(".outcome")) == ["1 portion short: the frozen Roast was called off."]
+    tab.click("Do without")
+    expect short_by(bo, [next_january]) == [0]
+  })
+}
+
+test "a dinner that passed before its dish was cooked stays as it was" with test_tabs {
+  play(() => {
+    (_, bo, cy) = soup_week()
+    move_dinner(bo, wednesday, sunday)
+    wait(120h)
+    soup = week_of(cy).plan.dinners[friday.day_number()]
+    for (from, to) in [(sunday, saturday), (saturday, march(9))] {
+      move_dinner(bo, from, to)
+      expect week_of(cy).plan.dinners[friday.day_number()] == soup
+      expect cy.open_tab("/?night={friday}").texts(css(".outcome"))
+        == ["1 portion short: the Tacos wasn't cooked in time.", "3 portions set aside."]
+    }
+  })
+}
+
+test "a dish that moves to a freed night doesn't hide that its last one was called off"
+    with test_tabs {
+  play(() => {
+    (ann, bo, cy) = soup_week()
+    cook(ann, thursday, "Fish", spare: 2)
+    use(cy, thursday, friday, 2)
+    ann.send(Server.nights.free(seen_night(ann, thursday)))
+    bo.send(Server.moves.move(harmless(bo, wednesday, thursday)))
+    expect gets(cy, friday) == ["3 of 3 Roast", "0 of 2 Fish", "1 of 1 Tacos"]
+
+    tab = cy.open_tab("/?night={friday}")
+    expect tab.texts(css(".short-meals p"))
+      == ["Friday's Soup · Cy", "2 portions short: Thursday's Fish was called off."]
+    expect tab.is_visible("Your dinner on Friday 5 March is 2 portions short.")
+    tab.click("Do without")
+    expect gets(cy, friday) == ["3 of 3 Roast", "1 of 1 Tacos"]
+  })
+}
+
+test "a dinner can move to the night of a called-off dish that it claimed" with test_tabs {
+  play(() => {
+    (_, bo, cy) = soup_week()
+    bo.send(Server.nights.free(seen_night(bo, wednesday)))
+    cy.send(Server.moves.move(harmless(cy, friday, wednesday)))
+    tab = cy.open_tab("/?night={wednesday}")
+    expect tab.texts(css(".outcome"))[0]
+      == "1 portion short: the Tacos from Wednesday 3 March was called off."
+    tab.click(css(".called-off button"))
+    expect gets(cy, wednesday) == ["3 of 3 Roast"]
   })
 }

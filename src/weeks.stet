@@ -56,7 +56,10 @@ export query around(user: User, db: State, now: Now, date: time.Date?) -> Week? 
   me = access.housemate(db, user.id)
   today = access.household(db, me).today(now)
   monday = days.monday_of(date?.day_number() else today)
-  nearby = access.plan_around(db, me, monday, monday + 6)
+  around_week = access.plan_around(db, me, monday, monday + 6)
+
+  // The week also draws the next one's dinners, if it passes them portions.
+  nearby = access.with_sources(db, me, around_week, monday, monday + 13)
   Week {
     monday,
     today,

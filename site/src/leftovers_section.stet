@@ -16,18 +16,18 @@ pub view LeftoversSection(week: Week, day: Day) {
   // Someone who is thinking of taking a free night sees what they would have to work with.
   live shows_offers = may(week, :cook, day) or may(week, :volunteer, day)
   live transfers = week.plan.transfers_to(day)
-  live called_off = @transfers.filter(transfer => transfer.shortage == :called_off)
   live standing = @transfers.filter(transfer => transfer.shortage != :called_off)
-  live sources = days.run(day - max_keeping_days, max_keeping_days).filter(from => {
+  live offered = days.run(day - max_keeping_days, max_keeping_days).filter(from => {
     source = week.plan.pot(from)
-    is_on_offer = @shows_offers and source.spare > 0 and source.is_good_at(day - from)
-    is_on_offer or @standing.any(transfer => transfer.from == from)
+    @shows_offers and source.spare > 0 and source.is_good_at(day - from)
   })
+
+  live sources = with_claimed(@offered, @standing)
 
   if @shows_offers or not @transfers.is_empty() {
     <section>
       <h3>"Leftovers for this dinner"</h3>
-      for transfer in @called_off key transfer.from { <CalledOff week={week} transfer={transfer}/> }
+      <CalledOffClaims week={week} transfers={@transfers}/>
       for from in @sources {
         <Source
           week={week}
@@ -43,6 +43,11 @@ pub view LeftoversSection(week: Week, day: Day) {
   }
 }
 
+// A move may have taken a dish that's claimed out of the nights that are on offer.
+fn with_claimed(offered: [Day], standing: [Transfer]) -> List<Day> {
+  (standing.map(it => it.from).filter(from => not offered.has(from)) + offered).sorted()
+}
+
 view Source(week: Week, from: Day, to: Day, transfer: Transfer?) {
   live offer = Offer(week.plan, from, to)
   live decision = calls.deciding_on(@offer)
@@ -53,7 +58,11 @@ view Source(week: Week, from: Day, to: Day, transfer: Transfer?) {
   <div class="source weekday-{days.date(from).weekday()}">
     <h4>{details.name}</h4>
     <p class="muted">
-      "From {days.weekday(from)}, with {@source.unclaimed()} of {@source.spare} unclaimed"
+      if wording.is_in_week_before(from, to) {
+        "From {days.weekday(from)}, with {@source.unclaimed()} of {@source.spare} unclaimed"
+      } else {
+        "From {days.in_full(from)}"
+      }
     </p>
     <Remarks week={week} details={details} transfer={transfer}/>
     if may(week, :cook, to) {
@@ -71,20 +80,23 @@ view Source(week: Week, from: Day, to: Day, transfer: Transfer?) {
 pub view FrozenLeftoversSection(week: Week, day: Day) {
   live shows_offers = may(week, :cook, day) or may(week, :volunteer, day)
   live transfers = week.plan.frozen_transfers_to(day)
-  live sources = days.run(day - freezer_days, freezer_days).filter(from => {
-    (@shows_offers and week.plan.in_freezer(from, week.today) > 0)
-      or @transfers.any(transfer => transfer.from == from)
+  live standing = @transfers.filter(transfer => transfer.shortage != :called_off)
+  live offered = days.run(day - freezer_days, freezer_days).filter(from => {
+    @shows_offers and week.plan.in_freezer(from, week.today) > 0
   })
 
-  if @sources.is_empty() { return }
+  live sources = with_claimed(@offered, @standing)
+
+  if @sources.is_empty() and @transfers.is_empty() { return }
   <section>
     <h3>"From the freezer"</h3>
+    <CalledOffClaims week={week} transfers={@transfers}/>
     for from in @sources {
       <FrozenSource
         week={week}
         from={from}
         to={day}
-        transfer={@transfers.first_where(it => it.from == from)}
+        transfer={@standing.first_where(it => it.from == from)}
       />
     }
   </section>
@@ -99,7 +111,9 @@ view FrozenSource(week: Week, from: Day, to: Day, transfer: Transfer?) {
   <div class="source freezer">
     <h4>{details.name}</h4>
     <p class="muted">
-      "From {days.day_and_month(from)}, with {week.plan.unclaimed_in_batch(from)} unclaimed. Use by {days.in_full(use_by(from))}."
+      "From {days.day_and_month(from)}"
+      if from < to <= use_by(from) { ", with {week.plan.unclaimed_in_batch(from)} unclaimed" }
+      ". Use by {days.in_full(use_by(from))}."
     </p>
     <Remarks week={week} details={details} transfer={transfer}/>
     if may(week, :cook, to) {
@@ -122,7 +136,7 @@ view Remarks(week: Week, details: Details, transfer: Transfer?) {
       <p class="warning">"This was “{held.claimed_as}” when it was claimed."</p>
     }
     <p class="outcome" class.short={held.shortage is not none}>
-      {wording.outcome(week.plan, held)}
+      {wording.outcome(week.plan, held, week.today)}
     </p>
   }
 }
@@ -130,7 +144,7 @@ view Remarks(week: Week, details: Details, transfer: Transfer?) {
 view Amounts(name: Str, claimed: Int, limit: Int, transfer: Transfer?, on.choose: Portions) {
   fn set_claim(count: Int) { await on.choose(Portions.of(count) else return) }
 
-  most = min(limit, pot.max_portions)
+  most = min(max(limit, claimed), pot.max_portions)
 
   if most == 0 { return }
   <div class="amounts" role="group" aria-label="Portions of {name}">
@@ -153,17 +167,38 @@ view Amounts(name: Str, claimed: Int, limit: Int, transfer: Transfer?, on.choose
   </div>
 }
 
+view CalledOffClaims(week: Week, transfers: [Transfer]) {
+  live called_off =
+    transfers.flat_map(it => it.with_displaced()).filter(it => it.shortage == :called_off)
+
+  for i, transfer in @called_off key (i, transfer.from) { <CalledOff week={week} transfer={transfer}/> }
+}
+
 view CalledOff(week: Week, transfer: Transfer) {
-  live decision = calls.deciding_on(Offer(week.plan, transfer.from, transfer.to))
+  live offer = if transfer.is_frozen {
+    Offer.frozen(week.plan, transfer.from, transfer.to)
+  } else {
+    Offer(week.plan, transfer.from, transfer.to)
+  }
+
+  live decision = calls.deciding_on(@offer)
+
+  // This leaves the dinner just its claim on the dish that has that night now, if it has one.
+  fn do_without() {
+    kept = Portions.of(@offer.claimed) else panic("a claim is a number of portions")
+    if transfer.is_frozen {
+      await Server.frozen_claims.set(@decision.seen, kept)
+    } else {
+      await Server.claims.set(@decision.seen, kept)
+    }
+  }
 
   <div class="source called-off">
     <h4><del>{transfer.dish_name}</del></h4>
-    <p class="outcome short">{wording.outcome(week.plan, transfer)}</p>
+    <p class="outcome short">{wording.outcome(week.plan, transfer, week.today)}</p>
     if may(week, :cook, transfer.to) {
       <div class="amounts">
-        <button class="small" on.click={await Server.claims.set(@decision.seen, 0)}>
-          "Do without"
-        </button>
+        <button class="small" on.click={await do_without()}>"Do without"</button>
       </div>
     }
   </div>

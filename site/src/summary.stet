@@ -39,10 +39,9 @@ pub view ShortMeals(week: Week, diagram: Diagram) {
             <button class="link" on.click={open_night(day)}>{wording.meal(week.plan, day)}</button>
             <span class="muted">" · {cook_name(week, day) else ""}"</span>
           </p>
-          for transfer in week.plan.transfers_to(day) + week.plan.frozen_transfers_to(day)
-              if transfer.shortage is not none
-              key (transfer.is_frozen, transfer.from) {
-            <p class="muted">{wording.outcome(week.plan, transfer)}</p>
+          claims = week.plan.transfers_to(day) + week.plan.frozen_transfers_to(day)
+          for i, transfer in claims.flat_map(it => it.with_displaced()) if transfer.shortage is not none key i {
+            <p class="muted">{wording.outcome(week.plan, transfer, week.today)}</p>
           }
         </li>
       }

@@ -2,6 +2,7 @@
 import locale
 import ../../share/days { Day }
 import ../../share/plan { Plan, Transfer }
+import ../../share/pot { max_keeping_days }
 
 pub fn portions(count: Int) -> Text { count.with_noun("portion", "portions") }
 
@@ -31,21 +32,31 @@ pub fn share_of(transfer: Transfer) -> Text {
   }
 }
 
+// Whether `from` is one of the seven nights before `to`, so that its weekday is enough to name it.
+pub fn is_in_week_before(from: Day, to: Day) -> Bool { from < to <= from + max_keeping_days }
+
 // Says what a claim comes to, and why if it's short.
-pub fn outcome(plan: Plan, transfer: Transfer) -> Text {
+pub fn outcome(plan: Plan, transfer: Transfer, today: Day) -> Text {
   shortage = transfer.shortage else return "{portions(transfer.served)} set aside."
+  is_near = is_in_week_before(transfer.from, transfer.to)
   source: Text = if transfer.is_frozen {
     "the frozen {transfer.dish_name}"
-  } else {
+  } else if is_near {
     "{days.weekday(transfer.from)}'s {transfer.dish_name}"
+  } else {
+    "the {transfer.dish_name} from {days.in_full(transfer.from)}"
   }
 
+  last_day = transfer.from + plan.pot(transfer.from).keeps
   reason: Text = match shortage {
+    // A passed dinner's claims don't follow a dish, so this one may have moved again since.
+    _ if transfer.to < today and transfer.to <= transfer.from =>
+      "the {transfer.dish_name} wasn't cooked in time"
     :too_few => "there isn't enough of {source}"
-    :too_early => "{transfer.dish_name} isn't cooked until {days.in_full(transfer.from)}"
+    :too_early => "the {transfer.dish_name} won't be cooked until {days.in_full(transfer.from)}"
     :too_old if transfer.is_frozen => "{source} is past its use-by date"
-    :too_old =>
-      "{source} only keeps until {days.weekday(transfer.from + plan.pot(transfer.from).keeps)}"
+    :too_old if is_near => "{source} only keeps until {days.weekday(last_day)}"
+    :too_old => "{source} only keeps until {days.in_full(last_day)}"
     :missed => "{source} had no more for it at the time"
     :called_off => "{source} was called off"
   }
