@@ -7,13 +7,13 @@ import ./plan { Plan }
 pub data Offer { from: time.Date, to: time.Date, dish_id: Text?, dish_name: Text?, claimed: Int }
 
 pub fn Offer.new(plan: Plan, from: Day, to: Day) -> Offer {
-  (dish, eater) = (plan.dish(from), plan.dinners.get(to))
+  dish = plan.dish(from)
   Offer {
     from: days.date(from),
     to: days.date(to),
     dish_id: dish?.id,
     dish_name: dish?.details.name,
-    claimed: if dish is some(cooked) { eater?.wanted_of(from, cooked.id) else 0 } else { 0 },
+    claimed: plan.wanted_of(from, to),
   }
 }
 

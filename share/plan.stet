@@ -9,6 +9,8 @@ import ./days { Day }
 import ./dinner { Batch, Claim, Details, Dinner, Dish, LostClaim, freezer_days }
 import ./pot { Portions, Pot, SomePortions, max_keeping_days }
 
+pub const max_days_ahead = 365
+
 pub data Plan { dinners: Map<Day, Dinner> = Map() }
 
 // A dinner has `missed` its portions if it was already over when more could last have turned up.
@@ -65,6 +67,15 @@ pub fn Plan.nights_of(self, cook_id: Str, first: Day) -> List<Day> {
   }
 
   @dinners.keys().filter(day => day >= first and @dinners.get(day)?.cook_id == cook_id)
+}
+
+// How many fresh portions the dinner on `to` claims of the dish on `from`, even if it's out of
+// reach.
+pub fn Plan.wanted_of(self, from: Day, to: Day) -> Portions {
+  claim result == @claimed(from, to)
+
+  dish = @dish(from) else return 0
+  if @dinners.get(to) is some(eater) { eater.wanted_of(from, dish.id) } else { 0 }
 }
 
 // A dish's fresh portions. A night with no dish has an empty pot.

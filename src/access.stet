@@ -5,7 +5,7 @@ import unicode
 import server/private_rows { Reader }
 import ../share/days { Day }
 import ../share/dinner { Dinner, freezer_days }
-import ../share/plan { Plan }
+import ../share/plan { Plan, max_days_ahead }
 import ../share/pot { max_keeping_days }
 import ./state { Household, NewsItem, State }
 
@@ -107,7 +107,6 @@ pub fn is_name_taken(db: State, household_id: Str, user_id: Str) -> Bool {
 
 // ## The plan
 
-pub const max_days_ahead = 365
 const margin = 2 * max_keeping_days
 const frozen_margin = max_keeping_days + freezer_days
 

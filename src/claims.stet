@@ -96,8 +96,7 @@ fn checked_claim(plan: Plan, from: Day, to: Day, portions: Portions) -> Claim {
   }
 
   dish = plan.dish(from) else fail calls.invalid("Nothing is being cooked that night.")
-  held = plan.dinners.get(to)?.wanted_of(from, dish.id) else 0
-  if portions > max(held, plan.pot(from).claim_limit(to - from)) {
+  if portions > max(plan.wanted_of(from, to), plan.pot(from).claim_limit(to - from)) {
     fail calls.invalid(why_not(plan.pot(from), to - from))
   }
 

@@ -3,7 +3,7 @@ import calls
 import server/backend { Tx, User }
 import ../share/days { Day }
 import ../share/dinner { Dinner }
-import ../share/plan { Plan }
+import ../share/plan { Plan, max_days_ahead }
 import ./access { Housemate }
 import ./invitations
 import ./news
@@ -76,7 +76,7 @@ fn move_out(edit db: State, edit tx: Tx, me: Housemate, leaver_id: Str) {
   }
 
   today = access.household(db, me).today(tx.now)
-  last_day = today + access.max_days_ahead
+  last_day = today + max_days_ahead
   plan = access.plan_around(db, me, today, last_day)
   prove db.saved_today(me.household_id(), tx.now) == today
   heir_id = access.organizer_id(db, me)

@@ -1,5 +1,5 @@
 import tasks
-import test_tabs { css }
+import test_tabs { BrowserTab, css }
 import server/scenarios { TestClient, kill, start, wait }
 import ./claims { use }
 import ./dishes { cook, dish_on, resize }
@@ -380,5 +380,134 @@ test "a dinner can move to the night of a called-off dish that it claimed" with 
       == "1 portion short: the Tacos from Wednesday 3 March was called off."
     tab.click(css(".called-off button"))
     expect gets(cy, wednesday) == ["3 of 3 Roast"]
+  })
+}
+
+// ## Through the page
+
+fn start_moving(client: TestClient, date: time.Date) -> BrowserTab {
+  tab = client.open_tab("/?night={date}")
+  tab.click("Move to another night")
+  tab
+}
+
+fn move_by_date(tab: BrowserTab, date: time.Date) {
+  tab.type("Another date", "{date}")
+  tab.click("Move")
+}
+
+fn uneaten(tab: BrowserTab) -> List<Text> { tab.texts(css(".uneaten p")) }
+
+test "a cook picks a free night nearby, and is shown their dinner there" with test_tabs {
+  play(() => {
+    tab = start_moving(soup_week().1, wednesday)
+    expect tab.texts(css(".nights button")) == [
+      "Tue 2 March", "Thu 4 March", "Sat 6 March", "Sun 7 March", "Mon 8 March", "Tue 9 March",
+      "Wed 10 March",
+    ]
+
+    tab.click("Move to Thursday 4 March")
+    expect tab.texts(css("dialog h2")) == ["Thursday 4 March"] and tab.value("Dish") == "Tacos"
+    expect tab.texts(css(".totals dd")) == ["6", "2", "0"]
+    expect uneaten(tab) == [
+      "1 portion of Monday's Roast", "Good until Friday 5 March",
+      "1 portion of Thursday's Tacos", "Good until Sunday 7 March",
+    ]
+
+    expect tab.is_visible("Bo moved the Tacos from Wednesday 3 March to Thursday 4 March.")
+    for label in ["Move to another night", "Move to Tuesday 2 March"] { tab.click(label) }
+    expect uneaten(tab)[2..] == ["1 portion of Tuesday's Tacos", "Good until Friday 5 March"]
+  })
+}
+
+test "tonight's dinner is moved by its date, and tonight is then on offer" with test_tabs {
+  play(() => {
+    tab = start_moving(soup_week().0, monday)
+    move_by_date(tab, wednesday)
+    expect tab.is_visible("Someone has already taken that night.")
+    move_by_date(tab, tuesday)
+    expect uneaten(tab)[..2] == ["1 portion of Tuesday's Roast", "Good until Saturday 6 March"]
+    tab.click("Move to another night")
+    expect tab.texts(css(".nights button"))[0] == "Today 1 March"
+  })
+}
+
+test "a cook is asked before a move leaves anyone short, and can say no" with test_tabs {
+  play(() => {
+    (ann, bo, _) = soup_week()
+    tab = start_moving(bo, wednesday)
+    tab.click("Move to Saturday 6 March")
+    expect tab.is_visible("Move Tacos to Saturday 6 March?")
+    expect tab.is_visible("Friday 5 March will be 1 short. Saturday 6 March will be 2 short.")
+    tab.click("Cancel")
+    expect menu(ann) == "Roast - Tacos - Soup - -"
+
+    tab.click("Move to Saturday 6 March")
+    tab.set_network(each(:ok, :lost_reply(1)))
+    tab.click("Move it")
+    wait(10s)
+    expect menu(ann) == "Roast - - - Soup Tacos -" and tab.address() == "/?night={saturday}"
+    expect tab.texts(css(".totals dd")) == ["3", "5", "2"]
+  })
+}
+
+test "a cook is told if the night is taken while they're being asked" with test_tabs {
+  play(() => {
+    (ann, bo, _) = soup_week()
+    tab = start_moving(bo, wednesday)
+    tab.click("Move to Saturday 6 March")
+    ann.send(Server.nights.volunteer(saturday))
+    wait(10s)
+    tab.click("Move it")
+    expect tab.is_visible("Someone has already taken that night.")
+    expect menu(ann) == "Roast - Tacos - Soup ? -"
+  })
+}
+
+test "only its cook is offered a move, and they're told if the night is no longer theirs"
+    with test_tabs {
+  play(() => {
+    (ann, bo, cy) = soup_week()
+    for other in [ann, cy] {
+      expect not other.open_tab("/?night={wednesday}").is_visible("Move to another night")
+    }
+
+    tab = start_moving(bo, wednesday)
+    ann.send(Server.nights.assign(seen_night(ann, wednesday), id_of(cy)))
+    wait(10s)
+    tab.click("Move to Tuesday 2 March")
+    expect tab.is_visible("Only that night's cook can move its dinner.")
+    expect menu(ann) == "Roast - Tacos - Soup - -"
+  })
+}
+
+test "a frozen claim moves to another week with its dinner, but its batch stays put"
+    with test_tabs {
+  play(() => {
+    (ann, _, cy) = soup_week()
+    freeze_some(ann, monday, 1)
+    expect start_moving(ann, monday)
+      .is_visible("Some of Roast has been frozen, so it can't be moved.")
+
+    cook(cy, march(10), "Pie")
+    thaw(cy, monday, march(10), 1)
+    tab = start_moving(cy, march(10))
+    move_by_date(tab, march(24))
+    expect tab.is_visible("22 March to 28 March 2027") and tab.value("Dish") == "Pie"
+    expect tab.count(css(".arrows .freezer path.met")) == 1
+    expect tab.texts(css(".totals dd")) == ["1", "0", "0"]
+    tab.visit("/?week=2027-03-08")
+    expect tab.count(css(".arrows")) == 0
+    tab.visit("/freezer")
+    expect tab.texts(css(".claimants p")) == ["Pie on Wednesday 24 March 1"]
+  })
+}
+
+test "an unsaved edit to a dish moves with it" with test_tabs {
+  play(() => {
+    tab = start_moving(soup_week().1, wednesday)
+    tab.type("Dish", "Nachos")
+    tab.click("Move to Thursday 4 March")
+    expect tab.texts(css("dialog h2")) == ["Thursday 4 March"] and tab.value("Dish") == "Nachos"
   })
 }

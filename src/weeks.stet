@@ -3,7 +3,7 @@ import calls
 import time
 import server/backend { Now, User }
 import ../share/days { Day }
-import ../share/plan { Plan }
+import ../share/plan { Plan, max_days_ahead }
 import ./access { NightAction }
 import ./housemates { Person }
 import ./nights
@@ -105,7 +105,7 @@ export query my_short_dinners(user: User, db: State, now: Now) -> List<ShortDinn
 fn short_dinners(db: State, me: access.Housemate, today: Day) -> List<ShortDinner> {
   claim tells_of_short_dinners(db, me.household_id(), me.id, today, result)
 
-  ahead = access.plan_around(db, me, today, today + access.max_days_ahead)
+  ahead = access.plan_around(db, me, today, today + max_days_ahead)
   prove every whole: Plan {
     if is_whole_plan(db, me.household_id(), whole) {
       every day in today..=today + 365 { ahead.is_short(day) == whole.is_short(day) }

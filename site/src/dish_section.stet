@@ -75,7 +75,7 @@ view DishEditor(week: Week, day: Day, dish_id: Str, saved: Details, on.preview: 
 
   <form
     edits={edit @draft}
-    key={day}
+    key={dish_id}
     on.submit={
       await Server.dishes.change(days.date(day), form)
       toasts.show("Dish saved", kind: :success, duration: 2s)

@@ -81,9 +81,8 @@ pub view FrozenLeftoversSection(week: Week, day: Day) {
   live shows_offers = may(week, :cook, day) or may(week, :volunteer, day)
   live transfers = week.plan.frozen_transfers_to(day)
   live standing = @transfers.filter(transfer => transfer.shortage != :called_off)
-  live offered = days.run(day - freezer_days, freezer_days).filter(from => {
-    @shows_offers and week.plan.in_freezer(from, week.today) > 0
-  })
+  live offered = days.run(day - freezer_days, freezer_days)
+    .filter(from => { @shows_offers and week.plan.in_freezer(from, week.today) > 0 })
 
   live sources = with_claimed(@offered, @standing)
 
@@ -171,7 +170,9 @@ view CalledOffClaims(week: Week, transfers: [Transfer]) {
   live called_off =
     transfers.flat_map(it => it.with_displaced()).filter(it => it.shortage == :called_off)
 
-  for i, transfer in @called_off key (i, transfer.from) { <CalledOff week={week} transfer={transfer}/> }
+  for i, transfer in @called_off key (i, transfer.from) {
+    <CalledOff week={week} transfer={transfer}/>
+  }
 }
 
 view CalledOff(week: Week, transfer: Transfer) {

@@ -8,6 +8,7 @@ import ./cook_section { CookSection }
 import ./dish_section { DishSection }
 import ./batch_section { BatchSection }
 import ./leftovers_section { FrozenLeftoversSection, LeftoversSection }
+import ./move_section { MoveSection }
 import ./spare_section { SpareSection }
 
 // `preview` is the week as it would be if the dish were saved as it's been typed.
@@ -26,6 +27,7 @@ pub view NightSheet(week: Week, preview: Week?, day: Day, on.preview: Details?, 
         </button>
       </div>
       <CookSection week={week} day={day}/>
+      <MoveSection week={week} day={day}/>
       <DishSection week={week} day={day} on.preview={on.preview(value)}/>
       <LeftoversSection week={week} day={day}/>
       <FrozenLeftoversSection week={week} day={day}/>

@@ -40,7 +40,9 @@ pub view ShortMeals(week: Week, diagram: Diagram) {
             <span class="muted">" · {cook_name(week, day) else ""}"</span>
           </p>
           claims = week.plan.transfers_to(day) + week.plan.frozen_transfers_to(day)
-          for i, transfer in claims.flat_map(it => it.with_displaced()) if transfer.shortage is not none key i {
+          for i, transfer in claims.flat_map(it => it.with_displaced())
+              if transfer.shortage is not none
+              key i {
             <p class="muted">{wording.outcome(week.plan, transfer, week.today)}</p>
           }
         </li>
