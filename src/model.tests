@@ -3,6 +3,7 @@ import calls { Edit, Seen }
 import time
 import server/scenarios { TestClient, kill, start, wait }
 import ../share/dinner { Details }
+import ../share/move { Move }
 import ../share/plan { Shortage, Transfer }
 import ../share/removal { Loss, Removal }
 import ./claims { seen_offer }
@@ -15,6 +16,7 @@ import ./weeks { march, week_of }
 import ./dishes
 import ./freezer
 import ./households
+import ./moves
 import ./news
 
 // The nights run from Friday 5 March to Sunday 21 March, so they're in three weeks.
@@ -28,6 +30,7 @@ fn night_of(day: Int) -> Int { day - date(0).day_number() }
 
 type Person = ann | bo | cy
 type Night = Int where 1 <= it <= 8
+type AnyNight = Int where 0 <= it < night_count
 type Age = Int where -1 <= it <= 8
 type Few = Int where 0 <= it <= 4
 type Some = Int where 1 <= it <= 3
@@ -43,6 +46,8 @@ type Step =
   | volunteer(night: Night, by: Person)
   | hand_over(night: Night, to: Person, by: Person?)
   | free(night: Night, by: Person?)
+  | move(night: Night, near: AnyNight, by: Person?)
+  | move_again(near: AnyNight)
   | repeat_cooks(is_last_week: Bool)
   | move_out(person: Person, is_removed: Bool)
   | move_in(Person)
@@ -77,6 +82,7 @@ data Bag {
   frozen: Int = 0,
   held: Int = 0,
   wanted: [Int; night_count] = [0; night_count],
+  lost: [Int; night_count] = [0; night_count],
   eaten: Map<Int, Int> = Map(),
   filled_on: Int = 0,
 }
@@ -117,7 +123,11 @@ fn Tub.hand_out(self, cooked: Int) -> [Int; night_count] {
 
 fn Tub.called_off(self) -> Tub {
   var empty = Tub {}
-  for night in 0..night_count { empty.lost[night] = @lost[night] + @wanted[night] }
+  for night in 0..night_count {
+    empty.lost[night] = @lost[night] + @wanted[night]
+    empty.bag.lost[night] = @bag.lost[night] + @bag.wanted[night]
+  }
+
   empty
 }
 
@@ -127,6 +137,7 @@ data House {
   residents: List<Person> = [:ann, :bo, :cy],
   cooks: Map<Int, Person> = Map(),
   tubs: List<Tub> = List.filled(night_count, Tub {}),
+  last_moved_to: Int = 1,
 }
 
 fn House.actor(self, step: Step) -> Person {
@@ -137,11 +148,26 @@ fn House.actor(self, step: Step) -> Person {
       | :add_dish(night, _, _, by)
       | :call_off(night, by)
       | :hand_over(night, _, by)
+      | :move(night, _, by)
       | :free(night, by) => by else (@cooks.get(night) else @organizer)
+    :move_again(_) => @cooks.get(@last_moved_to) else @organizer
     :volunteer(_, person) | :move_in(person) | :move_out(person, false) => person
     :freeze(_, _, person) | :put_back(_, _, person) | :take_out(_, _, person) => person
     else => @organizer
   }
+}
+
+// The nights that a step moves a dinner between. Most are taken, so it looks a little further for a
+// free one.
+fn House.journey(self, step: Step) -> (Int, Int) {
+  (from, near) = match step {
+    :move(night, near, _) => (Int(night), near)
+    :move_again(near) => (@last_moved_to, near)
+    else => panic("that isn't a move")
+  }
+
+  choices = List.filled_by(5, i => (near + i) % night_count)
+  (from, choices.first_where(night => not @cooks.has(night)) else near)
 }
 
 // A step that's refused changes nothing.
@@ -176,6 +202,7 @@ fn House.apply(edit self, step: Step) -> Verdict {
       if @tubs[night].bag.frozen > 0 { return :invalid }
       @free(night)
     }
+    :move(_, _, _) | :move_again(_) => return @move(who, @journey(step).0, @journey(step).1)
     :repeat_cooks(is_last_week) => @repeat_cooks(monday(is_last_week))
     // The last person takes the plan with them, and then sets up afresh so that play can go on.
     :move_out(_, false) if @residents.size == 1 => for night in 0..night_count { @free(night) }
@@ -239,6 +266,7 @@ fn House.ask_frozen(edit self, who: Person, from: Int, to: Int, portions: Int) -
 
   var asked = @tubs[from].bag, fair = @tubs[from].bag.hand_out(from)
   asked.wanted[to] = portions
+  asked.lost[to] = 0
   fair[to] = portions
   if portions > @tubs[from].bag.wanted[to] and asked.hand_out(from) != fair { return :invalid }
   @tubs[from].bag = asked
@@ -293,7 +321,35 @@ fn House.free(edit self, night: Int) {
     tub.wanted[night] = 0
     tub.lost[night] = 0
     tub.bag.wanted[night] = 0
+    tub.bag.lost[night] = 0
   }
+}
+
+fn House.move(edit self, who: Person, from: Int, to: Int) -> Verdict {
+  if from < @today or @cooks.get(from) != who { return :forbidden }
+  if @tubs[from].bag.frozen > 0 or to == from { return :invalid }
+  if to < @today or @cooks.has(to) { return :forbidden }
+
+  _ = @cooks.swap_remove(from)
+  @cooks[to] = who
+  @last_moved_to = to
+  for edit tub in @tubs {
+    tub.wanted.swap(from, to)
+    tub.lost.swap(from, to)
+    tub.bag.wanted.swap(from, to)
+    tub.bag.lost.swap(from, to)
+  }
+
+  // The dish takes the coming dinners' claims with it. What was lost on either night stays there.
+  var left = copy @tubs[from]
+  @tubs[to] = Tub { ..@tubs[to], has_dish: left.has_dish, spare: left.spare, keeps: left.keeps }
+  for night in @today..night_count {
+    @tubs[to].wanted[night] = replace(edit left.wanted[night], 0)
+    @tubs[to].bag.wanted[night] = replace(edit left.bag.wanted[night], 0)
+  }
+
+  @tubs[from] = left.called_off()
+  :done
 }
 
 fn House.repeat_cooks(edit self, first: Int) {
@@ -333,6 +389,8 @@ fn House.arrows(self) -> List<Arrow> {
       wanted = tub.wanted[to] + tub.lost[to]
       shortage: Shortage? = if served == wanted {
         none
+      } else if to <= from and (to < @today or tub.lost[to] == 0) {
+        :too_early
       } else if tub.lost[to] > 0 {
         :called_off
       } else if to > from + tub.keeps {
@@ -349,8 +407,17 @@ fn House.arrows(self) -> List<Arrow> {
 
   for from, tub in @tubs {
     for to, served in tub.bag.hand_out(from) {
-      wanted = tub.bag.wanted[to]
-      cause: Shortage = if to < tub.bag.filled_on { :missed } else { :too_few }
+      wanted = tub.bag.wanted[to] + tub.bag.lost[to]
+      cause: Shortage = if to <= from and (to < @today or tub.bag.lost[to] == 0) {
+        :too_early
+      } else if tub.bag.lost[to] > 0 {
+        :called_off
+      } else if to < tub.bag.filled_on {
+        :missed
+      } else {
+        :too_few
+      }
+
       shortage = if served < wanted { some(cause) } else { none }
       if wanted > 0 {
         arrows.push(Arrow { from, to, wanted, served, shortage, is_frozen: true })
@@ -387,6 +454,20 @@ fn Accounts.send(self, house: House, step: Step) {
       actor.send(Server.nights.assign(seen_night(host, date(night)), @ids[Int(to)]))
     }
     :free(night, _) => actor.send(Server.nights.free(seen_night(host, date(night))))
+    // The server only accepts this if it agrees with the model about who would be shorter.
+    :move(_, _, _) | :move_again(_) => {
+      (from, to) = house.journey(step)
+      losses = changes_by_move(house, step)
+        .filter(((_, was, count)) => count > was)
+        .map(((it, _, count)) => Loss { day: date(it).day_number(), short_by: count })
+      shown = week_of(host, date(from)).plan.dish(date(from).day_number())?.id
+      actor.send(Server.moves.move(Seen.of(Move {
+        from: date(from),
+        to: date(to),
+        dish_id: shown,
+        losses,
+      })))
+    }
     :repeat_cooks(is_last) => _ = actor.send(Server.nights.repeat_cooks(date(monday(is_last))))
     :move_out(person, true) => actor.send(Server.housemates.remove(@ids[Int(person)]))
     :move_out(_, false) => {
@@ -435,15 +516,28 @@ fn Accounts.play_step(self, edit house: House, step: Step) {
     @send(before, step)
     if house.residents.size < before.residents.size { @expect_news_of_leaving(before, house) }
     if step is :freeze(_, _, _) | :put_back(_, _, _) | :take_out(_, _, _) {
-      @expect_news_of_freezer(before, house)
+      @expect_dated_news(house, changes(before, house))
+    }
+
+    if step is :move(_, _, _) | :move_again(_) {
+      @expect_dated_news(house, changes_by_move(before, step).map(it => (it.0, it.2)))
     }
   } else {
     expect @send(before, step) fails e and e.kind.name == verdict.name
   }
 }
 
-fn as_arrow(transfer: Transfer) -> Arrow {
-  Transfer { from, to, wanted, served, shortage, is_frozen, .. } = transfer
+// The model adds up a dinner's claims on one night. Like the page, it doesn't say what became of a
+// dish that was too late for a passed dinner.
+fn as_arrow(transfer: Transfer, today: Int) -> Arrow {
+  Transfer { from, to, served, is_frozen, .. } = transfer
+  wanted = transfer.with_displaced().sum(it => it.wanted)
+  shortage = if to < today and to <= from {
+    some(Shortage.too_early)
+  } else {
+    transfer.with_displaced()[0].shortage
+  }
+
   Arrow { from: night_of(from), to: night_of(to), wanted, served, shortage, is_frozen }
 }
 
@@ -459,6 +553,22 @@ fn changes(before: House, after: House) -> List<(Int, Int)> {
     .filter(((night, count)) => count != missing(old_arrows, night))
 }
 
+// Each night whose dinner's shortage differs after a move, with what that was and what it now is.
+fn changes_by_move(before: House, step: Step) -> List<(Int, Int, Int)> {
+  var after = copy before
+  _ = after.apply(step)
+  ((from, to), old_arrows, new_arrows) = (before.journey(step), before.arrows(), after.arrows())
+  List
+    .filled_by(night_count, night => {
+      (
+        night,
+        missing(old_arrows, if night == to { from } else { night }),
+        missing(new_arrows, night),
+      )
+    })
+    .filter(((night, was, count)) => night != from and was != count)
+}
+
 // The middle week's page may draw any of the nights, so its plan has to be right about them all.
 fn Accounts.expect_same_week(self, house: House) {
   (week, arrows) = (week_of(@clients[Int(house.organizer)], date(3)), house.arrows())
@@ -471,8 +581,11 @@ fn Accounts.expect_same_week(self, house: House) {
     expect week.plan.dinners.get(day)?.cook_id == house.cooks.get(night).map(it => @ids[Int(it)])
     arriving = week.plan.transfers_to(day) + week.plan.frozen_transfers_to(day)
     leaving = week.plan.transfers_from(day) + week.plan.frozen_transfers_from(day)
-    expect arriving.map(as_arrow) == arrows.filter(it => it.to == night)
-    expect leaving.map(as_arrow) == arrows.filter(it => it.from == night)
+    expect arriving.map(it => as_arrow(it, week.today)) == arrows.filter(it => it.to == night)
+    expect leaving.map(it => as_arrow(it, week.today)) == arrows.filter(it => {
+      it.from == night and night < it.to and (it.is_frozen or it.to <= night + 7)
+    })
+
     expect week.plan.short_by(day) == missing(arrows, night)
     expect week.plan.pot(day).unclaimed() == tub.unclaimed(night)
     expect week.plan.batch(day).frozen == tub.bag.frozen
@@ -507,8 +620,8 @@ fn Accounts.expect_news_of_leaving(self, before: House, after: House) {
   expect @clients[Int(after.organizer)].send(Server.news.latest())[0].consequences == expected
 }
 
-fn Accounts.expect_news_of_freezer(self, before: House, after: House) {
-  expected = changes(before, after).map(((night, count)) => {
+fn Accounts.expect_dated_news(self, after: House, changed: [(Int, Int)]) {
+  expected = changed.map(((night, count)) => {
     if count == 0 { return Text("{in_words(night)} is no longer short") }
     Text("{in_words(night)} is now {count} short")
   })
@@ -676,4 +789,41 @@ test "the server agrees with the model as dinners pass while the freezer has too
       :move_out(:bo, false), :take_out(3, 1, :bo), :restart, :sleep(1), :take_out(3, 1, :cy),
     ]
   )
+}
+
+// Each round moves a dinner, often twice, and may first free a night that others have claimed from.
+data MoveRound {
+  free: Night?,
+  move: (Night, AnyNight),
+  again: AnyNight?,
+  ask: (Night, Age, Few),
+  other: Step?,
+  sleeps: Bool,
+}
+
+fn MoveRound.steps(self) -> List<Step> {
+  var steps = List<Step>()
+  if @free is some(night) { steps.push(:free(night, none)) }
+  steps.extend([:move(@move.0, @move.1, none), :ask(@ask.0, @ask.1, @ask.2, none)])
+  if @sleeps { steps.push(:sleep(1)) }
+  if @again is some(near) { steps.push(:move_again(near)) }
+  if @other is some(step) { steps.push(step) }
+  steps
+}
+
+test "the server agrees with the model as dinners move" (uses_freezer: Bool, rounds: [MoveRound; 6])
+    with scenarios {
+  set_time_limit(5m)
+  first: List<Step> = if uses_freezer { frozen_opening } else { [] }
+  compare_with_model(first + rounds.flat_map(round => round.steps()))
+}
+
+// Night 8 claims from nights 1 and 7, and night 4 from night 1.
+test "the server agrees with the model as a dish moves over lost claims, and past its own"
+    with scenarios {
+  compare_with_model([
+    :free(7, none), :move(1, 7, none), :move_again(1), :move(1, 7, none), :sleep(3), :sleep(2),
+    :move_again(9), :move(8, 7, none), :move_again(16), :restart, :free(5, none), :move(6, 5, none),
+    :ask(7, 3, 0, none), :move_out(:bo, false),
+  ])
 }
