@@ -31,7 +31,11 @@ pub data Transfer {
 }
 
 // The portions that its displaced claims are for, which no dish is going to meet.
-pub fn Transfer.lost(self) -> Int { @displaced.sum(it => Int(it.portions)) }
+pub fn Transfer.lost(self) -> Int {
+  claim result >= 0 and (result > 0) == @displaced.any(it => it.portions > 0)
+
+  @displaced.sum(it => Int(it.portions))
+}
 
 // This transfer, after one for each claim that it displaced.
 pub fn Transfer.with_displaced(self) -> List<Transfer> {

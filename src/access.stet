@@ -166,7 +166,15 @@ pub fn whole_plan(db: State, me: Housemate) -> Plan {
   claim every day: Day { identical(result.dinners.get(day), dinner_on(db, me, day)) }
 
   var whole = Plan {}
-  for (_, day) in db.dinners.keys_in(:under(me.household_id())) {
+  keys = db.dinners.keys_in(:under(me.household_id()))
+  for done, (_, day) in keys {
+    invariant every night: Day {
+      identical(
+        whole.dinners.get(night),
+        if keys[..done].has((me.household_id(), night)) { dinner_on(db, me, night) } else { none },
+      )
+    }
+
     if dinner_on(db, me, day) is some(found) { whole.dinners[day] = found }
   }
 

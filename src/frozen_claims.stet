@@ -18,6 +18,13 @@ export mutation set(edit db: State, edit tx: Tx, seen: Seen<Offer>, portions: Po
       and sets_one_claim(old db, db, home.household_id, seen.value, portions)
   }
 
+  // The store's rule needs to know this.
+  claim if succeeds {
+    every id: Text, day: Day {
+      if state.new_frozen_claims_are_met(old db, db, id, day) returns are_met { are_met }
+    }
+  }
+
   me = access.housemate(db, tx.user_id)
   (from, to) = (seen.value.from.day_number(), seen.value.to.day_number())
   plan = access.with_sources(db, me, access.plan_for(db, me, :cook, to, tx.now), to, to)
@@ -39,7 +46,7 @@ export mutation set(edit db: State, edit tx: Tx, seen: Seen<Offer>, portions: Po
   spec saving = mine
   db.put_dinner(me.household_id(), to, mine)
 
-  // These steps prove the claim above, and the store's rule about new frozen claims.
+  // These steps prove the claims above.
   prove identical(db.saved_dinner(me.household_id(), to), some(saving))
   prove identical((old db).saved_dinner(me.household_id(), to), plan.dinners.get(to))
   prove seen.value.dish_id == plan.cooked(from)?.id

@@ -52,6 +52,14 @@ export mutation leave(edit db: State, edit tx: Tx, deletes_plan: Bool = false) {
       }
   }
 
+  // It makes no claim for any dinner, which the store's rules need to know.
+  claim if succeeds {
+    every id: Text, day: Day {
+      state.new_claims_are_met(old db, db, id, day)
+        and state.new_frozen_claims_are_met(old db, db, id, day)
+    }
+  }
+
   me = access.housemate(db, tx.user_id)
   if me.is_organizer and db.housemate_count(me.household_id()) == 1 {
     if not deletes_plan {
@@ -108,20 +116,11 @@ fn give_up_nights(
   heir_id: Str,
   today: Day,
 ) -> List<Day> {
+  claim only_gives_up_nights(old db, db, me.household_id(), plan, leaver_id, heir_id, today)
+
   nights = plan.nights_of(leaver_id, today)
   for day in nights {
-    invariant every key: (Text, Day) {
-      identical(db.dinners.row(key), (old db).dinners.row(key))
-        or (key.0 == me.household_id()
-          and key.1 >= today
-          and plan.dinners.get(key.1) is some(was)
-          and was.cook_id == leaver_id
-          and if outlasts_its_cook(plan, key.1, today) {
-            identical(db.saved_dinner(key.0, key.1), some(Dinner { ..was, cook_id: heir_id }))
-          } else {
-            db.dinners.row(key) is none
-          })
-    }
+    invariant only_gives_up_nights(old db, db, me.household_id(), plan, leaver_id, heir_id, today)
 
     if outlasts_its_cook(plan, day, today) {
       db.put_dinner(me.household_id(), day, Dinner { ..plan.dinners[day], cook_id: heir_id })
@@ -131,6 +130,29 @@ fn give_up_nights(
   }
 
   nights.filter(day => outlasts_its_cook(plan, day, today)).sorted()
+}
+
+spec fn only_gives_up_nights(
+  before: State,
+  after: State,
+  household_id: Str,
+  plan: Plan,
+  leaver_id: Str,
+  heir_id: Str,
+  today: Day,
+) -> Bool {
+  every key: (Text, Day) {
+    identical(after.dinners.row(key), before.dinners.row(key))
+      or (key.0 == household_id
+        and key.1 >= today
+        and plan.dinners.get(key.1) is some(was)
+        and was.cook_id == leaver_id
+        and if outlasts_its_cook(plan, key.1, today) {
+          identical(after.saved_dinner(key.0, key.1), some(Dinner { ..was, cook_id: heir_id }))
+        } else {
+          after.dinners.row(key) is none
+        })
+  }
 }
 
 // Tonight's dinner may have been eaten already. A later one may have been cooked and frozen, if the

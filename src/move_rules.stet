@@ -2,13 +2,74 @@
 // there can't get past them.
 part of state
 
-// Whether this change to the plans is one of the user's dinners moving, and nothing more.
+// Whether all that differs in the plans is that this dinner has moved, and the claims on it with
+// it.
+pub spec fn is_whole_move(
+  before: State,
+  after: State,
+  user_id: Str,
+  id: Str,
+  from: Day,
+  to: Day,
+  today: Day,
+) -> Bool {
+  carries_dinner(before, after, user_id, id, from, to, today) and every key: (Text, Day) {
+    if key.0 == id and key.1 >= today {
+      follows_move(before, after, id, from, to, key.1)
+    } else {
+      identical(after.dinners.row(key), before.dinners.row(key))
+    }
+  }
+}
+
+// Whether this change is such a move.
 fn moves_a_dinner(before: State, after: State, user_id: Str, now: Moment) -> Bool {
-  not after.dinners.all_changes(before.dinners, ((id, to), old_row, _) => {
-    old_row is not none or after.dinners.all_changes(before.dinners, ((_, from), _, new_row) => {
-      new_row is not none or not is_move(before, after, user_id, id, from, to, now)
+  claim if before.homes.row(user_id) is some(home)
+      and before.today(home.household_id, now) is some(tonight) {
+    every old_day: Day, new_day: Day {
+      if is_whole_move(before, after, user_id, home.household_id, old_day, new_day, tonight) {
+        result
+      }
+    }
+  }
+
+  id = before.homes.get(user_id)?.household_id else return false
+  today = before.today(id, now) else return false
+  (old_keys, new_keys) = (before.dinners.keys_in(:under(id)), after.dinners.keys_in(:under(id)))
+  prove every day: Day {
+    (before.dinner(id, day) is none or old_keys.has((id, day)))
+      and (after.dinner(id, day) is none or new_keys.has((id, day)))
+  }
+
+  (_, from) = old_keys.first_where(((_, day)) => {
+    before.dinner(id, day) is not none and after.dinner(id, day) is none
+  }) else return false
+
+  (_, to) = new_keys.first_where(((_, day)) => {
+    before.dinner(id, day) is none and after.dinner(id, day) is not none
+  }) else return false
+
+  is_move(before, after, user_id, id, from, to, today)
+}
+
+fn is_move(
+  before: State,
+  after: State,
+  user_id: Str,
+  id: Str,
+  from: Day,
+  to: Day,
+  today: Day,
+) -> Bool {
+  claim if is_whole_move(before, after, user_id, id, from, to, today) { result }
+
+  carries_dinner(before, after, user_id, id, from, to, today)
+    and after.dinners.all_changes(before.dinners, ((changed_id, day), _, _) => {
+      changed_id == id and today <= day and follows_move(before, after, id, from, to, day)
     })
-  })
+    and before.dinners.keys_in(:under(id)).all(((_, day)) => {
+      day < today or follows_move(before, after, id, from, to, day)
+    })
 }
 
 // Whether this night's dish has come from another night.
@@ -20,52 +81,39 @@ fn takes_a_dish(before: State, after: State, household_id: Str, day: Day) -> Boo
     })
 }
 
-// This is `pub` for the claim in moves.stet.
-pub fn is_move(
+fn carries_dinner(
   before: State,
   after: State,
   user_id: Str,
-  household_id: Str,
+  id: Str,
   from: Day,
   to: Day,
-  now: Moment,
+  today: Day,
 ) -> Bool {
-  today = before.today(household_id, now) else return false
-  was = before.dinner(household_id, from) else return false
-  dish = was.dish.map(it => Dish { id: it.id, details: it.details })
+  was = before.dinner(id, from) else return false
+  dish: Dish? = if was.dish is some(it) { Dish { id: it.id, details: it.details } } else { none }
   was.cook_id == user_id
     and today <= from
     and today <= to <= today + 365
-    and before.dinner(household_id, to) is none
-    and after.dinner(household_id, from) is none
-    and after.dinner(household_id, to) == Dinner { ..was, dish }
-    and after.dinners.all_changes(before.dinners, ((id, day), _, _) => {
-      id == household_id and (day == to or (today <= day and before.dinners.has((id, day))))
-    })
-    and before.dinners.keys_in(:under(household_id)).all(((_, day)) => {
-      day < today
-        or day == from
-        or day == to
-        or follows_dish(
-          before.dinner(household_id, day),
-          after.dinner(household_id, day),
-          dish?.id,
-          from,
-          to,
-        )
-    })
+    and before.dinner(id, to) is none
+    and after.dinner(id, from) is none
+    and after.dinner(id, to) == Dinner { ..was, dish }
 }
 
-// Whether a dinner is as it was, except that its claims on the dish are under the new night.
-pub fn follows_dish(was: Dinner?, now: Dinner?, dish_id: Text?, from: Day, to: Day) -> Bool {
-  (some(one), some(other)) = (was, now) else return was == now
-  other.cook_id == one.cook_id
-    and other.dish == one.dish
-    and claims_follow(one.claims, other.claims, dish_id, from, to)
-    and claims_follow(one.frozen_claims, other.frozen_claims, dish_id, from, to)
+// Whether any other night is as it was, except that its claims on the dish are under the new night.
+// This is `pub` for the proof in moves.stet.
+pub fn follows_move(before: State, after: State, id: Str, from: Day, to: Day, day: Day) -> Bool {
+  if day == from or day == to { return true }
+  was = before.dinner(id, day) else return after.dinner(id, day) is none
+  changed = after.dinner(id, day) else return false
+  dish_id = before.dish(id, from)?.id
+  changed.cook_id == was.cook_id
+    and changed.dish == was.dish
+    and claims_follow(was.claims, changed.claims, dish_id, from, to)
+    and claims_follow(was.frozen_claims, changed.frozen_claims, dish_id, from, to)
 }
 
-pub fn claims_follow(
+fn claims_follow(
   was: Map<Day, Claim>,
   now: Map<Day, Claim>,
   dish_id: Text?,
@@ -74,14 +122,17 @@ pub fn claims_follow(
 ) -> Bool {
   held = was.get(from) else return now == was
   if held.dish_id != dish_id { return now == was }
-  now.get(to) == Claim { ..held, displaced: all_claims(was.get(to)) }
-    and all_claims(now.get(from)) == held.displaced
+  moved = now.get(to) else return false
+  moved == Claim { ..held, displaced: moved.displaced }
+    and are_all_of(moved.displaced, was.get(to))
+    and are_all_of(held.displaced, now.get(from))
     and every day, kept in was { day == from or day == to or now.get(day) == kept }
     and every day, _ in now { day == to or was.has(day) }
 }
 
-// Every claim that a dinner has on one night.
-fn all_claims(held: Claim?) -> List<LostClaim> {
-  Claim { dish_id, dish_name, portions, displaced } = held else return []
-  displaced + [LostClaim { dish_id, dish_name, portions }]
+// Whether these are exactly the claims that a dinner has on one night.
+fn are_all_of(listed: [LostClaim], held: Claim?) -> Bool {
+  Claim { dish_id, dish_name, portions, displaced } = held else return listed.is_empty()
+  listed.last() == LostClaim { dish_id, dish_name, portions }
+    and listed[..listed.size - 1] == displaced
 }

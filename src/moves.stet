@@ -4,7 +4,7 @@ import time
 import server/backend { Now, Tx, User }
 import ../share/days { Day }
 import ../share/move { Move }
-import ../share/plan { Effect, Plan }
+import ../share/plan { Effect, Plan, is_moved }
 import ../share/removal { Loss }
 import ./access { Housemate }
 import ./news
@@ -23,14 +23,15 @@ export mutation move(edit db: State, edit tx: Tx, seen: Seen<Move>) {
   // It's saved whole, on the nights that were named, and replaces no dinner.
   claim if succeeds {
     (old db).homes.row(tx.user_id) is some(home)
-      and state.is_move(
+      and (old db).saved_today(home.household_id, tx.now) is some(tonight)
+      and state.is_whole_move(
         old db,
         db,
         tx.user_id,
         home.household_id,
         seen.value.from.day_number(),
         seen.value.to.day_number(),
-        tx.now,
+        tonight,
       )
   }
 
@@ -50,10 +51,8 @@ export mutation move(edit db: State, edit tx: Tx, seen: Seen<Move>) {
 
   seen.check_unchanged(current, message: "Nothing was moved, since {change}")
 
-  db.dinners.remove((me.household_id(), from))
-  for day, planned in moved.dinners {
-    if plan.dinners.get(day) != planned { db.put_dinner(me.household_id(), day, planned) }
-  }
+  save(edit db, me.household_id(), plan, moved, from)
+  proof a_saved_move_is_whole(old db, db, me.id, me.household_id(), plan, moved, seen.value, today)
 
   meal: Text = if plan.dish(from) is some(dish) {
     "the {dish.details.name}"
@@ -73,6 +72,18 @@ export mutation move(edit db: State, edit tx: Tx, seen: Seen<Move>) {
 // Returns the whole plan if `me` may make this move, since a dinner on any night may claim the
 // dish.
 fn plan_for_move(db: State, me: Housemate, from: Day, to: Day, now: Moment) -> Plan {
+  spec today = access.household(db, me).today(now)
+  claim if succeeds {
+    result.dinners.get(from)?.cook_id == me.id
+      and result.frozen(from) == 0
+      and not result.dinners.has(to)
+      and today <= from
+      and today <= to <= today + 365
+      and every day: Day {
+        identical(result.dinners.get(day), db.saved_dinner(me.household_id(), day))
+      }
+  }
+
   nearby = access.plan_for(db, me, :move, from, now)
   if nearby.move_refusal(from) is some(reason) { fail calls.invalid(reason) }
   if to == from { fail calls.invalid("It's already on that night.") }
@@ -84,4 +95,73 @@ fn losses_in(effects: [Effect]) -> List<Loss> {
   effects
     .filter(effect => effect.is_short > effect.was_short)
     .map(effect => Loss { day: effect.day, short_by: effect.is_short })
+}
+
+// Saves the nights on which `moved` differs from `was`. Only `from` has become free.
+fn save(edit db: State, household_id: Text, was: Plan, moved: Plan, from: Day) {
+  proved require not moved.dinners.has(from)
+  claim every key: (Text, Day) { is_saved_at(old db, db, household_id, was, moved, from, key) }
+
+  db.dinners.remove((household_id, from))
+  for day, planned in moved.dinners {
+    invariant every key: (Text, Day) {
+      if key.0 == household_id and _rest.has(key.1) {
+        identical(db.dinners.row(key), (old db).dinners.row(key))
+      } else {
+        is_saved_at(old db, db, household_id, was, moved, from, key)
+      }
+    }
+
+    if was.dinners.get(day) != planned { db.put_dinner(household_id, day, planned) }
+  }
+}
+
+spec fn is_saved_at(
+  before: State,
+  after: State,
+  id: Text,
+  was: Plan,
+  moved: Plan,
+  from: Day,
+  key: (Text, Day),
+) -> Bool {
+  if key == (id, from) { return after.dinners.row(key) is none }
+  if key.0 == id
+      and moved.dinners.get(key.1) is some(planned)
+      and was.dinners.get(key.1) != planned {
+    return identical(after.saved_dinner(id, key.1), some(planned))
+  }
+
+  identical(after.dinners.row(key), before.dinners.row(key))
+}
+
+// The plan and the store's rule say what a move is separately, and this shows that they agree.
+proof fn a_saved_move_is_whole(
+  before: State,
+  after: State,
+  user_id: Text,
+  id: Text,
+  was: Plan,
+  moved: Plan,
+  asked: Move,
+  today: Day,
+) {
+  spec from = asked.from.day_number()
+  spec to = asked.to.day_number()
+
+  require every day: Day {
+    identical(was.dinners.get(day), before.saved_dinner(id, day))
+  }
+
+  require every key: (Text, Day) { is_saved_at(before, after, id, was, moved, from, key) }
+  require was.dinners.get(from)?.cook_id == user_id and not was.dinners.has(to)
+  require today <= from and today <= to <= today + 365 and is_moved(was, moved, from, to, today)
+
+  claim state.is_whole_move(before, after, user_id, id, from, to, today)
+
+  prove after.dinners.row((id, from)) is none
+  prove identical(after.saved_dinner(id, to), moved.dinners.get(to))
+  prove every day: Day {
+    day < today or state.follows_move(before, after, id, from, to, day)
+  }
 }

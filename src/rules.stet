@@ -95,23 +95,37 @@ pub State is saved_state.Stored {
     kept_apart = tx.keeps_rule("only its own housemates can change a plan", by_housemate)
     proved require kept_apart
 
-    // A move makes no new claim, and changes other cooks' dinners only so that they keep theirs.
-    is_moving = moves_a_dinner(before, after, tx.user_id, tx.now)
-    is_whole = is_moving or dinners.all_changes(before.dinners, ((id, day), _, _) => {
-      not takes_a_dish(before, after, id, day)
-    })
-
-    kept_whole = tx.keeps_rule("a dish only changes nights with its whole dinner", is_whole)
-    proved require kept_whole
-
-    by_cook = is_moving or dinners.all_changes(before.dinners, ((id, day), _, _) => {
+    by_cook = dinners.all_changes(before.dinners, ((id, day), _, _) => {
       may_change(before, tx.user_id, id, before.dinner(id, day), after.dinner(id, day))
         or stands_in_for_cook(before, after, tx.user_id, id, day, tx.now)
         or only_moves_portions(before.dinner(id, day), after.dinner(id, day))
     })
 
-    kept_cooks =
-      tx.keeps_rule("a dinner is its cook's, though the organizer can say who that is", by_cook)
+    are_claims_met = dinners.all_changes(before.dinners, ((id, day), _, _) => {
+      new_claims_are_met(before, after, id, day)
+    })
+
+    are_frozen_claims_met = dinners.all_changes(before.dinners, ((id, day), _, _) => {
+      new_frozen_claims_are_met(before, after, id, day)
+    })
+
+    do_dishes_stay = dinners.all_changes(before.dinners, ((id, day), _, _) => {
+      not takes_a_dish(before, after, id, day)
+    })
+
+    // Only a move is let off those four. It makes no new claim, and changes other cooks' dinners
+    // only so that they keep theirs. Finding one reads the whole plan, so that's done last.
+    is_moving = not (by_cook and are_claims_met and are_frozen_claims_met and do_dishes_stay)
+      and moves_a_dinner(before, after, tx.user_id, tx.now)
+
+    kept_whole =
+      tx.keeps_rule("a dish only changes nights with its whole dinner", do_dishes_stay or is_moving)
+    proved require kept_whole
+
+    kept_cooks = tx.keeps_rule(
+      "a dinner is its cook's, though the organizer can say who that is",
+      by_cook or is_moving,
+    )
     proved require kept_cooks
 
     is_cook_at_home = dinners.all_changes(before.dinners, ((id, day), _, _) => {
@@ -162,23 +176,15 @@ pub State is saved_state.Stored {
     kept_closed = tx.keeps_rule("a new time zone brings back no dinner", is_past_closed)
     proved require kept_closed
 
-    are_claims_met = is_moving or dinners.all_changes(before.dinners, ((id, day), _, _) => {
-      new_claims_are_met(before, after, id, day)
-    })
-
     kept_claims = tx.keeps_rule(
       "a new claim is for portions that are cooked, still good and unclaimed",
-      are_claims_met,
+      are_claims_met or is_moving,
     )
     proved require kept_claims
 
-    are_frozen_claims_met = is_moving or dinners.all_changes(before.dinners, ((id, day), _, _) => {
-      new_frozen_claims_are_met(before, after, id, day)
-    })
-
     kept_frozen_claims = tx.keeps_rule(
       "a new frozen claim is for portions that are frozen, in date and unclaimed",
-      are_frozen_claims_met,
+      are_frozen_claims_met or is_moving,
     )
     proved require kept_frozen_claims
 
