@@ -1,6 +1,6 @@
 # Dinners from Leftovers
 
-A household dinner plan in which one cook's spare portions become another's ingredients. One housemate sets it up and sends the others a link. Each takes some nights, enters a dish, and claims what earlier dishes leave. The week is drawn with arrows between dinners, beside the portions that nobody will eat and the meals that are left short. Edit Monday's dish, and you see what happens to Thursday before you save. Portions that no dinner wants in time can go in the household's freezer, where later dinners can claim them for 90 days.
+A household dinner plan in which one cook's spare portions become another's ingredients. One housemate sets it up and sends the others a link. Each takes some nights, enters a dish, and claims what earlier dishes leave. The week is drawn with arrows between dinners, beside the portions that nobody will eat and the meals that are left short. Edit Monday's dish, and you see what happens to Thursday before you save. Portions that no dinner wants in time can go in the household's freezer, where later dinners can claim them for 90 days. When plans slip, a cook moves their dinner to a free night, and the claims go with it.
 
     stet run --watch    # then open http://127.0.0.1:8081 and create an account
     stet test           # checks the code and runs its tests
@@ -15,13 +15,13 @@ It needs Node 22.15 or later, and no settings. `stet run` prints the sign-up cod
 - The exception is a dinner that was over before the dish was edited, or had portions frozen or put back, which gains nothing from that.
 - Each spare portion goes to exactly one dinner, or is taken out, or is counted as unclaimed in the fridge or in the freezer. In which week the page then calls it waste is only tested.
 - If a dish or a batch hasn't enough, any other dinner only loses a portion of it once every later dinner has lost all of its own.
-- A claim is marked as short, with the true reason, exactly when it isn't met. A dinner is short exactly when one of its claims is.
+- A claim is marked as short, with the true reason, exactly when it isn't met. A dinner is short exactly when one of its claims is. A passed dinner's claim counts as called off if its dish has moved since, and that the page then says it wasn't cooked in time is only tested.
 - Making more, or keeping it for longer, costs no dinner a portion.
 
 **Claiming.** For a night that hasn't passed:
 - A fresh claim may be raised exactly when it would be met in full and cost no other dinner a portion. A frozen one may be raised exactly when its batch is in date and has that many unclaimed, and then every claim on the batch is met. So two cooks can't both claim the last one.
 - No shortage stops a claim from being lowered, unless its dish was called off. That it can always be dropped is only tested.
-- A call that succeeds saves the number that was asked for, of the dish that was shown, and changes nothing else in the plan.
+- A call that succeeds saves the number that was asked for, of the dish that was shown, in place of any claims on that night's called-off dishes. It changes nothing else in the plan.
 
 **The freezer.** For any plan:
 - What can be frozen is the dish's unclaimed portions, from its night to its last keeping day. What can be put back is the batch's unclaimed ones, up to that day. What can be taken out is all that passed dinners didn't eat, up to the use-by date.
@@ -32,22 +32,31 @@ It needs Node 22.15 or later, and no settings. `stet run` prints the sign-up cod
 
 That each call moves the number that was asked for is only tested. So is the warning before taking out, and that nothing is taken if it has changed.
 
+**Moving a dinner.** For any plan, if the call succeeds:
+- The dinner was the caller's, on a night that hadn't passed, and its new night was free and from today to 365 days ahead. So no dinner is replaced.
+- It's on its new night with its cook, its dish and all its claims, and its old night is free.
+- Each coming dinner's claims on that dish, fresh or frozen, are for as many portions on its new night. Their other claims, and everything else in the plan, are as they were.
+- No dinner that has passed is changed, or gains or loses a portion.
+
+That a refused move changes nothing, and that two calls take effect one at a time, is Stet's store's doing, and is tested with races. The warning before a move, its check and the news are only tested.
+
 **What the server allows and sends.**
-- The check on taking, handing over, freeing, cooking or correcting a night passes exactly when NOTES.md says. On a night that has passed, it passes only for a correction: its cook's, or the organizer's if that cook no longer lives there. That each mutation names the right action is only tested.
+- The check on taking, handing over, freeing, cooking, moving or correcting a night passes exactly when NOTES.md says. On a night that has passed, it passes only for a correction: its cook's, or the organizer's if that cook no longer lives there. That each mutation names the right action is only tested.
 - A night only counts as unchanged since it was shown if its dinner is the same, and so are the fresh portions that each later dinner gets from it. That handing over, freeing and calling off check this is only tested.
 - Leaving deletes the household exactly when the call says that the user agreed to that. That the page passes on the warning that it showed is only tested.
-- A week has the saved dinners of the user's own household, for 14 days on either side, and for 97 if they use the freezer. The Freezer page has those that use it for 90 days on either side of today. Neither has another household's.
+- A week has the saved dinners of the user's own household, for 14 days on either side, and for 97 if they use the freezer. The Freezer page has those that use it for 90 days on either side of today. Neither has another household's. That a week also has the far-off dishes that its dinners claim is only tested.
 - A cook's alerts name only their own dinners from today on, and of those in the next 365 days, exactly the short ones. The number in each is only tested.
 
 **For every mutation,** including any that's added later. The store also checks these on every save.
 - Nobody gets into a household but by setting it up, or by saving the code of its current link.
 - Only a household's own housemates can change its plan, its freezer or its news, and a night only goes to one of them.
 - Only its organizer can change its settings, remove someone else from it, or change anyone's role. Only they, or someone who is leaving, can replace its link.
-- Only a night's cook changes its dish or its claims, and only they or the organizer hand it over or free it. The exceptions are that any housemate may move a dish's portions into the freezer or out of it, and that the organizer may edit a passed dish whose cook no longer lives there.
-- A new or raised claim is for portions that are cooked, still good and unclaimed. A frozen one is for portions that are frozen, in date and unclaimed.
+- Only a night's cook changes its dish or its claims, and only they or the organizer hand it over or free it. The exceptions are that claims follow a dish that its cook moves, that any housemate may move a dish's portions into the freezer or out of it, and that the organizer may edit a passed dish whose cook no longer lives there.
+- A new or raised claim is for portions that are cooked, still good and unclaimed. A frozen one is for portions that are frozen, in date and unclaimed. One that a move carries isn't new.
+- A dish only leaves one night for another in a move like the one above.
 - Portions are only frozen from their dish's night to its last keeping day, and only put back up to that day. Neither takes a portion from a dinner.
 - Portions that are taken out stay out, and no batch changes after its use-by date.
-- Until its household is deleted, a dish that has frozen portions isn't called off or replaced, nor its night freed, whoever leaves.
+- Until its household is deleted, a dish that has frozen portions isn't called off, moved or replaced, nor its night freed, whoever leaves.
 - Until its household is deleted, a night that has passed keeps its cook, its claims and exactly the portions that it ate, fresh or frozen. Its dish can be edited, but not called off or replaced. A new time zone can't bring its dinner back.
 - Unless it deletes the household, someone's leaving or removal changes no dish or claim of tonight or an earlier night, and so nothing that those dinners get. That it's the organizer who takes over tonight is only tested.
 - Only a dinner that has passed can be recorded as having done without.
@@ -65,7 +74,7 @@ The store refuses a change that breaks one of these, but they aren't proved.
 
 ## What's only tested
 - All that the page makes of those lists, including the arrows and the totals, and that a preview is the week that saving leaves.
-- That the whole server agrees with a plain model about what's refused, who cooks, whom the news says a leaver or the freezer left short, and every arrow and alert (src/model.tests). In three generated weeks, three cooks claim, edit, freeze, put back, take out, hand over, leave and rejoin, while days pass and the server restarts. Use-by dates are too far off for it, so scenes test those.
+- That the whole server agrees with a plain model about what's refused, who cooks, whom the news says a leaver, a move or the freezer left short, and every arrow and alert (src/model.tests). In three generated weeks, three cooks claim, edit, freeze, put back, take out, move dinners, hand over, leave and rejoin, while days pass and the server restarts. Use-by dates are too far off for it, so scenes test those.
 - That no generated request breaks a rule or panics.
 - That nothing else gives away one household's data to another, even in a refusal, and that visitors and ordinary housemates are refused what isn't theirs. The compiler also limits which functions can open a household's rows, but not whose id they're given.
 - That someone who has left can no longer act. The access test notes that it has no ids for its leavers to try, so scenes in src/housemates.tests and src/freezer.tests send their old calls.
@@ -74,13 +83,14 @@ The store refuses a change that breaks one of these, but they aren't proved.
 - Accounts, and the limits of 20 housemates and 20 changes.
 
 ## Reading the code
-- share/ is used by both sides. Start with pot.stet, which shares out one dish, and plan.stet. batches.stet does the same for the freezer. fair_shares.stet and frozen_shares.stet say what they're proved to work out.
-- src/ is the server. state.stet has what's saved, rules.stet and freezer_rules.stet what every change has to keep, and access.stet who may do what. The other files export what the page calls.
+- share/ is used by both sides. Start with pot.stet, which shares out one dish, and plan.stet. batches.stet does the same for the freezer, and moves.stet moves a dinner. fair_shares.stet and frozen_shares.stet say what they're proved to work out.
+- src/ is the server. state.stet has what's saved, rules.stet, freezer_rules.stet and move_rules.stet what every change has to keep, and access.stet who may do what. The other files export what the page calls.
 - site/ is the page. week_screen.stet is its main screen, and diagram.stet lays out the arrows.
 
 The page uses Stet's look, icons, avatars, dialogs, menus, toasts, drafts, relative times and combobox, and data_table for the freezer. It leaves these parts:
 - data_table and sortable in the week, since that's a drawing whose rows stay in the calendar's order.
 - tooltips, since a phone couldn't hover over an arrow, and a night's sheet says the same in words.
+- menus for picking a night to move to, since a grid of buttons and the browser's own date field suit a phone better.
 - The combobox in the household's settings, where it would need the time zone to be optional. That one is a plain select.
 
 ## Putting it online
