@@ -1,7 +1,7 @@
 import tasks
 import test_tabs { BrowserTab, css }
 import server/scenarios { TestClient, kill, start, wait }
-import ./claims { use }
+import ./claims { seen_offer, use }
 import ./dishes { cook, dish_on, resize }
 import ./freezer { freeze_some, latest_news, put_some_back, short_by }
 import ./frozen_claims { may_day, plan_roast, thaw, thawed }
@@ -181,6 +181,24 @@ test "when two people go for the same night at once, exactly one gets it" {
       }
 
       expect short_by(ann, [tuesday, wednesday, thursday, friday]) == [0, 0, 0, 0]
+    })
+  })
+}
+
+test "a claim that races with its dish's move either follows it or is refused" {
+  play(() => {
+    simulate(only: [], () => {
+      (ann, bo, cy) = soup_week()
+      rivals = [
+        bo.new_call(Server.moves.move(harmless(bo, wednesday, thursday))),
+        cy.new_call(Server.claims.set(seen_offer(cy, wednesday, friday), 2)),
+      ]
+
+      replies = tasks.map_index(2, i => rivals[i].send())
+      expect replies[0].status() == 200
+      expect replies[1].status() == 200 or replies[1].contains("changed_elsewhere")
+      tacos = if replies[1].status() == 200 { "2 of 2 Tacos" } else { "1 of 1 Tacos" }
+      expect gets(ann, friday) == ["3 of 3 Roast", tacos]
     })
   })
 }
