@@ -9,19 +9,26 @@ A household dinner plan in which one cook's spare portions become another's ingr
 It needs Node 22.15 or later, and no settings. `stet run` prints the sign-up code that it would mail you. NOTES.md has the rules, and the questions that the brief left open.
 
 ## What's proved
+Three limits apply to all of this:
+- Where a rule says that something can be done, what's proved is that it passes the server's check. That the server then accepts a fair request, or saves a dish as it was typed, is only tested.
+- A move can put a dinner any distance from a dish that it claims. The server has to find that dish to lower the claim, or to say why it's short. That it does is only tested.
+- The proofs take Stet's store on trust, and don't cover the machine's clock being set back. Which day it is in a time zone is only tested.
+
 **Sharing out portions.** For any plan, in the lists that the page and the alerts are made from:
-- A dinner's list has each of its claims once. A dish's list has each claim from the seven nights after it once, and a batch's from the 90.
+- A dinner's list has each of its claims once. A dish's list has each claim on its night from the next seven nights once, and a batch's from the next 90. That includes claims on an earlier dish that was called off there, which get nothing.
 - A dinner gets what it claims, out of what earlier dinners leave. That's only from the dish that it claimed, after that's cooked. Fresh portions are within their keeping days, and frozen ones within 90 days.
-- The exception is a dinner that was over before the dish was edited, or had portions frozen or put back, which gains nothing from that.
+- A dinner that has passed gains nothing when a dish is later edited, or has portions frozen or put back.
 - Each spare portion goes to exactly one dinner, or is taken out, or is counted as unclaimed in the fridge or in the freezer. In which week the page then calls it waste is only tested.
-- If a dish or a batch hasn't enough, any other dinner only loses a portion of it once every later dinner has lost all of its own.
-- A claim is marked as short, with the true reason, exactly when it isn't met. A dinner is short exactly when one of its claims is. A passed dinner's claim counts as called off if its dish has moved since, and that the page then says it wasn't cooked in time is only tested.
+- If a dish or a batch hasn't enough, the latest dinner loses its portions first.
+- A claim is marked as short exactly when it isn't met, and a dinner exactly when one of its claims is.
+- The reason for a shortage is the true one, unless the dish has moved since that dinner passed. The page then says that it wasn't cooked in time, which is only tested.
 - Making more, or keeping it for longer, costs no dinner a portion.
 
 **Claiming.** For a night that hasn't passed:
-- A fresh claim may be raised exactly when it would be met in full and cost no other dinner a portion. A frozen one may be raised exactly when its batch is in date and has that many unclaimed, and then every claim on the batch is met. So two cooks can't both claim the last one.
+- A fresh claim may be raised exactly when it would be met in full and cost no other dinner a portion. A frozen one may be raised exactly when its batch is in date and has that many unclaimed, and then every claim on the batch is met. So two cooks can't both claim the last one, though a move can take it from the cook who did.
 - No shortage stops a claim from being lowered, unless its dish was called off. That it can always be dropped is only tested.
-- A call that succeeds saves the number that was asked for, of the dish that was shown, in place of any claims on that night's called-off dishes. It changes nothing else in the plan.
+- A claim that's accepted is saved for the number that was asked for, of the dish that was shown. It changes no other dinner, and no claim on another night's dish. That it ends the dinner's shortage of any dish that was called off on the same night is only tested.
+- It's saved on the night that was shown, even if its cook has since moved another dinner there (REVIEWS.md, bug 1).
 
 **The freezer.** For any plan:
 - What can be frozen is the dish's unclaimed portions, from its night to its last keeping day. What can be put back is the batch's unclaimed ones, up to that day. What can be taken out is all that passed dinners didn't eat, up to the use-by date.
@@ -35,16 +42,18 @@ That each call moves the number that was asked for is only tested. So is the war
 **Moving a dinner.** For any plan, if the call succeeds:
 - The dinner was the caller's, on a night that hadn't passed, and its new night was free and from today to 365 days ahead. So no dinner is replaced.
 - It's on its new night with its cook, its dish and all its claims, and its old night is free.
-- Each coming dinner's claims on that dish, fresh or frozen, are for as many portions on its new night. Their other claims, and everything else in the plan, are as they were.
+- Coming dinners keep their claims on that dish, fresh or frozen, for as many portions. Nothing else that's saved in the plan changes.
 - No dinner that has passed is changed, or gains or loses a portion.
 
-That a refused move changes nothing, and that two calls take effect one at a time, is Stet's store's doing, and is tested with races. The warning before a move, its check and the news are only tested.
+That a refused move changes nothing, and that two calls take effect one at a time, is Stet's store's doing, and is tested with races.
+
+A move can still leave a coming dinner short. The warning of that is only tested, as are the news and that nothing moves if the warning has changed. Both warning and news go by each dinner's total, so they leave out a dinner that loses one portion and gains another.
 
 **What the server allows and sends.**
 - The check on taking, handing over, freeing, cooking, moving or correcting a night passes exactly when NOTES.md says. On a night that has passed, it passes only for a correction: its cook's, or the organizer's if that cook no longer lives there. That each mutation names the right action is only tested.
 - A night only counts as unchanged since it was shown if its dinner is the same, and so are the fresh portions that each later dinner gets from it. That handing over, freeing and calling off check this is only tested.
 - Leaving deletes the household exactly when the call says that the user agreed to that. That the page passes on the warning that it showed is only tested.
-- A week has the saved dinners of the user's own household, for 14 days on either side, and for 97 if they use the freezer. The Freezer page has those that use it for 90 days on either side of today. Neither has another household's. That a week also has the far-off dishes that its dinners claim is only tested.
+- A week has the saved dinners of the user's own household, for 14 days on either side, and for 97 if they use the freezer. The Freezer page has those that use it for 90 days on either side of today. Neither has another household's.
 - A cook's alerts name only their own dinners from today on, and of those in the next 365 days, exactly the short ones. The number in each is only tested.
 
 **For every mutation,** including any that's added later. The store also checks these on every save.
@@ -52,19 +61,17 @@ That a refused move changes nothing, and that two calls take effect one at a tim
 - Only a household's own housemates can change its plan, its freezer or its news, and a night only goes to one of them.
 - Only its organizer can change its settings, remove someone else from it, or change anyone's role. Only they, or someone who is leaving, can replace its link.
 - Only a night's cook changes its dish or its claims, and only they or the organizer hand it over or free it. The exceptions are that claims follow a dish that its cook moves, that any housemate may move a dish's portions into the freezer or out of it, and that the organizer may edit a passed dish whose cook no longer lives there.
-- A new or raised claim is for portions that are cooked, still good and unclaimed. A frozen one is for portions that are frozen, in date and unclaimed. One that a move carries isn't new.
+- A new or raised claim is for portions that are cooked, still good and unclaimed. A frozen one is for portions that are frozen, in date and unclaimed. This doesn't cover the claims that a move carries.
 - A dish only leaves one night for another in a move like the one above.
 - Portions are only frozen from their dish's night to its last keeping day, and only put back up to that day. Neither takes a portion from a dinner.
 - Portions that are taken out stay out, and no batch changes after its use-by date.
 - Until its household is deleted, a dish that has frozen portions isn't called off, moved or replaced, nor its night freed, whoever leaves.
 - Until its household is deleted, a night that has passed keeps its cook, its claims and exactly the portions that it ate, fresh or frozen. Its dish can be edited, but not called off or replaced. A new time zone can't bring its dinner back.
 - Unless it deletes the household, someone's leaving or removal changes no dish or claim of tonight or an earlier night, and so nothing that those dinners get. That it's the organizer who takes over tonight is only tested.
-- Only a dinner that has passed can be recorded as having done without.
+- A short dinner keeps its turn for any portions that turn up, until it has passed.
 - Nobody can set someone else's name.
 - Someone who has left can't change the name that's on their old nights. That the week is sent that name is only tested.
 - Nobody joins a household under a housemate's name, or changes theirs to one. Names are compared by Stet's `unicode.name_key`, and that it ignores capitals and outer spaces is only tested.
-
-A server that refused everything would keep those too, and that it accepts a fair request, or saves a dish as it was typed, is only tested. The proofs take Stet's store on trust. They share `Household.today` with the code, so which day it is in a time zone is only tested, and they don't cover the machine's clock being set back.
 
 ## What's checked on every save
 The store refuses a change that breaks one of these, but they aren't proved.
