@@ -13,14 +13,32 @@ import server/http
 import server/private_rows
 import server/saved_state
 import ./access
+import ./freezer
+import ./households
+import ./housemates
+import ./invitations
+import ./news
 import ./routes
 import ./state { database }
+import ./weeks
 
 // Only a housemate, or a rule, can look inside a household's rows. A link shows only its name.
 claim never uses private_rows.read_as except [
   access.housemate,
   access.invitation,
   state.State.rules,
+]
+
+// A query may show whichever household the user lives in now. A change has to name the one that was
+// on their screen, since they may have moved.
+claim never uses access.housemate except [
+  freezer.contents,
+  households.mine,
+  housemates.list,
+  invitations.code,
+  news.latest,
+  weeks.around,
+  weeks.my_short_dinners,
 ]
 
 fn main() {
