@@ -16,6 +16,7 @@ Who may see and do what:
 - A household's organizer always lives in it.
 - No joining or renaming gives two housemates the same name, ignoring capitals and spaces at either end.
 - A household is only deleted by someone who was warned that it would be.
+- Nothing that's pressed on one household's screen changes another, even one with the same name. If the person no longer lives there, it changes nothing and tells them why. A question belongs to the household that it was opened in.
 
 Portions:
 - Two people can't both get the last spare portion, by claiming or by freezing. Neither a new claim, freezing nor putting back ever takes a portion from a dinner.
@@ -34,6 +35,8 @@ Moving:
 
 ## Other rules
 - A person lives in one household at a time, and a household has up to 20 people.
+- If a page learns that its person has moved, "Leave this household?" stays open, to be refused. Any other question whose button has gone is closed, with a notice. "Your account" is no household's screen.
+- What's typed for one household isn't offered to the next.
 - Names that only look alike are different, such as "Bo K" with two spaces in it, or with an invisible character.
 - Someone whose name is taken is asked for another on the invitation's page, and joins under that. It becomes their account's name.
 - Anyone can change their own name under "Your account". That makes no news, and old news keeps its words.

@@ -27,10 +27,24 @@ pub fn housemate(db: State, user_id: Str) -> Housemate {
   Housemate { id: user_id, is_organizer: home.is_organizer, reader }
 }
 
-pub fn organizer(db: State, user_id: Str) -> Housemate {
-  claim succeeds == (db.homes.row(user_id)?.is_organizer == true)
+// For a press on the screen of `household_id`, which the user may have left since it was drawn.
+pub fn acting_in(db: State, user_id: Str, household_id: Str) -> Housemate {
+  claim succeeds == db.lives_in(user_id, household_id)
+  claim if succeeds {
+    result.id == user_id and result.household_id() == household_id
+  }
 
-  me = housemate(db, user_id)
+  if not db.lives_in(user_id, household_id) {
+    fail calls.forbidden("You no longer live in that household, so nothing was changed.")
+  }
+
+  housemate(db, user_id)
+}
+
+pub fn organizer(db: State, user_id: Str, household_id: Str) -> Housemate {
+  claim succeeds == db.organizes(user_id, household_id)
+
+  me = acting_in(db, user_id, household_id)
   if not me.is_organizer {
     fail calls.forbidden("Only the household's organizer can do that.")
   }

@@ -9,7 +9,7 @@ import ./claims { use }
 import ./dishes { cook, dish_on, resize }
 import ./freezer { freeze_some, put_some_back, take_some }
 import ./frozen_claims { thaw }
-import ./households { founder }
+import ./households { founder, home_of }
 import ./housemates { id_of }
 import ./invitations { moved_in }
 import ./main { play }
@@ -34,14 +34,14 @@ test "each route keeps households apart" with scenarios {
 const for_visitors = paths(["session", "sign_out", "account/join", "account/sign_in", "reset/*"])
 
 const for_newcomers = paths([
-  "account/*", "households/mine", "households/set_up", "households/zones", "invitations/accept",
-  "invitations/household_name", "invitations/needs_another_name",
+  "account/*", "households/mine", "households/set_up", "households/zones", "housemates/list",
+  "invitations/accept", "invitations/household_name", "invitations/needs_another_name",
   "weeks/around", "weeks/my_short_dinners",
 ])
 
 const for_housemates = paths([
   "claims/set", "dishes/add", "dishes/call_off", "dishes/change", "freezer/*", "frozen_claims/set",
-  "housemates/leave", "housemates/list", "moves/*", "news/latest", "nights/assign", "nights/free",
+  "housemates/leave", "moves/*", "news/latest", "nights/assign", "nights/free",
   "nights/volunteer",
 ])
 
@@ -52,7 +52,6 @@ fn set_up_household(name: Str) -> Customer {
   signed_out = joined("old-{name}")
   expect signed_out.post("/_calls/sign_out", "").status() == 204
   host = founder(name)
-  moved_in(host, "guest-{name}").send(Server.housemates.leave())
   (leaver, evicted) = (moved_in(host, "left-{name}"), moved_in(host, "evicted-{name}"))
   _ = host.send(Server.invitations.household_name(host.send(Server.invitations.code())))
   plan_some_dinners(host, DishName.of("{name} pie") else panic("that name is too long"))
@@ -61,6 +60,10 @@ fn set_up_household(name: Str) -> Customer {
     cook(lodger, date, "Toast")
     use(lodger, thursday, date, 1)
   }
+
+  // The access test copies this call, since it can't make one up that works.
+  mate.send(Server.housemates.leave(home_of(host)))
+  mate.send(Server.invitations.accept(host.send(Server.invitations.code())))
 
   changed = mate.post_call(Server.account.change_password("a-password", "a-password"))
   Customer {
@@ -73,8 +76,8 @@ fn set_up_household(name: Str) -> Customer {
       ),
     ],
     leavers: [
-      (copy leaver, leaver.new_call(Server.housemates.leave())),
-      (copy evicted, host.new_call(Server.housemates.remove(id_of(evicted)))),
+      (copy leaver, leaver.new_call(Server.housemates.leave(home_of(leaver)))),
+      (copy evicted, host.new_call(Server.housemates.remove(home_of(host), id_of(evicted)))),
     ],
   }
 }
@@ -87,7 +90,9 @@ fn plan_some_dinners(host: TestClient, dish_name: DishName) {
   for date in [wednesday, thursday] { cook(host, date, dish_name, spare: 6) }
   resize(host, wednesday, 6)
   cook(host, tuesday, dish_name, spare: 6)
-  for _ in 0..2 { host.send(Server.dishes.call_off(seen_night(host, tuesday))) }
+  for _ in 0..2 {
+    host.send(Server.dishes.call_off(home_of(host), seen_night(host, tuesday)))
+  }
 
   for _ in 0..2 { use(host, monday, thursday, 2) }
   for portions in [11, 1] { freeze_some(host, monday, portions) }
@@ -95,8 +100,8 @@ fn plan_some_dinners(host: TestClient, dish_name: DishName) {
   take_some(host, monday, 1)
   for _ in 0..2 { thaw(host, monday, wednesday, 1) }
 
-  host.send(Server.nights.assign(seen_night(host, friday), id_of(host)))
-  host.send(Server.nights.free(seen_night(host, friday)))
+  host.send(Server.nights.assign(home_of(host), seen_night(host, friday), id_of(host)))
+  host.send(Server.nights.free(home_of(host), seen_night(host, friday)))
 
   cook(host, march(10), dish_name)
   move_dinner(host, march(10), march(11))
@@ -125,14 +130,16 @@ fn snoop(outsider: TestClient) {
   take_some(outsider, monday, 1)
   for _ in 0..2 { thaw(outsider, monday, tuesday, 1) }
   for _ in 0..2 {
-    outsider.send(Server.dishes.call_off(seen_night(outsider, tuesday)))
+    outsider.send(Server.dishes.call_off(home_of(outsider), seen_night(outsider, tuesday)))
   }
 
   move_dinner(outsider, tuesday, friday)
   move_dinner(outsider, friday, tuesday)
-  outsider.send(Server.nights.assign(seen_night(outsider, monday), id_of(outsider)))
-  outsider.send(Server.nights.volunteer(wednesday))
-  outsider.send(Server.nights.free(seen_night(outsider, wednesday)))
+  outsider.send(
+    Server.nights.assign(home_of(outsider), seen_night(outsider, monday), id_of(outsider))
+  )
+  outsider.send(Server.nights.volunteer(home_of(outsider), wednesday))
+  outsider.send(Server.nights.free(home_of(outsider), seen_night(outsider, wednesday)))
 }
 
 fn reset_a_password() {
@@ -164,14 +171,17 @@ test "neither a stranger nor a former housemate can tell what's for dinner" with
   two_worlds.run(play, worlds => {
     ann = founder("Ann")
     (bo, mal) = (moved_in(ann, "Bo"), founder("Mal"))
-    bo.send(Server.housemates.leave())
+    bo.send(Server.housemates.leave(home_of(bo)))
     bo.send(Server.households.set_up("Bo's flat"))
-    ann.send(Server.nights.volunteer(monday))
+    ann.send(Server.nights.volunteer(home_of(ann), monday))
     _ = worlds.secretly_either(
       owner: ann,
       outsiders: [bo, mal, anonymous()],
-      () => ann.post_call(Server.dishes.add(monday, Details { name: "Roast", spare: 4 })),
-      () => ann.post_call(Server.dishes.add(monday, Details { name: "Toast" })),
+      () => ann.post_call(Server.dishes.add(home_of(ann), monday, Details {
+        name: "Roast",
+        spare: 4,
+      })),
+      () => ann.post_call(Server.dishes.add(home_of(ann), monday, Details { name: "Toast" })),
     )
 
     for outsider in [bo, mal] { snoop(outsider) }
@@ -189,8 +199,14 @@ test "a stranger can't tell that a dinner is short" with scenarios {
     _ = worlds.secretly_either(
       owner: ann,
       outsiders: [mal, anonymous()],
-      () => ann.post_call(Server.dishes.change(monday, Edit.of(was, Details { ..was, spare: 1 }))),
-      () => ann.post_call(Server.dishes.change(monday, Edit.of(was, Details { ..was, spare: 5 }))),
+      () => ann.post_call(Server.dishes.change(home_of(ann), monday, Edit.of(was, Details {
+        ..was,
+        spare: 1,
+      }))),
+      () => ann.post_call(Server.dishes.change(home_of(ann), monday, Edit.of(was, Details {
+        ..was,
+        spare: 5,
+      }))),
     )
 
     snoop(mal)
@@ -203,7 +219,7 @@ test "neither a stranger nor a former housemate can tell what's in the freezer" 
   two_worlds.run(play, worlds => {
     ann = founder("Ann")
     (bo, mal) = (moved_in(ann, "Bo"), founder("Mal"))
-    bo.send(Server.housemates.leave())
+    bo.send(Server.housemates.leave(home_of(bo)))
 
     // Otherwise two_worlds would hand Bo the new link, and he'd rightly be let back in.
     bo.send(Server.households.set_up("Bo's flat"))
@@ -212,8 +228,8 @@ test "neither a stranger nor a former housemate can tell what's in the freezer" 
     _ = worlds.secretly_either(
       owner: ann,
       outsiders: [bo, mal, anonymous()],
-      () => ann.post_call(Server.freezer.freeze(monday, dish_id, 1)),
-      () => ann.post_call(Server.freezer.freeze(monday, dish_id, 4)),
+      () => ann.post_call(Server.freezer.freeze(home_of(ann), monday, dish_id, 1)),
+      () => ann.post_call(Server.freezer.freeze(home_of(ann), monday, dish_id, 4)),
     )
 
     for outsider in [bo, mal] { snoop(outsider) }

@@ -11,11 +11,16 @@ import ./news
 import ./state { State }
 
 // Sets how many portions a dinner claims from one night. With 0, it drops the claim.
-export mutation set(edit db: State, edit tx: Tx, seen: Seen<Offer>, portions: Portions) {
+export mutation set(
+  edit db: State,
+  edit tx: Tx,
+  household_id: Text,
+  seen: Seen<Offer>,
+  portions: Portions,
+) {
   // It saves just what was asked for, on the nights that were named, and changes no other claim.
   claim if succeeds {
-    (old db).homes.row(tx.user_id) is some(home)
-      and sets_one_claim(old db, db, home.household_id, seen.value, portions)
+    sets_one_claim(old db, db, household_id, seen.value, portions)
   }
 
   // The store's rule needs to know this.
@@ -25,7 +30,7 @@ export mutation set(edit db: State, edit tx: Tx, seen: Seen<Offer>, portions: Po
     }
   }
 
-  me = access.housemate(db, tx.user_id)
+  me = access.acting_in(db, tx.user_id, household_id)
   (from, to) = (seen.value.from.day_number(), seen.value.to.day_number())
   plan = access.with_sources(db, me, access.plan_for(db, me, :cook, to, tx.now), to, to)
   seen.check_unchanged(Offer(plan, from, to))

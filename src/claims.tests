@@ -3,7 +3,7 @@ import test_tabs { css }
 import time
 import server/scenarios { TestClient, becomes_true, kill, start, wait }
 import ./dishes { cook, dish_on, resize }
-import ./households { founder }
+import ./households { founder, home_of }
 import ./housemates { id_of }
 import ./invitations { moved_in, three_housemates }
 import ./main { play }
@@ -17,7 +17,7 @@ pub fn seen_offer(client: TestClient, from: time.Date, to: time.Date) -> Seen<Of
 }
 
 pub fn use(client: TestClient, from: time.Date, to: time.Date, portions: Portions) {
-  client.send(Server.claims.set(seen_offer(client, from, to), portions))
+  client.send(Server.claims.set(home_of(client), seen_offer(client, from, to), portions))
 }
 
 // Ann's roast on Monday leaves 6 portions, for 3 days. Cy claims 3 for Thursday's soup, and then Bo
@@ -54,7 +54,7 @@ test "four cooks race for the last portion, and exactly one gets it" {
       dates = [tuesday, wednesday, thursday, friday]
       cooks = ["Bo", "Cy", "Di", "Ed"].map(name => moved_in(ann, name))
       for i, date in dates { cook(cooks[i], date, "Hash") }
-      claims = dates.map(date => Server.claims.set(seen_offer(ann, monday, date), 1))
+      claims = dates.map(date => Server.claims.set(home_of(ann), seen_offer(ann, monday, date), 1))
 
       replies = tasks.map_index(4, i => cooks[i].post_call(claims[i]))
       expect replies.count(reply => reply.status() == 200) == 1
@@ -70,11 +70,11 @@ test "a claim races with its dish being cut, and is either refused or marked as 
       ann = founder("Ann")
       bo = moved_in(ann, "Bo")
       cook(ann, monday, "Roast", spare: 2)
-      bo.send(Server.nights.volunteer(tuesday))
+      bo.send(Server.nights.volunteer(home_of(bo), tuesday))
       was = dish_on(ann, monday).details
       rivals = [
-        bo.new_call(Server.claims.set(seen_offer(bo, monday, tuesday), 2)),
-        ann.new_call(Server.dishes.change(monday, calls.Edit.of(was, dinner.Details {
+        bo.new_call(Server.claims.set(home_of(bo), seen_offer(bo, monday, tuesday), 2)),
+        ann.new_call(Server.dishes.change(home_of(ann), monday, calls.Edit.of(was, dinner.Details {
           ..was,
           spare: 1,
         }))),
@@ -100,7 +100,7 @@ test "an earlier dinner can't claim what a later one already has, until that's g
     if each(true, false) {
       use(cy, monday, thursday, 0)
     } else {
-      cy.send(Server.nights.free(seen_night(cy, thursday)))
+      cy.send(Server.nights.free(home_of(cy), seen_night(cy, thursday)))
     }
 
     use(bo, monday, tuesday, 6)
@@ -160,7 +160,7 @@ test "a short claim can be lowered or dropped, but not raised" {
 test "a claim on a dish that's called off can only be dropped" {
   play(() => {
     (ann, _, cy) = roast_week()
-    ann.send(Server.dishes.call_off(seen_night(ann, monday)))
+    ann.send(Server.dishes.call_off(home_of(ann), seen_night(ann, monday)))
     expect use(cy, monday, thursday, 1) fails e
       and e.message == "Nothing is being cooked that night."
     use(cy, monday, thursday, 0)
@@ -172,7 +172,7 @@ test "a night that's handed over keeps its dish and its claims" {
   play(() => {
     (_, bo, cy) = roast_week()
     was = week_of(bo).plan.dinners[tuesday.day_number()]
-    bo.send(Server.nights.assign(seen_night(bo, tuesday), id_of(cy)))
+    bo.send(Server.nights.assign(home_of(bo), seen_night(bo, tuesday), id_of(cy)))
     expect week_of(bo).plan.dinners[tuesday.day_number()]
       == dinner.Dinner { ..was, cook_id: id_of(cy) }
   })
@@ -230,12 +230,14 @@ test "a dish isn't called off, or claimed, from a screen that's out of date" {
     (ann, bo, cy) = roast_week()
     (before_claim, of_roast) = (seen_night(ann, monday), seen_offer(cy, monday, thursday))
     use(bo, monday, tuesday, 3)
-    expect ann.send(Server.dishes.call_off(before_claim)) fails e and e.code == "changed_elsewhere"
+    expect ann.send(Server.dishes.call_off(home_of(ann), before_claim)) fails e
+      and e.code == "changed_elsewhere"
 
-    ann.send(Server.nights.free(seen_night(ann, monday)))
+    ann.send(Server.nights.free(home_of(ann), seen_night(ann, monday)))
     cook(ann, monday, "Roast", spare: 9)
     expect shortages(ann) == (3, 3)
-    expect cy.send(Server.claims.set(of_roast, 4)) fails e and e.code == "changed_elsewhere"
+    expect cy.send(Server.claims.set(home_of(cy), of_roast, 4)) fails e
+      and e.code == "changed_elsewhere"
     use(cy, monday, thursday, 4)
     expect shortages(ann) == (3, 0)
   })
@@ -265,7 +267,7 @@ test "a cook who agreed to leave Tuesday short doesn't leave Thursday short inst
 test "the organizer doesn't free a night whose cook has just claimed more for it" {
   play(() => {
     (ann, bo, _) = roast_week()
-    freeing = Server.nights.free(seen_night(ann, tuesday))
+    freeing = Server.nights.free(home_of(ann), seen_night(ann, tuesday))
     use(bo, monday, tuesday, 3)
     expect ann.send(freeing) fails e and e.code == "changed_elsewhere"
   })
@@ -276,7 +278,7 @@ test "a claim outlasts a restart, and sending it again doesn't undo a later one"
     (ann, bo, _) = roast_week()
     (same_call, claiming) = (
       bo.with_header("idempotency-key", "k1"),
-      Server.claims.set(seen_offer(bo, monday, tuesday), 3),
+      Server.claims.set(home_of(ann), seen_offer(bo, monday, tuesday), 3),
     )
     same_call.send(claiming)
     use(bo, monday, tuesday, 2)
@@ -293,7 +295,7 @@ test "a cook is offered what's free and still good, and claims some" with test_t
   play(() => {
     (ann, bo, _) = roast_week()
     resize(bo, tuesday, 2)
-    for date in [wednesday, friday] { ann.send(Server.nights.volunteer(date)) }
+    for date in [wednesday, friday] { ann.send(Server.nights.volunteer(home_of(ann), date)) }
     expect ann.open_tab("/?night=2027-03-05").texts(css(".source h4")) == ["Tacos"]
 
     tab = ann.open_tab("/?night=2027-03-03")
@@ -342,7 +344,7 @@ test "a short dinner says why, and only its cook is offered a way to make do" wi
     wait(5s)
     expect tab.texts(css(".outcome"))
       == ["1 portion short: Monday's Roast only keeps until Wednesday."]
-    ann.send(Server.dishes.call_off(seen_night(ann, monday)))
+    ann.send(Server.dishes.call_off(home_of(ann), seen_night(ann, monday)))
     wait(5s)
     expect tab.texts(css(".outcome")) == ["1 portion short: Monday's Roast was called off."]
     tab.click("Do without")

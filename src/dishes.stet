@@ -10,8 +10,14 @@ import ./access { Housemate }
 import ./news
 import ./state { State }
 
-export mutation add(edit db: State, edit tx: Tx, date: time.Date, details: Details) {
-  (me, day) = (access.housemate(db, tx.user_id), date.day_number())
+export mutation add(
+  edit db: State,
+  edit tx: Tx,
+  household_id: Text,
+  date: time.Date,
+  details: Details,
+) {
+  (me, day) = (access.acting_in(db, tx.user_id, household_id), date.day_number())
   plan = access.plan_for(db, me, :cook, day, tx.now)
   if plan.dish(day) is some(dish) {
     fail calls.invalid("You're already cooking {dish.details.name} that night.")
@@ -29,10 +35,11 @@ export mutation add(edit db: State, edit tx: Tx, date: time.Date, details: Detai
 export mutation change(
   edit db: State,
   edit tx: Tx,
+  household_id: Text,
   date: time.Date,
   typed: Edit<Details>,
 ) -> Details {
-  (me, day) = (access.housemate(db, tx.user_id), date.day_number())
+  (me, day) = (access.acting_in(db, tx.user_id, household_id), date.day_number())
   plan = access.plan_for(db, me, :correct, day, tx.now)
   dish = plan.dish(day) else fail calls.invalid("That dish has been called off.")
   details = typed.over(dish.details)
@@ -51,8 +58,8 @@ export mutation change(
 }
 
 // allow(mass-assignment): the dinner in `seen` is only compared with the saved one.
-export mutation call_off(edit db: State, edit tx: Tx, seen: Seen<Night>) {
-  (me, day) = (access.housemate(db, tx.user_id), seen.value.date.day_number())
+export mutation call_off(edit db: State, edit tx: Tx, household_id: Text, seen: Seen<Night>) {
+  (me, day) = (access.acting_in(db, tx.user_id, household_id), seen.value.date.day_number())
   plan = access.plan_for(db, me, :cook, day, tx.now)
   if plan.removal_refusal(day) is some(reason) { fail calls.invalid(reason) }
   seen.check_unchanged(Night(plan, day))

@@ -3,7 +3,7 @@ import server/scenarios { TestClient, becomes_true, wait }
 import ../share/dinner { DishName }
 import ../share/pot { KeepingDays, Portions }
 import ./claims { roast_week, taco_week }
-import ./households { founder }
+import ./households { founder, home_of }
 import ./housemates
 import ./invitations { three_housemates }
 import ./main { play }
@@ -20,8 +20,8 @@ pub fn cook(
   spare: Portions = 0,
   keeps: KeepingDays = 3,
 ) {
-  client.send(Server.nights.volunteer(date))
-  client.send(Server.dishes.add(date, Details { name, spare, keeps }))
+  client.send(Server.nights.volunteer(home_of(client), date))
+  client.send(Server.dishes.add(home_of(client), date, Details { name, spare, keeps }))
 }
 
 pub fn dish_on(client: TestClient, date: time.Date) -> Dish {
@@ -30,7 +30,11 @@ pub fn dish_on(client: TestClient, date: time.Date) -> Dish {
 
 pub fn resize(client: TestClient, date: time.Date, spare: Portions, keeps: KeepingDays = 3) {
   was = dish_on(client, date).details
-  _ = client.send(Server.dishes.change(date, Edit.of(was, Details { ..was, spare, keeps })))
+  _ = client.send(Server.dishes.change(home_of(client), date, Edit.of(was, Details {
+    ..was,
+    spare,
+    keeps,
+  })))
 }
 
 test "nobody but its cook can change a dish, not even the organizer" {
@@ -39,9 +43,9 @@ test "nobody but its cook can change a dish, not even the organizer" {
     cook(bo, monday, "Roast", spare: 4)
     for other in [ann, cy] {
       expect resize(other, monday, 1) fails e and e.kind is :forbidden
-      expect other.send(Server.dishes.add(monday, Details { name: "Fish" })) fails e
+      expect other.send(Server.dishes.add(home_of(other), monday, Details { name: "Fish" })) fails e
         and e.kind is :forbidden
-      expect other.send(Server.dishes.call_off(seen_night(other, monday))) fails e
+      expect other.send(Server.dishes.call_off(home_of(other), seen_night(other, monday))) fails e
         and e.kind is :forbidden
     }
 
@@ -56,11 +60,12 @@ test "a screen that's out of date can't overwrite a dish" {
     cook(ann, monday, "Roast", spare: 4)
     stale = Edit.of(dish_on(ann, monday).details, Details { name: "Fish" })
     resize(ann, monday, 2)
-    expect ann.send(Server.dishes.change(monday, stale)) fails e and e.code == "changed_elsewhere"
-    expect ann.send(Server.dishes.add(monday, Details { name: "Fish" })) fails e
+    expect ann.send(Server.dishes.change(home_of(ann), monday, stale)) fails e
+      and e.code == "changed_elsewhere"
+    expect ann.send(Server.dishes.add(home_of(ann), monday, Details { name: "Fish" })) fails e
       and e.message == "You're already cooking Roast that night."
-    ann.send(Server.dishes.call_off(seen_night(ann, monday)))
-    expect ann.send(Server.dishes.change(monday, stale)) fails e
+    ann.send(Server.dishes.call_off(home_of(ann), seen_night(ann, monday)))
+    expect ann.send(Server.dishes.change(home_of(ann), monday, stale)) fails e
       and e.message == "That dish has been called off."
   })
 }
@@ -71,7 +76,7 @@ test "the morning after, a dish can be corrected but not called off" {
     cook(ann, monday, "Roast", spare: 4)
     wait(24h)
     resize(ann, monday, 1)
-    expect ann.send(Server.dishes.call_off(seen_night(ann, monday))) fails e
+    expect ann.send(Server.dishes.call_off(home_of(ann), seen_night(ann, monday))) fails e
       and e.message == "That night has passed."
     expect dish_on(ann, monday).details.spare == 1
   })
@@ -134,7 +139,7 @@ test "a preview ends when it's undone, or when its sheet is closed" with test_ta
 test "what's typed about a dish is still there when its sheet is opened again" with test_tabs {
   play(() => {
     ann = roast_week().0
-    ann.send(Server.nights.volunteer(wednesday))
+    ann.send(Server.nights.volunteer(home_of(ann), wednesday))
     (tab, date) = (ann.open_tab("/"), each(monday, wednesday))
     open_night(tab, date)
     tab.type("Dish", "Satay")
@@ -205,7 +210,7 @@ test "the organizer corrects a leaver's dish, and sees first whom that leaves sh
   play(() => {
     (ann, bo, cy) = taco_week()
     wait(48h)
-    bo.send(Server.housemates.leave())
+    bo.send(Server.housemates.leave(home_of(bo)))
     tab = ann.open_tab("/?night=2027-03-02")
     tab.type("Spare portions", "1")
     expect tab.texts(css(".effects p")) == ["Thursday's Soup will be 1 portion short."]
@@ -226,14 +231,14 @@ test "a dish is the organizer's to correct only while its cook lives elsewhere" 
     wait(48h)
     expect resize(ann, tuesday, 1) fails e and e.kind is :forbidden
 
-    bo.send(Server.housemates.leave())
+    bo.send(Server.housemates.leave(home_of(bo)))
     bo.send(Server.households.set_up("Bo's flat"))
     expect resize(cy, tuesday, 1) fails e and e.kind is :forbidden
-    expect ann.send(Server.dishes.call_off(seen_night(ann, tuesday))) fails e
+    expect ann.send(Server.dishes.call_off(home_of(ann), seen_night(ann, tuesday))) fails e
       and e.kind is :forbidden
     resize(ann, tuesday, 3)
 
-    bo.send(Server.housemates.leave(deletes_plan: true))
+    bo.send(Server.housemates.leave(home_of(bo), deletes_plan: true))
     bo.send(Server.invitations.accept(ann.send(Server.invitations.code())))
     expect resize(ann, tuesday, 1) fails e and e.kind is :forbidden
     resize(bo, tuesday, 1)
@@ -244,7 +249,7 @@ test "the organizer can't take back a leaver's portions that have been eaten" {
   play(() => {
     (ann, bo, _) = taco_week()
     wait(48h)
-    bo.send(Server.housemates.leave())
+    bo.send(Server.housemates.leave(home_of(bo)))
     wait(48h)
     expect resize(ann, tuesday, 1) fails e
       and e.message == "Thursday's dinner has already used those portions."

@@ -14,7 +14,7 @@ import ./news
 import ./state { State }
 
 // `plan` has every batch that's in date, and each dinner that could claim from one.
-pub data Contents { today: Day, plan: Plan }
+pub data Contents { household_id: Text, today: Day, plan: Plan }
 
 export query contents(user: User, db: State, now: Now) -> Contents {
   claim if succeeds {
@@ -33,17 +33,22 @@ export query contents(user: User, db: State, now: Now) -> Contents {
 
   me = access.housemate(db, user.id)
   today = access.household(db, me).today(now)
-  Contents { today, plan: access.plan_around(db, me, today, use_by(today)) }
+  Contents {
+    household_id: me.household_id(),
+    today,
+    plan: access.plan_around(db, me, today, use_by(today)),
+  }
 }
 
 export mutation freeze(
   edit db: State,
   edit tx: Tx,
+  household_id: Text,
   date: time.Date,
   dish_id: Text,
   portions: SomePortions,
 ) {
-  (me, day) = (access.housemate(db, tx.user_id), date.day_number())
+  (me, day) = (access.acting_in(db, tx.user_id, household_id), date.day_number())
   today = access.household(db, me).today(tx.now)
   plan = access.plan_around(db, me, day, use_by(day))
   dish = shown_dish(plan, day, dish_id)
@@ -59,11 +64,12 @@ export mutation freeze(
 export mutation put_back(
   edit db: State,
   edit tx: Tx,
+  household_id: Text,
   date: time.Date,
   dish_id: Text,
   portions: SomePortions,
 ) {
-  (me, day) = (access.housemate(db, tx.user_id), date.day_number())
+  (me, day) = (access.acting_in(db, tx.user_id, household_id), date.day_number())
   today = access.household(db, me).today(tx.now)
   plan = access.plan_around(db, me, day, use_by(day))
   dish = shown_dish(plan, day, dish_id)
@@ -77,8 +83,8 @@ export mutation put_back(
   report(edit db, edit tx, me, deed, plan, changed, day)
 }
 
-export mutation take_out(edit db: State, edit tx: Tx, seen: Seen<Removal>) {
-  (me, day) = (access.housemate(db, tx.user_id), seen.value.date.day_number())
+export mutation take_out(edit db: State, edit tx: Tx, household_id: Text, seen: Seen<Removal>) {
+  (me, day) = (access.acting_in(db, tx.user_id, household_id), seen.value.date.day_number())
   (portions, today) = (seen.value.portions, access.household(db, me).today(tx.now))
   plan = access.plan_around(db, me, day, use_by(day))
   dish = shown_dish(plan, day, seen.value.dish_id)

@@ -4,7 +4,7 @@ import server/scenarios { TestClient, anonymous, as_user, stored_rows, wait }
 import ./claims { roast_week, use }
 import ./dishes { cook, dish_on, resize }
 import ./frozen_claims { may_day, plan_roast, thaw, thawed }
-import ./households { founder, move_to }
+import ./households { founder, home_of, move_to }
 import ./housemates { id_of }
 import ./main { play }
 import ./nights { seen_night }
@@ -14,7 +14,7 @@ import ./account
 with scenarios
 
 pub fn freeze_some(client: TestClient, date: time.Date, portions: SomePortions) {
-  client.send(Server.freezer.freeze(date, dish_on(client, date).id, portions))
+  client.send(Server.freezer.freeze(home_of(client), date, dish_on(client, date).id, portions))
 }
 
 // As `roast_week`, but the roast leaves 8, so 3 are unclaimed.
@@ -78,8 +78,8 @@ test "portions can be frozen from the day that they're cooked to their last keep
 test "a screen that's out of date doesn't freeze a dish that has replaced the one it shows" {
   play(() => {
     (ann, bo, _) = big_roast_week()
-    freezing = Server.freezer.freeze(monday, dish_on(bo, monday).id, 1)
-    ann.send(Server.nights.free(seen_night(ann, monday)))
+    freezing = Server.freezer.freeze(home_of(ann), monday, dish_on(bo, monday).id, 1)
+    ann.send(Server.nights.free(home_of(ann), seen_night(ann, monday)))
     cook(ann, monday, "Fish", spare: 4)
     expect bo.send(freezing) fails e and e.message == "That dish has been moved or called off."
   })
@@ -146,7 +146,10 @@ test "a dish with frozen portions can't be called off, nor its night freed" with
   play(() => {
     ann = frozen_week().0
     night = seen_night(ann, monday)
-    for removal in [Server.dishes.call_off(night), Server.nights.free(night)] {
+    for removal in [
+      Server.dishes.call_off(home_of(ann), night),
+      Server.nights.free(home_of(ann), night),
+    ] {
       expect ann.send(removal) fails e and e.message == cannot_remove
     }
 
@@ -180,7 +183,7 @@ test "making less comes out of the fresh portions, and stops at the frozen ones"
 // ## Putting back
 
 pub fn put_some_back(client: TestClient, date: time.Date, portions: SomePortions) {
-  client.send(Server.freezer.put_back(date, dish_on(client, date).id, portions))
+  client.send(Server.freezer.put_back(home_of(client), date, dish_on(client, date).id, portions))
 }
 
 test "what's put back feeds a short dinner, and a correction counts only what's still frozen" {
@@ -247,7 +250,7 @@ test "only unclaimed portions can be put back, and then they count as never froz
     thaw(bo, monday, may_day(30), 0)
     put_some_back(ann, monday, 2)
     expect week_of(ann).plan.pot(monday.day_number()).unclaimed() == 3
-    ann.send(Server.dishes.call_off(seen_night(ann, monday)))
+    ann.send(Server.dishes.call_off(home_of(ann), seen_night(ann, monday)))
   })
 }
 
@@ -260,13 +263,13 @@ pub fn seen_removal(client: TestClient, date: time.Date, portions: SomePortions)
 }
 
 pub fn take_some(client: TestClient, date: time.Date, portions: SomePortions) {
-  client.send(Server.freezer.take_out(seen_removal(client, date, portions)))
+  client.send(Server.freezer.take_out(home_of(client), seen_removal(client, date, portions)))
 }
 
 // Takes some out of Monday's batch, having been told that no dinner would lose any.
 fn take_blindly(client: TestClient, portions: SomePortions) {
   asked = Removal { date: monday, dish_id: dish_on(client, monday).id, portions, losses: [] }
-  client.send(Server.freezer.take_out(Seen.of(asked)))
+  client.send(Server.freezer.take_out(home_of(client), Seen.of(asked)))
 }
 
 // As `frozen_week`. Bo claims 2 frozen portions for 20 March, and then Cy claims 1 for 10 March.
@@ -307,7 +310,7 @@ test "unclaimed portions are taken out first, and still count as made" {
     expect short_by(ann, [march(20)]) == [0]
     take_some(bo, monday, 1)
     expect resize(ann, monday, 2) fails e and e.message.contains("fewer than 3")
-    expect ann.send(Server.dishes.call_off(seen_night(ann, monday))) fails e
+    expect ann.send(Server.dishes.call_off(home_of(ann), seen_night(ann, monday))) fails e
       and e.message == cannot_remove
   })
 }
@@ -333,7 +336,7 @@ test "nothing is taken out if it would now leave other dinners short, or shorter
     }
 
     was = dish_on(ann, monday)
-    expect ann.send(Server.freezer.take_out(asked)) fails e
+    expect ann.send(Server.freezer.take_out(home_of(ann), asked)) fails e
       and e.message
         == "Nothing was taken out, since the plan has changed. If you try again: {warning}"
     expect dish_on(ann, monday) == was
@@ -346,7 +349,7 @@ test "a change that leaves the same dinners short doesn't stop a taking out" {
     asked = seen_removal(ann, monday, 1)
     thaw(cy, monday, march(10), 0)
     thaw(bo, monday, march(20), 3)
-    ann.send(Server.freezer.take_out(asked))
+    ann.send(Server.freezer.take_out(home_of(ann), asked))
     expect thawed(bo, march(20)) == [2]
   })
 }
@@ -357,8 +360,10 @@ test "a claim races with a taking out for the last portion, and exactly one succ
       (ann, bo, _) = frozen_week()
       take_blindly(ann, 2)
       rivals = [
-        ann.new_call(Server.freezer.take_out(seen_removal(ann, monday, 1))),
-        bo.new_call(Server.frozen_claims.set(frozen_claims.seen_batch(bo, monday, tuesday), 1)),
+        ann.new_call(Server.freezer.take_out(home_of(ann), seen_removal(ann, monday, 1))),
+        bo.new_call(
+          Server.frozen_claims.set(home_of(bo), frozen_claims.seen_batch(bo, monday, tuesday), 1)
+        ),
       ]
 
       replies = tasks.map_index(2, i => rivals[i].send())
@@ -394,7 +399,7 @@ test "a short frozen claim can be lowered but not raised, and recovers when a ni
     expect thaw(bo, monday, march(20), 3) fails e
       and e.message == "There are no frozen portions left to claim."
     thaw(bo, monday, march(20), 1)
-    cy.send(Server.nights.free(seen_night(cy, march(10))))
+    cy.send(Server.nights.free(home_of(cy), seen_night(cy, march(10))))
     expect latest_news(ann)
       == ["Cy freed Wednesday 10 March.", "Saturday 20 March is no longer short"]
   })
@@ -424,10 +429,10 @@ test "a batch can't be changed after its use-by date" {
 test "a batch stays when its cook leaves, even if a new time zone has made its night tomorrow" {
   play(() => {
     (ann, bo, _) = frozen_week()
-    ann.send(Server.nights.assign(seen_night(ann, monday), id_of(bo)))
+    ann.send(Server.nights.assign(home_of(ann), seen_night(ann, monday), id_of(bo)))
     has_moved = each(false, true)
     if has_moved { move_to(ann, "Pacific/Honolulu") }
-    bo.send(Server.housemates.leave())
+    bo.send(Server.housemates.leave(home_of(bo)))
     expect dish_on(ann, monday).batch.frozen == 3
     rest = if has_moved { "other" } else { "later" }
     expect latest_news(ann)
@@ -441,13 +446,15 @@ test "someone who has left can't see or change the freezer" {
     resize(ann, monday, 9)
     was = dish_on(ann, monday)
     call = each(
-      bo.new_call(Server.freezer.freeze(monday, was.id, 1)),
-      bo.new_call(Server.freezer.put_back(monday, was.id, 1)),
-      bo.new_call(Server.freezer.take_out(seen_removal(bo, monday, 1))),
-      bo.new_call(Server.frozen_claims.set(frozen_claims.seen_batch(bo, monday, tuesday), 1)),
+      bo.new_call(Server.freezer.freeze(home_of(bo), monday, was.id, 1)),
+      bo.new_call(Server.freezer.put_back(home_of(bo), monday, was.id, 1)),
+      bo.new_call(Server.freezer.take_out(home_of(bo), seen_removal(bo, monday, 1))),
+      bo.new_call(
+        Server.frozen_claims.set(home_of(bo), frozen_claims.seen_batch(bo, monday, tuesday), 1)
+      ),
     )
 
-    bo.send(Server.housemates.leave())
+    bo.send(Server.housemates.leave(home_of(bo)))
     expect bo.send(Server.freezer.contents()) fails e and e.kind is :forbidden
     expect call.send().status() == 403 and dish_on(ann, monday) == was
   })
@@ -458,7 +465,7 @@ test "a batch is deleted with its household" {
     ann = founder("Ann")
     cook(ann, monday, "Roast", spare: 2)
     freeze_some(ann, monday, 2)
-    ann.send(Server.housemates.leave(deletes_plan: true))
+    ann.send(Server.housemates.leave(home_of(ann), deletes_plan: true))
     expect stored_rows("dinners").is_empty()
   })
 }
@@ -496,7 +503,7 @@ test "a batch is listed with its dish's note until it's used up" with test_tabs 
     ann = claimed_batch().0
     was = dish_on(ann, monday).details
     noted = calls.Edit.of(was, dinner.Details { ..was, note: "Red lid." })
-    _ = ann.send(Server.dishes.change(monday, noted))
+    _ = ann.send(Server.dishes.change(home_of(ann), monday, noted))
     take_some(ann, monday, 1)
     wait(24h * 10)
     tab = ann.open_tab("/freezer")

@@ -5,6 +5,7 @@ import server/scenarios { TestClient, kill, start, wait }
 import ./claims { seen_offer, use }
 import ./dishes { dish_on, resize }
 import ./freezer { claimed_batch, freeze_some, frozen_week, latest_news, short_by, take_some }
+import ./households { home_of }
 import ./main { play }
 import ./nights { seen_night }
 import ./weeks { march, monday, thursday, tuesday, wednesday, week_of }
@@ -19,12 +20,12 @@ pub fn seen_batch(client: TestClient, from: time.Date, to: time.Date) -> Seen<Of
 }
 
 pub fn thaw(client: TestClient, from: time.Date, to: time.Date, portions: Portions) {
-  client.send(Server.frozen_claims.set(seen_batch(client, from, to), portions))
+  client.send(Server.frozen_claims.set(home_of(client), seen_batch(client, from, to), portions))
 }
 
 // Takes a free night, and claims some of Monday's frozen roast for it.
 pub fn plan_roast(client: TestClient, date: time.Date, portions: Portions) {
-  client.send(Server.nights.volunteer(date))
+  client.send(Server.nights.volunteer(home_of(client), date))
   thaw(client, monday, date, portions)
 }
 
@@ -80,7 +81,8 @@ test "a frozen claim isn't changed from a screen that's out of date, or once it 
     bo = frozen_week().1
     stale = seen_batch(bo, monday, tuesday)
     thaw(bo, monday, tuesday, 2)
-    expect bo.send(Server.frozen_claims.set(stale, 1)) fails e and e.code == "changed_elsewhere"
+    expect bo.send(Server.frozen_claims.set(home_of(bo), stale, 1)) fails e
+      and e.code == "changed_elsewhere"
     wait(48h)
     expect thaw(bo, monday, tuesday, 0) fails e and e.message == "That night has passed."
   })
@@ -91,11 +93,11 @@ test "the last portion goes to exactly one person, whether they claim it or free
     simulate(only: [], () => {
       (ann, bo, cy) = frozen_week()
       plan_roast(bo, march(20), 2)
-      ann.send(Server.nights.volunteer(march(10)))
-      cy.send(Server.nights.volunteer(may_day(30)))
+      ann.send(Server.nights.volunteer(home_of(ann), march(10)))
+      cy.send(Server.nights.volunteer(home_of(cy), may_day(30)))
       claimers = [
-        ann.new_call(Server.frozen_claims.set(seen_batch(ann, monday, march(10)), 1)),
-        cy.new_call(Server.frozen_claims.set(seen_batch(cy, monday, may_day(30)), 1)),
+        ann.new_call(Server.frozen_claims.set(home_of(ann), seen_batch(ann, monday, march(10)), 1)),
+        cy.new_call(Server.frozen_claims.set(home_of(cy), seen_batch(cy, monday, may_day(30)), 1)),
       ]
 
       claimed = tasks.map_index(2, i => claimers[i].send())
@@ -105,8 +107,8 @@ test "the last portion goes to exactly one person, whether they claim it or free
 
       resize(ann, monday, 9)
       rivals = [
-        bo.new_call(Server.freezer.freeze(monday, dish_on(bo, monday).id, 1)),
-        cy.new_call(Server.claims.set(seen_offer(cy, monday, thursday), 4)),
+        bo.new_call(Server.freezer.freeze(home_of(bo), monday, dish_on(bo, monday).id, 1)),
+        cy.new_call(Server.claims.set(home_of(cy), seen_offer(cy, monday, thursday), 4)),
       ]
 
       replies = tasks.map_index(2, i => rivals[i].send())
@@ -122,7 +124,7 @@ test "freeing a night gives back its frozen portions" {
   play(() => {
     bo = frozen_week().1
     plan_roast(bo, march(20), 3)
-    bo.send(Server.nights.free(seen_night(bo, march(20))))
+    bo.send(Server.nights.free(home_of(bo), seen_night(bo, march(20))))
     expect unclaimed_roast(bo) == 3
   })
 }
@@ -133,11 +135,11 @@ test "a leaver's batch goes on feeding dinners, and their own frozen claims are 
     resize(bo, tuesday, 2)
     wait(24h)
     freeze_some(bo, tuesday, 2)
-    cy.send(Server.nights.volunteer(march(10)))
+    cy.send(Server.nights.volunteer(home_of(cy), march(10)))
     thaw(cy, tuesday, march(10), 2)
     plan_roast(bo, march(20), 3)
     wait(24h)
-    bo.send(Server.housemates.leave())
+    bo.send(Server.housemates.leave(home_of(bo)))
     expect thawed(cy, march(10)) == [2] and unclaimed_roast(ann) == 3
     expect latest_news(ann) == ["Bo moved out, which freed their nights."]
   })
@@ -148,7 +150,7 @@ test "a leaver's dinner tonight goes to the organizer if it has only a frozen cl
     (ann, bo, _) = frozen_week()
     plan_roast(bo, wednesday, 2)
     wait(48h)
-    bo.send(Server.housemates.leave())
+    bo.send(Server.housemates.leave(home_of(bo)))
     thaw(ann, monday, wednesday, 3)
     expect thawed(ann, wednesday) == [3]
   })
@@ -158,7 +160,7 @@ test "a week isn't sent far-off dinners that have nothing to do with the freezer
   play(() => {
     (ann, bo, _) = frozen_week()
     plan_roast(bo, may_day(29), 1)
-    bo.send(Server.nights.volunteer(may_day(30)))
+    bo.send(Server.nights.volunteer(home_of(bo), may_day(30)))
     expect week_of(ann).plan.dinners.keys()
       == [monday, tuesday, thursday, may_day(29)].map(date => date.day_number())
   })

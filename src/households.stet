@@ -12,11 +12,14 @@ pub type HouseholdName = state.HouseholdName
 
 pub data Settings { name: HouseholdName, zone: Text }
 
+pub data Profile { id: Text, settings: Settings }
+
 // Returns none if the user isn't in a household yet.
-export query mine(user: User, db: State) -> Settings? {
+export query mine(user: User, db: State) -> Profile? {
   if not db.homes.has(user.id) { return none }
-  Household { name, zone } = access.household(db, access.housemate(db, user.id))
-  Settings { name, zone }
+  me = access.housemate(db, user.id)
+  Household { name, zone } = access.household(db, me)
+  Profile { id: me.household_id(), settings: Settings { name, zone } }
 }
 
 export mutation set_up(edit db: State, edit tx: Tx, name: HouseholdName, zone: Text = "UTC") {
@@ -25,12 +28,17 @@ export mutation set_up(edit db: State, edit tx: Tx, name: HouseholdName, zone: T
   household_id = tx.new_id()
   db.households.insert(household_id, Private(household_id, Household { name, zone }))
   db.homes.insert(tx.user_id, Home { household_id, is_organizer: true })
-  me = access.organizer(db, tx.user_id)
+  me = access.organizer(db, tx.user_id, household_id)
   invitations.renew(edit db, edit tx, me)
 }
 
-export mutation change(edit db: State, edit tx: Tx, settings: Edit<Settings>) -> Settings {
-  me = access.organizer(db, tx.user_id)
+export mutation change(
+  edit db: State,
+  edit tx: Tx,
+  household_id: Text,
+  settings: Edit<Settings>,
+) -> Settings {
+  me = access.organizer(db, tx.user_id, household_id)
   saved = access.household(db, me)
   Settings { name, zone } = settings.over(Settings { name: saved.name, zone: saved.zone })
   check_zone(zone)

@@ -14,9 +14,12 @@ pub fn founder(name: Str, zone: Str = "UTC") -> TestClient {
   client
 }
 
+// The id that their page would send now.
+pub fn home_of(client: TestClient) -> Text { client.send(Server.households.mine())?.id else "" }
+
 pub fn move_to(client: TestClient, zone: Str) {
-  was = client.send(Server.households.mine()) else Settings { name: "Nowhere", zone }
-  _ = client.send(Server.households.change(Edit.of(was, Settings { ..was, zone })))
+  was = client.send(Server.households.mine())?.settings else Settings { name: "Nowhere", zone }
+  _ = client.send(Server.households.change(home_of(client), Edit.of(was, Settings { ..was, zone })))
 }
 
 test "a newcomer sets up a household, whose name can't be blank" with test_tabs {
@@ -30,7 +33,7 @@ test "a newcomer sets up a household, whose name can't be blank" with test_tabs 
     tab.type("Time zone", "America/New York")
     tab.click("Set up our plan")
     expect tab.is_visible("Elm Street")
-    expect ann.send(Server.households.mine())
+    expect ann.send(Server.households.mine())?.settings
       == Settings { name: "Elm Street", zone: "America/New_York" }
   })
 }
@@ -48,7 +51,7 @@ test "setting up takes an account, a real time zone, and no other household" {
 test "a new time zone can't bring back a dinner that has passed" {
   play(() => {
     ann = founder("Ann")
-    ann.send(Server.nights.volunteer(monday))
+    ann.send(Server.nights.volunteer(home_of(ann), monday))
 
     // It's 09:00 on Tuesday here, and 23:00 on Monday in Honolulu.
     wait(24h)
@@ -62,7 +65,7 @@ test "a new time zone can't bring back a dinner that has passed" {
 test "a new time zone can bring back a night that nobody took" {
   play(() => {
     ann = founder("Ann")
-    ann.send(Server.nights.volunteer(monday))
+    ann.send(Server.nights.volunteer(home_of(ann), monday))
     move_to(ann, "Pacific/Honolulu")
     expect week_of(ann).today == monday.day_number() - 1
   })

@@ -23,30 +23,31 @@ pub fn people(db: State, me: Housemate) -> List<Person> {
 }
 
 export query list(user: User, db: State) -> List<Person> {
+  if not db.homes.has(user.id) { return [] }
   people(db, access.housemate(db, user.id))
 }
 
 // The caller becomes an ordinary housemate.
-export mutation make_organizer(edit db: State, edit tx: Tx, id: Text) {
-  me = access.organizer(db, tx.user_id)
+export mutation make_organizer(edit db: State, edit tx: Tx, household_id: Text, id: Text) {
+  me = access.organizer(db, tx.user_id, household_id)
   access.check_lives_with(db, me, id)
   db.homes.put(me.id, Home { household_id: me.household_id(), is_organizer: false })
   db.homes.put(id, Home { household_id: me.household_id(), is_organizer: true })
   news.report(edit db, edit tx, me, "made {db.name_of(id)} the organizer")
 }
 
-export mutation remove(edit db: State, edit tx: Tx, id: Text) {
-  me = access.organizer(db, tx.user_id)
+export mutation remove(edit db: State, edit tx: Tx, household_id: Text, id: Text) {
+  me = access.organizer(db, tx.user_id, household_id)
   access.check_lives_with(db, me, id)
   move_out(edit db, edit tx, me, id)
 }
 
 // `deletes_plan` is whether the user was warned of that, and agreed to it.
-export mutation leave(edit db: State, edit tx: Tx, deletes_plan: Bool = false) {
+export mutation leave(edit db: State, edit tx: Tx, household_id: Text, deletes_plan: Bool = false) {
   claim if succeeds {
-    (old db).homes.row(tx.user_id) is some(home)
+    (old db).lives_in(tx.user_id, household_id)
       and if deletes_plan {
-        not db.households.has(home.household_id)
+        not db.households.has(household_id)
       } else {
         identical(db.households, (old db).households)
       }
@@ -60,7 +61,7 @@ export mutation leave(edit db: State, edit tx: Tx, deletes_plan: Bool = false) {
     }
   }
 
-  me = access.housemate(db, tx.user_id)
+  me = access.acting_in(db, tx.user_id, household_id)
   if me.is_organizer and db.housemate_count(me.household_id()) == 1 {
     if not deletes_plan {
       fail calls.invalid(

@@ -5,7 +5,7 @@ import ../share/dinner { Details, Dinner }
 import ./account { rename_to }
 import ./claims { roast_week, seen_offer, taco_week, use }
 import ./dishes { cook, dish_on }
-import ./households { Settings, founder }
+import ./households { Settings, founder, home_of }
 import ./invitations { moved_in, three_housemates }
 import ./main { play }
 import ./nights { seen_night }
@@ -39,39 +39,34 @@ test "a housemate who is removed loses the plan, and can't use their old link" w
 
 type Fate = stays | leaves | is_removed | starts_afresh
 
-// No query takes a household's id, so the access test finds none for its leavers to try.
+// The access test finds no ids for its leavers to try.
 test "the calls that a housemate's page could send stop working once they've gone" {
   play(() => {
     (ann, bo, cy) = roast_week()
     cook(bo, wednesday, "Hash")
-    bo.send(Server.nights.volunteer(friday))
+    bo.send(Server.nights.volunteer(home_of(bo), friday))
 
     // Tuesday has passed, so it stays Bo's.
     wait(48h)
     (tacos, night) = (dish_on(bo, tuesday).details, seen_night(bo, wednesday))
     call = each(
-      bo.new_call(Server.dishes.change(tuesday, Edit.of(tacos, Details { name: "Toast" }))),
-      bo.new_call(Server.dishes.add(friday, tacos)),
-      bo.new_call(Server.dishes.call_off(night)),
-      bo.new_call(Server.claims.set(seen_offer(bo, monday, wednesday), 1)),
-      bo.new_call(Server.nights.assign(night, id_of(cy))),
-      bo.new_call(Server.nights.free(night)),
+      bo.new_call(Server.dishes.change(home_of(bo), tuesday, Edit.of(tacos, Details {
+        name: "Toast",
+      }))),
+      bo.new_call(Server.dishes.add(home_of(bo), friday, tacos)),
+      bo.new_call(Server.dishes.call_off(home_of(bo), night)),
+      bo.new_call(Server.claims.set(home_of(bo), seen_offer(bo, monday, wednesday), 1)),
+      bo.new_call(Server.nights.assign(home_of(bo), night, id_of(cy))),
+      bo.new_call(Server.nights.free(home_of(bo), night)),
     )
 
     fate: Fate = each(:stays, :leaves, :is_removed, :starts_afresh)
-    if fate is :leaves | :starts_afresh { bo.send(Server.housemates.leave()) }
-    if fate == :is_removed { ann.send(Server.housemates.remove(id_of(bo))) }
+    if fate is :leaves | :starts_afresh { bo.send(Server.housemates.leave(home_of(bo))) }
+    if fate == :is_removed { ann.send(Server.housemates.remove(home_of(ann), id_of(bo))) }
     if fate == :starts_afresh { bo.send(Server.households.set_up("Bo's flat")) }
 
     before = week_of(ann).plan
-    reply = call.send()
-    if fate == :starts_afresh and call.path.ends_with("/assign") {
-      // Bo may give out that night in his own flat, where it isn't the one that he saw.
-      expect reply.status() == 400 and reply.contains("changed_elsewhere")
-    } else {
-      expect reply.status() == if fate == :stays { 200 } else { 403 }
-    }
-
+    expect call.send().status() == if fate == :stays { 200 } else { 403 }
     expect (week_of(ann).plan != before) == (fate == :stays)
   })
 }
@@ -79,7 +74,10 @@ test "the calls that a housemate's page could send stop working once they've gon
 test "an organizer passes on their role before they leave" with test_tabs {
   play(() => {
     (ann, bo, _) = three_housemates()
-    for leaving in [Server.housemates.leave(), Server.housemates.remove(id_of(ann))] {
+    for leaving in [
+      Server.housemates.leave(home_of(ann)),
+      Server.housemates.remove(home_of(ann), id_of(ann)),
+    ] {
       expect ann.send(leaving) fails e and e.message.contains("Make someone else the organizer")
     }
 
@@ -109,10 +107,12 @@ test "a housemate isn't offered what's for the organizer, and is refused it" wit
   play(() => {
     (_, bo, cy) = three_housemates()
     expect bo.open_tab("/household").texts(css("main button")) == ["Leave this household"]
-    expect bo.send(Server.housemates.remove(id_of(cy))) fails e and e.kind is :forbidden
-    expect bo.send(Server.housemates.make_organizer(id_of(bo))) fails e and e.kind is :forbidden
+    expect bo.send(Server.housemates.remove(home_of(bo), id_of(cy))) fails e
+      and e.kind is :forbidden
+    expect bo.send(Server.housemates.make_organizer(home_of(bo), id_of(bo))) fails e
+      and e.kind is :forbidden
     was = Settings { name: "Ann's house", zone: "UTC" }
-    renaming = Server.households.change(Edit.of(was, Settings { ..was, name: "Bo's" }))
+    renaming = Server.households.change(home_of(bo), Edit.of(was, Settings { ..was, name: "Bo's" }))
     expect bo.send(renaming) fails e and e.kind is :forbidden
   })
 }
@@ -122,7 +122,7 @@ test "a household is deleted when its last person leaves" {
     ann = founder("Ann")
     cook(ann, monday, "Ann's house special")
     expect stored_rows().any(row => row.value.contains("Ann's house"))
-    ann.send(Server.housemates.leave(deletes_plan: true))
+    ann.send(Server.housemates.leave(home_of(ann), deletes_plan: true))
     expect not stored_rows().any(row => row.value.contains("Ann's house"))
   })
 }
@@ -131,8 +131,8 @@ test "the code that someone joined with is forgotten when they go" {
   play(() => {
     (ann, bo, cy) = three_housemates()
     expect stored_rows("entry_codes").size == 2
-    bo.send(Server.housemates.leave())
-    ann.send(Server.housemates.remove(id_of(cy)))
+    bo.send(Server.housemates.leave(home_of(bo)))
+    ann.send(Server.housemates.remove(home_of(ann), id_of(cy)))
     expect stored_rows("entry_codes").is_empty()
   })
 }
@@ -145,10 +145,10 @@ test "a leaver's dinner tonight goes to the organizer, whatever the hour" with t
     tacos = week_of(ann).plan.dinners[tuesday.day_number()]
     if each(true, false) {
       wait(38h)  // until 23:00 on Tuesday
-      bo.send(Server.housemates.leave())
+      bo.send(Server.housemates.leave(home_of(bo)))
     } else {
       wait(23h)  // until 08:00
-      ann.send(Server.housemates.remove(id_of(bo)))
+      ann.send(Server.housemates.remove(home_of(ann), id_of(bo)))
     }
 
     expect week_of(ann).plan.dinners.get(tuesday.day_number())
@@ -164,15 +164,15 @@ test "a dish or a claim is enough to hand over tonight, and with neither it's fr
   play(() => {
     (ann, bo, _) = three_housemates()
     cook(ann, monday, "Roast", spare: 6)
-    bo.send(Server.nights.volunteer(tuesday))
+    bo.send(Server.nights.volunteer(home_of(bo), tuesday))
     (has_dish, has_claim) = (each(true, false), each(true, false))
     if has_dish {
-      bo.send(Server.dishes.add(tuesday, Details { name: "Tacos" }))
+      bo.send(Server.dishes.add(home_of(bo), tuesday, Details { name: "Tacos" }))
     }
 
     if has_claim { use(bo, monday, tuesday, 2) }
     wait(24h)
-    bo.send(Server.housemates.leave())
+    bo.send(Server.housemates.leave(home_of(bo)))
 
     cook_id = week_of(ann).plan.dinners.get(tuesday.day_number())?.cook_id
     headline = ann.send(Server.news.latest())[0].headline
@@ -208,10 +208,10 @@ test "a leaver's nights keep the name that they left with, until they rejoin" wi
     bos_id = id_of(bo)
     rename_to(bo, "Bob")
     wait(48h)
-    ann.send(Server.housemates.remove(bos_id))
+    ann.send(Server.housemates.remove(home_of(ann), bos_id))
     if each(true, false) {
       bo.send(Server.invitations.accept(mal.send(Server.invitations.code()), name: "Rob"))
-      bo.send(Server.housemates.leave())
+      bo.send(Server.housemates.leave(home_of(bo)))
     }
 
     rename_to(bo, "Ann")
@@ -220,7 +220,7 @@ test "a leaver's nights keep the name that they left with, until they rejoin" wi
 
     bo.send(Server.invitations.accept(ann.send(Server.invitations.code())))
     expect week_of(ann).cook_names[bos_id] == "Robert"
-    bo.send(Server.housemates.leave())
+    bo.send(Server.housemates.leave(home_of(bo)))
     rename_to(bo, "Bert")
     expect week_of(ann).cook_names[bos_id] == "Robert"
   })
@@ -230,10 +230,10 @@ test "a deleted household forgets its leavers' names" {
   play(() => {
     (ann, bo, cy) = roast_week()
     wait(48h)
-    for leaver in [bo, cy] { leaver.send(Server.housemates.leave()) }
+    for leaver in [bo, cy] { leaver.send(Server.housemates.leave(home_of(leaver))) }
     rename_to(bo, "Bob")
     expect stored_rows("former_names").size == 1
-    ann.send(Server.housemates.leave(deletes_plan: true))
+    ann.send(Server.housemates.leave(home_of(ann), deletes_plan: true))
     expect stored_rows("former_names").is_empty()
   })
 }
@@ -255,9 +255,9 @@ test "someone who becomes the last one here while they're confirming is told, an
     // Bo's page hears of the changes one at a time, together, or not before he presses.
     tab.set_network(each(:ok, :offline))
     pause = each(0s, 5s)
-    ann.send(Server.housemates.make_organizer(id_of(bo)))
+    ann.send(Server.housemates.make_organizer(home_of(ann), id_of(bo)))
     wait(pause)
-    ann.send(Server.housemates.leave())
+    ann.send(Server.housemates.leave(home_of(ann)))
     wait(pause)
     tab.set_network(:ok)
     tab.click("Leave")
@@ -275,10 +275,10 @@ test "someone who becomes the last one here while they're confirming is told, an
 fn come_or_go(ann: TestClient, bo: TestClient) {
   if ann.send(Server.households.mine()) is none {
     ann.send(Server.invitations.accept(bo.send(Server.invitations.code())))
-    bo.send(Server.housemates.make_organizer(id_of(ann)))
+    bo.send(Server.housemates.make_organizer(home_of(bo), id_of(ann)))
   } else {
-    ann.send(Server.housemates.make_organizer(id_of(bo)))
-    ann.send(Server.housemates.leave())
+    ann.send(Server.housemates.make_organizer(home_of(ann), id_of(bo)))
+    ann.send(Server.housemates.leave(home_of(ann)))
   }
 }
 

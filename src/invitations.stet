@@ -41,12 +41,12 @@ export mutation accept(edit db: State, edit tx: Tx, code: Text, name: UserName? 
   db.homes.insert(tx.user_id, Home { household_id: invitation.household_id, is_organizer: false })
   db.entry_codes.put(tx.user_id, Private(tx.user_id, code))
   db.former_names.remove((invitation.household_id, tx.user_id))
-  me = access.housemate(db, tx.user_id)
+  me = access.acting_in(db, tx.user_id, invitation.household_id)
   news.report(edit db, edit tx, me, "joined")
 }
 
-export mutation replace_link(edit db: State, edit tx: Tx) {
-  me = access.organizer(db, tx.user_id)
+export mutation replace_link(edit db: State, edit tx: Tx, household_id: Text) {
+  me = access.organizer(db, tx.user_id, household_id)
   renew(edit db, edit tx, me)
 }
 

@@ -2,7 +2,7 @@ import tasks
 import test_tabs { css, open_tab }
 import server/scenarios { TestClient }
 import ./account { join_by_form, joined, joined_as }
-import ./households { founder }
+import ./households { founder, home_of }
 import ./housemates { names_at_home }
 import ./main { play }
 
@@ -47,7 +47,7 @@ test "only the organizer can see or replace the link" {
   play(() => {
     bo = moved_in(founder("Ann"), "Bo")
     expect bo.send(Server.invitations.code()) fails e and e.kind is :forbidden
-    expect bo.send(Server.invitations.replace_link()) fails e and e.kind is :forbidden
+    expect bo.send(Server.invitations.replace_link(home_of(bo))) fails e and e.kind is :forbidden
   })
 }
 
@@ -120,7 +120,7 @@ test "someone who couldn't join anyway isn't told that their name is taken" {
     link = ann.send(Server.invitations.code())
     expect other.send(Server.invitations.needs_another_name(link))
     match each("old link", "housed", "full") {
-      "old link" => ann.send(Server.invitations.replace_link())
+      "old link" => ann.send(Server.invitations.replace_link(home_of(ann)))
       "housed" => other.send(Server.households.set_up("Oak"))
       else => for number in 2..=20 { _ = moved_in(ann, "lodger{number}") }
     }

@@ -8,6 +8,7 @@ import ../share/plan { Shortage, Transfer }
 import ../share/removal { Loss, Removal }
 import ./claims { seen_offer }
 import ./frozen_claims { seen_batch }
+import ./households { home_of }
 import ./housemates { id_of }
 import ./invitations { three_housemates }
 import ./main { play }
@@ -15,7 +16,6 @@ import ./nights { seen_night }
 import ./weeks { march, week_of }
 import ./dishes
 import ./freezer
-import ./households
 import ./moves
 import ./news
 
@@ -436,24 +436,25 @@ data Accounts { clients: List<TestClient>, ids: List<Text> }
 // The calls are made from the organizer's view of the plan, so someone who has left can try too.
 fn Accounts.send(self, house: House, step: Step) {
   (actor, host) = (@clients[Int(house.actor(step))], @clients[Int(house.organizer)])
+  home = home_of(host)
   match step {
     :ask(from, age, portions, _) => {
-      actor.send(Server.claims.set(seen_offer(host, date(from), date(from + age)), portions))
+      actor.send(Server.claims.set(home, seen_offer(host, date(from), date(from + age)), portions))
     }
     :remake(night, spare, keeps, _) => {
       typed = Details { name: "Stew", spare, keeps }
       was = week_of(host, date(night)).plan.dish(date(night).day_number())?.details else typed
-      _ = actor.send(Server.dishes.change(date(night), Edit.of(was, typed)))
+      _ = actor.send(Server.dishes.change(home, date(night), Edit.of(was, typed)))
     }
     :add_dish(night, spare, keeps, _) => {
-      actor.send(Server.dishes.add(date(night), Details { name: "Stew", spare, keeps }))
+      actor.send(Server.dishes.add(home, date(night), Details { name: "Stew", spare, keeps }))
     }
-    :call_off(night, _) => actor.send(Server.dishes.call_off(seen_night(host, date(night))))
-    :volunteer(night, _) => actor.send(Server.nights.volunteer(date(night)))
+    :call_off(night, _) => actor.send(Server.dishes.call_off(home, seen_night(host, date(night))))
+    :volunteer(night, _) => actor.send(Server.nights.volunteer(home, date(night)))
     :hand_over(night, to, _) => {
-      actor.send(Server.nights.assign(seen_night(host, date(night)), @ids[Int(to)]))
+      actor.send(Server.nights.assign(home, seen_night(host, date(night)), @ids[Int(to)]))
     }
-    :free(night, _) => actor.send(Server.nights.free(seen_night(host, date(night))))
+    :free(night, _) => actor.send(Server.nights.free(home, seen_night(host, date(night))))
     // The server only accepts this if it agrees with the model about who would be shorter.
     :move(_, _, _) | :move_again(_) => {
       (from, to) = house.journey(step)
@@ -461,26 +462,27 @@ fn Accounts.send(self, house: House, step: Step) {
         .filter(((_, was, count)) => count > was)
         .map(((it, _, count)) => Loss { day: date(it).day_number(), short_by: count })
       shown = week_of(host, date(from)).plan.dish(date(from).day_number())?.id
-      actor.send(Server.moves.move(Seen.of(Move {
+      actor.send(Server.moves.move(home, Seen.of(Move {
         from: date(from),
         to: date(to),
         dish_id: shown,
         losses,
       })))
     }
-    :repeat_cooks(is_last) => _ = actor.send(Server.nights.repeat_cooks(date(monday(is_last))))
-    :move_out(person, true) => actor.send(Server.housemates.remove(@ids[Int(person)]))
+    :repeat_cooks(is_last) =>
+      _ = actor.send(Server.nights.repeat_cooks(home, date(monday(is_last))))
+    :move_out(person, true) => actor.send(Server.housemates.remove(home, @ids[Int(person)]))
     :move_out(_, false) => {
-      actor.send(Server.housemates.leave(deletes_plan: house.residents.size == 1))
+      actor.send(Server.housemates.leave(home, deletes_plan: house.residents.size == 1))
       if house.residents.size == 1 { actor.send(Server.households.set_up("Another house")) }
     }
     :move_in(_) => actor.send(Server.invitations.accept(host.send(Server.invitations.code())))
-    :promote(person) => actor.send(Server.housemates.make_organizer(@ids[Int(person)]))
+    :promote(person) => actor.send(Server.housemates.make_organizer(home, @ids[Int(person)]))
     :freeze(night, portions, _) => {
-      actor.send(Server.freezer.freeze(date(night), dish_id(host, night), portions))
+      actor.send(Server.freezer.freeze(home, date(night), dish_id(host, night), portions))
     }
     :put_back(night, portions, _) => {
-      actor.send(Server.freezer.put_back(date(night), dish_id(host, night), portions))
+      actor.send(Server.freezer.put_back(home, date(night), dish_id(host, night), portions))
     }
     // The server only accepts this if it agrees with the model about who would be short.
     :take_out(night, portions, _) => {
@@ -489,10 +491,12 @@ fn Accounts.send(self, house: House, step: Step) {
       losses = changes(house, after)
         .map(((it, count)) => Loss { day: date(it).day_number(), short_by: count })
       asked = Removal { date: date(night), dish_id: dish_id(host, night), portions, losses }
-      actor.send(Server.freezer.take_out(Seen.of(asked)))
+      actor.send(Server.freezer.take_out(home, Seen.of(asked)))
     }
     :ask_frozen(from, age, portions, _) => {
-      actor.send(Server.frozen_claims.set(seen_batch(host, date(from), date(from + age)), portions))
+      actor.send(
+        Server.frozen_claims.set(home, seen_batch(host, date(from), date(from + age)), portions)
+      )
     }
     :sleep(days) => wait(24h * days)
     :restart => {

@@ -11,31 +11,37 @@ import ./news
 import ./state { State }
 
 // The dinners that this move would leave shorter. They may be far from the week that the page has.
-export query losses(user: User, db: State, now: Now, from: time.Date, to: time.Date) -> List<Loss> {
-  me = access.housemate(db, user.id)
+export query losses(
+  user: User,
+  db: State,
+  now: Now,
+  household_id: Text,
+  from: time.Date,
+  to: time.Date,
+) -> List<Loss> {
+  me = access.acting_in(db, user.id, household_id)
   (old_day, new_day) = (from.day_number(), to.day_number())
   today = access.household(db, me).today(now)
   plan = plan_for_move(db, me, old_day, new_day, now)
   losses_in(plan.effects_of_move(plan.with_move(old_day, new_day, today), old_day, new_day, today))
 }
 
-export mutation move(edit db: State, edit tx: Tx, seen: Seen<Move>) {
+export mutation move(edit db: State, edit tx: Tx, household_id: Text, seen: Seen<Move>) {
   // It's saved whole, on the nights that were named, and replaces no dinner.
   claim if succeeds {
-    (old db).homes.row(tx.user_id) is some(home)
-      and (old db).saved_today(home.household_id, tx.now) is some(tonight)
+    (old db).saved_today(household_id, tx.now) is some(tonight)
       and state.is_whole_move(
         old db,
         db,
         tx.user_id,
-        home.household_id,
+        household_id,
         seen.value.from.day_number(),
         seen.value.to.day_number(),
         tonight,
       )
   }
 
-  me = access.housemate(db, tx.user_id)
+  me = access.acting_in(db, tx.user_id, household_id)
   (from, to) = (seen.value.from.day_number(), seen.value.to.day_number())
   today = access.household(db, me).today(tx.now)
   plan = plan_for_move(db, me, from, to, tx.now)

@@ -7,6 +7,7 @@ import ./freezer { freeze_some, latest_news, put_some_back, short_by }
 import ./frozen_claims { may_day, plan_roast, thaw, thawed }
 import ./housemates { id_of }
 import ./invitations { three_housemates }
+import ./households { home_of }
 import ./main { play }
 import ./nights { seen_night }
 import ./weeks { friday, march, monday, sunday, thursday, tuesday, wednesday, week_of }
@@ -36,11 +37,13 @@ fn harmless(client: TestClient, from: time.Date, to: time.Date) -> Seen<Move> {
 
 // Moves a dinner, whomever that leaves short.
 pub fn move_dinner(client: TestClient, from: time.Date, to: time.Date) {
-  warned = client.send(Server.moves.losses(from, to))
-  client.send(Server.moves.move(Seen.of(Move {
-    ..harmless(client, from, to).value,
-    losses: warned,
-  })))
+  warned = client.send(Server.moves.losses(home_of(client), from, to))
+  client.send(
+    Server.moves.move(
+      home_of(client),
+      Seen.of(Move { ..harmless(client, from, to).value, losses: warned }),
+    )
+  )
 }
 
 // The week's dishes from Monday on, with a question mark if there's none yet, or a dash if it's
@@ -67,7 +70,7 @@ test "a dinner moves with its cook, its dish and its claims, and those on it fol
   play(() => {
     (ann, bo, _) = soup_week()
     tacos = week_of(bo).plan.dinners[wednesday.day_number()]
-    bo.send(Server.moves.move(harmless(bo, wednesday, thursday)))
+    bo.send(Server.moves.move(home_of(bo), harmless(bo, wednesday, thursday)))
     kill()
     start([])
     expect menu(ann) == "Roast - - Tacos Soup - -"
@@ -93,7 +96,7 @@ test "a moved dish frees its night, and its latest dinner still loses first" {
   play(() => {
     (ann, _, cy) = soup_week()
     move_dinner(ann, monday, tuesday)
-    cy.send(Server.nights.volunteer(monday))
+    cy.send(Server.nights.volunteer(home_of(cy), monday))
     expect menu(ann) == "? Roast Tacos - Soup - -" and gets(ann, wednesday) == ["2 of 2 Roast"]
     expect gets(ann, friday) == ["3 of 3 Roast", "1 of 1 Tacos"]
     resize(ann, tuesday, 4, keeps: 4)
@@ -106,14 +109,15 @@ test "only its cook can move a dinner, and only to a free night" {
     (ann, bo, cy) = soup_week()
     not_yours = "Only that night's cook can move its dinner."
     for other in [ann, cy] {
-      expect other.send(Server.moves.move(harmless(other, wednesday, thursday))) fails e
-        and e.message == not_yours
+      expect other.send(
+        Server.moves.move(home_of(other), harmless(other, wednesday, thursday))
+      ) fails e and e.message == not_yours
     }
 
-    ann.send(Server.nights.volunteer(thursday))
-    bo.send(Server.nights.volunteer(sunday))
+    ann.send(Server.nights.volunteer(home_of(ann), thursday))
+    bo.send(Server.nights.volunteer(home_of(bo), sunday))
     for taken in [thursday, friday, sunday] {
-      expect bo.send(Server.moves.move(harmless(bo, wednesday, taken))) fails e
+      expect bo.send(Server.moves.move(home_of(bo), harmless(bo, wednesday, taken))) fails e
         and e.message == "Someone has already taken that night."
     }
 
@@ -121,8 +125,8 @@ test "only its cook can move a dinner, and only to a free night" {
       and e.message == "It's already on that night."
 
     stale = harmless(bo, wednesday, tuesday)
-    ann.send(Server.nights.assign(seen_night(ann, wednesday), id_of(cy)))
-    expect bo.send(Server.moves.move(stale)) fails e and e.message == not_yours
+    ann.send(Server.nights.assign(home_of(ann), seen_night(ann, wednesday), id_of(cy)))
+    expect bo.send(Server.moves.move(home_of(bo), stale)) fails e and e.message == not_yours
     expect menu(ann) == "Roast - Tacos ? Soup - ?"
     expect latest_news(ann) == ["Ann gave Wednesday 3 March to Cy."]
   })
@@ -131,7 +135,7 @@ test "only its cook can move a dinner, and only to a free night" {
 test "a dinner moves up to 365 days ahead, even with no dish, and until its midnight" {
   play(() => {
     (ann, _, cy) = soup_week()
-    cy.send(Server.nights.volunteer(sunday))
+    cy.send(Server.nights.volunteer(home_of(cy), sunday))
     for (date, reason) in [
       ("2027-02-28", "That night has passed."),
       ("0000-01-01", "That night has passed."),
@@ -139,7 +143,8 @@ test "a dinner moves up to 365 days ahead, even with no dish, and until its midn
       ("9999-12-31", "You can only plan up to a year ahead."),
     ] {
       to = time.Date.parse(date) else panic("that's a date")
-      expect cy.send(Server.moves.move(harmless(cy, sunday, to))) fails e and e.message == reason
+      expect cy.send(Server.moves.move(home_of(cy), harmless(cy, sunday, to))) fails e
+        and e.message == reason
     }
 
     move_dinner(cy, sunday, time.Date { year: 2028, month: 2, day: 29 })
@@ -149,7 +154,7 @@ test "a dinner moves up to 365 days ahead, even with no dish, and until its midn
     move_dinner(ann, monday, tuesday)
     move_dinner(ann, tuesday, monday)
     wait(1h)
-    expect ann.send(Server.moves.move(harmless(ann, monday, tuesday))) fails e
+    expect ann.send(Server.moves.move(home_of(ann), harmless(ann, monday, tuesday))) fails e
       and e.message == "That night has passed."
     expect menu(ann) == "Roast - Tacos - Soup - -"
   })
@@ -162,11 +167,11 @@ test "when two people go for the same night at once, exactly one gets it" {
       (ann, bo, _) = soup_week()
       night = if is_ann_moving { tuesday } else { thursday }
       rivals = [
-        bo.new_call(Server.moves.move(harmless(bo, wednesday, night))),
+        bo.new_call(Server.moves.move(home_of(bo), harmless(bo, wednesday, night))),
         if is_ann_moving {
-          ann.new_call(Server.moves.move(harmless(ann, monday, night)))
+          ann.new_call(Server.moves.move(home_of(ann), harmless(ann, monday, night)))
         } else {
-          ann.new_call(Server.nights.volunteer(night))
+          ann.new_call(Server.nights.volunteer(home_of(ann), night))
         },
       ]
 
@@ -190,8 +195,8 @@ test "a claim that races with its dish's move either follows it or is refused" {
     simulate(only: [], () => {
       (ann, bo, cy) = soup_week()
       rivals = [
-        bo.new_call(Server.moves.move(harmless(bo, wednesday, thursday))),
-        cy.new_call(Server.claims.set(seen_offer(cy, wednesday, friday), 2)),
+        bo.new_call(Server.moves.move(home_of(bo), harmless(bo, wednesday, thursday))),
+        cy.new_call(Server.claims.set(home_of(cy), seen_offer(cy, wednesday, friday), 2)),
       ]
 
       replies = tasks.map_index(2, i => rivals[i].send())
@@ -208,10 +213,10 @@ test "a dish with frozen portions isn't moved" {
     (ann, bo, _) = soup_week()
     stale = harmless(ann, monday, tuesday)
     freeze_some(bo, monday, 1)
-    expect ann.send(Server.moves.move(stale)) fails e
+    expect ann.send(Server.moves.move(home_of(ann), stale)) fails e
       and e.message == "Some of Roast has been frozen, so it can't be moved."
     put_some_back(bo, monday, 1)
-    ann.send(Server.moves.move(stale))
+    ann.send(Server.moves.move(home_of(ann), stale))
     expect menu(ann) == "- Roast Tacos - Soup - -"
   })
 }
@@ -219,7 +224,7 @@ test "a dish with frozen portions isn't moved" {
 test "a move that leaves dinners short has to be confirmed, and the news says who lost" {
   play(() => {
     (ann, bo, _) = soup_week()
-    expect bo.send(Server.moves.move(harmless(bo, wednesday, saturday))) fails e
+    expect bo.send(Server.moves.move(home_of(bo), harmless(bo, wednesday, saturday))) fails e
       and e.message
         == "Nothing was moved, since the plan has changed. If you try again: Friday 5 March will be 1 short. Saturday 6 March will be 2 short."
 
@@ -230,10 +235,10 @@ test "a move that leaves dinners short has to be confirmed, and the news says wh
       == ["Friday 5 March is now 1 short", "Saturday 6 March is now 2 short"]
 
     // A dinner that's only as short as it was is no news.
-    bo.send(Server.moves.move(harmless(bo, saturday, march(30))))
+    bo.send(Server.moves.move(home_of(bo), harmless(bo, saturday, march(30))))
     expect latest_news(ann).size == 1
 
-    bo.send(Server.moves.move(harmless(bo, march(30), thursday)))
+    bo.send(Server.moves.move(home_of(bo), harmless(bo, march(30), thursday)))
     expect latest_news(ann)[1..]
       == ["Thursday 4 March is no longer short", "Friday 5 March is no longer short"]
   })
@@ -245,19 +250,20 @@ test "a move isn't stopped by a new claim that it serves, but is by another dish
     seen = harmless(bo, wednesday, thursday)
     cook(ann, saturday, "Hash")
     use(ann, wednesday, saturday, 1)
-    bo.send(Server.moves.move(seen))
+    bo.send(Server.moves.move(home_of(bo), seen))
     expect gets(ann, saturday) == ["1 of 1 Tacos"]
 
     cook(bo, wednesday, "Fish")
-    expect bo.send(Server.moves.move(Seen.of(Move { ..seen.value, to: tuesday }))) fails e
-      and e.message == "Nothing was moved, since that night's dish has changed."
+    expect bo.send(
+      Server.moves.move(home_of(bo), Seen.of(Move { ..seen.value, to: tuesday }))
+    ) fails e and e.message == "Nothing was moved, since that night's dish has changed."
   })
 }
 
 test "a dish isn't frozen from a screen that was drawn before it moved" {
   play(() => {
     (ann, bo, _) = soup_week()
-    freezing = Server.freezer.freeze(monday, dish_on(bo, monday).id, 1)
+    freezing = Server.freezer.freeze(home_of(ann), monday, dish_on(bo, monday).id, 1)
     move_dinner(ann, monday, tuesday)
     expect bo.send(freezing) fails e and e.message == "That dish has been moved or called off."
   })
@@ -346,7 +352,7 @@ test "a frozen claim follows a dish whose portions were put back, until that's c
 
     move_dinner(bo, march(10), next_january)
     put_some_back(ann, tuesday, 1)
-    ann.send(Server.dishes.call_off(seen_night(ann, tuesday)))
+    ann.send(Server.dishes.call_off(home_of(ann), seen_night(ann, tuesday)))
     tab = bo.open_tab("/?night={next_january}")
     expect tab.texts(css(".outcome")) == ["1 portion short: the frozen Roast was called off."]
     tab.click("Do without")
@@ -375,8 +381,8 @@ test "a dish that moves to a freed night doesn't hide that its last one was call
     (ann, bo, cy) = soup_week()
     cook(ann, thursday, "Fish", spare: 2)
     use(cy, thursday, friday, 2)
-    ann.send(Server.nights.free(seen_night(ann, thursday)))
-    bo.send(Server.moves.move(harmless(bo, wednesday, thursday)))
+    ann.send(Server.nights.free(home_of(ann), seen_night(ann, thursday)))
+    bo.send(Server.moves.move(home_of(bo), harmless(bo, wednesday, thursday)))
     expect gets(cy, friday) == ["3 of 3 Roast", "0 of 2 Fish", "1 of 1 Tacos"]
 
     tab = cy.open_tab("/?night={friday}")
@@ -391,8 +397,8 @@ test "a dish that moves to a freed night doesn't hide that its last one was call
 test "a dinner can move to the night of a called-off dish that it claimed" with test_tabs {
   play(() => {
     (_, bo, cy) = soup_week()
-    bo.send(Server.nights.free(seen_night(bo, wednesday)))
-    cy.send(Server.moves.move(harmless(cy, friday, wednesday)))
+    bo.send(Server.nights.free(home_of(bo), seen_night(bo, wednesday)))
+    cy.send(Server.moves.move(home_of(cy), harmless(cy, friday, wednesday)))
     tab = cy.open_tab("/?night={wednesday}")
     expect tab.texts(css(".outcome"))[0]
       == "1 portion short: the Tacos from Wednesday 3 March was called off."
@@ -474,7 +480,7 @@ test "a cook is told if the night is taken while they're being asked" with test_
     (ann, bo, _) = soup_week()
     tab = start_moving(bo, wednesday)
     tab.click("Move to Saturday 6 March")
-    ann.send(Server.nights.volunteer(saturday))
+    ann.send(Server.nights.volunteer(home_of(ann), saturday))
     wait(10s)
     tab.click("Move it")
     expect tab.is_visible("Someone has already taken that night.")
@@ -491,7 +497,7 @@ test "only its cook is offered a move, and they're told if the night is no longe
     }
 
     tab = start_moving(bo, wednesday)
-    ann.send(Server.nights.assign(seen_night(ann, wednesday), id_of(cy)))
+    ann.send(Server.nights.assign(home_of(ann), seen_night(ann, wednesday), id_of(cy)))
     wait(10s)
     tab.click("Move to Tuesday 2 March")
     expect tab.is_visible("Only that night's cook can move its dinner.")

@@ -6,7 +6,7 @@ import ./claims { use }
 import ./nights { seen_night }
 import ./dishes { cook }
 import ./freezer { freeze_some, latest_news, short_by }
-import ./households { founder }
+import ./households { founder, home_of }
 import ./housemates { id_of, names_at_home }
 import ./invitations { moved_in }
 import ./main { play }
@@ -40,7 +40,7 @@ fn come_back_to(tab: BrowserTab, device: Device, label: Str) {
 }
 
 fn start_afresh(ann: TestClient, name: households.HouseholdName) {
-  ann.send(Server.housemates.leave(deletes_plan: true))
+  ann.send(Server.housemates.leave(home_of(ann), deletes_plan: true))
   wait(5s)
   ann.send(Server.households.set_up(name))
   cook(ann, monday, "Roast", spare: 6)
@@ -86,7 +86,7 @@ test "someone who was removed doesn't leave their next household from the old on
     bo = moved_in(ann, "Bo")
     tab = bo.open_tab("/household")
     tab.set_network(:offline)
-    ann.send(Server.housemates.remove(id_of(bo)))
+    ann.send(Server.housemates.remove(home_of(ann), id_of(bo)))
     bo.send(Server.invitations.accept(di.send(Server.invitations.code())))
     cook(bo, wednesday, "Tacos", spare: 2)
     cook(di, thursday, "Hash")
@@ -132,14 +132,14 @@ fn set_up_twin(ann: TestClient, bo: TestClient) {
   cook(ann, monday, "Roast", spare: 6)
   freeze_some(ann, monday, 3)
   for date in [tuesday, thursday] { cook(ann, date, "Pie", spare: 1) }
-  for date in [wednesday, friday] { ann.send(Server.nights.volunteer(date)) }
+  for date in [wednesday, friday] { ann.send(Server.nights.volunteer(home_of(ann), date)) }
   for from in [tuesday, thursday] { use(ann, from, friday, 1) }
-  ann.send(Server.nights.free(seen_night(ann, thursday)))
+  ann.send(Server.nights.free(home_of(ann), seen_night(ann, thursday)))
 }
 
 fn move_to_twin(ann: TestClient, bo: TestClient) {
-  ann.send(Server.housemates.make_organizer(id_of(moved_in(ann, "Cy"))))
-  for leaver in [ann, bo] { leaver.send(Server.housemates.leave()) }
+  ann.send(Server.housemates.make_organizer(home_of(ann), id_of(moved_in(ann, "Cy"))))
+  for leaver in [ann, bo] { leaver.send(Server.housemates.leave(home_of(leaver))) }
   set_up_twin(ann, bo)
 }
 

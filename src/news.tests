@@ -2,7 +2,7 @@ import test_tabs { css }
 import server/scenarios { wait }
 import ./claims { roast_week, taco_week, use }
 import ./dishes { cook, resize }
-import ./households { move_to }
+import ./households { home_of, move_to }
 import ./housemates { id_of }
 import ./invitations { three_housemates }
 import ./main { play }
@@ -42,7 +42,7 @@ test "the news says whom a leaver left short" with test_tabs {
     cook(bo, wednesday, "Pie", spare: 2)
     use(cy, wednesday, thursday, 2)
     wait(24h)
-    bo.send(Server.housemates.leave())
+    bo.send(Server.housemates.leave(home_of(bo)))
 
     tab = ann.open_tab("/")
     expect tab.count(css(".night.free[data-date='{wednesday}']")) == 1
@@ -75,7 +75,7 @@ test "a leaving lists each shorter dinner once, in order, with all that it's sho
 
     // This puts the last night over a year away.
     move_to(ann, "Pacific/Honolulu")
-    ann.send(Server.housemates.remove(id_of(bo)))
+    ann.send(Server.housemates.remove(home_of(ann), id_of(bo)))
     expect ann.send(Server.news.latest())[0].consequences == [
       "Friday 5 March is now 3 short",
       "Sunday 7 March is now 2 short",

@@ -10,8 +10,8 @@ import ./access { Housemate }
 import ./news
 import ./state { State }
 
-export mutation volunteer(edit db: State, edit tx: Tx, date: time.Date) {
-  (me, day) = (access.housemate(db, tx.user_id), date.day_number())
+export mutation volunteer(edit db: State, edit tx: Tx, household_id: Text, date: time.Date) {
+  (me, day) = (access.acting_in(db, tx.user_id, household_id), date.day_number())
   _ = access.plan_for(db, me, :volunteer, day, tx.now)
   db.put_dinner(me.household_id(), day, Dinner { cook_id: me.id })
   news.report(edit db, edit tx, me, "took {days.in_full(day)}")
@@ -19,8 +19,14 @@ export mutation volunteer(edit db: State, edit tx: Tx, date: time.Date) {
 
 // The new cook takes over the night's dish and its claims.
 // allow(mass-assignment): the dinner in `seen` is only compared with the saved one.
-export mutation assign(edit db: State, edit tx: Tx, seen: Seen<Night>, cook_id: Text) {
-  (me, day) = (access.housemate(db, tx.user_id), seen.value.date.day_number())
+export mutation assign(
+  edit db: State,
+  edit tx: Tx,
+  household_id: Text,
+  seen: Seen<Night>,
+  cook_id: Text,
+) {
+  (me, day) = (access.acting_in(db, tx.user_id, household_id), seen.value.date.day_number())
   plan = access.plan_for(db, me, :assign, day, tx.now)
   seen.check_unchanged(Night(plan, day))
   access.check_lives_with(db, me, cook_id)
@@ -32,8 +38,8 @@ export mutation assign(edit db: State, edit tx: Tx, seen: Seen<Night>, cook_id: 
 }
 
 // allow(mass-assignment): the dinner in `seen` is only compared with the saved one.
-export mutation free(edit db: State, edit tx: Tx, seen: Seen<Night>) {
-  (me, day) = (access.housemate(db, tx.user_id), seen.value.date.day_number())
+export mutation free(edit db: State, edit tx: Tx, household_id: Text, seen: Seen<Night>) {
+  (me, day) = (access.acting_in(db, tx.user_id, household_id), seen.value.date.day_number())
   plan = access.plan_for(db, me, :free, day, tx.now)
   if plan.removal_refusal(day) is some(reason) { fail calls.invalid(reason) }
   seen.check_unchanged(Night(plan, day))
@@ -45,8 +51,13 @@ export mutation free(edit db: State, edit tx: Tx, seen: Seen<Night>) {
 }
 
 // Fills the week that has `date` in it, and returns how many nights that was.
-export mutation repeat_cooks(edit db: State, edit tx: Tx, date: time.Date) -> Int {
-  me = access.organizer(db, tx.user_id)
+export mutation repeat_cooks(
+  edit db: State,
+  edit tx: Tx,
+  household_id: Text,
+  date: time.Date,
+) -> Int {
+  me = access.organizer(db, tx.user_id, household_id)
   today = access.household(db, me).today(tx.now)
   monday = days.monday_of(date.day_number())
   cooks = cooks_to_repeat(db, me, access.plan_around(db, me, monday, monday + 6), monday, today)

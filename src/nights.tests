@@ -1,7 +1,7 @@
 import test_tabs { css }
 import server/scenarios { TestClient, wait }
 import ./claims { roast_week }
-import ./households { founder, move_to }
+import ./households { founder, home_of, move_to }
 import ./housemates { id_of }
 import ./invitations { three_housemates }
 import ./main { play }
@@ -26,8 +26,8 @@ fn cooks(client: TestClient, date: time.Date = monday) -> Text {
 test "a night goes to whoever takes it first" {
   play(() => {
     (_, bo, cy) = three_housemates()
-    bo.send(Server.nights.volunteer(tuesday))
-    expect cy.send(Server.nights.volunteer(tuesday)) fails e
+    bo.send(Server.nights.volunteer(home_of(bo), tuesday))
+    expect cy.send(Server.nights.volunteer(home_of(cy), tuesday)) fails e
       and e.message == "Someone has already taken that night."
     expect cooks(cy) == "- Bo - - - - -"
   })
@@ -36,8 +36,8 @@ test "a night goes to whoever takes it first" {
 test "only the organizer gives out a free night, and only to a housemate" {
   play(() => {
     (ann, bo, cy) = three_housemates()
-    to_cy = Server.nights.assign(seen_night(ann, monday), id_of(cy))
-    to_stranger = Server.nights.assign(seen_night(ann, monday), id_of(founder("Mal")))
+    to_cy = Server.nights.assign(home_of(ann), seen_night(ann, monday), id_of(cy))
+    to_stranger = Server.nights.assign(home_of(ann), seen_night(ann, monday), id_of(founder("Mal")))
     expect bo.send(to_cy) fails e and e.kind is :forbidden
     expect ann.send(to_stranger) fails e and e.kind is :not_found
     ann.send(to_cy)
@@ -49,11 +49,11 @@ test "only the organizer gives out a free night, and only to a housemate" {
 test "only its cook or the organizer can hand over a night or free it" {
   play(() => {
     (ann, bo, cy) = three_housemates()
-    for date in [monday, tuesday] { bo.send(Server.nights.volunteer(date)) }
+    for date in [monday, tuesday] { bo.send(Server.nights.volunteer(home_of(bo), date)) }
     allowed = if each(true, false) { ann } else { bo }
     for call in [
-      Server.nights.assign(seen_night(cy, monday), id_of(cy)),
-      Server.nights.free(seen_night(cy, tuesday)),
+      Server.nights.assign(home_of(ann), seen_night(cy, monday), id_of(cy)),
+      Server.nights.free(home_of(ann), seen_night(cy, tuesday)),
     ] {
       expect cy.send(call) fails e and e.kind is :forbidden
       allowed.send(call)
@@ -66,19 +66,19 @@ test "only its cook or the organizer can hand over a night or free it" {
 test "a night is open from a year before it until its midnight" {
   play(() => {
     ann = founder("Ann")
-    ann.send(Server.nights.volunteer(days.date(monday.day_number() + 365)))
+    ann.send(Server.nights.volunteer(home_of(ann), days.date(monday.day_number() + 365)))
     for too_far in [
       days.date(monday.day_number() + 366),
       time.Date { year: 9999, month: 12, day: 31 },
     ] {
-      expect ann.send(Server.nights.volunteer(too_far)) fails e
+      expect ann.send(Server.nights.volunteer(home_of(ann), too_far)) fails e
         and e.message.contains("a year ahead")
     }
 
     wait(14h)
-    ann.send(Server.nights.volunteer(monday))
+    ann.send(Server.nights.volunteer(home_of(ann), monday))
     wait(1h)
-    expect ann.send(Server.nights.free(seen_night(ann, monday))) fails e
+    expect ann.send(Server.nights.free(home_of(ann), seen_night(ann, monday))) fails e
       and e.message == "That night has passed."
   })
 }
@@ -86,10 +86,10 @@ test "a night is open from a year before it until its midnight" {
 test "a leaver's coming nights are freed, and their past ones stay" {
   play(() => {
     (ann, bo, cy) = three_housemates()
-    for date in [monday, tuesday, march(30)] { bo.send(Server.nights.volunteer(date)) }
-    cy.send(Server.nights.volunteer(friday))
+    for date in [monday, tuesday, march(30)] { bo.send(Server.nights.volunteer(home_of(bo), date)) }
+    cy.send(Server.nights.volunteer(home_of(cy), friday))
     wait(24h)
-    bo.send(Server.housemates.leave())
+    bo.send(Server.housemates.leave(home_of(bo)))
     expect cooks(ann) == "Bo - - - Cy - -" and cooks(ann, march(30)) == "- - - - - - -"
   })
 }
@@ -98,9 +98,9 @@ test "a leaver's night is freed even if a new time zone has put it over a year a
   play(() => {
     (ann, bo, _) = three_housemates()
     last_night = days.date(monday.day_number() + 365)
-    bo.send(Server.nights.volunteer(last_night))
+    bo.send(Server.nights.volunteer(home_of(bo), last_night))
     move_to(ann, "Pacific/Honolulu")
-    bo.send(Server.housemates.leave())
+    bo.send(Server.housemates.leave(home_of(bo)))
     expect cooks(ann, last_night) == "- - - - - - -"
   })
 }
@@ -108,13 +108,14 @@ test "a leaver's night is freed even if a new time zone has put it over a year a
 test "repeating last week's cooks skips taken nights, and people who have left" {
   play(() => {
     (ann, bo, cy) = three_housemates()
-    cy.send(Server.nights.volunteer(monday))
-    for date in [wednesday, thursday] { bo.send(Server.nights.volunteer(date)) }
-    ann.send(Server.nights.volunteer(march(11)))
+    cy.send(Server.nights.volunteer(home_of(cy), monday))
+    for date in [wednesday, thursday] { bo.send(Server.nights.volunteer(home_of(bo), date)) }
+    ann.send(Server.nights.volunteer(home_of(ann), march(11)))
     wait(24h)
-    cy.send(Server.housemates.leave())
-    expect bo.send(Server.nights.repeat_cooks(march(8))) fails e and e.kind is :forbidden
-    expect ann.send(Server.nights.repeat_cooks(march(8))) == 1
+    cy.send(Server.housemates.leave(home_of(cy)))
+    expect bo.send(Server.nights.repeat_cooks(home_of(bo), march(8))) fails e
+      and e.kind is :forbidden
+    expect ann.send(Server.nights.repeat_cooks(home_of(ann), march(8))) == 1
     expect cooks(ann, march(8)) == "- - Bo Ann - - -"
   })
 }
@@ -148,7 +149,7 @@ test "the organizer takes, gives out and frees nights, and repeats them next wee
 test "a housemate is offered nothing on another's night, or on one that has passed" with test_tabs {
   play(() => {
     (ann, bo, _) = three_housemates()
-    ann.send(Server.nights.volunteer(monday))
+    ann.send(Server.nights.volunteer(home_of(ann), monday))
     for date in ["2027-03-01", "2027-02-28"] {
       expect bo.open_tab("/?night={date}").count(css("dialog button:not([aria-label=Close])")) == 0
     }

@@ -12,6 +12,7 @@ import ./state { State }
 // `plan` reaches into the weeks on either side, since portions carry over. `cook_names` is by id,
 // and includes cooks who have since left. `allowed` is what the user may do on each of the nights.
 pub data Week {
+  household_id: Text,
   monday: Day,
   today: Day,
   plan: Plan,
@@ -61,6 +62,7 @@ export query around(user: User, db: State, now: Now, date: time.Date?) -> Week? 
   // The week also draws the next one's dinners, if it passes them portions.
   nearby = access.with_sources(db, me, around_week, monday, monday + 13)
   Week {
+    household_id: me.household_id(),
     monday,
     today,
     plan: nearby,

@@ -35,8 +35,8 @@ pub view BatchSection(week: Week, day: Day) {
       </p>
     }
     <div class="row">
-      <Freeze plan={week.plan} day={day} today={week.today}/>
-      <PutBack plan={week.plan} day={day} today={week.today}/>
+      <Freeze household_id={week.household_id} plan={week.plan} day={day} today={week.today}/>
+      <PutBack household_id={week.household_id} plan={week.plan} day={day} today={week.today}/>
     </div>
   </section>
 }

@@ -17,6 +17,9 @@ pub view CookSection(week: Week, day: Day) {
 
   fn free() {
     if week.plan.removal_refusal(day) is some(reason) { fail calls.invalid(reason) }
+
+    // The week may be another household's by the time that they answer.
+    household_id = week.household_id
     detail = "Its dish and its claims will be removed. {wording.loss_of_dish(week.plan, day)}"
     if await dialog.confirm(
       "Free {days.weekday(day)} night?",
@@ -24,7 +27,7 @@ pub view CookSection(week: Week, day: Day) {
       accept: "Free it",
       is_destructive: true,
     ) {
-      await Server.nights.free(@decision.seen)
+      await Server.nights.free(household_id, @decision.seen)
     }
   }
 
@@ -35,7 +38,10 @@ pub view CookSection(week: Week, day: Day) {
         <strong>{name}</strong> if day < week.today { " cooked" } else { " is cooking" }
       </p>
     } else if may(week, :volunteer, day) {
-      <button class="primary" on.click={await Server.nights.volunteer(days.date(day))}>
+      <button
+        class="primary"
+        on.click={await Server.nights.volunteer(week.household_id, days.date(day))}
+      >
         <Icon name={icons.chef_hat}/>"I'll cook"
       </button>
     } else if day < week.today {
@@ -50,7 +56,9 @@ pub view CookSection(week: Week, day: Day) {
           <Icon name={icons.chevron_down}/>
         }
         for person in week.people if person.id != @night.dinner?.cook_id {
-          <menus.MenuItem on.click={await Server.nights.assign(@decision.seen, person.id)}>
+          <menus.MenuItem
+            on.click={await Server.nights.assign(week.household_id, @decision.seen, person.id)}
+          >
             "Give it to {person.name}"
           </menus.MenuItem>
         }

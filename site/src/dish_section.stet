@@ -35,16 +35,20 @@ pub view DishSection(week: Week, day: Day, on.preview: Details?) {
       </hgroup>
     }
   } else if may(week, :cook, day) {
-    <NewDishForm day={day}/>
+    <NewDishForm household_id={week.household_id} day={day}/>
   }
 }
 
-view NewDishForm(day: Day) {
+view NewDishForm(household_id: Str, day: Day) {
   var draft = Draft<Details>.blank()
 
-  <form edits={edit @draft} key={day} on.submit={await Server.dishes.add(days.date(day), form)}>
+  <form
+    edits={edit @draft}
+    key={(household_id, day)}
+    on.submit={await Server.dishes.add(household_id, days.date(day), form)}
+  >
     <DishFields day={day} draft={edit @draft}/>
-    <drafts.Autosave name="new dish on {days.date(day)}"/>
+    <drafts.Autosave name="new dish on {days.date(day)} in {household_id}"/>
     <button class="primary">"Add dish"</button>
   </form>
 }
@@ -69,7 +73,7 @@ view DishEditor(week: Week, day: Day, dish_id: Str, saved: Details, on.preview: 
       accept: "Call it off",
       is_destructive: true,
     ) {
-      await Server.dishes.call_off(@decision.seen)
+      await Server.dishes.call_off(week.household_id, @decision.seen)
     }
   }
 
@@ -77,7 +81,7 @@ view DishEditor(week: Week, day: Day, dish_id: Str, saved: Details, on.preview: 
     edits={edit @draft}
     key={dish_id}
     on.submit={
-      await Server.dishes.change(days.date(day), form)
+      await Server.dishes.change(week.household_id, days.date(day), form)
       toasts.show("Dish saved", kind: :success, duration: 2s)
     }
   >

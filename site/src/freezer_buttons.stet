@@ -6,7 +6,7 @@ import ../../share/pot { SomePortions }
 import ../../share/removal { Removal }
 import ../../src/freezer
 
-pub view Freeze(plan: Plan, day: Day, today: Day) {
+pub view Freeze(household_id: Str, plan: Plan, day: Day, today: Day) {
   live most = plan.freezable(day, today)
 
   dish = plan.dish(day) else return
@@ -16,18 +16,18 @@ pub view Freeze(plan: Plan, day: Day, today: Day) {
     what="{dish.details.name} from {days.day_and_month(day)}"
     most={@most}
     usual={@most}
-    on.move={await Server.freezer.freeze(days.date(day), dish.id, value)}
+    on.move={await Server.freezer.freeze(household_id, days.date(day), dish.id, value)}
   />
 }
 
-pub view PutBack(plan: Plan, day: Day, today: Day) {
+pub view PutBack(household_id: Str, plan: Plan, day: Day, today: Day) {
   dish = plan.dish(day) else return
 
   <Mover
     verb="Put back"
     what="{dish.details.name} from {days.day_and_month(day)}"
     most={plan.returnable(day, today)}
-    on.move={await Server.freezer.put_back(days.date(day), dish.id, value)}
+    on.move={await Server.freezer.put_back(household_id, days.date(day), dish.id, value)}
   />
 }
 

@@ -37,6 +37,8 @@ fn row_of(plan: Plan, day: Day, today: Day) -> BatchRow {
   }
 }
 
+data Question { household_id: Text, dish_name: Text, asked: Removal }
+
 view FreezerScreen() at "/freezer" in Shell {
   live contents = await Server.freezer.contents()
   live plan = @contents.plan
@@ -57,12 +59,12 @@ view FreezerScreen() at "/freezer" in Shell {
 
   // The screen asks, since a row's own question would go if someone else emptied its batch, and
   // then the server couldn't say what had happened.
-  var question: (Text, Removal)? = none
+  var question: Question? = none
 
   task ask {
     restart on @question
 
-    (dish_name, asked) = @question else return
+    Question { household_id, dish_name, asked } = @question else return
     is_sure = await dialog.confirm(
       "Take out {wording.portions(asked.portions)} of {dish_name} for good?",
       detail: asked.warning(),
@@ -70,7 +72,7 @@ view FreezerScreen() at "/freezer" in Shell {
       is_destructive: true,
     )
 
-    if is_sure { take_out(asked) }
+    if is_sure { take_out(household_id, asked) }
     @question = none
   }
 
@@ -99,12 +101,21 @@ view FreezerScreen() at "/freezer" in Shell {
             "claims" => <Claimants plan={@plan} day={row.day} today={@today}/>
             "actions" => {
               <div class="row moves">
-                <PutBack plan={@plan} day={row.day} today={@today}/>
+                <PutBack
+                  household_id={@contents.household_id}
+                  plan={@plan}
+                  day={row.day}
+                  today={@today}
+                />
                 <TakeOut
                   plan={@plan}
                   day={row.day}
                   today={@today}
-                  on.ask={@question = (row.name, value)}
+                  on.ask={@question = Question {
+                    household_id: @contents.household_id,
+                    dish_name: row.name,
+                    asked: value,
+                  }}
                 />
               </div>
             }
@@ -116,11 +127,11 @@ view FreezerScreen() at "/freezer" in Shell {
   </main>
 }
 
-action take_out(asked: Removal) {
+action take_out(household_id: Text, asked: Removal) {
   queue if running
 
   // allow(unchecked-edit): `asked` is just what the question said, and no refresh changes it.
-  await Server.freezer.take_out(Seen.of(asked))
+  await Server.freezer.take_out(household_id, Seen.of(asked))
 }
 
 view Claimants(plan: Plan, day: Day, today: Day) {

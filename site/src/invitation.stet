@@ -7,7 +7,7 @@ import widgets/toasts
 import ../../src/invitations
 import ./layout { Field, Shell }
 
-pub view InvitationCard() {
+pub view InvitationCard(household_id: Str) {
   var origin = ""
   live code = Server.invitations.code()
 
@@ -25,10 +25,11 @@ pub view InvitationCard() {
     }
   }
 
-  fn replace_link() {
+  // The card may be another household's by the time that they answer.
+  fn replace_link(asked_in: Text) {
     detail = "The old one will stop working. Nobody who has joined is affected."
     if await dialog.confirm("Replace the link?", detail: detail, accept: "Replace it") {
-      await Server.invitations.replace_link()
+      await Server.invitations.replace_link(asked_in)
     }
   }
 
@@ -42,7 +43,7 @@ pub view InvitationCard() {
       <button class="primary" disabled={@code is none} on.click={await copy_link()}>
         <Icon name={icons.link}/>"Copy link"
       </button>
-      <button class="ghost" on.click={await replace_link()}>"Replace this link"</button>
+      <button class="ghost" on.click={await replace_link(household_id)}>"Replace this link"</button>
     </div>
   </div>
 }

@@ -36,7 +36,7 @@ pub view Shell(children: view()) in Layout {
     <header>
       <a class="brand" href="/">
         <Icon name={icons.cooking_pot}/>
-        <span>{@household?.name else "Dinners from Leftovers"}</span>
+        <span>{@household?.settings.name else "Dinners from Leftovers"}</span>
       </a>
       <nav>
         <a href="/" aria-current={if @section == "" { "page" }}>

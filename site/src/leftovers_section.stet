@@ -71,7 +71,7 @@ view Source(week: Week, from: Day, to: Day, transfer: Transfer?) {
         claimed={@offer.claimed}
         limit={@source.claim_limit(to - from)}
         transfer={transfer}
-        on.choose={await Server.claims.set(@decision.seen, value)}
+        on.choose={await Server.claims.set(week.household_id, @decision.seen, value)}
       />
     }
   </div>
@@ -121,7 +121,7 @@ view FrozenSource(week: Week, from: Day, to: Day, transfer: Transfer?) {
         claimed={@offer.claimed}
         limit={week.plan.frozen_claim_limit(from, to)}
         transfer={transfer}
-        on.choose={await Server.frozen_claims.set(@decision.seen, value)}
+        on.choose={await Server.frozen_claims.set(week.household_id, @decision.seen, value)}
       />
     }
   </div>
@@ -188,9 +188,9 @@ view CalledOff(week: Week, transfer: Transfer) {
   fn do_without() {
     kept = Portions.of(@offer.claimed) else panic("a claim is a number of portions")
     if transfer.is_frozen {
-      await Server.frozen_claims.set(@decision.seen, kept)
+      await Server.frozen_claims.set(week.household_id, @decision.seen, kept)
     } else {
-      await Server.claims.set(@decision.seen, kept)
+      await Server.claims.set(week.household_id, @decision.seen, kept)
     }
   }
 

@@ -44,9 +44,12 @@ view NightPicker(week: Week, day: Day) {
   var free_nights = days.run(day - nearby_days, 2 * nearby_days + 1)
     .filter(night => week.today <= night <= @last_day and not week.plan.dinners.has(night))
 
+  // So does their household, even if the week behind them becomes another's.
+  var household_id = week.household_id
+
   fn move_to(to: time.Date) {
     (from, dish, night) = (days.date(day), week.plan.dish(day), days.in_full(to.day_number()))
-    losses = await Server.moves.losses(from, to)
+    losses = await Server.moves.losses(@household_id, from, to)
     if not losses.is_empty() {
       question: Text = "Move {dish?.details.name else "your dinner"} to {night}?"
       is_sure = await dialog.confirm(question, detail: removal.warning(losses), accept: "Move it")
@@ -54,7 +57,7 @@ view NightPicker(week: Week, day: Day) {
     }
 
     // allow(unchecked-edit): this is just what they were shown and asked, and no refresh changes it.
-    await Server.moves.move(Seen.of(Move { from, to, dish_id: dish?.id, losses }))
+    await Server.moves.move(@household_id, Seen.of(Move { from, to, dish_id: dish?.id, losses }))
     toasts.show("Moved to {night}", kind: :success, duration: 2s)
     open_night(to.day_number())
   }

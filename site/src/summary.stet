@@ -124,7 +124,7 @@ view UneatenDish(
           </button>
         }
         if @may_freeze {
-          <Freeze plan={week.plan} day={from} today={week.today}/>
+          <Freeze household_id={week.household_id} plan={week.plan} day={from} today={week.today}/>
         }
       </div>
     }

@@ -88,7 +88,7 @@ view WeekHeader(week: Week, is_preview: Bool) {
   live is_this_week = week.monday == days.monday_of(week.today)
 
   fn repeat_cooks() {
-    filled = await Server.nights.repeat_cooks(days.date(week.monday))
+    filled = await Server.nights.repeat_cooks(week.household_id, days.date(week.monday))
     toasts.show("Filled {filled.with_noun("night", "nights")}")
   }
 
