@@ -18,7 +18,7 @@ const saturday = march(6)
 
 // Ann's roast on Monday leaves 6 for 4 days. Bo's tacos on Wednesday claim 2, and leave 2 for 3
 // days. Cy's soup on Friday claims 3 of the roast and 1 of the tacos.
-fn soup_week() -> (TestClient, TestClient, TestClient) {
+pub fn soup_week() -> (TestClient, TestClient, TestClient) {
   (ann, bo, cy) = three_housemates()
   cook(ann, monday, "Roast", spare: 6, keeps: 4)
   cook(bo, wednesday, "Tacos", spare: 2, keeps: 3)
