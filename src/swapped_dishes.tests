@@ -4,13 +4,16 @@ import test_tabs { BrowserTab, css }
 import time
 import server/scenarios { TestClient, wait }
 import ../share/dinner { Details }
+import ./claims { use }
 import ./dishes { cook, dish_on }
 import ./freezer { freeze_some }
 import ./households { home_of }
 import ./invitations { three_housemates }
 import ./main { play }
 import ./moves { move_dinner, soup_week }
+import ./nights { seen_night }
 import ./weeks { monday, open_night, sunday, thursday, tuesday, wednesday, week_of }
+import ../share/plan
 
 with scenarios, test_tabs
 
@@ -84,5 +87,96 @@ test "a claim isn't saved on a dinner that has taken its night, but is on a rena
     expect claimed_for(bo, tuesday) == if is_swapped { 0 } else { 1 }
     expect claimed_for(bo, sunday) == 0
     expect tab.is_visible(told_why("Tuesday 2 March")) == is_swapped
+  })
+}
+
+// ## Every press, and everything that can become of a dish
+
+table Press  | button: Str {
+  note       | "Save dish"
+  raise      | "Claim 2 of Roast"
+  drop       | "Claim 0 of Roast"
+  frozen     | "Claim 1 of frozen Roast"
+  do_without | "Do without"
+}
+
+table Fate        | keeps_night: Bool {
+  untouched       | true
+  renamed         | true
+  moved_and_back  | true
+  moved           | false
+  moved_and_taken | false
+  swapped         | false
+  called_off      | false
+  cooked_afresh   | false
+}
+
+// Bo's Wednesday and Thursday are alike. Each claims 1 of the Roast, and 1 of a called-off Fish.
+fn twin_dinners() -> TestClient {
+  (ann, bo, _) = three_housemates()
+  cook(ann, monday, "Roast", spare: 8, keeps: 7)
+  freeze_some(ann, monday, 2)
+  cook(ann, tuesday, "Fish", spare: 2)
+  for date in [wednesday, thursday] {
+    cook(bo, date, "Pasta")
+    for from in [monday, tuesday] { use(bo, from, date, 1) }
+  }
+
+  call_off(ann, tuesday)
+  bo
+}
+
+fn call_off(client: TestClient, date: time.Date) {
+  client.send(Server.dishes.call_off(home_of(client), seen_night(client, date)))
+}
+
+fn befall_wednesday(bo: TestClient, fate: Fate) {
+  if fate is :moved_and_back | :moved | :moved_and_taken | :swapped {
+    move_dinner(bo, wednesday, sunday)
+  }
+
+  if fate is :called_off | :cooked_afresh { call_off(bo, wednesday) }
+  match fate {
+    :renamed => rename(bo, wednesday, "Penne")
+    :moved_and_back => move_dinner(bo, sunday, wednesday)
+    :moved_and_taken => bo.send(Server.nights.volunteer(home_of(bo), wednesday))
+    :swapped => move_dinner(bo, thursday, wednesday)
+    :cooked_afresh => bo.send(Server.dishes.add(home_of(bo), wednesday, Details { name: "Pasta" }))
+    else => {}
+  }
+}
+
+fn changed_nights(before: plan.Plan, after: plan.Plan) -> List<Int> {
+  after.dinners.keys().filter(day => after.dinners.get(day) != before.dinners.get(day))
+}
+
+test "a press changes the dinner that was shown, or else none, and says why" {
+  set_time_limit(5m)
+  play(() => {
+    (press, fate) = (Press.all[each(0..Press.all.size)], Fate.all[each(0..Fate.all.size)])
+    bo = twin_dinners()
+    tab = offline_tab(bo, wednesday)
+    if press == :note { tab.type("Note for later cooks", "Has nuts") }
+    befall_wednesday(bo, fate)
+
+    before = week_of(bo).plan
+    press_and_reconnect(tab, press.button)
+    expect tab.is_visible(told_why("Wednesday 3 March")) == not fate.keeps_night
+
+    // The form shows them the other edit first.
+    if press == :note and fate == :renamed { tab.click(press.button) }
+    expected: List<Int> = if fate.keeps_night { [wednesday.day_number()] } else { [] }
+    expect changed_nights(before, week_of(bo).plan) == expected
+  })
+}
+
+test "a claim from a screen that showed no dish goes by the night" {
+  play(() => {
+    bo = twin_dinners()
+    call_off(bo, wednesday)
+    tab = offline_tab(bo, wednesday)
+    befall_wednesday(bo, each(:untouched, :cooked_afresh, :swapped))
+    press_and_reconnect(tab, each(Press.raise, Press.frozen).button)
+    expect claimed_for(bo, wednesday) == 3
   })
 }
