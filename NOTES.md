@@ -17,6 +17,7 @@ Who may see and do what:
 - No joining or renaming gives two housemates the same name, ignoring capitals and spaces at either end.
 - A household is only deleted by someone who was warned that it would be.
 - Nothing that's pressed on one household's screen changes another, even one with the same name. If the person no longer lives there, it changes nothing and tells them why. A question belongs to the household that it was opened in.
+- An edit or a claim that's made for one dish is never saved on another. If the night no longer has the dish that the screen showed, it's refused, with the reason. A dish that's edited or renamed is the same dish.
 
 Portions:
 - Two people can't both get the last spare portion, by claiming or by freezing. Neither a new claim, freezing nor putting back ever takes a portion from a dinner.

@@ -28,7 +28,7 @@ Three limits apply to all of this:
 - A fresh claim may be raised exactly when it would be met in full and cost no other dinner a portion. A frozen one may be raised exactly when its batch is in date and has that many unclaimed, and then every claim on the batch is met. So two cooks can't both claim the last one, though a move can take it from the cook who did.
 - No shortage stops a claim from being lowered, unless its dish was called off. That it can always be dropped is only tested.
 - A claim that's accepted is saved for the number that was asked for, of the dish that was shown. It changes no other dinner, and no claim on another night's dish. That it ends the dinner's shortage of any dish that was called off on the same night is only tested.
-- It's saved on the night that was shown, even if its cook has since moved another dinner there (REVIEWS.md, bug 1).
+- It's only saved if its dinner still has the dish that the screen showed. If the screen showed no dish, it goes by the night, and so is saved on any dinner that its cook has since moved there.
 
 **The freezer.** For any plan:
 - What can be frozen is the dish's unclaimed portions, from its night to its last keeping day. What can be put back is the batch's unclaimed ones, up to that day. What can be taken out is all that passed dinners didn't eat, up to the use-by date.

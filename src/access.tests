@@ -6,7 +6,7 @@ import server/two_worlds
 import ../share/dinner { Details, DishName }
 import ./account { joined, mailed_code }
 import ./claims { use }
-import ./dishes { cook, dish_on, resize }
+import ./dishes { cook, dish_on, editing, resize }
 import ./freezer { freeze_some, put_some_back, take_some }
 import ./frozen_claims { thaw }
 import ./households { founder, home_of }
@@ -199,14 +199,8 @@ test "a stranger can't tell that a dinner is short" with scenarios {
     _ = worlds.secretly_either(
       owner: ann,
       outsiders: [mal, anonymous()],
-      () => ann.post_call(Server.dishes.change(home_of(ann), monday, Edit.of(was, Details {
-        ..was,
-        spare: 1,
-      }))),
-      () => ann.post_call(Server.dishes.change(home_of(ann), monday, Edit.of(was, Details {
-        ..was,
-        spare: 5,
-      }))),
+      () => ann.post_call(editing(ann, monday, Details { ..was, spare: 1 })),
+      () => ann.post_call(editing(ann, monday, Details { ..was, spare: 5 })),
     )
 
     snoop(mal)

@@ -2,7 +2,7 @@ import tasks
 import test_tabs { css }
 import time
 import server/scenarios { TestClient, becomes_true, kill, start, wait }
-import ./dishes { cook, dish_on, resize }
+import ./dishes { cook, dish_id_on, dish_on, editing, resize }
 import ./households { founder, home_of }
 import ./housemates { id_of }
 import ./invitations { moved_in, three_housemates }
@@ -16,8 +16,18 @@ pub fn seen_offer(client: TestClient, from: time.Date, to: time.Date) -> Seen<Of
   Seen.of(Offer(week_of(client, to).plan, from.day_number(), to.day_number()))
 }
 
+// The call that their page would send now.
+pub fn claiming(
+  client: TestClient,
+  from: time.Date,
+  to: time.Date,
+  portions: Portions,
+) -> calls.ExportCall<()> {
+  Server.claims.set(home_of(client), dish_id_on(client, to), seen_offer(client, from, to), portions)
+}
+
 pub fn use(client: TestClient, from: time.Date, to: time.Date, portions: Portions) {
-  client.send(Server.claims.set(home_of(client), seen_offer(client, from, to), portions))
+  client.send(claiming(client, from, to, portions))
 }
 
 // Ann's roast on Monday leaves 6 portions, for 3 days. Cy claims 3 for Thursday's soup, and then Bo
@@ -54,7 +64,7 @@ test "four cooks race for the last portion, and exactly one gets it" {
       dates = [tuesday, wednesday, thursday, friday]
       cooks = ["Bo", "Cy", "Di", "Ed"].map(name => moved_in(ann, name))
       for i, date in dates { cook(cooks[i], date, "Hash") }
-      claims = dates.map(date => Server.claims.set(home_of(ann), seen_offer(ann, monday, date), 1))
+      claims = dates.map(date => claiming(ann, monday, date, 1))
 
       replies = tasks.map_index(4, i => cooks[i].post_call(claims[i]))
       expect replies.count(reply => reply.status() == 200) == 1
@@ -73,11 +83,8 @@ test "a claim races with its dish being cut, and is either refused or marked as 
       bo.send(Server.nights.volunteer(home_of(bo), tuesday))
       was = dish_on(ann, monday).details
       rivals = [
-        bo.new_call(Server.claims.set(home_of(bo), seen_offer(bo, monday, tuesday), 2)),
-        ann.new_call(Server.dishes.change(home_of(ann), monday, calls.Edit.of(was, dinner.Details {
-          ..was,
-          spare: 1,
-        }))),
+        bo.new_call(claiming(bo, monday, tuesday, 2)),
+        ann.new_call(editing(ann, monday, dinner.Details { ..was, spare: 1 })),
       ]
 
       replies = tasks.map_index(2, i => rivals[i].send())
@@ -236,7 +243,7 @@ test "a dish isn't called off, or claimed, from a screen that's out of date" {
     ann.send(Server.nights.free(home_of(ann), seen_night(ann, monday)))
     cook(ann, monday, "Roast", spare: 9)
     expect shortages(ann) == (3, 3)
-    expect cy.send(Server.claims.set(home_of(cy), of_roast, 4)) fails e
+    expect cy.send(Server.claims.set(home_of(cy), none, of_roast, 4)) fails e
       and e.code == "changed_elsewhere"
     use(cy, monday, thursday, 4)
     expect shortages(ann) == (3, 0)
@@ -276,15 +283,12 @@ test "the organizer doesn't free a night whose cook has just claimed more for it
 test "a claim outlasts a restart, and sending it again doesn't undo a later one" {
   play(() => {
     (ann, bo, _) = roast_week()
-    (same_call, claiming) = (
-      bo.with_header("idempotency-key", "k1"),
-      Server.claims.set(home_of(ann), seen_offer(bo, monday, tuesday), 3),
-    )
-    same_call.send(claiming)
+    (same_call, call) = (bo.with_header("idempotency-key", "k1"), claiming(bo, monday, tuesday, 3))
+    same_call.send(call)
     use(bo, monday, tuesday, 2)
     kill()
     start([])
-    same_call.send(claiming)
+    same_call.send(call)
     expect week_of(ann).plan.pot(monday.day_number()).unclaimed() == 1
   })
 }

@@ -37,11 +37,19 @@ export mutation change(
   edit tx: Tx,
   household_id: Text,
   date: time.Date,
+  dish_id: Text,
   typed: Edit<Details>,
 ) -> Details {
+  // An edit that's made for one dish is never saved on another.
+  claim if succeeds {
+    db.dinners.differs_only_at((old db).dinners, (household_id, date.day_number()))
+      and (old db).saved_dinner(household_id, date.day_number())?.dish?.id == dish_id
+  }
+
   (me, day) = (access.acting_in(db, tx.user_id, household_id), date.day_number())
+  access.check_shown_dish(db, me, day, dish_id)
   plan = access.plan_for(db, me, :correct, day, tx.now)
-  dish = plan.dish(day) else fail calls.invalid("That dish has been called off.")
+  dish = plan.dish(day) else panic("the dish that was shown is still there")
   details = typed.over(dish.details)
   if details == dish.details { return details }
 

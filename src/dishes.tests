@@ -28,13 +28,19 @@ pub fn dish_on(client: TestClient, date: time.Date) -> Dish {
   week_of(client, date).plan.dish(date.day_number()) else panic("that night has no dish")
 }
 
+pub fn dish_id_on(client: TestClient, date: time.Date) -> Text? {
+  week_of(client, date).plan.dish(date.day_number())?.id
+}
+
+// The call that their page would send now.
+pub fn editing(client: TestClient, date: time.Date, details: Details) -> calls.ExportCall<Details> {
+  shown = dish_on(client, date)
+  Server.dishes.change(home_of(client), date, shown.id, Edit.of(shown.details, details))
+}
+
 pub fn resize(client: TestClient, date: time.Date, spare: Portions, keeps: KeepingDays = 3) {
   was = dish_on(client, date).details
-  _ = client.send(Server.dishes.change(home_of(client), date, Edit.of(was, Details {
-    ..was,
-    spare,
-    keeps,
-  })))
+  _ = client.send(editing(client, date, Details { ..was, spare, keeps }))
 }
 
 test "nobody but its cook can change a dish, not even the organizer" {
@@ -58,15 +64,15 @@ test "a screen that's out of date can't overwrite a dish" {
   play(() => {
     ann = founder("Ann")
     cook(ann, monday, "Roast", spare: 4)
-    stale = Edit.of(dish_on(ann, monday).details, Details { name: "Fish" })
+    stale = editing(ann, monday, Details { name: "Fish" })
     resize(ann, monday, 2)
-    expect ann.send(Server.dishes.change(home_of(ann), monday, stale)) fails e
-      and e.code == "changed_elsewhere"
+    expect ann.send(stale) fails e and e.code == "changed_elsewhere"
     expect ann.send(Server.dishes.add(home_of(ann), monday, Details { name: "Fish" })) fails e
       and e.message == "You're already cooking Roast that night."
     ann.send(Server.dishes.call_off(home_of(ann), seen_night(ann, monday)))
-    expect ann.send(Server.dishes.change(home_of(ann), monday, stale)) fails e
-      and e.message == "That dish has been called off."
+    expect ann.send(stale) fails e
+      and e.message
+        == "The dish that you saw on Monday 1 March has been moved or called off, so nothing was saved."
   })
 }
 

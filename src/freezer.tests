@@ -2,8 +2,8 @@ import tasks
 import test_tabs { BrowserTab, css }
 import server/scenarios { TestClient, anonymous, as_user, stored_rows, wait }
 import ./claims { roast_week, use }
-import ./dishes { cook, dish_on, resize }
-import ./frozen_claims { may_day, plan_roast, thaw, thawed }
+import ./dishes { cook, dish_on, editing, resize }
+import ./frozen_claims { may_day, plan_roast, thaw, thawed, thawing }
 import ./households { founder, home_of, move_to }
 import ./housemates { id_of }
 import ./main { play }
@@ -361,9 +361,7 @@ test "a claim races with a taking out for the last portion, and exactly one succ
       take_blindly(ann, 2)
       rivals = [
         ann.new_call(Server.freezer.take_out(home_of(ann), seen_removal(ann, monday, 1))),
-        bo.new_call(
-          Server.frozen_claims.set(home_of(bo), frozen_claims.seen_batch(bo, monday, tuesday), 1)
-        ),
+        bo.new_call(thawing(bo, monday, tuesday, 1)),
       ]
 
       replies = tasks.map_index(2, i => rivals[i].send())
@@ -449,9 +447,7 @@ test "someone who has left can't see or change the freezer" {
       bo.new_call(Server.freezer.freeze(home_of(bo), monday, was.id, 1)),
       bo.new_call(Server.freezer.put_back(home_of(bo), monday, was.id, 1)),
       bo.new_call(Server.freezer.take_out(home_of(bo), seen_removal(bo, monday, 1))),
-      bo.new_call(
-        Server.frozen_claims.set(home_of(bo), frozen_claims.seen_batch(bo, monday, tuesday), 1)
-      ),
+      bo.new_call(thawing(bo, monday, tuesday, 1)),
     )
 
     bo.send(Server.housemates.leave(home_of(bo)))
@@ -502,8 +498,7 @@ test "a batch is listed with its dish's note until it's used up" with test_tabs 
   play(() => {
     ann = claimed_batch().0
     was = dish_on(ann, monday).details
-    noted = calls.Edit.of(was, dinner.Details { ..was, note: "Red lid." })
-    _ = ann.send(Server.dishes.change(home_of(ann), monday, noted))
+    _ = ann.send(editing(ann, monday, dinner.Details { ..was, note: "Red lid." }))
     take_some(ann, monday, 1)
     wait(24h * 10)
     tab = ann.open_tab("/freezer")

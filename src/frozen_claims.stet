@@ -11,16 +11,23 @@ import ./news
 import ./state { State }
 
 // Sets how many portions a dinner claims from one batch. With 0, it drops the claim.
+// `for_dish_id` is the dinner's own dish, if the screen showed one.
 export mutation set(
   edit db: State,
   edit tx: Tx,
   household_id: Text,
+  for_dish_id: Text?,
   seen: Seen<Offer>,
   portions: Portions,
 ) {
   // It saves just what was asked for, on the nights that were named, and changes no other claim.
   claim if succeeds {
     sets_one_claim(old db, db, household_id, seen.value, portions)
+  }
+
+  // A claim that's made for one dish is never saved on another.
+  claim if succeeds and for_dish_id is not none {
+    db.saved_dinner(household_id, seen.value.to.day_number())?.dish?.id == for_dish_id
   }
 
   // The store's rule needs to know this.
@@ -32,6 +39,7 @@ export mutation set(
 
   me = access.acting_in(db, tx.user_id, household_id)
   (from, to) = (seen.value.from.day_number(), seen.value.to.day_number())
+  access.check_shown_dish(db, me, to, for_dish_id)
   plan = access.with_sources(db, me, access.plan_for(db, me, :cook, to, tx.now), to, to)
   seen.check_unchanged(Offer.frozen(plan, from, to))
 

@@ -2,8 +2,8 @@ import tasks
 import test_tabs { css }
 import time
 import server/scenarios { TestClient, kill, start, wait }
-import ./claims { seen_offer, use }
-import ./dishes { dish_on, resize }
+import ./claims { claiming, seen_offer, use }
+import ./dishes { dish_id_on, dish_on, resize }
 import ./freezer { claimed_batch, freeze_some, frozen_week, latest_news, short_by, take_some }
 import ./households { home_of }
 import ./main { play }
@@ -19,8 +19,22 @@ pub fn seen_batch(client: TestClient, from: time.Date, to: time.Date) -> Seen<Of
   Seen.of(Offer.frozen(week_of(client, to).plan, from.day_number(), to.day_number()))
 }
 
+pub fn thawing(
+  client: TestClient,
+  from: time.Date,
+  to: time.Date,
+  portions: Portions,
+) -> calls.ExportCall<()> {
+  Server.frozen_claims.set(
+    home_of(client),
+    dish_id_on(client, to),
+    seen_batch(client, from, to),
+    portions,
+  )
+}
+
 pub fn thaw(client: TestClient, from: time.Date, to: time.Date, portions: Portions) {
-  client.send(Server.frozen_claims.set(home_of(client), seen_batch(client, from, to), portions))
+  client.send(thawing(client, from, to, portions))
 }
 
 // Takes a free night, and claims some of Monday's frozen roast for it.
@@ -81,7 +95,7 @@ test "a frozen claim isn't changed from a screen that's out of date, or once it 
     bo = frozen_week().1
     stale = seen_batch(bo, monday, tuesday)
     thaw(bo, monday, tuesday, 2)
-    expect bo.send(Server.frozen_claims.set(home_of(bo), stale, 1)) fails e
+    expect bo.send(Server.frozen_claims.set(home_of(bo), none, stale, 1)) fails e
       and e.code == "changed_elsewhere"
     wait(48h)
     expect thaw(bo, monday, tuesday, 0) fails e and e.message == "That night has passed."
@@ -96,8 +110,8 @@ test "the last portion goes to exactly one person, whether they claim it or free
       ann.send(Server.nights.volunteer(home_of(ann), march(10)))
       cy.send(Server.nights.volunteer(home_of(cy), may_day(30)))
       claimers = [
-        ann.new_call(Server.frozen_claims.set(home_of(ann), seen_batch(ann, monday, march(10)), 1)),
-        cy.new_call(Server.frozen_claims.set(home_of(cy), seen_batch(cy, monday, may_day(30)), 1)),
+        ann.new_call(thawing(ann, monday, march(10), 1)),
+        cy.new_call(thawing(cy, monday, may_day(30), 1)),
       ]
 
       claimed = tasks.map_index(2, i => claimers[i].send())
@@ -108,7 +122,7 @@ test "the last portion goes to exactly one person, whether they claim it or free
       resize(ann, monday, 9)
       rivals = [
         bo.new_call(Server.freezer.freeze(home_of(bo), monday, dish_on(bo, monday).id, 1)),
-        cy.new_call(Server.claims.set(home_of(cy), seen_offer(cy, monday, thursday), 4)),
+        cy.new_call(claiming(cy, monday, thursday, 4)),
       ]
 
       replies = tasks.map_index(2, i => rivals[i].send())

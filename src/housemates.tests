@@ -3,8 +3,8 @@ import test_tabs { css }
 import server/scenarios { TestClient, becomes_true, stored_rows, wait }
 import ../share/dinner { Details, Dinner }
 import ./account { rename_to }
-import ./claims { roast_week, seen_offer, taco_week, use }
-import ./dishes { cook, dish_on }
+import ./claims { claiming, roast_week, seen_offer, taco_week, use }
+import ./dishes { cook, dish_on, editing }
 import ./households { Settings, founder, home_of }
 import ./invitations { moved_in, three_housemates }
 import ./main { play }
@@ -50,12 +50,10 @@ test "the calls that a housemate's page could send stop working once they've gon
     wait(48h)
     (tacos, night) = (dish_on(bo, tuesday).details, seen_night(bo, wednesday))
     call = each(
-      bo.new_call(Server.dishes.change(home_of(bo), tuesday, Edit.of(tacos, Details {
-        name: "Toast",
-      }))),
+      bo.new_call(editing(bo, tuesday, Details { name: "Toast" })),
       bo.new_call(Server.dishes.add(home_of(bo), friday, tacos)),
       bo.new_call(Server.dishes.call_off(home_of(bo), night)),
-      bo.new_call(Server.claims.set(home_of(bo), seen_offer(bo, monday, wednesday), 1)),
+      bo.new_call(claiming(bo, monday, wednesday, 1)),
       bo.new_call(Server.nights.assign(home_of(bo), night, id_of(cy))),
       bo.new_call(Server.nights.free(home_of(bo), night)),
     )

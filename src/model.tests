@@ -6,8 +6,8 @@ import ../share/dinner { Details }
 import ../share/move { Move }
 import ../share/plan { Shortage, Transfer }
 import ../share/removal { Loss, Removal }
-import ./claims { seen_offer }
-import ./frozen_claims { seen_batch }
+import ./claims { claiming, seen_offer }
+import ./frozen_claims { seen_batch, thawing }
 import ./households { home_of }
 import ./housemates { id_of }
 import ./invitations { three_housemates }
@@ -297,10 +297,10 @@ fn House.put_back(edit self, night: Int, portions: Int) -> Verdict {
 }
 
 fn House.remake(edit self, who: Person, night: Int, spare: Int, keeps: Int) -> Verdict {
+  if not @tubs[night].has_dish { return :invalid }
   cook = @cooks.get(night) else return :forbidden
   keeper = if night < @today and not @residents.has(cook) { @organizer } else { cook }
   if who != keeper { return :forbidden }
-  if not @tubs[night].has_dish { return :invalid }
   if @tubs[night].spare == spare and @tubs[night].keeps == keeps { return :done }
 
   if spare < @tubs[night].bag.frozen { return :invalid }
@@ -439,12 +439,14 @@ fn Accounts.send(self, house: House, step: Step) {
   home = home_of(host)
   match step {
     :ask(from, age, portions, _) => {
-      actor.send(Server.claims.set(home, seen_offer(host, date(from), date(from + age)), portions))
+      actor.send(claiming(host, date(from), date(from + age), portions))
     }
     :remake(night, spare, keeps, _) => {
       typed = Details { name: "Stew", spare, keeps }
       was = week_of(host, date(night)).plan.dish(date(night).day_number())?.details else typed
-      _ = actor.send(Server.dishes.change(home, date(night), Edit.of(was, typed)))
+      _ = actor.send(
+        Server.dishes.change(home, date(night), dish_id(host, night), Edit.of(was, typed))
+      )
     }
     :add_dish(night, spare, keeps, _) => {
       actor.send(Server.dishes.add(home, date(night), Details { name: "Stew", spare, keeps }))
@@ -494,9 +496,7 @@ fn Accounts.send(self, house: House, step: Step) {
       actor.send(Server.freezer.take_out(home, Seen.of(asked)))
     }
     :ask_frozen(from, age, portions, _) => {
-      actor.send(
-        Server.frozen_claims.set(home, seen_batch(host, date(from), date(from + age)), portions)
-      )
+      actor.send(thawing(host, date(from), date(from + age), portions))
     }
     :sleep(days) => wait(24h * days)
     :restart => {

@@ -1,7 +1,7 @@
 import tasks
 import test_tabs { BrowserTab, css }
 import server/scenarios { TestClient, kill, start, wait }
-import ./claims { seen_offer, use }
+import ./claims { claiming, seen_offer, use }
 import ./dishes { cook, dish_on, resize }
 import ./freezer { freeze_some, latest_news, put_some_back, short_by }
 import ./frozen_claims { may_day, plan_roast, thaw, thawed }
@@ -196,7 +196,7 @@ test "a claim that races with its dish's move either follows it or is refused" {
       (ann, bo, cy) = soup_week()
       rivals = [
         bo.new_call(Server.moves.move(home_of(bo), harmless(bo, wednesday, thursday))),
-        cy.new_call(Server.claims.set(home_of(cy), seen_offer(cy, wednesday, friday), 2)),
+        cy.new_call(claiming(cy, wednesday, friday, 2)),
       ]
 
       replies = tasks.map_index(2, i => rivals[i].send())

@@ -5,7 +5,7 @@ import time
 import server/scenarios { TestClient, wait }
 import ../share/dinner { Details }
 import ./claims { use }
-import ./dishes { cook, dish_on }
+import ./dishes { cook, dish_on, editing }
 import ./freezer { freeze_some }
 import ./households { home_of }
 import ./invitations { three_housemates }
@@ -35,10 +35,7 @@ fn press_and_reconnect(tab: BrowserTab, label: Str) {
 
 fn rename(client: TestClient, date: time.Date, name: dinner.DishName) {
   was = dish_on(client, date).details
-  _ = client.send(Server.dishes.change(home_of(client), date, Edit.of(was, Details {
-    ..was,
-    name,
-  })))
+  _ = client.send(editing(client, date, Details { ..was, name }))
 }
 
 // How many portions a dinner claims, fresh or frozen.

@@ -81,7 +81,7 @@ view DishEditor(week: Week, day: Day, dish_id: Str, saved: Details, on.preview: 
     edits={edit @draft}
     key={dish_id}
     on.submit={
-      await Server.dishes.change(week.household_id, days.date(day), form)
+      await Server.dishes.change(week.household_id, days.date(day), dish_id, form)
       toasts.show("Dish saved", kind: :success, duration: 2s)
     }
   >

@@ -71,7 +71,9 @@ view Source(week: Week, from: Day, to: Day, transfer: Transfer?) {
         claimed={@offer.claimed}
         limit={@source.claim_limit(to - from)}
         transfer={transfer}
-        on.choose={await Server.claims.set(week.household_id, @decision.seen, value)}
+        on.choose={
+          await Server.claims.set(week.household_id, week.plan.dish(to)?.id, @decision.seen, value)
+        }
       />
     }
   </div>
@@ -121,7 +123,14 @@ view FrozenSource(week: Week, from: Day, to: Day, transfer: Transfer?) {
         claimed={@offer.claimed}
         limit={week.plan.frozen_claim_limit(from, to)}
         transfer={transfer}
-        on.choose={await Server.frozen_claims.set(week.household_id, @decision.seen, value)}
+        on.choose={
+          await Server.frozen_claims.set(
+            week.household_id,
+            week.plan.dish(to)?.id,
+            @decision.seen,
+            value,
+          )
+        }
       />
     }
   </div>
@@ -186,11 +195,12 @@ view CalledOff(week: Week, transfer: Transfer) {
 
   // This leaves the dinner just its claim on the dish that has that night now, if it has one.
   fn do_without() {
+    for_dish_id = week.plan.dish(transfer.to)?.id
     kept = Portions.of(@offer.claimed) else panic("a claim is a number of portions")
     if transfer.is_frozen {
-      await Server.frozen_claims.set(week.household_id, @decision.seen, kept)
+      await Server.frozen_claims.set(week.household_id, for_dish_id, @decision.seen, kept)
     } else {
-      await Server.claims.set(week.household_id, @decision.seen, kept)
+      await Server.claims.set(week.household_id, for_dish_id, @decision.seen, kept)
     }
   }
 
