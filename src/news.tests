@@ -2,10 +2,13 @@ import test_tabs { css }
 import server/scenarios { wait }
 import ./claims { roast_week, taco_week, use }
 import ./dishes { cook, resize }
+import ./freezer { latest_news }
 import ./households { home_of, move_to }
 import ./housemates { id_of }
 import ./invitations { three_housemates }
 import ./main { play }
+import ./moves { soup_week }
+import ./nights { seen_night }
 import ./weeks { friday, march, monday, sunday, thursday, tuesday, wednesday }
 
 with scenarios
@@ -23,6 +26,33 @@ test "the week says who changed what, and who that left short" with test_tabs {
       "Tuesday is now 1 short",
       "Thursday is now 3 short",
       "Bo claimed 2 of Monday's Roast for Tuesday 2 March.",
+    ]
+  })
+}
+
+test "the news of another week's dish can't be taken for this week's" {
+  play(() => {
+    (ann, _, cy) = soup_week()
+    cook(ann, march(15), "Roast", spare: 4)
+    cook(cy, march(18), "Hash")
+    use(cy, march(15), march(18), 3)
+    expect latest_news(ann)
+      == ["Cy claimed 3 of the Roast from Monday 15 March for Thursday 18 March."]
+
+    resize(ann, march(15), 1)
+    expect latest_news(ann) == [
+      "Ann changed the Roast from Monday 15 March to 1 spare, good until Thursday 18 March.",
+      "Thursday 18 March is now 2 short",
+    ]
+
+    ann.send(Server.dishes.call_off(home_of(ann), seen_night(ann, march(15))))
+    expect latest_news(ann)
+      == ["Ann called off the Roast from Monday 15 March.", "Thursday 18 March is now 3 short"]
+
+    resize(ann, monday, 4, keeps: 4)
+    expect latest_news(ann) == [
+      "Ann changed the Roast from Monday 1 March to 4 spare, good until Friday 5 March.",
+      "Friday 5 March is now 1 short",
     ]
   })
 }
