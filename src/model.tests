@@ -170,6 +170,17 @@ fn House.journey(self, step: Step) -> (Int, Int) {
   (from, choices.first_where(night => not @cooks.has(night)) else near)
 }
 
+// The night of the dish or the batch that a step is about.
+fn House.dish_night(self, step: Step) -> Int? {
+  match step {
+    :ask(night, _, _, _) | :ask_frozen(night, _, _, _) => night
+    :add_dish(night, _, _, _) | :remake(night, _, _, _) | :call_off(night, _) => night
+    :freeze(night, _, _) | :put_back(night, _, _) | :take_out(night, _, _) => night
+    :move(_, _, _) | :move_again(_) => @journey(step).0
+    else => none
+  }
+}
+
 // A step that's refused changes nothing.
 fn House.apply(edit self, step: Step) -> Verdict {
   who = @actor(step)
@@ -517,9 +528,18 @@ fn Accounts.play_step(self, edit house: House, step: Step) {
   before = copy house
   verdict = house.apply(step)
   if verdict == :done {
+    old_news = @news(before)
     @send(before, step)
+    for item in @news(house) {
+      if not old_news.has(item) { expect_full_dates(item, before.dish_night(step)) }
+    }
+
     if house.residents.size < before.residents.size { @expect_news_of_leaving(before, house) }
     if step is :freeze(_, _, _) | :put_back(_, _, _) | :take_out(_, _, _) {
+      @expect_dated_news(house, changes(before, house))
+    }
+
+    if step is :remake(_, _, _, _) | :call_off(_, _) and not changes(before, house).is_empty() {
       @expect_dated_news(house, changes(before, house))
     }
 
@@ -611,6 +631,21 @@ fn Accounts.expect_same_alerts(self, house: House) {
   }
 }
 
+fn Accounts.news(self, house: House) -> List<news.Item> {
+  @clients[Int(house.organizer)].send(Server.news.latest())
+}
+
+// Every day has its weekday, day and month, and every dish has its own night.
+fn expect_full_dates(item: news.Item, dish_night: Int?) {
+  var rest = ([item.headline] + item.consequences).join(" ")
+  if dish_night is some(night) {
+    for word in ["from", "for"] { rest = rest.replace("Stew {word} {in_words(night)}", "") }
+  }
+
+  for night in 0..night_count { rest = rest.replace(in_words(night), "") }
+  for part in ["Stew", "day", "March"] { expect not rest.contains(part) }
+}
+
 // A night that was freed has no claims, so it isn't missing anything.
 fn Accounts.expect_news_of_leaving(self, before: House, after: House) {
   var expected = List<Text>()
@@ -621,7 +656,7 @@ fn Accounts.expect_news_of_leaving(self, before: House, after: House) {
     }
   }
 
-  expect @clients[Int(after.organizer)].send(Server.news.latest())[0].consequences == expected
+  expect @news(after)[0].consequences == expected
 }
 
 fn Accounts.expect_dated_news(self, after: House, changed: [(Int, Int)]) {
@@ -630,7 +665,7 @@ fn Accounts.expect_dated_news(self, after: House, changed: [(Int, Int)]) {
     Text("{in_words(night)} is now {count} short")
   })
 
-  expect @clients[Int(after.organizer)].send(Server.news.latest())[0].consequences == expected
+  expect @news(after)[0].consequences == expected
 }
 
 fn in_words(night: Int) -> Text {
