@@ -60,7 +60,8 @@ Moving:
 - When someone leaves or is removed, their dinner tonight goes to the organizer if it has a dish or a claim, with both, whatever the hour. Otherwise it's freed, as their later nights are. A later night whose dish is already in the freezer, as it can be after a move to a time zone further west, goes to the organizer too. The household gets a new link.
 - When the last person leaves, the household is deleted. If someone becomes the last while they're confirming, or stops being the last, that press changes nothing and tells them why.
 - A household's latest 20 changes are listed for everyone in it, and older ones are forgotten.
-- The news of a leaving lists each dinner that's now shorter, once and earliest first, with its date and all that it's now short by. It leaves out the nights that were freed, and any dinner that got back as much from those as it lost.
+- The news gives each day as weekday, day and month, even in this week, and says which night each dish or batch is from. Older news keeps its words.
+- The news of a leaving lists each dinner that's now shorter, once and earliest first, with all that it's now short by. It leaves out the nights that were freed, and any dinner that got back as much from those as it lost.
 - The news doesn't say that a lowered claim ended a shortage.
 - The organizer can give a week's free nights to whoever had them the week before.
 - A week's totals count all that's drawn in it, so fresh portions that cross from one week to the next are counted in both. A frozen portion counts as passed on only in the week that eats it.
@@ -74,13 +75,13 @@ The freezer:
 - A batch is on the Freezer page while it has portions that are neither eaten nor taken out, up to and including its use-by date. After that date it can't be changed.
 - The week draws one arrow from the freezer to each of its own seven dinners that claims any, however many batches they're from.
 - A batch's unclaimed portions are under "Nobody will eat" only in the week of its use-by date.
-- The news of freezing, putting back or taking out dates each dinner that's now shorter, and each that has recovered. The news of freeing a night dates any dinner over a week later that got its frozen portions.
+- The news of freezing, putting back or taking out lists each dinner that's now shorter, and each that has recovered. The news of freeing a night includes any dinner that got its frozen portions, however much later.
 
 Moving a dinner:
 - A move may put a claim out of reach, so that its dish is cooked too late for it, or doesn't keep until then. The claim stays and is short, its portions are free for others, and it counts again if a move brings it back in reach. It can be lowered or dropped.
 - The week only draws a fresh claim's arrow if its dish is on one of the seven nights before.
 - A cook whose move would make any dinner shorter, even their own, is told each one and all that it would be short by, and has to confirm. If that's different by then, or the night has another dish, nothing moves. Other changes don't stop them.
-- The news of a move dates each dinner that's now shorter, and each that has recovered.
+- The news of a move lists each dinner that's now shorter, and each that has recovered.
 - A dish may move to a night whose last dish was called off. A dinner that claimed both keeps both claims, and is still short of the old one, until its cook does without it or sets their claim on that night. Meanwhile only the new one has an arrow.
 - A dinner that passed before a dish that it claimed was cooked says so, whatever becomes of that dish.
 - The free nights up to a week either side are offered as buttons, and any other is chosen by its date.

@@ -46,7 +46,7 @@ export mutation set(
   var mine = plan.dinners.get(to) else panic("a cook's night has a dinner")
   deed: Text = if portions == 0 {
     dropped = mine.claims.swap_remove(from) else return
-    "dropped a claim on {days.weekday(from)}'s {dropped.dish_name}"
+    "dropped a claim on {news.dish_from(dropped.dish_name, from)}"
   } else {
     // A night that has missed its portions is only open again if the clock has been set back.
     if plan.dish(from) is some(dish) and dish.missed_at(to - from) > 0 {
@@ -55,7 +55,7 @@ export mutation set(
 
     made = checked_claim(plan, from, to, portions)
     mine.claims[from] = made
-    "claimed {portions} of {days.weekday(from)}'s {made.dish_name}"
+    "claimed {portions} of {news.dish_from(made.dish_name, from)}"
   }
 
   spec saving = mine

@@ -77,7 +77,7 @@ export mutation call_off(edit db: State, edit tx: Tx, household_id: Text, seen: 
     edit db,
     edit tx,
     me,
-    "called off {days.weekday(day)}'s {dish.details.name}",
+    "called off {news.dish_from(dish.details.name, day)}",
     plan,
     day,
   )
@@ -89,9 +89,9 @@ pub fn save(edit db: State, me: Housemate, plan: Plan, day: Day, dish: Dish?) {
 }
 
 fn describe_edit(day: Day, was: Details, now: Details) -> Text {
-  meal: Text = "{days.weekday(day)}'s {now.name}"
+  meal = news.dish_from(now.name, day)
   if (was.spare, was.keeps) == (now.spare, now.keeps) { return "edited {meal}" }
-  "changed {meal} to {now.spare} spare, good until {days.weekday(day + now.keeps)}"
+  "changed {meal} to {now.spare} spare, good until {days.in_full(day + now.keeps)}"
 }
 
 proof fn an_edit_keeps_the_past(

@@ -227,7 +227,7 @@ test "the organizer corrects a leaver's dish, and sees first whom that leaves sh
     expect cys_tab.texts(css(".night.short :is(.dish, .badge)")) == ["Soup", "1 short"]
     expect cys_tab.is_visible("Bo cooked") and not cys_tab.is_visible("Save dish")
     expect cy.send(Server.news.latest())[0].headline
-      == "Ann changed Tuesday's Tacos to 1 spare, good until Friday."
+      == "Ann changed the Tacos from Tuesday 2 March to 1 spare, good until Friday 5 March."
   })
 }
 

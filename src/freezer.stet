@@ -104,11 +104,10 @@ export mutation take_out(edit db: State, edit tx: Tx, household_id: Text, seen: 
   report(edit db, edit tx, me, deed, plan, changed, day)
 }
 
-// As in "the Roast from Monday 1 March". A batch may be months old, so a weekday isn't enough.
-fn named(dish: Dish, day: Day) -> Text { "the {dish.details.name} from {days.in_full(day)}" }
+fn named(dish: Dish, day: Day) -> Text { news.dish_from(dish.details.name, day) }
 
 fn report(edit db: State, edit tx: Tx, me: Housemate, deed: Str, was: Plan, now: Plan, day: Day) {
-  lines = was.effects(day, now, freezer_days).map(effect => news.describe(effect, is_dated: true))
+  lines = was.effects(day, now, freezer_days).map(news.describe)
   news.report(edit db, edit tx, me, deed, consequences: lines)
 }
 

@@ -46,14 +46,14 @@ export mutation set(
   var mine = plan.dinners.get(to) else panic("a cook's night has a dinner")
   deed: Text = if portions == 0 {
     dropped = mine.frozen_claims.swap_remove(from) else return
-    "dropped a claim on the frozen {dropped.dish_name}"
+    "dropped a claim on {news.dish_from("frozen {dropped.dish_name}", from)}"
   } else {
     // A night that has missed its portions is only open again if the clock has been set back.
     if plan.batch(from).missed_at(to - from) > 0 { fail calls.forbidden("That night has passed.") }
 
     made = checked_claim(plan, from, to, portions)
     mine.frozen_claims[from] = made
-    "claimed {portions} of the frozen {made.dish_name}"
+    "claimed {portions} of {news.dish_from("frozen {made.dish_name}", from)}"
   }
 
   spec saving = mine

@@ -59,7 +59,8 @@ test "a dinner claims frozen portions beside fresh ones of the same dish" {
       and e.message == "You can claim at most 3 portions of that."
     expect thaw(ann, monday, thursday, 1) fails e and e.kind is :forbidden
     thaw(cy, monday, thursday, 1)
-    expect latest_news(ann) == ["Cy claimed 1 of the frozen Roast for Thursday 4 March."]
+    expect latest_news(ann)
+      == ["Cy claimed 1 of the frozen Roast from Monday 1 March for Thursday 4 March."]
 
     kill()
     start([])

@@ -71,7 +71,7 @@ export mutation move(edit db: State, edit tx: Tx, household_id: Text, seen: Seen
     edit tx,
     me,
     "moved {meal} from {days.in_full(from)} to {days.in_full(to)}",
-    consequences: effects.map(effect => news.describe(effect, is_dated: true)),
+    consequences: effects.map(news.describe),
   )
 }
 

@@ -1,4 +1,5 @@
 // A household's latest changes, so that a cook who finds their dinner short can see what happened.
+// It's shown beside any week, so each day is given in full, and each dish with its night.
 import server/backend { Tx, User }
 import server/private_rows { Private }
 import ../share/days { Day }
@@ -49,12 +50,10 @@ pub fn report_change(
   reach: Size = max_keeping_days,
 ) {
   effects = before.effects(day, access.plan_around(db, me, day, day + reach), reach)
-  lines = effects.map(it => describe(it, is_dated: it.day > day + max_keeping_days))
-  report(edit db, edit tx, me, deed, consequences: lines)
+  report(edit db, edit tx, me, deed, consequences: effects.map(describe))
 }
 
-// Names each dinner that's shorter than it was, from the earliest on. They may be months apart, so
-// each has its date.
+// Names each dinner that's shorter than it was, from the earliest on.
 pub fn left_short(before: Plan, after: Plan) -> List<Text> {
   after.dinners.keys()
     .sorted()
@@ -62,8 +61,11 @@ pub fn left_short(before: Plan, after: Plan) -> List<Text> {
     .map(day => Text("{days.in_full(day)} is now {after.short_by(day)} short"))
 }
 
-pub fn describe(effect: Effect, is_dated: Bool) -> Text {
-  night = if is_dated { days.in_full(effect.day) } else { days.weekday(effect.day) }
+// As in "the Roast from Monday 1 March".
+pub fn dish_from(name: Str, day: Day) -> Text { "the {name} from {days.in_full(day)}" }
+
+pub fn describe(effect: Effect) -> Text {
+  night = days.in_full(effect.day)
   if effect.is_short == 0 { return "{night} is no longer short" }
   "{night} is now {effect.is_short} short"
 }

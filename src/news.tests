@@ -19,13 +19,13 @@ test "the week says who changed what, and who that left short" with test_tabs {
     resize(ann, monday, 1)
     resize(ann, monday, 4)
     expect cy.open_tab("/").texts(css(".news :is(.headline, .badge)"))[..7] == [
-      "Ann changed Monday's Roast to 4 spare, good until Thursday.",
-      "Tuesday is no longer short",
-      "Thursday is now 1 short",
-      "Ann changed Monday's Roast to 1 spare, good until Thursday.",
-      "Tuesday is now 1 short",
-      "Thursday is now 3 short",
-      "Bo claimed 2 of Monday's Roast for Tuesday 2 March.",
+      "Ann changed the Roast from Monday 1 March to 4 spare, good until Thursday 4 March.",
+      "Tuesday 2 March is no longer short",
+      "Thursday 4 March is now 1 short",
+      "Ann changed the Roast from Monday 1 March to 1 spare, good until Thursday 4 March.",
+      "Tuesday 2 March is now 1 short",
+      "Thursday 4 March is now 3 short",
+      "Bo claimed 2 of the Roast from Monday 1 March for Tuesday 2 March.",
     ]
   })
 }

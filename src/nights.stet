@@ -82,7 +82,7 @@ export mutation repeat_cooks(
       edit db,
       edit tx,
       me,
-      "repeated the cooks for the week of {days.day_and_month(monday)}",
+      "repeated the cooks for the week of {days.in_full(monday)}",
     )
   }
 
