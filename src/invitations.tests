@@ -1,10 +1,12 @@
 import tasks
 import test_tabs { css, open_tab }
-import server/scenarios { TestClient }
+import server/scenarios { TestClient, wait }
 import ./account { join_by_form, joined, joined_as }
 import ./households { founder, home_of }
 import ./housemates { names_at_home }
 import ./main { play }
+import ./moves { soup_week }
+import ./weeks { week_of }
 
 with scenarios
 
@@ -58,6 +60,49 @@ test "nobody joins a second household, or a full one" {
     expect founder("Mal").send(accepting) fails e and e.message.contains("already in a household")
     for number in 2..=20 { _ = moved_in(ann, "lodger{number}") }
     expect joined("Zed").send(accepting) fails e and e.message == "That household is full."
+  })
+}
+
+// ## One's own link
+
+const already_home = "You already live at Ann's house."
+const leave_first = "You're already in a household. Leave that one first."
+
+// The plan, the people, the link and the news.
+fn all_of_household(ann: TestClient) -> (weeks.Week, Text, List<news.Item>) {
+  (week_of(ann), ann.send(Server.invitations.code()), ann.send(Server.news.latest()))
+}
+
+test "a housemate who opens their own link is offered the week, and not told to leave"
+    with test_tabs {
+  play(() => {
+    (ann, bo, _) = soup_week()
+    (before, code) = (all_of_household(ann), ann.send(Server.invitations.code()))
+    tab = bo.open_tab("/join#{code}")
+    expect tab.is_visible(already_home) and not tab.is_visible("Join Ann's house")
+    tab.click("Go to this week")
+    expect tab.is_visible("Tacos")
+
+    dis_tab = founder("Di").open_tab("/join#{code}")
+    dis_tab.click("Join Ann's house")
+    expect dis_tab.is_visible(leave_first) and all_of_household(ann) == before
+  })
+}
+
+test "someone who presses Join after joining elsewhere is told that they live there"
+    with test_tabs {
+  play(() => {
+    (ann, bo) = (founder("Ann"), joined("Bo"))
+    code = ann.send(Server.invitations.code())
+    tab = bo.open_tab("/join#{code}")
+    tab.set_network(:offline)
+    bo.send(Server.invitations.accept(code))
+    before = all_of_household(ann)
+    tab.click("Join Ann's house")
+    tab.set_network(:ok)
+    wait(10s)
+    expect tab.is_visible(already_home) and not tab.is_visible(leave_first)
+    expect tab.is_visible("Go to this week") and all_of_household(ann) == before
   })
 }
 
