@@ -106,6 +106,45 @@ test "someone who presses Join after joining elsewhere is told that they live th
   })
 }
 
+type Opener = organizer | housemate | neighbor
+
+test "only someone from another household is told to leave theirs, and only by a link that works"
+    with test_tabs {
+  set_time_limit(2m)
+  play(() => {
+    ann = founder("Ann")
+    opener: Opener = each(:organizer, :housemate, :neighbor)
+    client = match opener {
+      :organizer => copy ann
+      :housemate => moved_in(ann, "Bo")
+      :neighbor => joined("Di")
+    }
+
+    // It has the same name, but is another household.
+    if opener == :neighbor { client.send(Server.households.set_up("Ann's house")) }
+    code = ann.send(Server.invitations.code())
+    link = each("works", "is full", "has ended")
+    if link == "has ended" { ann.send(Server.invitations.replace_link(home_of(ann))) }
+    if link == "is full" {
+      for number in names_at_home(ann).size..20 { _ = moved_in(ann, "lodger{number}") }
+    }
+
+    (heading, refusal) = if link == "has ended" {
+      ("That link no longer works", "That link no longer works. Ask your housemates for a new one.")
+    } else if opener == :neighbor {
+      ("There's a seat for you", leave_first)
+    } else {
+      ("There's no need to join", already_home)
+    }
+
+    before = all_of_household(ann)
+    expect client.send(Server.invitations.accept(code, name: "Zed")) fails e
+      and e.message == refusal
+    expect all_of_household(ann) == before
+    expect client.open_tab("/join#{code}").texts(css("h1")) == [heading]
+  })
+}
+
 // ## Names
 
 test "two people of one name accept a link at once, and just one joins" {
