@@ -36,6 +36,7 @@ Moving:
 
 ## Other rules
 - A person lives in one household at a time, and a household has up to 20 people.
+- Someone who opens their own household's link is told that they already live there, and is offered the week in place of Join. Join tells them the same, and changes nothing.
 - If a page learns that its person has moved, "Leave this household?" stays open, to be refused. Any other question whose button has gone is closed, with a notice. "Your account" is no household's screen.
 - What's typed for one household isn't offered to the next.
 - Names that only look alike are different, such as "Bo K" with two spaces in it, or with an invisible character.

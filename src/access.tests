@@ -35,7 +35,7 @@ const for_visitors = paths(["session", "sign_out", "account/join", "account/sign
 
 const for_newcomers = paths([
   "account/*", "households/mine", "households/set_up", "households/zones", "housemates/list",
-  "invitations/accept", "invitations/household_name", "invitations/needs_another_name",
+  "invitations/accept", "invitations/destination", "invitations/needs_another_name",
   "weeks/around", "weeks/my_short_dinners",
 ])
 
@@ -53,7 +53,7 @@ fn set_up_household(name: Str) -> Customer {
   expect signed_out.post("/_calls/sign_out", "").status() == 204
   host = founder(name)
   (leaver, evicted) = (moved_in(host, "left-{name}"), moved_in(host, "evicted-{name}"))
-  _ = host.send(Server.invitations.household_name(host.send(Server.invitations.code())))
+  _ = host.send(Server.invitations.destination(host.send(Server.invitations.code())))
   plan_some_dinners(host, DishName.of("{name} pie") else panic("that name is too long"))
   mate = moved_in(host, "mate-{name}")
   for (lodger, date) in [(leaver, march(6)), (evicted, march(7))] {

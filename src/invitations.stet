@@ -13,9 +13,12 @@ export query code(user: User, db: State) -> Text {
   access.invitation_code(db, access.housemate(db, user.id))
 }
 
+pub data Destination { household_name: Text, is_my_home: Bool }
+
 // Returns none if the code doesn't work.
-export query household_name(_user: User, db: State, code: Text) -> Text? {
-  access.invitation(db, code)?.household_name
+export query destination(user: User, db: State, code: Text) -> Destination? {
+  access.Invitation { household_id, household_name } = try access.invitation(db, code)
+  Destination { household_name, is_my_home: db.lives_in(user.id, household_id) }
 }
 
 // Only someone who could otherwise join is told that their name is taken.
@@ -30,6 +33,10 @@ export query needs_another_name(user: User, db: State, code: Text) -> Bool {
 export mutation accept(edit db: State, edit tx: Tx, code: Text, name: UserName? = none) {
   invitation = access.invitation(db, code)
     else fail calls.not_found("That link no longer works. Ask your housemates for a new one.")
+  if db.lives_in(tx.user_id, invitation.household_id) {
+    fail calls.invalid("You already live at {invitation.household_name}.")
+  }
+
   access.check_has_no_household(db, tx.user_id)
   if db.housemate_count(invitation.household_id) >= max_housemates {
     fail calls.invalid("That household is full.")

@@ -49,7 +49,7 @@ pub view InvitationCard(household_id: Str) {
 }
 
 view JoinScreen() at "/join" in Shell {
-  live answer = Server.invitations.household_name(router.fragment())
+  live answer = Server.invitations.destination(router.fragment())
 
   <title>"Join a household"</title>
   <main class="flow narrow">
@@ -58,9 +58,20 @@ view JoinScreen() at "/join" in Shell {
       some(none) => <hgroup>
         <h1>"That link no longer works"</h1><p>"Ask your housemates for a new one."</p>
       </hgroup>
-      some(some(name)) => <Offer name={name}/>
+      some(some(place)) if place.is_my_home => <AlreadyHome name={place.household_name}/>
+      some(some(place)) => <Offer name={place.household_name}/>
     }
   </main>
+}
+
+view AlreadyHome(name: Str) {
+  <div class="card stack">
+    <hgroup>
+      <h1>"There's no need to join"</h1>
+      <p>"You already live at {name}."</p>
+    </hgroup>
+    <a class="button primary" href="/">"Go to this week"</a>
+  </div>
 }
 
 view Offer(name: Str) {
