@@ -59,7 +59,7 @@ fn menu(client: TestClient) -> Text {
 }
 
 // What a dinner gets of each fresh claim.
-fn gets(client: TestClient, date: time.Date) -> List<Text> {
+pub fn gets(client: TestClient, date: time.Date) -> List<Text> {
   week_of(client, date).plan
     .transfers_to(date.day_number())
     .flat_map(it => it.with_displaced())
