@@ -1,13 +1,17 @@
 import test_tabs { BrowserTab, css }
-import server/scenarios { TestClient }
+import server/scenarios { TestClient, wait }
+import ../share/dinner { DishName }
+import ../share/pot { SomePortions }
 import ./claims { use }
-import ./dishes { cook }
-import ./freezer { latest_news }
+import ./dishes { cook, resize }
+import ./freezer { freeze_some, latest_news, put_some_back }
+import ./frozen_claims { may_day, thaw }
 import ./households { home_of }
+import ./invitations { three_housemates }
 import ./main { play }
 import ./moves { gets, move_dinner, soup_week }
 import ./nights { seen_night }
-import ./weeks { friday, thursday, wednesday }
+import ./weeks { friday, monday, thursday, wednesday, week_of }
 
 with scenarios, test_tabs
 
@@ -60,5 +64,77 @@ test "claiming the dish that has the night replaces the claims on those that wer
 
     cy.open_tab("/?night={friday}").click("Claim 2 of Tacos")
     expect gets(cy, friday) == ["3 of 3 Roast", "2 of 2 Tacos"]
+  })
+}
+
+// ## Any claims on one night
+
+// Cy's Friday claims all of a new dish, which then moves to Thursday with none to spare.
+fn add_shortage(
+  ann: TestClient,
+  cy: TestClient,
+  name: DishName,
+  portions: SomePortions,
+  is_frozen: Bool,
+) {
+  cook(ann, monday, name, spare: portions, keeps: 7)
+  if is_frozen {
+    freeze_some(ann, monday, portions)
+    thaw(cy, monday, friday, portions)
+
+    // Claimed portions can only be put back while their dinner is past the use-by date.
+    move_dinner(cy, friday, may_day(31))
+    put_some_back(ann, monday, portions)
+    move_dinner(cy, may_day(31), friday)
+  } else {
+    use(cy, monday, friday, portions)
+  }
+
+  resize(ann, monday, 0)
+  move_dinner(ann, monday, thursday)
+}
+
+fn fridays_claims(cy: TestClient) -> List<(Text, Int)> {
+  (saved, day) = (week_of(cy).plan, friday.day_number())
+  (saved.transfers_to(day) + saved.frozen_transfers_to(day))
+    .flat_map(it => it.with_displaced())
+    .map(it => (it.dish_name, it.wanted))
+}
+
+test "doing without any one dish leaves every other claim, and the news names that dish" {
+  set_time_limit(5m)
+  play(() => {
+    (ann, _, cy) = three_housemates()
+    cook(cy, friday, "Soup")
+    (is_frozen, last) = (each(false, true), each("called off", "replaced", "short"))
+    dishes: List<(DishName, SomePortions)> = [("Fish", 1), ("Pie", 2), ("Fish", 3)]
+    for i, (name, portions) in dishes {
+      add_shortage(ann, cy, name, portions, is_frozen)
+      if i < 2 or last != "short" {
+        ann.send(Server.nights.free(home_of(ann), seen_night(ann, thursday)))
+      }
+    }
+
+    if last == "replaced" { cook(ann, thursday, "Curry", spare: 1) }
+
+    var left = fridays_claims(cy)
+    expect left.size == 3
+    tab = cy.open_tab("/?night={friday}")
+    for number in [each(0..3), each(0..2), 0] {
+      do_without(tab, number)
+      (name, _) = left.remove(number)
+      expect fridays_claims(cy) == left
+      expect latest_news(cy) == dropped(if is_frozen { "frozen {name}" } else { name })
+      wait(1s)
+    }
+  })
+}
+
+test "claiming 0 of a dish is doing without it" {
+  play(() => {
+    cy = fish_week().2
+    cy.open_tab("/?night={friday}").click("Claim 0 of Tacos")
+    expect gets(cy, friday) == ["3 of 3 Roast", "0 of 2 Fish"]
+    expect latest_news(cy) == dropped("Tacos")
   })
 }
