@@ -26,6 +26,7 @@ Portions:
 - Frozen portions really exist, even once they're eaten or taken out. A dish's spare portions are never fewer than those, plus the fresh ones that passed dinners ate. A dish that has any can't be called off or moved, nor its night freed.
 - A short dinner recovers when more is made, put back or frozen, unless it has passed. Portions that turn up after that go to coming dinners, or are unclaimed.
 - Every spare portion is in exactly one place: a dinner, the freezer, taken out, or shown as one that nobody will eat.
+- Doing without one dish changes no claim on any other.
 - A night that has passed keeps its cook, its dish, its claims and exactly the portions that it ate, whatever is done to the freezer. A new time zone can't bring its dinner back.
 - While the household lasts, someone's leaving or removal never changes what tonight's dinner, or an earlier one, gets. A batch stays when its cook leaves, and is deleted with the household.
 
@@ -52,6 +53,7 @@ Moving:
 - A cook is the judge of their food, and may raise its keeping days after they've run out.
 - A renamed dish keeps its claims, and alerts nobody. Those who claimed it are shown the name that it had when they open their night. To cook something else, a cook calls the dish off.
 - A cook can claim portions before they've chosen a dish.
+- Claiming 0 of a dish is doing without it. The news names the dish that was dropped.
 - If a dish's keeping days are cut, the dinners that are now too late are short, and their portions are free for others.
 - If a dish is called off, or its night is freed, those who claimed it are short. A new dish on that night doesn't fill their claims, but claiming it replaces them. Otherwise such a claim can be dropped, but not lowered.
 - Calling off a dish keeps its cook's own claims. Freeing a night gives them back. Handing a night over keeps its dish and its claims.
@@ -83,7 +85,7 @@ Moving a dinner:
 - The week only draws a fresh claim's arrow if its dish is on one of the seven nights before.
 - A cook whose move would make any dinner shorter, even their own, is told each one and all that it would be short by, and has to confirm. If that's different by then, or the night has another dish, nothing moves. Other changes don't stop them.
 - The news of a move lists each dinner that's now shorter, and each that has recovered.
-- A dish may move to a night whose last dish was called off. A dinner that claimed both keeps both claims, and is still short of the old one, until its cook does without it or sets their claim on that night. Meanwhile only the new one has an arrow.
+- A dish may move to a night whose last dish was called off. A dinner that claimed both keeps both claims, and is still short of the old one, until its cook does without that one, or claims 1 or more of the new one. Meanwhile only the new one has an arrow.
 - A dinner that passed before a dish that it claimed was cooked says so, whatever becomes of that dish.
 - The free nights up to a week either side are offered as buttons, and any other is chosen by its date.
 - Unsaved edits to a dish move with it. What's typed for a night that has no dish yet stays with that night.

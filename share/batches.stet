@@ -82,6 +82,7 @@ fn Plan.frozen_transfer(self, from: Day, to: Day, held: Claim) -> Transfer {
   var transfer = Transfer {
     from,
     to,
+    dish_id: held.dish_id,
     dish_name: held.dish_name,
     claimed_as: held.dish_name,
     wanted: held.portions,

@@ -60,6 +60,18 @@ pub data Claim {
 
 pub data LostClaim { dish_id: Text, dish_name: Text, portions: Portions }
 
+// This claim, after those that it displaced.
+pub fn Claim.with_displaced(self) -> List<LostClaim> {
+  @displaced + [LostClaim { dish_id: @dish_id, dish_name: @dish_name, portions: @portions }]
+}
+
+// What's left of a night's claims without the one on this dish. The newest takes its place.
+pub fn Claim.without(self, dropped_id: Str) -> Claim? {
+  var displaced = @with_displaced().filter(it => it.dish_id != dropped_id)
+  LostClaim { dish_id, dish_name, portions } = try displaced.pop()
+  Claim { dish_id, dish_name, portions, displaced }
+}
+
 // Each claim is under the day that its dish is cooked.
 pub data Dinner {
   cook_id: Text,

@@ -82,6 +82,7 @@ pub spec fn Plan.surplus(self, from: Day) -> Int {
 pub spec fn Plan.bears_out(self, transfer: Transfer) -> Bool {
   Transfer { from, to, wanted, served, shortage, .. } = transfer
   not transfer.is_frozen
+    and @held(from, to)?.dish_id == transfer.dish_id
     and @held(from, to)?.portions == wanted
     and @held(from, to)?.displaced == transfer.displaced
     and served == @fair_share(from, to)

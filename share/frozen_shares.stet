@@ -70,6 +70,7 @@ pub spec fn Plan.frozen_surplus(self, from: Day) -> Int {
 pub spec fn Plan.bears_out_frozen(self, transfer: Transfer) -> Bool {
   Transfer { from, to, wanted, served, shortage, is_frozen, .. } = transfer
   is_frozen
+    and @frozen_held(from, to)?.dish_id == transfer.dish_id
     and @frozen_held(from, to)?.portions == wanted
     and @frozen_held(from, to)?.displaced == transfer.displaced
     and served == @frozen_share(from, to)

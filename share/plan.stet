@@ -21,6 +21,7 @@ pub type Shortage = too_few | too_early | too_old | missed | called_off
 pub data Transfer {
   from: Day,
   to: Day,
+  dish_id: Text,
   dish_name: Text,
   claimed_as: Text,
   wanted: Int,
@@ -42,6 +43,7 @@ pub fn Transfer.with_displaced(self) -> List<Transfer> {
   var transfers = @displaced.map(it => Transfer {
     from: @from,
     to: @to,
+    dish_id: it.dish_id,
     dish_name: it.dish_name,
     claimed_as: it.dish_name,
     wanted: it.portions,
@@ -126,6 +128,7 @@ fn Plan.transfer(self, from: Day, to: Day, held: Claim) -> Transfer {
   var transfer = Transfer {
     from,
     to,
+    dish_id: held.dish_id,
     dish_name: held.dish_name,
     claimed_as: held.dish_name,
     wanted: held.portions,

@@ -200,13 +200,15 @@ fn dinner_on(db: State, me: Housemate, day: Day) -> Dinner? {
   stored.read(me.reader)
 }
 
+pub fn dish_id_on(db: State, me: Housemate, day: Day) -> Text? { dinner_on(db, me, day)?.dish?.id }
+
 // `shown_id` is the dish that the user's screen had on that night. If it had none, any will do.
 // Call this before `plan_for`, which would only say that the night is no longer theirs.
 pub fn check_shown_dish(db: State, me: Housemate, day: Day, shown_id: Text?) {
   claim succeeds
     == (shown_id is none or db.saved_dinner(me.household_id(), day)?.dish?.id == shown_id)
 
-  if shown_id is not none and dinner_on(db, me, day)?.dish?.id != shown_id {
+  if shown_id is not none and dish_id_on(db, me, day) != shown_id {
     fail calls.invalid(
       "The dish that you saw on {days.in_full(day)} has been moved or called off, so nothing was saved."
     )

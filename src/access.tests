@@ -40,9 +40,9 @@ const for_newcomers = paths([
 ])
 
 const for_housemates = paths([
-  "claims/set", "dishes/add", "dishes/call_off", "dishes/change", "freezer/*", "frozen_claims/set",
-  "housemates/leave", "moves/*", "news/latest", "nights/assign", "nights/free",
-  "nights/volunteer",
+  "claims/set", "dishes/add", "dishes/call_off", "dishes/change", "dropped_claims/drop",
+  "freezer/*", "frozen_claims/set", "housemates/leave", "moves/*", "news/latest", "nights/assign",
+  "nights/free", "nights/volunteer",
 ])
 
 fn paths(names: [Str]) -> Text { names.map(name => Text("/_calls/{name}")).join(" ") }
@@ -94,7 +94,7 @@ fn plan_some_dinners(host: TestClient, dish_name: DishName) {
     host.send(Server.dishes.call_off(home_of(host), seen_night(host, tuesday)))
   }
 
-  for _ in 0..2 { use(host, monday, thursday, 2) }
+  for portions in [2, 0, 0, 2, 2] { use(host, monday, thursday, portions) }
   for portions in [11, 1] { freeze_some(host, monday, portions) }
   put_some_back(host, monday, 1)
   take_some(host, monday, 1)
@@ -124,7 +124,7 @@ test "no request breaks a rule" (seed: request_search.Seed) with scenarios {
 fn snoop(outsider: TestClient) {
   for date in [monday, tuesday] { cook(outsider, date, "Roast", spare: 24) }
   resize(outsider, monday, 24)
-  for _ in 0..2 { use(outsider, monday, tuesday, 1) }
+  for portions in [1, 0, 0, 1, 1] { use(outsider, monday, tuesday, portions) }
   for portions in [11, 1] { freeze_some(outsider, monday, portions) }
   put_some_back(outsider, monday, 1)
   take_some(outsider, monday, 1)

@@ -2,7 +2,9 @@ import tasks
 import test_tabs { css }
 import time
 import server/scenarios { TestClient, becomes_true, kill, start, wait }
+import ../share/pot { Portions }
 import ./dishes { cook, dish_id_on, dish_on, editing, resize }
+import ./dropped_claims { dropping }
 import ./households { founder, home_of }
 import ./housemates { id_of }
 import ./invitations { moved_in, three_housemates }
@@ -21,13 +23,15 @@ pub fn claiming(
   client: TestClient,
   from: time.Date,
   to: time.Date,
-  portions: Portions,
+  portions: SomePortions,
 ) -> calls.ExportCall<()> {
   Server.claims.set(home_of(client), dish_id_on(client, to), seen_offer(client, from, to), portions)
 }
 
+// With 0, it drops the claim.
 pub fn use(client: TestClient, from: time.Date, to: time.Date, portions: Portions) {
-  client.send(claiming(client, from, to, portions))
+  count = SomePortions.of(portions) else return client.send(dropping(client, from, to))
+  client.send(claiming(client, from, to, count))
 }
 
 // Ann's roast on Monday leaves 6 portions, for 3 days. Cy claims 3 for Thursday's soup, and then Bo

@@ -1,19 +1,42 @@
 import test_tabs { BrowserTab, css }
+import time
 import server/scenarios { TestClient, wait }
 import ../share/dinner { DishName }
 import ../share/pot { SomePortions }
-import ./claims { use }
-import ./dishes { cook, resize }
+import ./claims { seen_offer, use }
+import ./dishes { cook, dish_id_on, resize }
 import ./freezer { freeze_some, latest_news, put_some_back }
-import ./frozen_claims { may_day, thaw }
+import ./frozen_claims { may_day, seen_batch, thaw }
 import ./households { home_of }
 import ./invitations { three_housemates }
 import ./main { play }
 import ./moves { gets, move_dinner, soup_week }
 import ./nights { seen_night }
-import ./weeks { friday, monday, thursday, wednesday, week_of }
+import ./weeks { friday, march, monday, sunday, thursday, wednesday, week_of }
 
-with scenarios, test_tabs
+with scenarios
+
+// The call that their page would send now. Unless a dish is named, it drops that night's newest
+// claim.
+pub fn dropping(
+  client: TestClient,
+  from: time.Date,
+  to: time.Date,
+  is_frozen: Bool = false,
+  dish_id: Text? = none,
+) -> calls.ExportCall<()> {
+  eater = week_of(client, to).plan.dinners.get(to.day_number()) else Dinner { cook_id: "" }
+  newest =
+    (if is_frozen { eater.frozen_claims } else { eater.claims }).get(from.day_number())?.dish_id
+  seen = if is_frozen { seen_batch(client, from, to) } else { seen_offer(client, from, to) }
+  Server.dropped_claims.drop(
+    home_of(client),
+    dish_id_on(client, to),
+    seen,
+    dish_id else (newest else ""),
+    is_frozen,
+  )
+}
 
 // As `soup_week`, but the Tacos have moved to Thursday, whose Fish the Soup had claimed 2 of.
 fn fish_week() -> (TestClient, TestClient, TestClient) {
@@ -34,7 +57,8 @@ fn dropped(name: Str) -> List<Text> {
   ["Cy dropped a claim on the {name} from Thursday 4 March for Friday 5 March."]
 }
 
-test "doing without one of two called-off dishes leaves the dinner short of the other" {
+test "doing without one of two called-off dishes leaves the dinner short of the other"
+    with test_tabs {
   play(() => {
     (_, bo, cy) = fish_week()
     bo.send(Server.dishes.call_off(home_of(bo), seen_night(bo, thursday)))
@@ -45,7 +69,8 @@ test "doing without one of two called-off dishes leaves the dinner short of the 
   })
 }
 
-test "doing without a called-off dish isn't reported as a claim on the one that has its night" {
+test "doing without a called-off dish isn't reported as a claim on the one that has its night"
+    with test_tabs {
   play(() => {
     cy = fish_week().2
     do_without(cy.open_tab("/?night={friday}"), 0)
@@ -54,7 +79,8 @@ test "doing without a called-off dish isn't reported as a claim on the one that 
   })
 }
 
-test "claiming the dish that has the night replaces the claims on those that were called off" {
+test "claiming the dish that has the night replaces the claims on those that were called off"
+    with test_tabs {
   play(() => {
     (_, bo, cy) = fish_week()
     if each(true, false) {
@@ -101,7 +127,8 @@ fn fridays_claims(cy: TestClient) -> List<(Text, Int)> {
     .map(it => (it.dish_name, it.wanted))
 }
 
-test "doing without any one dish leaves every other claim, and the news names that dish" {
+test "doing without any one dish leaves every other claim, and the news names that dish"
+    with test_tabs {
   set_time_limit(5m)
   play(() => {
     (ann, _, cy) = three_housemates()
@@ -130,11 +157,33 @@ test "doing without any one dish leaves every other claim, and the news names th
   })
 }
 
-test "claiming 0 of a dish is doing without it" {
+test "claiming 0 of a dish is doing without it" with test_tabs {
   play(() => {
     cy = fish_week().2
     cy.open_tab("/?night={friday}").click("Claim 0 of Tacos")
     expect gets(cy, friday) == ["3 of 3 Roast", "0 of 2 Fish"]
     expect latest_news(cy) == dropped("Tacos")
+  })
+}
+
+test "a claim that was displaced isn't served again after the clock has been set back" {
+  play(() => {
+    (ann, bo, cy) = soup_week()
+    move_dinner(bo, wednesday, sunday)
+
+    // The Soup has passed, so its claim stays on Sunday when the Tacos move on.
+    wait(112h)
+    move_dinner(bo, sunday, march(9))
+    scenarios.move_clock(-100h)
+    cook(ann, thursday, "Fish", spare: 1)
+    use(cy, thursday, friday, 1)
+    move_dinner(ann, thursday, sunday)
+    ann.send(Server.nights.free(home_of(ann), seen_night(ann, sunday)))
+    move_dinner(bo, march(9), sunday)
+
+    expect use(cy, sunday, friday, 0) fails e and e.message == "That night has passed."
+    cy.send(dropping(cy, sunday, friday, dish_id: dish_id_on(cy, sunday)))
+    use(cy, sunday, friday, 0)
+    expect gets(cy, friday) == ["3 of 3 Roast"]
   })
 }

@@ -77,6 +77,11 @@ pub fn new_frozen_claims_are_met(before: State, after: State, household_id: Str,
   every from, held in changed.frozen_claims {
     held.portions <= before.frozen_wanted(household_id, from, to, held.dish_id)
       or after.batch_can_feed(household_id, from, to, held.dish_id)
+      or stays_lost(
+        held,
+        before.dinner(household_id, to)?.frozen_claims.get(from),
+        after.dish(household_id, from),
+      )
   }
 }
 

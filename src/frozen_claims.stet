@@ -5,20 +5,20 @@ import ../share/days { Day }
 import ../share/dinner { Claim, Dish }
 import ../share/offer { Offer }
 import ../share/plan { Plan, use_by }
-import ../share/pot { Portions }
+import ../share/pot { SomePortions }
 import ./access
 import ./news
 import ./state { State }
 
-// Sets how many portions a dinner claims from one batch. With 0, it drops the claim.
-// `for_dish_id` is the dinner's own dish, if the screen showed one.
+// Sets how many portions a dinner claims from one batch. That replaces any claims on dishes that
+// were called off there. `for_dish_id` is the dinner's own dish, if the screen showed one.
 export mutation set(
   edit db: State,
   edit tx: Tx,
   household_id: Text,
   for_dish_id: Text?,
   seen: Seen<Offer>,
-  portions: Portions,
+  portions: SomePortions,
 ) {
   // It saves just what was asked for, on the nights that were named, and changes no other claim.
   claim if succeeds {
@@ -43,18 +43,12 @@ export mutation set(
   plan = access.with_sources(db, me, access.plan_for(db, me, :cook, to, tx.now), to, to)
   seen.check_unchanged(Offer.frozen(plan, from, to))
 
-  var mine = plan.dinners.get(to) else panic("a cook's night has a dinner")
-  deed: Text = if portions == 0 {
-    dropped = mine.frozen_claims.swap_remove(from) else return
-    "dropped a claim on {news.dish_from("frozen {dropped.dish_name}", from)}"
-  } else {
-    // A night that has missed its portions is only open again if the clock has been set back.
-    if plan.batch(from).missed_at(to - from) > 0 { fail calls.forbidden("That night has passed.") }
+  // A night that has missed its portions is only open again if the clock has been set back.
+  if plan.batch(from).missed_at(to - from) > 0 { fail calls.forbidden("That night has passed.") }
 
-    made = checked_claim(plan, from, to, portions)
-    mine.frozen_claims[from] = made
-    "claimed {portions} of {news.dish_from("frozen {made.dish_name}", from)}"
-  }
+  made = checked_claim(plan, from, to, portions)
+  var mine = plan.dinners.get(to) else panic("a cook's night has a dinner")
+  mine.frozen_claims[from] = made
 
   spec saving = mine
   db.put_dinner(me.household_id(), to, mine)
@@ -67,7 +61,8 @@ export mutation set(
   prove sets_one_claim(old db, db, me.household_id(), seen.value, portions)
   proof a_raised_claim_is_met(old db, db, me.household_id(), plan, seen.value, portions)
 
-  news.report(edit db, edit tx, me, "{deed} for {days.in_full(to)}")
+  source = news.dish_from("frozen {made.dish_name}", from)
+  news.report(edit db, edit tx, me, "claimed {portions} of {source} for {days.in_full(to)}")
 }
 
 spec fn sets_one_claim(
@@ -75,17 +70,15 @@ spec fn sets_one_claim(
   after: State,
   household_id: Text,
   offer: Offer,
-  portions: Portions,
+  portions: SomePortions,
 ) -> Bool {
   (from, to) = (offer.from.day_number(), offer.to.day_number())
   was = before.saved_dinner(household_id, to) else return false
   changed = after.saved_dinner(household_id, to) else return false
-  is_as_asked = match changed.frozen_claims.get(from) {
-    some(held) => portions > 0 and held.portions == portions and held.dish_id == offer.dish_id
-    none => portions == 0
-  }
-
-  is_as_asked
+  held = changed.frozen_claims.get(from) else return false
+  held.portions == portions
+    and held.dish_id == offer.dish_id
+    and held.displaced.is_empty()
     and after.dinners.differs_only_at(before.dinners, (household_id, to))
     and changed.cook_id == was.cook_id
     and changed.dish == was.dish
@@ -95,8 +88,8 @@ spec fn sets_one_claim(
     }
 }
 
-fn checked_claim(plan: Plan, from: Day, to: Day, portions: Portions) -> Claim {
-  proved require portions > 0 and plan.frozen_missed(from, to) == 0
+fn checked_claim(plan: Plan, from: Day, to: Day, portions: SomePortions) -> Claim {
+  proved require plan.frozen_missed(from, to) == 0
   claim if succeeds {
     plan.cooked(from) is some(cooked)
       and result == Claim { dish_id: cooked.id, dish_name: cooked.details.name, portions }
@@ -140,7 +133,7 @@ proof fn a_raised_claim_is_met(
   id: Text,
   plan: Plan,
   offer: Offer,
-  portions: Portions,
+  portions: SomePortions,
 ) {
   spec from = offer.from.day_number()
   spec to = offer.to.day_number()
@@ -152,14 +145,14 @@ proof fn a_raised_claim_is_met(
 
   require sets_one_claim(before, after, id, offer, portions)
   require offer.dish_id == plan.cooked(from)?.id
-  require portions == 0 or plan.frozen_missed(from, to) == 0
+  require plan.frozen_missed(from, to) == 0
   require portions <= plan.frozen_claimed(from, to)
     or (from < to <= from + 90
       and portions - plan.frozen_claimed(from, to) <= plan.frozen_surplus(from))
 
   claim state.new_frozen_claims_are_met(before, after, id, to)
 
-  if portions > 0 and plan.cooked(from) is some(dish) {
+  if plan.cooked(from) is some(dish) {
     prove before.frozen_wanted(id, from, to, dish.id) == plan.frozen_claimed(from, to)
     if portions > plan.frozen_claimed(from, to) {
       spec extra = portions - plan.frozen_claimed(from, to)

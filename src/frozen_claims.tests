@@ -2,8 +2,10 @@ import tasks
 import test_tabs { css }
 import time
 import server/scenarios { TestClient, kill, start, wait }
+import ../share/pot { Portions }
 import ./claims { claiming, seen_offer, use }
 import ./dishes { dish_id_on, dish_on, resize }
+import ./dropped_claims { dropping }
 import ./freezer { claimed_batch, freeze_some, frozen_week, latest_news, short_by, take_some }
 import ./households { home_of }
 import ./main { play }
@@ -23,7 +25,7 @@ pub fn thawing(
   client: TestClient,
   from: time.Date,
   to: time.Date,
-  portions: Portions,
+  portions: SomePortions,
 ) -> calls.ExportCall<()> {
   Server.frozen_claims.set(
     home_of(client),
@@ -33,8 +35,11 @@ pub fn thawing(
   )
 }
 
+// With 0, it drops the claim.
 pub fn thaw(client: TestClient, from: time.Date, to: time.Date, portions: Portions) {
-  client.send(thawing(client, from, to, portions))
+  count =
+    SomePortions.of(portions) else return client.send(dropping(client, from, to, is_frozen: true))
+  client.send(thawing(client, from, to, count))
 }
 
 // Takes a free night, and claims some of Monday's frozen roast for it.

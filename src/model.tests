@@ -5,8 +5,10 @@ import server/scenarios { TestClient, kill, start, wait }
 import ../share/dinner { Details }
 import ../share/move { Move }
 import ../share/plan { Shortage, Transfer }
+import ../share/pot { SomePortions }
 import ../share/removal { Loss, Removal }
 import ./claims { claiming, seen_offer }
+import ./dropped_claims { dropping }
 import ./frozen_claims { seen_batch, thawing }
 import ./households { home_of }
 import ./housemates { id_of }
@@ -56,6 +58,7 @@ type Step =
   | put_back(night: Night, portions: Some, by: Person)
   | take_out(night: Night, portions: Some, by: Person)
   | ask_frozen(from: Night, age: Age, portions: Few, by: Person?)
+  | do_without(pick: Few)
   | sleep(Days)
   | restart
 
@@ -63,14 +66,14 @@ type Step =
 
 type Verdict = done | forbidden | invalid | not_found
 
-// `wanted` is by night. `lost` is what each night had claimed of a dish that was called off.
+// `wanted` is by night. `lost` is what each night had claimed of each dish that was called off.
 // `eaten` is what each night that has passed took out.
 data Tub {
   has_dish: Bool = false,
   spare: Int = 0,
   keeps: Int = 0,
   wanted: [Int; night_count] = [0; night_count],
-  lost: [Int; night_count] = [0; night_count],
+  lost: List<List<Int>> = List.filled(night_count, List<Int>()),
   eaten: Map<Int, Int> = Map(),
   remade_on: Int = 0,
   bag: Bag = Bag {},
@@ -82,7 +85,7 @@ data Bag {
   frozen: Int = 0,
   held: Int = 0,
   wanted: [Int; night_count] = [0; night_count],
-  lost: [Int; night_count] = [0; night_count],
+  lost: List<List<Int>> = List.filled(night_count, List<Int>()),
   eaten: Map<Int, Int> = Map(),
   filled_on: Int = 0,
 }
@@ -124,8 +127,8 @@ fn Tub.hand_out(self, cooked: Int) -> [Int; night_count] {
 fn Tub.called_off(self) -> Tub {
   var empty = Tub {}
   for night in 0..night_count {
-    empty.lost[night] = @lost[night] + @wanted[night]
-    empty.bag.lost[night] = @bag.lost[night] + @bag.wanted[night]
+    empty.lost[night] = (@lost[night] + [@wanted[night]]).filter(count => count > 0)
+    empty.bag.lost[night] = (@bag.lost[night] + [@bag.wanted[night]]).filter(count => count > 0)
   }
 
   empty
@@ -150,6 +153,7 @@ fn House.actor(self, step: Step) -> Person {
       | :hand_over(night, _, by)
       | :move(night, _, by)
       | :free(night, by) => by else (@cooks.get(night) else @organizer)
+    :do_without(pick) if @lost_claim(pick) is some(lost) => @cooks[lost.to]
     :move_again(_) => @cooks.get(@last_moved_to) else @organizer
     :volunteer(_, person) | :move_in(person) | :move_out(person, false) => person
     :freeze(_, _, person) | :put_back(_, _, person) | :take_out(_, _, person) => person
@@ -170,6 +174,22 @@ fn House.journey(self, step: Step) -> (Int, Int) {
   (from, choices.first_where(night => not @cooks.has(night)) else near)
 }
 
+// `place` counts a dinner's lost claims on one night, from the oldest on.
+data Lost { from: Int, to: Int, place: Int, is_frozen: Bool }
+
+// One of the claims that the coming dinners have on called-off dishes, if there are any.
+fn House.lost_claim(self, pick: Int) -> Lost? {
+  var all = List<Lost>()
+  for from, tub in @tubs {
+    for to in @today..night_count {
+      for place, _ in tub.lost[to] { all.push(Lost { from, to, place, is_frozen: false }) }
+      for place, _ in tub.bag.lost[to] { all.push(Lost { from, to, place, is_frozen: true }) }
+    }
+  }
+
+  if all.is_empty() { none } else { all[pick % all.size] }
+}
+
 // The night of the dish or the batch that a step is about.
 fn House.dish_night(self, step: Step) -> Int? {
   match step {
@@ -177,6 +197,7 @@ fn House.dish_night(self, step: Step) -> Int? {
     :add_dish(night, _, _, _) | :remake(night, _, _, _) | :call_off(night, _) => night
     :freeze(night, _, _) | :put_back(night, _, _) | :take_out(night, _, _) => night
     :move(_, _, _) | :move_again(_) => @journey(step).0
+    :do_without(pick) => @lost_claim(pick)?.from
     else => none
   }
 }
@@ -233,6 +254,11 @@ fn House.apply(edit self, step: Step) -> Verdict {
       @tubs[night].bag.held -= portions
     }
     :ask_frozen(from, age, portions, _) => return @ask_frozen(who, from, from + age, portions)
+    :do_without(pick) => {
+      Lost { from, to, place, is_frozen } = @lost_claim(pick) else return :done
+      edit lost = if is_frozen { @tubs[from].bag.lost[to] } else { @tubs[from].lost[to] }
+      _ = lost.remove(place)
+    }
     :sleep(days) => for _ in 0..days { @have_dinner() }
     :restart => {}
   }
@@ -265,7 +291,7 @@ fn House.ask(edit self, who: Person, from: Int, to: Int, portions: Int) -> Verdi
 
   var asked = @tubs[from], fair = @tubs[from].hand_out(from)
   asked.wanted[to] = portions
-  asked.lost[to] = 0
+  if portions > 0 { asked.lost[to] = [] }
   fair[to] = portions
   if portions > @tubs[from].wanted[to] and asked.hand_out(from) != fair { return :invalid }
   @tubs[from] = asked
@@ -277,7 +303,7 @@ fn House.ask_frozen(edit self, who: Person, from: Int, to: Int, portions: Int) -
 
   var asked = @tubs[from].bag, fair = @tubs[from].bag.hand_out(from)
   asked.wanted[to] = portions
-  asked.lost[to] = 0
+  if portions > 0 { asked.lost[to] = [] }
   fair[to] = portions
   if portions > @tubs[from].bag.wanted[to] and asked.hand_out(from) != fair { return :invalid }
   @tubs[from].bag = asked
@@ -330,9 +356,9 @@ fn House.free(edit self, night: Int) {
   @tubs[night] = @tubs[night].called_off()
   for edit tub in @tubs {
     tub.wanted[night] = 0
-    tub.lost[night] = 0
+    tub.lost[night] = []
     tub.bag.wanted[night] = 0
-    tub.bag.lost[night] = 0
+    tub.bag.lost[night] = []
   }
 }
 
@@ -397,12 +423,12 @@ fn House.arrows(self) -> List<Arrow> {
   var arrows = List<Arrow>()
   for from, tub in @tubs {
     for to, served in tub.hand_out(from) {
-      wanted = tub.wanted[to] + tub.lost[to]
+      wanted = tub.wanted[to] + tub.lost[to].sum()
       shortage: Shortage? = if served == wanted {
         none
-      } else if to <= from and (to < @today or tub.lost[to] == 0) {
+      } else if to <= from and (to < @today or tub.lost[to].is_empty()) {
         :too_early
-      } else if tub.lost[to] > 0 {
+      } else if not tub.lost[to].is_empty() {
         :called_off
       } else if to > from + tub.keeps {
         :too_old
@@ -418,10 +444,10 @@ fn House.arrows(self) -> List<Arrow> {
 
   for from, tub in @tubs {
     for to, served in tub.bag.hand_out(from) {
-      wanted = tub.bag.wanted[to] + tub.bag.lost[to]
-      cause: Shortage = if to <= from and (to < @today or tub.bag.lost[to] == 0) {
+      wanted = tub.bag.wanted[to] + tub.bag.lost[to].sum()
+      cause: Shortage = if to <= from and (to < @today or tub.bag.lost[to].is_empty()) {
         :too_early
-      } else if tub.bag.lost[to] > 0 {
+      } else if not tub.bag.lost[to].is_empty() {
         :called_off
       } else if to < tub.bag.filled_on {
         :missed
@@ -450,7 +476,7 @@ fn Accounts.send(self, house: House, step: Step) {
   home = home_of(host)
   match step {
     :ask(from, age, portions, _) => {
-      actor.send(claiming(host, date(from), date(from + age), portions))
+      actor.send(asking(host, from, from + age, portions, is_frozen: false))
     }
     :remake(night, spare, keeps, _) => {
       typed = Details { name: "Stew", spare, keeps }
@@ -507,13 +533,37 @@ fn Accounts.send(self, house: House, step: Step) {
       actor.send(Server.freezer.take_out(home, Seen.of(asked)))
     }
     :ask_frozen(from, age, portions, _) => {
-      actor.send(thawing(host, date(from), date(from + age), portions))
+      actor.send(asking(host, from, from + age, portions, is_frozen: true))
+    }
+    :do_without(pick) => {
+      Lost { from, to, place, is_frozen } = house.lost_claim(pick) else return
+      (shown, day) = (week_of(host, date(to)).plan, date(to).day_number())
+      claims = if is_frozen { shown.frozen_transfers_to(day) } else { shown.transfers_to(day) }
+      listed = claims.filter(it => night_of(it.from) == from).flat_map(it => it.with_displaced())
+      actor.send(dropping(host, date(from), date(to), is_frozen, listed[place].dish_id))
     }
     :sleep(days) => wait(24h * days)
     :restart => {
       kill()
       start([])
     }
+  }
+}
+
+// To ask for 0 is to do without the dish that has that night now.
+fn asking(
+  host: TestClient,
+  from: Int,
+  to: Int,
+  portions: Few,
+  is_frozen: Bool,
+) -> calls.ExportCall<()> {
+  count = SomePortions.of(portions)
+    else return dropping(host, date(from), date(to), is_frozen, dish_id(host, from))
+  if is_frozen {
+    thawing(host, date(from), date(to), count)
+  } else {
+    claiming(host, date(from), date(to), count)
   }
 }
 
@@ -836,6 +886,7 @@ data MoveRound {
   move: (Night, AnyNight),
   again: AnyNight?,
   ask: (Night, Age, Few),
+  do_without: Few?,
   other: Step?,
   sleeps: Bool,
 }
@@ -846,6 +897,7 @@ fn MoveRound.steps(self) -> List<Step> {
   steps.extend([:move(@move.0, @move.1, none), :ask(@ask.0, @ask.1, @ask.2, none)])
   if @sleeps { steps.push(:sleep(1)) }
   if @again is some(near) { steps.push(:move_again(near)) }
+  if @do_without is some(pick) { steps.push(:do_without(pick)) }
   if @other is some(step) { steps.push(step) }
   steps
 }
@@ -864,5 +916,13 @@ test "the server agrees with the model as a dish moves over lost claims, and pas
     :free(7, none), :move(1, 7, none), :move_again(1), :move(1, 7, none), :sleep(3), :sleep(2),
     :move_again(9), :move(8, 7, none), :move_again(16), :restart, :free(5, none), :move(6, 5, none),
     :ask(7, 3, 0, none), :move_out(:bo, false),
+  ])
+}
+
+test "the server agrees with the model as a cook does without one of a night's lost dishes"
+    with scenarios {
+  compare_with_model([
+    :free(7, none), :move(1, 7, none), :call_off(7, none), :do_without(each(0, 1, 2, 3)), :restart,
+    :do_without(0), :do_without(0), :do_without(0),
   ])
 }

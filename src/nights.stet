@@ -78,12 +78,7 @@ export mutation repeat_cooks(
 
   prove every day, _ in cooks { (old db).saved_dinner(me.household_id(), day) is none }
   if cooks.size > 0 {
-    news.report(
-      edit db,
-      edit tx,
-      me,
-      "repeated the cooks for the week of {days.in_full(monday)}",
-    )
+    news.report(edit db, edit tx, me, "repeated the cooks for the week of {days.in_full(monday)}")
   }
 
   cooks.size

@@ -415,7 +415,21 @@ pub fn new_claims_are_met(before: State, after: State, household_id: Str, to: Da
   every from, held in changed.claims {
     held.portions <= before.wanted(household_id, from, to, held.dish_id)
       or after.can_feed(household_id, from, to, held.dish_id)
+      or stays_lost(
+        held,
+        before.dinner(household_id, to)?.claims.get(from),
+        after.dish(household_id, from),
+      )
   }
+}
+
+// A claim that was displaced comes back to the top when the one above it is dropped. It's no new
+// claim, so long as it isn't on the night's dish.
+fn stays_lost(held: Claim, was: Claim?, cooked: Dish?) -> Bool {
+  Claim { dish_id, dish_name, portions, .. } = held
+  cooked?.id != dish_id
+    and was is some(above)
+    and above.displaced.has(LostClaim { dish_id, dish_name, portions })
 }
 
 // Whether the dish is good on `to`, and has enough for every dinner that it's good for.

@@ -252,6 +252,34 @@ test "a new claim is for portions that are cooked, still good and unclaimed" {
   }
 }
 
+test "a displaced claim can come back to the top, but only as it was, and not on the night's dish" {
+  is_frozen = each(false, true)
+  (lost_id, portions) = (each("fish", "pie", "stew"), each(Portions(2), Portions(3)))
+  var before = two_households()
+  displaced: List<LostClaim> = [
+    LostClaim { dish_id: "fish", dish_name: "Lost", portions: 2 },
+    LostClaim { dish_id: "stew", dish_name: "Lost", portions: 2 },
+  ]
+
+  before.put_dinner(
+    "elm",
+    4,
+    claiming_on_day_3(
+      Claim { dish_id: "dal", dish_name: "Dal", portions: 1, displaced },
+      is_frozen,
+    ),
+  )
+  after = claiming_on_day_3(Claim { dish_id: lost_id, dish_name: "Lost", portions }, is_frozen)
+  expected: List<Text> = if (lost_id, portions) == ("fish", 2) { ["cy"] } else { [] }
+  expect allowed(0, before, db => db.put_dinner("elm", 4, after)) == expected
+}
+
+fn claiming_on_day_3(held: Claim, is_frozen: Bool) -> Dinner {
+  var planned = Dinner { cook_id: "cy" }
+  if is_frozen { planned.frozen_claims[3] = held } else { planned.claims[3] = held }
+  planned
+}
+
 test "only its own housemates can make a household's news" {
   expect allowed(db => db.news.put(("elm", "1"), Private("elm", greeting))) == ["ann", "bo", "cy"]
 }

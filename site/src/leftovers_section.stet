@@ -1,12 +1,13 @@
 // The earlier dishes and the batches that a dinner has claimed from, and those that its cook still
 // could.
-import calls
+import calls { Seen }
 import ../../share/days { Day }
 import ../../share/dinner { Details, freezer_days }
 import ../../share/offer { Offer }
 import ../../share/plan { Transfer, use_by }
-import ../../share/pot { Portions, max_keeping_days }
+import ../../share/pot { SomePortions, max_keeping_days }
 import ../../src/claims
+import ../../src/dropped_claims
 import ../../src/weeks { Week }
 import ./night_card { may }
 import ./wording
@@ -74,6 +75,7 @@ view Source(week: Week, from: Day, to: Day, transfer: Transfer?) {
         on.choose={
           await Server.claims.set(week.household_id, week.plan.dish(to)?.id, @decision.seen, value)
         }
+        on.drop={await do_without(week, @decision.seen, value)}
       />
     }
   </div>
@@ -131,6 +133,7 @@ view FrozenSource(week: Week, from: Day, to: Day, transfer: Transfer?) {
             value,
           )
         }
+        on.drop={await do_without(week, @decision.seen, value)}
       />
     }
   </div>
@@ -149,8 +152,21 @@ view Remarks(week: Week, details: Details, transfer: Transfer?) {
   }
 }
 
-view Amounts(name: Str, claimed: Int, limit: Int, transfer: Transfer?, on.choose: Portions) {
-  fn set_claim(count: Int) { await on.choose(Portions.of(count) else return) }
+view Amounts(
+  name: Str,
+  claimed: Int,
+  limit: Int,
+  transfer: Transfer?,
+  on.choose: SomePortions,
+  on.drop: Transfer,
+) {
+  fn set_claim(count: Int) {
+    if SomePortions.of(count) is some(portions) {
+      await on.choose(portions)
+    } else if transfer is some(held) {
+      await on.drop(held)
+    }
+  }
 
   most = min(max(limit, claimed), pot.max_portions)
 
@@ -175,11 +191,18 @@ view Amounts(name: Str, claimed: Int, limit: Int, transfer: Transfer?, on.choose
   </div>
 }
 
+fn do_without(week: Week, seen: Seen<Offer>, claimed: Transfer) {
+  for_dish_id = week.plan.dish(claimed.to)?.id
+  await Server.dropped_claims.drop(
+    week.household_id, for_dish_id, seen, claimed.dish_id, claimed.is_frozen,
+  )
+}
+
 view CalledOffClaims(week: Week, transfers: [Transfer]) {
   live called_off =
     transfers.flat_map(it => it.with_displaced()).filter(it => it.shortage == :called_off)
 
-  for i, transfer in @called_off key (i, transfer.from) {
+  for i, transfer in @called_off key (i, transfer.dish_id) {
     <CalledOff week={week} transfer={transfer}/>
   }
 }
@@ -193,23 +216,14 @@ view CalledOff(week: Week, transfer: Transfer) {
 
   live decision = calls.deciding_on(@offer)
 
-  // This leaves the dinner just its claim on the dish that has that night now, if it has one.
-  fn do_without() {
-    for_dish_id = week.plan.dish(transfer.to)?.id
-    kept = Portions.of(@offer.claimed) else panic("a claim is a number of portions")
-    if transfer.is_frozen {
-      await Server.frozen_claims.set(week.household_id, for_dish_id, @decision.seen, kept)
-    } else {
-      await Server.claims.set(week.household_id, for_dish_id, @decision.seen, kept)
-    }
-  }
-
   <div class="source called-off">
     <h4><del>{transfer.dish_name}</del></h4>
     <p class="outcome short">{wording.outcome(week.plan, transfer, week.today)}</p>
     if may(week, :cook, transfer.to) {
       <div class="amounts">
-        <button class="small" on.click={await do_without()}>"Do without"</button>
+        <button class="small" on.click={await do_without(week, @decision.seen, transfer)}>
+          "Do without"
+        </button>
       </div>
     }
   </div>
