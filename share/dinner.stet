@@ -67,9 +67,17 @@ pub fn Claim.with_displaced(self) -> List<LostClaim> {
 
 // What's left of a night's claims without the one on this dish. The newest takes its place.
 pub fn Claim.without(self, dropped_id: Str) -> Claim? {
+  claim listed(result) == listed(self).filter(it => it.dish_id != dropped_id)
+
   var displaced = @with_displaced().filter(it => it.dish_id != dropped_id)
   LostClaim { dish_id, dish_name, portions } = try displaced.pop()
   Claim { dish_id, dish_name, portions, displaced }
+}
+
+// A dinner's claims on one night, from the oldest on.
+pub spec fn listed(held: Claim?) -> [LostClaim] {
+  Claim { dish_id, dish_name, portions, displaced } = held else return []
+  displaced + [LostClaim { dish_id, dish_name, portions }]
 }
 
 // Each claim is under the day that its dish is cooked.

@@ -46,6 +46,11 @@ export mutation change(
       and (old db).saved_dinner(household_id, date.day_number())?.dish?.id == dish_id
   }
 
+  // The store's rules need to know this.
+  claim if succeeds and not identical(db.dinners, (old db).dinners) {
+    keeps_the_past(old db, db, household_id, date.day_number(), tx.now)
+  }
+
   (me, day) = (access.acting_in(db, tx.user_id, household_id), date.day_number())
   access.check_shown_dish(db, me, day, dish_id)
   plan = access.plan_for(db, me, :correct, day, tx.now)
@@ -92,6 +97,15 @@ fn describe_edit(day: Day, was: Details, now: Details) -> Text {
   meal = news.dish_from(now.name, day)
   if (was.spare, was.keeps) == (now.spare, now.keeps) { return "edited {meal}" }
   "changed {meal} to {now.spare} spare, good until {days.in_full(day + now.keeps)}"
+}
+
+// Whether the passed dinners ate the same, and only they are recorded as having done without.
+spec fn keeps_the_past(before: State, after: State, id: Text, day: Day, now: Moment) -> Bool {
+  today = after.saved_today(id, now) else return false
+  dish = after.saved_dinner(id, day)?.dish else return false
+  dish.batch == before.saved_dinner(id, day)?.dish?.batch
+    and every age in 1..=7 { day + age < today or dish.missed_at(age) == 0 }
+    and if state.keeps_dinner(before, after, id, day, today) returns is_kept { is_kept }
 }
 
 proof fn an_edit_keeps_the_past(

@@ -2,7 +2,7 @@
 import calls { Seen }
 import server/backend { Tx }
 import ../share/days { Day }
-import ../share/dinner { Claim, Dinner, LostClaim }
+import ../share/dinner { Claim, listed }
 import ../share/offer { Offer }
 import ./access
 import ./news
@@ -38,7 +38,11 @@ export mutation drop(
   var mine = plan.dinners.get(to) else panic("a cook's night has a dinner")
   edit claims = if is_frozen { mine.frozen_claims } else { mine.claims }
   held = copy claims.get(from) else return
-  dropped = held.with_displaced().first_where(it => it.dish_id == dish_id) else return
+  dropped = held.with_displaced().first_where(it => it.dish_id == dish_id) else {
+    prove listed(held).filter(it => it.dish_id != dish_id) == listed(held)
+    return
+  }
+
   if held.without(dish_id) is some(rest) {
     // A displaced claim's dish only comes back if the dinner passed, and the clock was set back.
     if rest.dish_id != held.dish_id and rest.dish_id == access.dish_id_on(db, me, from) {
@@ -82,9 +86,4 @@ spec fn drops_one_claim(
 spec fn lacks_only(was: Map<Day, Claim>, now: Map<Day, Claim>, from: Day, dish_id: Text) -> Bool {
   listed(now.get(from)) == listed(was.get(from)).filter(it => it.dish_id != dish_id)
     and every other: Day { other == from or now.get(other) == was.get(other) }
-}
-
-spec fn listed(held: Claim?) -> [LostClaim] {
-  Claim { dish_id, dish_name, portions, displaced } = held else return []
-  displaced + [LostClaim { dish_id, dish_name, portions }]
 }

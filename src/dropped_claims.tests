@@ -1,7 +1,7 @@
 import test_tabs { BrowserTab, css }
 import time
 import server/scenarios { TestClient, wait }
-import ../share/dinner { DishName }
+import ../share/dinner { Dinner, DishName }
 import ../share/pot { SomePortions }
 import ./claims { seen_offer, use }
 import ./dishes { cook, dish_id_on, resize }
