@@ -1,8 +1,7 @@
 # Notes
 
 ## Open questions
-- **Should a move be refused if it leaves someone else's dinner short?** We allow it, once its cook has been told who loses. A dish can move past a dinner that claims it. And since portions go in the calendar's order, a dinner that moves earlier can take them from one that it overtakes, if their dish hasn't enough for both.
-- **Should tonight's dinner be movable once some of it is frozen?** We refuse. It has been cooked, a move would put off its use-by date, and a dish with frozen portions never has its night freed. Putting them all back lets it move.
+- **Should "Claim 0" and "Make do with 1" also clear a night's called-off dishes?** We take "Claim 0" as doing without that one dish, so the others stay. We take "Make do with 1" as claiming it, so they go.
 
 ## Rules that always hold
 Who may see and do what:
@@ -39,7 +38,7 @@ Moving:
 - A person lives in one household at a time, and a household has up to 20 people.
 - Someone who opens their own household's link is told that they already live there, and is offered the week in place of Join. Join tells them the same, and changes nothing.
 - If a page learns that its person has moved, "Leave this household?" stays open, to be refused. Any other question whose button has gone is closed, with a notice. "Your account" is no household's screen.
-- What's typed for one household isn't offered to the next.
+- What's typed for one household isn't put in another's forms.
 - Names that only look alike are different, such as "Bo K" with two spaces in it, or with an invisible character.
 - Someone whose name is taken is asked for another on the invitation's page, and joins under that. It becomes their account's name.
 - Anyone can change their own name under "Your account". That makes no news, and old news keeps its words.
@@ -48,12 +47,14 @@ Moving:
 - A night has one dinner and one cook. Weeks run from Monday to Sunday, and portions carry over from one to the next.
 - A night has passed at midnight in the household's time zone. Nights can be taken up to 365 days ahead.
 - A night may reopen if the server's clock is set back.
+- A new time zone takes effect at once, with no question.
 - The time zone can't be changed to one in which a dinner that has passed is still to come. The organizer is asked to wait until that day is over there too.
 - A dish leaves 0 to 24 spare portions. They keep for 1 to 7 days in the fridge. Monday's dish that keeps for 2 days can be used on Tuesday and Wednesday.
 - A cook is the judge of their food, and may raise its keeping days after they've run out.
+- A dish is saved even if its preview is out of date, since its cook is saying what's really there.
 - A renamed dish keeps its claims, and alerts nobody. Those who claimed it are shown the name that it had when they open their night. To cook something else, a cook calls the dish off.
 - A cook can claim portions before they've chosen a dish.
-- Claiming 0 of a dish is doing without it. The news names the dish that was dropped.
+- The news of doing without names the dish whose claim was dropped.
 - If a dish's keeping days are cut, the dinners that are now too late are short, and their portions are free for others.
 - If a dish is called off, or its night is freed, those who claimed it are short. A new dish on that night doesn't fill their claims, but claiming it replaces them. Otherwise such a claim can be dropped, but not lowered.
 - Calling off a dish keeps its cook's own claims. Freeing a night gives them back. Handing a night over keeps its dish and its claims.
@@ -67,10 +68,12 @@ Moving:
 - The news of a leaving lists each dinner that's now shorter, once and earliest first, with all that it's now short by. It leaves out the nights that were freed, and any dinner that got back as much from those as it lost.
 - The news doesn't say that a lowered claim ended a shortage.
 - The organizer can give a week's free nights to whoever had them the week before.
+- A week in which every dish keeps for seven days may be cramped on a phone.
 - A week's totals count all that's drawn in it, so fresh portions that cross from one week to the next are counted in both. A frozen portion counts as passed on only in the week that eats it.
 
 The freezer:
 - A dish's unclaimed portions can be frozen from its night to its last keeping day. They make one batch, which has the dish's name and note as they are now.
+- "Freeze" goes by the saved dish, and not by an unsaved edit.
 - A batch's unclaimed portions can be put back up to and including the dish's last keeping day, and then count as never frozen.
 - A frozen claim is separate from a fresh one on the same dish, and follows the same rules. Neither makes up for the other.
 - Portions that passed dinners ate can't be taken out. Tonight's can, until midnight.
@@ -83,6 +86,8 @@ The freezer:
 Moving a dinner:
 - A move may put a claim out of reach, so that its dish is cooked too late for it, or doesn't keep until then. The claim stays and is short, its portions are free for others, and it counts again if a move brings it back in reach. It can be lowered or dropped.
 - The week only draws a fresh claim's arrow if its dish is on one of the seven nights before.
+- A move may leave someone short, since a dish can pass a dinner that claims it, and a dinner can overtake another. Its warning and its news go by each dinner's total.
+- A dish whose frozen portions have all been put back can be moved.
 - A cook whose move would make any dinner shorter, even their own, is told each one and all that it would be short by, and has to confirm. If that's different by then, or the night has another dish, nothing moves. Other changes don't stop them.
 - The news of a move lists each dinner that's now shorter, and each that has recovered.
 - A dish may move to a night whose last dish was called off. A dinner that claimed both keeps both claims, and is still short of the old one, until its cook does without that one, or claims 1 or more of the new one. Meanwhile only the new one has an arrow.

@@ -6,7 +6,7 @@ A household dinner plan in which one cook's spare portions become another's ingr
     stet test           # checks the code and runs its tests
     stet prove          # proves its claims
 
-It needs Node 22.15 or later, and no settings. `stet run` prints the sign-up code that it would mail you. NOTES.md has the rules, and the questions that the brief left open.
+It needs Node 22.15 or later, and no settings. `stet run` prints the sign-up code that it would mail you. NOTES.md has the rules, and any open question.
 
 ## What's proved
 Three limits apply to all of this:
@@ -27,8 +27,13 @@ Three limits apply to all of this:
 **Claiming.** For a night that hasn't passed:
 - A fresh claim may be raised exactly when it would be met in full and cost no other dinner a portion. A frozen one may be raised exactly when its batch is in date and has that many unclaimed, and then every claim on the batch is met. So two cooks can't both claim the last one, though a move can take it from the cook who did.
 - No shortage stops a claim from being lowered, unless its dish was called off. That it can always be dropped is only tested.
-- A claim that's accepted is saved for the number that was asked for, of the dish that was shown. It changes no other dinner, and no claim on another night's dish. That it ends the dinner's shortage of any dish that was called off on the same night is only tested.
-- It's only saved if its dinner still has the dish that the screen showed. If the screen showed no dish, it goes by the night, and so is saved on any dinner that its cook has since moved there.
+- A claim that's accepted is saved for the number that was asked for, of the dish that was shown. It replaces the dinner's claims on any dishes that were called off on the same night. It changes no other dinner, and no claim on another night's dish.
+- Doing without a dish drops the dinner's claim on it, fresh or frozen as asked, and changes no other claim. That each button names the dish that it's beside is only tested.
+
+**Screens that are out of date.**
+- The check that a change begins with passes exactly when the user lives in the household that the call names. The compiler lets only the queries that draw a screen skip it, and the rules below keep a change inside the user's own household. That the page names the household that it showed, even in a question that was left open, and that each mutation hands that to the check, is only tested.
+- An edit is only saved on the dish that the call names. A claim is only made or dropped if its dinner still has the dish that the call names. That the page names the dish that it showed, and keeps the typing with it, is only tested.
+- If the screen showed no dish, a claim goes by the night. So it's saved on whichever dinner its cook has there by then, even one that they've since moved there.
 
 **The freezer.** For any plan:
 - What can be frozen is the dish's unclaimed portions, from its night to its last keeping day. What can be put back is the batch's unclaimed ones, up to that day. What can be taken out is all that passed dinners didn't eat, up to the use-by date.
@@ -61,7 +66,7 @@ A move can still leave a coming dinner short. The warning of that is only tested
 - Only a household's own housemates can change its plan, its freezer or its news, and a night only goes to one of them.
 - Only its organizer can change its settings, remove someone else from it, or change anyone's role. Only they, or someone who is leaving, can replace its link.
 - Only a night's cook changes its dish or its claims, and only they or the organizer hand it over or free it. The exceptions are that claims follow a dish that its cook moves, that any housemate may move a dish's portions into the freezer or out of it, and that the organizer may edit a passed dish whose cook no longer lives there.
-- A new or raised claim is for portions that are cooked, still good and unclaimed. A frozen one is for portions that are frozen, in date and unclaimed. This doesn't cover the claims that a move carries.
+- A new or raised claim is for portions that are cooked, still good and unclaimed. A frozen one is for portions that are frozen, in date and unclaimed. This doesn't cover the claims that a move carries, or a claim on a called-off dish that stays when another from its night is dropped.
 - A dish only leaves one night for another in a move like the one above.
 - Portions are only frozen from their dish's night to its last keeping day, and only put back up to that day. Neither takes a portion from a dinner.
 - Portions that are taken out stay out, and no batch changes after its use-by date.
@@ -81,11 +86,13 @@ The store refuses a change that breaks one of these, but they aren't proved.
 
 ## What's only tested
 - All that the page makes of those lists, including the arrows and the totals, and that a preview is the week that saving leaves.
-- That the whole server agrees with a plain model about what's refused, who cooks, whom the news says a leaver, a move or the freezer left short, and every arrow and alert (src/model.tests). In three generated weeks, three cooks claim, edit, freeze, put back, take out, move dinners, hand over, leave and rejoin, while days pass and the server restarts. Use-by dates are too far off for it, so scenes test those.
+- That the whole server agrees with a plain model about what's refused, who cooks, whom the news says an edit, a leaver, a move or the freezer left short, and every arrow and alert (src/model.tests). In three generated weeks, three cooks claim, do without, edit, freeze, put back, take out, move dinners, hand over, leave and rejoin, while days pass and the server restarts. Use-by dates are too far off for it, so scenes test those.
+- That the news gives each day in full, and each dish with its night. The model checks every line for that.
+- What a link says to someone who already has a household.
 - That no generated request breaks a rule or panics.
 - That nothing else gives away one household's data to another, even in a refusal, and that visitors and ordinary housemates are refused what isn't theirs. The compiler also limits which functions can open a household's rows, but not whose id they're given.
 - That someone who has left can no longer act. The access test notes that it has no ids for its leavers to try, so scenes in src/housemates.tests and src/freezer.tests send their old calls.
-- Cooks who act at once, screens that are out of date, lost replies, restarts and time zones.
+- Cooks who act at once, lost replies, restarts and time zones, and what an out-of-date screen is told (src/moving_house.tests and src/swapped_dishes.tests).
 - That a household that was saved with two names alike goes on working. The tests try that on the store's rules, since the server can no longer make one.
 - Accounts, and the limits of 20 housemates and 20 changes.
 

@@ -1,5 +1,7 @@
 # Reviews
 
+Of the bugs below, only 3 is still there. The owner has answered the questions, and NOTES.md has those answers.
+
 ## 8 January 2027, after moving dinners (e8fa572)
 
 I read the server, the shared code and the page, and looked hardest at moving.
