@@ -9,7 +9,7 @@ import ./claims { use }
 import ./dishes { cook, dish_on, editing, resize }
 import ./freezer { freeze_some, put_some_back, take_some }
 import ./frozen_claims { thaw }
-import ./households { founder, home_of }
+import ./households { founder, home_of, move_to }
 import ./housemates { id_of }
 import ./invitations { moved_in }
 import ./main { play }
@@ -61,8 +61,15 @@ fn set_up_household(name: Str) -> Customer {
     use(lodger, thursday, date, 1)
   }
 
-  // The access test copies this call, since it can't make one up that works.
-  mate.send(Server.housemates.leave(home_of(host)))
+  // These need the household's id, so the tests copy them, which is quicker than guessing.
+  home = home_of(host)
+  move_to(host, "UTC")
+  host.send(Server.housemates.make_organizer(home, id_of(host)))
+  host.send(Server.invitations.replace_link(home))
+  _ = host.send(Server.nights.repeat_cooks(home, march(15)))
+  host.send(Server.housemates.remove(home, id_of(mate)))
+  mate.send(Server.invitations.accept(host.send(Server.invitations.code())))
+  mate.send(Server.housemates.leave(home))
   mate.send(Server.invitations.accept(host.send(Server.invitations.code())))
 
   changed = mate.post_call(Server.account.change_password("a-password", "a-password"))
@@ -94,7 +101,7 @@ fn plan_some_dinners(host: TestClient, dish_name: DishName) {
     host.send(Server.dishes.call_off(home_of(host), seen_night(host, tuesday)))
   }
 
-  for portions in [2, 0, 0, 2, 2] { use(host, monday, thursday, portions) }
+  for portions in [2, 0, 2, 2] { use(host, monday, thursday, portions) }
   for portions in [11, 1] { freeze_some(host, monday, portions) }
   put_some_back(host, monday, 1)
   take_some(host, monday, 1)

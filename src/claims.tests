@@ -3,7 +3,7 @@ import test_tabs { css }
 import time
 import server/scenarios { TestClient, becomes_true, kill, start, wait }
 import ../share/pot { Portions }
-import ./dishes { cook, dish_id_on, dish_on, editing, resize }
+import ./dishes { cook, dish_on, editing, resize }
 import ./dropped_claims { dropping }
 import ./households { founder, home_of }
 import ./housemates { id_of }
@@ -25,7 +25,9 @@ pub fn claiming(
   to: time.Date,
   portions: SomePortions,
 ) -> calls.ExportCall<()> {
-  Server.claims.set(home_of(client), dish_id_on(client, to), seen_offer(client, from, to), portions)
+  (week, day) = (week_of(client, to), to.day_number())
+  seen = Seen.of(Offer(week.plan, from.day_number(), day))
+  Server.claims.set(week.household_id, week.plan.dish(day)?.id, seen, portions)
 }
 
 // With 0, it drops the claim.

@@ -20,22 +20,20 @@ pub fn cook(
   spare: Portions = 0,
   keeps: KeepingDays = 3,
 ) {
-  client.send(Server.nights.volunteer(home_of(client), date))
-  client.send(Server.dishes.add(home_of(client), date, Details { name, spare, keeps }))
+  home = home_of(client)
+  client.send(Server.nights.volunteer(home, date))
+  client.send(Server.dishes.add(home, date, Details { name, spare, keeps }))
 }
 
 pub fn dish_on(client: TestClient, date: time.Date) -> Dish {
   week_of(client, date).plan.dish(date.day_number()) else panic("that night has no dish")
 }
 
-pub fn dish_id_on(client: TestClient, date: time.Date) -> Text? {
-  week_of(client, date).plan.dish(date.day_number())?.id
-}
-
 // The call that their page would send now.
 pub fn editing(client: TestClient, date: time.Date, details: Details) -> calls.ExportCall<Details> {
-  shown = dish_on(client, date)
-  Server.dishes.change(home_of(client), date, shown.id, Edit.of(shown.details, details))
+  week = week_of(client, date)
+  shown = week.plan.dish(date.day_number()) else panic("that night has no dish")
+  Server.dishes.change(week.household_id, date, shown.id, Edit.of(shown.details, details))
 }
 
 pub fn resize(client: TestClient, date: time.Date, spare: Portions, keeps: KeepingDays = 3) {

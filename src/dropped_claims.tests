@@ -1,12 +1,12 @@
 import test_tabs { BrowserTab, css }
 import time
 import server/scenarios { TestClient, wait }
-import ../share/dinner { Dinner, DishName }
+import ../share/dinner { DishName }
 import ../share/pot { SomePortions }
-import ./claims { seen_offer, use }
-import ./dishes { cook, dish_id_on, resize }
+import ./claims { use }
+import ./dishes { cook, dish_on, resize }
 import ./freezer { freeze_some, latest_news, put_some_back }
-import ./frozen_claims { may_day, seen_batch, thaw }
+import ./frozen_claims { may_day, thaw }
 import ./households { home_of }
 import ./invitations { three_housemates }
 import ./main { play }
@@ -25,15 +25,19 @@ pub fn dropping(
   is_frozen: Bool = false,
   dish_id: Text? = none,
 ) -> calls.ExportCall<()> {
-  eater = week_of(client, to).plan.dinners.get(to.day_number()) else Dinner { cook_id: "" }
-  newest =
-    (if is_frozen { eater.frozen_claims } else { eater.claims }).get(from.day_number())?.dish_id
-  seen = if is_frozen { seen_batch(client, from, to) } else { seen_offer(client, from, to) }
+  (week, source, day) = (week_of(client, to), from.day_number(), to.day_number())
+  (offer, held) = if is_frozen {
+    (Offer.frozen(week.plan, source, day), week.plan.frozen_transfers_to(day))
+  } else {
+    (Offer(week.plan, source, day), week.plan.transfers_to(day))
+  }
+
+  dropped_id = dish_id else (held.first_where(it => it.from == source)?.dish_id else "")
   Server.dropped_claims.drop(
-    home_of(client),
-    dish_id_on(client, to),
-    seen,
-    dish_id else (newest else ""),
+    week.household_id,
+    week.plan.dish(day)?.id,
+    Seen.of(offer),
+    dropped_id,
     is_frozen,
   )
 }
@@ -182,7 +186,7 @@ test "a claim that was displaced isn't served again after the clock has been set
     move_dinner(bo, march(9), sunday)
 
     expect use(cy, sunday, friday, 0) fails e and e.message == "That night has passed."
-    cy.send(dropping(cy, sunday, friday, dish_id: dish_id_on(cy, sunday)))
+    cy.send(dropping(cy, sunday, friday, dish_id: dish_on(cy, sunday).id))
     use(cy, sunday, friday, 0)
     expect gets(cy, friday) == ["3 of 3 Roast"]
   })

@@ -4,7 +4,7 @@ import time
 import server/scenarios { TestClient, kill, start, wait }
 import ../share/pot { Portions }
 import ./claims { claiming, seen_offer, use }
-import ./dishes { dish_id_on, dish_on, resize }
+import ./dishes { dish_on, resize }
 import ./dropped_claims { dropping }
 import ./freezer { claimed_batch, freeze_some, frozen_week, latest_news, short_by, take_some }
 import ./households { home_of }
@@ -27,12 +27,9 @@ pub fn thawing(
   to: time.Date,
   portions: SomePortions,
 ) -> calls.ExportCall<()> {
-  Server.frozen_claims.set(
-    home_of(client),
-    dish_id_on(client, to),
-    seen_batch(client, from, to),
-    portions,
-  )
+  (week, day) = (week_of(client, to), to.day_number())
+  seen = Seen.of(Offer.frozen(week.plan, from.day_number(), day))
+  Server.frozen_claims.set(week.household_id, week.plan.dish(day)?.id, seen, portions)
 }
 
 // With 0, it drops the claim.
