@@ -1,21 +1,22 @@
-import calls { Edit }
 import server/access_test { Customer }
 import server/request_search
 import server/scenarios { TestClient, anonymous, checkpoint }
 import server/two_worlds
 import ../share/dinner { Details, DishName }
-import ./account { joined, mailed_code }
-import ./claims { use }
-import ./dishes { cook, dish_on, editing, resize }
-import ./freezer { freeze_some, put_some_back, take_some }
-import ./frozen_claims { thaw }
-import ./households { founder, home_of, move_to }
-import ./housemates { id_of }
-import ./invitations { moved_in }
+import ./account
+import ./dishes
+import ./freezer
+import ./helpers/dates { friday, march, monday, thursday, tuesday, wednesday }
+import ./helpers/people { founder, home_of, id_of, joined, mailed_code, move_to, moved_in }
+import ./helpers/planning {
+  cook, editing, freeze_some, move_dinner, put_some_back, resize, take_some, thaw, use,
+}
+import ./helpers/reading { dish_on, seen_night }
+import ./households
+import ./housemates
+import ./invitations
 import ./main { play }
-import ./moves { move_dinner }
-import ./nights { seen_night }
-import ./weeks { friday, march, monday, thursday, tuesday, wednesday }
+import ./nights
 import ./reset
 
 // This finds each export by itself, and fails if one household can see or change another's data.

@@ -1,59 +1,13 @@
-// Scenes get their users from `joined`.
 import tasks
-import test_tabs { BrowserTab, css, open_tab }
-import server/scenarios {
-  Checkpoint, Reply, TestClient, anonymous, as_user, becomes_true, checkpoint, last_as_reply,
+import test_tabs { css, open_tab }
+import server/scenarios { anonymous, checkpoint }
+import ./helpers/people {
+  founder, joined, mailed_code, names_at_home, post_join, rename_to, three_housemates,
 }
-import ./households { founder }
-import ./housemates { names_at_home }
-import ./invitations { three_housemates }
+import ./helpers/tabs { sign_in_by_form }
+import ./invitations
 import ./main { play }
 import ./news
-
-// `Server.FILE.NAME(…)` makes the call that the page would. A client's `send` sends it and returns
-// the result, or fails as it would on the page. `post_call` returns the whole reply.
-pub fn joined(name: Str) -> TestClient { joined_as(name, mailbox: name) }
-
-// Two people with the same name need different addresses.
-pub fn joined_as(name: Str, mailbox: Str) -> TestClient {
-  since = checkpoint()
-  _ = post_join(name, mailbox, none)
-  as_user(mailbox).with_login(post_join(name, mailbox, mailed_code(mailbox, since)))
-}
-
-fn post_join(name: Str, mailbox: Str, code: Text?) -> Reply {
-  anonymous().post_call(Server.account.join(name, "{mailbox}@example.com", "a-password", code))
-}
-
-// Returns the code in the newest mail to them, which starts with that or with a link that ends in
-// it.
-pub fn mailed_code(name: Str, since: Checkpoint) -> Text {
-  to_them: Text = "MAIL {name.lower_ascii()}@example.com"
-  expect becomes_true(20s, () => not since.outgoing_calls(to_them).is_empty())
-  line = copy last_as_reply(since.outgoing_calls(to_them)).body.lines()[0]
-  Text(line.cut('#').1 else line)
-}
-
-pub fn join_by_form(tab: BrowserTab, name: Str) {
-  tab.click("Create an account")
-  tab.type("Email", "{name}@example.com")
-  tab.type("Name", name)
-  tab.type("Password", "a-password")
-  since = checkpoint()
-  tab.click("Join")
-  tab.type("Code", mailed_code(name, since))
-  tab.click("Join")
-}
-
-pub fn sign_in_by_form(tab: BrowserTab, name: Str, password: Str) {
-  tab.type("Email", "{name}@example.com")
-  tab.type("Password", password)
-  tab.click("Sign in")
-}
-
-pub fn rename_to(client: TestClient, name: UserName) {
-  _ = client.send(Server.account.rename(Edit.of(client.send(Server.account.my_name()), name)))
-}
 
 test "signing in takes the right password, which its owner can change" with scenarios, test_tabs {
   play(() => {

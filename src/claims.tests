@@ -1,60 +1,16 @@
 import tasks
 import test_tabs { css }
-import time
 import server/scenarios { TestClient, becomes_true, kill, start, wait }
-import ../share/pot { Portions }
-import ./dishes { cook, dish_on, editing, resize }
-import ./dropped_claims { dropping }
-import ./households { founder, home_of }
-import ./housemates { id_of }
-import ./invitations { moved_in, three_housemates }
+import ./dishes
+import ./helpers/dates { friday, march, monday, sunday, thursday, tuesday, wednesday }
+import ./helpers/people { founder, home_of, id_of, moved_in }
+import ./helpers/planning { claiming, cook, editing, resize, use }
+import ./helpers/reading { dish_on, seen_night, seen_offer, week_of }
+import ./helpers/set_ups { roast_week }
 import ./main { play }
-import ./nights { seen_night }
-import ./weeks { friday, march, monday, sunday, thursday, tuesday, wednesday, week_of }
+import ./nights
 
 with scenarios
-
-pub fn seen_offer(client: TestClient, from: time.Date, to: time.Date) -> Seen<Offer> {
-  Seen.of(Offer(week_of(client, to).plan, from.day_number(), to.day_number()))
-}
-
-// The call that their page would send now.
-pub fn claiming(
-  client: TestClient,
-  from: time.Date,
-  to: time.Date,
-  portions: SomePortions,
-) -> calls.ExportCall<()> {
-  (week, day) = (week_of(client, to), to.day_number())
-  seen = Seen.of(Offer(week.plan, from.day_number(), day))
-  Server.claims.set(week.household_id, week.plan.dish(day)?.id, seen, portions)
-}
-
-// With 0, it drops the claim.
-pub fn use(client: TestClient, from: time.Date, to: time.Date, portions: Portions) {
-  count = SomePortions.of(portions) else return client.send(dropping(client, from, to))
-  client.send(claiming(client, from, to, count))
-}
-
-// Ann's roast on Monday leaves 6 portions, for 3 days. Cy claims 3 for Thursday's soup, and then Bo
-// claims 2 for Tuesday's tacos.
-pub fn roast_week() -> (TestClient, TestClient, TestClient) {
-  (ann, bo, cy) = three_housemates()
-  cook(ann, monday, "Roast", spare: 6)
-  cook(cy, thursday, "Soup")
-  use(cy, monday, thursday, 3)
-  cook(bo, tuesday, "Tacos")
-  use(bo, monday, tuesday, 2)
-  (ann, bo, cy)
-}
-
-// As `roast_week`, but the tacos leave 4 portions for 3 days, and the soup claims 2 of those too.
-pub fn taco_week() -> (TestClient, TestClient, TestClient) {
-  (ann, bo, cy) = roast_week()
-  resize(bo, tuesday, 4)
-  use(cy, tuesday, thursday, 2)
-  (ann, bo, cy)
-}
 
 // How many portions Tuesday and Thursday are short by.
 fn shortages(client: TestClient) -> (Int, Int) {

@@ -1,45 +1,20 @@
 import test_tabs { css }
-import server/scenarios { TestClient, becomes_true, wait }
-import ../share/dinner { DishName }
-import ../share/pot { KeepingDays, Portions }
-import ./claims { roast_week, taco_week }
-import ./households { founder, home_of }
+import server/scenarios { becomes_true, wait }
+import ../share/pot { KeepingDays }
+import ./helpers/dates { monday, tuesday, wednesday }
+import ./helpers/people { founder, home_of, three_housemates }
+import ./helpers/planning { cook, editing, resize }
+import ./helpers/reading { dish_on, seen_night }
+import ./helpers/set_ups { roast_week, taco_week }
+import ./helpers/tabs { open_night }
+import ./households
 import ./housemates
-import ./invitations { three_housemates }
+import ./invitations
 import ./main { play }
-import ./nights { seen_night }
-import ./weeks { monday, open_night, tuesday, wednesday, week_of }
+import ./news
+import ./nights
 
 with scenarios
-
-// Takes a free night, and enters its dish.
-pub fn cook(
-  client: TestClient,
-  date: time.Date,
-  name: DishName,
-  spare: Portions = 0,
-  keeps: KeepingDays = 3,
-) {
-  home = home_of(client)
-  client.send(Server.nights.volunteer(home, date))
-  client.send(Server.dishes.add(home, date, Details { name, spare, keeps }))
-}
-
-pub fn dish_on(client: TestClient, date: time.Date) -> Dish {
-  week_of(client, date).plan.dish(date.day_number()) else panic("that night has no dish")
-}
-
-// The call that their page would send now.
-pub fn editing(client: TestClient, date: time.Date, details: Details) -> calls.ExportCall<Details> {
-  week = week_of(client, date)
-  shown = week.plan.dish(date.day_number()) else panic("that night has no dish")
-  Server.dishes.change(week.household_id, date, shown.id, Edit.of(shown.details, details))
-}
-
-pub fn resize(client: TestClient, date: time.Date, spare: Portions, keeps: KeepingDays = 3) {
-  was = dish_on(client, date).details
-  _ = client.send(editing(client, date, Details { ..was, spare, keeps }))
-}
 
 test "nobody but its cook can change a dish, not even the organizer" {
   play(() => {

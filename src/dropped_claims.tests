@@ -1,56 +1,19 @@
 import test_tabs { BrowserTab, css }
-import time
 import server/scenarios { TestClient, wait }
 import ../share/dinner { DishName }
 import ../share/pot { SomePortions }
-import ./claims { use }
-import ./dishes { cook, dish_on, resize }
-import ./freezer { freeze_some, latest_news, put_some_back }
-import ./frozen_claims { may_day, thaw }
-import ./households { home_of }
-import ./invitations { three_housemates }
+import ./dishes
+import ./helpers/dates { friday, march, may_day, monday, sunday, thursday, wednesday }
+import ./helpers/people { home_of, three_housemates }
+import ./helpers/planning {
+  cook, dropping, freeze_some, move_dinner, put_some_back, resize, thaw, use,
+}
+import ./helpers/reading { dish_on, gets, latest_news, seen_night, week_of }
+import ./helpers/set_ups { fish_week, soup_week }
 import ./main { play }
-import ./moves { gets, move_dinner, soup_week }
-import ./nights { seen_night }
-import ./weeks { friday, march, monday, sunday, thursday, wednesday, week_of }
+import ./nights
 
 with scenarios
-
-// The call that their page would send now. Unless a dish is named, it drops that night's newest
-// claim.
-pub fn dropping(
-  client: TestClient,
-  from: time.Date,
-  to: time.Date,
-  is_frozen: Bool = false,
-  dish_id: Text? = none,
-) -> calls.ExportCall<()> {
-  (week, source, day) = (week_of(client, to), from.day_number(), to.day_number())
-  (offer, held) = if is_frozen {
-    (Offer.frozen(week.plan, source, day), week.plan.frozen_transfers_to(day))
-  } else {
-    (Offer(week.plan, source, day), week.plan.transfers_to(day))
-  }
-
-  dropped_id = dish_id else (held.first_where(it => it.from == source)?.dish_id else "")
-  Server.dropped_claims.drop(
-    week.household_id,
-    week.plan.dish(day)?.id,
-    Seen.of(offer),
-    dropped_id,
-    is_frozen,
-  )
-}
-
-// As `soup_week`, but the Tacos have moved to Thursday, whose Fish the Soup had claimed 2 of.
-fn fish_week() -> (TestClient, TestClient, TestClient) {
-  (ann, bo, cy) = soup_week()
-  cook(ann, thursday, "Fish", spare: 2)
-  use(cy, thursday, friday, 2)
-  ann.send(Server.nights.free(home_of(ann), seen_night(ann, thursday)))
-  move_dinner(bo, wednesday, thursday)
-  (ann, bo, cy)
-}
 
 // The called-off dishes are listed first, from the oldest on. The first is number 0.
 fn do_without(tab: BrowserTab, number: Int) {

@@ -1,46 +1,22 @@
 import tasks
 import test_tabs { BrowserTab, css }
-import server/scenarios { TestClient, anonymous, as_user, stored_rows, wait }
-import ./claims { roast_week, use }
-import ./dishes { cook, dish_on, editing, resize }
-import ./frozen_claims { may_day, plan_roast, thaw, thawed, thawing }
-import ./households { founder, home_of, move_to }
-import ./housemates { id_of }
+import server/scenarios { TestClient, stored_rows, wait }
+import ./dishes
+import ./helpers/dates { march, may_day, monday, thursday, tuesday }
+import ./helpers/people { ann_after, founder, home_of, id_of, move_to }
+import ./helpers/planning {
+  cook, editing, freeze_some, plan_roast, put_some_back, resize, take_some, thaw, thawing, use,
+}
+import ./helpers/reading {
+  dish_on, latest_news, seen_night, seen_removal, short_by, thawed, week_of,
+}
+import ./helpers/set_ups { big_roast_week, claimed_batch, frozen_week }
+import ./housemates
 import ./main { play }
-import ./nights { seen_night }
-import ./weeks { march, monday, thursday, tuesday, wednesday, week_of }
-import ./account
+import ./nights
+import ./weeks
 
 with scenarios
-
-pub fn freeze_some(client: TestClient, date: time.Date, portions: SomePortions) {
-  client.send(Server.freezer.freeze(home_of(client), date, dish_on(client, date).id, portions))
-}
-
-// As `roast_week`, but the roast leaves 8, so 3 are unclaimed.
-pub fn big_roast_week() -> (TestClient, TestClient, TestClient) {
-  (ann, bo, cy) = roast_week()
-  resize(ann, monday, 8)
-  (ann, bo, cy)
-}
-
-// As `big_roast_week`, and Bo has frozen those 3.
-pub fn frozen_week() -> (TestClient, TestClient, TestClient) {
-  (ann, bo, cy) = big_roast_week()
-  freeze_some(bo, monday, 3)
-  (ann, bo, cy)
-}
-
-// How many portions each of these dinners is short by.
-pub fn short_by(client: TestClient, dates: [time.Date]) -> List<Int> {
-  dates.map(date => week_of(client, date).plan.short_by(date.day_number()))
-}
-
-// The latest headline, and then its consequences.
-pub fn latest_news(client: TestClient) -> List<Text> {
-  item = client.send(Server.news.latest())[0]
-  [item.headline] + item.consequences
-}
 
 // ## Freezing
 
@@ -182,10 +158,6 @@ test "making less comes out of the fresh portions, and stops at the frozen ones"
 
 // ## Putting back
 
-pub fn put_some_back(client: TestClient, date: time.Date, portions: SomePortions) {
-  client.send(Server.freezer.put_back(home_of(client), date, dish_on(client, date).id, portions))
-}
-
 test "what's put back feeds a short dinner, and a correction counts only what's still frozen" {
   play(() => {
     (ann, _, cy) = frozen_week()
@@ -256,28 +228,10 @@ test "only unclaimed portions can be put back, and then they count as never froz
 
 // ## Taking out
 
-// What the user would be asked to confirm.
-pub fn seen_removal(client: TestClient, date: time.Date, portions: SomePortions) -> Seen<Removal> {
-  week = week_of(client, date)
-  Seen.of(Removal(week.plan, date.day_number(), portions, week.today))
-}
-
-pub fn take_some(client: TestClient, date: time.Date, portions: SomePortions) {
-  client.send(Server.freezer.take_out(home_of(client), seen_removal(client, date, portions)))
-}
-
 // Takes some out of Monday's batch, having been told that no dinner would lose any.
 fn take_blindly(client: TestClient, portions: SomePortions) {
   asked = Removal { date: monday, dish_id: dish_on(client, monday).id, portions, losses: [] }
   client.send(Server.freezer.take_out(home_of(client), Seen.of(asked)))
-}
-
-// As `frozen_week`. Bo claims 2 frozen portions for 20 March, and then Cy claims 1 for 10 March.
-pub fn claimed_batch() -> (TestClient, TestClient, TestClient) {
-  (ann, bo, cy) = frozen_week()
-  plan_roast(bo, march(20), 2)
-  plan_roast(cy, march(10), 1)
-  (ann, bo, cy)
 }
 
 test "taking out costs the latest dinner first, and can't take what a passed one ate" {
@@ -401,13 +355,6 @@ test "a short frozen claim can be lowered but not raised, and recovers when a ni
     expect latest_news(ann)
       == ["Cy freed Wednesday 10 March.", "Saturday 20 March is no longer short"]
   })
-}
-
-// A batch outlasts a session, so this returns Ann once she has signed in again.
-pub fn ann_after(day_count: Int) -> TestClient {
-  scenarios.move_clock(24h * day_count)
-  signing_in = Server.account.sign_in("Ann@example.com", "a-password")
-  as_user("Ann").with_login(anonymous().post_call(signing_in))
 }
 
 test "a batch can't be changed after its use-by date" {

@@ -1,54 +1,19 @@
 import tasks
 import test_tabs { css }
-import time
 import server/scenarios { TestClient, kill, start, wait }
-import ../share/pot { Portions }
-import ./claims { claiming, seen_offer, use }
-import ./dishes { dish_on, resize }
-import ./dropped_claims { dropping }
-import ./freezer { claimed_batch, freeze_some, frozen_week, latest_news, short_by, take_some }
-import ./households { home_of }
-import ./main { play }
-import ./nights { seen_night }
-import ./weeks { march, monday, thursday, tuesday, wednesday, week_of }
+import ./freezer
+import ./helpers/dates { march, may_day, monday, thursday, tuesday, wednesday }
+import ./helpers/people { home_of }
+import ./helpers/planning {
+  claiming, freeze_some, plan_roast, resize, take_some, thaw, thawing, use,
+}
+import ./helpers/reading { dish_on, latest_news, seen_batch, seen_night, short_by, thawed, week_of }
+import ./helpers/set_ups { claimed_batch, frozen_week }
 import ./housemates
+import ./main { play }
+import ./nights
 
 with scenarios
-
-pub fn may_day(number: time.Day) -> time.Date { time.Date { year: 2027, month: 5, day: number } }
-
-pub fn seen_batch(client: TestClient, from: time.Date, to: time.Date) -> Seen<Offer> {
-  Seen.of(Offer.frozen(week_of(client, to).plan, from.day_number(), to.day_number()))
-}
-
-pub fn thawing(
-  client: TestClient,
-  from: time.Date,
-  to: time.Date,
-  portions: SomePortions,
-) -> calls.ExportCall<()> {
-  (week, day) = (week_of(client, to), to.day_number())
-  seen = Seen.of(Offer.frozen(week.plan, from.day_number(), day))
-  Server.frozen_claims.set(week.household_id, week.plan.dish(day)?.id, seen, portions)
-}
-
-// With 0, it drops the claim.
-pub fn thaw(client: TestClient, from: time.Date, to: time.Date, portions: Portions) {
-  count =
-    SomePortions.of(portions) else return client.send(dropping(client, from, to, is_frozen: true))
-  client.send(thawing(client, from, to, count))
-}
-
-// Takes a free night, and claims some of Monday's frozen roast for it.
-pub fn plan_roast(client: TestClient, date: time.Date, portions: Portions) {
-  client.send(Server.nights.volunteer(home_of(client), date))
-  thaw(client, monday, date, portions)
-}
-
-// What a dinner gets from each batch.
-pub fn thawed(client: TestClient, date: time.Date) -> List<Int> {
-  week_of(client, date).plan.frozen_transfers_to(date.day_number()).map(it => it.served)
-}
 
 fn unclaimed_roast(client: TestClient) -> Int {
   week_of(client, monday).plan.unclaimed_in_batch(monday.day_number())

@@ -1,26 +1,12 @@
 import test_tabs
-import server/scenarios { TestClient, anonymous, wait }
-import ./account { joined }
+import server/scenarios { anonymous, wait }
+import ./helpers/dates { monday }
+import ./helpers/people { founder, home_of, joined, move_to }
+import ./helpers/reading { week_of }
 import ./main { play }
-import ./weeks { monday, week_of }
 import ./nights
 
 with scenarios
-
-// Returns someone who has just set up a household.
-pub fn founder(name: Str, zone: Str = "UTC") -> TestClient {
-  client = joined(name)
-  client.send(Server.households.set_up("{name}'s house", zone: zone))
-  client
-}
-
-// The id that their page would send now.
-pub fn home_of(client: TestClient) -> Text { client.send(Server.households.mine())?.id else "" }
-
-pub fn move_to(client: TestClient, zone: Str) {
-  was = client.send(Server.households.mine())?.settings else Settings { name: "Nowhere", zone }
-  _ = client.send(Server.households.change(home_of(client), Edit.of(was, Settings { ..was, zone })))
-}
 
 test "a newcomer sets up a household, whose name can't be blank" with test_tabs {
   play(() => {

@@ -2,25 +2,20 @@ import calls { Edit }
 import test_tabs { css }
 import server/scenarios { TestClient, becomes_true, stored_rows, wait }
 import ../share/dinner { Details, Dinner }
-import ./account { rename_to }
-import ./claims { claiming, roast_week, seen_offer, taco_week, use }
-import ./dishes { cook, dish_on, editing }
-import ./households { Settings, founder, home_of }
-import ./invitations { moved_in, three_housemates }
+import ./dishes
+import ./helpers/dates { friday, monday, tuesday, wednesday }
+import ./helpers/people { founder, home_of, id_of, moved_in, rename_to, three_housemates }
+import ./helpers/planning { claiming, cook, editing, use }
+import ./helpers/reading { dish_on, seen_night, week_of }
+import ./helpers/set_ups { roast_week, taco_week }
+import ./households { Settings }
+import ./invitations
 import ./main { play }
-import ./nights { seen_night }
-import ./weeks { friday, monday, tuesday, wednesday, week_of }
+import ./news
+import ./nights
+import ./weeks
 
 with scenarios
-
-pub fn id_of(client: TestClient) -> Text {
-  client.send(Server.housemates.list()).first_where(person => person.is_me)?.id
-    else panic("not listed")
-}
-
-pub fn names_at_home(client: TestClient) -> List<Text> {
-  client.send(Server.housemates.list()).map(person => person.name)
-}
 
 test "a housemate who is removed loses the plan, and can't use their old link" with test_tabs {
   play(() => {

@@ -1,27 +1,18 @@
 import tasks
 import test_tabs { css, open_tab }
 import server/scenarios { TestClient, wait }
-import ./account { join_by_form, joined, joined_as }
-import ./households { founder, home_of }
-import ./housemates { names_at_home }
+import ./helpers/people {
+  founder, home_of, joined, joined_as, moved_in, names_at_home, three_housemates,
+}
+import ./helpers/reading { week_of }
+import ./helpers/set_ups { soup_week }
+import ./helpers/tabs { join_by_form }
+import ./households
 import ./main { play }
-import ./moves { soup_week }
-import ./weeks { week_of }
+import ./news
+import ./weeks
 
 with scenarios
-
-// Returns someone who has just joined this organizer's household.
-pub fn moved_in(host: TestClient, name: Str) -> TestClient {
-  client = joined(name)
-  client.send(Server.invitations.accept(host.send(Server.invitations.code())))
-  client
-}
-
-// Returns Ann, who is the organizer, and her housemates Bo and Cy.
-pub fn three_housemates() -> (TestClient, TestClient, TestClient) {
-  ann = founder("Ann")
-  (copy ann, moved_in(ann, "Bo"), moved_in(ann, "Cy"))
-}
 
 test "a visitor opens the organizer's link, makes an account and joins" with test_tabs {
   play(() => {

@@ -7,19 +7,20 @@ import ../share/move { Move }
 import ../share/plan { Shortage, Transfer }
 import ../share/pot { SomePortions }
 import ../share/removal { Loss, Removal }
-import ./claims { claiming, seen_offer }
-import ./dropped_claims { dropping }
-import ./frozen_claims { seen_batch, thawing }
-import ./households { home_of }
-import ./housemates { id_of }
-import ./invitations { three_housemates }
-import ./main { play }
-import ./nights { seen_night }
-import ./weeks { march, week_of }
 import ./dishes
 import ./freezer
+import ./helpers/dates { march }
+import ./helpers/people { home_of, id_of, three_housemates }
+import ./helpers/planning { call_off, claiming, dropping, thawing }
+import ./helpers/reading { seen_night, week_of }
+import ./households
+import ./housemates
+import ./invitations
+import ./main { play }
 import ./moves
 import ./news
+import ./nights
+import ./weeks
 
 // The nights run from Friday 5 March to Sunday 21 March, so they're in three weeks.
 const night_count = 17

@@ -1,50 +1,21 @@
 import tasks
 import test_tabs { BrowserTab, css }
 import server/scenarios { TestClient, kill, start, wait }
-import ./claims { claiming, seen_offer, use }
-import ./dishes { cook, dish_on, resize }
-import ./freezer { freeze_some, latest_news, put_some_back, short_by }
-import ./frozen_claims { may_day, plan_roast, thaw, thawed }
-import ./housemates { id_of }
-import ./invitations { three_housemates }
-import ./households { home_of }
+import ./dishes
+import ./freezer
+import ./helpers/dates {
+  friday, march, may_day, monday, saturday, sunday, thursday, tuesday, wednesday,
+}
+import ./helpers/people { home_of, id_of }
+import ./helpers/planning {
+  claiming, cook, freeze_some, harmless, move_dinner, plan_roast, put_some_back, resize, thaw, use,
+}
+import ./helpers/reading { dish_on, gets, latest_news, seen_night, short_by, thawed, week_of }
+import ./helpers/set_ups { soup_week }
 import ./main { play }
-import ./nights { seen_night }
-import ./weeks { friday, march, monday, sunday, thursday, tuesday, wednesday, week_of }
+import ./nights
 
 with scenarios
-
-const saturday = march(6)
-
-// Ann's roast on Monday leaves 6 for 4 days. Bo's tacos on Wednesday claim 2, and leave 2 for 3
-// days. Cy's soup on Friday claims 3 of the roast and 1 of the tacos.
-pub fn soup_week() -> (TestClient, TestClient, TestClient) {
-  (ann, bo, cy) = three_housemates()
-  cook(ann, monday, "Roast", spare: 6, keeps: 4)
-  cook(bo, wednesday, "Tacos", spare: 2, keeps: 3)
-  use(bo, monday, wednesday, 2)
-  cook(cy, friday, "Soup")
-  use(cy, monday, friday, 3)
-  use(cy, wednesday, friday, 1)
-  (ann, bo, cy)
-}
-
-// A move whose cook was told that it would leave nobody shorter.
-fn harmless(client: TestClient, from: time.Date, to: time.Date) -> Seen<Move> {
-  dish_id = week_of(client, from).plan.dish(from.day_number())?.id
-  Seen.of(Move { from, to, dish_id, losses: [] })
-}
-
-// Moves a dinner, whomever that leaves short.
-pub fn move_dinner(client: TestClient, from: time.Date, to: time.Date) {
-  warned = client.send(Server.moves.losses(home_of(client), from, to))
-  client.send(
-    Server.moves.move(
-      home_of(client),
-      Seen.of(Move { ..harmless(client, from, to).value, losses: warned }),
-    )
-  )
-}
 
 // The week's dishes from Monday on, with a question mark if there's none yet, or a dash if it's
 // free.
@@ -56,14 +27,6 @@ fn menu(client: TestClient) -> Text {
   })
 
   names.join(" ")
-}
-
-// What a dinner gets of each fresh claim.
-pub fn gets(client: TestClient, date: time.Date) -> List<Text> {
-  week_of(client, date).plan
-    .transfers_to(date.day_number())
-    .flat_map(it => it.with_displaced())
-    .map(it => Text("{it.served} of {it.wanted} {it.dish_name}"))
 }
 
 test "a dinner moves with its cook, its dish and its claims, and those on it follow" {

@@ -1,16 +1,16 @@
 // Someone moves to another household, while a device of theirs still shows the old one.
-import test_tabs { BrowserTab, css }
+import test_tabs { BrowserTab }
 import server/scenarios { TestClient, stored_rows, wait }
-import ./account { joined }
-import ./claims { use }
-import ./nights { seen_night }
-import ./dishes { cook }
-import ./freezer { freeze_some, latest_news, short_by }
-import ./households { founder, home_of }
-import ./housemates { id_of, names_at_home }
-import ./invitations { moved_in }
+import ./helpers/dates { friday, monday, thursday, tuesday, wednesday }
+import ./helpers/people { founder, home_of, id_of, joined, moved_in, names_at_home }
+import ./helpers/planning { cook, freeze_some, use }
+import ./helpers/reading { latest_news, seen_night, short_by, week_of }
+import ./households
+import ./housemates
+import ./invitations
 import ./main { play }
-import ./weeks { friday, monday, thursday, tuesday, wednesday, week_of }
+import ./nights
+import ./weeks
 
 with scenarios, test_tabs
 

@@ -1,15 +1,13 @@
 import test_tabs { css }
 import server/scenarios { wait }
-import ./claims { roast_week, taco_week, use }
-import ./dishes { cook, resize }
-import ./freezer { latest_news }
-import ./households { home_of, move_to }
-import ./housemates { id_of }
-import ./invitations { three_housemates }
+import ./dishes
+import ./helpers/dates { friday, march, monday, sunday, thursday, tuesday, wednesday }
+import ./helpers/people { home_of, id_of, move_to, three_housemates }
+import ./helpers/planning { cook, resize, use }
+import ./helpers/reading { latest_news, seen_night }
+import ./helpers/set_ups { roast_week, soup_week, taco_week }
+import ./housemates
 import ./main { play }
-import ./moves { soup_week }
-import ./nights { seen_night }
-import ./weeks { friday, march, monday, sunday, thursday, tuesday, wednesday }
 
 with scenarios
 

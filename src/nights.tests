@@ -1,17 +1,14 @@
 import test_tabs { css }
 import server/scenarios { TestClient, wait }
-import ./claims { roast_week }
-import ./households { founder, home_of, move_to }
-import ./housemates { id_of }
-import ./invitations { three_housemates }
+import ./helpers/dates { friday, march, monday, thursday, tuesday, wednesday }
+import ./helpers/people { founder, home_of, id_of, move_to, three_housemates }
+import ./helpers/reading { seen_night, week_of }
+import ./helpers/set_ups { roast_week }
+import ./helpers/tabs { open_night }
+import ./housemates
 import ./main { play }
-import ./weeks { friday, march, monday, open_night, thursday, tuesday, wednesday, week_of }
 
 with scenarios
-
-pub fn seen_night(client: TestClient, date: time.Date) -> Seen<Night> {
-  Seen.of(Night(week_of(client, date).plan, date.day_number()))
-}
 
 // The week's cooks from Monday on, with a dash for a free night.
 fn cooks(client: TestClient, date: time.Date = monday) -> Text {

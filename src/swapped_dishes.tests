@@ -1,19 +1,18 @@
 // A night gets another dish, while its cook has a device that still shows the old one.
-import calls { Edit }
-import test_tabs { BrowserTab, css }
+import test_tabs { BrowserTab }
 import time
-import server/scenarios { TestClient, wait }
+import server/scenarios { TestClient }
 import ../share/dinner { Details }
-import ./claims { use }
-import ./dishes { cook, dish_on, editing }
-import ./freezer { freeze_some }
-import ./households { home_of }
-import ./invitations { three_housemates }
-import ./main { play }
-import ./moves { move_dinner, soup_week }
-import ./nights { seen_night }
-import ./weeks { monday, open_night, sunday, thursday, tuesday, wednesday, week_of }
 import ../share/plan
+import ./dishes
+import ./helpers/dates { monday, sunday, thursday, tuesday, wednesday }
+import ./helpers/people { home_of, three_housemates }
+import ./helpers/planning { call_off, cook, freeze_some, move_dinner, rename, use }
+import ./helpers/reading { dish_on, week_of }
+import ./helpers/set_ups { soup_week }
+import ./helpers/tabs { open_night, press_and_reconnect }
+import ./main { play }
+import ./nights
 
 with scenarios, test_tabs
 
@@ -25,17 +24,6 @@ fn offline_tab(client: TestClient, date: time.Date) -> BrowserTab {
   tab = client.open_tab("/?night={date}")
   tab.set_network(:offline)
   tab
-}
-
-fn press_and_reconnect(tab: BrowserTab, label: Str) {
-  tab.click(label)
-  tab.set_network(:ok)
-  wait(10s)
-}
-
-fn rename(client: TestClient, date: time.Date, name: dinner.DishName) {
-  was = dish_on(client, date).details
-  _ = client.send(editing(client, date, Details { ..was, name }))
 }
 
 // How many portions a dinner claims, fresh or frozen.
@@ -121,10 +109,6 @@ fn twin_dinners() -> TestClient {
 
   call_off(ann, tuesday)
   bo
-}
-
-fn call_off(client: TestClient, date: time.Date) {
-  client.send(Server.dishes.call_off(home_of(client), seen_night(client, date)))
 }
 
 fn befall_wednesday(bo: TestClient, fate: Fate) {

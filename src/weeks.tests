@@ -1,27 +1,12 @@
-import test_tabs { BrowserTab, css }
+import test_tabs { css }
 import server/scenarios { TestClient, wait }
-import ./claims { roast_week, use }
-import ./dishes { cook, resize }
-import ./freezer { freeze_some, frozen_week, take_some }
-import ./frozen_claims { may_day, plan_roast, thaw }
-import ./households { founder, move_to }
+import ./helpers/dates { march, may_day, monday, sunday, thursday, tuesday, wednesday }
+import ./helpers/people { founder, move_to }
+import ./helpers/planning { cook, freeze_some, plan_roast, resize, take_some, thaw, use }
+import ./helpers/reading { week_of }
+import ./helpers/set_ups { frozen_week, roast_week }
+import ./helpers/tabs { open_night }
 import ./main { play }
-
-// A scene starts on Monday 1 March 2027, at 09:00 UTC.
-pub fn march(number: time.Day) -> time.Date { time.Date { year: 2027, month: 3, day: number } }
-
-pub const monday = march(1)
-pub const tuesday = march(2)
-pub const wednesday = march(3)
-pub const thursday = march(4)
-pub const friday = march(5)
-pub const sunday = march(7)
-
-pub fn week_of(client: TestClient, date: time.Date? = none) -> Week {
-  client.send(Server.weeks.around(date)) else panic("they have no household")
-}
-
-pub fn open_night(tab: BrowserTab, date: time.Date) { tab.click(css("[data-date='{date}']")) }
 
 test "today is the household's own" with scenarios {
   play(() => {

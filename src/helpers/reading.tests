@@ -1,0 +1,63 @@
+// Reading back what the server has, as a page would.
+import calls { Seen }
+import time
+import server/scenarios { TestClient }
+import ../../share/dinner { Dish }
+import ../../share/night { Night }
+import ../../share/offer { Offer }
+import ../../share/pot { SomePortions }
+import ../../share/removal { Removal }
+import ../news
+import ../weeks { Week }
+
+pub fn week_of(client: TestClient, date: time.Date? = none) -> Week {
+  client.send(Server.weeks.around(date)) else panic("they have no household")
+}
+
+pub fn dish_on(client: TestClient, date: time.Date) -> Dish {
+  week_of(client, date).plan.dish(date.day_number()) else panic("that night has no dish")
+}
+
+// What a dinner gets of each fresh claim.
+pub fn gets(client: TestClient, date: time.Date) -> List<Text> {
+  week_of(client, date).plan
+    .transfers_to(date.day_number())
+    .flat_map(it => it.with_displaced())
+    .map(it => Text("{it.served} of {it.wanted} {it.dish_name}"))
+}
+
+// What a dinner gets from each batch.
+pub fn thawed(client: TestClient, date: time.Date) -> List<Int> {
+  week_of(client, date).plan.frozen_transfers_to(date.day_number()).map(it => it.served)
+}
+
+// How many portions each of these dinners is short by.
+pub fn short_by(client: TestClient, dates: [time.Date]) -> List<Int> {
+  dates.map(date => week_of(client, date).plan.short_by(date.day_number()))
+}
+
+// The latest headline, and then its consequences.
+pub fn latest_news(client: TestClient) -> List<Text> {
+  item = client.send(Server.news.latest())[0]
+  [item.headline] + item.consequences
+}
+
+// ## What a decision is made on
+
+pub fn seen_night(client: TestClient, date: time.Date) -> Seen<Night> {
+  Seen.of(Night(week_of(client, date).plan, date.day_number()))
+}
+
+pub fn seen_offer(client: TestClient, from: time.Date, to: time.Date) -> Seen<Offer> {
+  Seen.of(Offer(week_of(client, to).plan, from.day_number(), to.day_number()))
+}
+
+pub fn seen_batch(client: TestClient, from: time.Date, to: time.Date) -> Seen<Offer> {
+  Seen.of(Offer.frozen(week_of(client, to).plan, from.day_number(), to.day_number()))
+}
+
+// What the user would be asked to confirm.
+pub fn seen_removal(client: TestClient, date: time.Date, portions: SomePortions) -> Seen<Removal> {
+  week = week_of(client, date)
+  Seen.of(Removal(week.plan, date.day_number(), portions, week.today))
+}
