@@ -9,7 +9,8 @@ import ./freezer
 import ./helpers/dates { friday, march, monday, thursday, tuesday, wednesday }
 import ./helpers/people { founder, home_of, id_of, joined, mailed_code, move_to, moved_in }
 import ./helpers/planning {
-  cook, editing, freeze_some, move_dinner, put_some_back, resize, take_some, thaw, use,
+  call_off, cook, editing, free, freeze_some, move_dinner, put_some_back, resize, take_some, thaw,
+  use,
 }
 import ./helpers/reading { dish_on, seen_night }
 import ./households
@@ -98,9 +99,7 @@ fn plan_some_dinners(host: TestClient, dish_name: DishName) {
   for date in [wednesday, thursday] { cook(host, date, dish_name, spare: 6) }
   resize(host, wednesday, 6)
   cook(host, tuesday, dish_name, spare: 6)
-  for _ in 0..2 {
-    host.send(Server.dishes.call_off(home_of(host), seen_night(host, tuesday)))
-  }
+  for _ in 0..2 { call_off(host, tuesday) }
 
   for portions in [2, 0, 2, 2] { use(host, monday, thursday, portions) }
   for portions in [11, 1] { freeze_some(host, monday, portions) }
@@ -109,7 +108,7 @@ fn plan_some_dinners(host: TestClient, dish_name: DishName) {
   for _ in 0..2 { thaw(host, monday, wednesday, 1) }
 
   host.send(Server.nights.assign(home_of(host), seen_night(host, friday), id_of(host)))
-  host.send(Server.nights.free(home_of(host), seen_night(host, friday)))
+  free(host, friday)
 
   cook(host, march(10), dish_name)
   move_dinner(host, march(10), march(11))
@@ -137,9 +136,7 @@ fn snoop(outsider: TestClient) {
   put_some_back(outsider, monday, 1)
   take_some(outsider, monday, 1)
   for _ in 0..2 { thaw(outsider, monday, tuesday, 1) }
-  for _ in 0..2 {
-    outsider.send(Server.dishes.call_off(home_of(outsider), seen_night(outsider, tuesday)))
-  }
+  for _ in 0..2 { call_off(outsider, tuesday) }
 
   move_dinner(outsider, tuesday, friday)
   move_dinner(outsider, friday, tuesday)
@@ -147,7 +144,7 @@ fn snoop(outsider: TestClient) {
     Server.nights.assign(home_of(outsider), seen_night(outsider, monday), id_of(outsider))
   )
   outsider.send(Server.nights.volunteer(home_of(outsider), wednesday))
-  outsider.send(Server.nights.free(home_of(outsider), seen_night(outsider, wednesday)))
+  free(outsider, wednesday)
 }
 
 fn reset_a_password() {

@@ -1,22 +1,17 @@
 import tasks
 import test_tabs { css }
-import server/scenarios { TestClient, becomes_true, kill, start, wait }
-import ./dishes
+import server/scenarios { becomes_true, kill, start, wait }
 import ./helpers/dates { friday, march, monday, sunday, thursday, tuesday, wednesday }
 import ./helpers/people { founder, home_of, id_of, moved_in }
-import ./helpers/planning { claiming, cook, editing, resize, use }
-import ./helpers/reading { dish_on, seen_night, seen_offer, week_of }
+import ./helpers/planning {
+  call_off, calling_off, claiming, cook, editing, free, freeing, resize, use,
+}
+import ./helpers/reading { dish_on, seen_night, seen_offer, short_by, week_of }
 import ./helpers/set_ups { roast_week }
 import ./main { play }
 import ./nights
 
 with scenarios
-
-// How many portions Tuesday and Thursday are short by.
-fn shortages(client: TestClient) -> (Int, Int) {
-  saved = week_of(client, monday).plan
-  (saved.short_by(tuesday.day_number()), saved.short_by(thursday.day_number()))
-}
 
 test "four cooks race for the last portion, and exactly one gets it" {
   play(() => {
@@ -53,9 +48,11 @@ test "a claim races with its dish being cut, and is either refused or marked as 
       expect replies[1].status() == 200
       left = week_of(ann).plan.pot(monday.day_number()).unclaimed()
       if replies[0].status() == 200 {
-        expect shortages(ann) == (1, 0) and left == 0
+        expect short_by(ann, [tuesday, thursday]) == [1, 0] and left == 0
       } else {
-        expect replies[0].contains("at most 1 portion") and shortages(ann) == (0, 0) and left == 1
+        expect replies[0].contains("at most 1 portion")
+          and short_by(ann, [tuesday, thursday]) == [0, 0]
+          and left == 1
       }
     })
   })
@@ -66,14 +63,10 @@ test "an earlier dinner can't claim what a later one already has, until that's g
     (_, bo, cy) = roast_week()
     expect use(bo, monday, tuesday, 4) fails e
       and e.message == "You can claim at most 3 portions of that."
-    if each(true, false) {
-      use(cy, monday, thursday, 0)
-    } else {
-      cy.send(Server.nights.free(home_of(cy), seen_night(cy, thursday)))
-    }
+    if each(true, false) { use(cy, monday, thursday, 0) } else { free(cy, thursday) }
 
     use(bo, monday, tuesday, 6)
-    expect shortages(bo) == (0, 0)
+    expect short_by(bo, [tuesday, thursday]) == [0, 0]
   })
 }
 
@@ -107,9 +100,9 @@ test "only a night's cook can change its claims, and only until it has passed" {
 test "when a cook makes less the latest dinner is short first, and more makes it whole" {
   play(() => {
     (ann, _, _) = roast_week()
-    for (spare, expected) in [(5, (0, 0)), (4, (0, 1)), (1, (1, 3)), (5, (0, 0))] {
+    for (spare, expected) in [(5, [0, 0]), (4, [0, 1]), (1, [1, 3]), (5, [0, 0])] {
       resize(ann, monday, spare)
-      expect shortages(ann) == expected
+      expect short_by(ann, [tuesday, thursday]) == expected
     }
   })
 }
@@ -120,7 +113,7 @@ test "a short claim can be lowered or dropped, but not raised" {
     if each(true, false) { resize(ann, monday, 0) } else { resize(ann, monday, 6, keeps: 2) }
     for portions in reverse 0..=2 {
       use(cy, monday, thursday, portions)
-      expect shortages(cy).1 == portions
+      expect short_by(cy, [thursday]) == [portions]
       expect use(cy, monday, thursday, portions + 1) fails e and e.kind is :invalid
     }
   })
@@ -129,11 +122,11 @@ test "a short claim can be lowered or dropped, but not raised" {
 test "a claim on a dish that's called off can only be dropped" {
   play(() => {
     (ann, _, cy) = roast_week()
-    ann.send(Server.dishes.call_off(home_of(ann), seen_night(ann, monday)))
+    call_off(ann, monday)
     expect use(cy, monday, thursday, 1) fails e
       and e.message == "Nothing is being cooked that night."
     use(cy, monday, thursday, 0)
-    expect shortages(cy) == (2, 0)
+    expect short_by(cy, [tuesday, thursday]) == [2, 0]
   })
 }
 
@@ -154,7 +147,7 @@ test "a correction can't take back portions that have been eaten" {
     expect resize(ann, monday, 1) fails e
       and e.message == "Tuesday's dinner has already used those portions."
     resize(ann, monday, 2)
-    expect shortages(ann) == (0, 3)
+    expect short_by(ann, [tuesday, thursday]) == [0, 3]
   })
 }
 
@@ -164,12 +157,12 @@ test "portions that are found later don't go to a dinner that has already done w
     resize(ann, monday, 0)
     wait(48h)
     resize(ann, monday, 4)
-    expect shortages(ann) == (2, 0)
+    expect short_by(ann, [tuesday, thursday]) == [2, 0]
     expect week_of(ann).plan.pot(monday.day_number()).unclaimed() == 1
 
     // Nobody has eaten them, so the correction can be taken back.
     resize(ann, monday, 0)
-    expect shortages(ann) == (2, 3)
+    expect short_by(ann, [tuesday, thursday]) == [2, 3]
   })
 }
 
@@ -197,18 +190,17 @@ test "a correction can't cut the keeping days from under a dinner that has passe
 test "a dish isn't called off, or claimed, from a screen that's out of date" {
   play(() => {
     (ann, bo, cy) = roast_week()
-    (before_claim, of_roast) = (seen_night(ann, monday), seen_offer(cy, monday, thursday))
+    (before_claim, of_roast) = (calling_off(ann, monday), seen_offer(cy, monday, thursday))
     use(bo, monday, tuesday, 3)
-    expect ann.send(Server.dishes.call_off(home_of(ann), before_claim)) fails e
-      and e.code == "changed_elsewhere"
+    expect ann.send(before_claim) fails e and e.code == "changed_elsewhere"
 
-    ann.send(Server.nights.free(home_of(ann), seen_night(ann, monday)))
+    free(ann, monday)
     cook(ann, monday, "Roast", spare: 9)
-    expect shortages(ann) == (3, 3)
+    expect short_by(ann, [tuesday, thursday]) == [3, 3]
     expect cy.send(Server.claims.set(home_of(cy), none, of_roast, 4)) fails e
       and e.code == "changed_elsewhere"
     use(cy, monday, thursday, 4)
-    expect shortages(ann) == (3, 0)
+    expect short_by(ann, [tuesday, thursday]) == [3, 0]
   })
 }
 
@@ -224,21 +216,21 @@ test "a cook who agreed to leave Tuesday short doesn't leave Thursday short inst
     use(cy, monday, thursday, 2)
     wait(5s)
     tab.click("Call it off")
-    expect shortages(ann) == (0, 0)
+    expect short_by(ann, [tuesday, thursday]) == [0, 0]
 
     tab.click("Call off this dish")
     expect tab.is_visible("That leaves Thursday's Soup short.")
     tab.click("Call it off")
-    expect shortages(ann) == (0, 2)
+    expect short_by(ann, [tuesday, thursday]) == [0, 2]
   })
 }
 
 test "the organizer doesn't free a night whose cook has just claimed more for it" {
   play(() => {
     (ann, bo, _) = roast_week()
-    freeing = Server.nights.free(home_of(ann), seen_night(ann, tuesday))
+    stale = freeing(ann, tuesday)
     use(bo, monday, tuesday, 3)
-    expect ann.send(freeing) fails e and e.code == "changed_elsewhere"
+    expect ann.send(stale) fails e and e.code == "changed_elsewhere"
   })
 }
 
@@ -310,11 +302,11 @@ test "a short dinner says why, and only its cook is offered a way to make do" wi
     wait(5s)
     expect tab.texts(css(".outcome"))
       == ["1 portion short: Monday's Roast only keeps until Wednesday."]
-    ann.send(Server.dishes.call_off(home_of(ann), seen_night(ann, monday)))
+    call_off(ann, monday)
     wait(5s)
     expect tab.texts(css(".outcome")) == ["1 portion short: Monday's Roast was called off."]
     tab.click("Do without")
-    expect shortages(ann) == (2, 0)
+    expect short_by(ann, [tuesday, thursday]) == [2, 0]
   })
 }
 

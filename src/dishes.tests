@@ -3,8 +3,8 @@ import server/scenarios { becomes_true, wait }
 import ../share/pot { KeepingDays }
 import ./helpers/dates { monday, tuesday, wednesday }
 import ./helpers/people { founder, home_of, three_housemates }
-import ./helpers/planning { cook, editing, resize }
-import ./helpers/reading { dish_on, seen_night }
+import ./helpers/planning { call_off, cook, editing, resize }
+import ./helpers/reading { dish_on }
 import ./helpers/set_ups { roast_week, taco_week }
 import ./helpers/tabs { open_night }
 import ./households
@@ -24,8 +24,7 @@ test "nobody but its cook can change a dish, not even the organizer" {
       expect resize(other, monday, 1) fails e and e.kind is :forbidden
       expect other.send(Server.dishes.add(home_of(other), monday, Details { name: "Fish" })) fails e
         and e.kind is :forbidden
-      expect other.send(Server.dishes.call_off(home_of(other), seen_night(other, monday))) fails e
-        and e.kind is :forbidden
+      expect call_off(other, monday) fails e and e.kind is :forbidden
     }
 
     resize(bo, monday, 2, keeps: 5)
@@ -42,7 +41,7 @@ test "a screen that's out of date can't overwrite a dish" {
     expect ann.send(stale) fails e and e.code == "changed_elsewhere"
     expect ann.send(Server.dishes.add(home_of(ann), monday, Details { name: "Fish" })) fails e
       and e.message == "You're already cooking Roast that night."
-    ann.send(Server.dishes.call_off(home_of(ann), seen_night(ann, monday)))
+    call_off(ann, monday)
     expect ann.send(stale) fails e
       and e.message
         == "The dish that you saw on Monday 1 March has been moved or called off, so nothing was saved."
@@ -55,8 +54,7 @@ test "the morning after, a dish can be corrected but not called off" {
     cook(ann, monday, "Roast", spare: 4)
     wait(24h)
     resize(ann, monday, 1)
-    expect ann.send(Server.dishes.call_off(home_of(ann), seen_night(ann, monday))) fails e
-      and e.message == "That night has passed."
+    expect call_off(ann, monday) fails e and e.message == "That night has passed."
     expect dish_on(ann, monday).details.spare == 1
   })
 }
@@ -213,8 +211,7 @@ test "a dish is the organizer's to correct only while its cook lives elsewhere" 
     bo.send(Server.housemates.leave(home_of(bo)))
     bo.send(Server.households.set_up("Bo's flat"))
     expect resize(cy, tuesday, 1) fails e and e.kind is :forbidden
-    expect ann.send(Server.dishes.call_off(home_of(ann), seen_night(ann, tuesday))) fails e
-      and e.kind is :forbidden
+    expect call_off(ann, tuesday) fails e and e.kind is :forbidden
     resize(ann, tuesday, 3)
 
     bo.send(Server.housemates.leave(home_of(bo), deletes_plan: true))

@@ -2,16 +2,14 @@ import test_tabs { BrowserTab, css }
 import server/scenarios { TestClient, wait }
 import ../share/dinner { DishName }
 import ../share/pot { SomePortions }
-import ./dishes
 import ./helpers/dates { friday, march, may_day, monday, sunday, thursday, wednesday }
-import ./helpers/people { home_of, three_housemates }
+import ./helpers/people { three_housemates }
 import ./helpers/planning {
-  cook, dropping, freeze_some, move_dinner, put_some_back, resize, thaw, use,
+  call_off, cook, dropping, free, freeze_some, move_dinner, put_some_back, resize, thaw, use,
 }
-import ./helpers/reading { dish_on, gets, latest_news, seen_night, week_of }
+import ./helpers/reading { dish_on, gets, latest_news }
 import ./helpers/set_ups { fish_week, soup_week }
 import ./main { play }
-import ./nights
 
 with scenarios
 
@@ -28,7 +26,7 @@ test "doing without one of two called-off dishes leaves the dinner short of the 
     with test_tabs {
   play(() => {
     (_, bo, cy) = fish_week()
-    bo.send(Server.dishes.call_off(home_of(bo), seen_night(bo, thursday)))
+    call_off(bo, thursday)
     (number, name, left) = each((0, "Fish", "0 of 1 Tacos"), (1, "Tacos", "0 of 2 Fish"))
     do_without(cy.open_tab("/?night={friday}"), number)
     expect gets(cy, friday) == ["3 of 3 Roast", left]
@@ -51,7 +49,7 @@ test "claiming the dish that has the night replaces the claims on those that wer
   play(() => {
     (_, bo, cy) = fish_week()
     if each(true, false) {
-      bo.send(Server.nights.free(home_of(bo), seen_night(bo, thursday)))
+      free(bo, thursday)
       cook(bo, thursday, "Tacos", spare: 2)
     }
 
@@ -87,11 +85,8 @@ fn add_shortage(
   move_dinner(ann, monday, thursday)
 }
 
-fn fridays_claims(cy: TestClient) -> List<(Text, Int)> {
-  (saved, day) = (week_of(cy).plan, friday.day_number())
-  (saved.transfers_to(day) + saved.frozen_transfers_to(day))
-    .flat_map(it => it.with_displaced())
-    .map(it => (it.dish_name, it.wanted))
+fn none_of(claims: [(Text, SomePortions)]) -> List<Text> {
+  claims.map(((name, portions)) => Text("0 of {portions} {name}"))
 }
 
 test "doing without any one dish leaves every other claim, and the news names that dish"
@@ -104,21 +99,20 @@ test "doing without any one dish leaves every other claim, and the news names th
     dishes: List<(DishName, SomePortions)> = [("Fish", 1), ("Pie", 2), ("Fish", 3)]
     for i, (name, portions) in dishes {
       add_shortage(ann, cy, name, portions, is_frozen)
-      if i < 2 or last != "short" {
-        ann.send(Server.nights.free(home_of(ann), seen_night(ann, thursday)))
-      }
+      if i < 2 or last != "short" { free(ann, thursday) }
     }
 
     if last == "replaced" { cook(ann, thursday, "Curry", spare: 1) }
 
-    var left = fridays_claims(cy)
-    expect left.size == 3
+    kind = if is_frozen { "frozen " } else { "" }
+    var left = dishes.map(((name, portions)) => (Text("{kind}{name}"), portions))
+    expect gets(cy, friday) == none_of(left)
     tab = cy.open_tab("/?night={friday}")
     for number in [each(0..3), each(0..2), 0] {
       do_without(tab, number)
       (name, _) = left.remove(number)
-      expect fridays_claims(cy) == left
-      expect latest_news(cy) == dropped(if is_frozen { "frozen {name}" } else { name })
+      expect gets(cy, friday) == none_of(left)
+      expect latest_news(cy) == dropped(name)
       wait(1s)
     }
   })
@@ -145,7 +139,7 @@ test "a claim that was displaced isn't served again after the clock has been set
     cook(ann, thursday, "Fish", spare: 1)
     use(cy, thursday, friday, 1)
     move_dinner(ann, thursday, sunday)
-    ann.send(Server.nights.free(home_of(ann), seen_night(ann, sunday)))
+    free(ann, sunday)
     move_dinner(bo, march(9), sunday)
 
     expect use(cy, sunday, friday, 0) fails e and e.message == "That night has passed."

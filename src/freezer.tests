@@ -1,15 +1,13 @@
 import tasks
 import test_tabs { BrowserTab, css }
 import server/scenarios { TestClient, stored_rows, wait }
-import ./dishes
 import ./helpers/dates { march, may_day, monday, thursday, tuesday }
 import ./helpers/people { ann_after, founder, home_of, id_of, move_to }
 import ./helpers/planning {
-  cook, editing, freeze_some, plan_roast, put_some_back, resize, take_some, thaw, thawing, use,
+  call_off, calling_off, cook, editing, free, freeing, freeze_some, plan_roast, put_some_back,
+  resize, take_some, thaw, thawing, use,
 }
-import ./helpers/reading {
-  dish_on, latest_news, seen_night, seen_removal, short_by, thawed, week_of,
-}
+import ./helpers/reading { dish_on, gets, latest_news, seen_night, seen_removal, short_by, week_of }
 import ./helpers/set_ups { big_roast_week, claimed_batch, frozen_week }
 import ./housemates
 import ./main { play }
@@ -55,7 +53,7 @@ test "a screen that's out of date doesn't freeze a dish that has replaced the on
   play(() => {
     (ann, bo, _) = big_roast_week()
     freezing = Server.freezer.freeze(home_of(ann), monday, dish_on(bo, monday).id, 1)
-    ann.send(Server.nights.free(home_of(ann), seen_night(ann, monday)))
+    free(ann, monday)
     cook(ann, monday, "Fish", spare: 4)
     expect bo.send(freezing) fails e and e.message == "That dish has been moved or called off."
   })
@@ -121,11 +119,7 @@ const cannot_remove =
 test "a dish with frozen portions can't be called off, nor its night freed" with test_tabs {
   play(() => {
     ann = frozen_week().0
-    night = seen_night(ann, monday)
-    for removal in [
-      Server.dishes.call_off(home_of(ann), night),
-      Server.nights.free(home_of(ann), night),
-    ] {
+    for removal in [calling_off(ann, monday), freeing(ann, monday)] {
       expect ann.send(removal) fails e and e.message == cannot_remove
     }
 
@@ -222,7 +216,7 @@ test "only unclaimed portions can be put back, and then they count as never froz
     thaw(bo, monday, may_day(30), 0)
     put_some_back(ann, monday, 2)
     expect week_of(ann).plan.pot(monday.day_number()).unclaimed() == 3
-    ann.send(Server.dishes.call_off(home_of(ann), seen_night(ann, monday)))
+    call_off(ann, monday)
   })
 }
 
@@ -264,8 +258,7 @@ test "unclaimed portions are taken out first, and still count as made" {
     expect short_by(ann, [march(20)]) == [0]
     take_some(bo, monday, 1)
     expect resize(ann, monday, 2) fails e and e.message.contains("fewer than 3")
-    expect ann.send(Server.dishes.call_off(home_of(ann), seen_night(ann, monday))) fails e
-      and e.message == cannot_remove
+    expect call_off(ann, monday) fails e and e.message == cannot_remove
   })
 }
 
@@ -304,7 +297,7 @@ test "a change that leaves the same dinners short doesn't stop a taking out" {
     thaw(cy, monday, march(10), 0)
     thaw(bo, monday, march(20), 3)
     ann.send(Server.freezer.take_out(home_of(ann), asked))
-    expect thawed(bo, march(20)) == [2]
+    expect gets(bo, march(20)) == ["2 of 3 frozen Roast"]
   })
 }
 
@@ -351,7 +344,7 @@ test "a short frozen claim can be lowered but not raised, and recovers when a ni
     expect thaw(bo, monday, march(20), 3) fails e
       and e.message == "There are no frozen portions left to claim."
     thaw(bo, monday, march(20), 1)
-    cy.send(Server.nights.free(home_of(cy), seen_night(cy, march(10))))
+    free(cy, march(10))
     expect latest_news(ann)
       == ["Cy freed Wednesday 10 March.", "Saturday 20 March is no longer short"]
   })

@@ -5,9 +5,9 @@ import ./freezer
 import ./helpers/dates { march, may_day, monday, thursday, tuesday, wednesday }
 import ./helpers/people { home_of }
 import ./helpers/planning {
-  claiming, freeze_some, plan_roast, resize, take_some, thaw, thawing, use,
+  claiming, free, freeze_some, plan_roast, resize, take_some, thaw, thawing, use,
 }
-import ./helpers/reading { dish_on, latest_news, seen_batch, seen_night, short_by, thawed, week_of }
+import ./helpers/reading { dish_on, gets, latest_news, seen_batch, short_by, week_of }
 import ./helpers/set_ups { claimed_batch, frozen_week }
 import ./housemates
 import ./main { play }
@@ -31,13 +31,12 @@ test "a dinner claims frozen portions beside fresh ones of the same dish" {
 
     kill()
     start([])
-    fresh = week_of(cy).plan.transfers_to(thursday.day_number())
-    expect fresh.map(it => it.served) == [3] and thawed(cy, thursday) == [1]
+    expect gets(cy, thursday) == ["3 of 3 Roast", "1 of 1 frozen Roast"]
 
     use(cy, monday, thursday, 0)
-    expect thawed(cy, thursday) == [1] and unclaimed_roast(cy) == 2
+    expect gets(cy, thursday) == ["1 of 1 frozen Roast"] and unclaimed_roast(cy) == 2
     thaw(cy, monday, thursday, 0)
-    expect thawed(cy, thursday).is_empty() and unclaimed_roast(cy) == 3
+    expect gets(cy, thursday).is_empty() and unclaimed_roast(cy) == 3
   })
 }
 
@@ -54,7 +53,7 @@ test "a batch can be claimed from the night after its dish's, up to its use-by d
     expect thaw(bo, monday, tuesday, 3) fails e
       and e.message == "You can claim at most 2 portions of that."
     thaw(bo, monday, tuesday, 2)
-    expect thawed(bo, may_day(30)) == [1]
+    expect gets(bo, may_day(30)) == ["1 of 1 frozen Roast"]
   })
 }
 
@@ -85,7 +84,7 @@ test "the last portion goes to exactly one person, whether they claim it or free
       claimed = tasks.map_index(2, i => claimers[i].send())
       expect claimed.count(reply => reply.status() == 200) == 1
       expect claimed.count(reply => reply.contains("no frozen portions left")) == 1
-      expect thawed(ann, march(10)) + thawed(ann, may_day(30)) == [1]
+      expect gets(ann, march(10)) + gets(ann, may_day(30)) == ["1 of 1 frozen Roast"]
 
       resize(ann, monday, 9)
       rivals = [
@@ -106,7 +105,7 @@ test "freeing a night gives back its frozen portions" {
   play(() => {
     bo = frozen_week().1
     plan_roast(bo, march(20), 3)
-    bo.send(Server.nights.free(home_of(bo), seen_night(bo, march(20))))
+    free(bo, march(20))
     expect unclaimed_roast(bo) == 3
   })
 }
@@ -122,7 +121,7 @@ test "a leaver's batch goes on feeding dinners, and their own frozen claims are 
     plan_roast(bo, march(20), 3)
     wait(24h)
     bo.send(Server.housemates.leave(home_of(bo)))
-    expect thawed(cy, march(10)) == [2] and unclaimed_roast(ann) == 3
+    expect gets(cy, march(10)) == ["2 of 2 frozen Tacos"] and unclaimed_roast(ann) == 3
     expect latest_news(ann) == ["Bo moved out, which freed their nights."]
   })
 }
@@ -134,7 +133,7 @@ test "a leaver's dinner tonight goes to the organizer if it has only a frozen cl
     wait(48h)
     bo.send(Server.housemates.leave(home_of(bo)))
     thaw(ann, monday, wednesday, 3)
-    expect thawed(ann, wednesday) == [3]
+    expect gets(ann, wednesday) == ["3 of 3 frozen Roast"]
   })
 }
 

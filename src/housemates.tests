@@ -5,7 +5,7 @@ import ../share/dinner { Details, Dinner }
 import ./dishes
 import ./helpers/dates { friday, monday, tuesday, wednesday }
 import ./helpers/people { founder, home_of, id_of, moved_in, rename_to, three_housemates }
-import ./helpers/planning { claiming, cook, editing, use }
+import ./helpers/planning { calling_off, claiming, cook, editing, freeing, use }
 import ./helpers/reading { dish_on, seen_night, week_of }
 import ./helpers/set_ups { roast_week, taco_week }
 import ./households { Settings }
@@ -47,10 +47,10 @@ test "the calls that a housemate's page could send stop working once they've gon
     call = each(
       bo.new_call(editing(bo, tuesday, Details { name: "Toast" })),
       bo.new_call(Server.dishes.add(home_of(bo), friday, tacos)),
-      bo.new_call(Server.dishes.call_off(home_of(bo), night)),
+      bo.new_call(calling_off(bo, wednesday)),
       bo.new_call(claiming(bo, monday, wednesday, 1)),
       bo.new_call(Server.nights.assign(home_of(bo), night, id_of(cy))),
-      bo.new_call(Server.nights.free(home_of(bo), night)),
+      bo.new_call(freeing(bo, wednesday)),
     )
 
     fate: Fate = each(:stays, :leaves, :is_removed, :starts_afresh)

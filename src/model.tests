@@ -11,7 +11,7 @@ import ./dishes
 import ./freezer
 import ./helpers/dates { march }
 import ./helpers/people { home_of, id_of, three_housemates }
-import ./helpers/planning { call_off, claiming, dropping, thawing }
+import ./helpers/planning { call_off, calling_off, claiming, dropping, free, freeing, thawing }
 import ./helpers/reading { seen_night, week_of }
 import ./households
 import ./housemates
@@ -489,12 +489,12 @@ fn Accounts.send(self, house: House, step: Step) {
     :add_dish(night, spare, keeps, _) => {
       actor.send(Server.dishes.add(home, date(night), Details { name: "Stew", spare, keeps }))
     }
-    :call_off(night, _) => actor.send(Server.dishes.call_off(home, seen_night(host, date(night))))
+    :call_off(night, _) => actor.send(calling_off(host, date(night)))
     :volunteer(night, _) => actor.send(Server.nights.volunteer(home, date(night)))
     :hand_over(night, to, _) => {
       actor.send(Server.nights.assign(home, seen_night(host, date(night)), @ids[Int(to)]))
     }
-    :free(night, _) => actor.send(Server.nights.free(home, seen_night(host, date(night))))
+    :free(night, _) => actor.send(freeing(host, date(night)))
     // The server only accepts this if it agrees with the model about who would be shorter.
     :move(_, _, _) | :move_again(_) => {
       (from, to) = house.journey(step)

@@ -1,16 +1,16 @@
 import tasks
 import test_tabs { BrowserTab, css }
 import server/scenarios { TestClient, kill, start, wait }
-import ./dishes
 import ./freezer
 import ./helpers/dates {
   friday, march, may_day, monday, saturday, sunday, thursday, tuesday, wednesday,
 }
 import ./helpers/people { home_of, id_of }
 import ./helpers/planning {
-  claiming, cook, freeze_some, harmless, move_dinner, plan_roast, put_some_back, resize, thaw, use,
+  call_off, claiming, cook, free, freeze_some, harmless, move_dinner, plan_roast, put_some_back,
+  resize, thaw, use,
 }
-import ./helpers/reading { dish_on, gets, latest_news, seen_night, short_by, thawed, week_of }
+import ./helpers/reading { dish_on, gets, latest_news, seen_night, short_by, week_of }
 import ./helpers/set_ups { soup_week }
 import ./main { play }
 import ./nights
@@ -282,7 +282,7 @@ test "a frozen claim is short past its use-by date, and can still be lowered" wi
     freeze_some(ann, monday, 2)
     plan_roast(bo, march(10), 2)
     move_dinner(bo, march(10), may_day(30))
-    expect thawed(bo, may_day(30)) == [2]
+    expect gets(bo, may_day(30)) == ["2 of 2 frozen Roast"]
 
     date = each(may_day(31), next_january)
     move_dinner(bo, may_day(30), date)
@@ -295,7 +295,7 @@ test "a frozen claim is short past its use-by date, and can still be lowered" wi
     ]
 
     move_dinner(bo, date, march(20))
-    expect thawed(bo, march(20)) == [1]
+    expect gets(bo, march(20)) == ["1 of 1 frozen Roast"]
   })
 }
 
@@ -311,11 +311,11 @@ test "a frozen claim follows a dish whose portions were put back, until that's c
     move_dinner(bo, next_january, march(10))
     wait(24h)
     freeze_some(ann, tuesday, 1)
-    expect thawed(bo, march(10)) == [1]
+    expect gets(bo, march(10)) == ["1 of 1 frozen Roast"]
 
     move_dinner(bo, march(10), next_january)
     put_some_back(ann, tuesday, 1)
-    ann.send(Server.dishes.call_off(home_of(ann), seen_night(ann, tuesday)))
+    call_off(ann, tuesday)
     tab = bo.open_tab("/?night={next_january}")
     expect tab.texts(css(".outcome")) == ["1 portion short: the frozen Roast was called off."]
     tab.click("Do without")
@@ -344,7 +344,7 @@ test "a dish that moves to a freed night doesn't hide that its last one was call
     (ann, bo, cy) = soup_week()
     cook(ann, thursday, "Fish", spare: 2)
     use(cy, thursday, friday, 2)
-    ann.send(Server.nights.free(home_of(ann), seen_night(ann, thursday)))
+    free(ann, thursday)
     bo.send(Server.moves.move(home_of(bo), harmless(bo, wednesday, thursday)))
     expect gets(cy, friday) == ["3 of 3 Roast", "0 of 2 Fish", "1 of 1 Tacos"]
 
@@ -360,7 +360,7 @@ test "a dish that moves to a freed night doesn't hide that its last one was call
 test "a dinner can move to the night of a called-off dish that it claimed" with test_tabs {
   play(() => {
     (_, bo, cy) = soup_week()
-    bo.send(Server.nights.free(home_of(bo), seen_night(bo, wednesday)))
+    free(bo, wednesday)
     cy.send(Server.moves.move(home_of(cy), harmless(cy, friday, wednesday)))
     tab = cy.open_tab("/?night={wednesday}")
     expect tab.texts(css(".outcome"))[0]

@@ -3,8 +3,9 @@ import test_tabs { BrowserTab }
 import server/scenarios { TestClient, stored_rows, wait }
 import ./helpers/dates { friday, monday, thursday, tuesday, wednesday }
 import ./helpers/people { founder, home_of, id_of, joined, moved_in, names_at_home }
-import ./helpers/planning { cook, freeze_some, use }
-import ./helpers/reading { latest_news, seen_night, short_by, week_of }
+import ./helpers/planning { cook, free, freeze_some, use }
+import ./helpers/reading { latest_news, short_by, week_of }
+import ./helpers/tabs { press_and_reconnect }
 import ./households
 import ./housemates
 import ./invitations
@@ -30,15 +31,6 @@ fn look_away(tab: BrowserTab, device: Device) {
   if device == :hidden { tab.hide() }
 }
 
-// Presses a button once the person is back at the device, and before it's online again.
-fn come_back_to(tab: BrowserTab, device: Device, label: Str) {
-  if device == :hidden { tab.show() }
-  wait(2s)
-  tab.click(label)
-  tab.set_network(:ok)
-  wait(10s)
-}
-
 fn start_afresh(ann: TestClient, name: households.HouseholdName) {
   ann.send(Server.housemates.leave(home_of(ann), deletes_plan: true))
   wait(5s)
@@ -55,7 +47,8 @@ test "leaving an old household doesn't delete the new one, whatever it's called"
     look_away(tab, device)
     start_afresh(ann, each("Elm Street", "Test"))
     before = week_of(ann)
-    come_back_to(tab, device, "Leave")
+    if device == :hidden { tab.show() }
+    press_and_reconnect(tab, "Leave")
     expect ann.send(Server.weeks.around(none)) == before
     expect tab.is_visible(told_why)
 
@@ -74,7 +67,7 @@ test "an old household's screen doesn't replace the new one's link, or take its 
     start_afresh(ann, "Elm Street")
     before = (week_of(ann), ann.send(Server.invitations.code()))
     if is_link { tab.click("Replace this link") }
-    come_back_to(tab, :offline, if is_link { "Replace it" } else { "I'll cook" })
+    press_and_reconnect(tab, if is_link { "Replace it" } else { "I'll cook" })
     expect (week_of(ann), ann.send(Server.invitations.code())) == before
     expect tab.is_visible(told_why)
   })
@@ -94,7 +87,7 @@ test "someone who was removed doesn't leave their next household from the old on
     before = latest_news(di)
 
     tab.click("Leave this household")
-    come_back_to(tab, :offline, "Leave")
+    press_and_reconnect(tab, "Leave")
     expect names_at_home(di) == ["Bo", "Di"] and short_by(di, [thursday]) == [0]
     expect latest_news(di) == before and tab.is_visible(told_why)
   })
@@ -134,7 +127,7 @@ fn set_up_twin(ann: TestClient, bo: TestClient) {
   for date in [tuesday, thursday] { cook(ann, date, "Pie", spare: 1) }
   for date in [wednesday, friday] { ann.send(Server.nights.volunteer(home_of(ann), date)) }
   for from in [tuesday, thursday] { use(ann, from, friday, 1) }
-  ann.send(Server.nights.free(home_of(ann), seen_night(ann, thursday)))
+  free(ann, thursday)
 }
 
 fn move_to_twin(ann: TestClient, bo: TestClient) {
@@ -171,7 +164,7 @@ test "each press changes the household on its screen, or else nothing, and says 
     if has_moved { move_to_twin(ann, bo) }
 
     before = all_households()
-    come_back_to(tab, :offline, last)
+    press_and_reconnect(tab, last)
     expect (all_households() == before) == has_moved
     expect tab.is_visible(told_why) == has_moved
   })

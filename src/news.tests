@@ -1,10 +1,9 @@
 import test_tabs { css }
 import server/scenarios { wait }
-import ./dishes
 import ./helpers/dates { friday, march, monday, sunday, thursday, tuesday, wednesday }
 import ./helpers/people { home_of, id_of, move_to, three_housemates }
-import ./helpers/planning { cook, resize, use }
-import ./helpers/reading { latest_news, seen_night }
+import ./helpers/planning { call_off, cook, resize, use }
+import ./helpers/reading { latest_news }
 import ./helpers/set_ups { roast_week, soup_week, taco_week }
 import ./housemates
 import ./main { play }
@@ -43,7 +42,7 @@ test "the news of another week's dish can't be taken for this week's" {
       "Thursday 18 March is now 2 short",
     ]
 
-    ann.send(Server.dishes.call_off(home_of(ann), seen_night(ann, march(15))))
+    call_off(ann, march(15))
     expect latest_news(ann)
       == ["Ann called off the Roast from Monday 15 March.", "Thursday 18 March is now 3 short"]
 

@@ -2,6 +2,7 @@ import test_tabs { css }
 import server/scenarios { TestClient, wait }
 import ./helpers/dates { friday, march, monday, thursday, tuesday, wednesday }
 import ./helpers/people { founder, home_of, id_of, move_to, three_housemates }
+import ./helpers/planning { free, freeing }
 import ./helpers/reading { seen_night, week_of }
 import ./helpers/set_ups { roast_week }
 import ./helpers/tabs { open_night }
@@ -50,7 +51,7 @@ test "only its cook or the organizer can hand over a night or free it" {
     allowed = if each(true, false) { ann } else { bo }
     for call in [
       Server.nights.assign(home_of(ann), seen_night(cy, monday), id_of(cy)),
-      Server.nights.free(home_of(ann), seen_night(cy, tuesday)),
+      freeing(cy, tuesday),
     ] {
       expect cy.send(call) fails e and e.kind is :forbidden
       allowed.send(call)
@@ -75,8 +76,7 @@ test "a night is open from a year before it until its midnight" {
     wait(14h)
     ann.send(Server.nights.volunteer(home_of(ann), monday))
     wait(1h)
-    expect ann.send(Server.nights.free(home_of(ann), seen_night(ann, monday))) fails e
-      and e.message == "That night has passed."
+    expect free(ann, monday) fails e and e.message == "That night has passed."
   })
 }
 

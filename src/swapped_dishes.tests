@@ -8,7 +8,7 @@ import ./dishes
 import ./helpers/dates { monday, sunday, thursday, tuesday, wednesday }
 import ./helpers/people { home_of, three_housemates }
 import ./helpers/planning { call_off, cook, freeze_some, move_dinner, rename, use }
-import ./helpers/reading { dish_on, week_of }
+import ./helpers/reading { dish_on, gets, week_of }
 import ./helpers/set_ups { soup_week }
 import ./helpers/tabs { open_night, press_and_reconnect }
 import ./main { play }
@@ -24,12 +24,6 @@ fn offline_tab(client: TestClient, date: time.Date) -> BrowserTab {
   tab = client.open_tab("/?night={date}")
   tab.set_network(:offline)
   tab
-}
-
-// How many portions a dinner claims, fresh or frozen.
-fn claimed_for(client: TestClient, date: time.Date) -> Int {
-  (saved, day) = (week_of(client).plan, date.day_number())
-  (saved.transfers_to(day) + saved.frozen_transfers_to(day)).sum(it => it.wanted)
 }
 
 test "a note isn't saved on a dish that looks the same, and stays with its own" {
@@ -68,9 +62,10 @@ test "a claim isn't saved on a dinner that has taken its night, but is on a rena
       rename(bo, tuesday, "Fish pie")
     }
 
-    press_and_reconnect(tab, if is_frozen { "Claim 1 of frozen Roast" } else { "Claim 1 of Roast" })
-    expect claimed_for(bo, tuesday) == if is_swapped { 0 } else { 1 }
-    expect claimed_for(bo, sunday) == 0
+    name = if is_frozen { "frozen Roast" } else { "Roast" }
+    press_and_reconnect(tab, "Claim 1 of {name}")
+    expected: List<Text> = if is_swapped { [] } else { ["1 of 1 {name}"] }
+    expect gets(bo, tuesday) == expected and gets(bo, sunday).is_empty()
     expect tab.is_visible(told_why("Tuesday 2 March")) == is_swapped
   })
 }
@@ -157,7 +152,14 @@ test "a claim from a screen that showed no dish goes by the night" {
     call_off(bo, wednesday)
     tab = offline_tab(bo, wednesday)
     befall_wednesday(bo, each(:untouched, :cooked_afresh, :swapped))
-    press_and_reconnect(tab, each(Press.raise, Press.frozen).button)
-    expect claimed_for(bo, wednesday) == 3
+    press = each(Press.raise, Press.frozen)
+    press_and_reconnect(tab, press.button)
+    expected: List<Text> = if press == :raise {
+      ["2 of 2 Roast", "0 of 1 Fish"]
+    } else {
+      ["1 of 1 Roast", "0 of 1 Fish", "1 of 1 frozen Roast"]
+    }
+
+    expect gets(bo, wednesday) == expected
   })
 }

@@ -49,9 +49,17 @@ pub fn rename(client: TestClient, date: time.Date, name: dinner.DishName) {
   _ = client.send(editing(client, date, Details { ..was, name }))
 }
 
-pub fn call_off(client: TestClient, date: time.Date) {
-  client.send(Server.dishes.call_off(home_of(client), seen_night(client, date)))
+pub fn calling_off(client: TestClient, date: time.Date) -> calls.ExportCall<()> {
+  Server.dishes.call_off(home_of(client), seen_night(client, date))
 }
+
+pub fn call_off(client: TestClient, date: time.Date) { client.send(calling_off(client, date)) }
+
+pub fn freeing(client: TestClient, date: time.Date) -> calls.ExportCall<()> {
+  Server.nights.free(home_of(client), seen_night(client, date))
+}
+
+pub fn free(client: TestClient, date: time.Date) { client.send(freeing(client, date)) }
 
 // A move whose cook was told that it would leave nobody shorter.
 pub fn harmless(client: TestClient, from: time.Date, to: time.Date) -> Seen<Move> {

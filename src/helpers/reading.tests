@@ -18,17 +18,15 @@ pub fn dish_on(client: TestClient, date: time.Date) -> Dish {
   week_of(client, date).plan.dish(date.day_number()) else panic("that night has no dish")
 }
 
-// What a dinner gets of each fresh claim.
+// What a dinner gets of each claim, as in "2 of 3 Roast" or "1 of 1 frozen Roast".
 pub fn gets(client: TestClient, date: time.Date) -> List<Text> {
-  week_of(client, date).plan
-    .transfers_to(date.day_number())
+  (saved, day) = (week_of(client, date).plan, date.day_number())
+  (saved.transfers_to(day) + saved.frozen_transfers_to(day))
     .flat_map(it => it.with_displaced())
-    .map(it => Text("{it.served} of {it.wanted} {it.dish_name}"))
-}
-
-// What a dinner gets from each batch.
-pub fn thawed(client: TestClient, date: time.Date) -> List<Int> {
-  week_of(client, date).plan.frozen_transfers_to(date.day_number()).map(it => it.served)
+    .map(it => {
+      name: Text = if it.is_frozen { "frozen {it.dish_name}" } else { it.dish_name }
+      Text("{it.served} of {it.wanted} {name}")
+    })
 }
 
 // How many portions each of these dinners is short by.

@@ -1,10 +1,8 @@
 // The plans that scenes start from. Each returns Ann, who is the organizer, and Bo and Cy.
 import server/scenarios { TestClient }
-import ../nights
 import ./dates { friday, march, monday, thursday, tuesday, wednesday }
-import ./people { home_of, three_housemates }
-import ./planning { cook, freeze_some, move_dinner, plan_roast, resize, use }
-import ./reading { seen_night }
+import ./people { three_housemates }
+import ./planning { cook, free, freeze_some, move_dinner, plan_roast, resize, use }
 
 // Ann's roast on Monday leaves 6 portions, for 3 days. Cy claims 3 for Thursday's soup, and then Bo
 // claims 2 for Tuesday's tacos.
@@ -66,7 +64,7 @@ pub fn fish_week() -> (TestClient, TestClient, TestClient) {
   (ann, bo, cy) = soup_week()
   cook(ann, thursday, "Fish", spare: 2)
   use(cy, thursday, friday, 2)
-  ann.send(Server.nights.free(home_of(ann), seen_night(ann, thursday)))
+  free(ann, thursday)
   move_dinner(bo, wednesday, thursday)
   (ann, bo, cy)
 }

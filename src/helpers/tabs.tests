@@ -23,7 +23,9 @@ pub fn sign_in_by_form(tab: BrowserTab, name: Str, password: Str) {
 
 pub fn open_night(tab: BrowserTab, date: time.Date) { tab.click(css("[data-date='{date}']")) }
 
+// Presses a button once the person is back at the device, and before it's online again.
 pub fn press_and_reconnect(tab: BrowserTab, label: Str) {
+  wait(2s)
   tab.click(label)
   tab.set_network(:ok)
   wait(10s)
