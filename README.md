@@ -92,7 +92,7 @@ The store refuses a change that breaks one of these, but they aren't proved.
 - That no generated request breaks a rule or panics.
 - That nothing else gives away one household's data to another, even in a refusal, and that visitors and ordinary housemates are refused what isn't theirs. The compiler also limits which functions can open a household's rows, but not whose id they're given.
 - That someone who has left can no longer act. The access test notes that it has no ids for its leavers to try, so scenes in src/housemates.tests and src/freezer.tests send their old calls.
-- Cooks who act at once, lost replies, restarts and time zones, and what an out-of-date screen is told (src/moving_house.tests and src/swapped_dishes.tests).
+- Cooks who act at once, lost replies, restarts and time zones, and what an out-of-date screen is told (src/old_households.tests and src/swapped_dishes.tests).
 - That a household that was saved with two names alike goes on working. The tests try that on the store's rules, since the server can no longer make one.
 - Accounts, and the limits of 20 housemates and 20 changes.
 

@@ -162,8 +162,9 @@ fn Plan.frozen_short_by(self, day: Day) -> Int {
 
 // ## Changes
 
-// Says why this day's dish can't be called off, nor its night freed, or gives none if it can.
-pub fn Plan.removal_refusal(self, day: Day) -> Text? {
+// Says why this day's dish can't be called off, as it also is when its night is freed, or gives
+// none if it can.
+pub fn Plan.call_off_refusal(self, day: Day) -> Text? {
   claim (result is none) == (@frozen(day) == 0)
 
   dish = try @dish(day)
@@ -187,7 +188,7 @@ pub fn Plan.freezable(self, day: Day, today: Day) -> Portions {
 // The plan as it would be if these were frozen today.
 pub fn Plan.with_frozen(self, day: Day, portions: SomePortions, today: Day) -> Plan {
   require portions <= @freezable(day, today)
-  claim only_moves_portions(self, result, day, today)
+  claim only_changes_batch(self, result, day, today)
   claim result.frozen(day) == @frozen(day) + portions and result.taken_out(day) == @taken_out(day)
   claim costs_no_dinner(self, result, day) and keeps_passed_meals(self, result, day, today)
 
@@ -240,7 +241,7 @@ pub fn Plan.returnable(self, day: Day, today: Day) -> Portions {
 // The plan as it would be if these were put back today.
 pub fn Plan.with_put_back(self, day: Day, portions: SomePortions, today: Day) -> Plan {
   require portions <= @returnable(day, today)
-  claim only_moves_portions(self, result, day, today)
+  claim only_changes_batch(self, result, day, today)
   claim result.frozen(day) == @frozen(day) - portions and result.taken_out(day) == @taken_out(day)
   claim costs_no_dinner(self, result, day) and keeps_passed_meals(self, result, day, today)
 
@@ -303,7 +304,7 @@ pub fn Plan.stocked_batches(self, today: Day) -> List<Day> {
 // The plan as it would be if these were taken out today.
 pub fn Plan.with_taken_out(self, day: Day, portions: SomePortions, today: Day) -> Plan {
   require portions <= @in_freezer(day, today)
-  claim only_moves_portions(self, result, day, today)
+  claim only_changes_batch(self, result, day, today)
   claim result.frozen(day) == @frozen(day) and result.taken_out(day) == @taken_out(day) + portions
   claim keeps_passed_meals(self, result, day, today)
   claim every to in day + 1..=day + 7 { result.fair_share(day, to) == @fair_share(day, to) }

@@ -1,4 +1,4 @@
-// What each dinner should get from the freezer, written from the ticket without batches.stet. Like
+// What each dinner should get from the freezer, written from NOTES.md without batches.stet. Like
 // fair_shares.stet, it's never run.
 part of plan
 
@@ -92,17 +92,17 @@ pub spec fn Plan.lacks_frozen(self, day: Day) -> Bool {
 }
 
 // Whether all that differs is where this day's portions are, and what passed dinners did without.
-pub spec fn only_moves_portions(before: Plan, after: Plan, day: Day, today: Day) -> Bool {
-  (some(was), some(moved)) = (before.cooked(day), after.cooked(day)) else return false
-  moved.id == was.id
-    and moved.details == was.details
+pub spec fn only_changes_batch(before: Plan, after: Plan, day: Day, today: Day) -> Bool {
+  (some(was), some(changed)) = (before.cooked(day), after.cooked(day)) else return false
+  changed.id == was.id
+    and changed.details == was.details
     and every other: Day {
       other == day or identical(after.dinners.get(other), before.dinners.get(other))
     }
     and every age in 1..=7 {
       day + age < today
-        or (moved.missed_at(age) == was.missed_at(age)
-          and moved.batch.missed_at(age) == was.batch.missed_at(age))
+        or (changed.missed_at(age) == was.missed_at(age)
+          and changed.batch.missed_at(age) == was.batch.missed_at(age))
     }
 }
 

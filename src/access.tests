@@ -7,7 +7,7 @@ import ./account
 import ./dishes
 import ./freezer
 import ./helpers/dates { friday, march, monday, thursday, tuesday, wednesday }
-import ./helpers/people { founder, home_of, id_of, joined, mailed_code, move_to, moved_in }
+import ./helpers/people { founder, home_of, id_of, joined, mailed_code, new_housemate, set_zone }
 import ./helpers/planning {
   call_off, cook, editing, free, freeze_some, move_dinner, put_some_back, resize, take_some, thaw,
   use,
@@ -54,10 +54,10 @@ fn set_up_household(name: Str) -> Customer {
   signed_out = joined("old-{name}")
   expect signed_out.post("/_calls/sign_out", "").status() == 204
   host = founder(name)
-  (leaver, evicted) = (moved_in(host, "left-{name}"), moved_in(host, "evicted-{name}"))
+  (leaver, evicted) = (new_housemate(host, "left-{name}"), new_housemate(host, "evicted-{name}"))
   _ = host.send(Server.invitations.destination(host.send(Server.invitations.code())))
   plan_some_dinners(host, DishName.of("{name} pie") else panic("that name is too long"))
-  mate = moved_in(host, "mate-{name}")
+  mate = new_housemate(host, "mate-{name}")
   for (lodger, date) in [(leaver, march(6)), (evicted, march(7))] {
     cook(lodger, date, "Toast")
     use(lodger, thursday, date, 1)
@@ -65,7 +65,7 @@ fn set_up_household(name: Str) -> Customer {
 
   // These need the household's id, so the tests copy them, which is quicker than guessing.
   home = home_of(host)
-  move_to(host, "UTC")
+  set_zone(host, "UTC")
   host.send(Server.housemates.make_organizer(home, id_of(host)))
   host.send(Server.invitations.replace_link(home))
   _ = host.send(Server.nights.repeat_cooks(home, march(15)))
@@ -175,7 +175,7 @@ test "neither a stranger nor a former housemate can tell what's for dinner" with
   set_time_limit(20m)
   two_worlds.run(play, worlds => {
     ann = founder("Ann")
-    (bo, mal) = (moved_in(ann, "Bo"), founder("Mal"))
+    (bo, mal) = (new_housemate(ann, "Bo"), founder("Mal"))
     bo.send(Server.housemates.leave(home_of(bo)))
     bo.send(Server.households.set_up("Bo's flat"))
     ann.send(Server.nights.volunteer(home_of(ann), monday))
@@ -217,7 +217,7 @@ test "neither a stranger nor a former housemate can tell what's in the freezer" 
   set_time_limit(20m)
   two_worlds.run(play, worlds => {
     ann = founder("Ann")
-    (bo, mal) = (moved_in(ann, "Bo"), founder("Mal"))
+    (bo, mal) = (new_housemate(ann, "Bo"), founder("Mal"))
     bo.send(Server.housemates.leave(home_of(bo)))
 
     // Otherwise two_worlds would hand Bo the new link, and he'd rightly be let back in.

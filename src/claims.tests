@@ -2,7 +2,7 @@ import tasks
 import test_tabs { css }
 import server/scenarios { becomes_true, kill, start, wait }
 import ./helpers/dates { friday, march, monday, sunday, thursday, tuesday, wednesday }
-import ./helpers/people { founder, home_of, id_of, moved_in }
+import ./helpers/people { founder, home_of, id_of, new_housemate }
 import ./helpers/planning {
   call_off, calling_off, claiming, cook, editing, free, freeing, resize, use,
 }
@@ -19,7 +19,7 @@ test "four cooks race for the last portion, and exactly one gets it" {
       ann = founder("Ann")
       cook(ann, monday, "Roast", spare: 1, keeps: 4)
       dates = [tuesday, wednesday, thursday, friday]
-      cooks = ["Bo", "Cy", "Di", "Ed"].map(name => moved_in(ann, name))
+      cooks = ["Bo", "Cy", "Di", "Ed"].map(name => new_housemate(ann, name))
       for i, date in dates { cook(cooks[i], date, "Hash") }
       claims = dates.map(date => claiming(ann, monday, date, 1))
 
@@ -35,7 +35,7 @@ test "a claim races with its dish being cut, and is either refused or marked as 
   play(() => {
     simulate(only: [], () => {
       ann = founder("Ann")
-      bo = moved_in(ann, "Bo")
+      bo = new_housemate(ann, "Bo")
       cook(ann, monday, "Roast", spare: 2)
       bo.send(Server.nights.volunteer(home_of(bo), tuesday))
       was = dish_on(ann, monday).details

@@ -74,7 +74,7 @@ export mutation change(
 export mutation call_off(edit db: State, edit tx: Tx, household_id: Text, seen: Seen<Night>) {
   (me, day) = (access.acting_in(db, tx.user_id, household_id), seen.value.date.day_number())
   plan = access.plan_for(db, me, :cook, day, tx.now)
-  if plan.removal_refusal(day) is some(reason) { fail calls.invalid(reason) }
+  if plan.call_off_refusal(day) is some(reason) { fail calls.invalid(reason) }
   seen.check_unchanged(Night(plan, day))
   dish = plan.dish(day) else return
   save(edit db, me, plan, day, none)

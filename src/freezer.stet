@@ -4,9 +4,9 @@ import time
 import server/backend { Now, Tx, User }
 import ../share/days { Day }
 import ../share/dinner { Dinner, Dish, freezer_days }
-import ../share/plan { Plan, costs_no_dinner, keeps_passed_meals, only_moves_portions, use_by }
+import ../share/plan { Plan, costs_no_dinner, keeps_passed_meals, only_changes_batch, use_by }
 import ../share/pot { SomePortions }
-import ../share/removal { Removal }
+import ../share/taking_out { TakingOut }
 import ./access { Housemate }
 import ./dishes
 import ./frozen_claims
@@ -57,7 +57,7 @@ export mutation freeze(
 
   changed = plan.with_frozen(day, portions, today)
   dishes.save(edit db, me, plan, day, changed.dish(day))
-  proof a_move_keeps_the_rules(old db, db, me.household_id(), plan, changed, date, today)
+  proof a_batch_change_keeps_the_rules(old db, db, me.household_id(), plan, changed, date, today)
   report(edit db, edit tx, me, "froze {portions} of {named(dish, day)}", plan, changed, day)
 }
 
@@ -78,12 +78,12 @@ export mutation put_back(
 
   changed = plan.with_put_back(day, portions, today)
   dishes.save(edit db, me, plan, day, changed.dish(day))
-  proof a_move_keeps_the_rules(old db, db, me.household_id(), plan, changed, date, today)
+  proof a_batch_change_keeps_the_rules(old db, db, me.household_id(), plan, changed, date, today)
   deed: Text = "put {portions} of {named(dish, day)} back in the fridge"
   report(edit db, edit tx, me, deed, plan, changed, day)
 }
 
-export mutation take_out(edit db: State, edit tx: Tx, household_id: Text, seen: Seen<Removal>) {
+export mutation take_out(edit db: State, edit tx: Tx, household_id: Text, seen: Seen<TakingOut>) {
   (me, day) = (access.acting_in(db, tx.user_id, household_id), seen.value.date.day_number())
   (portions, today) = (seen.value.portions, access.household(db, me).today(tx.now))
   plan = access.plan_around(db, me, day, use_by(day))
@@ -91,7 +91,7 @@ export mutation take_out(edit db: State, edit tx: Tx, household_id: Text, seen: 
   most = plan.in_freezer(day, today)
   if portions > most { fail calls.invalid(why_not_take_out(day, today, most)) }
 
-  current = Removal(plan, day, portions, today)
+  current = TakingOut(plan, day, portions, today)
   seen.check_unchanged(
     current,
     message: "Nothing was taken out, since the plan has changed. If you try again: {current.warning()}",
@@ -99,7 +99,15 @@ export mutation take_out(edit db: State, edit tx: Tx, household_id: Text, seen: 
 
   changed = plan.with_taken_out(day, portions, today)
   dishes.save(edit db, me, plan, day, changed.dish(day))
-  proof a_move_keeps_the_rules(old db, db, me.household_id(), plan, changed, seen.value.date, today)
+  proof a_batch_change_keeps_the_rules(
+    old db,
+    db,
+    me.household_id(),
+    plan,
+    changed,
+    seen.value.date,
+    today,
+  )
   deed: Text = "took {portions} of {named(dish, day)} out of the freezer"
   report(edit db, edit tx, me, deed, plan, changed, day)
 }
@@ -148,8 +156,8 @@ fn why_not_take_out(day: Day, today: Day, most: Int) -> Text {
 }
 
 // The plan and the store's rules count what each dinner gets separately, and this shows that they
-// agree about a move.
-proof fn a_move_keeps_the_rules(
+// agree about a change to a batch.
+proof fn a_batch_change_keeps_the_rules(
   before: State,
   after: State,
   id: Text,
@@ -164,7 +172,7 @@ proof fn a_move_keeps_the_rules(
     identical(was.dinners.get(day), before.saved_dinner(id, day))
   }
 
-  require only_moves_portions(was, changed, from, today)
+  require only_changes_batch(was, changed, from, today)
   require keeps_passed_meals(was, changed, from, today)
   require changed.frozen(from) == was.frozen(from) or costs_no_dinner(was, changed, from)
   require after.dinners.differs_only_at(before.dinners, (id, from))

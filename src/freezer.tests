@@ -2,12 +2,14 @@ import tasks
 import test_tabs { BrowserTab, css }
 import server/scenarios { TestClient, stored_rows, wait }
 import ./helpers/dates { march, may_day, monday, thursday, tuesday }
-import ./helpers/people { ann_after, founder, home_of, id_of, move_to }
+import ./helpers/people { ann_after, founder, home_of, id_of, set_zone }
 import ./helpers/planning {
   call_off, calling_off, cook, editing, free, freeing, freeze_some, plan_roast, put_some_back,
   resize, take_some, thaw, thawing, use,
 }
-import ./helpers/reading { dish_on, gets, latest_news, seen_night, seen_removal, short_by, week_of }
+import ./helpers/reading {
+  dish_on, gets, latest_news, seen_night, seen_taking_out, short_by, week_of,
+}
 import ./helpers/set_ups { big_roast_week, claimed_batch, frozen_week }
 import ./housemates
 import ./main { play }
@@ -64,7 +66,7 @@ test "freezing is offered under Nobody will eat, and on the dish's night" with t
     (_, bo, _) = big_roast_week()
     resize(bo, tuesday, 2)
     tab = bo.open_tab("/")
-    expect tab.texts(css(".uneaten .mover button")) == ["Freeze"]
+    expect tab.texts(css(".uneaten .portions-button button")) == ["Freeze"]
     expect tab.value("Freeze how many of Roast from 1 March") == "3"
     tab.type("Freeze how many of Roast from 1 March", "1")
     tab.click("Freeze Roast from 1 March")
@@ -113,14 +115,14 @@ test "a dish's night says where each of its frozen portions goes" with test_tabs
 
 // ## Making less
 
-const cannot_remove =
+const cannot_call_off =
   "Some of Roast has been frozen, so it can't be called off, nor its night freed."
 
 test "a dish with frozen portions can't be called off, nor its night freed" with test_tabs {
   play(() => {
     ann = frozen_week().0
-    for removal in [calling_off(ann, monday), freeing(ann, monday)] {
-      expect ann.send(removal) fails e and e.message == cannot_remove
+    for call in [calling_off(ann, monday), freeing(ann, monday)] {
+      expect ann.send(call) fails e and e.message == cannot_call_off
     }
 
     tab = ann.open_tab("/?night=2027-03-01")
@@ -130,7 +132,7 @@ test "a dish with frozen portions can't be called off, nor its night freed" with
       for label in ["Change cook", "Free this night"] { tab.click(label) }
     }
 
-    expect tab.is_visible(cannot_remove)
+    expect tab.is_visible(cannot_call_off)
   })
 }
 
@@ -224,14 +226,14 @@ test "only unclaimed portions can be put back, and then they count as never froz
 
 // Takes some out of Monday's batch, having been told that no dinner would lose any.
 fn take_blindly(client: TestClient, portions: SomePortions) {
-  asked = Removal { date: monday, dish_id: dish_on(client, monday).id, portions, losses: [] }
+  asked = TakingOut { date: monday, dish_id: dish_on(client, monday).id, portions, losses: [] }
   client.send(Server.freezer.take_out(home_of(client), Seen.of(asked)))
 }
 
 test "taking out costs the latest dinner first, and can't take what a passed one ate" {
   play(() => {
     (ann, bo, cy) = claimed_batch()
-    expect seen_removal(ann, monday, 1).value.warning() == "Saturday 20 March will be 1 short."
+    expect seen_taking_out(ann, monday, 1).value.warning() == "Saturday 20 March will be 1 short."
     take_some(ann, monday, 1)
     expect latest_news(cy) == [
       "Ann took 1 of the Roast from Monday 1 March out of the freezer.",
@@ -258,14 +260,14 @@ test "unclaimed portions are taken out first, and still count as made" {
     expect short_by(ann, [march(20)]) == [0]
     take_some(bo, monday, 1)
     expect resize(ann, monday, 2) fails e and e.message.contains("fewer than 3")
-    expect call_off(ann, monday) fails e and e.message == cannot_remove
+    expect call_off(ann, monday) fails e and e.message == cannot_call_off
   })
 }
 
 test "nothing is taken out if it would now leave other dinners short, or shorter" {
   play(() => {
     (ann, bo, cy) = claimed_batch()
-    asked = seen_removal(ann, monday, 1)
+    asked = seen_taking_out(ann, monday, 1)
     warning = match each(0..3) {
       0 => {
         thaw(bo, monday, march(20), 0)
@@ -293,7 +295,7 @@ test "nothing is taken out if it would now leave other dinners short, or shorter
 test "a change that leaves the same dinners short doesn't stop a taking out" {
   play(() => {
     (ann, bo, cy) = claimed_batch()
-    asked = seen_removal(ann, monday, 1)
+    asked = seen_taking_out(ann, monday, 1)
     thaw(cy, monday, march(10), 0)
     thaw(bo, monday, march(20), 3)
     ann.send(Server.freezer.take_out(home_of(ann), asked))
@@ -307,7 +309,7 @@ test "a claim races with a taking out for the last portion, and exactly one succ
       (ann, bo, _) = frozen_week()
       take_blindly(ann, 2)
       rivals = [
-        ann.new_call(Server.freezer.take_out(home_of(ann), seen_removal(ann, monday, 1))),
+        ann.new_call(Server.freezer.take_out(home_of(ann), seen_taking_out(ann, monday, 1))),
         bo.new_call(thawing(bo, monday, tuesday, 1)),
       ]
 
@@ -368,11 +370,11 @@ test "a batch stays when its cook leaves, even if a new time zone has made its n
   play(() => {
     (ann, bo, _) = frozen_week()
     ann.send(Server.nights.assign(home_of(ann), seen_night(ann, monday), id_of(bo)))
-    has_moved = each(false, true)
-    if has_moved { move_to(ann, "Pacific/Honolulu") }
+    is_further_west = each(false, true)
+    if is_further_west { set_zone(ann, "Pacific/Honolulu") }
     bo.send(Server.housemates.leave(home_of(bo)))
     expect dish_on(ann, monday).batch.frozen == 3
-    rest = if has_moved { "other" } else { "later" }
+    rest = if is_further_west { "other" } else { "later" }
     expect latest_news(ann)
       == ["Bo moved out, which gave Monday 1 March to Ann and freed their {rest} nights."]
   })
@@ -386,7 +388,7 @@ test "someone who has left can't see or change the freezer" {
     call = each(
       bo.new_call(Server.freezer.freeze(home_of(bo), monday, was.id, 1)),
       bo.new_call(Server.freezer.put_back(home_of(bo), monday, was.id, 1)),
-      bo.new_call(Server.freezer.take_out(home_of(bo), seen_removal(bo, monday, 1))),
+      bo.new_call(Server.freezer.take_out(home_of(bo), seen_taking_out(bo, monday, 1))),
       bo.new_call(thawing(bo, monday, tuesday, 1)),
     )
 
@@ -495,7 +497,7 @@ test "portions are put back from the page, until their keeping days are over" wi
     tab.close()
 
     wait(96h)
-    expect ann.open_tab("/freezer").texts(css(".mover button")) == ["Take out"]
+    expect ann.open_tab("/freezer").texts(css(".portions-button button")) == ["Take out"]
   })
 }
 

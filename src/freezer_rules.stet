@@ -7,11 +7,12 @@ fn State.batch(self, household_id: Str, day: Day) -> Batch {
 }
 
 // Any housemate may do this. Putting back also records what passed dinners did without.
-fn only_moves_portions(was: Dinner?, now: Dinner?) -> Bool {
+fn only_changes_batch(was: Dinner?, now: Dinner?) -> Bool {
   (some(one), some(other)) = (was, now) else return false
-  (some(dish), some(moved)) = (one.dish, other.dish) else return false
-  moved.batch != dish.batch
-    and other == Dinner { ..one, dish: Dish { ..dish, batch: moved.batch, missed: moved.missed } }
+  (some(dish), some(changed)) = (one.dish, other.dish) else return false
+  changed.batch != dish.batch
+    and other
+      == Dinner { ..one, dish: Dish { ..dish, batch: changed.batch, missed: changed.missed } }
 }
 
 fn keeps_frozen_dish(before: State, after: State, household_id: Str, day: Day) -> Bool {
@@ -20,7 +21,7 @@ fn keeps_frozen_dish(before: State, after: State, household_id: Str, day: Day) -
     or after.dish(household_id, day)?.id == before.dish(household_id, day)?.id
 }
 
-fn moves_portions_in_time(
+fn batch_changes_in_time(
   before: State,
   after: State,
   household_id: Str,

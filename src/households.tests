@@ -1,7 +1,7 @@
 import test_tabs
 import server/scenarios { anonymous, wait }
 import ./helpers/dates { monday }
-import ./helpers/people { founder, home_of, joined, move_to }
+import ./helpers/people { founder, home_of, joined, set_zone }
 import ./helpers/reading { week_of }
 import ./main { play }
 import ./nights
@@ -41,10 +41,10 @@ test "a new time zone can't bring back a dinner that has passed" {
 
     // It's 09:00 on Tuesday here, and 23:00 on Monday in Honolulu.
     wait(24h)
-    expect move_to(ann, "Pacific/Honolulu") fails e
+    expect set_zone(ann, "Pacific/Honolulu") fails e
       and e.message == "Monday's dinner has passed, so wait until Monday is over in that time zone."
     wait(1h)
-    move_to(ann, "Pacific/Honolulu")
+    set_zone(ann, "Pacific/Honolulu")
   })
 }
 
@@ -52,7 +52,7 @@ test "a new time zone can bring back a night that nobody took" {
   play(() => {
     ann = founder("Ann")
     ann.send(Server.nights.volunteer(home_of(ann), monday))
-    move_to(ann, "Pacific/Honolulu")
+    set_zone(ann, "Pacific/Honolulu")
     expect week_of(ann).today == monday.day_number() - 1
   })
 }

@@ -1,4 +1,4 @@
-// Who lives in a household, who organizes it, and moving out.
+// Who lives in a household, who organizes it, and leaving it.
 import calls
 import server/backend { Tx, User }
 import ../share/days { Day }
@@ -39,7 +39,7 @@ export mutation make_organizer(edit db: State, edit tx: Tx, household_id: Text, 
 export mutation remove(edit db: State, edit tx: Tx, household_id: Text, id: Text) {
   me = access.organizer(db, tx.user_id, household_id)
   access.check_lives_with(db, me, id)
-  move_out(edit db, edit tx, me, id)
+  end_stay(edit db, edit tx, me, id)
 }
 
 // `deletes_plan` is whether the user was warned of that, and agreed to it.
@@ -75,11 +75,11 @@ export mutation leave(edit db: State, edit tx: Tx, household_id: Text, deletes_p
       fail calls.invalid("You're no longer the last one here, so the plan stays. You haven't left.")
     }
 
-    move_out(edit db, edit tx, me, me.id)
+    end_stay(edit db, edit tx, me, me.id)
   }
 }
 
-fn move_out(edit db: State, edit tx: Tx, me: Housemate, leaver_id: Str) {
+fn end_stay(edit db: State, edit tx: Tx, me: Housemate, leaver_id: Str) {
   if db.organizes(leaver_id, me.household_id()) {
     fail calls.invalid("Make someone else the organizer before you leave.")
   }
@@ -157,7 +157,7 @@ spec fn only_gives_up_nights(
 }
 
 // Tonight's dinner may have been eaten already. A later one may have been cooked and frozen, if the
-// household has since moved to a time zone further west.
+// household has since changed to a time zone further west.
 fn outlasts_its_cook(plan: Plan, day: Day, today: Day) -> Bool {
   planned = plan.dinners.get(day) else return false
   if day > today { return plan.batch(day).frozen > 0 }

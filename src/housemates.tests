@@ -4,7 +4,7 @@ import server/scenarios { TestClient, becomes_true, stored_rows, wait }
 import ../share/dinner { Details, Dinner }
 import ./dishes
 import ./helpers/dates { friday, monday, tuesday, wednesday }
-import ./helpers/people { founder, home_of, id_of, moved_in, rename_to, three_housemates }
+import ./helpers/people { founder, home_of, id_of, new_housemate, rename_to, three_housemates }
 import ./helpers/planning { calling_off, claiming, cook, editing, freeing, use }
 import ./helpers/reading { dish_on, seen_night, week_of }
 import ./helpers/set_ups { roast_week, taco_week }
@@ -240,7 +240,7 @@ test "someone who becomes the last one here while they're confirming is told, an
     with test_tabs {
   play(() => {
     ann = founder("Ann")
-    bo = moved_in(ann, "Bo")
+    bo = new_housemate(ann, "Bo")
     cook(bo, tuesday, "Tacos")
     (tab, before) = (bo.open_tab("/household"), week_of(bo).plan)
     tab.click("Leave this household")
@@ -279,7 +279,7 @@ test "leaving does what its question said or nothing, whoever comes and goes mea
     with test_tabs {
   play(() => {
     ann = founder("Ann")
-    bo = moved_in(ann, "Bo")
+    bo = new_housemate(ann, "Bo")
     tab = bo.open_tab("/household")
     for _ in 0..each(0..3) { come_or_go(ann, bo) }
     wait(5s)

@@ -2,7 +2,7 @@ import tasks
 import test_tabs { css, open_tab }
 import server/scenarios { TestClient, wait }
 import ./helpers/people {
-  founder, home_of, joined, joined_as, moved_in, names_at_home, three_housemates,
+  founder, home_of, joined, joined_as, names_at_home, new_housemate, three_housemates,
 }
 import ./helpers/reading { week_of }
 import ./helpers/set_ups { soup_week }
@@ -38,7 +38,7 @@ test "a link stops working once it's replaced" with test_tabs {
 
 test "only the organizer can see or replace the link" {
   play(() => {
-    bo = moved_in(founder("Ann"), "Bo")
+    bo = new_housemate(founder("Ann"), "Bo")
     expect bo.send(Server.invitations.code()) fails e and e.kind is :forbidden
     expect bo.send(Server.invitations.replace_link(home_of(bo))) fails e and e.kind is :forbidden
   })
@@ -49,7 +49,7 @@ test "nobody joins a second household, or a full one" {
     ann = founder("Ann")
     accepting = Server.invitations.accept(ann.send(Server.invitations.code()))
     expect founder("Mal").send(accepting) fails e and e.message.contains("already in a household")
-    for number in 2..=20 { _ = moved_in(ann, "lodger{number}") }
+    for number in 2..=20 { _ = new_housemate(ann, "lodger{number}") }
     expect joined("Zed").send(accepting) fails e and e.message == "That household is full."
   })
 }
@@ -107,7 +107,7 @@ test "only someone from another household is told to leave theirs, and only by a
     opener: Opener = each(:organizer, :housemate, :neighbor)
     client = match opener {
       :organizer => copy ann
-      :housemate => moved_in(ann, "Bo")
+      :housemate => new_housemate(ann, "Bo")
       :neighbor => joined("Di")
     }
 
@@ -117,7 +117,7 @@ test "only someone from another household is told to leave theirs, and only by a
     link = each("works", "is full", "has ended")
     if link == "has ended" { ann.send(Server.invitations.replace_link(home_of(ann))) }
     if link == "is full" {
-      for number in names_at_home(ann).size..20 { _ = moved_in(ann, "lodger{number}") }
+      for number in names_at_home(ann).size..20 { _ = new_housemate(ann, "lodger{number}") }
     }
 
     (heading, refusal) = if link == "has ended" {
@@ -179,7 +179,7 @@ test "someone whose name is taken while the invitation is open is asked for anot
     tab = joined_as("Sam", "sam2").open_tab("/join#{ann.send(Server.invitations.code())}")
     expect not tab.is_visible("Your name")
     tab.set_network(:offline)
-    _ = moved_in(ann, "Sam")
+    _ = new_housemate(ann, "Sam")
     tab.set_network(:ok)
     tab.click("Join Ann's house")
     expect tab.is_visible(asking_for_name)
@@ -197,7 +197,7 @@ test "someone who couldn't join anyway isn't told that their name is taken" {
     match each("old link", "housed", "full") {
       "old link" => ann.send(Server.invitations.replace_link(home_of(ann)))
       "housed" => other.send(Server.households.set_up("Oak"))
-      else => for number in 2..=20 { _ = moved_in(ann, "lodger{number}") }
+      else => for number in 2..=20 { _ = new_housemate(ann, "lodger{number}") }
     }
 
     expect not other.send(Server.invitations.needs_another_name(link))

@@ -30,7 +30,7 @@ claim never uses private_rows.read_as except [
 ]
 
 // A query may show whichever household the user lives in now. A change has to name the one that was
-// on their screen, since they may have moved.
+// on their screen, since they may have left it.
 claim never uses access.housemate except [
   access.acting_in,
   freezer.contents,

@@ -6,7 +6,7 @@ import ../share/dinner { Details }
 import ../share/move { Move }
 import ../share/plan { Shortage, Transfer }
 import ../share/pot { SomePortions }
-import ../share/removal { Loss, Removal }
+import ../share/taking_out { Loss, TakingOut }
 import ./dishes
 import ./freezer
 import ./helpers/dates { march }
@@ -52,8 +52,8 @@ type Step =
   | move(night: Night, near: AnyNight, by: Person?)
   | move_again(near: AnyNight)
   | repeat_cooks(is_last_week: Bool)
-  | move_out(person: Person, is_removed: Bool)
-  | move_in(Person)
+  | leave(person: Person, is_removed: Bool)
+  | join(Person)
   | promote(Person)
   | freeze(night: Night, portions: Some, by: Person)
   | put_back(night: Night, portions: Some, by: Person)
@@ -156,7 +156,7 @@ fn House.actor(self, step: Step) -> Person {
       | :free(night, by) => by else (@cooks.get(night) else @organizer)
     :do_without(pick) if @lost_claim(pick) is some(lost) => @cooks[lost.to]
     :move_again(_) => @cooks.get(@last_moved_to) else @organizer
-    :volunteer(_, person) | :move_in(person) | :move_out(person, false) => person
+    :volunteer(_, person) | :join(person) | :leave(person, false) => person
     :freeze(_, _, person) | :put_back(_, _, person) | :take_out(_, _, person) => person
     else => @organizer
   }
@@ -206,7 +206,7 @@ fn House.dish_night(self, step: Step) -> Int? {
 // A step that's refused changes nothing.
 fn House.apply(edit self, step: Step) -> Verdict {
   who = @actor(step)
-  if not @residents.has(who) and step is not :move_in(_) { return :forbidden }
+  if not @residents.has(who) and step is not :join(_) { return :forbidden }
 
   match step {
     :ask(from, age, portions, _) => return @ask(who, from, from + age, portions)
@@ -238,9 +238,9 @@ fn House.apply(edit self, step: Step) -> Verdict {
     :move(_, _, _) | :move_again(_) => return @move(who, @journey(step).0, @journey(step).1)
     :repeat_cooks(is_last_week) => @repeat_cooks(monday(is_last_week))
     // The last person takes the plan with them, and then sets up afresh so that play can go on.
-    :move_out(_, false) if @residents.size == 1 => for night in 0..night_count { @free(night) }
-    :move_out(person, _) => return @move_out(person)
-    :move_in(person) => {
+    :leave(_, false) if @residents.size == 1 => for night in 0..night_count { @free(night) }
+    :leave(person, _) => return @leave(person)
+    :join(person) => {
       if @residents.has(person) { return :invalid }
       @residents.push(person)
     }
@@ -397,7 +397,7 @@ fn House.repeat_cooks(edit self, first: Int) {
   }
 }
 
-fn House.move_out(edit self, person: Person) -> Verdict {
+fn House.leave(edit self, person: Person) -> Verdict {
   if not @residents.has(person) { return :not_found }
   if person == @organizer { return :invalid }
 
@@ -511,12 +511,12 @@ fn Accounts.send(self, house: House, step: Step) {
     }
     :repeat_cooks(is_last) =>
       _ = actor.send(Server.nights.repeat_cooks(home, date(monday(is_last))))
-    :move_out(person, true) => actor.send(Server.housemates.remove(home, @ids[Int(person)]))
-    :move_out(_, false) => {
+    :leave(person, true) => actor.send(Server.housemates.remove(home, @ids[Int(person)]))
+    :leave(_, false) => {
       actor.send(Server.housemates.leave(home, deletes_plan: house.residents.size == 1))
       if house.residents.size == 1 { actor.send(Server.households.set_up("Another house")) }
     }
-    :move_in(_) => actor.send(Server.invitations.accept(host.send(Server.invitations.code())))
+    :join(_) => actor.send(Server.invitations.accept(host.send(Server.invitations.code())))
     :promote(person) => actor.send(Server.housemates.make_organizer(home, @ids[Int(person)]))
     :freeze(night, portions, _) => {
       actor.send(Server.freezer.freeze(home, date(night), dish_id(host, night), portions))
@@ -530,7 +530,7 @@ fn Accounts.send(self, house: House, step: Step) {
       _ = after.apply(step)
       losses = changes(house, after)
         .map(((it, count)) => Loss { day: date(it).day_number(), short_by: count })
-      asked = Removal { date: date(night), dish_id: dish_id(host, night), portions, losses }
+      asked = TakingOut { date: date(night), dish_id: dish_id(host, night), portions, losses }
       actor.send(Server.freezer.take_out(home, Seen.of(asked)))
     }
     :ask_frozen(from, age, portions, _) => {
@@ -798,7 +798,7 @@ test "the server agrees with the model whichever night its cooks leave on" (
 ) with scenarios {
   set_time_limit(5m)
   var steps = earlier.steps() + List.filled(night, Step.sleep(1))
-  steps.extend([:move_out(:bo, is_removed), :move_out(:cy, not is_removed)])
+  steps.extend([:leave(:bo, is_removed), :leave(:cy, not is_removed)])
   compare_with_model(steps + later.flat_map(round => round.steps()))
 }
 
@@ -807,14 +807,14 @@ test "the server agrees with the model about who corrects a dish, as people come
   corrections: [(Few, Keeps); 7],
 ) with scenarios {
   set_time_limit(5m)
-  moves: List<Step> = [
-    :sleep(1), :move_out(:bo, false), :promote(:cy), :move_out(:ann, true), :move_in(:bo),
-    :promote(:bo), :move_in(:ann),
+  turns: List<Step> = [
+    :sleep(1), :leave(:bo, false), :promote(:cy), :leave(:ann, true), :join(:bo),
+    :promote(:bo), :join(:ann),
   ]
 
   var steps: List<Step> = [:sleep(3)]
   for i, (spare, keeps) in corrections {
-    steps.push(moves[i])
+    steps.push(turns[i])
     for person in Person.all {
       for night in 1..=3 { steps.push(:remake(night, spare, keeps, person)) }
     }
@@ -826,13 +826,13 @@ test "the server agrees with the model about who corrects a dish, as people come
 test "the server agrees with the model as nights pass and everyone leaves" with scenarios {
   compare_with_model([
     :remake(1, 2, 7, none), :sleep(3), :remake(1, 1, 7, none), :remake(1, 4, 3, none),
-    :ask(1, 1, 0, none), :free(2, :ann), :hand_over(4, :cy, none), :move_out(:cy, true),
-    :remake(2, 4, 4, none), :move_in(:cy), :remake(2, 4, 4, none), :restart, :promote(:bo),
-    :move_out(:cy, false), :move_out(:ann, false), :move_out(:bo, false),
+    :ask(1, 1, 0, none), :free(2, :ann), :hand_over(4, :cy, none), :leave(:cy, true),
+    :remake(2, 4, 4, none), :join(:cy), :remake(2, 4, 4, none), :restart, :promote(:bo),
+    :leave(:cy, false), :leave(:ann, false), :leave(:bo, false),
   ])
 }
 
-// Each round moves some of night 3's portions, which keep for a week, and may let a night pass.
+// Each round changes the batch of night 3, whose dish keeps for a week, and may let a night pass.
 data FreezerRound {
   freeze: Some,
   ask_frozen: (Age, Few),
@@ -876,7 +876,7 @@ test "the server agrees with the model as dinners pass while the freezer has too
       :put_back(3, 1, :cy),
       :ask(3, 2, 1, none), :remake(3, 3, 7, none), :sleep(1), :ask_frozen(3, 5, 0, none),
       :put_back(3, 1, :ann), :freeze(3, 1, :ann), :ask_frozen(3, 4, 1, none), :sleep(1),
-      :move_out(:bo, false), :take_out(3, 1, :bo), :restart, :sleep(1), :take_out(3, 1, :cy),
+      :leave(:bo, false), :take_out(3, 1, :bo), :restart, :sleep(1), :take_out(3, 1, :cy),
     ]
   )
 }
@@ -916,7 +916,7 @@ test "the server agrees with the model as a dish moves over lost claims, and pas
   compare_with_model([
     :free(7, none), :move(1, 7, none), :move_again(1), :move(1, 7, none), :sleep(3), :sleep(2),
     :move_again(9), :move(8, 7, none), :move_again(16), :restart, :free(5, none), :move(6, 5, none),
-    :ask(7, 3, 0, none), :move_out(:bo, false),
+    :ask(7, 3, 0, none), :leave(:bo, false),
   ])
 }
 

@@ -5,7 +5,7 @@ import server/backend { Now, Tx, User }
 import ../share/days { Day }
 import ../share/move { Move }
 import ../share/plan { Effect, Plan, is_moved }
-import ../share/removal { Loss }
+import ../share/taking_out { Loss }
 import ./access { Housemate }
 import ./news
 import ./state { State }
@@ -50,7 +50,7 @@ export mutation move(edit db: State, edit tx: Tx, household_id: Text, seen: Seen
 
   current = Move { ..seen.value, dish_id: plan.dish(from)?.id, losses: losses_in(effects) }
   change: Text = if current.dish_id == seen.value.dish_id {
-    "the plan has changed. If you try again: {removal.warning(current.losses)}"
+    "the plan has changed. If you try again: {taking_out.warning(current.losses)}"
   } else {
     "that night's dish has changed."
   }

@@ -1,7 +1,7 @@
 import test_tabs { css }
 import server/scenarios { wait }
 import ./helpers/dates { friday, march, monday, sunday, thursday, tuesday, wednesday }
-import ./helpers/people { home_of, id_of, move_to, three_housemates }
+import ./helpers/people { home_of, id_of, set_zone, three_housemates }
 import ./helpers/planning { call_off, cook, resize, use }
 import ./helpers/reading { latest_news }
 import ./helpers/set_ups { roast_week, soup_week, taco_week }
@@ -101,7 +101,7 @@ test "a leaving lists each shorter dinner once, in order, with all that it's sho
     use(cy, tuesday, sunday, 1)
 
     // This puts the last night over a year away.
-    move_to(ann, "Pacific/Honolulu")
+    set_zone(ann, "Pacific/Honolulu")
     ann.send(Server.housemates.remove(home_of(ann), id_of(bo)))
     expect ann.send(Server.news.latest())[0].consequences == [
       "Friday 5 March is now 3 short",

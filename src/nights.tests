@@ -1,7 +1,7 @@
 import test_tabs { css }
 import server/scenarios { TestClient, wait }
 import ./helpers/dates { friday, march, monday, thursday, tuesday, wednesday }
-import ./helpers/people { founder, home_of, id_of, move_to, three_housemates }
+import ./helpers/people { founder, home_of, id_of, set_zone, three_housemates }
 import ./helpers/planning { free, freeing }
 import ./helpers/reading { seen_night, week_of }
 import ./helpers/set_ups { roast_week }
@@ -96,7 +96,7 @@ test "a leaver's night is freed even if a new time zone has put it over a year a
     (ann, bo, _) = three_housemates()
     last_night = days.date(monday.day_number() + 365)
     bo.send(Server.nights.volunteer(home_of(bo), last_night))
-    move_to(ann, "Pacific/Honolulu")
+    set_zone(ann, "Pacific/Honolulu")
     bo.send(Server.housemates.leave(home_of(bo)))
     expect cooks(ann, last_night) == "- - - - - - -"
   })

@@ -58,11 +58,12 @@ pub State is saved_state.Stored {
     kept_link = tx.keeps_rule("only the organizer or a leaver can replace the link", is_own_link)
     proved require kept_link
 
-    is_fair_move = homes.all_changes(before.homes, (id, old_home, new_home) => {
-      may_move(before, tx.user_id, id, old_home, new_home)
+    is_home_change_fair = homes.all_changes(before.homes, (id, old_home, new_home) => {
+      may_change_home(before, tx.user_id, id, old_home, new_home)
     })
 
-    kept_homes = tx.keeps_rule("only the organizer can remove or promote a housemate", is_fair_move)
+    kept_homes =
+      tx.keeps_rule("only the organizer can remove or promote a housemate", is_home_change_fair)
     proved require kept_homes
 
     is_invited = homes.all_changes(before.homes, (id, old_home, new_home) => {
@@ -98,7 +99,7 @@ pub State is saved_state.Stored {
     by_cook = dinners.all_changes(before.dinners, ((id, day), _, _) => {
       may_change(before, tx.user_id, id, before.dinner(id, day), after.dinner(id, day))
         or stands_in_for_cook(before, after, tx.user_id, id, day, tx.now)
-        or only_moves_portions(before.dinner(id, day), after.dinner(id, day))
+        or only_changes_batch(before.dinner(id, day), after.dinner(id, day))
     })
 
     are_claims_met = dinners.all_changes(before.dinners, ((id, day), _, _) => {
@@ -196,7 +197,7 @@ pub State is saved_state.Stored {
     proved require kept_batches
 
     is_in_time = dinners.all_changes(before.dinners, ((id, day), _, _) => {
-      moves_portions_in_time(before, after, id, day, tx.now)
+      batch_changes_in_time(before, after, id, day, tx.now)
     })
 
     kept_dates = tx.keeps_rule("a batch only changes while its portions are good", is_in_time)
@@ -244,15 +245,21 @@ pub State is saved_state.Stored {
 
 // ## Housemates
 
-// Whether `user_id` may change where `moved_id` lives, or their role there.
-fn may_move(before: State, user_id: Str, moved_id: Str, old_home: Home?, new_home: Home?) -> Bool {
+// Whether `user_id` may change where `person_id` lives, or their role there.
+fn may_change_home(
+  before: State,
+  user_id: Str,
+  person_id: Str,
+  old_home: Home?,
+  new_home: Home?,
+) -> Bool {
   if old_home is some(home) {
     return before.organizes(user_id, home.household_id)
-      or (moved_id == user_id and new_home is none)
+      or (person_id == user_id and new_home is none)
   }
 
   home = new_home else return true
-  moved_id == user_id and not (home.is_organizer and before.households.has(home.household_id))
+  person_id == user_id and not (home.is_organizer and before.households.has(home.household_id))
 }
 
 // Whether they're setting up that household, or have shown the code in its link.
@@ -396,7 +403,7 @@ fn only_past_misses(before: State, after: State, household_id: Str, day: Day, no
   if was == dish { return true }
   today = after.today(household_id, now) else return false
 
-  // If the clock has been set back, moving portions leaves an open night's record as it was.
+  // If the clock has been set back, changing a batch leaves an open night's record as it was.
   is_unedited = was?.id == dish.id and was?.details == dish.details
   every age in 1..=7 {
     day + age < today

@@ -53,12 +53,12 @@ fn allowed(
   })
 }
 
-fn move_in(edit db: State, user_id: Str, code: Text) {
+fn join(edit db: State, user_id: Str, code: Text) {
   db.homes.put(user_id, housemate)
   db.entry_codes.put(user_id, Private(user_id, code))
 }
 
-fn move_out(edit db: State, user_id: Str) {
+fn leave(edit db: State, user_id: Str) {
   db.remove_home(user_id)
   db.invitations.put("elm", Private("elm", Text("new code")))
 }
@@ -75,9 +75,9 @@ test "nobody takes a housemate's name" {
 test "nobody joins under a housemate's name" {
   var before = two_households()
   before.names.put("zed", "Bo ")
-  expect allowed(0, before, db => move_in(edit db, "zed", "elm code")).is_empty()
+  expect allowed(0, before, db => join(edit db, "zed", "elm code")).is_empty()
   expect ["zed"] == allowed(0, before, db => {
-    move_in(edit db, "zed", "elm code")
+    join(edit db, "zed", "elm code")
     db.names.put("zed", "Bo K")
   })
 }
@@ -98,8 +98,8 @@ test "a household that was saved with two names alike goes on working" {
   sam = each("bo", "cy")
   expect allowed(0, before, db => db.names.put(sam, "Sam K")) == [sam]
   expect allowed(0, before, db => db.put_dinner("elm", 0, Dinner { cook_id: sam })) == ["ann", sam]
-  expect allowed(0, before, db => move_in(edit db, "zed", "elm code")) == ["zed"]
-  expect allowed(6, before, db => move_out(edit db, sam)) == ["ann", sam]
+  expect allowed(0, before, db => join(edit db, "zed", "elm code")) == ["zed"]
+  expect allowed(6, before, db => leave(edit db, sam)) == ["ann", sam]
   expect ["ann"] == allowed(0, before, db => {
     db.homes.put("ann", housemate)
     db.homes.put(sam, organizer)
@@ -112,8 +112,8 @@ test "only its organizer can change a household" {
 }
 
 test "only the organizer can remove or promote a housemate" {
-  expect allowed(db => move_out(edit db, "cy")) == ["ann", "cy"]
-  expect allowed(db => move_in(edit db, "zed", "elm code")) == ["zed"]
+  expect allowed(db => leave(edit db, "cy")) == ["ann", "cy"]
+  expect allowed(db => join(edit db, "zed", "elm code")) == ["zed"]
   expect ["ann"] == allowed(db => {
     db.homes.put("ann", housemate)
     db.homes.put("bo", organizer)
@@ -122,7 +122,7 @@ test "only the organizer can remove or promote a housemate" {
 
 test "joining takes the household's current link" {
   expect allowed(db => db.homes.put("zed", housemate)).is_empty()
-  expect allowed(db => move_in(edit db, "zed", each("old code", "oak code", ""))).is_empty()
+  expect allowed(db => join(edit db, "zed", each("old code", "oak code", ""))).is_empty()
 
   // A mutation can copy the link's row without knowing what's in it.
   expect [] == allowed(db => {
@@ -131,7 +131,7 @@ test "joining takes the household's current link" {
   })
 }
 
-test "an organizer can't move a housemate into another household, even with its link" {
+test "an organizer can't put a housemate in another household, even with its link" {
   expect [] == allowed(db => {
     db.homes.put("cy", Home { household_id: "oak", is_organizer: false })
     db.entry_codes.put("cy", Private("cy", Text("oak code")))
@@ -142,7 +142,7 @@ test "an organizer can't move a housemate into another household, even with its 
 test "a link ends when someone leaves" { expect allowed(db => db.remove_home("cy")).is_empty() }
 
 test "a household has one organizer, who lives in it" {
-  expect allowed(6, db => move_out(edit db, "ann")).is_empty()
+  expect allowed(6, db => leave(edit db, "ann")).is_empty()
   expect allowed(db => db.homes.put("bo", organizer)).is_empty()
 
   empty = Private("ash", Household { name: "Home", zone: "UTC" })
@@ -173,9 +173,9 @@ test "a night only goes to a housemate" {
 }
 
 test "a leaver keeps no coming night" {
-  expect allowed(5, db => move_out(edit db, "bo")).is_empty()
-  expect allowed(6, db => move_out(edit db, "bo")) == ["ann", "bo"]
-  expect allowed(-400, db => move_out(edit db, "bo")).is_empty()
+  expect allowed(5, db => leave(edit db, "bo")).is_empty()
+  expect allowed(6, db => leave(edit db, "bo")) == ["ann", "bo"]
+  expect allowed(-400, db => leave(edit db, "bo")).is_empty()
 }
 
 test "leaving changes no dish or claim up to tonight" {
@@ -183,17 +183,17 @@ test "leaving changes no dish or claim up to tonight" {
   tonight = each(claiming_stew("bo", 2), Dinner { cook_id: "bo", dish: stew })
   before.put_dinner("elm", 5, tonight)
   expect [] == allowed(5, before, db => {
-    move_out(edit db, "bo")
+    leave(edit db, "bo")
     db.dinners.remove(("elm", 5))
   })
 
   expect [] == allowed(5, before, db => {
-    move_out(edit db, "bo")
+    leave(edit db, "bo")
     db.put_dinner("elm", 5, Dinner { cook_id: "ann" })
   })
 
   expect ["ann", "bo"] == allowed(5, before, db => {
-    move_out(edit db, "bo")
+    leave(edit db, "bo")
     db.put_dinner("elm", 5, Dinner { ..tonight, cook_id: "ann" })
   })
 }
@@ -417,7 +417,7 @@ test "a frozen claim is its cook's, and stays once its night has passed or its c
   expect allowed(9, before, db => db.put_dinner("elm", 9, Dinner { cook_id: "cy" })) == ["cy"]
   expect allowed(10, before, db => db.put_dinner("elm", 9, Dinner { cook_id: "cy" })).is_empty()
   expect [] == allowed(9, before, db => {
-    move_out(edit db, "cy")
+    leave(edit db, "cy")
     if each(true, false) {
       db.dinners.remove(("elm", 9))
     } else {

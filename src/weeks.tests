@@ -1,7 +1,7 @@
 import test_tabs { css }
 import server/scenarios { TestClient, wait }
 import ./helpers/dates { march, may_day, monday, sunday, thursday, tuesday, wednesday }
-import ./helpers/people { founder, move_to }
+import ./helpers/people { founder, set_zone }
 import ./helpers/planning { cook, freeze_some, plan_roast, resize, take_some, thaw, use }
 import ./helpers/reading { week_of }
 import ./helpers/set_ups { frozen_week, roast_week }
@@ -162,7 +162,7 @@ test "a cook is still alerted if a new time zone has put their dinner over a yea
     for date in [eve, last_night] { cook(ann, date, "Stew", spare: 2) }
     use(ann, eve, last_night, 2)
     resize(ann, eve, 0)
-    move_to(ann, "Pacific/Honolulu")
+    set_zone(ann, "Pacific/Honolulu")
     expect ann.send(Server.weeks.my_short_dinners())
       == [ShortDinner { day: last_night.day_number(), short_by: 2 }]
   })

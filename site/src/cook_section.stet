@@ -16,7 +16,7 @@ pub view CookSection(week: Week, day: Day) {
   live decision = calls.deciding_on(@night)
 
   fn free() {
-    if week.plan.removal_refusal(day) is some(reason) { fail calls.invalid(reason) }
+    if week.plan.call_off_refusal(day) is some(reason) { fail calls.invalid(reason) }
 
     // The week may be another household's by the time that they answer.
     household_id = week.household_id

@@ -65,7 +65,7 @@ view DishEditor(week: Week, day: Day, dish_id: Str, saved: Details, on.preview: 
   }
 
   fn call_off() {
-    if week.plan.removal_refusal(day) is some(reason) { fail calls.invalid(reason) }
+    if week.plan.call_off_refusal(day) is some(reason) { fail calls.invalid(reason) }
     detail = wording.loss_of_dish(week.plan, day)
     if await dialog.confirm(
       "Call off {saved.name}?",

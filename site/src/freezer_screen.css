@@ -1,4 +1,4 @@
 main { max-width: 84rem }
 .batch, .claimants { display: grid; gap: 0.25rem; white-space: normal; overflow-wrap: anywhere }
 .batch p, .claimants p { margin: 0 }
-.moves { --gap: 0.4rem 0.8rem; justify-content: end; padding-block: 0.4rem }
+.batch-buttons { --gap: 0.4rem 0.8rem; justify-content: end; padding-block: 0.4rem }

@@ -6,7 +6,7 @@ import widgets/dialog
 import ../../share/days { Day }
 import ../../share/dinner { freezer_days }
 import ../../share/plan { Plan, use_by }
-import ../../share/removal { Removal }
+import ../../share/taking_out { TakingOut }
 import ../../src/freezer
 import ./freezer_buttons { PutBack, TakeOut }
 import ./layout { Shell }
@@ -37,7 +37,7 @@ fn row_of(plan: Plan, day: Day, today: Day) -> BatchRow {
   }
 }
 
-data Question { household_id: Text, dish_name: Text, asked: Removal }
+data Question { household_id: Text, dish_name: Text, asked: TakingOut }
 
 view FreezerScreen() at "/freezer" in Shell {
   live contents = await Server.freezer.contents()
@@ -100,7 +100,7 @@ view FreezerScreen() at "/freezer" in Shell {
             }
             "claims" => <Claimants plan={@plan} day={row.day} today={@today}/>
             "actions" => {
-              <div class="row moves">
+              <div class="row batch-buttons">
                 <PutBack
                   household_id={@contents.household_id}
                   plan={@plan}
@@ -127,7 +127,7 @@ view FreezerScreen() at "/freezer" in Shell {
   </main>
 }
 
-action take_out(household_id: Text, asked: Removal) {
+action take_out(household_id: Text, asked: TakingOut) {
   queue if running
 
   // allow(unchecked-edit): `asked` is just what the question said, and no refresh changes it.

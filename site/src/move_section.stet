@@ -7,7 +7,7 @@ import widgets/toasts
 import ../../share/days { Day }
 import ../../share/move { Move }
 import ../../share/plan { max_days_ahead }
-import ../../share/removal
+import ../../share/taking_out
 import ../../src/moves
 import ../../src/weeks { Week }
 import ./night_card { may, open_night }
@@ -52,7 +52,8 @@ view NightPicker(week: Week, day: Day) {
     losses = await Server.moves.losses(@household_id, from, to)
     if not losses.is_empty() {
       question: Text = "Move {dish?.details.name else "your dinner"} to {night}?"
-      is_sure = await dialog.confirm(question, detail: removal.warning(losses), accept: "Move it")
+      is_sure =
+        await dialog.confirm(question, detail: taking_out.warning(losses), accept: "Move it")
       if not is_sure { return }
     }
 

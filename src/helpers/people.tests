@@ -53,7 +53,7 @@ pub fn founder(name: Str, zone: Str = "UTC") -> TestClient {
 }
 
 // Returns someone who has just joined this organizer's household.
-pub fn moved_in(host: TestClient, name: Str) -> TestClient {
+pub fn new_housemate(host: TestClient, name: Str) -> TestClient {
   client = joined(name)
   client.send(Server.invitations.accept(host.send(Server.invitations.code())))
   client
@@ -62,7 +62,7 @@ pub fn moved_in(host: TestClient, name: Str) -> TestClient {
 // Returns Ann, who is the organizer, and her housemates Bo and Cy.
 pub fn three_housemates() -> (TestClient, TestClient, TestClient) {
   ann = founder("Ann")
-  (copy ann, moved_in(ann, "Bo"), moved_in(ann, "Cy"))
+  (copy ann, new_housemate(ann, "Bo"), new_housemate(ann, "Cy"))
 }
 
 // The id that their page would send now.
@@ -77,7 +77,7 @@ pub fn names_at_home(client: TestClient) -> List<Text> {
   client.send(Server.housemates.list()).map(person => person.name)
 }
 
-pub fn move_to(client: TestClient, zone: Str) {
+pub fn set_zone(client: TestClient, zone: Str) {
   was = client.send(Server.households.mine())?.settings else Settings { name: "Nowhere", zone }
   _ = client.send(Server.households.change(home_of(client), Edit.of(was, Settings { ..was, zone })))
 }

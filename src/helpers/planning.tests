@@ -16,7 +16,7 @@ import ../moves
 import ../nights
 import ./dates { monday }
 import ./people { home_of }
-import ./reading { dish_on, seen_night, seen_removal, week_of }
+import ./reading { dish_on, seen_night, seen_taking_out, week_of }
 
 // ## Nights and dishes
 
@@ -157,5 +157,5 @@ pub fn put_some_back(client: TestClient, date: time.Date, portions: SomePortions
 }
 
 pub fn take_some(client: TestClient, date: time.Date, portions: SomePortions) {
-  client.send(Server.freezer.take_out(home_of(client), seen_removal(client, date, portions)))
+  client.send(Server.freezer.take_out(home_of(client), seen_taking_out(client, date, portions)))
 }

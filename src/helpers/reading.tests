@@ -6,7 +6,7 @@ import ../../share/dinner { Dish }
 import ../../share/night { Night }
 import ../../share/offer { Offer }
 import ../../share/pot { SomePortions }
-import ../../share/removal { Removal }
+import ../../share/taking_out { TakingOut }
 import ../news
 import ../weeks { Week }
 
@@ -55,7 +55,11 @@ pub fn seen_batch(client: TestClient, from: time.Date, to: time.Date) -> Seen<Of
 }
 
 // What the user would be asked to confirm.
-pub fn seen_removal(client: TestClient, date: time.Date, portions: SomePortions) -> Seen<Removal> {
+pub fn seen_taking_out(
+  client: TestClient,
+  date: time.Date,
+  portions: SomePortions,
+) -> Seen<TakingOut> {
   week = week_of(client, date)
-  Seen.of(Removal(week.plan, date.day_number(), portions, week.today))
+  Seen.of(TakingOut(week.plan, date.day_number(), portions, week.today))
 }

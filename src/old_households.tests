@@ -1,8 +1,8 @@
-// Someone moves to another household, while a device of theirs still shows the old one.
+// Someone switches to another household, while a device of theirs still shows the old one.
 import test_tabs { BrowserTab }
 import server/scenarios { TestClient, stored_rows, wait }
 import ./helpers/dates { friday, monday, thursday, tuesday, wednesday }
-import ./helpers/people { founder, home_of, id_of, joined, moved_in, names_at_home }
+import ./helpers/people { founder, home_of, id_of, joined, names_at_home, new_housemate }
 import ./helpers/planning { cook, free, freeze_some, use }
 import ./helpers/reading { latest_news, short_by, week_of }
 import ./helpers/tabs { press_and_reconnect }
@@ -23,7 +23,7 @@ fn ann_in_test() -> TestClient {
   ann
 }
 
-// How the device misses the move. One that's `online` hears of each step as it happens.
+// How the device misses the switch. One that's `online` hears of each step as it happens.
 type Device = offline | hidden | online
 
 fn look_away(tab: BrowserTab, device: Device) {
@@ -76,7 +76,7 @@ test "an old household's screen doesn't replace the new one's link, or take its 
 test "someone who was removed doesn't leave their next household from the old one's screen" {
   play(() => {
     (ann, di) = (founder("Ann"), founder("Di"))
-    bo = moved_in(ann, "Bo")
+    bo = new_housemate(ann, "Bo")
     tab = bo.open_tab("/household")
     tab.set_network(:offline)
     ann.send(Server.housemates.remove(home_of(ann), id_of(bo)))
@@ -130,8 +130,8 @@ fn set_up_twin(ann: TestClient, bo: TestClient) {
   free(ann, thursday)
 }
 
-fn move_to_twin(ann: TestClient, bo: TestClient) {
-  ann.send(Server.housemates.make_organizer(home_of(ann), id_of(moved_in(ann, "Cy"))))
+fn switch_to_twin(ann: TestClient, bo: TestClient) {
+  ann.send(Server.housemates.make_organizer(home_of(ann), id_of(new_housemate(ann, "Cy"))))
   for leaver in [ann, bo] { leaver.send(Server.housemates.leave(home_of(leaver))) }
   set_up_twin(ann, bo)
 }
@@ -156,17 +156,17 @@ test "each press changes the household on its screen, or else nothing, and says 
   set_time_limit(5m)
   play(() => {
     (ann, bo) = (joined("Ann"), joined("Bo"))
-    (press, has_moved) = (Press.all[each(0..Press.all.size)], each(false, true))
+    (press, has_switched) = (Press.all[each(0..Press.all.size)], each(false, true))
     set_up_twin(ann, bo)
     tab = ann.open_tab(press.address)
     last = begin(tab, press)
     tab.set_network(:offline)
-    if has_moved { move_to_twin(ann, bo) }
+    if has_switched { switch_to_twin(ann, bo) }
 
     before = all_households()
     press_and_reconnect(tab, last)
-    expect (all_households() == before) == has_moved
-    expect tab.is_visible(told_why) == has_moved
+    expect (all_households() == before) == has_switched
+    expect tab.is_visible(told_why) == has_switched
   })
 }
 
@@ -180,7 +180,7 @@ test "a question that's still open when the page catches up doesn't reach the ne
     tab = ann.open_tab(press.address)
     last = begin(tab, press)
     tab.hide()
-    move_to_twin(ann, bo)
+    switch_to_twin(ann, bo)
 
     before = all_households()
     tab.show()
@@ -205,7 +205,7 @@ test "what was typed for an old household isn't offered to the new one" {
     tab = ann.open_tab(press.address)
     _ = begin(tab, press)
     tab.hide()
-    move_to_twin(ann, bo)
+    switch_to_twin(ann, bo)
     tab.show()
     wait(2s)
     expect tab.value(field) == untouched

@@ -9,18 +9,18 @@ import ./pot { SomePortions }
 // A dinner that loses portions, and all that it's then short by.
 pub data Loss { day: Day, short_by: Int }
 
-pub data Removal { date: time.Date, dish_id: Text, portions: SomePortions, losses: List<Loss> }
+pub data TakingOut { date: time.Date, dish_id: Text, portions: SomePortions, losses: List<Loss> }
 
-pub fn Removal.new(plan: Plan, day: Day, portions: SomePortions, today: Day) -> Removal {
+pub fn TakingOut.new(plan: Plan, day: Day, portions: SomePortions, today: Day) -> TakingOut {
   require portions <= plan.in_freezer(day, today)
 
   effects = plan.effects(day, plan.with_taken_out(day, portions, today), freezer_days)
   losses = effects.map(effect => Loss { day: effect.day, short_by: effect.is_short })
   dish = plan.dish(day) else panic("a batch has a dish")
-  Removal { date: days.date(day), dish_id: dish.id, portions, losses }
+  TakingOut { date: days.date(day), dish_id: dish.id, portions, losses }
 }
 
-pub fn Removal.warning(self) -> Text { warning(@losses) }
+pub fn TakingOut.warning(self) -> Text { warning(@losses) }
 
 pub fn warning(losses: [Loss]) -> Text {
   if losses.is_empty() { return "No dinner will lose a portion." }
