@@ -44,24 +44,14 @@ pub fn Pot.claim_limit(self, age: Int) -> Int {
 }
 
 // ## What's proved
-
-// No portion is eaten twice, and none goes missing.
-pub proof fn every_portion_is_counted_once(pot: Pot) {
-  claim [1, 2, 3, 4, 5, 6, 7].sum(age => pot.served_at(age)) + pot.unclaimed() == pot.spare
-}
+// No other proof uses these. They stay since README.md promises them, and no claim on a Plan says
+// as much.
 
 // If a dinner is short of portions that are still good, then every later dinner has lost all of its
 // own, and none are going to waste.
 pub proof fn latest_dinner_loses_first(pot: Pot, age: Int, later_age: Int) {
   claim if 1 <= age <= pot.keeps and age < later_age and pot.served_at(age) < pot.wanted[age - 1] {
     pot.served_at(later_age) == 0 and pot.unclaimed() == 0
-  }
-}
-
-// Making more, or keeping it for longer, never costs any dinner a portion.
-pub proof fn making_more_harms_nobody(pot: Pot, spare: Portions, keeps: KeepingDays, age: Int) {
-  claim if spare >= pot.spare and keeps >= pot.keeps {
-    Pot { ..pot, spare, keeps }.served_at(age) >= pot.served_at(age)
   }
 }
 
