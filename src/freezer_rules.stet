@@ -1,6 +1,37 @@
-// What rules.stet asks of the freezer. Like its other rules, these don't use the plan's code, so a
-// slip there can't get past them.
+// The store's rules on batches. claim_rules.stet has what a frozen claim has to meet.
 part of state
+
+fn check_freezer(before: State, after: State, edit tx: saved_state.Tx) {
+  are_batches_kept = after.dinners.all_changes(before.dinners, ((id, day), _, _) => {
+    keeps_frozen_dish(before, after, id, day)
+  })
+
+  kept_batches = tx.keeps_rule("a dish that has frozen portions stays", are_batches_kept)
+  proved require kept_batches
+
+  is_in_time = after.dinners.all_changes(before.dinners, ((id, day), _, _) => {
+    batch_changes_in_time(before, after, id, day, tx.now)
+  })
+
+  kept_dates = tx.keeps_rule("a batch only changes while its portions are good", is_in_time)
+  proved require kept_dates
+
+  are_gone = after.dinners.all_changes(before.dinners, ((id, day), _, _) => {
+    not after.households.has(id)
+      or after.batch(id, day).taken_out >= before.batch(id, day).taken_out
+  })
+
+  kept_out = tx.keeps_rule("portions are taken out for good", are_gone)
+  proved require kept_out
+
+  is_harmless = after.dinners.all_changes(before.dinners, ((id, day), _, _) => {
+    freezer_robs_no_dinner(before, after, id, day)
+  })
+
+  kept_portions =
+    tx.keeps_rule("freezing and putting back take no portion from a dinner", is_harmless)
+  proved require kept_portions
+}
 
 fn State.batch(self, household_id: Str, day: Day) -> Batch {
   @dish(household_id, day)?.batch else Batch {}
@@ -69,70 +100,4 @@ pub fn freezer_robs_no_dinner(before: State, after: State, household_id: Str, da
     and every to in day + 1..=day + 90 {
       after.thawed(household_id, day, to) >= before.thawed(household_id, day, to)
     }
-}
-
-// ## Claims
-
-pub fn new_frozen_claims_are_met(before: State, after: State, household_id: Str, to: Day) -> Bool {
-  changed = after.dinner(household_id, to) else return true
-  every from, held in changed.frozen_claims {
-    held.portions <= before.frozen_wanted(household_id, from, to, held.dish_id)
-      or after.batch_can_feed(household_id, from, to, held.dish_id)
-      or stays_lost(
-        held,
-        before.dinner(household_id, to)?.frozen_claims.get(from),
-        after.dish(household_id, from),
-      )
-  }
-}
-
-// Whether the batch is in date on `to`, and has enough for every dinner that claims from it.
-pub fn State.batch_can_feed(self, household_id: Str, from: Day, to: Day, dish_id: Str) -> Bool {
-  dish = @dish(household_id, from) else return false
-  dish.id == dish_id
-    and from < to <= from + 90
-    and dish.batch.missed_at(to - from) == 0
-    and @frozen_owed_before(household_id, from, from + 91, dish) <= for_dinners(dish.batch)
-}
-
-fn for_dinners(batch: Batch) -> Int { batch.frozen - batch.taken_out }
-
-// How many of a batch's portions go to the dinner on `to`, which has to be within its date.
-pub fn State.thawed(self, household_id: Str, from: Day, to: Day) -> Int {
-  dish = @dish(household_id, from) else return 0
-  owed = @frozen_owed(household_id, from, to, dish)
-  if owed == 0 { return 0 }
-  min(owed, max(0, for_dinners(dish.batch) - @frozen_owed_before(household_id, from, to, dish)))
-}
-
-fn State.frozen_owed_before(self, household_id: Str, from: Day, day: Day, dish: Dish) -> Int {
-  claim result == @frozen_demand(household_id, from, day, dish)
-
-  var total = 0
-  for to in from + 1..day {
-    invariant total == @frozen_demand(household_id, from, to, dish)
-
-    total += @frozen_owed(household_id, from, to, dish)
-  }
-
-  total
-}
-
-// The same sum, in the form that proofs use.
-pub spec fn State.frozen_demand(self, household_id: Str, from: Day, day: Day, dish: Dish) -> Int {
-  decreases day - from
-
-  if day <= from + 1 { return 0 }
-  @frozen_demand(household_id, from, day - 1, dish)
-    + @frozen_owed(household_id, from, day - 1, dish)
-}
-
-pub fn State.frozen_owed(self, household_id: Str, from: Day, to: Day, dish: Dish) -> Int {
-  max(0, @frozen_wanted(household_id, from, to, dish.id) - dish.batch.missed_at(to - from))
-}
-
-pub fn State.frozen_wanted(self, household_id: Str, from: Day, to: Day, dish_id: Str) -> Int {
-  eater = @dinner(household_id, to) else return 0
-  held = eater.frozen_claims.get(from) else return 0
-  if held.dish_id == dish_id { held.portions } else { 0 }
 }

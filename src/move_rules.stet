@@ -1,5 +1,4 @@
-// What rules.stet asks of a move. Like its other rules, these don't use the plan's code, so a slip
-// there can't get past them.
+// What counts as a move, which rules.stet lets off four of its rules.
 part of state
 
 // Whether all that differs in the plans is that this dinner has moved, and the claims on it with

@@ -1,7 +1,11 @@
 // What the server saves. Rows are held in memory, and each change is synced to a log on disk before
 // the reply is sent. rules.stet has the rules that every change has to follow.
+part claim_rules
+part dinner_rules
 part freezer_rules
+part home_rules
 part move_rules
+part name_rules
 part rules
 
 import tzdata
