@@ -46,20 +46,6 @@ pub fn Plan.with_move(self, from: Day, to: Day, today: Day) -> Plan {
   changed
 }
 
-// The coming dinners that gain or lose portions if that move turns this plan into `after`, from the
-// earliest on. The one that moves is under its new night.
-pub fn Plan.effects_of_move(self, after: Plan, from: Day, to: Day, today: Day) -> List<Effect> {
-  after.dinners.keys()
-    .filter(day => day >= today)
-    .sorted()
-    .map(day => Effect {
-      day,
-      was_short: @short_by(if day == to { from } else { day }),
-      is_short: after.short_by(day),
-    })
-    .filter(effect => effect.was_short != effect.is_short)
-}
-
 // A dinner's claims, with any on the dish that's moving put under its new night.
 fn following(claims: Map<Day, Claim>, dish_id: Str, from: Day, to: Day) -> Map<Day, Claim> {
   proved require from != to

@@ -1,6 +1,7 @@
 // A stretch of one household's dinners, and what passes between them. The server decides with this,
 // and the page draws from it, which lets the page show a change before it's saved.
 part batches
+part effects
 part fair_shares
 part frozen_shares
 part moves
@@ -55,9 +56,6 @@ pub fn Transfer.with_displaced(self) -> List<Transfer> {
   transfers.push(self)
   transfers
 }
-
-// What a change does to one dinner, in the portions that it's short by.
-pub data Effect { key day: Day, was_short: Int, is_short: Int }
 
 pub fn Plan.dish(self, day: Day) -> Dish? {
   claim result == @cooked(day)
@@ -308,16 +306,4 @@ pub fn Plan.edit_refusal(self, day: Day, details: Details, today: Day) -> Text? 
 fn too_few_for_freezer(frozen: Int, eaten: Int) -> Text {
   also: Text = if eaten > 0 { ", and dinners that have passed ate {eaten} fresh" } else { "" }
   "It can't leave fewer than {frozen + eaten}, since {frozen} went in the freezer{also}."
-}
-
-// The later dinners that gain or lose portions, if a change to `day` turns this plan into `after`.
-// A change that touches the freezer has a longer `reach`.
-pub fn Plan.effects(self, day: Day, after: Plan, reach: Size = max_keeping_days) -> List<Effect> {
-  days.run(day + 1, reach)
-    .map(later => Effect {
-      day: later,
-      was_short: @short_by(later),
-      is_short: after.short_by(later),
-    })
-    .filter(effect => effect.was_short != effect.is_short)
 }

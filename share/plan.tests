@@ -31,8 +31,10 @@ fn outcomes(planned: Plan) -> List<(Day, Int, Shortage?)> {
 test "the latest dinner loses first, even if it claimed first" {
   less = roast_week().with_details(0, Details { name: "Roast", spare: 3 }, today: 0)
   expect outcomes(less) == [(1, 2, none), (3, 1, some(:too_few))]
-  expect roast_week().effects(0, less) == [Effect { day: 3, was_short: 0, is_short: 2 }]
-  expect less.effects(0, roast_week()) == [Effect { day: 3, was_short: 2, is_short: 0 }]
+  expect roast_week().effects(less, fresh_reach(0))
+    == [Effect { day: 3, was_short: 0, is_short: 2 }]
+  expect less.effects(roast_week(), fresh_reach(0))
+    == [Effect { day: 3, was_short: 2, is_short: 0 }]
 }
 
 test "fewer keeping days leave a late dinner short, and free its portions" {

@@ -3,8 +3,10 @@ import calls { Seen }
 import time
 import server/backend { Now, Tx, User }
 import ../share/days { Day }
-import ../share/dinner { Dinner, Dish, freezer_days }
-import ../share/plan { Plan, costs_no_dinner, keeps_passed_meals, only_changes_batch, use_by }
+import ../share/dinner { Dinner, Dish }
+import ../share/plan {
+  Plan, costs_no_dinner, frozen_reach, keeps_passed_meals, only_changes_batch, use_by, warning_of,
+}
 import ../share/pot { SomePortions }
 import ../share/taking_out { TakingOut }
 import ./access { Housemate }
@@ -58,7 +60,8 @@ export mutation freeze(
   changed = plan.with_frozen(day, portions, today)
   dishes.save(edit db, me, plan, day, changed.dish(day))
   proof a_batch_change_keeps_the_rules(old db, db, me.household_id(), plan, changed, date, today)
-  report(edit db, edit tx, me, "froze {portions} of {named(dish, day)}", plan, changed, day)
+  deed: Text = "froze {portions} of {named(dish, day)}"
+  news.report(edit db, edit tx, me, deed, plan.effects(changed, frozen_reach(day)))
 }
 
 export mutation put_back(
@@ -80,7 +83,7 @@ export mutation put_back(
   dishes.save(edit db, me, plan, day, changed.dish(day))
   proof a_batch_change_keeps_the_rules(old db, db, me.household_id(), plan, changed, date, today)
   deed: Text = "put {portions} of {named(dish, day)} back in the fridge"
-  report(edit db, edit tx, me, deed, plan, changed, day)
+  news.report(edit db, edit tx, me, deed, plan.effects(changed, frozen_reach(day)))
 }
 
 export mutation take_out(edit db: State, edit tx: Tx, household_id: Text, seen: Seen<TakingOut>) {
@@ -94,7 +97,7 @@ export mutation take_out(edit db: State, edit tx: Tx, household_id: Text, seen: 
   current = TakingOut(plan, day, portions, today)
   seen.check_unchanged(
     current,
-    message: "Nothing was taken out, since the plan has changed. If you try again: {current.warning()}",
+    message: "Nothing was taken out, since the plan has changed. If you try again: {warning_of(current.losses)}",
   )
 
   changed = plan.with_taken_out(day, portions, today)
@@ -109,15 +112,10 @@ export mutation take_out(edit db: State, edit tx: Tx, household_id: Text, seen: 
     today,
   )
   deed: Text = "took {portions} of {named(dish, day)} out of the freezer"
-  report(edit db, edit tx, me, deed, plan, changed, day)
+  news.report(edit db, edit tx, me, deed, plan.effects(changed, frozen_reach(day)))
 }
 
 fn named(dish: Dish, day: Day) -> Text { news.dish_from(dish.details.name, day) }
-
-fn report(edit db: State, edit tx: Tx, me: Housemate, deed: Str, was: Plan, now: Plan, day: Day) {
-  lines = was.effects(day, now, freezer_days).map(news.describe)
-  news.report(edit db, edit tx, me, deed, consequences: lines)
-}
 
 fn shown_dish(plan: Plan, day: Day, dish_id: Str) -> Dish {
   if plan.dish(day) is some(dish) and dish.id == dish_id { return dish }

@@ -233,7 +233,8 @@ fn take_blindly(client: TestClient, portions: SomePortions) {
 test "taking out costs the latest dinner first, and can't take what a passed one ate" {
   play(() => {
     (ann, bo, cy) = claimed_batch()
-    expect seen_taking_out(ann, monday, 1).value.warning() == "Saturday 20 March will be 1 short."
+    expect warning_of(seen_taking_out(ann, monday, 1).value.losses)
+      == "Saturday 20 March will be 1 short."
     take_some(ann, monday, 1)
     expect latest_news(cy) == [
       "Ann took 1 of the Roast from Monday 1 March out of the freezer.",

@@ -101,8 +101,9 @@ fn end_stay(edit db: State, edit tx: Tx, me: Housemate, leaver_id: Str) {
     "gave {dates} to {heir} and freed their {rest} nights"
   }
 
-  shortages = news.left_short(plan, access.plan_around(db, me, today, last_day))
-  news.report(edit db, edit tx, me, "{deed}, which {outcome}", consequences: shortages)
+  after = access.plan_around(db, me, today, last_day)
+  shorter = plan.effects(after, after.nights_from(today)).filter(effect => effect.is_loss())
+  news.report(edit db, edit tx, me, "{deed}, which {outcome}", shorter)
 
   // Otherwise they could let themselves back in, with the link that they joined by.
   invitations.renew(edit db, edit tx, me)

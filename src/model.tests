@@ -4,9 +4,9 @@ import time
 import server/scenarios { TestClient, kill, start, wait }
 import ../share/dinner { Details }
 import ../share/move { Move }
-import ../share/plan { Shortage, Transfer }
+import ../share/plan { Loss, Shortage, Transfer }
 import ../share/pot { SomePortions }
-import ../share/taking_out { Loss, TakingOut }
+import ../share/taking_out { TakingOut }
 import ./dishes
 import ./freezer
 import ./helpers/dates { march }

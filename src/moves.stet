@@ -4,8 +4,7 @@ import time
 import server/backend { Now, Tx, User }
 import ../share/days { Day }
 import ../share/move { Move }
-import ../share/plan { Effect, Plan, is_moved }
-import ../share/taking_out { Loss }
+import ../share/plan { Loss, Plan, is_moved, losses_in, warning_of }
 import ./access { Housemate }
 import ./news
 import ./state { State }
@@ -23,7 +22,8 @@ export query losses(
   (old_day, new_day) = (from.day_number(), to.day_number())
   today = access.household(db, me).today(now)
   plan = plan_for_move(db, me, old_day, new_day, now)
-  losses_in(plan.effects_of_move(plan.with_move(old_day, new_day, today), old_day, new_day, today))
+  moved = plan.with_move(old_day, new_day, today)
+  losses_in(plan.effects(moved, moved.nights_from(today), moved: (old_day, new_day)))
 }
 
 export mutation move(edit db: State, edit tx: Tx, household_id: Text, seen: Seen<Move>) {
@@ -46,11 +46,11 @@ export mutation move(edit db: State, edit tx: Tx, household_id: Text, seen: Seen
   today = access.household(db, me).today(tx.now)
   plan = plan_for_move(db, me, from, to, tx.now)
   moved = plan.with_move(from, to, today)
-  effects = plan.effects_of_move(moved, from, to, today)
+  effects = plan.effects(moved, moved.nights_from(today), moved: (from, to))
 
   current = Move { ..seen.value, dish_id: plan.dish(from)?.id, losses: losses_in(effects) }
   change: Text = if current.dish_id == seen.value.dish_id {
-    "the plan has changed. If you try again: {taking_out.warning(current.losses)}"
+    "the plan has changed. If you try again: {warning_of(current.losses)}"
   } else {
     "that night's dish has changed."
   }
@@ -66,13 +66,8 @@ export mutation move(edit db: State, edit tx: Tx, household_id: Text, seen: Seen
     "their dinner"
   }
 
-  news.report(
-    edit db,
-    edit tx,
-    me,
-    "moved {meal} from {days.in_full(from)} to {days.in_full(to)}",
-    consequences: effects.map(news.describe),
-  )
+  deed: Text = "moved {meal} from {days.in_full(from)} to {days.in_full(to)}"
+  news.report(edit db, edit tx, me, deed, effects)
 }
 
 // Returns the whole plan if `me` may make this move, since a dinner on any night may claim the
@@ -95,12 +90,6 @@ fn plan_for_move(db: State, me: Housemate, from: Day, to: Day, now: Moment) -> P
   if to == from { fail calls.invalid("It's already on that night.") }
   _ = access.plan_for(db, me, :volunteer, to, now)
   access.whole_plan(db, me)
-}
-
-fn losses_in(effects: [Effect]) -> List<Loss> {
-  effects
-    .filter(effect => effect.is_short > effect.was_short)
-    .map(effect => Loss { day: effect.day, short_by: effect.is_short })
 }
 
 // Saves the nights on which `moved` differs from `was`. Only `from` has become free.

@@ -9,6 +9,7 @@ import widgets/toasts
 import ../../share/days { Day }
 import ../../share/dinner { Details }
 import ../../share/night { Night }
+import ../../share/plan { fresh_reach }
 import ../../share/pot { Portions, max_keeping_days }
 import ../../src/dishes
 import ../../src/weeks { Week }
@@ -146,14 +147,12 @@ view Effects(week: Week, day: Day, typed: Details) {
     week.plan
   }
 
-  live effects = week.plan.effects(day, @after)
+  live effects = week.plan.effects(@after, fresh_reach(day))
   live unclaimed = @after.pot(day).unclaimed()
 
   <div
     class="effects"
-    class.harmful={
-      @refusal is not none or @effects.any(effect => effect.is_short > effect.was_short)
-    }
+    class.harmful={@refusal is not none or @effects.any(effect => effect.is_loss())}
     role="status"
   >
     if @refusal is some(reason) {

@@ -5,7 +5,7 @@ import extra/data_table { Query }
 import widgets/dialog
 import ../../share/days { Day }
 import ../../share/dinner { freezer_days }
-import ../../share/plan { Plan, use_by }
+import ../../share/plan { Plan, use_by, warning_of }
 import ../../share/taking_out { TakingOut }
 import ../../src/freezer
 import ./freezer_buttons { PutBack, TakeOut }
@@ -67,7 +67,7 @@ view FreezerScreen() at "/freezer" in Shell {
     Question { household_id, dish_name, asked } = @question else return
     is_sure = await dialog.confirm(
       "Take out {wording.portions(asked.portions)} of {dish_name} for good?",
-      detail: asked.warning(),
+      detail: warning_of(asked.losses),
       accept: "Take out",
       is_destructive: true,
     )

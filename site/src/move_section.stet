@@ -6,8 +6,7 @@ import widgets/dialog
 import widgets/toasts
 import ../../share/days { Day }
 import ../../share/move { Move }
-import ../../share/plan { max_days_ahead }
-import ../../share/taking_out
+import ../../share/plan { max_days_ahead, warning_of }
 import ../../src/moves
 import ../../src/weeks { Week }
 import ./night_card { may, open_night }
@@ -52,8 +51,7 @@ view NightPicker(week: Week, day: Day) {
     losses = await Server.moves.losses(@household_id, from, to)
     if not losses.is_empty() {
       question: Text = "Move {dish?.details.name else "your dinner"} to {night}?"
-      is_sure =
-        await dialog.confirm(question, detail: taking_out.warning(losses), accept: "Move it")
+      is_sure = await dialog.confirm(question, detail: warning_of(losses), accept: "Move it")
       if not is_sure { return }
     }
 

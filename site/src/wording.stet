@@ -1,7 +1,7 @@
 // The phrases that several parts of the page use.
 import locale
 import ../../share/days { Day }
-import ../../share/plan { Plan, Transfer }
+import ../../share/plan { Plan, Transfer, fresh_reach }
 import ../../share/pot { max_keeping_days }
 
 pub fn portions(count: Int) -> Text { count.with_noun("portion", "portions") }
@@ -18,7 +18,8 @@ pub fn dated_meal(plan: Plan, day: Day) -> Text {
 
 // Says what would happen without this day's dish.
 pub fn loss_of_dish(plan: Plan, day: Day) -> Text {
-  meals = plan.effects(day, plan.with_dish(day, none)).map(effect => meal(plan, effect.day))
+  effects = plan.effects(plan.with_dish(day, none), fresh_reach(day))
+  meals = effects.map(effect => meal(plan, effect.day))
   if meals.is_empty() { return "No other dinner is getting portions from it." }
   "That leaves {locale.list(meals)} short."
 }
