@@ -20,7 +20,7 @@ fn Plan.frozen_due(self, dish: Dish, from: Day, to: Day) -> Portions {
 
   if to <= from or to > use_by(from) { return 0 }
   eater = @dinners.get(to) else return 0
-  max(0, eater.frozen_wanted_of(from, dish.id) - dish.batch.missed_at(to - from))
+  max(0, eater.wanted_of(:frozen, from, dish.id) - dish.batch.missed_at(to - from))
 }
 
 // What's still in the batch from `from`, once the dinners before `day` have had theirs.
@@ -39,10 +39,10 @@ pub fn Plan.left_in_batch(self, from: Day, day: Day) -> Portions {
 }
 
 // The portions that it really gets. The nights are served in order.
-fn Plan.thawed(self, dish: Dish, from: Day, to: Day) -> Portions {
-  proved require @cooked(from) == dish
+fn Plan.thawed(self, from: Day, to: Day) -> Portions {
   claim result == @frozen_share(from, to)
 
+  dish = @dish(from) else return 0
   min(@frozen_due(dish, from, to), @left_in_batch(from, to))
 }
 
@@ -52,8 +52,7 @@ pub fn Plan.unclaimed_in_batch(self, from: Day) -> Portions {
   @left_in_batch(from, use_by(from) + 1)
 }
 
-// The most that a night's frozen claim may be set to. It can always stay as it is, or be lowered.
-pub fn Plan.frozen_claim_limit(self, from: Day, to: Day) -> Int {
+fn Plan.frozen_claim_limit(self, from: Day, to: Day) -> Int {
   claim result
     == @frozen_owed(from, to) + if is_in_date(from, to) { max(0, @frozen_surplus(from)) } else { 0 }
 
@@ -63,101 +62,6 @@ pub fn Plan.frozen_claim_limit(self, from: Day, to: Day) -> Int {
   } else {
     0
   }
-}
-
-fn Plan.frozen_transfer(self, from: Day, to: Day, held: Claim) -> Transfer {
-  proved require @frozen_held(from, to) == held
-  claim result.from == from and result.to == to and @bears_out_frozen(result)
-
-  // A frozen portion is only used after its dish's night, and by its use-by date.
-  claim if result.served > 0 {
-    @cooked(from) is some(cooked)
-      and cooked.id == held.dish_id
-      and cooked.batch.frozen >= result.served
-      and from < to <= from + 90
-  }
-
-  claim (result.shortage is not none) == (result.served < held.portions)
-
-  var transfer = Transfer {
-    from,
-    to,
-    dish_id: held.dish_id,
-    dish_name: held.dish_name,
-    claimed_as: held.dish_name,
-    wanted: held.portions,
-    served: 0,
-    shortage: none,
-    is_frozen: true,
-    displaced: held.displaced,
-  }
-
-  var cause = Shortage.called_off
-  if @dish(from) is some(dish) and dish.id == held.dish_id {
-    transfer.dish_name = dish.details.name
-    transfer.served = @thawed(dish, from, to)
-    cause = if to <= from {
-      :too_early
-    } else if to > use_by(from) {
-      :too_old
-    } else if dish.batch.missed_at(to - from) > 0 {
-      :missed
-    } else {
-      :too_few
-    }
-  }
-
-  if transfer.served < transfer.wanted { transfer.shortage = cause }
-  transfer
-}
-
-// What this day's dinner has claimed from the freezer, from the oldest batch to the newest.
-pub fn Plan.frozen_transfers_to(self, day: Day) -> List<Transfer> {
-  claim every from: Day {
-    if @frozen_held(from, day) is not none { result.any(it => it.from == from) }
-  }
-
-  claim every transfer in result { transfer.to == day and @bears_out_frozen(transfer) }
-  claim every i in 1..result.size { result[i - 1].from < result[i].from }
-
-  eater = @dinners.get(day) else return []
-  eater.frozen_claims
-    .map((from, held) => @frozen_transfer(from, day, held))
-    .sorted_by(transfer => transfer.from)
-}
-
-// What later dinners have claimed from this day's batch, in the order that they're served.
-pub fn Plan.frozen_transfers_from(self, day: Day) -> List<Transfer> {
-  claim every to in day + 1..=day + 90 {
-    if @frozen_held(day, to) is not none { result.any(it => it.to == to) }
-  }
-
-  claim every transfer in result { transfer.from == day and @bears_out_frozen(transfer) }
-  claim every i in 1..result.size { result[i - 1].to < result[i].to }
-  claim result.sum(transfer => transfer.served) == min(@stock(day), @frozen_demand(day, day + 91))
-
-  var transfers = List<Transfer>()
-  for to in day + 1..use_by(day) + 1 {
-    invariant every transfer in transfers { transfer.to < to }
-    invariant every i in 1..transfers.size { transfers[i - 1].to < transfers[i].to }
-    invariant transfers.sum(transfer => transfer.served)
-      == min(@stock(day), @frozen_demand(day, to))
-
-    if @dinners.get(to) is some(eater) and eater.frozen_claims.get(day) is some(held) {
-      transfers.push(@frozen_transfer(day, to, held))
-    }
-  }
-
-  transfers
-}
-
-fn Plan.frozen_short_by(self, day: Day) -> Int {
-  claim result
-    == @frozen_transfers_to(day).sum(it => it.wanted + it.lost())
-      - @frozen_transfers_to(day).sum(it => it.served)
-  claim result >= 0 and (result > 0) == @lacks_frozen(day)
-
-  @frozen_transfers_to(day).sum(transfer => transfer.wanted + transfer.lost() - transfer.served)
 }
 
 // ## Changes
@@ -200,14 +104,14 @@ pub fn Plan.with_frozen(self, day: Day, portions: SomePortions, today: Day) -> P
     invariant every to in day + 1..=day + 7 {
       missed[to - day - 1]
         == if to < min(today, day + age) and @dinners.has(to) {
-          @frozen_claimed(day, to) - @frozen_share(day, to)
+          @claimed(:frozen, day, to) - @frozen_share(day, to)
         } else {
-          @frozen_missed(day, to)
+          @missed(:frozen, day, to)
         }
     }
 
     if day + age < today and @dinners.get(day + age) is some(eater) {
-      missed[age - 1] = eater.frozen_wanted_of(day, dish.id) - @thawed(dish, day, day + age)
+      missed[age - 1] = eater.wanted_of(:frozen, day, dish.id) - @thawed(day, day + age)
     }
   }
 
@@ -254,14 +158,14 @@ pub fn Plan.with_put_back(self, day: Day, portions: SomePortions, today: Day) ->
     invariant every to in day + 1..=day + 7 {
       missed[to - day - 1]
         == if to < min(today, day + age) and @dinners.has(to) {
-          @claimed(day, to) - @fair_share(day, to)
+          @claimed(:fresh, day, to) - @fair_share(day, to)
         } else {
-          @missed(day, to)
+          @missed(:fresh, day, to)
         }
     }
 
     if day + age < today and @dinners.get(day + age) is some(eater) {
-      missed[age - 1] = eater.wanted_of(day, dish.id) - source.served_at(age)
+      missed[age - 1] = eater.wanted_of(:fresh, day, dish.id) - source.served_at(age)
     }
   }
 

@@ -15,6 +15,21 @@ pub data Details { name: DishName, spare: Portions = 0, keeps: KeepingDays = 3, 
 // A batch's use-by date is this many days after its dish's night.
 pub const freezer_days = 90
 
+// Where a claim's portions are kept. They can be used at most `reach` days after their dish's
+// night.
+pub table Kind | reach: Size {
+  fresh        | max_keeping_days
+  frozen       | freezer_days
+}
+
+// As in "Roast" or "frozen Roast".
+pub fn Kind.label(self, dish_name: Str) -> Text {
+  match self {
+    :fresh => dish_name
+    :frozen => "frozen {dish_name}"
+  }
+}
+
 // One dish's portions in the freezer. `frozen` includes any since eaten or taken out, but not any
 // that were put back.
 pub data Batch {
@@ -44,6 +59,21 @@ pub data Dish {
 
 pub fn Dish.missed_at(self, age: Int) -> Portions {
   if 1 <= age <= max_keeping_days { @missed[age - 1] } else { 0 }
+}
+
+pub fn Dish.missed_of(self, kind: Kind, age: Int) -> Portions {
+  match kind {
+    :fresh => @missed_at(age)
+    :frozen => @batch.missed_at(age)
+  }
+}
+
+// How many days after its night its portions are good for.
+pub fn Dish.keeps_for(self, kind: Kind) -> Int {
+  match kind {
+    :fresh => @details.keeps
+    :frozen => freezer_days
+  }
 }
 
 // A claim on an earlier dish. It has the name that its cook saw, so it still makes sense if that
@@ -90,13 +120,17 @@ pub data Dinner {
 
 pub Dinner is Json
 
-// How many fresh portions this dinner claims of the dish that's cooked on `day`.
-pub fn Dinner.wanted_of(self, day: Day, dish_id: Str) -> Portions {
-  if @claims.get(day) is some(held) and held.dish_id == dish_id { held.portions } else { 0 }
+pub fn Dinner.claims_of(self, kind: Kind) -> edit Map<Day, Claim> {
+  match kind {
+    :fresh => @claims
+    :frozen => @frozen_claims
+  }
 }
 
-pub fn Dinner.frozen_wanted_of(self, day: Day, dish_id: Str) -> Portions {
-  if @frozen_claims.get(day) is some(held) and held.dish_id == dish_id { held.portions } else { 0 }
+// How many portions this dinner claims of the dish that's cooked on `day`.
+pub fn Dinner.wanted_of(self, kind: Kind, day: Day, dish_id: Str) -> Portions {
+  held = @claims_of(kind).get(day) else return 0
+  if held.dish_id == dish_id { held.portions } else { 0 }
 }
 
 pub fn Dinner.uses_freezer(self) -> Bool {

@@ -17,11 +17,8 @@ pub fn Plan.effects(self, after: Plan, nights: [Day], moved: (Day, Day)? = none)
     .filter(effect => effect.was_short != effect.is_short)
 }
 
-// The nights that a change to this day's fresh portions can affect.
-pub fn fresh_reach(day: Day) -> List<Day> { days.run(day + 1, max_keeping_days) }
-
-// The same, for a change that touches the freezer.
-pub fn frozen_reach(day: Day) -> List<Day> { days.run(day + 1, freezer_days) }
+// The nights that a change to this day's portions can affect.
+pub fn in_reach(kind: Kind, day: Day) -> List<Day> { days.run(day + 1, kind.reach) }
 
 // The nights that have a dinner, from `first` on, for a change that can affect any of them.
 pub fn Plan.nights_from(self, first: Day) -> List<Day> {

@@ -2,10 +2,6 @@
 // claims say that its lists agree with this, and the proofs below say what follows.
 part of plan
 
-pub spec fn Plan.cooked(self, day: Day) -> Dish? {
-  if @dinners.get(day) is some(source) { source.dish } else { none }
-}
-
 pub spec fn Plan.frozen(self, day: Day) -> Int { @cooked(day)?.batch.frozen else 0 }
 
 // The spare portions that stay in the fridge.
@@ -13,39 +9,13 @@ pub spec fn Plan.fresh(self, day: Day) -> Int {
   (@cooked(day)?.details.spare else 0) - @frozen(day)
 }
 
-// The claim that the dinner on `to` has on the night `from`, whichever dish it was for.
-pub spec fn Plan.held(self, from: Day, to: Day) -> Claim? {
-  (try @dinners.get(to)).claims.get(from)
-}
-
-// Whether that claim is for the dish that's being cooked now.
-pub spec fn Plan.is_standing(self, from: Day, to: Day) -> Bool {
-  @held(from, to) is some(held) and @cooked(from) is some(cooked) and held.dish_id == cooked.id
-}
-
-pub spec fn Plan.claimed(self, from: Day, to: Day) -> Int {
-  opaque
-
-  claim result >= 0
-
-  if @is_standing(from, to) { @held(from, to)?.portions else 0 } else { 0 }
-}
-
 // What the dinner claims, less any that it has already had to do without.
 pub spec fn Plan.owed(self, from: Day, to: Day) -> Int {
   opaque
 
-  claim 0 <= result <= @claimed(from, to)
+  claim 0 <= result <= @claimed(:fresh, from, to)
 
-  max(0, @claimed(from, to) - @missed(from, to))
-}
-
-pub spec fn Plan.missed(self, from: Day, to: Day) -> Int {
-  if @cooked(from) is some(cooked) and from < to <= from + 7 {
-    cooked.missed[to - from - 1]
-  } else {
-    0
-  }
+  max(0, @claimed(:fresh, from, to) - @missed(:fresh, from, to))
 }
 
 pub spec fn Plan.is_good(self, from: Day, to: Day) -> Bool {
@@ -75,39 +45,6 @@ pub spec fn Plan.surplus(self, from: Day) -> Int {
   } else {
     0
   })
-}
-
-// Whether a transfer stands for a saved claim, with its fair share and the true reason for any
-// shortage.
-pub spec fn Plan.bears_out(self, transfer: Transfer) -> Bool {
-  Transfer { from, to, wanted, served, shortage, .. } = transfer
-  not transfer.is_frozen
-    and @held(from, to)?.dish_id == transfer.dish_id
-    and @held(from, to)?.portions == wanted
-    and @held(from, to)?.displaced == transfer.displaced
-    and served == @fair_share(from, to)
-    and match shortage {
-      none => served == wanted
-      some(:too_few) => served < wanted and @owed(from, to) == wanted and @is_good(from, to)
-      some(:missed) => served < wanted and @is_standing(from, to) and @missed(from, to) > 0
-      some(:too_early) => served < wanted and @is_standing(from, to) and to <= from
-      some(:too_old) =>
-        served < wanted and @is_standing(from, to) and from < to and not @is_good(from, to)
-      some(:called_off) => served < wanted and not @is_standing(from, to)
-    }
-}
-
-pub spec fn Plan.is_short(self, day: Day) -> Bool { @lacks_fresh(day) or @lacks_frozen(day) }
-
-pub spec fn Plan.lacks_fresh(self, day: Day) -> Bool {
-  any from: Day {
-    @held(from, day) is some(held) and is_unmet(held, @fair_share(from, day))
-  }
-}
-
-// Nothing makes up for a dish that was called off, not even one that has been moved to its night.
-pub spec fn is_unmet(held: Claim, share: Int) -> Bool {
-  share < held.portions or held.displaced.any(lost => lost.portions > 0)
 }
 
 // ## What's proved
@@ -151,14 +88,19 @@ proof fn enough_feeds_everyone(planned: Plan, day: Day) {
 // If a dinner is listed as having too few of a dish, then no later one is listed as getting any.
 pub proof fn latest_transfer_loses_first(planned: Plan, earlier: Transfer, later: Transfer) {
   claim if planned.bears_out(earlier) and planned.bears_out(later) and earlier.from == later.from {
-    if earlier.shortage == :too_few and earlier.to < later.to { later.served == 0 }
+    if earlier.kind == :fresh
+        and later.kind == :fresh
+        and earlier.shortage == :too_few
+        and earlier.to < later.to {
+      later.served == 0
+    }
   }
 }
 
 // A dish's arrows, its unclaimed portions and its frozen ones add up to what's spare, so none is
 // eaten twice.
 pub proof fn transfers_count_every_portion_once(planned: Plan, day: Day) {
-  claim planned.transfers_from(day).sum(transfer => transfer.served)
+  claim planned.transfers_from(:fresh, day).sum(transfer => transfer.served)
       + planned.pot(day).unclaimed()
       + planned.frozen(day)
     == (planned.cooked(day)?.details.spare else 0)
@@ -181,8 +123,9 @@ pub proof fn one_week_decides(stretch: Plan, whole: Plan, first: Day, last: Day)
 pub proof fn meals_so_far_decide(before: Plan, after: Plan, today: Day) {
   claim if every day: Day {
     day > today
-      or (before.cooked(day) == after.cooked(day)
-        and every from: Day { before.held(from, day) == after.held(from, day) })
+      or (before.cooked(day) == after.cooked(day) and every from: Day {
+        before.held(:fresh, from, day) == after.held(:fresh, from, day)
+      })
   } {
     every day: Day {
       day > today or every from: Day { before.fair_share(from, day) == after.fair_share(from, day) }

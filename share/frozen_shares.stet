@@ -2,42 +2,15 @@
 // fair_shares.stet, it's never run.
 part of plan
 
-// The claim that the dinner on `to` has on the batch from the night `from`.
-pub spec fn Plan.frozen_held(self, from: Day, to: Day) -> Claim? {
-  (try @dinners.get(to)).frozen_claims.get(from)
-}
-
-pub spec fn Plan.is_frozen_standing(self, from: Day, to: Day) -> Bool {
-  @frozen_held(from, to) is some(held)
-    and @cooked(from) is some(cooked)
-    and held.dish_id == cooked.id
-}
-
-pub spec fn Plan.frozen_claimed(self, from: Day, to: Day) -> Int {
-  claim result >= 0
-
-  if @is_frozen_standing(from, to) { @frozen_held(from, to)?.portions else 0 } else { 0 }
-}
-
 // A batch is good from the night after its dish's, up to its use-by date.
 pub spec fn is_in_date(from: Day, to: Day) -> Bool { from < to <= from + 90 }
 
-pub spec fn Plan.frozen_missed(self, from: Day, to: Day) -> Int {
-  claim result >= 0
-
-  if @cooked(from) is some(cooked) and from < to <= from + 7 {
-    cooked.batch.missed[to - from - 1]
-  } else {
-    0
-  }
-}
-
 // What the dinner claims, less any that it has already had to do without.
 pub spec fn Plan.frozen_owed(self, from: Day, to: Day) -> Int {
-  claim 0 <= result <= @frozen_claimed(from, to)
+  claim 0 <= result <= @claimed(:frozen, from, to)
 
   if not is_in_date(from, to) { return 0 }
-  max(0, @frozen_claimed(from, to) - @frozen_missed(from, to))
+  max(0, @claimed(:frozen, from, to) - @missed(:frozen, from, to))
 }
 
 // What a batch has for dinners, including the ones that have passed.
@@ -63,32 +36,6 @@ pub spec fn Plan.frozen_share(self, from: Day, to: Day) -> Int {
 // What a batch has over its claims. It's negative if there isn't enough.
 pub spec fn Plan.frozen_surplus(self, from: Day) -> Int {
   @stock(from) - @frozen_demand(from, from + 91)
-}
-
-// Whether a transfer stands for a saved frozen claim, with its share and the true reason for any
-// shortage.
-pub spec fn Plan.bears_out_frozen(self, transfer: Transfer) -> Bool {
-  Transfer { from, to, wanted, served, shortage, is_frozen, .. } = transfer
-  is_frozen
-    and @frozen_held(from, to)?.dish_id == transfer.dish_id
-    and @frozen_held(from, to)?.portions == wanted
-    and @frozen_held(from, to)?.displaced == transfer.displaced
-    and served == @frozen_share(from, to)
-    and match shortage {
-      none => served == wanted
-      some(:too_few) => served < wanted and @frozen_owed(from, to) == wanted
-      some(:missed) =>
-        served < wanted and @is_frozen_standing(from, to) and @frozen_missed(from, to) > 0
-      some(:too_early) => served < wanted and @is_frozen_standing(from, to) and to <= from
-      some(:too_old) => served < wanted and @is_frozen_standing(from, to) and to > from + 90
-      some(:called_off) => served < wanted and not @is_frozen_standing(from, to)
-    }
-}
-
-pub spec fn Plan.lacks_frozen(self, day: Day) -> Bool {
-  any from: Day {
-    @frozen_held(from, day) is some(held) and is_unmet(held, @frozen_share(from, day))
-  }
 }
 
 // Whether all that differs is where this day's portions are, and what passed dinners did without.
@@ -130,8 +77,8 @@ pub spec fn keeps_passed_meals(before: Plan, after: Plan, day: Day, today: Day) 
 // fridge or the freezer.
 pub proof fn every_portion_is_in_one_place(planned: Plan, day: Day) {
   claim (planned.cooked(day)?.details.spare else 0)
-    == planned.transfers_from(day).sum(transfer => transfer.served)
-      + planned.frozen_transfers_from(day).sum(transfer => transfer.served)
+    == planned.transfers_from(:fresh, day).sum(transfer => transfer.served)
+      + planned.transfers_from(:frozen, day).sum(transfer => transfer.served)
       + planned.batch(day).taken_out
       + planned.pot(day).unclaimed()
       + planned.unclaimed_in_batch(day)
@@ -142,7 +89,8 @@ pub proof fn every_portion_is_in_one_place(planned: Plan, day: Day) {
 // If a dinner is listed as having too few from a batch, then no later one gets any, and none are
 // unclaimed.
 pub proof fn latest_frozen_transfer_loses_first(planned: Plan, earlier: Transfer, later: Day) {
-  claim if planned.bears_out_frozen(earlier)
+  claim if planned.bears_out(earlier)
+      and earlier.kind == :frozen
       and earlier.shortage == :too_few
       and earlier.to < later {
     planned.frozen_share(earlier.from, later) == 0 and planned.frozen_surplus(earlier.from) < 0
@@ -249,7 +197,7 @@ pub proof fn ninety_days_decide(stretch: Plan, whole: Plan, first: Day, last: Da
 pub proof fn frozen_meals_so_far_decide(before: Plan, after: Plan, from: Day, to: Day) {
   require before.cooked(from) == after.cooked(from)
   require every day in from + 1..=to {
-    before.frozen_held(from, day) == after.frozen_held(from, day)
+    before.held(:frozen, from, day) == after.held(:frozen, from, day)
   }
 
   claim before.frozen_share(from, to) == after.frozen_share(from, to)

@@ -168,8 +168,11 @@ pub proof fn claims_stay_on_a_moved_dish(
 ) {
   require is_moved(before, after, from, to, today) and not before.dinners.has(to)
   require today <= day and day != from
-  claim if before.is_standing(from, day) { after.claimed(to, day) == before.claimed(from, day) }
-  claim if before.is_frozen_standing(from, day) {
-    after.frozen_claimed(to, day) == before.frozen_claimed(from, day)
+  claim if before.is_standing(:fresh, from, day) {
+    after.claimed(:fresh, to, day) == before.claimed(:fresh, from, day)
+  }
+
+  claim if before.is_standing(:frozen, from, day) {
+    after.claimed(:frozen, to, day) == before.claimed(:frozen, from, day)
   }
 }

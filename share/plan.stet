@@ -2,60 +2,19 @@
 // and the page draws from it, which lets the page show a change before it's saved.
 part batches
 part effects
+part fair_claims
 part fair_shares
 part frozen_shares
 part moves
+part transfers
 
 import ./days { Day }
-import ./dinner { Batch, Claim, Details, Dinner, Dish, LostClaim, freezer_days }
+import ./dinner { Batch, Claim, Details, Dinner, Dish, Kind, LostClaim, freezer_days }
 import ./pot { Portions, Pot, SomePortions, max_keeping_days }
 
 pub const max_days_ahead = 365
 
 pub data Plan { dinners: Map<Day, Dinner> = Map() }
-
-// A dinner has `missed` its portions if it was already over when more could last have turned up.
-// It's only `too_early` for them if it or their dish has been moved.
-pub type Shortage = too_few | too_early | too_old | missed | called_off
-
-// One claim, and how it turns out. `shortage` says why it isn't met in full.
-pub data Transfer {
-  from: Day,
-  to: Day,
-  dish_id: Text,
-  dish_name: Text,
-  claimed_as: Text,
-  wanted: Int,
-  served: Int,
-  shortage: Shortage?,
-  is_frozen: Bool = false,
-  displaced: List<LostClaim> = [],
-}
-
-// The portions that its displaced claims are for, which no dish is going to meet.
-pub fn Transfer.lost(self) -> Int {
-  claim result >= 0 and (result > 0) == @displaced.any(it => it.portions > 0)
-
-  @displaced.sum(it => Int(it.portions))
-}
-
-// This transfer, after one for each claim that it displaced.
-pub fn Transfer.with_displaced(self) -> List<Transfer> {
-  var transfers = @displaced.map(it => Transfer {
-    from: @from,
-    to: @to,
-    dish_id: it.dish_id,
-    dish_name: it.dish_name,
-    claimed_as: it.dish_name,
-    wanted: it.portions,
-    served: 0,
-    shortage: :called_off,
-    is_frozen: @is_frozen,
-  })
-
-  transfers.push(self)
-  transfers
-}
 
 pub fn Plan.dish(self, day: Day) -> Dish? {
   claim result == @cooked(day)
@@ -71,15 +30,6 @@ pub fn Plan.nights_of(self, cook_id: Str, first: Day) -> List<Day> {
   }
 
   @dinners.keys().filter(day => day >= first and @dinners.get(day)?.cook_id == cook_id)
-}
-
-// How many fresh portions the dinner on `to` claims of the dish on `from`, even if it's out of
-// reach.
-pub fn Plan.wanted_of(self, from: Day, to: Day) -> Portions {
-  claim result == @claimed(from, to)
-
-  dish = @dish(from) else return 0
-  if @dinners.get(to) is some(eater) { eater.wanted_of(from, dish.id) } else { 0 }
 }
 
 // A dish's fresh portions. A night with no dish has an empty pot.
@@ -99,119 +49,13 @@ pub fn Plan.pot(self, day: Day) -> Pot {
   dish = @dish(day) else return Pot { spare: 0, keeps: 1, wanted }
   for age in 1..=max_keeping_days {
     if @dinners.get(day + age) is some(later) {
-      wanted[age - 1] = max(0, later.wanted_of(day, dish.id) - dish.missed_at(age))
+      wanted[age - 1] = max(0, later.wanted_of(:fresh, day, dish.id) - dish.missed_at(age))
     }
   }
 
   filled = Pot { spare: dish.details.spare - dish.batch.frozen, keeps: dish.details.keeps, wanted }
   proof pot_serves_fair_shares(self, day, filled)
   filled
-}
-
-fn Plan.transfer(self, from: Day, to: Day, held: Claim) -> Transfer {
-  proved require @held(from, to) == held
-  claim result.from == from and result.to == to and @bears_out(result)
-
-  // A dinner is only fed from the very dish that it claimed, once that's cooked and while it keeps.
-  claim if result.served > 0 {
-    @dinners.get(from) is some(source)
-      and source.dish is some(cooked)
-      and cooked.id == held.dish_id
-      and from < to <= from + cooked.details.keeps
-  }
-
-  // It's marked as short exactly when it gets fewer portions than it claimed.
-  claim (result.shortage is not none) == (result.served < held.portions)
-
-  var transfer = Transfer {
-    from,
-    to,
-    dish_id: held.dish_id,
-    dish_name: held.dish_name,
-    claimed_as: held.dish_name,
-    wanted: held.portions,
-    served: 0,
-    shortage: none,
-    displaced: held.displaced,
-  }
-
-  var cause = Shortage.called_off
-  if @dish(from) is some(dish) and dish.id == held.dish_id {
-    source_pot = @pot(from)
-    transfer.dish_name = dish.details.name
-    transfer.served = source_pot.served_at(to - from)
-    cause = if to <= from {
-      :too_early
-    } else if not source_pot.is_good_at(to - from) {
-      :too_old
-    } else if dish.missed_at(to - from) > 0 {
-      :missed
-    } else {
-      :too_few
-    }
-  }
-
-  if transfer.served < transfer.wanted { transfer.shortage = cause }
-  transfer
-}
-
-// The fresh portions that this day's dinner has claimed, from the oldest dish to the newest.
-pub fn Plan.transfers_to(self, day: Day) -> List<Transfer> {
-  claim every from: Day {
-    if @held(from, day) is not none { result.any(it => it.from == from) }
-  }
-
-  claim every transfer in result { transfer.to == day and @bears_out(transfer) }
-  claim every i in 1..result.size { result[i - 1].from < result[i].from }
-
-  eater = @dinners.get(day) else return []
-  eater.claims.map((from, held) => @transfer(from, day, held)).sorted_by(transfer => transfer.from)
-}
-
-// The fresh portions that later dinners have claimed from this day, in the order that they're
-// served.
-pub fn Plan.transfers_from(self, day: Day) -> List<Transfer> {
-  claim every to in day + 1..=day + 7 {
-    if @held(day, to) is not none { result.any(it => it.to == to) }
-  }
-
-  claim every transfer in result { transfer.from == day and @bears_out(transfer) }
-  claim every i in 1..result.size { result[i - 1].to < result[i].to }
-  claim result.sum(transfer => transfer.served) == @eaten_before(day, day + 8)
-
-  var transfers = List<Transfer>()
-  for to in day + 1..day + max_keeping_days + 1 {
-    invariant every transfer in transfers { transfer.to < to }
-    invariant every i in 1..transfers.size { transfers[i - 1].to < transfers[i].to }
-    invariant transfers.sum(transfer => transfer.served) == @eaten_before(day, to)
-
-    if @dinners.get(to) is some(eater) and eater.claims.get(day) is some(held) {
-      transfers.push(@transfer(day, to, held))
-    }
-  }
-
-  transfers
-}
-
-pub fn Plan.short_by(self, day: Day) -> Int {
-  claim result
-    == @transfers_to(day).sum(it => it.wanted + it.lost())
-      - @transfers_to(day).sum(it => it.served)
-      + @frozen_transfers_to(day).sum(it => it.wanted + it.lost())
-      - @frozen_transfers_to(day).sum(it => it.served)
-
-  // One claim can't make up for another, so any shortage is shown.
-  claim result >= 0 and (result > 0) == @is_short(day)
-
-  @fresh_short_by(day) + @frozen_short_by(day)
-}
-
-fn Plan.fresh_short_by(self, day: Day) -> Int {
-  claim result
-    == @transfers_to(day).sum(it => it.wanted + it.lost()) - @transfers_to(day).sum(it => it.served)
-  claim result >= 0 and (result > 0) == @lacks_fresh(day)
-
-  @transfers_to(day).sum(transfer => transfer.wanted + transfer.lost() - transfer.served)
 }
 
 // The plan as it would be if this day's dish were edited on `today`.
@@ -226,7 +70,7 @@ pub fn Plan.with_details(self, day: Day, details: Details, today: Day) -> Plan {
   claim if result.cooked(day) is some(edited) {
     edited.details == details and every to in day + 1..=day + 7 {
       edited.missed_at(to - day)
-        == if to < today { @claimed(day, to) - @fair_share(day, to) } else { 0 }
+        == if to < today { @claimed(:fresh, day, to) - @fair_share(day, to) } else { 0 }
     }
   }
 
@@ -237,7 +81,10 @@ pub fn Plan.with_details(self, day: Day, details: Details, today: Day) -> Plan {
 
   // Making more, or keeping it for longer, costs no dinner a portion, unless the clock has been set
   // back to a night that did without.
-  spec is_past_closed = every to in day + 1..=day + 7 { to < today or @missed(day, to) == 0 }
+  spec is_past_closed = every to in day + 1..=day + 7 {
+    to < today or @missed(:fresh, day, to) == 0
+  }
+
   claim if is_past_closed
       and @cooked(day) is some(was)
       and details.spare >= was.details.spare
@@ -251,11 +98,15 @@ pub fn Plan.with_details(self, day: Day, details: Details, today: Day) -> Plan {
   for age in 1..max_keeping_days + 1 {
     invariant every to in day + 1..=day + 7 {
       missed[to - day - 1]
-        == if to < min(today, day + age) { @claimed(day, to) - @fair_share(day, to) } else { 0 }
+        == if to < min(today, day + age) {
+          @claimed(:fresh, day, to) - @fair_share(day, to)
+        } else {
+          0
+        }
     }
 
     if day + age < today and @dinners.get(day + age) is some(eater) {
-      missed[age - 1] = eater.wanted_of(day, dish.id) - source.served_at(age)
+      missed[age - 1] = eater.wanted_of(:fresh, day, dish.id) - source.served_at(age)
     }
   }
 

@@ -25,15 +25,16 @@ fn roast_week() -> Plan {
 }
 
 fn outcomes(planned: Plan) -> List<(Day, Int, Shortage?)> {
-  planned.transfers_from(0).map(transfer => (transfer.to, transfer.served, transfer.shortage))
+  planned.transfers_from(:fresh, 0)
+    .map(transfer => (transfer.to, transfer.served, transfer.shortage))
 }
 
 test "the latest dinner loses first, even if it claimed first" {
   less = roast_week().with_details(0, Details { name: "Roast", spare: 3 }, today: 0)
   expect outcomes(less) == [(1, 2, none), (3, 1, some(:too_few))]
-  expect roast_week().effects(less, fresh_reach(0))
+  expect roast_week().effects(less, in_reach(:fresh, 0))
     == [Effect { day: 3, was_short: 0, is_short: 2 }]
-  expect less.effects(roast_week(), fresh_reach(0))
+  expect less.effects(roast_week(), in_reach(:fresh, 0))
     == [Effect { day: 3, was_short: 2, is_short: 0 }]
 }
 
@@ -47,12 +48,13 @@ test "a new dish doesn't fill the claims on one that was called off" {
   var replaced = roast_week().with_dish(0, none)
   cook(edit replaced, 0, "Fish", spare: 9)
   expect outcomes(replaced) == [(1, 0, some(:called_off)), (3, 0, some(:called_off))]
-  expect replaced.pot(0).unclaimed() == 9 and replaced.transfers_to(3)[0].dish_name == "Roast"
+  expect replaced.pot(0).unclaimed() == 9
+    and replaced.transfers_to(:fresh, 3)[0].dish_name == "Roast"
 }
 
 test "a renamed dish keeps its claims" {
   renamed = roast_week().with_details(0, Details { name: "Chicken", spare: 6 }, today: 0)
-  transfer = renamed.transfers_to(3)[0]
+  transfer = renamed.transfers_to(:fresh, 3)[0]
   expect transfer.served == 3 and transfer.dish_name == "Chicken" and transfer.claimed_as == "Roast"
 }
 
@@ -79,14 +81,15 @@ test "a plan agrees with handing portions out of a fridge, one at a time" (
   }
 
   expect planned.pot(100).unclaimed() == in_fridge
-  expect planned.transfers_from(100).sum(transfer => transfer.served) == spare - in_fridge
+  expect planned.transfers_from(:fresh, 100).sum(transfer => transfer.served) == spare - in_fridge
 }
 
 // ## Moving
 
 // What a dinner gets from each dish that it claims.
 fn arrivals(planned: Plan, day: Day) -> List<(Day, Int, Shortage?)> {
-  planned.transfers_to(day).map(transfer => (transfer.from, transfer.served, transfer.shortage))
+  planned.transfers_to(:fresh, day)
+    .map(transfer => (transfer.from, transfer.served, transfer.shortage))
 }
 
 test "claims follow a dish that moves, and its keeping days count from its new night" {
@@ -137,7 +140,7 @@ test "a dinner keeps its claims on dishes that were called off, when another mov
   expect planned.short_by(3) == 2
 
   moved = planned.with_move(0, 2, today: 0)
-  listed = moved.transfers_to(3).flat_map(it => it.with_displaced())
+  listed = moved.transfers_to(:fresh, 3).flat_map(it => it.with_displaced())
   expect listed.map(it => Text("{it.dish_name} from {it.from}: {it.served} of {it.wanted}"))
     == ["Fish from 2: 0 of 1", "Pie from 2: 0 of 1", "Roast from 2: 3 of 3"]
   expect moved.short_by(3) == 2 and moved.with_move(2, 0, today: 0) == planned

@@ -41,7 +41,7 @@ export mutation set(
   (from, to) = (seen.value.from.day_number(), seen.value.to.day_number())
   access.check_shown_dish(db, me, to, for_dish_id)
   plan = access.with_sources(db, me, access.plan_for(db, me, :cook, to, tx.now), to, to)
-  seen.check_unchanged(Offer(plan, from, to))
+  seen.check_unchanged(Offer(plan, :fresh, from, to))
 
   // A night that has missed its portions is only open again if the clock has been set back.
   if plan.dish(from) is some(dish) and dish.missed_at(to - from) > 0 {
@@ -91,25 +91,29 @@ spec fn sets_one_claim(
 }
 
 fn checked_claim(plan: Plan, from: Day, to: Day, portions: SomePortions) -> Claim {
-  proved require plan.missed(from, to) == 0
+  proved require plan.missed(:fresh, from, to) == 0
   claim succeeds
     == (plan.dish(from) is not none
-      and portions <= max(plan.claimed(from, to), plan.pot(from).claim_limit(to - from)))
+      and portions <= max(plan.claimed(:fresh, from, to), plan.pot(from).claim_limit(to - from)))
   claim if succeeds {
     plan.cooked(from) is some(cooked)
       and result == Claim { dish_id: cooked.id, dish_name: cooked.details.name, portions }
   }
 
   // A claim can always be lowered, however short it is, unless its dish was called off.
-  claim if plan.is_standing(from, to) and portions <= plan.claimed(from, to) { succeeds }
+  claim if plan.is_standing(:fresh, from, to) and portions <= plan.claimed(:fresh, from, to) {
+    succeeds
+  }
 
   // It can be raised exactly when the dish is still good, and has that much more than is claimed.
-  claim if portions > plan.claimed(from, to) {
-    succeeds == (plan.is_good(from, to) and portions - plan.claimed(from, to) <= plan.surplus(from))
+  claim if portions > plan.claimed(:fresh, from, to) {
+    succeeds
+      == (plan.is_good(from, to)
+        and portions - plan.claimed(:fresh, from, to) <= plan.surplus(from))
   }
 
   dish = plan.dish(from) else fail calls.invalid("Nothing is being cooked that night.")
-  if portions > max(plan.wanted_of(from, to), plan.pot(from).claim_limit(to - from)) {
+  if portions > max(plan.wanted_of(:fresh, from, to), plan.pot(from).claim_limit(to - from)) {
     fail calls.invalid(why_not(plan.pot(from), to - from))
   }
 
@@ -144,15 +148,15 @@ proof fn a_raised_claim_is_met(
 
   require sets_one_claim(before, after, id, offer, portions)
   require offer.dish_id == plan.cooked(from)?.id
-  require plan.missed(from, to) == 0
-  require portions <= plan.claimed(from, to)
-    or (plan.is_good(from, to) and portions - plan.claimed(from, to) <= plan.surplus(from))
+  require plan.missed(:fresh, from, to) == 0
+  require portions <= plan.claimed(:fresh, from, to)
+    or (plan.is_good(from, to) and portions - plan.claimed(:fresh, from, to) <= plan.surplus(from))
 
   claim state.new_claims_are_met(before, after, id, to)
 
   if plan.cooked(from) is some(dish) {
-    prove before.wanted(id, from, to, dish.id) == plan.claimed(from, to)
-    if portions > plan.claimed(from, to) {
+    prove before.wanted(id, from, to, dish.id) == plan.claimed(:fresh, from, to)
+    if portions > plan.claimed(:fresh, from, to) {
       prove every day in from + 1..=from + 7 {
         before.owed(id, from, day, dish.id) == plan.owed(from, day)
       }
@@ -163,7 +167,7 @@ proof fn a_raised_claim_is_met(
       }
 
       prove after.demand(id, from, from + dish.details.keeps, dish.id)
-          == plan.fresh(from) - plan.surplus(from) + portions - plan.claimed(from, to) by {
+          == plan.fresh(from) - plan.surplus(from) + portions - plan.claimed(:fresh, from, to) by {
         cases to - from
       }
 

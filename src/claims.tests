@@ -26,7 +26,7 @@ test "four cooks race for the last portion, and exactly one gets it" {
       replies = tasks.map_index(4, i => cooks[i].post_call(claims[i]))
       expect replies.count(reply => reply.status() == 200) == 1
       expect replies.count(reply => reply.contains("no spare portions left")) == 3
-      expect week_of(ann).plan.transfers_from(monday.day_number()).size == 1
+      expect week_of(ann).plan.transfers_from(:fresh, monday.day_number()).size == 1
     })
   })
 }

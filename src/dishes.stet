@@ -5,7 +5,7 @@ import server/backend { Tx }
 import ../share/days { Day }
 import ../share/dinner { Details, Dinner, Dish }
 import ../share/night { Night }
-import ../share/plan { Plan, fresh_reach }
+import ../share/plan { Plan, in_reach }
 import ./access { Housemate }
 import ./news
 import ./state { State }
@@ -64,7 +64,7 @@ export mutation change(
   edited = plan.with_details(day, details, today)
   save(edit db, me, plan, day, edited.dish(day))
   prove db.dinners.differs_only_at((old db).dinners, (me.household_id(), day))
-  effects = plan.effects(edited, fresh_reach(day))
+  effects = plan.effects(edited, in_reach(:fresh, day))
   news.report(edit db, edit tx, me, describe_edit(day, dish.details, details), effects)
   prove db.dinners.differs_only_at((old db).dinners, (me.household_id(), day))
   proof an_edit_keeps_the_past(old db, db, me.household_id(), plan, edited, date, today)
@@ -79,7 +79,7 @@ export mutation call_off(edit db: State, edit tx: Tx, household_id: Text, seen: 
   seen.check_unchanged(Night(plan, day))
   dish = plan.dish(day) else return
   save(edit db, me, plan, day, none)
-  effects = plan.effects(plan.with_dish(day, none), fresh_reach(day))
+  effects = plan.effects(plan.with_dish(day, none), in_reach(:fresh, day))
   news.report(edit db, edit tx, me, "called off {news.dish_from(dish.details.name, day)}", effects)
 }
 

@@ -33,7 +33,9 @@ export mutation drop(
   (from, to) = (seen.value.from.day_number(), seen.value.to.day_number())
   access.check_shown_dish(db, me, to, for_dish_id)
   plan = access.with_sources(db, me, access.plan_for(db, me, :cook, to, tx.now), to, to)
-  seen.check_unchanged(if is_frozen { Offer.frozen(plan, from, to) } else { Offer(plan, from, to) })
+  seen.check_unchanged(
+    if is_frozen { Offer(plan, :frozen, from, to) } else { Offer(plan, :fresh, from, to) }
+  )
 
   var mine = plan.dinners.get(to) else panic("a cook's night has a dinner")
   edit claims = if is_frozen { mine.frozen_claims } else { mine.claims }

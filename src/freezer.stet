@@ -5,7 +5,7 @@ import server/backend { Now, Tx, User }
 import ../share/days { Day }
 import ../share/dinner { Dinner, Dish }
 import ../share/plan {
-  Plan, costs_no_dinner, frozen_reach, keeps_passed_meals, only_changes_batch, use_by, warning_of,
+  Plan, costs_no_dinner, in_reach, keeps_passed_meals, only_changes_batch, use_by, warning_of,
 }
 import ../share/pot { SomePortions }
 import ../share/taking_out { TakingOut }
@@ -61,7 +61,7 @@ export mutation freeze(
   dishes.save(edit db, me, plan, day, changed.dish(day))
   proof a_batch_change_keeps_the_rules(old db, db, me.household_id(), plan, changed, date, today)
   deed: Text = "froze {portions} of {named(dish, day)}"
-  news.report(edit db, edit tx, me, deed, plan.effects(changed, frozen_reach(day)))
+  news.report(edit db, edit tx, me, deed, plan.effects(changed, in_reach(:frozen, day)))
 }
 
 export mutation put_back(
@@ -83,7 +83,7 @@ export mutation put_back(
   dishes.save(edit db, me, plan, day, changed.dish(day))
   proof a_batch_change_keeps_the_rules(old db, db, me.household_id(), plan, changed, date, today)
   deed: Text = "put {portions} of {named(dish, day)} back in the fridge"
-  news.report(edit db, edit tx, me, deed, plan.effects(changed, frozen_reach(day)))
+  news.report(edit db, edit tx, me, deed, plan.effects(changed, in_reach(:frozen, day)))
 }
 
 export mutation take_out(edit db: State, edit tx: Tx, household_id: Text, seen: Seen<TakingOut>) {
@@ -112,7 +112,7 @@ export mutation take_out(edit db: State, edit tx: Tx, household_id: Text, seen: 
     today,
   )
   deed: Text = "took {portions} of {named(dish, day)} out of the freezer"
-  news.report(edit db, edit tx, me, deed, plan.effects(changed, frozen_reach(day)))
+  news.report(edit db, edit tx, me, deed, plan.effects(changed, in_reach(:frozen, day)))
 }
 
 fn named(dish: Dish, day: Day) -> Text { news.dish_from(dish.details.name, day) }

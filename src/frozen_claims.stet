@@ -41,7 +41,7 @@ export mutation set(
   (from, to) = (seen.value.from.day_number(), seen.value.to.day_number())
   access.check_shown_dish(db, me, to, for_dish_id)
   plan = access.with_sources(db, me, access.plan_for(db, me, :cook, to, tx.now), to, to)
-  seen.check_unchanged(Offer.frozen(plan, from, to))
+  seen.check_unchanged(Offer(plan, :frozen, from, to))
 
   // A night that has missed its portions is only open again if the clock has been set back.
   if plan.batch(from).missed_at(to - from) > 0 { fail calls.forbidden("That night has passed.") }
@@ -89,7 +89,7 @@ spec fn sets_one_claim(
 }
 
 fn checked_claim(plan: Plan, from: Day, to: Day, portions: SomePortions) -> Claim {
-  proved require plan.frozen_missed(from, to) == 0
+  proved require plan.missed(:frozen, from, to) == 0
   claim if succeeds {
     plan.cooked(from) is some(cooked)
       and result == Claim { dish_id: cooked.id, dish_name: cooked.details.name, portions }
@@ -97,11 +97,11 @@ fn checked_claim(plan: Plan, from: Day, to: Day, portions: SomePortions) -> Clai
 
   // A claim can always be lowered, however short it is, unless its dish was called off. It can be
   // raised exactly when the batch is in date, and has that much more than is claimed.
-  spec extra = portions - plan.frozen_claimed(from, to)
+  spec extra = portions - plan.claimed(:frozen, from, to)
   claim succeeds == (extra <= 0 or (from < to <= from + 90 and extra <= plan.frozen_surplus(from)))
 
   if plan.dish(from) is some(dish)
-      and portions <= (plan.dinners.get(to)?.frozen_wanted_of(from, dish.id) else 0) {
+      and portions <= (plan.dinners.get(to)?.wanted_of(:frozen, from, dish.id) else 0) {
     return Claim { dish_id: dish.id, dish_name: dish.details.name, portions }
   }
 
@@ -114,7 +114,7 @@ fn checked_claim(plan: Plan, from: Day, to: Day, portions: SomePortions) -> Clai
   }
 
   dish = plan.dish(from) else fail calls.invalid("Nothing was cooked that night.")
-  most = plan.frozen_claim_limit(from, to)
+  most = plan.claim_limit(:frozen, from, to)
   if portions > most {
     if plan.unclaimed_in_batch(from) == 0 {
       fail calls.invalid("There are no frozen portions left to claim.")
@@ -145,17 +145,17 @@ proof fn a_raised_claim_is_met(
 
   require sets_one_claim(before, after, id, offer, portions)
   require offer.dish_id == plan.cooked(from)?.id
-  require plan.frozen_missed(from, to) == 0
-  require portions <= plan.frozen_claimed(from, to)
+  require plan.missed(:frozen, from, to) == 0
+  require portions <= plan.claimed(:frozen, from, to)
     or (from < to <= from + 90
-      and portions - plan.frozen_claimed(from, to) <= plan.frozen_surplus(from))
+      and portions - plan.claimed(:frozen, from, to) <= plan.frozen_surplus(from))
 
   claim state.new_frozen_claims_are_met(before, after, id, to)
 
   if plan.cooked(from) is some(dish) {
-    prove before.frozen_wanted(id, from, to, dish.id) == plan.frozen_claimed(from, to)
-    if portions > plan.frozen_claimed(from, to) {
-      spec extra = portions - plan.frozen_claimed(from, to)
+    prove before.frozen_wanted(id, from, to, dish.id) == plan.claimed(:frozen, from, to)
+    if portions > plan.claimed(:frozen, from, to) {
+      spec extra = portions - plan.claimed(:frozen, from, to)
       prove every day in from + 1..=from + 90 {
         after.frozen_owed(id, from, day, dish)
           == plan.frozen_owed(from, day) + if day == to { extra } else { 0 }

@@ -539,7 +539,12 @@ fn Accounts.send(self, house: House, step: Step) {
     :do_without(pick) => {
       Lost { from, to, place, is_frozen } = house.lost_claim(pick) else return
       (shown, day) = (week_of(host, date(to)).plan, date(to).day_number())
-      claims = if is_frozen { shown.frozen_transfers_to(day) } else { shown.transfers_to(day) }
+      claims = if is_frozen {
+        shown.transfers_to(:frozen, day)
+      } else {
+        shown.transfers_to(:fresh, day)
+      }
+
       listed = claims.filter(it => night_of(it.from) == from).flat_map(it => it.with_displaced())
       actor.send(dropping(host, date(from), date(to), is_frozen, listed[place].dish_id))
     }
@@ -605,7 +610,8 @@ fn Accounts.play_step(self, edit house: House, step: Step) {
 // The model adds up a dinner's claims on one night. Like the page, it doesn't say what became of a
 // dish that was too late for a passed dinner.
 fn as_arrow(transfer: Transfer, today: Int) -> Arrow {
-  Transfer { from, to, served, is_frozen, .. } = transfer
+  Transfer { kind, from, to, served, .. } = transfer
+  is_frozen = kind == :frozen
   wanted = transfer.with_displaced().sum(it => it.wanted)
   shortage = if to < today and to <= from {
     some(Shortage.too_early)
@@ -654,8 +660,8 @@ fn Accounts.expect_same_week(self, house: House) {
   for night, tub in house.tubs {
     day = date(night).day_number()
     expect week.plan.dinners.get(day)?.cook_id == house.cooks.get(night).map(it => @ids[Int(it)])
-    arriving = week.plan.transfers_to(day) + week.plan.frozen_transfers_to(day)
-    leaving = week.plan.transfers_from(day) + week.plan.frozen_transfers_from(day)
+    arriving = week.plan.all_transfers_to(day)
+    leaving = week.plan.transfers_from(:fresh, day) + week.plan.transfers_from(:frozen, day)
     expect arriving.map(it => as_arrow(it, week.today)) == arrows.filter(it => it.to == night)
     expect leaving.map(it => as_arrow(it, week.today)) == arrows.filter(it => {
       it.from == night and night < it.to and (it.is_frozen or it.to <= night + 7)

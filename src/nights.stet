@@ -5,7 +5,7 @@ import server/backend { Tx }
 import ../share/days { Day }
 import ../share/dinner { Dinner, freezer_days }
 import ../share/night { Night }
-import ../share/plan { Plan, frozen_reach }
+import ../share/plan { Plan, in_reach }
 import ./access { Housemate }
 import ./news
 import ./state { State }
@@ -47,7 +47,8 @@ export mutation free(edit db: State, edit tx: Tx, household_id: Text, seen: Seen
   // Its frozen portions may go to a dinner that's months later.
   before = access.plan_around(db, me, day, day + freezer_days)
   db.dinners.remove((me.household_id(), day))
-  effects = before.effects(access.plan_around(db, me, day, day + freezer_days), frozen_reach(day))
+  effects =
+    before.effects(access.plan_around(db, me, day, day + freezer_days), in_reach(:frozen, day))
   news.report(edit db, edit tx, me, "freed {days.in_full(day)}", effects)
 }
 

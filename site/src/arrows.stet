@@ -82,7 +82,7 @@ fn arrow_path(diagram: Diagram, stream: Stream, transfer: Transfer) -> Text {
 
 view Arrowhead(transfer: Transfer, top: F64) {
   is_short = transfer.shortage is not none
-  source: Text = if transfer.is_frozen { "Freezer" } else { days.weekday(transfer.from) }
+  source: Text = if transfer.kind == :frozen { "Freezer" } else { days.weekday(transfer.from) }
 
   <span
     class="arrowhead"

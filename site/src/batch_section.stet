@@ -15,7 +15,7 @@ pub view BatchSection(week: Week, day: Day) {
       if @batch.frozen > 0 { "{wording.portions(@batch.frozen)} frozen" } else { "Freeze some" }
     </h3>
     <p class="muted">"Frozen, they're good until {days.in_full(use_by(day))}."</p>
-    for transfer in week.plan.frozen_transfers_from(day) key transfer.to {
+    for transfer in week.plan.transfers_from(:frozen, day) key transfer.to {
       <p>
         <span>"{wording.dated_meal(week.plan, transfer.to)} "</span>
         <span class="badge" class.danger={transfer.shortage is not none}>

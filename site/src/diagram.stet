@@ -58,7 +58,7 @@ fn stream_from(plan: Plan, from: Day, monday: Day) -> Stream? {
   source = plan.pot(from)
   last_day = from + source.keeps
   unclaimed = if last_day >= monday { Int(source.unclaimed()) } else { 0 }
-  transfers = plan.transfers_from(from).filter(transfer => transfer.to >= monday)
+  transfers = plan.transfers_from(:fresh, from).filter(transfer => transfer.to >= monday)
   if unclaimed == 0 and transfers.is_empty() { return none }
   Stream { from, transfers, unclaimed, last_day }
 }
@@ -67,7 +67,7 @@ fn stream_from(plan: Plan, from: Day, monday: Day) -> Stream? {
 fn stream_from_freezer(plan: Plan, monday: Day) -> Stream? {
   from = freezer_row(monday)
   transfers = days.run(monday, 7).filter_map(to => {
-    claims = plan.frozen_transfers_to(to)
+    claims = plan.transfers_to(:frozen, to)
     some(Transfer {
       ..(try claims.first()),
       from,

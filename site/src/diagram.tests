@@ -43,13 +43,13 @@ test "a week draws each claim and each unclaimed portion that touches it, once" 
   streams = Diagram(planned, 10).streams
   arrows = streams.flat_map(stream => stream.transfers)
   for day, planned_dinner in planned.dinners {
-    for transfer in planned.transfers_to(day) {
+    for transfer in planned.transfers_to(:fresh, day) {
       touches_week = transfer.from <= 16 and day >= 10
       expect arrows.count(arrow => arrow == transfer) == if touches_week { 1 } else { 0 }
     }
 
     details = planned_dinner.dish?.details else continue
-    uneaten = details.spare - planned.transfers_from(day).sum(transfer => transfer.served)
+    uneaten = details.spare - planned.transfers_from(:fresh, day).sum(transfer => transfer.served)
     expect streams.filter(stream => stream.from == day).sum(stream => stream.unclaimed)
       == if day <= 16 and day + details.keeps >= 10 { uneaten } else { 0 }
   }
@@ -93,7 +93,7 @@ test "the freezer's arrows reach each of the week's dinners that claims from it,
   }
 
   drawn = Diagram(planned, 10)
-  fed = days.run(10, 7).filter(day => not planned.frozen_transfers_to(day).is_empty())
+  fed = days.run(10, 7).filter(day => not planned.transfers_to(:frozen, day).is_empty())
   frozen = drawn.streams.filter(stream => drawn.is_freezer(stream.from))
   expect frozen.flat_map(stream => stream.transfers.map(arrow => arrow.to)) == fed
   for stream in frozen {
@@ -101,7 +101,7 @@ test "the freezer's arrows reach each of the week's dinners that claims from it,
     for arrow in stream.transfers {
       y = drawn.port_y(stream, arrow.to)
       expect drawn.rows[y.floor().to_int() else -1] == arrow.to
-      expect arrow.served == planned.frozen_transfers_to(arrow.to).sum(it => it.served)
+      expect arrow.served == planned.transfers_to(:frozen, arrow.to).sum(it => it.served)
       for other in drawn.streams.filter(it => it.lane == stream.lane and it.from != stream.from) {
         expect drawn.port_y(other, other.from) > y
       }

@@ -9,7 +9,7 @@ import widgets/toasts
 import ../../share/days { Day }
 import ../../share/dinner { Details }
 import ../../share/night { Night }
-import ../../share/plan { fresh_reach }
+import ../../share/plan { in_reach }
 import ../../share/pot { Portions, max_keeping_days }
 import ../../src/dishes
 import ../../src/weeks { Week }
@@ -147,7 +147,7 @@ view Effects(week: Week, day: Day, typed: Details) {
     week.plan
   }
 
-  live effects = week.plan.effects(@after, fresh_reach(day))
+  live effects = week.plan.effects(@after, in_reach(:fresh, day))
   live unclaimed = @after.pot(day).unclaimed()
 
   <div

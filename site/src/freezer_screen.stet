@@ -135,7 +135,7 @@ action take_out(household_id: Text, asked: TakingOut) {
 }
 
 view Claimants(plan: Plan, day: Day, today: Day) {
-  live coming = plan.frozen_transfers_from(day).filter(transfer => transfer.to >= today)
+  live coming = plan.transfers_from(:frozen, day).filter(transfer => transfer.to >= today)
 
   <div class="claimants">
     if @coming.is_empty() { <p class="muted">"No coming dinner"</p> }

@@ -16,7 +16,7 @@ import ../../src/frozen_claims
 pub view LeftoversSection(week: Week, day: Day) {
   // Someone who is thinking of taking a free night sees what they would have to work with.
   live shows_offers = may(week, :cook, day) or may(week, :volunteer, day)
-  live transfers = week.plan.transfers_to(day)
+  live transfers = week.plan.transfers_to(:fresh, day)
   live standing = @transfers.filter(transfer => transfer.shortage != :called_off)
   live offered = days.run(day - max_keeping_days, max_keeping_days).filter(from => {
     source = week.plan.pot(from)
@@ -50,7 +50,7 @@ fn with_claimed(offered: [Day], standing: [Transfer]) -> List<Day> {
 }
 
 view Source(week: Week, from: Day, to: Day, transfer: Transfer?) {
-  live offer = Offer(week.plan, from, to)
+  live offer = Offer(week.plan, :fresh, from, to)
   live decision = calls.deciding_on(@offer)
   live source = week.plan.pot(from)
 
@@ -83,7 +83,7 @@ view Source(week: Week, from: Day, to: Day, transfer: Transfer?) {
 
 pub view FrozenLeftoversSection(week: Week, day: Day) {
   live shows_offers = may(week, :cook, day) or may(week, :volunteer, day)
-  live transfers = week.plan.frozen_transfers_to(day)
+  live transfers = week.plan.transfers_to(:frozen, day)
   live standing = @transfers.filter(transfer => transfer.shortage != :called_off)
   live offered = days.run(day - freezer_days, freezer_days)
     .filter(from => { @shows_offers and week.plan.in_freezer(from, week.today) > 0 })
@@ -106,7 +106,7 @@ pub view FrozenLeftoversSection(week: Week, day: Day) {
 }
 
 view FrozenSource(week: Week, from: Day, to: Day, transfer: Transfer?) {
-  live offer = Offer.frozen(week.plan, from, to)
+  live offer = Offer(week.plan, :frozen, from, to)
   live decision = calls.deciding_on(@offer)
 
   details = week.plan.dish(from)?.details else return
@@ -123,7 +123,7 @@ view FrozenSource(week: Week, from: Day, to: Day, transfer: Transfer?) {
       <Amounts
         name="frozen {details.name}"
         claimed={@offer.claimed}
-        limit={week.plan.frozen_claim_limit(from, to)}
+        limit={week.plan.claim_limit(:frozen, from, to)}
         transfer={transfer}
         on.choose={
           await Server.frozen_claims.set(
@@ -194,7 +194,11 @@ view Amounts(
 fn do_without(week: Week, seen: Seen<Offer>, claimed: Transfer) {
   for_dish_id = week.plan.dish(claimed.to)?.id
   await Server.dropped_claims.drop(
-    week.household_id, for_dish_id, seen, claimed.dish_id, claimed.is_frozen,
+    week.household_id,
+    for_dish_id,
+    seen,
+    claimed.dish_id,
+    claimed.kind == :frozen,
   )
 }
 
@@ -208,12 +212,7 @@ view CalledOffClaims(week: Week, transfers: [Transfer]) {
 }
 
 view CalledOff(week: Week, transfer: Transfer) {
-  live offer = if transfer.is_frozen {
-    Offer.frozen(week.plan, transfer.from, transfer.to)
-  } else {
-    Offer(week.plan, transfer.from, transfer.to)
-  }
-
+  live offer = Offer(week.plan, transfer.kind, transfer.from, transfer.to)
   live decision = calls.deciding_on(@offer)
 
   <div class="source called-off">

@@ -6,7 +6,7 @@ import ./wording
 
 pub view SpareSection(week: Week, day: Day) {
   live pot = week.plan.pot(day)
-  live transfers = week.plan.transfers_from(day).filter(it => it.shortage != :called_off)
+  live transfers = week.plan.transfers_from(:fresh, day).filter(it => it.shortage != :called_off)
 
   if @pot.spare == 0 and @transfers.is_empty() { return }
   <section class="destinations">

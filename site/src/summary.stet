@@ -2,6 +2,7 @@
 // counts just what's drawn, which includes portions that cross into this week or out of it.
 import icons { Icon }
 import ../../share/days { Day }
+import ../../share/dinner { Kind }
 import ../../share/plan { use_by }
 import ../../src/weeks { Week }
 import ./diagram { Diagram }
@@ -39,8 +40,7 @@ pub view ShortMeals(week: Week, diagram: Diagram) {
             <button class="link" on.click={open_night(day)}>{wording.meal(week.plan, day)}</button>
             <span class="muted">" · {cook_name(week, day) else ""}"</span>
           </p>
-          claims = week.plan.transfers_to(day) + week.plan.frozen_transfers_to(day)
-          for i, transfer in claims.flat_map(it => it.with_displaced())
+          for i, transfer in week.plan.all_transfers_to(day).flat_map(it => it.with_displaced())
               if transfer.shortage is not none
               key i {
             <p class="muted">{wording.outcome(week.plan, transfer, week.today)}</p>
@@ -76,7 +76,7 @@ pub view Uneaten(week: Week, diagram: Diagram) {
             from={batch.from}
             count={batch.unclaimed}
             last_day={use_by(batch.from)}
-            is_frozen
+            kind={:frozen}
           >
             "the frozen {week.plan.dish(batch.from)?.details.name else ""} from {days.day_and_month(batch.from)}"
           </UneatenDish>
@@ -101,14 +101,14 @@ view UneatenDish(
   count: Int,
   last_day: Day,
   children: view(),
-  is_frozen: Bool = false,
+  kind: Kind = :fresh,
 ) {
   // The nights on which this user could still use them.
   live chances = days.run(week.monday, 7).filter(day => {
     from < day <= last_day and (may(week, :cook, day) or may(week, :volunteer, day))
   })
 
-  live may_freeze = not is_frozen and week.plan.freezable(from, week.today) > 0
+  live may_freeze = kind == :fresh and week.plan.freezable(from, week.today) > 0
 
   <li>
     <p><strong>{wording.portions(count)}</strong> " of " children()</p>

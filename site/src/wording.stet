@@ -1,7 +1,7 @@
 // The phrases that several parts of the page use.
 import locale
 import ../../share/days { Day }
-import ../../share/plan { Plan, Transfer, fresh_reach }
+import ../../share/plan { Plan, Transfer, in_reach }
 import ../../share/pot { max_keeping_days }
 
 pub fn portions(count: Int) -> Text { count.with_noun("portion", "portions") }
@@ -18,7 +18,7 @@ pub fn dated_meal(plan: Plan, day: Day) -> Text {
 
 // Says what would happen without this day's dish.
 pub fn loss_of_dish(plan: Plan, day: Day) -> Text {
-  effects = plan.effects(plan.with_dish(day, none), fresh_reach(day))
+  effects = plan.effects(plan.with_dish(day, none), in_reach(:fresh, day))
   meals = effects.map(effect => meal(plan, effect.day))
   if meals.is_empty() { return "No other dinner is getting portions from it." }
   "That leaves {locale.list(meals)} short."
@@ -40,7 +40,7 @@ pub fn is_in_week_before(from: Day, to: Day) -> Bool { from < to <= from + max_k
 pub fn outcome(plan: Plan, transfer: Transfer, today: Day) -> Text {
   shortage = transfer.shortage else return "{portions(transfer.served)} set aside."
   is_near = is_in_week_before(transfer.from, transfer.to)
-  source: Text = if transfer.is_frozen {
+  source: Text = if transfer.kind == :frozen {
     "the frozen {transfer.dish_name}"
   } else if is_near {
     "{days.weekday(transfer.from)}'s {transfer.dish_name}"
@@ -55,7 +55,7 @@ pub fn outcome(plan: Plan, transfer: Transfer, today: Day) -> Text {
       "the {transfer.dish_name} wasn't cooked in time"
     :too_few => "there isn't enough of {source}"
     :too_early => "the {transfer.dish_name} won't be cooked until {days.in_full(transfer.from)}"
-    :too_old if transfer.is_frozen => "{source} is past its use-by date"
+    :too_old if transfer.kind == :frozen => "{source} is past its use-by date"
     :too_old if is_near => "{source} only keeps until {days.weekday(last_day)}"
     :too_old => "{source} only keeps until {days.in_full(last_day)}"
     :missed => "{source} had no more for it at the time"

@@ -87,7 +87,7 @@ pub fn claiming(
   portions: SomePortions,
 ) -> calls.ExportCall<()> {
   (week, day) = (week_of(client, to), to.day_number())
-  seen = Seen.of(Offer(week.plan, from.day_number(), day))
+  seen = Seen.of(Offer(week.plan, :fresh, from.day_number(), day))
   Server.claims.set(week.household_id, week.plan.dish(day)?.id, seen, portions)
 }
 
@@ -104,7 +104,7 @@ pub fn thawing(
   portions: SomePortions,
 ) -> calls.ExportCall<()> {
   (week, day) = (week_of(client, to), to.day_number())
-  seen = Seen.of(Offer.frozen(week.plan, from.day_number(), day))
+  seen = Seen.of(Offer(week.plan, :frozen, from.day_number(), day))
   Server.frozen_claims.set(week.household_id, week.plan.dish(day)?.id, seen, portions)
 }
 
@@ -131,9 +131,9 @@ pub fn dropping(
 ) -> calls.ExportCall<()> {
   (week, source, day) = (week_of(client, to), from.day_number(), to.day_number())
   (offer, held) = if is_frozen {
-    (Offer.frozen(week.plan, source, day), week.plan.frozen_transfers_to(day))
+    (Offer(week.plan, :frozen, source, day), week.plan.transfers_to(:frozen, day))
   } else {
-    (Offer(week.plan, source, day), week.plan.transfers_to(day))
+    (Offer(week.plan, :fresh, source, day), week.plan.transfers_to(:fresh, day))
   }
 
   dropped_id = dish_id else (held.first_where(it => it.from == source)?.dish_id else "")

@@ -21,12 +21,9 @@ pub fn dish_on(client: TestClient, date: time.Date) -> Dish {
 // What a dinner gets of each claim, as in "2 of 3 Roast" or "1 of 1 frozen Roast".
 pub fn gets(client: TestClient, date: time.Date) -> List<Text> {
   (saved, day) = (week_of(client, date).plan, date.day_number())
-  (saved.transfers_to(day) + saved.frozen_transfers_to(day))
+  saved.all_transfers_to(day)
     .flat_map(it => it.with_displaced())
-    .map(it => {
-      name: Text = if it.is_frozen { "frozen {it.dish_name}" } else { it.dish_name }
-      Text("{it.served} of {it.wanted} {name}")
-    })
+    .map(it => Text("{it.served} of {it.wanted} {it.kind.label(it.dish_name)}"))
 }
 
 // How many portions each of these dinners is short by.
@@ -47,11 +44,11 @@ pub fn seen_night(client: TestClient, date: time.Date) -> Seen<Night> {
 }
 
 pub fn seen_offer(client: TestClient, from: time.Date, to: time.Date) -> Seen<Offer> {
-  Seen.of(Offer(week_of(client, to).plan, from.day_number(), to.day_number()))
+  Seen.of(Offer(week_of(client, to).plan, :fresh, from.day_number(), to.day_number()))
 }
 
 pub fn seen_batch(client: TestClient, from: time.Date, to: time.Date) -> Seen<Offer> {
-  Seen.of(Offer.frozen(week_of(client, to).plan, from.day_number(), to.day_number()))
+  Seen.of(Offer(week_of(client, to).plan, :frozen, from.day_number(), to.day_number()))
 }
 
 // What the user would be asked to confirm.

@@ -1,0 +1,189 @@
+// How each claim turns out, fresh or frozen, and what a dinner is short by.
+part of plan
+
+// A dinner has `missed` its portions if it was already over when more could last have turned up.
+// It's only `too_early` for them if it or their dish has been moved.
+pub type Shortage = too_few | too_early | too_old | missed | called_off
+
+// One claim, and how it turns out. `shortage` says why it isn't met in full.
+pub data Transfer {
+  kind: Kind,
+  from: Day,
+  to: Day,
+  dish_id: Text,
+  dish_name: Text,
+  claimed_as: Text,
+  wanted: Int,
+  served: Int,
+  shortage: Shortage?,
+  displaced: List<LostClaim> = [],
+}
+
+// The portions that its displaced claims are for, which no dish is going to meet.
+pub fn Transfer.lost(self) -> Int {
+  claim result >= 0 and (result > 0) == @displaced.any(it => it.portions > 0)
+
+  @displaced.sum(it => Int(it.portions))
+}
+
+// This transfer, after one for each claim that it displaced.
+pub fn Transfer.with_displaced(self) -> List<Transfer> {
+  var transfers = @displaced.map(it => Transfer {
+    kind: @kind,
+    from: @from,
+    to: @to,
+    dish_id: it.dish_id,
+    dish_name: it.dish_name,
+    claimed_as: it.dish_name,
+    wanted: it.portions,
+    served: 0,
+    shortage: :called_off,
+  })
+
+  transfers.push(self)
+  transfers
+}
+
+// How many portions the dinner on `to` claims of the dish on `from`, even if it's out of reach.
+pub fn Plan.wanted_of(self, kind: Kind, from: Day, to: Day) -> Portions {
+  claim result == @claimed(kind, from, to)
+
+  dish = @dish(from) else return 0
+  if @dinners.get(to) is some(eater) { eater.wanted_of(kind, from, dish.id) } else { 0 }
+}
+
+// How many of those it really gets.
+fn Plan.served_of(self, kind: Kind, from: Day, to: Day) -> Portions {
+  claim result == @share(kind, from, to)
+
+  match kind {
+    :fresh => @pot(from).served_at(to - from)
+    :frozen => @thawed(from, to)
+  }
+}
+
+// The most that a claim may be raised to. It can always stay as it is, or be lowered.
+pub fn Plan.claim_limit(self, kind: Kind, from: Day, to: Day) -> Int {
+  match kind {
+    :fresh => @pot(from).claim_limit(to - from)
+    :frozen => @frozen_claim_limit(from, to)
+  }
+}
+
+fn Plan.transfer(self, kind: Kind, from: Day, to: Day, held: Claim) -> Transfer {
+  proved require @held(kind, from, to) == held
+  claim result.kind == kind and result.from == from and result.to == to and @bears_out(result)
+
+  // A dinner is only fed from the very dish that it claimed, once that's cooked and while it keeps.
+  claim if result.served > 0 {
+    @cooked(from) is some(cooked) and cooked.id == held.dish_id and match kind {
+      :fresh => from < to <= from + cooked.details.keeps
+      :frozen => from < to <= from + 90 and cooked.batch.frozen >= result.served
+    }
+  }
+
+  // It's marked as short exactly when it gets fewer portions than it claimed.
+  claim (result.shortage is not none) == (result.served < held.portions)
+
+  var transfer = Transfer {
+    kind,
+    from,
+    to,
+    dish_id: held.dish_id,
+    dish_name: held.dish_name,
+    claimed_as: held.dish_name,
+    wanted: held.portions,
+    served: 0,
+    shortage: none,
+    displaced: held.displaced,
+  }
+
+  var cause = Shortage.called_off
+  if @dish(from) is some(dish) and dish.id == held.dish_id {
+    transfer.dish_name = dish.details.name
+    transfer.served = @served_of(kind, from, to)
+    cause = if to <= from {
+      :too_early
+    } else if to > from + dish.keeps_for(kind) {
+      :too_old
+    } else if dish.missed_of(kind, to - from) > 0 {
+      :missed
+    } else {
+      :too_few
+    }
+  }
+
+  if transfer.served < transfer.wanted { transfer.shortage = cause }
+  transfer
+}
+
+// What this day's dinner has claimed of one kind, from the oldest dish to the newest.
+pub fn Plan.transfers_to(self, kind: Kind, day: Day) -> List<Transfer> {
+  claim every from: Day {
+    if @held(kind, from, day) is not none { result.any(it => it.from == from) }
+  }
+
+  claim every transfer in result {
+    transfer.kind == kind and transfer.to == day and @bears_out(transfer)
+  }
+
+  claim every i in 1..result.size { result[i - 1].from < result[i].from }
+
+  eater = @dinners.get(day) else return []
+  eater.claims_of(kind)
+    .map((from, held) => @transfer(kind, from, day, held))
+    .sorted_by(transfer => transfer.from)
+}
+
+// All that this day's dinner has claimed, fresh and then frozen.
+pub fn Plan.all_transfers_to(self, day: Day) -> List<Transfer> {
+  @transfers_to(:fresh, day) + @transfers_to(:frozen, day)
+}
+
+// What later dinners have claimed from this day, in the order that they're served.
+pub fn Plan.transfers_from(self, kind: Kind, day: Day) -> List<Transfer> {
+  spec last_day = day + if kind == :fresh { 7 } else { 90 }
+  claim every to in day + 1..=last_day {
+    if @held(kind, day, to) is not none { result.any(it => it.to == to) }
+  }
+
+  claim every transfer in result {
+    transfer.kind == kind and transfer.from == day and @bears_out(transfer)
+  }
+
+  claim every i in 1..result.size { result[i - 1].to < result[i].to }
+  claim result.sum(transfer => transfer.served) == @served_before(kind, day, last_day + 1)
+
+  var transfers = List<Transfer>()
+  for to in day + 1..day + kind.reach + 1 {
+    invariant every transfer in transfers { transfer.to < to }
+    invariant every i in 1..transfers.size { transfers[i - 1].to < transfers[i].to }
+    invariant transfers.sum(transfer => transfer.served) == @served_before(kind, day, to)
+
+    if @dinners.get(to) is some(eater) and eater.claims_of(kind).get(day) is some(held) {
+      transfers.push(@transfer(kind, day, to, held))
+    }
+  }
+
+  transfers
+}
+
+pub fn Plan.short_by(self, day: Day) -> Int {
+  claim result
+    == @all_transfers_to(day).sum(it => it.wanted + it.lost())
+      - @all_transfers_to(day).sum(it => it.served)
+
+  // One claim can't make up for another, so any shortage is shown.
+  claim result >= 0 and (result > 0) == @is_short(day)
+
+  @short_of(:fresh, day) + @short_of(:frozen, day)
+}
+
+fn Plan.short_of(self, kind: Kind, day: Day) -> Int {
+  claim result
+    == @transfers_to(kind, day).sum(it => it.wanted + it.lost())
+      - @transfers_to(kind, day).sum(it => it.served)
+  claim result >= 0 and (result > 0) == @lacks(kind, day)
+
+  @transfers_to(kind, day).sum(transfer => transfer.wanted + transfer.lost() - transfer.served)
+}
