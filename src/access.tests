@@ -9,8 +9,7 @@ import ./freezer
 import ./helpers/dates { friday, march, monday, thursday, tuesday, wednesday }
 import ./helpers/people { founder, home_of, id_of, joined, mailed_code, new_housemate, set_zone }
 import ./helpers/planning {
-  call_off, cook, editing, free, freeze_some, move_dinner, put_some_back, resize, take_some, thaw,
-  use,
+  call_off, cook, editing, free, freeze_some, move_dinner, put_some_back, resize, take_some, use,
 }
 import ./helpers/reading { dish_on, seen_night }
 import ./households
@@ -42,9 +41,8 @@ const for_newcomers = paths([
 ])
 
 const for_housemates = paths([
-  "claims/set", "dishes/add", "dishes/call_off", "dishes/change", "dropped_claims/drop",
-  "freezer/*", "frozen_claims/set", "housemates/leave", "moves/*", "news/latest", "nights/assign",
-  "nights/free", "nights/volunteer",
+  "claims/drop", "claims/set", "dishes/add", "dishes/call_off", "dishes/change", "freezer/*",
+  "housemates/leave", "moves/*", "news/latest", "nights/assign", "nights/free", "nights/volunteer",
 ])
 
 fn paths(names: [Str]) -> Text { names.map(name => Text("/_calls/{name}")).join(" ") }
@@ -105,7 +103,7 @@ fn plan_some_dinners(host: TestClient, dish_name: DishName) {
   for portions in [11, 1] { freeze_some(host, monday, portions) }
   put_some_back(host, monday, 1)
   take_some(host, monday, 1)
-  for _ in 0..2 { thaw(host, monday, wednesday, 1) }
+  for _ in 0..2 { use(host, monday, wednesday, 1, :frozen) }
 
   host.send(Server.nights.assign(home_of(host), seen_night(host, friday), id_of(host)))
   free(host, friday)
@@ -135,7 +133,7 @@ fn snoop(outsider: TestClient) {
   for portions in [11, 1] { freeze_some(outsider, monday, portions) }
   put_some_back(outsider, monday, 1)
   take_some(outsider, monday, 1)
-  for _ in 0..2 { thaw(outsider, monday, tuesday, 1) }
+  for _ in 0..2 { use(outsider, monday, tuesday, 1, :frozen) }
   for _ in 0..2 { call_off(outsider, tuesday) }
 
   move_dinner(outsider, tuesday, friday)

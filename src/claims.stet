@@ -1,17 +1,19 @@
-// Claiming an earlier dish's fresh portions.
+// Claiming an earlier dish's portions, fresh or frozen, and doing without them.
+part claim_proofs
+
 import calls { Seen }
 import server/backend { Tx }
 import ../share/days { Day }
-import ../share/dinner { Claim }
+import ../share/dinner { Claim, Dish, Kind, listed }
 import ../share/offer { Offer }
-import ../share/plan { Plan }
+import ../share/plan { Plan, use_by }
 import ../share/pot { SomePortions }
-import ./access
+import ./access { Housemate }
 import ./news
 import ./state { State }
 
-// Sets how many portions a dinner claims from one night. That replaces any claims on dishes that
-// were called off there. `for_dish_id` is the dinner's own dish, if the screen showed one.
+// Sets how many portions a dinner claims from one night. That replaces any claims of the same kind
+// on dishes that were called off there.
 export mutation set(
   edit db: State,
   edit tx: Tx,
@@ -30,27 +32,31 @@ export mutation set(
     db.saved_dinner(household_id, seen.value.to.day_number())?.dish?.id == for_dish_id
   }
 
-  // The store's rule needs to know this.
+  // The store's rules need to know this.
   claim if succeeds {
     every id: Text, day: Day {
       if state.new_claims_are_met(old db, db, id, day) returns are_met { are_met }
     }
   }
 
+  claim if succeeds {
+    every id: Text, day: Day {
+      if state.new_frozen_claims_are_met(old db, db, id, day) returns are_met { are_met }
+    }
+  }
+
   me = access.acting_in(db, tx.user_id, household_id)
-  (from, to) = (seen.value.from.day_number(), seen.value.to.day_number())
-  access.check_shown_dish(db, me, to, for_dish_id)
-  plan = access.with_sources(db, me, access.plan_for(db, me, :cook, to, tx.now), to, to)
-  seen.check_unchanged(Offer(plan, :fresh, from, to))
+  plan = plan_as_shown(db, me, for_dish_id, seen, tx.now)
+  (kind, from, to) = (seen.value.kind, seen.value.from.day_number(), seen.value.to.day_number())
 
   // A night that has missed its portions is only open again if the clock has been set back.
-  if plan.dish(from) is some(dish) and dish.missed_at(to - from) > 0 {
+  if plan.dish(from) is some(dish) and dish.missed_of(kind, to - from) > 0 {
     fail calls.forbidden("That night has passed.")
   }
 
-  made = checked_claim(plan, from, to, portions)
+  made = checked_claim(plan, kind, from, to, portions)
   var mine = plan.dinners.get(to) else panic("a cook's night has a dinner")
-  mine.claims[from] = made
+  mine.claims_of(kind)[from] = made
 
   spec saving = mine
   db.put_dinner(me.household_id(), to, mine)
@@ -61,117 +67,136 @@ export mutation set(
   prove seen.value.dish_id == plan.cooked(from)?.id
   prove db.dinners.differs_only_at((old db).dinners, (me.household_id(), to))
   prove sets_one_claim(old db, db, me.household_id(), seen.value, portions)
-  proof a_raised_claim_is_met(old db, db, me.household_id(), plan, seen.value, portions)
+  proof if kind == :fresh {
+    a_raised_fresh_claim_is_met(old db, db, me.household_id(), plan, seen.value, portions)
+  } else {
+    a_raised_frozen_claim_is_met(old db, db, me.household_id(), plan, seen.value, portions)
+  }
 
-  source = news.dish_from(made.dish_name, from)
-  news.report(edit db, edit tx, me, "claimed {portions} of {source} for {days.in_full(to)}")
+  news.report(edit db, edit tx, me, "claimed {portions} of {in_words(made.dish_name, seen.value)}")
 }
 
-spec fn sets_one_claim(
-  before: State,
-  after: State,
+// A dinner may have claims on several dishes from one night, so `dish_id` says which one goes.
+export mutation drop(
+  edit db: State,
+  edit tx: Tx,
   household_id: Text,
-  offer: Offer,
-  portions: SomePortions,
-) -> Bool {
-  (from, to) = (offer.from.day_number(), offer.to.day_number())
-  was = before.saved_dinner(household_id, to) else return false
-  changed = after.saved_dinner(household_id, to) else return false
-  held = changed.claims.get(from) else return false
-  held.portions == portions
-    and held.dish_id == offer.dish_id
-    and held.displaced.is_empty()
-    and after.dinners.differs_only_at(before.dinners, (household_id, to))
-    and changed.cook_id == was.cook_id
-    and changed.dish == was.dish
-    and changed.frozen_claims == was.frozen_claims
-    and every other: Day {
-      other == from or changed.claims.get(other) == was.claims.get(other)
+  for_dish_id: Text?,
+  seen: Seen<Offer>,
+  dish_id: Text,
+) {
+  // That claim goes, and no claim on any other dish changes.
+  claim if succeeds {
+    drops_one_claim(old db, db, household_id, seen.value, dish_id)
+  }
+
+  // It's never dropped from another dinner than the one that was shown.
+  claim if succeeds and for_dish_id is not none {
+    db.saved_dinner(household_id, seen.value.to.day_number())?.dish?.id == for_dish_id
+  }
+
+  me = access.acting_in(db, tx.user_id, household_id)
+  plan = plan_as_shown(db, me, for_dish_id, seen, tx.now)
+  (kind, from, to) = (seen.value.kind, seen.value.from.day_number(), seen.value.to.day_number())
+
+  var mine = plan.dinners.get(to) else panic("a cook's night has a dinner")
+  edit claims = mine.claims_of(kind)
+  held = copy claims.get(from) else return
+  dropped = held.with_displaced().first_where(it => it.dish_id == dish_id) else {
+    prove listed(held).filter(it => it.dish_id != dish_id) == listed(held)
+    return
+  }
+
+  if held.without(dish_id) is some(rest) {
+    // A displaced claim's dish only comes back if the dinner passed, and the clock was set back.
+    if rest.dish_id != held.dish_id and rest.dish_id == access.dish_id_on(db, me, from) {
+      fail calls.forbidden("That night has passed.")
     }
+
+    claims[from] = rest
+  } else {
+    _ = claims.swap_remove(from)
+  }
+
+  db.put_dinner(me.household_id(), to, mine)
+  news.report(edit db, edit tx, me, "dropped a claim on {in_words(dropped.dish_name, seen.value)}")
 }
 
-fn checked_claim(plan: Plan, from: Day, to: Day, portions: SomePortions) -> Claim {
-  proved require plan.missed(:fresh, from, to) == 0
-  claim succeeds
-    == (plan.dish(from) is not none
-      and portions <= max(plan.claimed(:fresh, from, to), plan.pot(from).claim_limit(to - from)))
+// Returns the plan around a dinner, if `me` may change its claims and their screen was up to date.
+// `for_dish_id` is the dinner's own dish, if the screen showed one.
+fn plan_as_shown(
+  db: State,
+  me: Housemate,
+  for_dish_id: Text?,
+  seen: Seen<Offer>,
+  now: Moment,
+) -> Plan {
+  (from, to) = (seen.value.from.day_number(), seen.value.to.day_number())
+  access.check_shown_dish(db, me, to, for_dish_id)
+  plan = access.with_sources(db, me, access.plan_for(db, me, :cook, to, now), to, to)
+  seen.check_unchanged(Offer(plan, seen.value.kind, from, to))
+  plan
+}
+
+// As in "the frozen Roast from Monday 1 March for Friday 5 March".
+fn in_words(dish_name: Str, offer: Offer) -> Text {
+  source = news.dish_from(offer.kind.label(dish_name), offer.from.day_number())
+  "{source} for {days.in_full(offer.to.day_number())}"
+}
+
+fn checked_claim(plan: Plan, kind: Kind, from: Day, to: Day, portions: SomePortions) -> Claim {
+  proved require plan.missed(kind, from, to) == 0
   claim if succeeds {
     plan.cooked(from) is some(cooked)
       and result == Claim { dish_id: cooked.id, dish_name: cooked.details.name, portions }
   }
 
-  // A claim can always be lowered, however short it is, unless its dish was called off.
-  claim if plan.is_standing(:fresh, from, to) and portions <= plan.claimed(:fresh, from, to) {
+  // A claim can always be lowered, however short it is, unless its dish was called off. It can be
+  // raised exactly when its portions are still good, and that many more are unclaimed.
+  spec extra = portions - plan.claimed(kind, from, to)
+  claim succeeds
+    == (extra <= 0 or match kind {
+      :fresh => plan.is_good(from, to) and extra <= plan.surplus(from)
+      :frozen => from < to <= from + 90 and extra <= plan.frozen_surplus(from)
+    })
+
+  // That's the limit which pot.stet proves to be harmless.
+  claim if kind == :fresh {
     succeeds
+      == (plan.dish(from) is not none
+        and portions <= max(plan.claimed(:fresh, from, to), plan.pot(from).claim_limit(to - from)))
   }
 
-  // It can be raised exactly when the dish is still good, and has that much more than is claimed.
-  claim if portions > plan.claimed(:fresh, from, to) {
-    succeeds
-      == (plan.is_good(from, to)
-        and portions - plan.claimed(:fresh, from, to) <= plan.surplus(from))
+  if plan.dish(from) is some(dish)
+      and (portions <= plan.wanted_of(kind, from, to)
+        or portions <= plan.claim_limit(kind, from, to)) {
+    return Claim { dish_id: dish.id, dish_name: dish.details.name, portions }
   }
 
-  dish = plan.dish(from) else fail calls.invalid("Nothing is being cooked that night.")
-  if portions > max(plan.wanted_of(:fresh, from, to), plan.pot(from).claim_limit(to - from)) {
-    fail calls.invalid(why_not(plan.pot(from), to - from))
-  }
-
-  Claim { dish_id: dish.id, dish_name: dish.details.name, portions }
+  fail calls.invalid(match kind {
+    :fresh => why_not_fresh(plan, from, to)
+    :frozen => why_not_frozen(plan, from, to)
+  })
 }
 
-fn why_not(source: pot.Pot, age: Int) -> Text {
-  if age < 1 {
-    return "Portions can only be used after the night that they're cooked."
-  }
+const not_cooked_yet = "Portions can only be used after the night that they're cooked."
 
-  if age > source.keeps { return "Those portions won't keep that long." }
-  if source.unclaimed() == 0 { return "There are no spare portions left to claim." }
-  "You can claim at most {source.claim_limit(age).with_noun("portion", "portions")} of that."
+fn why_not_fresh(plan: Plan, from: Day, to: Day) -> Text {
+  dish = plan.dish(from) else return "Nothing is being cooked that night."
+  if to <= from { return not_cooked_yet }
+  if to > from + dish.details.keeps { return "Those portions won't keep that long." }
+  if plan.pot(from).unclaimed() == 0 { return "There are no spare portions left to claim." }
+  at_most(plan.claim_limit(:fresh, from, to))
 }
 
-// The plan and the store's rule count claims separately, and this shows that they agree.
-proof fn a_raised_claim_is_met(
-  before: State,
-  after: State,
-  id: Text,
-  plan: Plan,
-  offer: Offer,
-  portions: SomePortions,
-) {
-  spec from = offer.from.day_number()
-  spec to = offer.to.day_number()
+fn why_not_frozen(plan: Plan, from: Day, to: Day) -> Text {
+  if to <= from { return not_cooked_yet }
+  if to > use_by(from) { return "Those portions will be past their use-by date." }
+  if plan.dish(from) is none { return "Nothing was cooked that night." }
+  if plan.unclaimed_in_batch(from) == 0 { return "There are no frozen portions left to claim." }
+  at_most(plan.claim_limit(:frozen, from, to))
+}
 
-  require every day in to - 7..=to + 7 {
-    identical(plan.dinners.get(day), before.saved_dinner(id, day))
-  }
-
-  require sets_one_claim(before, after, id, offer, portions)
-  require offer.dish_id == plan.cooked(from)?.id
-  require plan.missed(:fresh, from, to) == 0
-  require portions <= plan.claimed(:fresh, from, to)
-    or (plan.is_good(from, to) and portions - plan.claimed(:fresh, from, to) <= plan.surplus(from))
-
-  claim state.new_claims_are_met(before, after, id, to)
-
-  if plan.cooked(from) is some(dish) {
-    prove before.wanted(id, from, to, dish.id) == plan.claimed(:fresh, from, to)
-    if portions > plan.claimed(:fresh, from, to) {
-      prove every day in from + 1..=from + 7 {
-        before.owed(id, from, day, dish.id) == plan.owed(from, day)
-      }
-
-      prove every day in from + 1..=from + 7 {
-        after.owed(id, from, day, dish.id)
-          == if day == to { portions } else { plan.owed(from, day) }
-      }
-
-      prove after.demand(id, from, from + dish.details.keeps, dish.id)
-          == plan.fresh(from) - plan.surplus(from) + portions - plan.claimed(:fresh, from, to) by {
-        cases to - from
-      }
-
-      prove after.can_feed(id, from, to, dish.id)
-    }
-  }
+fn at_most(limit: Int) -> Text {
+  "You can claim at most {limit.with_noun("portion", "portions")} of that."
 }

@@ -1,11 +1,12 @@
+// Doing without a dish that a dinner has claimed, fresh or frozen.
 import test_tabs { BrowserTab, css }
 import server/scenarios { TestClient, wait }
-import ../share/dinner { DishName }
+import ../share/dinner { DishName, Kind }
 import ../share/pot { SomePortions }
 import ./helpers/dates { friday, march, may_day, monday, sunday, thursday, wednesday }
 import ./helpers/people { three_housemates }
 import ./helpers/planning {
-  call_off, cook, dropping, free, freeze_some, move_dinner, put_some_back, resize, thaw, use,
+  call_off, cook, dropping, free, freeze_some, move_dinner, put_some_back, resize, use,
 }
 import ./helpers/reading { dish_on, gets, latest_news }
 import ./helpers/set_ups { fish_week, soup_week }
@@ -66,12 +67,12 @@ fn add_shortage(
   cy: TestClient,
   name: DishName,
   portions: SomePortions,
-  is_frozen: Bool,
+  kind: Kind,
 ) {
   cook(ann, monday, name, spare: portions, keeps: 7)
-  if is_frozen {
+  if kind == :frozen {
     freeze_some(ann, monday, portions)
-    thaw(cy, monday, friday, portions)
+    use(cy, monday, friday, portions, :frozen)
 
     // Claimed portions can only be put back while their dinner is past the use-by date.
     move_dinner(cy, friday, may_day(31))
@@ -95,17 +96,16 @@ test "doing without any one dish leaves every other claim, and the news names th
   play(() => {
     (ann, _, cy) = three_housemates()
     cook(cy, friday, "Soup")
-    (is_frozen, last) = (each(false, true), each("called off", "replaced", "short"))
+    (kind, last) = (each(Kind.fresh, Kind.frozen), each("called off", "replaced", "short"))
     dishes: List<(DishName, SomePortions)> = [("Fish", 1), ("Pie", 2), ("Fish", 3)]
     for i, (name, portions) in dishes {
-      add_shortage(ann, cy, name, portions, is_frozen)
+      add_shortage(ann, cy, name, portions, kind)
       if i < 2 or last != "short" { free(ann, thursday) }
     }
 
     if last == "replaced" { cook(ann, thursday, "Curry", spare: 1) }
 
-    kind = if is_frozen { "frozen " } else { "" }
-    var left = dishes.map(((name, portions)) => (Text("{kind}{name}"), portions))
+    var left = dishes.map(((name, portions)) => (kind.label(name), portions))
     expect gets(cy, friday) == none_of(left)
     tab = cy.open_tab("/?night={friday}")
     for number in [each(0..3), each(0..2), 0] {

@@ -10,8 +10,8 @@ import ../share/plan {
 import ../share/pot { SomePortions }
 import ../share/taking_out { TakingOut }
 import ./access { Housemate }
+import ./claims
 import ./dishes
-import ./frozen_claims
 import ./news
 import ./state { State }
 
@@ -213,7 +213,7 @@ proof fn thawed_portions_agree(db: State, id: Text, planned: Plan, date: time.Da
     prove every to in from + 1..=from + 90 {
       db.thawed(id, from, to) == planned.frozen_share(from, to)
     } by {
-      frozen_claims.demands_agree(db, id, planned, dish, from, to, to, 0)
+      claims.demands_agree(db, id, planned, dish, from, to, to, 0)
     }
   }
 }

@@ -4,8 +4,8 @@ import server/scenarios { TestClient, stored_rows, wait }
 import ./helpers/dates { march, may_day, monday, thursday, tuesday }
 import ./helpers/people { ann_after, founder, home_of, id_of, set_zone }
 import ./helpers/planning {
-  call_off, calling_off, cook, editing, free, freeing, freeze_some, plan_roast, put_some_back,
-  resize, take_some, thaw, thawing, use,
+  call_off, calling_off, claiming, cook, editing, free, freeing, freeze_some, plan_roast,
+  put_some_back, resize, take_some, use,
 }
 import ./helpers/reading {
   dish_on, gets, latest_news, seen_night, seen_taking_out, short_by, week_of,
@@ -215,7 +215,7 @@ test "only unclaimed portions can be put back, and then they count as never froz
     expect put_some_back(ann, monday, 1) fails e
       and e.message == "There are no unclaimed portions to put back."
 
-    thaw(bo, monday, may_day(30), 0)
+    use(bo, monday, may_day(30), 0, :frozen)
     put_some_back(ann, monday, 2)
     expect week_of(ann).plan.pot(monday.day_number()).unclaimed() == 3
     call_off(ann, monday)
@@ -271,8 +271,8 @@ test "nothing is taken out if it would now leave other dinners short, or shorter
     asked = seen_taking_out(ann, monday, 1)
     warning = match each(0..3) {
       0 => {
-        thaw(bo, monday, march(20), 0)
-        thaw(cy, monday, march(10), 3)
+        use(bo, monday, march(20), 0, :frozen)
+        use(cy, monday, march(10), 3, :frozen)
         "Wednesday 10 March will be 1 short."
       }
       1 => {
@@ -280,7 +280,7 @@ test "nothing is taken out if it would now leave other dinners short, or shorter
         "Saturday 20 March will be 2 short."
       }
       else => {
-        thaw(cy, monday, march(10), 0)
+        use(cy, monday, march(10), 0, :frozen)
         "No dinner will lose a portion."
       }
     }
@@ -297,8 +297,8 @@ test "a change that leaves the same dinners short doesn't stop a taking out" {
   play(() => {
     (ann, bo, cy) = claimed_batch()
     asked = seen_taking_out(ann, monday, 1)
-    thaw(cy, monday, march(10), 0)
-    thaw(bo, monday, march(20), 3)
+    use(cy, monday, march(10), 0, :frozen)
+    use(bo, monday, march(20), 3, :frozen)
     ann.send(Server.freezer.take_out(home_of(ann), asked))
     expect gets(bo, march(20)) == ["2 of 3 frozen Roast"]
   })
@@ -311,7 +311,7 @@ test "a claim races with a taking out for the last portion, and exactly one succ
       take_blindly(ann, 2)
       rivals = [
         ann.new_call(Server.freezer.take_out(home_of(ann), seen_taking_out(ann, monday, 1))),
-        bo.new_call(thawing(bo, monday, tuesday, 1)),
+        bo.new_call(claiming(bo, monday, tuesday, 1, :frozen)),
       ]
 
       replies = tasks.map_index(2, i => rivals[i].send())
@@ -324,7 +324,7 @@ test "a claim races with a taking out for the last portion, and exactly one succ
 test "when more is frozen, a coming dinner recovers and one that has passed doesn't" {
   play(() => {
     (ann, bo, cy) = frozen_week()
-    thaw(bo, monday, tuesday, 2)
+    use(bo, monday, tuesday, 2, :frozen)
     plan_roast(cy, march(20), 1)
     take_some(ann, monday, 2)
     wait(48h)
@@ -336,7 +336,7 @@ test "when more is frozen, a coming dinner recovers and one that has passed does
 
     // Setting the clock back doesn't let it claim again.
     scenarios.move_clock(-12h)
-    expect thaw(bo, monday, tuesday, 3) fails e and e.message == "That night has passed."
+    expect use(bo, monday, tuesday, 3, :frozen) fails e and e.message == "That night has passed."
   })
 }
 
@@ -344,9 +344,9 @@ test "a short frozen claim can be lowered but not raised, and recovers when a ni
   play(() => {
     (ann, bo, cy) = claimed_batch()
     take_some(ann, monday, 2)
-    expect thaw(bo, monday, march(20), 3) fails e
+    expect use(bo, monday, march(20), 3, :frozen) fails e
       and e.message == "There are no frozen portions left to claim."
-    thaw(bo, monday, march(20), 1)
+    use(bo, monday, march(20), 1, :frozen)
     free(cy, march(10))
     expect latest_news(ann)
       == ["Cy freed Wednesday 10 March.", "Saturday 20 March is no longer short"]
@@ -390,7 +390,7 @@ test "someone who has left can't see or change the freezer" {
       bo.new_call(Server.freezer.freeze(home_of(bo), monday, was.id, 1)),
       bo.new_call(Server.freezer.put_back(home_of(bo), monday, was.id, 1)),
       bo.new_call(Server.freezer.take_out(home_of(bo), seen_taking_out(bo, monday, 1))),
-      bo.new_call(thawing(bo, monday, tuesday, 1)),
+      bo.new_call(claiming(bo, monday, tuesday, 1, :frozen)),
     )
 
     bo.send(Server.housemates.leave(home_of(bo)))
@@ -428,7 +428,7 @@ test "the Freezer page lists each batch, with the soonest use-by date first" wit
     wait(24h)
     freeze_some(bo, tuesday, 2)
     freeze_some(bo, monday, 3)
-    thaw(cy, tuesday, thursday, 1)
+    use(cy, tuesday, thursday, 1, :frozen)
     expect listed(ann.open_tab("/freezer"))
       == roast_dates + [
         "3", "3", "No coming dinner",

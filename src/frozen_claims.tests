@@ -1,13 +1,13 @@
+// Claiming portions from the freezer.
 import tasks
 import test_tabs { css }
 import server/scenarios { TestClient, kill, start, wait }
+import ./claims
 import ./freezer
 import ./helpers/dates { march, may_day, monday, thursday, tuesday, wednesday }
 import ./helpers/people { home_of }
-import ./helpers/planning {
-  claiming, free, freeze_some, plan_roast, resize, take_some, thaw, thawing, use,
-}
-import ./helpers/reading { dish_on, gets, latest_news, seen_batch, short_by, week_of }
+import ./helpers/planning { claiming, free, freeze_some, plan_roast, resize, take_some, use }
+import ./helpers/reading { dish_on, gets, latest_news, seen_offer, short_by, week_of }
 import ./helpers/set_ups { claimed_batch, frozen_week }
 import ./housemates
 import ./main { play }
@@ -22,10 +22,10 @@ fn unclaimed_roast(client: TestClient) -> Int {
 test "a dinner claims frozen portions beside fresh ones of the same dish" {
   play(() => {
     (ann, _, cy) = frozen_week()
-    expect thaw(cy, monday, thursday, 4) fails e
+    expect use(cy, monday, thursday, 4, :frozen) fails e
       and e.message == "You can claim at most 3 portions of that."
-    expect thaw(ann, monday, thursday, 1) fails e and e.kind is :forbidden
-    thaw(cy, monday, thursday, 1)
+    expect use(ann, monday, thursday, 1, :frozen) fails e and e.kind is :forbidden
+    use(cy, monday, thursday, 1, :frozen)
     expect latest_news(ann)
       == ["Cy claimed 1 of the frozen Roast from Monday 1 March for Thursday 4 March."]
 
@@ -35,7 +35,7 @@ test "a dinner claims frozen portions beside fresh ones of the same dish" {
 
     use(cy, monday, thursday, 0)
     expect gets(cy, thursday) == ["1 of 1 frozen Roast"] and unclaimed_roast(cy) == 2
-    thaw(cy, monday, thursday, 0)
+    use(cy, monday, thursday, 0, :frozen)
     expect gets(cy, thursday).is_empty() and unclaimed_roast(cy) == 3
   })
 }
@@ -47,12 +47,12 @@ test "a batch can be claimed from the night after its dish's, up to its use-by d
     plan_roast(bo, may_day(30), 1)
     expect plan_roast(bo, may_day(31), 1) fails e
       and e.message == "Those portions will be past their use-by date."
-    expect thaw(ann, monday, monday, 1) fails e and e.message.contains("after the night")
+    expect use(ann, monday, monday, 1, :frozen) fails e and e.message.contains("after the night")
 
     // The next night can't take the portion that the last one has.
-    expect thaw(bo, monday, tuesday, 3) fails e
+    expect use(bo, monday, tuesday, 3, :frozen) fails e
       and e.message == "You can claim at most 2 portions of that."
-    thaw(bo, monday, tuesday, 2)
+    use(bo, monday, tuesday, 2, :frozen)
     expect gets(bo, may_day(30)) == ["1 of 1 frozen Roast"]
   })
 }
@@ -60,12 +60,12 @@ test "a batch can be claimed from the night after its dish's, up to its use-by d
 test "a frozen claim isn't changed from a screen that's out of date, or once it has passed" {
   play(() => {
     bo = frozen_week().1
-    stale = seen_batch(bo, monday, tuesday)
-    thaw(bo, monday, tuesday, 2)
-    expect bo.send(Server.frozen_claims.set(home_of(bo), none, stale, 1)) fails e
+    stale = seen_offer(bo, monday, tuesday, :frozen)
+    use(bo, monday, tuesday, 2, :frozen)
+    expect bo.send(Server.claims.set(home_of(bo), none, stale, 1)) fails e
       and e.code == "changed_elsewhere"
     wait(48h)
-    expect thaw(bo, monday, tuesday, 0) fails e and e.message == "That night has passed."
+    expect use(bo, monday, tuesday, 0, :frozen) fails e and e.message == "That night has passed."
   })
 }
 
@@ -77,8 +77,8 @@ test "the last portion goes to exactly one person, whether they claim it or free
       ann.send(Server.nights.volunteer(home_of(ann), march(10)))
       cy.send(Server.nights.volunteer(home_of(cy), may_day(30)))
       claimers = [
-        ann.new_call(thawing(ann, monday, march(10), 1)),
-        cy.new_call(thawing(cy, monday, may_day(30), 1)),
+        ann.new_call(claiming(ann, monday, march(10), 1, :frozen)),
+        cy.new_call(claiming(cy, monday, may_day(30), 1, :frozen)),
       ]
 
       claimed = tasks.map_index(2, i => claimers[i].send())
@@ -117,7 +117,7 @@ test "a leaver's batch goes on feeding dinners, and their own frozen claims are 
     wait(24h)
     freeze_some(bo, tuesday, 2)
     cy.send(Server.nights.volunteer(home_of(cy), march(10)))
-    thaw(cy, tuesday, march(10), 2)
+    use(cy, tuesday, march(10), 2, :frozen)
     plan_roast(bo, march(20), 3)
     wait(24h)
     bo.send(Server.housemates.leave(home_of(bo)))
@@ -132,7 +132,7 @@ test "a leaver's dinner tonight goes to the organizer if it has only a frozen cl
     plan_roast(bo, wednesday, 2)
     wait(48h)
     bo.send(Server.housemates.leave(home_of(bo)))
-    thaw(ann, monday, wednesday, 3)
+    use(ann, monday, wednesday, 3, :frozen)
     expect gets(ann, wednesday) == ["3 of 3 frozen Roast"]
   })
 }

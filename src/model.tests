@@ -2,7 +2,7 @@
 import calls { Edit, Seen }
 import time
 import server/scenarios { TestClient, kill, start, wait }
-import ../share/dinner { Details }
+import ../share/dinner { Details, Kind }
 import ../share/move { Move }
 import ../share/plan { Loss, Shortage, Transfer }
 import ../share/pot { SomePortions }
@@ -11,7 +11,7 @@ import ./dishes
 import ./freezer
 import ./helpers/dates { march }
 import ./helpers/people { home_of, id_of, three_housemates }
-import ./helpers/planning { call_off, calling_off, claiming, dropping, free, freeing, thawing }
+import ./helpers/planning { call_off, calling_off, claiming, dropping, free, freeing }
 import ./helpers/reading { seen_night, week_of }
 import ./households
 import ./housemates
@@ -176,15 +176,15 @@ fn House.journey(self, step: Step) -> (Int, Int) {
 }
 
 // `place` counts a dinner's lost claims on one night, from the oldest on.
-data Lost { from: Int, to: Int, place: Int, is_frozen: Bool }
+data Lost { from: Int, to: Int, place: Int, kind: Kind }
 
 // One of the claims that the coming dinners have on called-off dishes, if there are any.
 fn House.lost_claim(self, pick: Int) -> Lost? {
   var all = List<Lost>()
   for from, tub in @tubs {
     for to in @today..night_count {
-      for place, _ in tub.lost[to] { all.push(Lost { from, to, place, is_frozen: false }) }
-      for place, _ in tub.bag.lost[to] { all.push(Lost { from, to, place, is_frozen: true }) }
+      for place, _ in tub.lost[to] { all.push(Lost { from, to, place, kind: :fresh }) }
+      for place, _ in tub.bag.lost[to] { all.push(Lost { from, to, place, kind: :frozen }) }
     }
   }
 
@@ -256,8 +256,8 @@ fn House.apply(edit self, step: Step) -> Verdict {
     }
     :ask_frozen(from, age, portions, _) => return @ask_frozen(who, from, from + age, portions)
     :do_without(pick) => {
-      Lost { from, to, place, is_frozen } = @lost_claim(pick) else return :done
-      edit lost = if is_frozen { @tubs[from].bag.lost[to] } else { @tubs[from].lost[to] }
+      Lost { from, to, place, kind } = @lost_claim(pick) else return :done
+      edit lost = if kind == :frozen { @tubs[from].bag.lost[to] } else { @tubs[from].lost[to] }
       _ = lost.remove(place)
     }
     :sleep(days) => for _ in 0..days { @have_dinner() }
@@ -417,7 +417,7 @@ data Arrow {
   wanted: Int,
   served: Int,
   shortage: Shortage?,
-  is_frozen: Bool = false,
+  kind: Kind = :fresh,
 }
 
 fn House.arrows(self) -> List<Arrow> {
@@ -458,7 +458,7 @@ fn House.arrows(self) -> List<Arrow> {
 
       shortage = if served < wanted { some(cause) } else { none }
       if wanted > 0 {
-        arrows.push(Arrow { from, to, wanted, served, shortage, is_frozen: true })
+        arrows.push(Arrow { from, to, wanted, served, shortage, kind: :frozen })
       }
     }
   }
@@ -476,9 +476,7 @@ fn Accounts.send(self, house: House, step: Step) {
   (actor, host) = (@clients[Int(house.actor(step))], @clients[Int(house.organizer)])
   home = home_of(host)
   match step {
-    :ask(from, age, portions, _) => {
-      actor.send(asking(host, from, from + age, portions, is_frozen: false))
-    }
+    :ask(from, age, portions, _) => { actor.send(asking(host, from, from + age, portions, :fresh)) }
     :remake(night, spare, keeps, _) => {
       typed = Details { name: "Stew", spare, keeps }
       was = week_of(host, date(night)).plan.dish(date(night).day_number())?.details else typed
@@ -534,19 +532,14 @@ fn Accounts.send(self, house: House, step: Step) {
       actor.send(Server.freezer.take_out(home, Seen.of(asked)))
     }
     :ask_frozen(from, age, portions, _) => {
-      actor.send(asking(host, from, from + age, portions, is_frozen: true))
+      actor.send(asking(host, from, from + age, portions, :frozen))
     }
     :do_without(pick) => {
-      Lost { from, to, place, is_frozen } = house.lost_claim(pick) else return
+      Lost { from, to, place, kind } = house.lost_claim(pick) else return
       (shown, day) = (week_of(host, date(to)).plan, date(to).day_number())
-      claims = if is_frozen {
-        shown.transfers_to(:frozen, day)
-      } else {
-        shown.transfers_to(:fresh, day)
-      }
-
+      claims = shown.transfers_to(kind, day)
       listed = claims.filter(it => night_of(it.from) == from).flat_map(it => it.with_displaced())
-      actor.send(dropping(host, date(from), date(to), is_frozen, listed[place].dish_id))
+      actor.send(dropping(host, date(from), date(to), kind, listed[place].dish_id))
     }
     :sleep(days) => wait(24h * days)
     :restart => {
@@ -557,20 +550,10 @@ fn Accounts.send(self, house: House, step: Step) {
 }
 
 // To ask for 0 is to do without the dish that has that night now.
-fn asking(
-  host: TestClient,
-  from: Int,
-  to: Int,
-  portions: Few,
-  is_frozen: Bool,
-) -> calls.ExportCall<()> {
+fn asking(host: TestClient, from: Int, to: Int, portions: Few, kind: Kind) -> calls.ExportCall<()> {
   count = SomePortions.of(portions)
-    else return dropping(host, date(from), date(to), is_frozen, dish_id(host, from))
-  if is_frozen {
-    thawing(host, date(from), date(to), count)
-  } else {
-    claiming(host, date(from), date(to), count)
-  }
+    else return dropping(host, date(from), date(to), kind, dish_id(host, from))
+  claiming(host, date(from), date(to), count, kind)
 }
 
 fn dish_id(host: TestClient, night: Int) -> Text {
@@ -611,7 +594,6 @@ fn Accounts.play_step(self, edit house: House, step: Step) {
 // dish that was too late for a passed dinner.
 fn as_arrow(transfer: Transfer, today: Int) -> Arrow {
   Transfer { kind, from, to, served, .. } = transfer
-  is_frozen = kind == :frozen
   wanted = transfer.with_displaced().sum(it => it.wanted)
   shortage = if to < today and to <= from {
     some(Shortage.too_early)
@@ -619,7 +601,7 @@ fn as_arrow(transfer: Transfer, today: Int) -> Arrow {
     transfer.with_displaced()[0].shortage
   }
 
-  Arrow { from: night_of(from), to: night_of(to), wanted, served, shortage, is_frozen }
+  Arrow { from: night_of(from), to: night_of(to), wanted, served, shortage, kind }
 }
 
 fn missing(arrows: [Arrow], night: Int) -> Int {
@@ -664,7 +646,7 @@ fn Accounts.expect_same_week(self, house: House) {
     leaving = week.plan.transfers_from(:fresh, day) + week.plan.transfers_from(:frozen, day)
     expect arriving.map(it => as_arrow(it, week.today)) == arrows.filter(it => it.to == night)
     expect leaving.map(it => as_arrow(it, week.today)) == arrows.filter(it => {
-      it.from == night and night < it.to and (it.is_frozen or it.to <= night + 7)
+      it.from == night and night < it.to and (it.kind == :frozen or it.to <= night + 7)
     })
 
     expect week.plan.short_by(day) == missing(arrows, night)

@@ -8,7 +8,7 @@ import ./helpers/dates {
 import ./helpers/people { home_of, id_of }
 import ./helpers/planning {
   call_off, claiming, cook, free, freeze_some, harmless, move_dinner, plan_roast, put_some_back,
-  resize, thaw, use,
+  resize, use,
 }
 import ./helpers/reading { dish_on, gets, latest_news, seen_night, short_by, week_of }
 import ./helpers/set_ups { soup_week }
@@ -286,7 +286,8 @@ test "a frozen claim is short past its use-by date, and can still be lowered" wi
 
     date = each(may_day(31), next_january)
     move_dinner(bo, may_day(30), date)
-    expect thaw(bo, monday, date, 3) fails e and e.message.contains("past their use-by date")
+    expect use(bo, monday, date, 3, :frozen) fails e
+      and e.message.contains("past their use-by date")
     tab = bo.open_tab("/?night={date}")
     tab.click("Claim 1 of frozen Roast")
     expect tab.texts(css(".source.freezer p")) == [
@@ -477,7 +478,7 @@ test "a frozen claim moves to another week with its dinner, but its batch stays 
       .is_visible("Some of Roast has been frozen, so it can't be moved.")
 
     cook(cy, march(10), "Pie")
-    thaw(cy, monday, march(10), 1)
+    use(cy, monday, march(10), 1, :frozen)
     tab = start_moving(cy, march(10))
     move_by_date(tab, march(24))
     expect tab.is_visible("22 March to 28 March 2027") and tab.value("Dish") == "Pie"

@@ -5,9 +5,7 @@ import ./account
 import ./account_mail
 import ./claims
 import ./dishes
-import ./dropped_claims
 import ./freezer
-import ./frozen_claims
 import ./households
 import ./housemates
 import ./invitations
@@ -30,9 +28,7 @@ pub fn add(edit router: backend.Router) {
   account.add_routes(edit router)
   claims.add_routes(edit router)
   dishes.add_routes(edit router)
-  dropped_claims.add_routes(edit router)
   freezer.add_routes(edit router)
-  frozen_claims.add_routes(edit router)
   households.add_routes(edit router)
   housemates.add_routes(edit router)
   invitations.add_routes(edit router)

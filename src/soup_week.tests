@@ -4,7 +4,7 @@ import server/scenarios { wait }
 import ./helpers/dates { friday, march, monday, saturday, thursday, wednesday }
 import ./helpers/people { home_of, id_of }
 import ./helpers/planning {
-  call_off, cook, free, freeze_some, move_dinner, rename, resize, take_some, thaw, use,
+  call_off, cook, free, freeze_some, move_dinner, rename, resize, take_some, use,
 }
 import ./helpers/reading { gets, latest_news, short_by }
 import ./helpers/set_ups { soup_week }
@@ -35,7 +35,7 @@ test "dropping a frozen claim leaves the fresh one, and the batch is still on of
   play(() => {
     (ann, _, cy) = soup_week()
     freeze_some(ann, monday, 1)
-    thaw(cy, monday, friday, 1)
+    use(cy, monday, friday, 1, :frozen)
     tab = cy.open_tab("/?night={friday}")
     tab.click("Claim 0 of frozen Roast")
     expect gets(cy, friday) == ["3 of 3 Roast", "1 of 1 Tacos"]
@@ -90,9 +90,9 @@ test "a dish's night and the Freezer page say where its fresh and frozen portion
     resize(ann, monday, 9, keeps: 4)
     freeze_some(ann, monday, 4)
     cook(bo, march(10), "Pie")
-    thaw(bo, monday, march(10), 2)
+    use(bo, monday, march(10), 2, :frozen)
     cook(cy, march(20), "Hash")
-    thaw(cy, monday, march(20), 2)
+    use(cy, monday, march(20), 2, :frozen)
     take_some(ann, monday, 1)
     resize(ann, monday, 8, keeps: 4)
 
@@ -116,8 +116,9 @@ test "a claim on a night that has no dish is refused in its own words, fresh or 
       expect use(cy, date, friday, 1) fails e and e.message == "Nothing is being cooked that night."
     }
 
-    expect thaw(cy, thursday, friday, 1) fails e and e.message == "Nothing was cooked that night."
-    expect thaw(cy, saturday, friday, 1) fails e
+    expect use(cy, thursday, friday, 1, :frozen) fails e
+      and e.message == "Nothing was cooked that night."
+    expect use(cy, saturday, friday, 1, :frozen) fails e
       and e.message == "Portions can only be used after the night that they're cooked."
   })
 }

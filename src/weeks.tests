@@ -2,7 +2,7 @@ import test_tabs { css }
 import server/scenarios { TestClient, wait }
 import ./helpers/dates { march, may_day, monday, sunday, thursday, tuesday, wednesday }
 import ./helpers/people { founder, set_zone }
-import ./helpers/planning { cook, freeze_some, plan_roast, resize, take_some, thaw, use }
+import ./helpers/planning { cook, freeze_some, plan_roast, resize, take_some, use }
 import ./helpers/reading { week_of }
 import ./helpers/set_ups { frozen_week, roast_week }
 import ./helpers/tabs { open_night }
@@ -192,8 +192,8 @@ test "each dinner that claims from the freezer has one arrow from it" with scena
     wait(24h)
     freeze_some(bo, tuesday, 4)
     plan_roast(ann, wednesday, 1)
-    thaw(cy, monday, thursday, 2)
-    thaw(cy, tuesday, thursday, 4)
+    use(cy, monday, thursday, 2, :frozen)
+    use(cy, tuesday, thursday, 4, :frozen)
     take_some(ann, monday, 1)
 
     tab = ann.open_tab("/")
@@ -225,7 +225,7 @@ test "a batch's unclaimed portions are waste only in the week of its use-by date
       == ["2 portions of the frozen Roast from 1 March", "Good until Sunday 30 May"]
 
     take_some(ann, monday, 1)
-    thaw(bo, monday, may_day(30), 0)
+    use(bo, monday, may_day(30), 0, :frozen)
     wait(5s)
     expect tab.texts(css(".totals dd")) == ["0", "2", "0"]
     expect tab.texts(css(".freezer-card small")) == ["2 unclaimed, with a use-by date this week"]
@@ -237,8 +237,8 @@ test "last week's shortage of a frozen portion is marked, though its batch is 90
   play(() => {
     (ann, bo, _) = frozen_week()
     cook(bo, may_day(30), "Hash", spare: 1)
-    thaw(bo, monday, may_day(30), 2)
-    thaw(bo, monday, tuesday, 1)
+    use(bo, monday, may_day(30), 2, :frozen)
+    use(bo, monday, tuesday, 1, :frozen)
     take_some(ann, monday, 1)
     expect ann.open_tab("/?week=2027-05-31").texts(css(".night.short :is(.dish, .badge)"))
       == ["Hash", "1 short"]

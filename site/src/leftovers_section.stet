@@ -7,11 +7,9 @@ import ../../share/offer { Offer }
 import ../../share/plan { Transfer, use_by }
 import ../../share/pot { SomePortions, max_keeping_days }
 import ../../src/claims
-import ../../src/dropped_claims
 import ../../src/weeks { Week }
 import ./night_card { may }
 import ./wording
-import ../../src/frozen_claims
 
 pub view LeftoversSection(week: Week, day: Day) {
   // Someone who is thinking of taking a free night sees what they would have to work with.
@@ -126,12 +124,7 @@ view FrozenSource(week: Week, from: Day, to: Day, transfer: Transfer?) {
         limit={week.plan.claim_limit(:frozen, from, to)}
         transfer={transfer}
         on.choose={
-          await Server.frozen_claims.set(
-            week.household_id,
-            week.plan.dish(to)?.id,
-            @decision.seen,
-            value,
-          )
+          await Server.claims.set(week.household_id, week.plan.dish(to)?.id, @decision.seen, value)
         }
         on.drop={await do_without(week, @decision.seen, value)}
       />
@@ -193,13 +186,7 @@ view Amounts(
 
 fn do_without(week: Week, seen: Seen<Offer>, claimed: Transfer) {
   for_dish_id = week.plan.dish(claimed.to)?.id
-  await Server.dropped_claims.drop(
-    week.household_id,
-    for_dish_id,
-    seen,
-    claimed.dish_id,
-    claimed.kind == :frozen,
-  )
+  await Server.claims.drop(week.household_id, for_dish_id, seen, claimed.dish_id)
 }
 
 view CalledOffClaims(week: Week, transfers: [Transfer]) {

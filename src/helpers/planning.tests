@@ -3,15 +3,13 @@
 import calls { Edit, Seen }
 import time
 import server/scenarios { TestClient }
-import ../../share/dinner { Details, DishName }
+import ../../share/dinner { Details, DishName, Kind }
 import ../../share/move { Move }
 import ../../share/offer { Offer }
 import ../../share/pot { KeepingDays, Portions, SomePortions }
 import ../claims
 import ../dishes
-import ../dropped_claims
 import ../freezer
-import ../frozen_claims
 import ../moves
 import ../nights
 import ./dates { monday }
@@ -85,40 +83,11 @@ pub fn claiming(
   from: time.Date,
   to: time.Date,
   portions: SomePortions,
+  kind: Kind = :fresh,
 ) -> calls.ExportCall<()> {
   (week, day) = (week_of(client, to), to.day_number())
-  seen = Seen.of(Offer(week.plan, :fresh, from.day_number(), day))
+  seen = Seen.of(Offer(week.plan, kind, from.day_number(), day))
   Server.claims.set(week.household_id, week.plan.dish(day)?.id, seen, portions)
-}
-
-// With 0, it drops the claim.
-pub fn use(client: TestClient, from: time.Date, to: time.Date, portions: Portions) {
-  count = SomePortions.of(portions) else return client.send(dropping(client, from, to))
-  client.send(claiming(client, from, to, count))
-}
-
-pub fn thawing(
-  client: TestClient,
-  from: time.Date,
-  to: time.Date,
-  portions: SomePortions,
-) -> calls.ExportCall<()> {
-  (week, day) = (week_of(client, to), to.day_number())
-  seen = Seen.of(Offer(week.plan, :frozen, from.day_number(), day))
-  Server.frozen_claims.set(week.household_id, week.plan.dish(day)?.id, seen, portions)
-}
-
-// With 0, it drops the claim.
-pub fn thaw(client: TestClient, from: time.Date, to: time.Date, portions: Portions) {
-  count =
-    SomePortions.of(portions) else return client.send(dropping(client, from, to, is_frozen: true))
-  client.send(thawing(client, from, to, count))
-}
-
-// Takes a free night, and claims some of Monday's frozen roast for it.
-pub fn plan_roast(client: TestClient, date: time.Date, portions: Portions) {
-  client.send(Server.nights.volunteer(home_of(client), date))
-  thaw(client, monday, date, portions)
 }
 
 // Unless a dish is named, it drops that night's newest claim.
@@ -126,24 +95,32 @@ pub fn dropping(
   client: TestClient,
   from: time.Date,
   to: time.Date,
-  is_frozen: Bool = false,
+  kind: Kind = :fresh,
   dish_id: Text? = none,
 ) -> calls.ExportCall<()> {
   (week, source, day) = (week_of(client, to), from.day_number(), to.day_number())
-  (offer, held) = if is_frozen {
-    (Offer(week.plan, :frozen, source, day), week.plan.transfers_to(:frozen, day))
-  } else {
-    (Offer(week.plan, :fresh, source, day), week.plan.transfers_to(:fresh, day))
-  }
+  newest = week.plan.transfers_to(kind, day).last_where(it => it.from == source)
+  seen = Seen.of(Offer(week.plan, kind, source, day))
+  dropped_id = dish_id else (newest?.dish_id else "")
+  Server.claims.drop(week.household_id, week.plan.dish(day)?.id, seen, dropped_id)
+}
 
-  dropped_id = dish_id else (held.first_where(it => it.from == source)?.dish_id else "")
-  Server.dropped_claims.drop(
-    week.household_id,
-    week.plan.dish(day)?.id,
-    Seen.of(offer),
-    dropped_id,
-    is_frozen,
-  )
+// With 0, it drops the claim.
+pub fn use(
+  client: TestClient,
+  from: time.Date,
+  to: time.Date,
+  portions: Portions,
+  kind: Kind = :fresh,
+) {
+  count = SomePortions.of(portions) else return client.send(dropping(client, from, to, kind))
+  client.send(claiming(client, from, to, count, kind))
+}
+
+// Takes a free night, and claims some of Monday's frozen roast for it.
+pub fn plan_roast(client: TestClient, date: time.Date, portions: Portions) {
+  client.send(Server.nights.volunteer(home_of(client), date))
+  use(client, monday, date, portions, :frozen)
 }
 
 // ## The freezer

@@ -2,7 +2,7 @@
 import calls { Seen }
 import time
 import server/scenarios { TestClient }
-import ../../share/dinner { Dish }
+import ../../share/dinner { Dish, Kind }
 import ../../share/night { Night }
 import ../../share/offer { Offer }
 import ../../share/pot { SomePortions }
@@ -43,12 +43,13 @@ pub fn seen_night(client: TestClient, date: time.Date) -> Seen<Night> {
   Seen.of(Night(week_of(client, date).plan, date.day_number()))
 }
 
-pub fn seen_offer(client: TestClient, from: time.Date, to: time.Date) -> Seen<Offer> {
-  Seen.of(Offer(week_of(client, to).plan, :fresh, from.day_number(), to.day_number()))
-}
-
-pub fn seen_batch(client: TestClient, from: time.Date, to: time.Date) -> Seen<Offer> {
-  Seen.of(Offer(week_of(client, to).plan, :frozen, from.day_number(), to.day_number()))
+pub fn seen_offer(
+  client: TestClient,
+  from: time.Date,
+  to: time.Date,
+  kind: Kind = :fresh,
+) -> Seen<Offer> {
+  Seen.of(Offer(week_of(client, to).plan, kind, from.day_number(), to.day_number()))
 }
 
 // What the user would be asked to confirm.
