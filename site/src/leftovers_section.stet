@@ -2,43 +2,59 @@
 // could.
 import calls { Seen }
 import ../../share/days { Day }
-import ../../share/dinner { Details, freezer_days }
+import ../../share/dinner { Details, Kind }
 import ../../share/offer { Offer }
-import ../../share/plan { Transfer, use_by }
-import ../../share/pot { SomePortions, max_keeping_days }
+import ../../share/plan { Plan, Transfer, use_by }
+import ../../share/pot { SomePortions }
 import ../../src/claims
 import ../../src/weeks { Week }
 import ./night_card { may }
 import ./wording
 
-pub view LeftoversSection(week: Week, day: Day) {
+pub view LeftoversSection(week: Week, kind: Kind, day: Day) {
   // Someone who is thinking of taking a free night sees what they would have to work with.
   live shows_offers = may(week, :cook, day) or may(week, :volunteer, day)
-  live transfers = week.plan.transfers_to(:fresh, day)
-  live standing = @transfers.filter(transfer => transfer.shortage != :called_off)
-  live offered = days.run(day - max_keeping_days, max_keeping_days).filter(from => {
-    source = week.plan.pot(from)
-    @shows_offers and source.spare > 0 and source.is_good_at(day - from)
-  })
+  live offered = days.run(day - kind.reach, kind.reach)
+    .filter(from => @shows_offers and is_on_offer(week, kind, from, day))
 
+  live transfers = week.plan.transfers_to(kind, day)
+  live standing = @transfers.filter(transfer => transfer.shortage != :called_off)
   live sources = with_claimed(@offered, @standing)
 
-  if @shows_offers or not @transfers.is_empty() {
-    <section>
-      <h3>"Leftovers for this dinner"</h3>
-      <CalledOffClaims week={week} transfers={@transfers}/>
-      for from in @sources {
-        <Source
-          week={week}
-          from={from}
-          to={day}
-          transfer={@standing.first_where(it => it.from == from)}
-        />
+  // An empty freezer isn't worth a mention.
+  live says_none = kind == :fresh and @shows_offers and @sources.is_empty()
+
+  if @sources.is_empty() and @transfers.is_empty() and not @says_none { return }
+  <section>
+    <h3>
+      match kind {
+        :fresh => "Leftovers for this dinner"
+        :frozen => "From the freezer"
       }
-      if @shows_offers and @sources.is_empty() {
-        <p class="muted">"No earlier dish has portions that keep until {days.weekday(day)}."</p>
-      }
-    </section>
+    </h3>
+    <CalledOffClaims week={week} transfers={@transfers}/>
+    for from in @sources {
+      <Source
+        week={week}
+        kind={kind}
+        from={from}
+        to={day}
+        transfer={@standing.first_where(it => it.from == from)}
+      />
+    }
+    if @says_none {
+      <p class="muted">"No earlier dish has portions that keep until {days.weekday(day)}."</p>
+    }
+  </section>
+}
+
+fn is_on_offer(week: Week, kind: Kind, from: Day, to: Day) -> Bool {
+  match kind {
+    :fresh => {
+      source = week.plan.pot(from)
+      source.spare > 0 and source.is_good_at(to - from)
+    }
+    :frozen => week.plan.in_freezer(from, week.today) > 0
   }
 }
 
@@ -47,28 +63,21 @@ fn with_claimed(offered: [Day], standing: [Transfer]) -> List<Day> {
   (standing.map(it => it.from).filter(from => not offered.has(from)) + offered).sorted()
 }
 
-view Source(week: Week, from: Day, to: Day, transfer: Transfer?) {
-  live offer = Offer(week.plan, :fresh, from, to)
+view Source(week: Week, kind: Kind, from: Day, to: Day, transfer: Transfer?) {
+  live offer = Offer(week.plan, kind, from, to)
   live decision = calls.deciding_on(@offer)
-  live source = week.plan.pot(from)
 
   details = week.plan.dish(from)?.details else return
 
-  <div class="source weekday-{days.date(from).weekday()}">
+  <div class="source weekday-{days.date(from).weekday()}" class.freezer={kind == :frozen}>
     <h4>{details.name}</h4>
-    <p class="muted">
-      if wording.is_in_week_before(from, to) {
-        "From {days.weekday(from)}, with {@source.unclaimed()} of {@source.spare} unclaimed"
-      } else {
-        "From {days.in_full(from)}"
-      }
-    </p>
+    <p class="muted">{origin(week.plan, kind, from, to)}</p>
     <Remarks week={week} details={details} transfer={transfer}/>
     if may(week, :cook, to) {
       <Amounts
-        name={details.name}
+        name={kind.label(details.name)}
         claimed={@offer.claimed}
-        limit={@source.claim_limit(to - from)}
+        limit={week.plan.claim_limit(kind, from, to)}
         transfer={transfer}
         on.choose={
           await Server.claims.set(week.household_id, week.plan.dish(to)?.id, @decision.seen, value)
@@ -79,57 +88,21 @@ view Source(week: Week, from: Day, to: Day, transfer: Transfer?) {
   </div>
 }
 
-pub view FrozenLeftoversSection(week: Week, day: Day) {
-  live shows_offers = may(week, :cook, day) or may(week, :volunteer, day)
-  live transfers = week.plan.transfers_to(:frozen, day)
-  live standing = @transfers.filter(transfer => transfer.shortage != :called_off)
-  live offered = days.run(day - freezer_days, freezer_days)
-    .filter(from => { @shows_offers and week.plan.in_freezer(from, week.today) > 0 })
-
-  live sources = with_claimed(@offered, @standing)
-
-  if @sources.is_empty() and @transfers.is_empty() { return }
-  <section>
-    <h3>"From the freezer"</h3>
-    <CalledOffClaims week={week} transfers={@transfers}/>
-    for from in @sources {
-      <FrozenSource
-        week={week}
-        from={from}
-        to={day}
-        transfer={@standing.first_where(it => it.from == from)}
-      />
+// Says which night some portions are from, and how many are unclaimed if that's near enough to
+// `to`.
+fn origin(plan: Plan, kind: Kind, from: Day, to: Day) -> Text {
+  is_near = from < to <= from + kind.reach
+  match kind {
+    :fresh if is_near => {
+      source = plan.pot(from)
+      "From {days.weekday(from)}, with {source.unclaimed()} of {source.spare} unclaimed"
     }
-  </section>
-}
-
-view FrozenSource(week: Week, from: Day, to: Day, transfer: Transfer?) {
-  live offer = Offer(week.plan, :frozen, from, to)
-  live decision = calls.deciding_on(@offer)
-
-  details = week.plan.dish(from)?.details else return
-
-  <div class="source freezer">
-    <h4>{details.name}</h4>
-    <p class="muted">
-      "From {days.day_and_month(from)}"
-      if from < to <= use_by(from) { ", with {week.plan.unclaimed_in_batch(from)} unclaimed" }
-      ". Use by {days.in_full(use_by(from))}."
-    </p>
-    <Remarks week={week} details={details} transfer={transfer}/>
-    if may(week, :cook, to) {
-      <Amounts
-        name="frozen {details.name}"
-        claimed={@offer.claimed}
-        limit={week.plan.claim_limit(:frozen, from, to)}
-        transfer={transfer}
-        on.choose={
-          await Server.claims.set(week.household_id, week.plan.dish(to)?.id, @decision.seen, value)
-        }
-        on.drop={await do_without(week, @decision.seen, value)}
-      />
+    :fresh => "From {days.in_full(from)}"
+    :frozen => {
+      left: Text = if is_near { ", with {plan.unclaimed_in_batch(from)} unclaimed" } else { "" }
+      "From {days.day_and_month(from)}{left}. Use by {days.in_full(use_by(from))}."
     }
-  </div>
+  }
 }
 
 // A dish's note, and what has become of this dinner's claim on it.

@@ -7,7 +7,7 @@ import ../../src/weeks { Week }
 import ./cook_section { CookSection }
 import ./dish_section { DishSection }
 import ./batch_section { BatchSection }
-import ./leftovers_section { FrozenLeftoversSection, LeftoversSection }
+import ./leftovers_section { LeftoversSection }
 import ./move_section { MoveSection }
 import ./spare_section { SpareSection }
 
@@ -29,8 +29,8 @@ pub view NightSheet(week: Week, preview: Week?, day: Day, on.preview: Details?, 
       <CookSection week={week} day={day}/>
       <MoveSection week={week} day={day}/>
       <DishSection week={week} day={day} on.preview={on.preview(value)}/>
-      <LeftoversSection week={week} day={day}/>
-      <FrozenLeftoversSection week={week} day={day}/>
+      <LeftoversSection week={week} kind={:fresh} day={day}/>
+      <LeftoversSection week={week} kind={:frozen} day={day}/>
       <SpareSection week={preview else week} day={day}/>
       <BatchSection week={week} day={day}/>
     </div>

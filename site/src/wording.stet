@@ -34,7 +34,7 @@ pub fn share_of(transfer: Transfer) -> Text {
 }
 
 // Whether `from` is one of the seven nights before `to`, so that its weekday is enough to name it.
-pub fn is_in_week_before(from: Day, to: Day) -> Bool { from < to <= from + max_keeping_days }
+fn is_in_week_before(from: Day, to: Day) -> Bool { from < to <= from + max_keeping_days }
 
 // Says what a claim comes to, and why if it's short.
 pub fn outcome(plan: Plan, transfer: Transfer, today: Day) -> Text {
