@@ -97,24 +97,7 @@ pub fn Plan.with_frozen(self, day: Day, portions: SomePortions, today: Day) -> P
   claim costs_no_dinner(self, result, day) and keeps_passed_meals(self, result, day, today)
 
   dish = @dish(day) else return self
-
-  // This records what the dinners that have passed did without, so they don't get these.
-  var missed = dish.batch.missed
-  for age in 1..max_keeping_days + 1 {
-    invariant every to in day + 1..=day + 7 {
-      missed[to - day - 1]
-        == if to < min(today, day + age) and @dinners.has(to) {
-          @claimed(:frozen, day, to) - @frozen_share(day, to)
-        } else {
-          @missed(:frozen, day, to)
-        }
-    }
-
-    if day + age < today and @dinners.get(day + age) is some(eater) {
-      missed[age - 1] = eater.wanted_of(:frozen, day, dish.id) - @thawed(day, day + age)
-    }
-  }
-
+  missed = @missed_so_far(:frozen, day, today, dish.batch.missed)
   batch = Batch { ..dish.batch, frozen: dish.batch.frozen + portions, missed }
   changed = @with_dish(day, Dish { ..dish, batch })
   prove every to in day + 1..=day + 90 {
@@ -150,25 +133,7 @@ pub fn Plan.with_put_back(self, day: Day, portions: SomePortions, today: Day) ->
   claim costs_no_dinner(self, result, day) and keeps_passed_meals(self, result, day, today)
 
   dish = @dish(day) else return self
-  source = @pot(day)
-
-  // This records what the dinners that have passed did without, so they don't get these.
-  var missed = dish.missed
-  for age in 1..max_keeping_days + 1 {
-    invariant every to in day + 1..=day + 7 {
-      missed[to - day - 1]
-        == if to < min(today, day + age) and @dinners.has(to) {
-          @claimed(:fresh, day, to) - @fair_share(day, to)
-        } else {
-          @missed(:fresh, day, to)
-        }
-    }
-
-    if day + age < today and @dinners.get(day + age) is some(eater) {
-      missed[age - 1] = eater.wanted_of(:fresh, day, dish.id) - source.served_at(age)
-    }
-  }
-
+  missed = @missed_so_far(:fresh, day, today, dish.missed)
   batch = Batch { ..dish.batch, frozen: dish.batch.frozen - portions }
   changed = @with_dish(day, Dish { ..dish, missed, batch })
   prove every to in day + 1..=day + 7 {

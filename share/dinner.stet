@@ -30,6 +30,9 @@ pub fn Kind.label(self, dish_name: Str) -> Text {
   }
 }
 
+// How many portions each later night has done without, beginning with the next night.
+pub type Missed = [Portions; max_keeping_days]
+
 // One dish's portions in the freezer. `frozen` includes any since eaten or taken out, but not any
 // that were put back.
 pub data Batch {
@@ -37,7 +40,7 @@ pub data Batch {
   taken_out: Portions = 0,
 
   // As a dish's `missed`, for when more was last frozen. That can only be in its first week.
-  missed: [Portions; max_keeping_days] = [0; max_keeping_days],
+  missed: Missed = [0; max_keeping_days],
 } where taken_out <= frozen
 
 pub fn Batch.missed_at(self, age: Int) -> Portions {
@@ -52,7 +55,7 @@ pub data Dish {
   // What each later night had already done without when the dish was last edited, or had portions
   // put back, beginning with the next night. Those dinners are over, so portions that turn up
   // afterward can't go to them.
-  missed: [Portions; max_keeping_days] = [0; max_keeping_days],
+  missed: Missed = [0; max_keeping_days],
 
   batch: Batch = Batch {},
 } where batch.frozen <= details.spare

@@ -9,7 +9,7 @@ part moves
 part transfers
 
 import ./days { Day }
-import ./dinner { Batch, Claim, Details, Dinner, Dish, Kind, LostClaim, freezer_days }
+import ./dinner { Batch, Claim, Details, Dinner, Dish, Kind, LostClaim, Missed, freezer_days }
 import ./pot { Portions, Pot, SomePortions, max_keeping_days }
 
 pub const max_days_ahead = 365
@@ -93,26 +93,42 @@ pub fn Plan.with_details(self, day: Day, details: Details, today: Day) -> Plan {
   }
 
   dish = @dish(day) else return self
-  source = @pot(day)
-  var missed: [Portions; max_keeping_days] = [0; max_keeping_days]
-  for age in 1..max_keeping_days + 1 {
-    invariant every to in day + 1..=day + 7 {
-      missed[to - day - 1]
-        == if to < min(today, day + age) {
-          @claimed(:fresh, day, to) - @fair_share(day, to)
-        } else {
-          0
-        }
-    }
-
-    if day + age < today and @dinners.get(day + age) is some(eater) {
-      missed[age - 1] = eater.wanted_of(:fresh, day, dish.id) - source.served_at(age)
-    }
-  }
-
+  missed = @missed_so_far(:fresh, day, today, [0; max_keeping_days])
   changed = @with_dish(day, Dish { ..dish, details, missed })
   proof if is_past_closed { more_costs_nothing(self, changed, day) }
   changed
+}
+
+// Returns `earlier`, with what each dinner that has passed did without of this day's dish. A change
+// that makes more portions saves that with the dish, so that they don't go to those dinners.
+fn Plan.missed_so_far(self, kind: Kind, day: Day, today: Day, earlier: Missed) -> Missed {
+  claim every to in day + 1..=day + 7 {
+    result[to - day - 1]
+      == if to < today and @dinners.has(to) {
+        @claimed(kind, day, to) - @share(kind, day, to)
+      } else {
+        earlier[to - day - 1]
+      }
+  }
+
+  var missed = earlier
+  for age in 1..max_keeping_days + 1 {
+    invariant every to in day + 1..=day + 7 {
+      missed[to - day - 1]
+        == if to < min(today, day + age) and @dinners.has(to) {
+          @claimed(kind, day, to) - @share(kind, day, to)
+        } else {
+          earlier[to - day - 1]
+        }
+    }
+
+    night = day + age
+    if night < today and @dinners.has(night) {
+      missed[age - 1] = @wanted_of(kind, day, night) - @served_of(kind, day, night)
+    }
+  }
+
+  missed
 }
 
 // The plan as it would be with another dish on this day, or with none.
