@@ -1,5 +1,8 @@
 // One night's dinner. It's saved in this form, and every housemate is sent all of it, so don't add
 // anything that they mustn't see.
+part dinner_v1
+
+import bytes { Bytes, InStore }
 import json { Json }
 import ./days { Day }
 import ./pot { KeepingDays, Portions, max_keeping_days }
@@ -81,58 +84,42 @@ pub fn Dish.keeps_for(self, kind: Kind) -> Int {
 
 // A claim on an earlier dish. It has the name that its cook saw, so it still makes sense if that
 // dish is renamed or called off.
-pub data Claim {
-  dish_id: Text,
-  dish_name: Text,
-  portions: Portions,
+pub data Claim { dish_id: Text, dish_name: Text, portions: Portions }
 
-  // If its dish was moved here, this dinner may already have had claims on the same night. Their
-  // dishes were called off, and it's still short of them. The oldest is first.
-  displaced: List<LostClaim> = [],
-}
-
-pub data LostClaim { dish_id: Text, dish_name: Text, portions: Portions }
-
-// This claim, after those that it displaced.
-pub fn Claim.with_displaced(self) -> List<LostClaim> {
-  @displaced + [LostClaim { dish_id: @dish_id, dish_name: @dish_name, portions: @portions }]
-}
-
-// What's left of a night's claims without the one on this dish. The newest takes its place.
-pub fn Claim.without(self, dropped_id: Str) -> Claim? {
-  claim listed(result) == listed(self).filter(it => it.dish_id != dropped_id)
-
-  var displaced = @with_displaced().filter(it => it.dish_id != dropped_id)
-  LostClaim { dish_id, dish_name, portions } = try displaced.pop()
-  Claim { dish_id, dish_name, portions, displaced }
-}
-
-// A dinner's claims on one night, from the oldest on.
-pub spec fn listed(held: Claim?) -> [LostClaim] {
-  Claim { dish_id, dish_name, portions, displaced } = held else return []
-  displaced + [LostClaim { dish_id, dish_name, portions }]
-}
+// A dinner's claims on one night, from the oldest on. There's usually one, but a dish that it
+// claims may move to a night whose dish was called off. Only the newest can be met.
+pub type Claims = List<Claim> where not it.is_empty()
 
 // Each claim is under the day that its dish is cooked.
 pub data Dinner {
   cook_id: Text,
   dish: Dish? = none,
-  claims: Map<Day, Claim> = Map(),
-  frozen_claims: Map<Day, Claim> = Map(),
+  claims: Map<Day, Claims> = Map(),
+  frozen_claims: Map<Day, Claims> = Map(),
 }
 
 pub Dinner is Json
 
-pub fn Dinner.claims_of(self, kind: Kind) -> edit Map<Day, Claim> {
+pub Dinner is Bytes<InStore> {
+  version = 2
+  fn upgrade(take old: DinnerV1) -> Dinner { old.upgraded() }
+}
+
+pub fn Dinner.claims_of(self, kind: Kind) -> edit Map<Day, Claims> {
   match kind {
     :fresh => @claims
     :frozen => @frozen_claims
   }
 }
 
+// Gives a dinner just these claims on `day`, or none.
+pub fn put_claims(edit by_day: Map<Day, Claims>, day: Day, take claims: List<Claim>) {
+  if Claims.of(claims) is some(held) { by_day[day] = held } else { _ = by_day.swap_remove(day) }
+}
+
 // How many portions this dinner claims of the dish that's cooked on `day`.
 pub fn Dinner.wanted_of(self, kind: Kind, day: Day, dish_id: Str) -> Portions {
-  held = @claims_of(kind).get(day) else return 0
+  held = @claims_of(kind).get(day)?.last() else return 0
   if held.dish_id == dish_id { held.portions } else { 0 }
 }
 

@@ -6,13 +6,28 @@ pub spec fn Plan.cooked(self, day: Day) -> Dish? {
   if @dinners.get(day) is some(source) { source.dish } else { none }
 }
 
-// The claim that the dinner on `to` has on the night `from`, whichever dish it was for.
-pub spec fn Plan.held(self, kind: Kind, from: Day, to: Day) -> Claim? {
-  eater = try @dinners.get(to)
+// The claims that the dinner on `to` has on the night `from`, from the oldest on.
+pub spec fn Plan.claims_on(self, kind: Kind, from: Day, to: Day) -> [Claim] {
+  eater = @dinners.get(to) else return []
   match kind {
-    :fresh => eater.claims.get(from)
-    :frozen => eater.frozen_claims.get(from)
+    :fresh => listed(eater.claims, from)
+    :frozen => listed(eater.frozen_claims, from)
   }
+}
+
+pub spec fn listed(by_day: Map<Day, Claims>, day: Day) -> [Claim] {
+  if by_day.get(day) is some(claims) { claims } else { [] }
+}
+
+// The one that has this many newer ones after it.
+pub spec fn Plan.claim_under(self, kind: Kind, from: Day, to: Day, newer: Int) -> Claim? {
+  claims = @claims_on(kind, from, to)
+  if 0 <= newer < claims.size { claims[claims.size - 1 - newer] } else { none }
+}
+
+// The newest, whichever dish it was for.
+pub spec fn Plan.held(self, kind: Kind, from: Day, to: Day) -> Claim? {
+  @claim_under(kind, from, to, 0)
 }
 
 // Whether that claim is for the dish that's being cooked now.
@@ -64,14 +79,20 @@ pub spec fn Plan.served_before(self, kind: Kind, from: Day, day: Day) -> Int {
   }
 }
 
+// Nothing makes up for a dish that was called off, not even one that has been moved to its night.
+pub spec fn Plan.share_under(self, kind: Kind, from: Day, to: Day, newer: Int) -> Int {
+  if newer == 0 { @share(kind, from, to) } else { 0 }
+}
+
 // Whether a transfer stands for a saved claim, with its share and the true reason for any shortage.
 pub spec fn Plan.bears_out(self, transfer: Transfer) -> Bool {
-  Transfer { kind, from, to, wanted, served, shortage, .. } = transfer
-  (is_standing, is_in_reach) = (@is_standing(kind, from, to), @is_in_reach(kind, from, to))
-  @held(kind, from, to)?.dish_id == transfer.dish_id
-    and @held(kind, from, to)?.portions == wanted
-    and @held(kind, from, to)?.displaced == transfer.displaced
-    and served == @share(kind, from, to)
+  Transfer { kind, from, to, newer_claims, wanted, served, shortage, .. } = transfer
+  held = @claim_under(kind, from, to, newer_claims) else return false
+  is_standing = newer_claims == 0 and @is_standing(kind, from, to)
+  is_in_reach = @is_in_reach(kind, from, to)
+  held.dish_id == transfer.dish_id
+    and held.portions == wanted
+    and served == @share_under(kind, from, to, newer_claims)
     and match shortage {
       none => served == wanted
       some(:too_few) =>
@@ -83,15 +104,15 @@ pub spec fn Plan.bears_out(self, transfer: Transfer) -> Bool {
     }
 }
 
+pub spec fn is_listed_before(one: Transfer, other: Transfer) -> Bool {
+  one.from < other.from or (one.from == other.from and one.newer_claims > other.newer_claims)
+}
+
 pub spec fn Plan.is_short(self, day: Day) -> Bool { @lacks(:fresh, day) or @lacks(:frozen, day) }
 
 pub spec fn Plan.lacks(self, kind: Kind, day: Day) -> Bool {
-  any from: Day {
-    @held(kind, from, day) is some(held) and is_unmet(held, @share(kind, from, day))
+  any from: Day, newer: Int {
+    @claim_under(kind, from, day, newer) is some(held)
+      and @share_under(kind, from, day, newer) < held.portions
   }
-}
-
-// Nothing makes up for a dish that was called off, not even one that has been moved to its night.
-pub spec fn is_unmet(held: Claim, share: Int) -> Bool {
-  share < held.portions or held.displaced.any(lost => lost.portions > 0)
 }

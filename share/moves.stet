@@ -47,33 +47,18 @@ pub fn Plan.with_move(self, from: Day, to: Day, today: Day) -> Plan {
 }
 
 // A dinner's claims, with any on the dish that's moving put under its new night.
-fn following(claims: Map<Day, Claim>, dish_id: Str, from: Day, to: Day) -> Map<Day, Claim> {
+fn following(claims: Map<Day, Claims>, dish_id: Str, from: Day, to: Day) -> Map<Day, Claims> {
   proved require from != to
   claim has_followed(claims, result, dish_id, from, to)
 
-  held = claims.get(from) else return claims
-  if held.dish_id != dish_id { return claims }
-
-  var changed = claims
-  _ = changed.swap_remove(from)
+  var staying: List<Claim> = claims.get(from) else return claims
+  moving = staying.pop() else panic("a night that's listed has a claim")
+  if moving.dish_id != dish_id { return claims }
 
   // Claims on dishes that were called off stay with their nights.
-  var left_behind = held.displaced
-  if left_behind.pop() is some(LostClaim { dish_id: lost_id, dish_name, portions }) {
-    changed[from] = Claim { dish_id: lost_id, dish_name, portions, displaced: left_behind }
-  }
-
-  var displaced = List<LostClaim>()
-  if claims.get(to) is some(lost) {
-    displaced = lost.displaced
-    displaced.push(LostClaim {
-      dish_id: lost.dish_id,
-      dish_name: lost.dish_name,
-      portions: lost.portions,
-    })
-  }
-
-  changed[to] = Claim { ..held, displaced }
+  var changed = claims
+  put_claims(edit changed, from, staying)
+  put_claims(edit changed, to, (claims.get(to) else []) + [moving])
   changed
 }
 
@@ -116,26 +101,17 @@ pub spec fn dinner_has_followed(
 }
 
 pub spec fn has_followed(
-  was: Map<Day, Claim>,
-  now: Map<Day, Claim>,
+  was: Map<Day, Claims>,
+  now: Map<Day, Claims>,
   dish_id: Str,
   from: Day,
   to: Day,
 ) -> Bool {
-  held = was.get(from) else return identical(now, was)
-  if held.dish_id != dish_id { return identical(now, was) }
-  moved = now.get(to) else return false
-  (moved.dish_id, moved.dish_name, moved.portions) == (held.dish_id, held.dish_name, held.portions)
-    and lists_claims(moved.displaced, was.get(to))
-    and lists_claims(held.displaced, now.get(from))
+  moving = listed(was, from).last() else return identical(now, was)
+  if moving.dish_id != dish_id { return identical(now, was) }
+  listed(now, from) + [moving] == listed(was, from)
+    and listed(now, to) == listed(was, to) + [moving]
     and every day: Day { day == from or day == to or now.get(day) == was.get(day) }
-}
-
-// Whether `listed` has just this claim, after those that it displaced.
-spec fn lists_claims(listed: [LostClaim], held: Claim?) -> Bool {
-  Claim { dish_id, dish_name, portions, displaced } = held else return listed.is_empty()
-  listed.last() == LostClaim { dish_id, dish_name, portions }
-    and listed[..listed.size - 1] == displaced
 }
 
 // No dinner that has passed gains or loses a portion.

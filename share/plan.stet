@@ -9,7 +9,9 @@ part moves
 part transfers
 
 import ./days { Day }
-import ./dinner { Batch, Claim, Details, Dinner, Dish, Kind, LostClaim, Missed, freezer_days }
+import ./dinner {
+  Batch, Claim, Claims, Details, Dinner, Dish, Kind, Missed, freezer_days, put_claims,
+}
 import ./pot { Portions, Pot, SomePortions, max_keeping_days }
 
 pub const max_days_ahead = 365

@@ -12,7 +12,7 @@ pub fn cook(
 pub fn use(edit planned: Plan, from: Day, to: Day, portions: Portions) {
   dish = planned.dish(from) else panic("there's no dish to claim")
   held = Claim { dish_id: dish.id, dish_name: dish.details.name, portions }
-  planned.dinners.get_or_insert(to, Dinner { cook_id: "bo" }).claims[from] = held
+  planned.dinners.get_or_insert(to, Dinner { cook_id: "bo" }).claims[from] = [held]
 }
 
 // Day 0's roast leaves 6. Day 3 claims 3 of them, and then day 1 claims 2.
@@ -140,7 +140,7 @@ test "a dinner keeps its claims on dishes that were called off, when another mov
   expect planned.short_by(3) == 2
 
   moved = planned.with_move(0, 2, today: 0)
-  listed = moved.transfers_to(:fresh, 3).flat_map(it => it.with_displaced())
+  listed = moved.transfers_to(:fresh, 3)
   expect listed.map(it => Text("{it.dish_name} from {it.from}: {it.served} of {it.wanted}"))
     == ["Fish from 2: 0 of 1", "Pie from 2: 0 of 1", "Roast from 2: 3 of 3"]
   expect moved.short_by(3) == 2 and moved.with_move(2, 0, today: 0) == planned

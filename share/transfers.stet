@@ -5,43 +5,19 @@ part of plan
 // It's only `too_early` for them if it or their dish has been moved.
 pub type Shortage = too_few | too_early | too_old | missed | called_off
 
-// One claim, and how it turns out. `shortage` says why it isn't met in full.
+// One claim, and how it turns out. `shortage` says why it isn't met in full. `newer_claims` is how
+// many more its dinner has on the same night, so it's 0 for the one that can be met.
 pub data Transfer {
   kind: Kind,
   from: Day,
   to: Day,
+  newer_claims: Int,
   dish_id: Text,
   dish_name: Text,
   claimed_as: Text,
   wanted: Int,
   served: Int,
   shortage: Shortage?,
-  displaced: List<LostClaim> = [],
-}
-
-// The portions that its displaced claims are for, which no dish is going to meet.
-pub fn Transfer.lost(self) -> Int {
-  claim result >= 0 and (result > 0) == @displaced.any(it => it.portions > 0)
-
-  @displaced.sum(it => Int(it.portions))
-}
-
-// This transfer, after one for each claim that it displaced.
-pub fn Transfer.with_displaced(self) -> List<Transfer> {
-  var transfers = @displaced.map(it => Transfer {
-    kind: @kind,
-    from: @from,
-    to: @to,
-    dish_id: it.dish_id,
-    dish_name: it.dish_name,
-    claimed_as: it.dish_name,
-    wanted: it.portions,
-    served: 0,
-    shortage: :called_off,
-  })
-
-  transfers.push(self)
-  transfers
 }
 
 // How many portions the dinner on `to` claims of the dish on `from`, even if it's out of reach.
@@ -70,9 +46,10 @@ pub fn Plan.claim_limit(self, kind: Kind, from: Day, to: Day) -> Int {
   }
 }
 
-fn Plan.transfer(self, kind: Kind, from: Day, to: Day, held: Claim) -> Transfer {
-  proved require @held(kind, from, to) == held
-  claim result.kind == kind and result.from == from and result.to == to and @bears_out(result)
+fn Plan.transfer(self, kind: Kind, from: Day, to: Day, held: Claim, newer_claims: Int) -> Transfer {
+  proved require @claim_under(kind, from, to, newer_claims) == held
+  claim (result.kind, result.from, result.to, result.newer_claims) == (kind, from, to, newer_claims)
+  claim @bears_out(result)
 
   // A dinner is only fed from the very dish that it claimed, once that's cooked and while it keeps.
   claim if result.served > 0 {
@@ -89,17 +66,17 @@ fn Plan.transfer(self, kind: Kind, from: Day, to: Day, held: Claim) -> Transfer 
     kind,
     from,
     to,
+    newer_claims,
     dish_id: held.dish_id,
     dish_name: held.dish_name,
     claimed_as: held.dish_name,
     wanted: held.portions,
     served: 0,
     shortage: none,
-    displaced: held.displaced,
   }
 
   var cause = Shortage.called_off
-  if @dish(from) is some(dish) and dish.id == held.dish_id {
+  if newer_claims == 0 and @dish(from) is some(dish) and dish.id == held.dish_id {
     transfer.dish_name = dish.details.name
     transfer.served = @served_of(kind, from, to)
     cause = if to <= from {
@@ -117,22 +94,30 @@ fn Plan.transfer(self, kind: Kind, from: Day, to: Day, held: Claim) -> Transfer 
   transfer
 }
 
-// What this day's dinner has claimed of one kind, from the oldest dish to the newest.
+// What this day's dinner has claimed of one kind, by night, and on each night from the oldest on.
 pub fn Plan.transfers_to(self, kind: Kind, day: Day) -> List<Transfer> {
   claim every from: Day {
-    if @held(kind, from, day) is not none { result.any(it => it.from == from) }
+    every newer in 0..@claims_on(kind, from, day).size {
+      result.any(it => it.from == from and it.newer_claims == newer)
+    }
   }
 
   claim every transfer in result {
     transfer.kind == kind and transfer.to == day and @bears_out(transfer)
   }
 
-  claim every i in 1..result.size { result[i - 1].from < result[i].from }
+  claim every i in 1..result.size { is_listed_before(result[i - 1], result[i]) }
 
   eater = @dinners.get(day) else return []
-  eater.claims_of(kind)
-    .map((from, held) => @transfer(kind, from, day, held))
-    .sorted_by(transfer => transfer.from)
+  var transfers = List<Transfer>()
+  for from, claims in eater.claims_of(kind) {
+    for i, held in claims {
+      transfers.push(@transfer(kind, from, day, held, claims.size - 1 - i))
+    }
+  }
+
+  transfers.sort_by(transfer => (transfer.from, -transfer.newer_claims))
+  transfers
 }
 
 // All that this day's dinner has claimed, fresh and then frozen.
@@ -140,7 +125,7 @@ pub fn Plan.all_transfers_to(self, day: Day) -> List<Transfer> {
   @transfers_to(:fresh, day) + @transfers_to(:frozen, day)
 }
 
-// What later dinners have claimed from this day, in the order that they're served.
+// Each later dinner's newest claim on this day, in the order that they're served.
 pub fn Plan.transfers_from(self, kind: Kind, day: Day) -> List<Transfer> {
   spec last_day = day + if kind == :fresh { 7 } else { 90 }
   claim every to in day + 1..=last_day {
@@ -148,7 +133,10 @@ pub fn Plan.transfers_from(self, kind: Kind, day: Day) -> List<Transfer> {
   }
 
   claim every transfer in result {
-    transfer.kind == kind and transfer.from == day and @bears_out(transfer)
+    transfer.kind == kind
+      and transfer.from == day
+      and transfer.newer_claims == 0
+      and @bears_out(transfer)
   }
 
   claim every i in 1..result.size { result[i - 1].to < result[i].to }
@@ -160,8 +148,8 @@ pub fn Plan.transfers_from(self, kind: Kind, day: Day) -> List<Transfer> {
     invariant every i in 1..transfers.size { transfers[i - 1].to < transfers[i].to }
     invariant transfers.sum(transfer => transfer.served) == @served_before(kind, day, to)
 
-    if @dinners.get(to) is some(eater) and eater.claims_of(kind).get(day) is some(held) {
-      transfers.push(@transfer(kind, day, to, held))
+    if @dinners.get(to) is some(eater) and eater.claims_of(kind).get(day)?.last() is some(held) {
+      transfers.push(@transfer(kind, day, to, held, 0))
     }
   }
 
@@ -170,8 +158,7 @@ pub fn Plan.transfers_from(self, kind: Kind, day: Day) -> List<Transfer> {
 
 pub fn Plan.short_by(self, day: Day) -> Int {
   claim result
-    == @all_transfers_to(day).sum(it => it.wanted + it.lost())
-      - @all_transfers_to(day).sum(it => it.served)
+    == @all_transfers_to(day).sum(it => it.wanted) - @all_transfers_to(day).sum(it => it.served)
 
   // One claim can't make up for another, so any shortage is shown.
   claim result >= 0 and (result > 0) == @is_short(day)
@@ -181,9 +168,8 @@ pub fn Plan.short_by(self, day: Day) -> Int {
 
 fn Plan.short_of(self, kind: Kind, day: Day) -> Int {
   claim result
-    == @transfers_to(kind, day).sum(it => it.wanted + it.lost())
-      - @transfers_to(kind, day).sum(it => it.served)
+    == @transfers_to(kind, day).sum(it => it.wanted) - @transfers_to(kind, day).sum(it => it.served)
   claim result >= 0 and (result > 0) == @lacks(kind, day)
 
-  @transfers_to(kind, day).sum(transfer => transfer.wanted + transfer.lost() - transfer.served)
+  @transfers_to(kind, day).sum(transfer => transfer.wanted - transfer.served)
 }

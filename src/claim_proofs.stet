@@ -8,10 +8,9 @@ spec fn sets_one_claim(
   offer: Offer,
   portions: SomePortions,
 ) -> Bool {
-  held = saved_claim(after, household_id, offer) else return false
+  [held] = saved_claims(after, household_id, offer) else return false
   held.portions == portions
     and held.dish_id == offer.dish_id
-    and held.displaced.is_empty()
     and changes_one_night(before, after, household_id, offer)
 }
 
@@ -22,16 +21,16 @@ spec fn drops_one_claim(
   offer: Offer,
   dish_id: Text,
 ) -> Bool {
-  listed(saved_claim(after, household_id, offer))
-      == listed(saved_claim(before, household_id, offer)).filter(it => it.dish_id != dish_id)
+  saved_claims(after, household_id, offer)
+      == saved_claims(before, household_id, offer).filter(it => it.dish_id != dish_id)
     and changes_one_night(before, after, household_id, offer)
 }
 
-spec fn saved_claim(db: State, household_id: Text, offer: Offer) -> Claim? {
-  eater = try db.saved_dinner(household_id, offer.to.day_number())
+spec fn saved_claims(db: State, household_id: Text, offer: Offer) -> [Claim] {
+  eater = db.saved_dinner(household_id, offer.to.day_number()) else return []
   match offer.kind {
-    :fresh => eater.claims.get(offer.from.day_number())
-    :frozen => eater.frozen_claims.get(offer.from.day_number())
+    :fresh => listed(eater.claims, offer.from.day_number())
+    :frozen => listed(eater.frozen_claims, offer.from.day_number())
   }
 }
 

@@ -6,7 +6,8 @@ part of state
 
 pub fn new_claims_are_met(before: State, after: State, household_id: Str, to: Day) -> Bool {
   changed = after.dinner(household_id, to) else return true
-  every from, held in changed.claims {
+  every from, claims in changed.claims {
+    held = claims[claims.size - 1]
     held.portions <= before.wanted(household_id, from, to, held.dish_id)
       or after.can_feed(household_id, from, to, held.dish_id)
       or stays_lost(
@@ -17,13 +18,10 @@ pub fn new_claims_are_met(before: State, after: State, household_id: Str, to: Da
   }
 }
 
-// A claim that was displaced comes back to the top when the one above it is dropped. It's no new
-// claim, so long as it isn't on the night's dish.
-fn stays_lost(held: Claim, was: Claim?, cooked: Dish?) -> Bool {
-  Claim { dish_id, dish_name, portions, .. } = held
-  cooked?.id != dish_id
-    and was is some(above)
-    and above.displaced.has(LostClaim { dish_id, dish_name, portions })
+// An older claim becomes the newest when those after it are dropped. It's no new claim, so long as
+// it isn't on the night's dish.
+fn stays_lost(held: Claim, was: Claims?, cooked: Dish?) -> Bool {
+  cooked?.id != held.dish_id and was is some(claims) and claims[..claims.size - 1].has(held)
 }
 
 // Whether the dish is good on `to`, and has enough for every dinner that it's good for.
@@ -76,7 +74,7 @@ pub fn State.owed(self, household_id: Str, from: Day, to: Day, dish_id: Str) -> 
 
 pub fn State.wanted(self, household_id: Str, from: Day, to: Day, dish_id: Str) -> Int {
   eater = @dinner(household_id, to) else return 0
-  held = eater.claims.get(from) else return 0
+  held = eater.claims.get(from)?.last() else return 0
   if held.dish_id == dish_id { held.portions } else { 0 }
 }
 
@@ -84,7 +82,8 @@ pub fn State.wanted(self, household_id: Str, from: Day, to: Day, dish_id: Str) -
 
 pub fn new_frozen_claims_are_met(before: State, after: State, household_id: Str, to: Day) -> Bool {
   changed = after.dinner(household_id, to) else return true
-  every from, held in changed.frozen_claims {
+  every from, claims in changed.frozen_claims {
+    held = claims[claims.size - 1]
     held.portions <= before.frozen_wanted(household_id, from, to, held.dish_id)
       or after.batch_can_feed(household_id, from, to, held.dish_id)
       or stays_lost(
@@ -142,6 +141,6 @@ pub fn State.frozen_owed(self, household_id: Str, from: Day, to: Day, dish: Dish
 
 pub fn State.frozen_wanted(self, household_id: Str, from: Day, to: Day, dish_id: Str) -> Int {
   eater = @dinner(household_id, to) else return 0
-  held = eater.frozen_claims.get(from) else return 0
+  held = eater.frozen_claims.get(from)?.last() else return 0
   if held.dish_id == dish_id { held.portions } else { 0 }
 }

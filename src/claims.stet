@@ -4,9 +4,9 @@ part claim_proofs
 import calls { Seen }
 import server/backend { Tx }
 import ../share/days { Day }
-import ../share/dinner { Claim, Dish, Kind, listed }
+import ../share/dinner { Claim, Dish, Kind, put_claims }
 import ../share/offer { Offer }
-import ../share/plan { Plan, use_by }
+import ../share/plan { Plan, listed, use_by }
 import ../share/pot { SomePortions }
 import ./access { Housemate }
 import ./news
@@ -56,7 +56,7 @@ export mutation set(
 
   made = checked_claim(plan, kind, from, to, portions)
   var mine = plan.dinners.get(to) else panic("a cook's night has a dinner")
-  mine.claims_of(kind)[from] = made
+  put_claims(edit mine.claims_of(kind), from, [made])
 
   spec saving = mine
   db.put_dinner(me.household_id(), to, mine)
@@ -100,24 +100,21 @@ export mutation drop(
   (kind, from, to) = (seen.value.kind, seen.value.from.day_number(), seen.value.to.day_number())
 
   var mine = plan.dinners.get(to) else panic("a cook's night has a dinner")
-  edit claims = mine.claims_of(kind)
-  held = copy claims.get(from) else return
-  dropped = held.with_displaced().first_where(it => it.dish_id == dish_id) else {
-    prove listed(held).filter(it => it.dish_id != dish_id) == listed(held)
+  held = copy mine.claims_of(kind).get(from) else return
+  dropped = held.first_where(it => it.dish_id == dish_id) else {
+    prove held.filter(it => it.dish_id != dish_id) == held
     return
   }
 
-  if held.without(dish_id) is some(rest) {
-    // A displaced claim's dish only comes back if the dinner passed, and the clock was set back.
-    if rest.dish_id != held.dish_id and rest.dish_id == access.dish_id_on(db, me, from) {
-      fail calls.forbidden("That night has passed.")
-    }
-
-    claims[from] = rest
-  } else {
-    _ = claims.swap_remove(from)
+  // An older claim's dish only comes back if the dinner passed, and the clock was set back.
+  rest = held.filter(it => it.dish_id != dish_id)
+  if rest.last() is some(newest)
+      and held.last()?.dish_id == dish_id
+      and newest.dish_id == access.dish_id_on(db, me, from) {
+    fail calls.forbidden("That night has passed.")
   }
 
+  put_claims(edit mine.claims_of(kind), from, rest)
   db.put_dinner(me.household_id(), to, mine)
   news.report(edit db, edit tx, me, "dropped a claim on {in_words(dropped.dish_name, seen.value)}")
 }

@@ -127,7 +127,7 @@ test "claiming 0 of a dish is doing without it" with test_tabs {
   })
 }
 
-test "a claim that was displaced isn't served again after the clock has been set back" {
+test "an older claim isn't served again after the clock has been set back" {
   play(() => {
     (ann, bo, cy) = soup_week()
     move_dinner(bo, wednesday, sunday)

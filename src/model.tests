@@ -4,7 +4,7 @@ import time
 import server/scenarios { TestClient, kill, start, wait }
 import ../share/dinner { Details, Kind }
 import ../share/move { Move }
-import ../share/plan { Loss, Shortage, Transfer }
+import ../share/plan { Loss, Plan, Shortage, Transfer }
 import ../share/pot { SomePortions }
 import ../share/taking_out { TakingOut }
 import ./dishes
@@ -538,7 +538,7 @@ fn Accounts.send(self, house: House, step: Step) {
       Lost { from, to, place, kind } = house.lost_claim(pick) else return
       (shown, day) = (week_of(host, date(to)).plan, date(to).day_number())
       claims = shown.transfers_to(kind, day)
-      listed = claims.filter(it => night_of(it.from) == from).flat_map(it => it.with_displaced())
+      listed = claims.filter(it => night_of(it.from) == from)
       actor.send(dropping(host, date(from), date(to), kind, listed[place].dish_id))
     }
     :sleep(days) => wait(24h * days)
@@ -590,17 +590,14 @@ fn Accounts.play_step(self, edit house: House, step: Step) {
   }
 }
 
-// The model adds up a dinner's claims on one night. Like the page, it doesn't say what became of a
-// dish that was too late for a passed dinner.
-fn as_arrow(transfer: Transfer, today: Int) -> Arrow {
-  Transfer { kind, from, to, served, .. } = transfer
-  wanted = transfer.with_displaced().sum(it => it.wanted)
-  shortage = if to < today and to <= from {
-    some(Shortage.too_early)
-  } else {
-    transfer.with_displaced()[0].shortage
-  }
-
+// The model adds up a dinner's claims on one night, and gives the oldest one's reason. Like the
+// page, it doesn't say what became of a dish that was too late for a passed dinner.
+fn as_arrow(shown: Plan, newest: Transfer, today: Int) -> Arrow {
+  Transfer { kind, from, to, served, .. } = newest
+  claims = shown.transfers_to(kind, to).filter(it => it.from == from)
+  expect claims.last() == newest and claims.sum(it => it.served) == served
+  wanted = claims.sum(it => it.wanted)
+  shortage = if to < today and to <= from { some(Shortage.too_early) } else { claims[0].shortage }
   Arrow { from: night_of(from), to: night_of(to), wanted, served, shortage, kind }
 }
 
@@ -642,10 +639,11 @@ fn Accounts.expect_same_week(self, house: House) {
   for night, tub in house.tubs {
     day = date(night).day_number()
     expect week.plan.dinners.get(day)?.cook_id == house.cooks.get(night).map(it => @ids[Int(it)])
-    arriving = week.plan.all_transfers_to(day)
+    arriving = week.plan.all_transfers_to(day).filter(it => it.newer_claims == 0)
     leaving = week.plan.transfers_from(:fresh, day) + week.plan.transfers_from(:frozen, day)
-    expect arriving.map(it => as_arrow(it, week.today)) == arrows.filter(it => it.to == night)
-    expect leaving.map(it => as_arrow(it, week.today)) == arrows.filter(it => {
+    expect arriving.map(it => as_arrow(week.plan, it, week.today))
+      == arrows.filter(it => it.to == night)
+    expect leaving.map(it => as_arrow(week.plan, it, week.today)) == arrows.filter(it => {
       it.from == night and night < it.to and (it.kind == :frozen or it.to <= night + 7)
     })
 

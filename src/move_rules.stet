@@ -113,25 +113,23 @@ pub fn follows_move(before: State, after: State, id: Str, from: Day, to: Day, da
 }
 
 fn claims_follow(
-  was: Map<Day, Claim>,
-  now: Map<Day, Claim>,
+  was: Map<Day, Claims>,
+  now: Map<Day, Claims>,
   dish_id: Text?,
   from: Day,
   to: Day,
 ) -> Bool {
-  held = was.get(from) else return now == was
-  if held.dish_id != dish_id { return now == was }
-  moved = now.get(to) else return false
-  moved == Claim { ..held, displaced: moved.displaced }
-    and are_all_of(moved.displaced, was.get(to))
-    and are_all_of(held.displaced, now.get(from))
+  moving = was.get(from)?.last() else return now == was
+  if moving.dish_id != dish_id { return now == was }
+  is_one_more(was.get(from), now.get(from), moving)
+    and is_one_more(now.get(to), was.get(to), moving)
     and every day, kept in was { day == from or day == to or now.get(day) == kept }
     and every day, _ in now { day == to or was.has(day) }
 }
 
-// Whether these are exactly the claims that a dinner has on one night.
-fn are_all_of(listed: [LostClaim], held: Claim?) -> Bool {
-  Claim { dish_id, dish_name, portions, displaced } = held else return listed.is_empty()
-  listed.last() == LostClaim { dish_id, dish_name, portions }
-    and listed[..listed.size - 1] == displaced
+// Whether `more` has just the claims that `fewer` has, and then `newest`.
+fn is_one_more(more: Claims?, fewer: Claims?, newest: Claim) -> Bool {
+  claims = more else return false
+  claims.last() == newest
+    and if fewer is some(older) { claims[..claims.size - 1] == older } else { claims.size == 1 }
 }

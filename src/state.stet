@@ -15,7 +15,7 @@ import server/private_rows { Private }
 import server/saved_state
 import server/store
 import ../share/days { Day }
-import ../share/dinner { Batch, Claim, Dinner, Dish, LostClaim }
+import ../share/dinner { Batch, Claim, Claims, Dinner, Dish }
 
 // A form shows the message that follows each `where`.
 pub type UserName = Text

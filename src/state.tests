@@ -1,7 +1,7 @@
 // These tests break each of the store's rules on purpose. The mutations never do, so nothing else
 // would notice if a rule were weakened or removed.
 
-import ../share/dinner { Details }
+import ../share/dinner { Details, Kind }
 import ../share/pot { Portions }
 
 const stew = Dish { id: "stew", details: Details { name: "Stew", spare: 3, keeps: 2 } }
@@ -34,7 +34,7 @@ fn two_households() -> State {
 
 fn claiming_stew(cook_id: Str, portions: Portions, dish_id: Str = "stew") -> Dinner {
   var planned = Dinner { cook_id }
-  planned.claims[3] = Claim { dish_id, dish_name: "Stew", portions }
+  planned.claims[3] = [Claim { dish_id, dish_name: "Stew", portions }]
   planned
 }
 
@@ -252,31 +252,24 @@ test "a new claim is for portions that are cooked, still good and unclaimed" {
   }
 }
 
-test "a displaced claim can come back to the top, but only as it was, and not on the night's dish" {
-  is_frozen = each(false, true)
+test "an older claim can become the newest, but only as it was, and not on the night's dish" {
+  kind = each(Kind.fresh, Kind.frozen)
   (lost_id, portions) = (each("fish", "pie", "stew"), each(Portions(2), Portions(3)))
   var before = two_households()
-  displaced: List<LostClaim> = [
-    LostClaim { dish_id: "fish", dish_name: "Lost", portions: 2 },
-    LostClaim { dish_id: "stew", dish_name: "Lost", portions: 2 },
-  ]
+  before.put_dinner("elm", 4, claiming_on_day_3(kind, [
+    Claim { dish_id: "fish", dish_name: "Lost", portions: 2 },
+    Claim { dish_id: "stew", dish_name: "Lost", portions: 2 },
+    Claim { dish_id: "dal", dish_name: "Dal", portions: 1 },
+  ]))
 
-  before.put_dinner(
-    "elm",
-    4,
-    claiming_on_day_3(
-      Claim { dish_id: "dal", dish_name: "Dal", portions: 1, displaced },
-      is_frozen,
-    ),
-  )
-  after = claiming_on_day_3(Claim { dish_id: lost_id, dish_name: "Lost", portions }, is_frozen)
+  after = claiming_on_day_3(kind, [Claim { dish_id: lost_id, dish_name: "Lost", portions }])
   expected: List<Text> = if (lost_id, portions) == ("fish", 2) { ["cy"] } else { [] }
   expect allowed(0, before, db => db.put_dinner("elm", 4, after)) == expected
 }
 
-fn claiming_on_day_3(held: Claim, is_frozen: Bool) -> Dinner {
+fn claiming_on_day_3(kind: Kind, claims: Claims) -> Dinner {
   var planned = Dinner { cook_id: "cy" }
-  if is_frozen { planned.frozen_claims[3] = held } else { planned.claims[3] = held }
+  planned.claims_of(kind)[3] = claims
   planned
 }
 
@@ -501,9 +494,9 @@ test "a dinner may take its claims out of reach, but can't raise them on the way
 
 test "a move leaves no claim behind, and changes nothing else" {
   var following = Dinner { cook_id: "bo" }
-  following.claims[4] = Claim { dish_id: "stew", dish_name: "Stew", portions: 2 }
+  following.claims[4] = [Claim { dish_id: "stew", dish_name: "Stew", portions: 2 }]
   var lowered = following
-  lowered.claims[4].portions = 1
+  lowered.claims[4] = [Claim { dish_id: "stew", dish_name: "Stew", portions: 1 }]
   (day, planned) = each(
     (5, claiming_stew("bo", 2)),
     (5, Dinner { cook_id: "bo" }),
@@ -522,11 +515,11 @@ test "a move leaves no claim behind, and changes nothing else" {
 
 test "a move doesn't drop another cook's claim on a dish that was called off" {
   var before = two_households(), eater = claiming_stew("bo", 2)
-  eater.claims[4] = Claim { dish_id: "fish", dish_name: "Fish", portions: 1 }
+  eater.claims[4] = [Claim { dish_id: "fish", dish_name: "Fish", portions: 1 }]
   before.put_dinner("elm", 5, eater)
   expect allowed(0, before, db => move_stew(edit db, 4)).is_empty()
 
-  eater.claims[3].displaced.push(LostClaim { dish_id: "fish", dish_name: "Fish", portions: 1 })
+  eater.claims[3] = eater.claims[4] + eater.claims[3]
   expect ["ann"] == allowed(0, before, db => {
     db.put_dinner("elm", 5, eater)
     move_stew(edit db, 4)

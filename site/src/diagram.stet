@@ -63,11 +63,12 @@ fn stream_from(plan: Plan, from: Day, monday: Day) -> Stream? {
   Stream { from, transfers, unclaimed, last_day }
 }
 
-// A dinner may claim from many batches, so its one arrow stands for all of those claims.
+// A dinner may claim from many batches, so its one arrow stands for all of those claims. As with
+// fresh portions, only its newest claim on each night is drawn.
 fn stream_from_freezer(plan: Plan, monday: Day) -> Stream? {
   from = freezer_row(monday)
   transfers = days.run(monday, 7).filter_map(to => {
-    claims = plan.transfers_to(:frozen, to)
+    claims = plan.transfers_to(:frozen, to).filter(it => it.newer_claims == 0)
     some(Transfer {
       ..(try claims.first()),
       from,

@@ -89,7 +89,7 @@ test "the freezer's arrows reach each of the week's dinners that claims from it,
     planned = planned.with_dish(from, planned.dish(from)
       .map(it => Dish { ..it, batch: Batch { frozen: 24 } }))
     held = Claim { dish_id: "Stew", dish_name: "Stew", portions }
-    planned.dinners.get_or_insert(to, Dinner { cook_id: "bo" }).frozen_claims[from] = held
+    planned.dinners.get_or_insert(to, Dinner { cook_id: "bo" }).frozen_claims[from] = [held]
   }
 
   drawn = Diagram(planned, 10)

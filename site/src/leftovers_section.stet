@@ -163,8 +163,7 @@ fn do_without(week: Week, seen: Seen<Offer>, claimed: Transfer) {
 }
 
 view CalledOffClaims(week: Week, transfers: [Transfer]) {
-  live called_off =
-    transfers.flat_map(it => it.with_displaced()).filter(it => it.shortage == :called_off)
+  live called_off = transfers.filter(it => it.shortage == :called_off)
 
   for i, transfer in @called_off key (i, transfer.dish_id) {
     <CalledOff week={week} transfer={transfer}/>

@@ -40,7 +40,7 @@ pub view ShortMeals(week: Week, diagram: Diagram) {
             <button class="link" on.click={open_night(day)}>{wording.meal(week.plan, day)}</button>
             <span class="muted">" · {cook_name(week, day) else ""}"</span>
           </p>
-          for i, transfer in week.plan.all_transfers_to(day).flat_map(it => it.with_displaced())
+          for i, transfer in week.plan.all_transfers_to(day)
               if transfer.shortage is not none
               key i {
             <p class="muted">{wording.outcome(week.plan, transfer, week.today)}</p>

@@ -22,7 +22,6 @@ pub fn dish_on(client: TestClient, date: time.Date) -> Dish {
 pub fn gets(client: TestClient, date: time.Date) -> List<Text> {
   (saved, day) = (week_of(client, date).plan, date.day_number())
   saved.all_transfers_to(day)
-    .flat_map(it => it.with_displaced())
     .map(it => Text("{it.served} of {it.wanted} {it.kind.label(it.dish_name)}"))
 }
 
