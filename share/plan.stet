@@ -18,7 +18,7 @@ pub const max_days_ahead = 365
 
 pub data Plan { dinners: Map<Day, Dinner> = Map() }
 
-pub fn Plan.dish(self, day: Day) -> Dish? {
+pub fn Plan.dish(self, day: Day) -> read Dish? {
   claim result == @cooked(day)
 
   (try @dinners.get(day)).dish

@@ -62,23 +62,10 @@ fn Plan.transfer(self, kind: Kind, from: Day, to: Day, held: Claim, newer_claims
   // It's marked as short exactly when it gets fewer portions than it claimed.
   claim (result.shortage is not none) == (result.served < held.portions)
 
-  var transfer = Transfer {
-    kind,
-    from,
-    to,
-    newer_claims,
-    dish_id: held.dish_id,
-    dish_name: held.dish_name,
-    claimed_as: held.dish_name,
-    wanted: held.portions,
-    served: 0,
-    shortage: none,
-  }
-
-  var cause = Shortage.called_off
+  var dish_name: Str = held.dish_name, served = 0, cause = Shortage.called_off
   if newer_claims == 0 and @dish(from) is some(dish) and dish.id == held.dish_id {
-    transfer.dish_name = dish.details.name
-    transfer.served = @served_of(kind, from, to)
+    dish_name = dish.details.name
+    served = @served_of(kind, from, to)
     cause = if to <= from {
       :too_early
     } else if to > from + dish.keeps_for(kind) {
@@ -90,8 +77,18 @@ fn Plan.transfer(self, kind: Kind, from: Day, to: Day, held: Claim, newer_claims
     }
   }
 
-  if transfer.served < transfer.wanted { transfer.shortage = cause }
-  transfer
+  Transfer {
+    kind,
+    from,
+    to,
+    newer_claims,
+    dish_id: held.dish_id,
+    dish_name,
+    claimed_as: held.dish_name,
+    wanted: held.portions,
+    served,
+    shortage: if served < held.portions { cause } else { none },
+  }
 }
 
 // What this day's dinner has claimed of one kind, by night, and on each night from the oldest on.

@@ -158,22 +158,24 @@ spec fn dinner_if_relevant(db: State, me: Housemate, first: Day, last: Day, day:
 
 // Adds each night that a dinner from `first` to `last` has a claim on, since a move may have taken
 // it any distance away. That shows what has become of its dish, but not who else claims it.
-pub fn with_sources(db: State, me: Housemate, nearby: Plan, first: Day, last: Day) -> Plan {
+pub fn with_sources(db: State, me: Housemate, take nearby: Plan, first: Day, last: Day) -> Plan {
   claim every day: Day {
-    identical(result.dinners.get(day), nearby.dinners.get(day))
+    identical(result.dinners.get(day), (old nearby).dinners.get(day))
       or identical(result.dinners.get(day), dinner_on(db, me, day))
   }
 
-  var widened = nearby
+  var sources = List<Day>()
   for to in first..last + 1 {
     eater = nearby.dinners.get(to) else continue
-    for from in eater.claims.keys() + eater.frozen_claims.keys() {
-      if widened.dinners.has(from) { continue }
-      if dinner_on(db, me, from) is some(source) { widened.dinners[from] = source }
-    }
+    sources.append(eater.claims.keys() + eater.frozen_claims.keys())
   }
 
-  widened
+  for from in sources {
+    if nearby.dinners.has(from) { continue }
+    if dinner_on(db, me, from) is some(source) { nearby.dinners[from] = source }
+  }
+
+  nearby
 }
 
 pub fn whole_plan(db: State, me: Housemate) -> Plan {
@@ -196,8 +198,7 @@ pub fn whole_plan(db: State, me: Housemate) -> Plan {
 }
 
 fn dinner_on(db: State, me: Housemate, day: Day) -> Dinner? {
-  stored = try db.dinners.get((me.household_id(), day))
-  stored.read(me.reader)
+  try db.dinners.read((me.household_id(), day), stored => copy stored.read(me.reader))
 }
 
 pub fn dish_id_on(db: State, me: Housemate, day: Day) -> Text? { dinner_on(db, me, day)?.dish?.id }

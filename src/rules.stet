@@ -84,8 +84,8 @@ pub State is saved_state.Stored {
 // ## Reading the rows
 
 fn State.dinner(self, household_id: Str, day: Day) -> Dinner? {
-  stored = try @dinners.get((household_id, day))
-  stored.read(private_rows.read_as(household_id))
+  reader = private_rows.read_as(household_id)
+  try @dinners.read((household_id, day), stored => copy stored.read(reader))
 }
 
 // This is for claims, since other modules' code has to ask access.stet for a dinner.

@@ -68,8 +68,8 @@ export query around(user: User, db: State, now: Now, date: time.Date?) -> Week? 
     plan: nearby,
     people: housemates.people(db, me),
     cook_names: Map.of(
-      nearby.dinners.values(),
-      it => (it.cook_id, db.cook_name(me.household_id(), it.cook_id)),
+      nearby.dinners.map((_, planned) => planned.cook_id),
+      id => (id, db.cook_name(me.household_id(), id)),
     ),
     allowed: Map.of(
       days.run(monday, 7),
