@@ -114,6 +114,9 @@ pub fn Dinner.claims_of(self, kind: Kind) -> edit Map<Day, Claims> {
 
 // Gives a dinner just these claims on `day`, or none.
 pub fn put_claims(edit by_day: Map<Day, Claims>, day: Day, take claims: List<Claim>) {
+  claim if by_day.get(day) is some(held) { held == old claims } else { (old claims).is_empty() }
+  claim every other: Day { other == day or by_day.get(other) == (old by_day).get(other) }
+
   if Claims.of(claims) is some(held) { by_day[day] = held } else { _ = by_day.swap_remove(day) }
 }
 

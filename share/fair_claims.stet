@@ -104,6 +104,25 @@ pub spec fn Plan.bears_out(self, transfer: Transfer) -> Bool {
     }
 }
 
+pub spec fn Plan.stands_for(
+  self,
+  transfer: Transfer,
+  kind: Kind,
+  from: Day,
+  to: Day,
+  newer: Int,
+) -> Bool {
+  (transfer.kind, transfer.from, transfer.to, transfer.newer_claims) == (kind, from, to, newer)
+    and @bears_out(transfer)
+}
+
+// Whether these have each of the claims that the dinner on `to` has on the night `from`.
+pub spec fn Plan.lists_night(self, transfers: [Transfer], kind: Kind, from: Day, to: Day) -> Bool {
+  every newer in 0..@claims_on(kind, from, to).size {
+    transfers.any(it => it.from == from and it.newer_claims == newer)
+  }
+}
+
 pub spec fn is_listed_before(one: Transfer, other: Transfer) -> Bool {
   one.from < other.from or (one.from == other.from and one.newer_claims > other.newer_claims)
 }

@@ -48,8 +48,7 @@ pub fn Plan.claim_limit(self, kind: Kind, from: Day, to: Day) -> Int {
 
 fn Plan.transfer(self, kind: Kind, from: Day, to: Day, held: Claim, newer_claims: Int) -> Transfer {
   proved require @claim_under(kind, from, to, newer_claims) == held
-  claim (result.kind, result.from, result.to, result.newer_claims) == (kind, from, to, newer_claims)
-  claim @bears_out(result)
+  claim @stands_for(result, kind, from, to, newer_claims)
 
   // A dinner is only fed from the very dish that it claimed, once that's cooked and while it keeps.
   claim if result.served > 0 {
@@ -93,12 +92,7 @@ fn Plan.transfer(self, kind: Kind, from: Day, to: Day, held: Claim, newer_claims
 
 // What this day's dinner has claimed of one kind, by night, and on each night from the oldest on.
 pub fn Plan.transfers_to(self, kind: Kind, day: Day) -> List<Transfer> {
-  claim every from: Day {
-    every newer in 0..@claims_on(kind, from, day).size {
-      result.any(it => it.from == from and it.newer_claims == newer)
-    }
-  }
-
+  claim every from: Day { @lists_night(result, kind, from, day) }
   claim every transfer in result {
     transfer.kind == kind and transfer.to == day and @bears_out(transfer)
   }
@@ -106,15 +100,61 @@ pub fn Plan.transfers_to(self, kind: Kind, day: Day) -> List<Transfer> {
   claim every i in 1..result.size { is_listed_before(result[i - 1], result[i]) }
 
   eater = @dinners.get(day) else return []
+  by_night = eater.claims_of(kind)
+  nights = by_night.keys().sorted()
+  prove every i in 1..nights.size { nights[i - 1] < nights[i] }
+
   var transfers = List<Transfer>()
-  for from, claims in eater.claims_of(kind) {
-    for i, held in claims {
-      transfers.push(@transfer(kind, from, day, held, claims.size - 1 - i))
+  for done, from in nights {
+    invariant every night in nights[..done] { @lists_night(transfers, kind, night, day) }
+    invariant every transfer in transfers {
+      transfer.kind == kind and transfer.to == day and @bears_out(transfer)
     }
+
+    invariant every i in 1..transfers.size { is_listed_before(transfers[i - 1], transfers[i]) }
+    invariant if transfers.last() is some(last) { done > 0 and last.from <= nights[done - 1] }
+
+    @add_transfers(edit transfers, kind, from, day, by_night[from])
   }
 
-  transfers.sort_by(transfer => (transfer.from, -transfer.newer_claims))
   transfers
+}
+
+// Adds one for each of the claims that the dinner on `to` has on the night `from`.
+fn Plan.add_transfers(
+  self,
+  edit transfers: List<Transfer>,
+  kind: Kind,
+  from: Day,
+  to: Day,
+  claims: [Claim],
+) {
+  proved require claims == @claims_on(kind, from, to)
+  spec first = (old transfers).size
+  claim transfers.size == first + claims.size
+  claim every i in 0..first { transfers[i] == (old transfers)[i] }
+  claim every i in first..transfers.size {
+    @stands_for(transfers[i], kind, from, to, transfers.size - 1 - i)
+  }
+
+  claim @lists_night(transfers, kind, from, to)
+  claim every night: Day {
+    if @lists_night(old transfers, kind, night, to) { @lists_night(transfers, kind, night, to) }
+  }
+
+  for done, held in claims {
+    invariant transfers.size == first + done
+    invariant every i in 0..first { transfers[i] == (old transfers)[i] }
+    invariant every i in first..transfers.size {
+      @stands_for(transfers[i], kind, from, to, first + claims.size - 1 - i)
+    }
+
+    transfers.push(@transfer(kind, from, to, held, claims.size - 1 - done))
+  }
+
+  prove every newer in 0..claims.size {
+    @stands_for(transfers[transfers.size - 1 - newer], kind, from, to, newer)
+  }
 }
 
 // All that this day's dinner has claimed, fresh and then frozen.

@@ -52,6 +52,45 @@ spec fn changes_one_night(before: State, after: State, household_id: Text, offer
     }
 }
 
+spec fn passes_claim_rules(before: State, after: State) -> Bool {
+  every id: Text, day: Day {
+    if state.new_claims_are_met(before, after, id, day) returns are_met { are_met }
+  }
+    and every id: Text, day: Day {
+      if state.new_frozen_claims_are_met(before, after, id, day) returns are_met { are_met }
+    }
+}
+
+// The claim that's then the newest either was already, or is on a dish that was called off.
+proof fn dropping_raises_no_claim(
+  before: State,
+  after: State,
+  id: Text,
+  offer: Offer,
+  dish_id: Text,
+) {
+  spec held = saved_claims(before, id, offer)
+  spec rest = saved_claims(after, id, offer)
+  spec cooked_id = before.saved_dinner(id, offer.from.day_number())?.dish?.id
+
+  require drops_one_claim(before, after, id, offer, dish_id)
+  require if held.last()?.dish_id == dish_id and rest.last() is some(newest) {
+    newest.dish_id != cooked_id
+  }
+
+  claim state.new_claims_are_met(before, after, id, offer.to.day_number())
+  claim state.new_frozen_claims_are_met(before, after, id, offer.to.day_number())
+
+  if rest.last() is some(newest) {
+    prove held.has(newest) and newest.dish_id != dish_id
+    prove if held.last()?.dish_id == dish_id {
+      held[..held.size - 1].has(newest)
+    } else {
+      held.last() == newest
+    }
+  }
+}
+
 // The plan and the store's rule count claims separately, and this shows that they agree.
 proof fn a_raised_fresh_claim_is_met(
   before: State,

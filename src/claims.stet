@@ -33,17 +33,7 @@ export mutation set(
   }
 
   // The store's rules need to know this.
-  claim if succeeds {
-    every id: Text, day: Day {
-      if state.new_claims_are_met(old db, db, id, day) returns are_met { are_met }
-    }
-  }
-
-  claim if succeeds {
-    every id: Text, day: Day {
-      if state.new_frozen_claims_are_met(old db, db, id, day) returns are_met { are_met }
-    }
-  }
+  claim if succeeds { passes_claim_rules(old db, db) }
 
   me = access.acting_in(db, tx.user_id, household_id)
   plan = plan_as_shown(db, me, for_dish_id, seen, tx.now)
@@ -95,6 +85,9 @@ export mutation drop(
     db.saved_dinner(household_id, seen.value.to.day_number())?.dish?.id == for_dish_id
   }
 
+  // The store's rules need to know this.
+  claim if succeeds { passes_claim_rules(old db, db) }
+
   me = access.acting_in(db, tx.user_id, household_id)
   plan = plan_as_shown(db, me, for_dish_id, seen, tx.now)
   (kind, from, to) = (seen.value.kind, seen.value.from.day_number(), seen.value.to.day_number())
@@ -115,7 +108,20 @@ export mutation drop(
   }
 
   put_claims(edit mine.claims_of(kind), from, rest)
+
+  spec saving = mine
   db.put_dinner(me.household_id(), to, mine)
+
+  // These steps prove the claims above.
+  prove identical(db.saved_dinner(me.household_id(), to), some(saving))
+  prove identical((old db).saved_dinner(me.household_id(), to), plan.dinners.get(to))
+  prove db.dinners.differs_only_at((old db).dinners, (me.household_id(), to))
+  prove saved_claims(old db, me.household_id(), seen.value) == held
+  prove saved_claims(db, me.household_id(), seen.value) == held.filter(it => it.dish_id != dish_id)
+  prove changes_one_night(old db, db, me.household_id(), seen.value)
+  proof dropping_raises_no_claim(old db, db, me.household_id(), seen.value, dish_id)
+  prove passes_claim_rules(old db, db)
+
   news.report(edit db, edit tx, me, "dropped a claim on {in_words(dropped.dish_name, seen.value)}")
 }
 
@@ -158,10 +164,8 @@ fn checked_claim(plan: Plan, kind: Kind, from: Day, to: Day, portions: SomePorti
     })
 
   // That's the limit which pot.stet proves to be harmless.
-  claim if kind == :fresh {
-    succeeds
-      == (plan.dish(from) is not none
-        and portions <= max(plan.claimed(:fresh, from, to), plan.pot(from).claim_limit(to - from)))
+  claim if kind == :fresh and extra > 0 {
+    succeeds == (plan.dish(from) is not none and portions <= plan.pot(from).claim_limit(to - from))
   }
 
   if plan.dish(from) is some(dish)

@@ -118,27 +118,30 @@ fn give_up_nights(
   heir_id: Str,
   today: Day,
 ) -> List<Day> {
-  claim only_gives_up_nights(old db, db, me.household_id(), plan, leaver_id, heir_id, today)
+  proved require every day, planned in plan.dinners {
+    identical(db.saved_dinner(me.household_id(), day), some(planned))
+  }
+
+  claim only_gives_up_nights(old db, db, me.household_id(), leaver_id, heir_id, today)
 
   nights = plan.nights_of(leaver_id, today)
   for day in nights {
-    invariant only_gives_up_nights(old db, db, me.household_id(), plan, leaver_id, heir_id, today)
+    invariant only_gives_up_nights(old db, db, me.household_id(), leaver_id, heir_id, today)
 
-    if outlasts_its_cook(plan, day, today) {
+    if outlasts_its_cook(plan.dinners[day], day, today) {
       db.put_dinner(me.household_id(), day, Dinner { ..plan.dinners[day], cook_id: heir_id })
     } else {
       db.dinners.remove((me.household_id(), day))
     }
   }
 
-  nights.filter(day => outlasts_its_cook(plan, day, today)).sorted()
+  nights.filter(day => outlasts_its_cook(plan.dinners[day], day, today)).sorted()
 }
 
 spec fn only_gives_up_nights(
   before: State,
   after: State,
   household_id: Str,
-  plan: Plan,
   leaver_id: Str,
   heir_id: Str,
   today: Day,
@@ -147,9 +150,9 @@ spec fn only_gives_up_nights(
     identical(after.dinners.row(key), before.dinners.row(key))
       or (key.0 == household_id
         and key.1 >= today
-        and plan.dinners.get(key.1) is some(was)
+        and before.saved_dinner(key.0, key.1) is some(was)
         and was.cook_id == leaver_id
-        and if outlasts_its_cook(plan, key.1, today) {
+        and if outlasts_its_cook(was, key.1, today) {
           identical(after.saved_dinner(key.0, key.1), some(Dinner { ..was, cook_id: heir_id }))
         } else {
           after.dinners.row(key) is none
@@ -159,9 +162,8 @@ spec fn only_gives_up_nights(
 
 // Tonight's dinner may have been eaten already. A later one may have been cooked and frozen, if the
 // household has since changed to a time zone further west.
-fn outlasts_its_cook(plan: Plan, day: Day, today: Day) -> Bool {
-  planned = plan.dinners.get(day) else return false
-  if day > today { return plan.batch(day).frozen > 0 }
+fn outlasts_its_cook(planned: Dinner, day: Day, today: Day) -> Bool {
+  if day > today { return planned.dish is some(dish) and dish.batch.frozen > 0 }
   planned.dish is not none or not planned.claims.is_empty() or not planned.frozen_claims.is_empty()
 }
 

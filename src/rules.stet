@@ -53,6 +53,11 @@ pub State is saved_state.Stored {
     is_moving = not (by_cook and are_claims_met and are_frozen_claims_met and do_dishes_stay)
       and moves_a_dinner(before, after, tx.user_id, tx.now)
 
+    // This comes first, since its proofs aren't found if it follows the other three.
+    kept_whole =
+      tx.keeps_rule("a dish only changes nights with its whole dinner", do_dishes_stay or is_moving)
+    proved require kept_whole
+
     kept_cooks = tx.keeps_rule(
       "a dinner is its cook's, though the organizer can say who that is",
       by_cook or is_moving,
@@ -70,10 +75,6 @@ pub State is saved_state.Stored {
       are_frozen_claims_met or is_moving,
     )
     proved require kept_frozen_claims
-
-    kept_whole =
-      tx.keeps_rule("a dish only changes nights with its whole dinner", do_dishes_stay or is_moving)
-    proved require kept_whole
   }
 
   fn invariants(before: State, after: State, edit checks: saved_state.Checks) {
