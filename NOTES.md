@@ -29,7 +29,7 @@ Portions:
 Housemates:
 - A person lives in one household at a time.
 - Someone who opens their own household's link, or presses Join on it, is told that they already live there, and is offered the week.
-- Anyone can change their own name under "Your account", which makes no news. Someone whose name is taken is asked for another as they join, and that becomes their account's name. Names that only look alike are different, such as "Bo K" with two spaces in it.
+- Anyone can change their own name under "Your account", which makes no news and changes none. Someone whose name is taken is asked for another as they join, and that becomes their account's name. Names that only look alike are different, such as "Bo K" with two spaces in it.
 - A leaver's passed nights keep the name that they left with, until they rejoin. A housemate may take that name meanwhile.
 - When someone leaves or is removed, their dinner tonight goes to the organizer if it has a dish or a claim, with both, whatever the hour. Otherwise it's freed, as their later nights are. A later night whose dish is already in the freezer, as it can be after a change to a time zone further west, goes to the organizer too.
 - When the last person leaves, the household is deleted. If someone becomes the last while they're confirming, or stops being the last, that press changes nothing and tells them why.
@@ -59,7 +59,7 @@ The freezer:
 
 Warnings and news:
 - Before someone takes portions out, or makes a move that leaves any dinner shorter, they're told each dinner that would be shorter, even their own, and all that it would be short by. If that has changed when they confirm, or the night has another dish, nothing happens. Other changes don't stop them.
-- A household's latest changes are listed for everyone in it, and older ones are forgotten. The news of doing without names the dish by the name that it was claimed under.
+- A household's latest changes are listed for everyone in it, and older ones are forgotten. Each day is given as weekday, day and month, even in this week. The news of doing without names the dish by the name that it was claimed under.
 - The news of an edit, a call-off, a freed night, a move or a change to the freezer lists each dinner that's now short by a different amount or has recovered, however much later it is. That of a leaving lists only the dinners that are shorter, and not the nights that were freed. That of a claim lists none. A dinner is listed once, earliest first, with all that it's now short by.
 
 The week:
