@@ -1,4 +1,4 @@
-import ../../share/dinner { Batch, Claim, Dinner, Dish }
+import ../../share/dinner { Batch, Claim, Details, Dinner, Dish, Kind }
 import ../../share/plan { cook, use }
 import ../../share/pot { KeepingDays, Portions }
 
@@ -107,4 +107,23 @@ test "the freezer's arrows reach each of the week's dinners that claims from it,
       }
     }
   }
+}
+
+test "of a dinner's claims on one night, only the newest is in its arrow" {
+  var planned = Plan {}
+  dish = Dish {
+    id: "Stew",
+    details: Details { name: "Stew", spare: 4 },
+    batch: Batch { frozen: 2 },
+  }
+
+  planned.dinners[10] = Dinner { cook_id: "ann", dish }
+  planned.dinners[11] = Dinner { cook_id: "bo" }
+  planned.dinners[11].claims_of(each(Kind.fresh, Kind.frozen))[10] = [
+    Claim { dish_id: "Fish", dish_name: "Fish", portions: 3 },
+    Claim { dish_id: "Stew", dish_name: "Stew", portions: 2 },
+  ]
+
+  arrows = Diagram(planned, 10).streams.flat_map(stream => stream.transfers)
+  expect arrows.map(it => (it.served, it.wanted)) == [(2, 2)] and arrows[0].shortage is none
 }
