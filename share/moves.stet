@@ -31,6 +31,7 @@ pub fn Plan.with_move(self, from: Day, to: Day, today: Day) -> Plan {
       }
 
       if day < today or day == from { continue }
+      if not (other.claims.has(from) or other.frozen_claims.has(from)) { continue }
       changed.dinners[day] = Dinner {
         ..other,
         claims: following(other.claims, dish.id, from, to),

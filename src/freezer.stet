@@ -5,7 +5,8 @@ import server/backend { Now, Tx, User }
 import ../share/days { Day }
 import ../share/dinner { Dinner, Dish }
 import ../share/plan {
-  Plan, costs_no_dinner, in_reach, keeps_passed_meals, only_changes_batch, use_by, warning_of,
+  Plan, costs_no_dinner, in_reach, keeps_passed_meals, losses_in, only_changes_batch, use_by,
+  warning_of,
 }
 import ../share/pot { SomePortions }
 import ../share/taking_out { TakingOut }
@@ -94,13 +95,14 @@ export mutation take_out(edit db: State, edit tx: Tx, household_id: Text, seen: 
   most = plan.in_freezer(day, today)
   if portions > most { fail calls.invalid(why_not_take_out(day, today, most)) }
 
-  current = TakingOut(plan, day, portions, today)
+  changed = plan.with_taken_out(day, portions, today)
+  effects = plan.effects(changed, in_reach(:frozen, day))
+  current = TakingOut { ..seen.value, losses: losses_in(effects) }
   seen.check_unchanged(
     current,
     message: "Nothing was taken out, since the plan has changed. If you try again: {warning_of(current.losses)}",
   )
 
-  changed = plan.with_taken_out(day, portions, today)
   dishes.save(edit db, me, plan, day, changed.dish(day))
   proof a_batch_change_keeps_the_rules(
     old db,
@@ -112,7 +114,7 @@ export mutation take_out(edit db: State, edit tx: Tx, household_id: Text, seen: 
     today,
   )
   deed: Text = "took {portions} of {named(dish, day)} out of the freezer"
-  news.report(edit db, edit tx, me, deed, plan.effects(changed, in_reach(:frozen, day)))
+  news.report(edit db, edit tx, me, deed, effects)
 }
 
 fn named(dish: Dish, day: Day) -> Text { news.dish_from(dish.details.name, day) }
